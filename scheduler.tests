@@ -1,0 +1,174 @@
+import random
+import ./helper_table { Ages }
+
+fn at(time: Duration) -> MonotonicTime { MonotonicTime.distant_past() + 24h + time }
+
+fn Scheduler.must_assign(edit self, time: Duration) -> Turn {
+  @assign(at(time)) else panic("there should be a slice to take")
+}
+
+test "a request gains a helper at the age that the table gives" {
+  var scheduler = Scheduler.new(Table { rows: [[5ms, 9ms]] })
+  id = scheduler.add(10)
+  expect scheduler.must_assign(100ms)
+    == Turn { request: id, slice: 0, role: :first, began: at(100ms) }
+  expect scheduler.next_helper_time() == at(105ms)
+  expect scheduler.assign(at(104999us)) is none
+  expect scheduler.must_assign(105ms) is Turn { slice: 1, role: :helper, .. }
+  expect scheduler.assign(at(105ms)) is none
+  expect scheduler.next_helper_time() == at(109ms)
+}
+
+test "a helper leaves for a newcomer, and the first thread stays" {
+  var scheduler = Scheduler.new(Table { rows: [[0s], [0s]] })
+  _ = scheduler.add(10)
+  first = scheduler.must_assign(0s)
+  helper = scheduler.must_assign(0s)
+  newcomer = scheduler.add(1)
+  expect scheduler.finish(first, at(1ms)) is :continues(Turn { slice: 2, .. })
+  expect scheduler.finish(helper, at(1ms)) is :leaves
+  expect scheduler.must_assign(1ms).request == newcomer
+}
+
+test "a request completes only when its last helper does" {
+  var scheduler = Scheduler.new(Table { rows: [[0s]] })
+  _ = scheduler.add(2)
+  first = scheduler.must_assign(0s)
+  helper = scheduler.must_assign(1ms)
+  expect scheduler.finish(first, at(2ms)) is :leaves
+  expect scheduler.finish(helper, at(5ms))
+    == :completes(Run { started: at(0s), thread_time: 6ms, most_threads: 2 })
+  expect scheduler.load() == 0
+}
+
+// The plain version, written from the spec. It keeps every request for good, and counts everything
+// afresh from the turns that threads hold.
+type PlainRequest {
+  slices: Size,
+  started: MonotonicTime? = none,
+  claimed: Size = 0,
+  done: Size = 0,
+  is_withdrawn: Bool = false,
+}
+
+type Plain { rows: List<List<Duration>>, requests: List<PlainRequest> = [], held: List<Turn> = [] }
+
+fn PlainRequest.is_waiting(self) -> Bool { @started is none and not @is_withdrawn }
+
+fn Plain.load(self) -> Int {
+  @requests.count(request => not request.is_withdrawn and request.done < request.slices)
+}
+
+fn Plain.places(self, id: RequestId, now: MonotonicTime) -> Int {
+  request = @requests[id]
+  started = request.started else return 0
+  row = @rows.get(@load() - 1) else return 0
+  helpers = @held.count(turn => turn.request == id and turn.role is :helper)
+  max(0, min(row.count(age => started + age <= now) - helpers, request.slices - request.claimed))
+}
+
+fn Plain.all_places(self, now: MonotonicTime) -> Int {
+  List.filled_by(@requests.size, id => @places(id, now)).sum()
+}
+
+fn Plain.hold(edit self, id: RequestId, role: Role, now: MonotonicTime) -> Turn {
+  turn = Turn { request: id, slice: @requests[id].claimed, role, began: now }
+  @requests[id].claimed += 1
+  @held.push(turn)
+  turn
+}
+
+fn Plain.assign(edit self, now: MonotonicTime) -> Turn? {
+  if @requests.find_where(request => request.is_waiting()) is some(id) {
+    @requests[id].started = now
+    return @hold(id, :first, now)
+  }
+
+  for id in 0..@requests.size {
+    if @places(id, now) > 0 { return @hold(id, :helper, now) }
+  }
+
+  none
+}
+
+type Small = Int where 0 <= it <= 5
+
+type Step =
+  | add(Small)
+  | withdraw(Small)
+  | assign
+  | finish(Small)
+  | wait
+  | new_table(List<List<Small>>)
+
+fn ages_of(rows: [List<Small>]) -> List<List<Duration>> {
+  rows.map(row => row.sorted().map(age => 1ms * age))
+}
+
+fn table_of(rows: [List<Small>]) -> Table { Table { rows: ages_of(rows).map(row => Ages(row)) } }
+
+fn compare(rows: [List<Small>], steps: [Step]) {
+  var scheduler = Scheduler.new(table_of(rows)), plain = Plain { rows: ages_of(rows) }, now = at(0s)
+  for step in steps {
+    match step {
+      :add(more) => {
+        expect scheduler.add(more + 1) == plain.requests.size
+        plain.requests.push(PlainRequest { slices: more + 1 })
+      }
+      :withdraw(back) => {
+        id = plain.requests.size - back
+        can_withdraw = plain.requests.get(id) is some(request) and request.is_waiting()
+        expect scheduler.withdraw(id) == can_withdraw
+        if can_withdraw { plain.requests[id].is_withdrawn = true }
+      }
+      :assign => expect scheduler.assign(now) == plain.assign(now)
+      :finish(pick) => if not plain.held.is_empty() {
+        compare_finish(edit scheduler, edit plain, pick % plain.held.size, now)
+      }
+      :wait => now += 1ms
+      :new_table(new_rows) => {
+        scheduler.table = table_of(new_rows)
+        plain.rows = ages_of(new_rows)
+      }
+    }
+
+    expect scheduler.load() == plain.load()
+    waiting = plain.requests.count(request => request.is_waiting())
+    expect scheduler.openings(now) == waiting + plain.all_places(now)
+    due = scheduler.next_helper_time()
+    expect plain.all_places(due - 1us) == 0
+    expect due == MonotonicTime.distant_future() or plain.all_places(due) > 0
+  }
+}
+
+fn compare_finish(edit scheduler: Scheduler, edit plain: Plain, pick: Size, now: MonotonicTime) {
+  turn = plain.held.remove(pick)
+  plain.requests[turn.request].done += 1
+  request = copy plain.requests[turn.request]
+  after = scheduler.finish(turn, now)
+  if request.done == request.slices {
+    expect after is :completes(run) and run.started == request.started
+  } else if turn.role is :first and request.claimed < request.slices {
+    expect after == :continues(plain.hold(turn.request, :first, now))
+  } else {
+    expect after is :leaves
+  }
+}
+
+test "it agrees with the plain version" (rows: List<List<Small>>, steps: List<Step>) {
+  compare(rows, steps)
+}
+
+// Generated lists are short and seldom drain, so this one keeps the load within the table's rows.
+test "it agrees with the plain version on a long, steady run" (seed: u8) {
+  var rng = random.new(seed)
+  steps = List<Step>.filled_by(400, _ => match rng.below(20) {
+    0..=1 => :add(rng.below(6))
+    2 => :withdraw(rng.below(6))
+    3..=9 => :assign
+    10..=15 => :finish(rng.below(6))
+    else => :wait
+  })
+
+  compare([[0, 1, 1], [1, 3], [2, 2, 4], [5]], steps)
+}
