@@ -1,0 +1,49 @@
+// Keeps track of the threads that have nothing to do, and decides which of them to wake.
+//
+// A helper falls due by the clock alone, while its request's threads may be deep in a long slice.
+// So one sleeper sets an alarm for that time, and the others sleep until they're woken.
+
+pub type Thread = Size
+
+// The alarm of a thread that sleeps until it's woken.
+pub const no_alarm = MonotonicTime.distant_future()
+
+type Sleeper { thread: Thread, alarm: MonotonicTime }
+
+// The threads in `woken` are on their way, and haven't asked for a slice yet.
+pub type Sleepers { asleep: List<Sleeper> = [], woken: List<Thread> = [] }
+
+pub fn Sleepers.new() -> Sleepers { Sleepers {} }
+
+pub fn Sleepers.is_empty(self) -> Bool { @asleep.is_empty() }
+
+// Puts a thread to sleep while the next helper is due at `due`, and returns the alarm to set.
+pub fn Sleepers.lie_down(edit self, thread: Thread, due: MonotonicTime) -> MonotonicTime {
+  alarm = if @is_watched(due) { no_alarm } else { due }
+  @asleep.push(Sleeper { thread, alarm })
+  alarm
+}
+
+// Records that a thread is awake, whatever woke it.
+pub fn Sleepers.get_up(edit self, thread: Thread) {
+  @asleep.retain(sleeper => sleeper.thread != thread)
+  @woken.retain(other => other != thread)
+}
+
+// Returns a thread to wake, if one is needed to fill an opening or to set an alarm for `due`. Call
+// it until it returns none.
+pub fn Sleepers.next_to_wake(edit self, openings: Int, due: MonotonicTime) -> Thread? {
+  // A thread that's on its way will set the alarm itself, or wake another to.
+  if @woken.size >= openings and (not @woken.is_empty() or @is_watched(due)) { return none }
+
+  // The latest to lie down has the warmest cache, but one that has an alarm is better left to it.
+  if @asleep.is_empty() { return none }
+  at = @asleep.find_last_where(sleeper => sleeper.alarm == no_alarm) else (@asleep.size - 1)
+  thread = @asleep.remove(at).thread
+  @woken.push(thread)
+  thread
+}
+
+fn Sleepers.is_watched(self, due: MonotonicTime) -> Bool {
+  due == no_alarm or @asleep.any(sleeper => sleeper.alarm <= due)
+}
