@@ -1,9 +1,252 @@
 // A request pool that starts every job on one thread, and adds helpers as it proves long.
+//
+//     locked port Renders = few_to_many.Pool<View, Band>
+//
+//     with Renders = few_to_many.Pool<View, Band>.new(4, table) {
+//       few_to_many.run(Renders, render_band, () => {
+//         bands = few_to_many.call(Renders, view, 64).parts  // From any number of tasks.
+//       })
+//     }
 
 pub module
 
+import cores
+import tasks
 import ./helper_table
+import ./scheduler { RequestId, Run, Scheduler, SliceCount, Turn }
+import ./sleepers { Sleepers, Thread, no_alarm }
 
 pub type Table = helper_table.Table
 pub type Ages = helper_table.Ages
 pub type Load = helper_table.Load
+
+// A program can start 256 threads, and the pool leaves one of them to its callers.
+pub type ThreadCount = Int where 1 <= it <= 255
+
+pub data Reply<Part> {
+  // Each slice's result, in the order of the slices.
+  parts: List<Part>,
+  // How long the request lacked its first thread.
+  queue_time: Duration,
+  // The time from then until its last slice ended.
+  run_time: Duration,
+  // The time that its slices took, added up.
+  thread_time: Duration,
+  // The most threads that were on it at once, counting the first.
+  most_threads: Size,
+}
+
+// Why a call has no reply.
+pub type Unanswered = not_running | canceled
+
+Unanswered is Shown {
+  fn text(self) -> Text {
+    match self {
+      :not_running => "the pool isn't running"
+      :canceled => "the caller gave up"
+    }
+  }
+}
+
+// A Job is what a caller asks for, and a Part is the result of one of its slices. Make a `locked
+// port` from this type, and pass the port to `run` and `call`.
+pub port type Pool<Job: Owned, Part: Owned> {
+  scheduler: Scheduler,
+  sleepers: Sleepers,
+  // Each thread has its own, so that a wake disturbs no other.
+  bells: List<tasks.Notify>,
+  requests: Map<RequestId, Request<Job, Part>> = Map(),
+  is_running: Bool = false,
+}
+
+// A request stays until its caller collects it. `parts` reaches as far as the last slice that's
+// done.
+type Request<Job: Owned, Part: Owned> {
+  job: Frozen<Job>,
+  arrived: MonotonicTime,
+  answered: tasks.Notify,
+  parts: List<Part?> = [],
+  outcome: Outcome? = none,
+}
+
+type Outcome { run: Run, ended: MonotonicTime }
+
+// What the pool tells a thread to do next.
+type Order<Job: Owned> = process(Turn, Frozen<Job>) | sleep(tasks.Notify, MonotonicTime) | stop
+
+pub fn Pool.new(threads: ThreadCount, take table: Table) -> Pool<Job, Part> uses tasks {
+  Pool {
+    scheduler: Scheduler.new(table),
+    sleepers: Sleepers.new(),
+    bells: List.filled_by(threads, _ => tasks.Notify.new()),
+  }
+}
+
+pub fn Pool.threads(self) -> ThreadCount uses nothing { @bells.size }
+
+// Returns the number of requests that are waiting or running.
+pub fn Pool.load(self) -> Int uses nothing { @scheduler.load() }
+
+// Starts the pool's threads, and runs `body` on this one. They call `process(job, slice)` for each
+// slice of each request. It returns what `body` does, once every request in the pool has ended.
+//
+// Like `cores.each`, it has to be called from main's own task.
+pub fn run<Job: Owned, Part: Owned, R: Owned, E>(
+  pool: port Pool<Job, Part>,
+  process: concurrent fn(Job, Int) -> Part,
+  body: concurrent fn() -> R fails E,
+) -> R fails E uses tasks, Clock, Timer {
+  pool.open()
+  (_, result) = tasks.all(
+    // Core 0 is this thread, and is left to `body`.
+    () => cores.each(pool.threads() + 1, core => if core > 0 { serve(pool, core - 1, process) }),
+    () => {
+      value = body()
+      pool.close()
+      value
+    },
+  )
+
+  result
+}
+
+// Has the pool process slices 0 to `slices - 1` of a job, and waits for all of them.
+pub fn call<Job: Owned, Part: Owned>(
+  pool: port Pool<Job, Part>,
+  take job: Job,
+  slices: Size,
+) -> Reply<Part> fails Unanswered uses tasks, Clock {
+  if slices == 0 {
+    return Reply { parts: [], queue_time: 0s, run_time: 0s, thread_time: 0s, most_threads: 0 }
+  }
+
+  answered = tasks.Notify.new()
+  id = pool.submit(Frozen.of(job), slices, answered) else fail :not_running
+  :ok(request) = answered.wait_for_item(() => pool.collect(id)) else fail :canceled
+  reply_to(request)
+}
+
+fn reply_to<Job: Owned, Part: Owned>(take request: Request<Job, Part>) -> Reply<Part> {
+  Outcome { run, ended } = copy request.outcome else panic("only an ended request is collected")
+  var parts = List<Part>()
+  parts.reserve(request.parts.size)
+  for part in take request.parts { parts.push(take part else panic("every slice has its part")) }
+  Reply {
+    parts,
+    queue_time: run.started - request.arrived,
+    run_time: ended - run.started,
+    thread_time: run.thread_time,
+    most_threads: run.most_threads,
+  }
+}
+
+// One thread's loop. It takes the pool's lock once for each slice, to hand in a part and get the
+// next.
+fn serve<Job: Owned, Part: Owned>(
+  pool: port Pool<Job, Part>,
+  thread: Thread,
+  process: concurrent fn(Job, Int) -> Part,
+) {
+  var order = pool.report(thread)
+  loop {
+    order = match order {
+      :process(turn, job) => pool.hand_in(thread, turn, process(job.value, turn.slice))
+      :sleep(bell, alarm) => {
+        sleep(bell, alarm)
+
+        // A canceled thread can't sleep. Once the pool is closed, it isn't asked to.
+        if tasks.is_canceled() { pool.close() }
+        pool.report(thread)
+      }
+      :stop => return
+    }
+  }
+}
+
+fn sleep(bell: tasks.Notify, alarm: MonotonicTime) {
+  if alarm == no_alarm {
+    _ = bell.wait()
+  } else {
+    // `bell.wait` would round the time up to a millisecond, which is longer than many requests.
+    _ = tasks.cancel_on_wake(bell, () => Timer.sleep(alarm - Clock.monotonic()))
+  }
+}
+
+// The methods below run under the pool's lock. They read the clock there too, so that the scheduler
+// never sees time go backward.
+
+internal fn Pool.open(edit self) { @is_running = true }
+
+// Refuses new requests. Each thread stops as soon as it finds nothing to do.
+internal fn Pool.close(edit self) uses tasks {
+  @is_running = false
+  while @sleepers.next_to_wake(@bells.size, no_alarm) is some(thread) { @bells[thread].wake_all() }
+}
+
+internal fn Pool.submit(
+  edit self,
+  take job: Frozen<Job>,
+  slices: SliceCount,
+  answered: tasks.Notify,
+) -> RequestId? uses Clock, tasks {
+  if not @is_running { return none }
+  now = Clock.monotonic()
+  id = @scheduler.add(slices)
+  @requests[id] = Request { job, arrived: now, answered }
+  @wake_threads(now)
+  id
+}
+
+// Removes and returns a request once it has ended.
+internal fn Pool.collect(edit self, id: RequestId) -> Request<Job, Part>? {
+  if @request(id).outcome is none { none } else { @requests.swap_remove(id) }
+}
+
+// Takes in a thread that has just started or woken.
+internal fn Pool.report(edit self, thread: Thread) -> Order<Job> uses Clock, tasks {
+  @sleepers.get_up(thread)
+  @order_for(thread, Clock.monotonic())
+}
+
+internal fn Pool.hand_in(edit self, thread: Thread, turn: Turn, take part: Part) -> Order<Job>
+    uses Clock, tasks {
+  now = Clock.monotonic()
+  after = @scheduler.finish(turn, now)
+  edit request = @request(turn.request)
+  while request.parts.size <= turn.slice { request.parts.push(none) }
+  request.parts[turn.slice] = part
+  match after {
+    // This opens no place for another thread, so there's nobody to wake.
+    :continues(next) => return :process(next, request.job)
+    :leaves => {}
+    :completes(run) => {
+      request.outcome = Outcome { run, ended: now }
+      request.answered.wake_all()
+    }
+  }
+
+  @order_for(thread, now)
+}
+
+fn Pool.order_for(edit self, thread: Thread, now: MonotonicTime) -> Order<Job> {
+  if @scheduler.assign(now) is some(turn) {
+    @wake_threads(now)
+    :process(turn, @request(turn.request).job)
+  } else if @is_running {
+    :sleep(@bells[thread], @sleepers.lie_down(thread, @scheduler.next_helper_time()))
+  } else {
+    :stop
+  }
+}
+
+// Call this after any change that may open a place, or bring a helper's time forward.
+fn Pool.wake_threads(edit self, now: MonotonicTime) {
+  if @sleepers.is_empty() { return }
+  openings = @scheduler.openings(now)
+  due = @scheduler.next_helper_time()
+  while @sleepers.next_to_wake(openings, due) is some(thread) { @bells[thread].wake_all() }
+}
+
+fn Pool.request(self, id: RequestId) -> edit Request<Job, Part> {
+  @requests.get(id) else panic("a request stays until it has ended and been collected")
+}
