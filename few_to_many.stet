@@ -36,14 +36,17 @@ pub data Reply<Part> {
   most_threads: Size,
 }
 
-// Why a call has no reply.
-pub type Unanswered = not_running | canceled
+// Why a call has no reply. If its caller is canceled or reaches a deadline, a request that hasn't
+// started is `withdrawn`, and none of its slices is processed. One that has is `abandoned`, and all
+// of them still are.
+pub type Unanswered = not_running | withdrawn | abandoned
 
 Unanswered is Shown {
   fn text(self) -> Text {
     match self {
       :not_running => "the pool isn't running"
-      :canceled => "the caller gave up"
+      :withdrawn => "the caller gave up before the request started"
+      :abandoned => "the caller gave up after the request started"
     }
   }
 }
@@ -56,6 +59,8 @@ pub port type Pool<Job: Owned, Part: Owned> {
   // Each thread has its own, so that a wake disturbs no other.
   bells: List<tasks.Notify>,
   requests: Map<RequestId, Request<Job, Part>> = Map(),
+  // Once there are this many requests, it's time to look for those whose callers were stopped.
+  sweep_at: Size = 1,
   is_running: Bool = false,
 }
 
@@ -64,7 +69,9 @@ pub port type Pool<Job: Owned, Part: Owned> {
 type Request<Job: Owned, Part: Owned> {
   job: Frozen<Job>,
   arrived: MonotonicTime,
+  caller: tasks.UnitId,
   answered: tasks.Notify,
+  is_abandoned: Bool = false,
   parts: List<Part?> = [],
   outcome: Outcome? = none,
 }
@@ -120,9 +127,10 @@ pub fn call<Job: Owned, Part: Owned>(
     return Reply { parts: [], queue_time: 0s, run_time: 0s, thread_time: 0s, most_threads: 0 }
   }
 
+  if not tasks.may_wait() { fail :withdrawn }
   answered = tasks.Notify.new()
   id = pool.submit(Frozen.of(job), slices, answered) else fail :not_running
-  :ok(request) = answered.wait_for_item(() => pool.collect(id)) else fail :canceled
+  :ok(request) = answered.wait_for_item(() => pool.collect(id)) else fail pool.give_up(id)
   reply_to(request)
 }
 
@@ -192,10 +200,33 @@ internal fn Pool.submit(
   if not @is_running { return none }
   now = Clock.monotonic()
   id = @scheduler.add(slices)
-  @requests[id] = Request { job, arrived: now, answered }
+  @requests[id] = Request { job, arrived: now, caller: tasks.current_unit(), answered }
   @wake_threads(now)
+  if @requests.size >= @sweep_at { @sweep() }
   id
 }
+
+// A caller that's stopped by a panic or a limit never collects its reply, or gives up. Sweeping
+// each time that the requests double bounds what those leave behind, at a constant cost for each
+// request.
+fn Pool.sweep(edit self) {
+  @requests.retain((_, request) => request.outcome is none or not request.caller.has_ended())
+  @sweep_at = 2 * @requests.size + 1
+}
+
+internal fn Pool.give_up(edit self, id: RequestId) -> Unanswered uses tasks, Clock {
+  if @scheduler.withdraw(id) {
+    _ = @requests.swap_remove(id)
+    @wake_threads(Clock.monotonic())  // The load has fallen.
+    return :withdrawn
+  }
+
+  if @collect(id) is none { @request(id).is_abandoned = true }
+  :abandoned
+}
+
+// Returns the number of requests that the pool holds memory for.
+internal fn Pool.held_count(self) -> Int uses nothing { @requests.size }
 
 // Removes and returns a request once it has ended.
 internal fn Pool.collect(edit self, id: RequestId) -> Request<Job, Part>? {
@@ -219,6 +250,7 @@ internal fn Pool.hand_in(edit self, thread: Thread, turn: Turn, take part: Part)
     // This opens no place for another thread, so there's nobody to wake.
     :continues(next) => return :process(next, request.job)
     :leaves => {}
+    :completes(_) if request.is_abandoned => _ = @requests.swap_remove(turn.request)
     :completes(run) => {
       request.outcome = Outcome { run, ended: now }
       request.answered.wake_all()

@@ -6,11 +6,23 @@ type Stamp = (Int, Int)
 
 locked port Naps = Pool<Nap, Stamp>
 
+// Lists each slice as it begins.
+locked port Begun = Journal { add, all }
+
+type Journal { stamps: List<Stamp> = [] }
+
+fn Journal.add(edit self, stamp: Stamp) { @stamps.push(stamp) }
+
+fn Journal.all(self) -> List<Stamp> { @stamps }
+
+with Begun = Journal {}
+
 fn pool(threads: ThreadCount, take rows: List<Ages>) -> Pool<Nap, Stamp> {
   Pool.new(threads, Table { rows })
 }
 
 fn nap(job: Nap, slice: Int) -> Stamp {
+  Begun.add((job.name, slice))
   _ = tasks.sleep(job.slice_time)
   (job.name, slice)
 }
@@ -84,4 +96,64 @@ test "run stops its threads if its body fails" with Naps = pool(2, []) {
   }) fails Oops {}
 
   expect ask(1, 1) fails :not_running
+}
+
+// Returns why a request that arrives after `delay` had no reply within `patience`.
+fn refusal(name: Int, slices: Size, delay: Duration, patience: Duration) -> Unanswered? {
+  _ = tasks.sleep(delay)
+  _ = tasks.limit_waits(patience, () => ask(name, slices)) catch why { return why }
+  none
+}
+
+test "a request whose caller gives up is processed in full or not at all" with Naps = pool(1, []) {
+  sim.set_max_delay(0ms)
+  refusals = run(
+    Naps,
+    nap,
+    () => tasks.all(
+      () => refusal(1, 5, 0s, 15ms),
+      () => refusal(2, 5, 1ms, 15ms),
+      () => refusal(3, 2, 2ms, 1s),
+      () => refusal(4, 1, 1s, 0s),
+    ),
+  )
+
+  expect refusals == (:abandoned, :withdrawn, none, :withdrawn)
+  expect Begun.all() == stamps(1, 5) + stamps(3, 2)
+  expect Naps.held_count() == 0
+}
+
+test "run waits for an abandoned request" with Naps = pool(2, [[0s]]) {
+  sim.set_max_delay(0ms)
+  expect run(Naps, nap, () => refusal(1, 9, 0s, 15ms)) == :abandoned
+  expect Begun.all() == stamps(1, 9) and Naps.load() == 0
+}
+
+test "a deadline around run stops the pool" with Naps = pool(3, [[0s]]) {
+  sim.set_max_delay(0ms)
+  expect tasks.limit_waits(15ms, () => run(Naps, nap, () => ask(1, 9))) fails :abandoned
+  expect Begun.all() == stamps(1, 9) and Naps.held_count() == 0
+}
+
+fn ask_and_panic(name: Int) {
+  _ = tasks.all(
+    () => ask(name, 2),
+    () => {
+      _ = tasks.sleep(1ms)
+      if name >= 0 { panic("the caller has a bug") }
+    },
+  )
+}
+
+test "replies to callers that panicked don't pile up" with Naps = pool(1, []) {
+  sim.set_max_delay(0ms)
+  sim.allow_panics(30)
+  run(Naps, nap, () => {
+    for name in 0..30 {
+      tasks.isolated(() => ask_and_panic(name)) catch tasks.StopReport(_) {}
+      _ = tasks.sleep(1s)
+    }
+  })
+
+  expect Begun.all().size == 60 and Naps.held_count() <= 2
 }
