@@ -1,0 +1,162 @@
+// Runs many callers at once against the pool, as a user would, and checks the rules against a
+// record of when each slice ran.
+
+import few_to_many { Pool, Reply, Table, Unanswered, call, run }
+import sim
+import tasks
+
+// Times are counted in ticks of 10 ms.
+type Ticks = Int where 1 <= it <= 8
+data Order { arrives: Ticks, slices: Ticks, slice_time: Ticks }
+type Orders = List<Order> where it.size <= 6
+type Threads = Int where 1 <= it <= 5
+
+data Job { name: Int, slice_time: Duration }
+data Span { name: Int, slice: Int, began: MonotonicTime, ended: MonotonicTime }
+
+type Journal { spans: List<Span> = [] }
+
+fn Journal.add(edit self, span: Span) { @spans.push(span) }
+
+fn Journal.all(self) -> List<Span> { @spans }
+
+locked port Jobs = Pool<Job, Span>
+locked port Record = Journal { add, all }
+
+with Record = Journal {}
+
+// No row allows more than the one before, so a lower bound on the load gives an upper one on
+// helpers.
+const rows: List<List<Int>> = [[0, 1, 3, 6], [2, 2, 9], [5]]
+
+fn new_pool(threads: Threads) -> Pool<Job, Span> {
+  Pool.new(threads, Table { rows: rows.map(row => few_to_many.Ages(row.map(age => 10ms * age))) })
+}
+
+fn allowed(load: Int, age: Duration) -> Int {
+  row = rows.get(load - 1) else return 0
+  row.count(ticks => 10ms * ticks <= age)
+}
+
+fn process(job: Job, slice: Int) -> Span {
+  began = Clock.monotonic()
+  _ = tasks.sleep(job.slice_time)
+  span = Span { name: job.name, slice, began, ended: Clock.monotonic() }
+  Record.add(span)
+  span
+}
+
+fn send(name: Int, order: Order) -> Reply<Span> {
+  _ = tasks.sleep(10ms * order.arrives)
+  reply = call(Jobs, Job { name, slice_time: 10ms * order.slice_time }, order.slices)
+  expect reply.parts == spans_of(name)
+  expect reply.parts.map(span => span.slice) == List.filled_by(order.slices, slice => slice)
+  reply
+}
+
+fn spans_of(name: Int) -> List<Span> {
+  Record.all().filter(span => span.name == name).sorted_by(span => span.slice)
+}
+
+// A request's life, as its caller and its slices saw it.
+data Life {
+  arrived: MonotonicTime,
+  started: MonotonicTime,
+  ended: MonotonicTime,
+  spans: List<Span>,
+}
+
+fn life_of(name: Int, arrived: MonotonicTime) -> Life {
+  spans = spans_of(name)
+  last = spans.max_by(span => span.ended) else panic("a request has a slice")
+  Life { arrived, started: spans[0].began, ended: last.ended, spans }
+}
+
+fn Life.threads_at(self, time: MonotonicTime) -> Int {
+  @spans.count(span => span.began <= time < span.ended)
+}
+
+// The first thread goes from one slice to the next, so any other slice that begins is a helper's.
+fn Life.gains_helper_at(self, time: MonotonicTime) -> Bool {
+  may_be_first = time == @started or @spans.any(span => span.ended == time)
+  @spans.count(span => span.began == time) > Int(may_be_first)
+}
+
+// Events at one tick come in any order, so this counts only the requests that span it.
+fn check_helpers(lives: [Life], time: MonotonicTime) {
+  for life in lives {
+    if not life.gains_helper_at(time) { continue }
+    expect not lives.any(other => other.arrived < time < other.started)
+    load = lives.count(other => other == life or other.arrived < time < other.ended)
+    expect life.threads_at(time) - 1 <= allowed(load, time - life.started)
+  }
+}
+
+fn check_nobody_oversleeps(lives: [Life], threads: Threads, time: MonotonicTime) {
+  busy = lives.sum(life => life.threads_at(time))
+  expect busy <= threads
+  if busy == threads { return }
+  present = lives.filter(life => life.arrived <= time < life.ended)
+  for life in present {
+    expect life.started <= time
+    if life.spans.any(span => span.began > time) {
+      expect life.threads_at(time) - 1 >= allowed(present.size, time - life.started)
+    }
+  }
+}
+
+test "helpers come when the table says, and never ahead of a newcomer" (
+  threads: Threads,
+  orders: Orders,
+) {
+  sim.set_max_delay(0ms)
+  start = Clock.monotonic()
+  with Jobs = new_pool(threads) {
+    _ = run(Jobs, process, () => tasks.map_index(orders.size, name => send(name, orders[name])))
+  }
+
+  lives = List.filled_by(orders.size, name => life_of(name, start + 10ms * orders[name].arrives))
+  for tick in 0..=(Clock.monotonic() - start) / 10ms {
+    check_helpers(lives, start + 10ms * tick)
+    check_nobody_oversleeps(lives, threads, start + 10ms * tick)
+  }
+
+  expect lives.all(a => lives.all(b => a.arrived >= b.arrived or a.started <= b.started))
+}
+
+const crowd: List<Order> = [
+  Order { arrives: 1, slices: 8, slice_time: 2 },
+  Order { arrives: 1, slices: 1, slice_time: 1 },
+  Order { arrives: 3, slices: 3, slice_time: 1 },
+  Order { arrives: 3, slices: 2, slice_time: 4 },
+]
+
+test "in any order of threads, each caller gets its own slices, once" with Jobs = new_pool(3) {
+  replies = simulate(
+    only: [],
+    () => run(Jobs, process, () => tasks.map_index(crowd.size, name => send(name, crowd[name]))),
+  )
+
+  expect replies.size == crowd.size and Record.all().size == 14
+}
+
+test "whenever callers give up, no request is half processed" with Jobs = new_pool(2) {
+  refusals = simulate(only: [], () => run(Jobs, process, () => tasks.map_index(crowd.size, name => {
+    _ = tasks.limit_waits(
+      1ms * Sim.below(150),
+      () => send(name, crowd[name]),
+    ) catch Unanswered(why) {
+      return some(why)
+    }
+
+    none
+  })))
+
+  for name, refusal in refusals {
+    expect refusal != :not_running
+    slices = if refusal == :withdrawn { 0 } else { crowd[name].slices }
+    expect spans_of(name).map(span => span.slice) == List.filled_by(slices, slice => slice)
+  }
+
+  expect Jobs.load() == 0
+}
