@@ -13,15 +13,24 @@ pub module
 import cores
 import tasks
 import ./helper_table
+import ./planner
 import ./scheduler { RequestId, Run, Scheduler, SliceCount, Turn }
 import ./sleepers { Sleepers, Thread, no_alarm }
 
 pub type Table = helper_table.Table
 pub type Ages = helper_table.Ages
 pub type Load = helper_table.Load
+pub type ThreadCount = helper_table.ThreadCount
+pub type Demand = planner.Demand
+pub type Goal = planner.Goal
+pub type Share = planner.Share
+pub type BadDemand = planner.BadDemand
 
-// A program can start 256 threads, and the pool leaves one of them to its callers.
-pub type ThreadCount = Int where 1 <= it <= 255
+// Builds the table that keeps the slowest of the sampled requests shortest, at each load.
+pub fn plan(demand: Demand, threads: ThreadCount, goal: Goal = Goal {}) -> Table fails BadDemand
+    uses nothing {
+  planner.plan(demand, threads, goal)
+}
 
 pub data Reply<Part> {
   // Each slice's result, in the order of the slices.
