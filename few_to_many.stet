@@ -13,6 +13,7 @@ pub module
 import cores
 import tasks
 import ./helper_table
+import ./measuring
 import ./planner
 import ./scheduler { RequestId, Run, Scheduler, SliceCount, Turn }
 import ./sleepers { Sleepers, Thread, no_alarm }
@@ -103,6 +104,14 @@ pub fn Pool.threads(self) -> ThreadCount uses nothing { @bells.size }
 // Returns the number of requests that are waiting or running.
 pub fn Pool.load(self) -> Int uses nothing { @scheduler.load() }
 
+pub fn Pool.table(self) -> Table uses nothing { @scheduler.table }
+
+// Puts a new table in force at once, for running requests too.
+pub fn Pool.set_table(edit self, take table: Table) uses tasks, Clock {
+  @scheduler.table = table
+  @wake_threads(Clock.monotonic())
+}
+
 // Starts the pool's threads, and runs `body` on this one. They call `process(job, slice)` for each
 // slice of each request. It returns what `body` does, once every request in the pool has ended.
 //
@@ -141,6 +150,26 @@ pub fn call<Job: Owned, Part: Owned>(
   id = pool.submit(Frozen.of(job), slices, answered) else fail :not_running
   :ok(request) = answered.wait_for_item(() => pool.collect(id)) else fail pool.give_up(id)
   reply_to(request)
+}
+
+// Times each job on one thread, and then the slowest tenth of them with each number of helpers. It
+// uses tables of its own meanwhile, so call it inside `run` while the pool has no other requests.
+pub fn measure<Job: Owned + Copy, Part: Owned>(
+  pool: port Pool<Job, Part>,
+  jobs: [Job],
+  slices_of: fn(Job) -> Size,
+) -> Demand fails Unanswered uses tasks, Clock {
+  previous = pool.table()
+  demand = measuring.measure(jobs.size, pool.threads(), (at, helpers) => {
+    pool.set_table(Table { rows: [List.filled(helpers, 0s)] })
+    call(pool, jobs[at], slices_of(jobs[at])).run_time
+  }) catch why {
+    pool.set_table(previous)
+    fail why
+  }
+
+  pool.set_table(previous)
+  demand
 }
 
 fn reply_to<Job: Owned, Part: Owned>(take request: Request<Job, Part>) -> Reply<Part> {

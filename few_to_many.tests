@@ -157,3 +157,42 @@ test "replies to callers that panicked don't pile up" with Naps = pool(1, []) {
 
   expect Begun.all().size == 60 and Naps.held_count() <= 2
 }
+
+test "a new table applies to a request that's running" with Naps = pool(2, []) {
+  sim.set_max_delay(0ms)
+  (reply, _) = run(
+    Naps,
+    nap,
+    () => tasks.all(
+      () => ask(1, 2, 1s),
+      () => {
+        _ = tasks.sleep(30ms)
+        Naps.set_table(Table { rows: [[40ms]] })
+      },
+    ),
+  )
+
+  expect reply.run_time == 1040ms
+}
+
+// These jobs have as many slices as their name says.
+fn measure_naps(names: [Size]) -> Demand {
+  measure(Naps, names.map(name => Nap { name, slice_time: 125ms }), job => job.name)
+}
+
+test "measure finds durations, and the slowest job's speedups" with Naps = pool(4, [[7ms]]) {
+  sim.set_max_delay(0ms)
+  demand = run(Naps, nap, () => measure_naps([1, 6, 2]))
+  expect demand == Demand { durations: [125ms, 750ms, 250ms], speedups: [2.0, 3.0, 3.0] }
+  expect Naps.table().rows == [[7ms]]
+}
+
+test "measure puts the table back if it's cut short" with Naps = pool(2, [[7ms]]) {
+  expect run(Naps, nap, () => tasks.limit_waits(200ms, () => measure_naps([6]))) fails :abandoned
+  expect Naps.table().rows == [[7ms]]
+}
+
+test "jobs that take no time have no speedups" with Naps = pool(2, []) {
+  expect run(Naps, nap, () => measure_naps([0])) == Demand { durations: [0s], speedups: [] }
+  expect run(Naps, nap, () => measure_naps([])) == Demand { durations: [], speedups: [] }
+}
