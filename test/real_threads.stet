@@ -1,0 +1,118 @@
+// Runs the pool on real threads, where a lost wake or a race would show as a hang or a wrong count.
+
+import few_to_many { Pool, Table, ThreadCount, Unanswered }
+import random
+import tasks
+
+data Job { id: Int, label: Text }
+
+// Counts how often each job's slices were processed.
+type Tally { counts: Map<(Int, Int), Int> = Map() }
+
+fn Tally.add(edit self, id: Int, slice: Int) { @counts.increment((id, slice)) }
+
+fn Tally.of(self, id: Int, slice: Int) -> Int { @counts.get((id, slice)) else 0 }
+
+locked port Processed = Tally { add, of }
+locked port Jobs = Pool<Job, Text>
+
+// What a caller was told, and so how often each of its slices should have been processed.
+data Expected { id: Int, slices: Size, times: Int }
+
+fn main() {
+  for (threads, callers) in [(1, 8), (4, 1), (4, 3), (4, 200), (255, 20)] {
+    crowd(threads, callers)
+  }
+
+  one_large_request()
+  helper_joins_a_busy_thread()
+}
+
+fn process(job: Job, slice: Int) -> Text {
+  Processed.add(job.id, slice)
+  spin(1us * (job.id % 7 * 3))
+  "{job.label}/{slice}"
+}
+
+fn spin(time: Duration) {
+  end = Clock.monotonic() + time
+  while Clock.monotonic() < end {}
+}
+
+fn ensure(holds: Bool, rule: Str) {
+  if not holds { panic("broken: {rule}") }
+}
+
+fn crowd(threads: ThreadCount, callers: Size) {
+  table = Table { rows: [[0s, 20us, 100us], [50us, 50us], [100us]] }
+  each_sends = 4000 / callers
+  with Jobs = Pool<Job, Text>.new(threads, table), Processed = Tally {} {
+    told = few_to_many.run(Jobs, process, () => tasks.map_index(callers, caller => {
+      var rng = random.new(u64(caller))
+      List.filled_by(each_sends, turn => send(caller * each_sends + turn, edit rng))
+    }))
+
+    for Expected { id, slices, times } in told.flatten() {
+      for slice in 0..slices {
+        ensure(Processed.of(id, slice) == times, "each slice runs once")
+      }
+    }
+
+    ensure(Jobs.load() == 0, "the pool drains")
+  }
+}
+
+// One caller in ten is impatient. Each is a unit of work with its own heap, as a server's request
+// is.
+fn send(id: Int, edit rng: random.Rng) -> Expected {
+  slices = rng.between(1, 24)
+  is_impatient = rng.below(10) == 0
+  times = tasks.isolated(() => tasks.limit_waits(if is_impatient { 100us } else { 60s }, () => {
+    reply = few_to_many.call(Jobs, Job { id, label: "job {id}" }, slices) catch why {
+      ensure(is_impatient, "a patient caller gets a reply")
+      return if why is :withdrawn { 0 } else { 1 }
+    }
+
+    ensure(reply.parts == List.filled_by(slices, slice => "job {id}/{slice}"), "the reply is whole")
+    ensure(reply.most_threads <= 4, "the table limits the helpers")
+    1
+  }))
+
+  Expected { id, slices, times }
+}
+
+fn one_large_request() {
+  with Jobs = Pool<Job, Text>.new(4, Table { rows: [[1ms, 2ms, 3ms]] }) {
+    reply = few_to_many.run(
+      Jobs,
+      (_, slice) => "{slice}",
+      () => { few_to_many.call(Jobs, Job { id: 0, label: "" }, 1_000_000) },
+    )
+
+    ensure(reply.parts == List.filled_by(1_000_000, slice => "{slice}"), "the reply is whole")
+  }
+}
+
+// The first slice doesn't end until the second has begun, so only a sleeper's alarm can finish
+// this.
+fn helper_joins_a_busy_thread() {
+  with Jobs = Pool<Job, Text>.new(3, Table { rows: [[20ms]] }), Processed = Tally {} {
+    reply = few_to_many.run(Jobs, wait_for_second_slice, () => {
+      _ = tasks.sleep(50ms)  // The threads all fall asleep.
+      few_to_many.call(Jobs, Job { id: 0, label: "" }, 2)
+    })
+
+    ensure(reply.most_threads == 2 and reply.run_time >= 20ms, "the helper comes at its age")
+  }
+}
+
+fn wait_for_second_slice(job: Job, slice: Int) -> Text {
+  Processed.add(job.id, slice)
+  deadline = Clock.monotonic() + 30s
+  while Processed.of(job.id, 1) == 0 {
+    ensure(Clock.monotonic() < deadline, "a helper joins in the middle of a slice")
+    spin(100us)
+  }
+
+  ""
+}
