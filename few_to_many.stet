@@ -2,15 +2,18 @@
 //
 //     locked port Renders = few_to_many.Pool<View, Band>
 //
-//     with Renders = few_to_many.Pool<View, Band>.new(4, table) {
-//       few_to_many.run(Renders, render_band, () => {
+//     with Renders = few_to_many.Pool<View, Band>.new(table) {
+//       cores.each(threads + 1, core => {
+//         if core > 0 { return few_to_many.serve(Renders, render_band) }
 //         bands = few_to_many.call(Renders, view, 64).parts  // From any number of tasks.
+//         Renders.close()
 //       })
 //     }
+//
+// The program starts the threads, since a package that did would have to be trusted.
 
 pub module
 
-import cores
 import tasks
 import ./helper_table
 import ./measuring
@@ -49,12 +52,12 @@ pub data Reply<Part> {
 // Why a call has no reply. If its caller is canceled or reaches a deadline, a request that hasn't
 // started is `withdrawn`, and none of its slices is processed. One that has is `abandoned`, and all
 // of them still are.
-pub type Unanswered = not_running | withdrawn | abandoned
+pub type Unanswered = closed | withdrawn | abandoned
 
 Unanswered is Shown {
   fn text(self) -> Text {
     match self {
-      :not_running => "the pool isn't running"
+      :closed => "the pool is closed"
       :withdrawn => "the caller gave up before the request started"
       :abandoned => "the caller gave up after the request started"
     }
@@ -62,16 +65,16 @@ Unanswered is Shown {
 }
 
 // A Job is what a caller asks for, and a Part is the result of one of its slices. Make a `locked
-// port` from this type, and pass the port to `run` and `call`.
+// port` from this type, and pass the port to `serve` and `call`.
 pub port type Pool<Job: Owned, Part: Owned> {
   scheduler: Scheduler,
   sleepers: Sleepers,
   // Each thread has its own, so that a wake disturbs no other.
-  bells: List<tasks.Notify>,
+  bells: List<tasks.Notify> = [],
   requests: Map<RequestId, Request<Job, Part>> = Map(),
   // Once there are this many requests, it's time to look for those whose callers were stopped.
   sweep_at: Size = 1,
-  is_running: Bool = false,
+  is_open: Bool = true,
 }
 
 // A request stays until its caller collects it. `parts` reaches as far as the last slice that's
@@ -91,15 +94,9 @@ type Outcome { run: Run, ended: MonotonicTime }
 // What the pool tells a thread to do next.
 type Order<Job: Owned> = process(Turn, Frozen<Job>) | sleep(tasks.Notify, MonotonicTime) | stop
 
-pub fn Pool.new(threads: ThreadCount, take table: Table) -> Pool<Job, Part> uses tasks {
-  Pool {
-    scheduler: Scheduler.new(table),
-    sleepers: Sleepers.new(),
-    bells: List.filled_by(threads, _ => tasks.Notify.new()),
-  }
+pub fn Pool.new(take table: Table) -> Pool<Job, Part> uses nothing {
+  Pool { scheduler: Scheduler.new(table), sleepers: Sleepers.new() }
 }
-
-pub fn Pool.threads(self) -> ThreadCount uses nothing { @bells.size }
 
 // Returns the number of requests that are waiting or running.
 pub fn Pool.load(self) -> Int uses nothing { @scheduler.load() }
@@ -112,27 +109,33 @@ pub fn Pool.set_table(edit self, take table: Table) uses tasks, Clock {
   @wake_threads(Clock.monotonic())
 }
 
-// Starts the pool's threads, and runs `body` on this one. They call `process(job, slice)` for each
-// slice of each request. It returns what `body` does, once every request in the pool has ended.
-//
-// Like `cores.each`, it has to be called from main's own task.
-pub fn run<Job: Owned, Part: Owned, R: Owned, E>(
-  pool: port Pool<Job, Part>,
-  process: concurrent fn(Job, Int) -> Part,
-  body: concurrent fn() -> R fails E,
-) -> R fails E uses tasks, Clock, Timer {
-  pool.open()
-  (_, result) = tasks.all(
-    // Core 0 is this thread, and is left to `body`.
-    () => cores.each(pool.threads() + 1, core => if core > 0 { serve(pool, core - 1, process) }),
-    () => {
-      value = body()
-      pool.close()
-      value
-    },
-  )
+// Refuses new requests. Those in the pool still run to their end, and each call of `serve` returns
+// as soon as it finds nothing to do.
+pub fn Pool.close(edit self) uses tasks {
+  @is_open = false
+  while @sleepers.next_to_wake(@bells.size, no_alarm) is some(thread) { @bells[thread].wake_all() }
+}
 
-  result
+// Makes this thread one of the pool's, until the pool is closed. It calls `process(job, slice)` for
+// each slice that it's given, and should have its core to itself. A cancel closes the pool.
+pub fn serve<Job: Owned, Part: Owned>(pool: port Pool<Job, Part>, process: fn(Job, Int) -> Part)
+    uses tasks, Clock, Timer {
+  thread = pool.enlist()
+  var order = pool.report(thread)
+  loop {
+    order = match order {
+      // A slice takes the pool's lock only once, to hand in its part and get the next order.
+      :process(turn, job) => pool.hand_in(thread, turn, process(job.value, turn.slice))
+      :sleep(bell, alarm) => {
+        sleep(bell, alarm)
+
+        // A canceled thread can't sleep. Once the pool is closed, it isn't asked to.
+        if tasks.is_canceled() { pool.close() }
+        pool.report(thread)
+      }
+      :stop => return
+    }
+  }
 }
 
 // Has the pool process slices 0 to `slices - 1` of a job, and waits for all of them.
@@ -142,25 +145,27 @@ pub fn call<Job: Owned, Part: Owned>(
   slices: Size,
 ) -> Reply<Part> fails Unanswered uses tasks, Clock {
   if slices == 0 {
+    if not pool.accepts_requests() { fail :closed }
     return Reply { parts: [], queue_time: 0s, run_time: 0s, thread_time: 0s, most_threads: 0 }
   }
 
   if not tasks.may_wait() { fail :withdrawn }
   answered = tasks.Notify.new()
-  id = pool.submit(Frozen.of(job), slices, answered) else fail :not_running
+  id = pool.submit(Frozen.of(job), slices, answered) else fail :closed
   :ok(request) = answered.wait_for_item(() => pool.collect(id)) else fail pool.give_up(id)
   reply_to(request)
 }
 
-// Times each job on one thread, and then the slowest tenth of them with each number of helpers. It
-// uses tables of its own meanwhile, so call it inside `run` while the pool has no other requests.
+// Times each job on one thread, and then the slowest tenth of them on each number of threads up to
+// `threads`. It uses tables of its own meanwhile, so call it while the pool has no other requests.
 pub fn measure<Job: Owned + Copy, Part: Owned>(
   pool: port Pool<Job, Part>,
+  threads: ThreadCount,
   jobs: [Job],
   slices_of: fn(Job) -> Size,
 ) -> Demand fails Unanswered uses tasks, Clock {
   previous = pool.table()
-  demand = measuring.measure(jobs.size, pool.threads(), (at, helpers) => {
+  demand = measuring.measure(jobs.size, threads, (at, helpers) => {
     pool.set_table(Table { rows: [List.filled(helpers, 0s)] })
     call(pool, jobs[at], slices_of(jobs[at])).run_time
   }) catch why {
@@ -186,29 +191,6 @@ fn reply_to<Job: Owned, Part: Owned>(take request: Request<Job, Part>) -> Reply<
   }
 }
 
-// One thread's loop. It takes the pool's lock once for each slice, to hand in a part and get the
-// next.
-fn serve<Job: Owned, Part: Owned>(
-  pool: port Pool<Job, Part>,
-  thread: Thread,
-  process: concurrent fn(Job, Int) -> Part,
-) {
-  var order = pool.report(thread)
-  loop {
-    order = match order {
-      :process(turn, job) => pool.hand_in(thread, turn, process(job.value, turn.slice))
-      :sleep(bell, alarm) => {
-        sleep(bell, alarm)
-
-        // A canceled thread can't sleep. Once the pool is closed, it isn't asked to.
-        if tasks.is_canceled() { pool.close() }
-        pool.report(thread)
-      }
-      :stop => return
-    }
-  }
-}
-
 fn sleep(bell: tasks.Notify, alarm: MonotonicTime) {
   if alarm == no_alarm {
     _ = bell.wait()
@@ -221,12 +203,11 @@ fn sleep(bell: tasks.Notify, alarm: MonotonicTime) {
 // The methods below run under the pool's lock. They read the clock there too, so that the scheduler
 // never sees time go backward.
 
-internal fn Pool.open(edit self) { @is_running = true }
+internal fn Pool.accepts_requests(self) -> Bool uses nothing { @is_open }
 
-// Refuses new requests. Each thread stops as soon as it finds nothing to do.
-internal fn Pool.close(edit self) uses tasks {
-  @is_running = false
-  while @sleepers.next_to_wake(@bells.size, no_alarm) is some(thread) { @bells[thread].wake_all() }
+internal fn Pool.enlist(edit self) -> Thread uses tasks {
+  @bells.push(tasks.Notify.new())
+  @bells.size - 1
 }
 
 internal fn Pool.submit(
@@ -235,7 +216,7 @@ internal fn Pool.submit(
   slices: SliceCount,
   answered: tasks.Notify,
 ) -> RequestId? uses Clock, tasks {
-  if not @is_running { return none }
+  if not @is_open { return none }
   now = Clock.monotonic()
   id = @scheduler.add(slices)
   @requests[id] = Request { job, arrived: now, caller: tasks.current_unit(), answered }
@@ -302,7 +283,7 @@ fn Pool.order_for(edit self, thread: Thread, now: MonotonicTime) -> Order<Job> {
   if @scheduler.assign(now) is some(turn) {
     @wake_threads(now)
     :process(turn, @request(turn.request).job)
-  } else if @is_running {
+  } else if @is_open {
     :sleep(@bells[thread], @sleepers.lie_down(thread, @scheduler.next_helper_time()))
   } else {
     :stop

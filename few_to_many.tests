@@ -1,4 +1,5 @@
 import sim
+import ./tests/serving { run }
 
 // Each slice of a job sleeps for `slice_time`, and returns the job's name and its own number.
 data Nap { name: Int, slice_time: Duration }
@@ -17,9 +18,7 @@ fn Journal.all(self) -> List<Stamp> { @stamps }
 
 with Begun = Journal {}
 
-fn pool(threads: ThreadCount, take rows: List<Ages>) -> Pool<Nap, Stamp> {
-  Pool.new(threads, Table { rows })
-}
+fn pool(take rows: List<Ages>) -> Pool<Nap, Stamp> { Pool.new(Table { rows }) }
 
 fn nap(job: Nap, slice: Int) -> Stamp {
   Begun.add((job.name, slice))
@@ -33,9 +32,9 @@ fn ask(name: Int, slices: Size, slice_time: Duration = 10ms) -> Reply<Stamp> {
 
 fn stamps(name: Int, slices: Size) -> List<Stamp> { List.filled_by(slices, slice => (name, slice)) }
 
-test "a quick request stays on one thread" with Naps = pool(4, [[50ms, 50ms]]) {
+test "a quick request stays on one thread" with Naps = pool([[50ms, 50ms]]) {
   sim.set_max_delay(0ms)
-  reply = run(Naps, nap, () => ask(7, 4))
+  reply = run(Naps, 4, nap, () => ask(7, 4))
   expect reply == Reply {
     parts: stamps(7, 4),
     queue_time: 0s,
@@ -45,18 +44,18 @@ test "a quick request stays on one thread" with Naps = pool(4, [[50ms, 50ms]]) {
   }
 }
 
-test "a helper joins on time, even in the middle of a long slice"
-    with Naps = pool(4, [[5ms, 20ms]]) {
+test "a helper joins on time, even in the middle of a long slice" with Naps = pool([[5ms, 20ms]]) {
   sim.set_max_delay(0ms)
-  replies = run(Naps, nap, () => [ask(1, 2, 1s), ask(2, 3, 1s), ask(3, 4, 1s)])
+  replies = run(Naps, 4, nap, () => [ask(1, 2, 1s), ask(2, 3, 1s), ask(3, 4, 1s)])
   expect replies.map(reply => reply.run_time) == [1005ms, 1020ms, 2s]
   expect replies.map(reply => reply.most_threads) == [2, 3, 3]
 }
 
-test "a newcomer waits for one slice at most" with Naps = pool(2, [[0s], [0s]]) {
+test "a newcomer waits for one slice at most" with Naps = pool([[0s], [0s]]) {
   sim.set_max_delay(0ms)
   (long, quick) = run(
     Naps,
+    2,
     nap,
     () => tasks.all(
       () => ask(1, 100),
@@ -71,31 +70,44 @@ test "a newcomer waits for one slice at most" with Naps = pool(2, [[0s], [0s]]) 
   expect long.run_time == 510ms and long.parts == stamps(1, 100)
 }
 
-test "a request gains helpers when the load falls" with Naps = pool(4, [[0s, 0s, 0s], []]) {
+test "a request gains helpers when the load falls" with Naps = pool([[0s, 0s, 0s], []]) {
   sim.set_max_delay(0ms)
-  (long, _) = run(Naps, nap, () => tasks.all(() => ask(1, 5, 100ms), () => ask(2, 1, 50ms)))
+  (long, _) = run(Naps, 4, nap, () => tasks.all(() => ask(1, 5, 100ms), () => ask(2, 1, 50ms)))
   expect long.run_time == 200ms and long.most_threads == 4
 }
 
-test "a request of no slices has an empty reply" with Naps = pool(1, []) {
-  expect run(Naps, nap, () => ask(1, 0)).parts.is_empty()
+test "a request of no slices has an empty reply" with Naps = pool([]) {
+  expect run(Naps, 1, nap, () => ask(1, 0)).parts.is_empty()
 }
 
-test "a pool only takes requests while it runs, and can run again" with Naps = pool(2, []) {
-  for _ in 0..2 {
-    expect ask(1, 1) fails :not_running
-    expect run(Naps, nap, () => ask(1, 2)).parts == stamps(1, 2)
-  }
+test "a closed pool finishes its requests, and takes no more" with Naps = pool([]) {
+  sim.set_max_delay(0ms)
+  (running, waiting, _) = run(
+    Naps,
+    1,
+    nap,
+    () => tasks.all(
+      () => ask(1, 3),
+      () => ask(2, 3),
+      () => {
+        _ = tasks.sleep(5ms)
+        Naps.close()
+        expect ask(3, each(0, 1)) fails :closed
+      },
+    ),
+  )
+
+  expect running.parts == stamps(1, 3) and waiting.parts == stamps(2, 3)
 }
 
 data Oops {}
 
-test "run stops its threads if its body fails" with Naps = pool(2, []) {
-  expect run(Naps, nap, () => {
+test "the threads stop if their caller fails" with Naps = pool([]) {
+  expect run(Naps, 2, nap, () => {
     if ask(1, 1).parts.size == 1 { fail Oops {} }
   }) fails Oops {}
 
-  expect ask(1, 1) fails :not_running
+  expect ask(1, 1) fails :closed
 }
 
 // Returns why a request that arrives after `delay` had no reply within `patience`.
@@ -105,10 +117,11 @@ fn refusal(name: Int, slices: Size, delay: Duration, patience: Duration) -> Unan
   none
 }
 
-test "a request whose caller gives up is processed in full or not at all" with Naps = pool(1, []) {
+test "a request whose caller gives up is processed in full or not at all" with Naps = pool([]) {
   sim.set_max_delay(0ms)
   refusals = run(
     Naps,
+    1,
     nap,
     () => tasks.all(
       () => refusal(1, 5, 0s, 15ms),
@@ -123,15 +136,15 @@ test "a request whose caller gives up is processed in full or not at all" with N
   expect Naps.held_count() == 0
 }
 
-test "run waits for an abandoned request" with Naps = pool(2, [[0s]]) {
+test "the threads finish an abandoned request before they stop" with Naps = pool([[0s]]) {
   sim.set_max_delay(0ms)
-  expect run(Naps, nap, () => refusal(1, 9, 0s, 15ms)) == :abandoned
+  expect run(Naps, 2, nap, () => refusal(1, 9, 0s, 15ms)) == :abandoned
   expect Begun.all() == stamps(1, 9) and Naps.load() == 0
 }
 
-test "a deadline around run stops the pool" with Naps = pool(3, [[0s]]) {
+test "a deadline on the threads closes the pool" with Naps = pool([[0s]]) {
   sim.set_max_delay(0ms)
-  expect tasks.limit_waits(15ms, () => run(Naps, nap, () => ask(1, 9))) fails :abandoned
+  expect tasks.limit_waits(15ms, () => run(Naps, 3, nap, () => ask(1, 9))) fails :abandoned
   expect Begun.all() == stamps(1, 9) and Naps.held_count() == 0
 }
 
@@ -145,10 +158,10 @@ fn ask_and_panic(name: Int) {
   )
 }
 
-test "replies to callers that panicked don't pile up" with Naps = pool(1, []) {
+test "replies to callers that panicked don't pile up" with Naps = pool([]) {
   sim.set_max_delay(0ms)
   sim.allow_panics(30)
-  run(Naps, nap, () => {
+  run(Naps, 1, nap, () => {
     for name in 0..30 {
       tasks.isolated(() => ask_and_panic(name)) catch tasks.StopReport(_) {}
       _ = tasks.sleep(1s)
@@ -158,10 +171,11 @@ test "replies to callers that panicked don't pile up" with Naps = pool(1, []) {
   expect Begun.all().size == 60 and Naps.held_count() <= 2
 }
 
-test "a new table applies to a request that's running" with Naps = pool(2, []) {
+test "a new table applies to a request that's running" with Naps = pool([]) {
   sim.set_max_delay(0ms)
   (reply, _) = run(
     Naps,
+    2,
     nap,
     () => tasks.all(
       () => ask(1, 2, 1s),
@@ -176,23 +190,27 @@ test "a new table applies to a request that's running" with Naps = pool(2, []) {
 }
 
 // These jobs have as many slices as their name says.
-fn measure_naps(names: [Size]) -> Demand {
-  measure(Naps, names.map(name => Nap { name, slice_time: 125ms }), job => job.name)
+fn measure_naps(threads: ThreadCount, names: [Size]) -> Demand {
+  measure(Naps, threads, names.map(name => Nap { name, slice_time: 125ms }), job => job.name)
 }
 
-test "measure finds durations, and the slowest job's speedups" with Naps = pool(4, [[7ms]]) {
+test "measure finds durations, and the slowest job's speedups" with Naps = pool([[7ms]]) {
   sim.set_max_delay(0ms)
-  demand = run(Naps, nap, () => measure_naps([1, 6, 2]))
+  demand = run(Naps, 4, nap, () => measure_naps(4, [1, 6, 2]))
   expect demand == Demand { durations: [125ms, 750ms, 250ms], speedups: [2.0, 3.0, 3.0] }
   expect Naps.table().rows == [[7ms]]
 }
 
-test "measure puts the table back if it's cut short" with Naps = pool(2, [[7ms]]) {
-  expect run(Naps, nap, () => tasks.limit_waits(200ms, () => measure_naps([6]))) fails :abandoned
+test "measure puts the table back if it's cut short" with Naps = pool([[7ms]]) {
+  expect run(Naps, 2, nap, () => tasks.limit_waits(200ms, () => measure_naps(2, [
+    6,
+  ]))) fails :abandoned
   expect Naps.table().rows == [[7ms]]
 }
 
-test "jobs that take no time have no speedups" with Naps = pool(2, []) {
-  expect run(Naps, nap, () => measure_naps([0])) == Demand { durations: [0s], speedups: [] }
-  expect run(Naps, nap, () => measure_naps([])) == Demand { durations: [], speedups: [] }
+test "jobs that take no time have no speedups" with Naps = pool([]) {
+  run(Naps, 2, nap, () => {
+    expect measure_naps(2, [0]) == Demand { durations: [0s], speedups: [] }
+    expect measure_naps(2, []) == Demand { durations: [], speedups: [] }
+  })
 }

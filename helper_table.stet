@@ -1,7 +1,7 @@
 // The table that says how many helpers a request may have, by its age and the load.
 
-// A program can start 256 threads, and the pool leaves one of them to its callers.
-pub type ThreadCount = Int where 1 <= it <= 255
+// How many threads serve a pool. A program can't start more than 256.
+pub type ThreadCount = Int where 1 <= it <= 256
 
 // The number of requests in a pool, waiting or running. It includes the one that's asked about.
 pub type Load = Int where it >= 1

@@ -1,5 +1,6 @@
 // Times the pool's own overhead, with slices that do nothing, and the planner on a large input.
 
+import cores
 import few_to_many { Demand, Pool, Table, ThreadCount }
 import random
 import tasks
@@ -19,20 +20,18 @@ fn main() {
 
 fn time_pool(name: Str, threads: ThreadCount, callers: Size, requests: Size, slices: Size) {
   table = Table { rows: List.filled(threads, List.filled(threads - 1, 250us)) }
-  with Jobs = Pool<Int, Int>.new(threads, table) {
-    few_to_many.run(
-      Jobs,
-      (job, slice) => job + slice,
-      () => {
-        start = Clock.monotonic()
-        tasks.each_index(callers, caller => {
-          for _ in 0..requests { _ = few_to_many.call(Jobs, caller, slices) }
-        })
+  with Jobs = Pool<Int, Int>.new(table) {
+    cores.each(threads + 1, core => {
+      if core > 0 { return few_to_many.serve(Jobs, (job, slice) => job + slice) }
+      start = Clock.monotonic()
+      tasks.each_index(callers, caller => {
+        for _ in 0..requests { _ = few_to_many.call(Jobs, caller, slices) }
+      })
 
-        nanoseconds = (Clock.monotonic() - start).micros() * 1000
-        Console.print("{name}: {nanoseconds / (callers * requests * slices)} ns a slice")
-      },
-    )
+      nanoseconds = (Clock.monotonic() - start).micros() * 1000
+      Console.print("{name}: {nanoseconds / (callers * requests * slices)} ns a slice")
+      Jobs.close()
+    })
   }
 }
 

@@ -18,16 +18,18 @@ data Timing { response: Duration, queue: Duration }
 
 fn main() {
   volume = Volume.new()
-  threads: ThreadCount = min(cores.count(), 255)
-  with Renders = Pool<View, Band>.new(threads, Table { rows: [] }) {
-    few_to_many.run(
-      Renders,
-      (view, band) => volume.render_band(view, band),
-      () => {
-        if Env.args() is [file] { save_view(View { size: 512, angle: 0.6 }, "{file}") }
-        compare_tables(threads)
-      },
-    )
+  threads = min(cores.count(), 255)
+  with Renders = Pool<View, Band>.new(Table { rows: [] }) {
+    // Core 0 makes the requests, and mostly waits. The others are the pool's.
+    cores.each(threads + 1, core => {
+      if core > 0 {
+        return few_to_many.serve(Renders, (view, band) => volume.render_band(view, band))
+      }
+
+      if Env.args() is [file] { save_view(View { size: 512, angle: 0.6 }, "{file}") }
+      compare_tables(threads)
+      Renders.close()
+    })
   }
 }
 
@@ -42,7 +44,7 @@ fn save_view(view: View, file: Path) {
 fn compare_tables(threads: ThreadCount) {
   var rng = random.new(1)
   samples = List.filled_by(sample_count, _ => random_view(edit rng))
-  demand = few_to_many.measure(Renders, samples, view => view.bands())
+  demand = few_to_many.measure(Renders, threads, samples, view => view.bands())
   planned = few_to_many.plan(demand, threads)
   Console.print("Speedups with helpers: {demand.speedups.map(x => x.to_fixed(2)).join(", ")}")
   Console.print("{planned}")

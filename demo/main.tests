@@ -1,9 +1,11 @@
+import ../tests/serving { run }
+
 test "a view from the pool is the one that a single thread draws" {
   set_time_limit(120s)
   volume = Volume.new()
   view = View { size: 18, angle: 0.6 }
-  pixels = with Renders = Pool<View, Band>.new(3, Table { rows: [[0s, 0s]] }) {
-    few_to_many.run(Renders, (job, band) => volume.render_band(job, band), () => render(view))
+  pixels = with Renders = Pool<View, Band>.new(Table { rows: [[0s, 0s]] }) {
+    run(Renders, 3, (job, band) => volume.render_band(job, band), () => render(view))
   }
 
   expect pixels == List.filled_by(5, band => volume.render_band(view, band)).flatten()

@@ -1,5 +1,6 @@
 // Runs the pool on real threads, where a lost wake or a race would show as a hang or a wrong count.
 
+import cores
 import few_to_many { Pool, Table, ThreadCount, Unanswered }
 import random
 import tasks
@@ -28,6 +29,24 @@ fn main() {
   helper_joins_a_busy_thread()
 }
 
+// Runs `body` while some threads serve the pool, and then closes it and waits for them.
+fn run<R: Owned, E>(
+  threads: ThreadCount,
+  process_slice: concurrent fn(Job, Int) -> Text,
+  body: concurrent fn() -> R fails E,
+) -> R fails E {
+  (_, result) = tasks.all(
+    () => cores.each(threads + 1, core => if core > 0 { few_to_many.serve(Jobs, process_slice) }),
+    () => {
+      value = body()
+      Jobs.close()
+      value
+    },
+  )
+
+  result
+}
+
 fn process(job: Job, slice: Int) -> Text {
   Processed.add(job.id, slice)
   spin(1us * (job.id % 7 * 3))
@@ -46,8 +65,8 @@ fn ensure(holds: Bool, rule: Str) {
 fn crowd(threads: ThreadCount, callers: Size) {
   table = Table { rows: [[0s, 20us, 100us], [50us, 50us], [100us]] }
   each_sends = 4000 / callers
-  with Jobs = Pool<Job, Text>.new(threads, table), Processed = Tally {} {
-    told = few_to_many.run(Jobs, process, () => tasks.map_index(callers, caller => {
+  with Jobs = Pool<Job, Text>.new(table), Processed = Tally {} {
+    told = run(threads, process, () => tasks.map_index(callers, caller => {
       var rng = random.new(u64(caller))
       List.filled_by(each_sends, turn => send(caller * each_sends + turn, edit rng))
     }))
@@ -82,9 +101,9 @@ fn send(id: Int, edit rng: random.Rng) -> Expected {
 }
 
 fn one_large_request() {
-  with Jobs = Pool<Job, Text>.new(4, Table { rows: [[1ms, 2ms, 3ms]] }) {
-    reply = few_to_many.run(
-      Jobs,
+  with Jobs = Pool<Job, Text>.new(Table { rows: [[1ms, 2ms, 3ms]] }) {
+    reply = run(
+      4,
       (_, slice) => "{slice}",
       () => { few_to_many.call(Jobs, Job { id: 0, label: "" }, 1_000_000) },
     )
@@ -96,8 +115,8 @@ fn one_large_request() {
 // The first slice doesn't end until the second has begun, so only a sleeper's alarm can finish
 // this.
 fn helper_joins_a_busy_thread() {
-  with Jobs = Pool<Job, Text>.new(3, Table { rows: [[20ms]] }), Processed = Tally {} {
-    reply = few_to_many.run(Jobs, wait_for_second_slice, () => {
+  with Jobs = Pool<Job, Text>.new(Table { rows: [[20ms]] }), Processed = Tally {} {
+    reply = run(3, wait_for_second_slice, () => {
       _ = tasks.sleep(50ms)  // The threads all fall asleep.
       few_to_many.call(Jobs, Job { id: 0, label: "" }, 2)
     })

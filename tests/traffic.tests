@@ -1,9 +1,10 @@
 // Runs many callers at once against the pool, as a user would, and checks the rules against a
 // record of when each slice ran.
 
-import few_to_many { Pool, Reply, Table, Unanswered, call, run }
+import few_to_many { Pool, Reply, Table, Unanswered, call }
 import sim
 import tasks
+import ./serving { run }
 
 // Times are counted in ticks of 10 ms.
 type Ticks = Int where 1 <= it <= 8
@@ -29,8 +30,8 @@ with Record = Journal {}
 // helpers.
 const rows: List<List<Int>> = [[0, 1, 3, 6], [2, 2, 9], [5]]
 
-fn new_pool(threads: Threads) -> Pool<Job, Span> {
-  Pool.new(threads, Table { rows: rows.map(row => few_to_many.Ages(row.map(age => 10ms * age))) })
+fn new_pool() -> Pool<Job, Span> {
+  Pool.new(Table { rows: rows.map(row => few_to_many.Ages(row.map(age => 10ms * age))) })
 }
 
 fn allowed(load: Int, age: Duration) -> Int {
@@ -111,8 +112,13 @@ test "helpers come when the table says, and never ahead of a newcomer" (
 ) {
   sim.set_max_delay(0ms)
   start = Clock.monotonic()
-  with Jobs = new_pool(threads) {
-    _ = run(Jobs, process, () => tasks.map_index(orders.size, name => send(name, orders[name])))
+  with Jobs = new_pool() {
+    _ = run(
+      Jobs,
+      threads,
+      process,
+      () => tasks.map_index(orders.size, name => send(name, orders[name])),
+    )
   }
 
   lives = List.filled_by(orders.size, name => life_of(name, start + 10ms * orders[name].arrives))
@@ -131,29 +137,32 @@ const crowd: List<Order> = [
   Order { arrives: 3, slices: 2, slice_time: 4 },
 ]
 
-test "in any order of threads, each caller gets its own slices, once" with Jobs = new_pool(3) {
+test "in any order of threads, each caller gets its own slices, once" with Jobs = new_pool() {
   replies = simulate(
     only: [],
-    () => run(Jobs, process, () => tasks.map_index(crowd.size, name => send(name, crowd[name]))),
+    () => run(Jobs, 3, process, () => tasks.map_index(crowd.size, name => send(name, crowd[name]))),
   )
 
   expect replies.size == crowd.size and Record.all().size == 14
 }
 
-test "whenever callers give up, no request is half processed" with Jobs = new_pool(2) {
-  refusals = simulate(only: [], () => run(Jobs, process, () => tasks.map_index(crowd.size, name => {
-    _ = tasks.limit_waits(
-      1ms * Sim.below(150),
-      () => send(name, crowd[name]),
-    ) catch Unanswered(why) {
-      return some(why)
-    }
+test "whenever callers give up, no request is half processed" with Jobs = new_pool() {
+  refusals = simulate(
+    only: [],
+    () => run(Jobs, 2, process, () => tasks.map_index(crowd.size, name => {
+      _ = tasks.limit_waits(
+        1ms * Sim.below(150),
+        () => send(name, crowd[name]),
+      ) catch Unanswered(why) {
+        return some(why)
+      }
 
-    none
-  })))
+      none
+    })),
+  )
 
   for name, refusal in refusals {
-    expect refusal != :not_running
+    expect refusal != :closed
     slices = if refusal == :withdrawn { 0 } else { crowd[name].slices }
     expect spans_of(name).map(span => span.slice) == List.filled_by(slices, slice => slice)
   }
