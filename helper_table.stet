@@ -14,8 +14,18 @@ pub type Ages = List<Duration>
 // allows no helpers, so `Table { rows: [] }` runs every request on one thread.
 pub data Table { rows: List<Ages> }
 
+// Whether a request of this age may have this many helpers, which is at least one.
+pub spec fn Table.allows(self, load: Int, age: Duration, helpers: Int) -> Bool {
+  1 <= load <= @rows.size
+    and 1 <= helpers <= @rows[load - 1].size
+    and @rows[load - 1][helpers - 1] <= age
+}
+
 // Returns how many helpers a request of this age may have, beside its first thread.
 pub fn Table.helpers_allowed(self, load: Load, age: Duration) -> Size uses nothing {
+  claim every helpers in 1..=result { @allows(load, age, helpers) }
+  claim not @allows(load, age, result + 1)
+
   if load > @rows.size { return 0 }
   @rows[load - 1].partition_point(due => due <= age)
 }

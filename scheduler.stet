@@ -20,6 +20,7 @@ pub data Run { started: MonotonicTime, thread_time: Duration, most_threads: Size
 pub type After = continues(Turn) | leaves | completes(Run)
 
 type Running { id: RequestId, slices: SliceCount, claimed: Size, threads: Size, run: Run }
+  claim @threads >= 1 and @claimed <= @slices
 
 pub type Scheduler {
   pub table: Table,
@@ -31,6 +32,7 @@ pub type Scheduler {
   // Oldest first. Each has a thread on it, so there are few, and a scan beats an index.
   running: List<Running> = [],
 }
+  claim @waiting == @queue.count(place => place is not none)
 
 pub fn Scheduler.new(take table: Table) -> Scheduler { Scheduler { table } }
 
@@ -55,6 +57,30 @@ pub fn Scheduler.withdraw(edit self, id: RequestId) -> Bool {
 // Gives a free thread a slice. A newcomer comes first, and then the oldest request that may gain a
 // helper, since that's the one on its way to the slowest response.
 pub fn Scheduler.assign(edit self, now: MonotonicTime) -> Turn? {
+  // While anyone waits, the front of the queue starts, on one thread, and nobody else gains one.
+  claim if old @waiting > 0 {
+    result == Turn { request: old @next_id - old @queue.size, slice: 0, role: :first, began: now }
+      and @running.size == old @running.size + 1
+      and @running[..old @running.size] == old @running
+      and @running[old @running.size].threads == 1
+  }
+
+  // Otherwise a thread is turned away only if no request may gain a helper.
+  claim if result is none {
+    @running == old @running and every request in @running { not @may_gain_helper(request, now) }
+  }
+
+  // And it joins only a request that may, to take that request's next slice.
+  claim if old @waiting == 0 and result is some(turn) {
+    turn.role is :helper and any at, before in old @running {
+      before.id == turn.request
+        and (old self).may_gain_helper(before, now)
+        and turn.slice == before.claimed
+        and @running[at].claimed == before.claimed + 1
+        and @running[at].threads == before.threads + 1
+    }
+  }
+
   if not @queue.is_empty() { return @start_next(now) }
   at = try @running.find_where(request => @open_places(request, now) > 0)
   edit request = @running[at]
@@ -65,6 +91,24 @@ pub fn Scheduler.assign(edit self, now: MonotonicTime) -> Turn? {
 
 // Records that a turn's slice is done. Each turn has to be handed back exactly once.
 pub fn Scheduler.finish(edit self, turn: Turn, now: MonotonicTime) -> After {
+  // Only `assign` adds a thread to a request, and a helper never goes on without asking it.
+  claim @running.all(
+    after => (old @running).any(before => before.id == after.id and before.threads >= after.threads)
+  )
+  claim if turn.role is :helper { result is not :continues(_) }
+
+  // A first thread goes on to the next slice while there is one, and the last thread out completes.
+  claim any at, before in old @running {
+    before.id == turn.request
+      and match result {
+        :continues(next) => next.slice == before.claimed < before.slices
+          and @running[at].claimed == before.claimed + 1
+        :leaves => before.threads > 1 and @running[at].threads == before.threads - 1
+        :completes(_) => before.threads == 1
+      }
+      and (turn.role is :helper or before.claimed == before.slices or result is :continues(_))
+  }
+
   at = @running.find_where(request => request.id == turn.request)
     else panic("a request runs until all of its turns are handed back")
   edit request = @running[at]
@@ -73,8 +117,9 @@ pub fn Scheduler.finish(edit self, turn: Turn, now: MonotonicTime) -> After {
     return :continues(request.claim_slice(:first, now))
   }
 
+  if request.threads == 1 { return :completes(@running.remove(at).run) }
   request.threads -= 1
-  if request.threads > 0 { :leaves } else { :completes(@running.remove(at).run) }
+  :leaves
 }
 
 // Returns how many free threads `assign` would find a slice for, if each newcomer took only one.
@@ -118,6 +163,16 @@ fn Scheduler.trim_queue(edit self) {
 }
 
 fn Running.claim_slice(edit self, role: Role, now: MonotonicTime) -> Turn {
+  require @claimed < @slices
+
   @claimed += 1
   Turn { request: @id, slice: @claimed - 1, role, began: now }
+}
+
+// The claims' own account of the table's rule. With one more helper, a request has as many helpers
+// as it has threads now.
+spec fn Scheduler.may_gain_helper(self, request: Running, now: MonotonicTime) -> Bool {
+  load = @queue.count(place => place is not none) + @running.size
+  request.claimed < request.slices
+    and @table.allows(load, now - request.run.started, request.threads)
 }
