@@ -233,10 +233,11 @@ fn Pool.sweep(edit self) {
   @sweep_at = 2 * @requests.size + 1
 }
 
-internal fn Pool.give_up(edit self, id: RequestId) -> Unanswered uses tasks, Clock {
+internal fn Pool.give_up(edit self, id: RequestId) -> Unanswered uses nothing {
   if @scheduler.withdraw(id) {
+    // The load falls, but nobody needs waking: while a request waits, no thread sleeps unless
+    // another is on its way.
     _ = @requests.swap_remove(id)
-    @wake_threads(Clock.monotonic())  // The load has fallen.
     return :withdrawn
   }
 

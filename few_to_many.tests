@@ -171,6 +171,28 @@ test "replies to callers that panicked don't pile up" with Naps = pool([]) {
   expect Begun.all().size == 60 and Naps.held_count() <= 2
 }
 
+test "a request outlives a caller that panicked" with Naps = pool([]) {
+  sim.set_max_delay(0ms)
+  sim.allow_panics(5)
+  run(Naps, 1, nap, () => {
+    for name in 0..5 {
+      tasks.isolated(() => ask_and_panic(name)) catch tasks.StopReport(_) {}
+    }
+  })
+
+  expect Begun.all() == List.filled_by(5, name => stamps(name, 2)).flatten()
+}
+
+test "a reply is dropped if its caller gives up just after it's ready" {
+  var naps = pool([])
+  job = Frozen.of(Nap { name: 1, slice_time: 0s })
+  id = naps.submit(job, 1, tasks.Notify.new()) else panic("the pool is open")
+  thread = naps.enlist()
+  :process(turn, _) = naps.report(thread) else panic("a request is waiting")
+  _ = naps.hand_in(thread, turn, (1, 0))
+  expect naps.give_up(id) == :abandoned and naps.held_count() == 0
+}
+
 test "a new table applies to a request that's running" with Naps = pool([]) {
   sim.set_max_delay(0ms)
   (reply, _) = run(
