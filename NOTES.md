@@ -18,3 +18,17 @@
 4. My reply waits for all of my slices, and holds their results in order, and nobody else's.
 5. No thread sleeps through work that it could do for me.
 6. A planned table never expects more threads, on the sample demand, than I gave it.
+
+## Other rules
+- A free thread helps the oldest request that may gain a helper.
+- If the load rises or the table changes, a helper that's no longer allowed leaves when its slice ends.
+- A request of no slices is answered at once, with no parts.
+- A closed pool refuses new requests and finishes the rest, perhaps with fewer helpers, since its
+  threads stop as soon as they're idle. Canceling a thread that serves it closes it once that thread is idle.
+- A request waits, and doesn't fail, while no thread serves the pool yet.
+- At a load of n, a plan lets each request average 1/n of the threads, or of `Goal.busy`'s share of
+  them. It allows no helper before 250 us unless `Goal.earliest` says so.
+- A helper that the plan can't afford is still allowed to a request that outlasts every sample.
+- `plan` fails if there are no durations, one is negative, or a speedup isn't a finite number above zero.
+- `measure` takes its speedups from the slowest tenth of the jobs, by the best of three runs, so it
+  processes those jobs many times. It puts the pool's table back afterward.
