@@ -15,10 +15,11 @@
 pub module
 
 import tasks
+import ./batches { Batch }
 import ./helper_table
 import ./measuring
 import ./planner
-import ./scheduler { RequestId, Run, Scheduler, SliceCount, Turn }
+import ./scheduler { RequestId, Run, Scheduler, Seat, SliceCount, Turn }
 import ./sleepers { Sleepers, Thread, no_alarm }
 
 pub type Table = helper_table.Table
@@ -77,22 +78,25 @@ pub port type Pool<Job: Owned, Part: Owned> {
   is_open: Bool = true,
 }
 
-// A request stays until its caller collects it. `parts` reaches as far as the last slice that's
-// done.
+// A request stays until its caller collects it.
 type Request<Job: Owned, Part: Owned> {
   job: Frozen<Job>,
+  slices: SliceCount,
   arrived: MonotonicTime,
   caller: tasks.UnitId,
   answered: tasks.Notify,
   is_abandoned: Bool = false,
-  parts: List<Part?> = [],
+  batches: List<Batch<Part>> = [],
   outcome: Outcome? = none,
 }
 
 type Outcome { run: Run, ended: MonotonicTime }
 
 // What the pool tells a thread to do next.
-type Order<Job: Owned> = process(Turn, Frozen<Job>) | sleep(tasks.Notify, MonotonicTime) | stop
+type Order<Job: Owned> =
+  | process(Turn, Frozen<Job>, SliceCount)
+  | sleep(tasks.Notify, MonotonicTime)
+  | stop
 
 pub fn Pool.new(take table: Table) -> Pool<Job, Part> uses nothing {
   Pool { scheduler: Scheduler.new(table), sleepers: Sleepers.new() }
@@ -124,8 +128,10 @@ pub fn serve<Job: Owned, Part: Owned>(pool: port Pool<Job, Part>, process: fn(Jo
   var order = pool.report(thread)
   loop {
     order = match order {
-      // A slice takes the pool's lock only once, to hand in its part and get the next order.
-      :process(turn, job) => pool.hand_in(thread, turn, process(job.value, turn.slice))
+      :process(turn, job, slices) => {
+        batch = take_turn(pool, turn, slices, slice => process(job.value, slice))
+        pool.hand_in(thread, turn, batch)
+      }
       :sleep(bell, alarm) => {
         sleep(bell, alarm)
 
@@ -135,6 +141,27 @@ pub fn serve<Job: Owned, Part: Owned>(pool: port Pool<Job, Part>, process: fn(Jo
       }
       :stop => return
     }
+  }
+}
+
+// Processes slices of one request for as long as the pool gives this thread another.
+fn take_turn<Job: Owned, Part: Owned>(
+  pool: port Pool<Job, Part>,
+  turn: Turn,
+  slices: SliceCount,
+  process: fn(Int) -> Part,
+) -> Batch<Part> {
+  var batch = Batch<Part>.new(turn.slice, min(slices - turn.slice, 16)), slice = turn.slice
+  loop {
+    batch.add(slice, process(slice))
+    if slice + 1 == slices { return batch }
+    next = if turn.role is :first {
+      pool.next_slice(turn.seat)
+    } else {
+      pool.next_helper_slice(turn.seat)
+    }
+
+    slice = next else return batch
   }
 }
 
@@ -179,11 +206,8 @@ pub fn measure<Job: Owned + Copy, Part: Owned>(
 
 fn reply_to<Job: Owned, Part: Owned>(take request: Request<Job, Part>) -> Reply<Part> {
   Outcome { run, ended } = copy request.outcome else panic("only an ended request is collected")
-  var parts = List<Part>()
-  parts.reserve(request.parts.size)
-  for part in take request.parts { parts.push(take part else panic("every slice has its part")) }
   Reply {
-    parts,
+    parts: batches.in_order(take request.batches, request.slices),
     queue_time: run.started - request.arrived,
     run_time: ended - run.started,
     thread_time: run.thread_time,
@@ -219,7 +243,7 @@ internal fn Pool.submit(
   if not @is_open { return none }
   now = Clock.monotonic()
   id = @scheduler.add(slices)
-  @requests[id] = Request { job, arrived: now, caller: tasks.current_unit(), answered }
+  @requests[id] = Request { job, slices, arrived: now, caller: tasks.current_unit(), answered }
   @wake_threads(now)
   if @requests.size >= @sweep_at { @sweep() }
   id
@@ -259,19 +283,29 @@ internal fn Pool.report(edit self, thread: Thread) -> Order<Job> uses Clock, tas
   @order_for(thread, Clock.monotonic())
 }
 
-internal fn Pool.hand_in(edit self, thread: Thread, turn: Turn, take part: Part) -> Order<Job>
-    uses Clock, tasks {
+// This opens no place for another thread, so there's nobody to wake.
+internal fn Pool.next_slice(edit self, seat: Seat) -> Size? uses nothing {
+  @scheduler.next_slice(seat)
+}
+
+internal fn Pool.next_helper_slice(edit self, seat: Seat) -> Size? uses Clock {
+  @scheduler.next_helper_slice(seat, Clock.monotonic())
+}
+
+// Ends a thread's turn, and gives it its next order.
+internal fn Pool.hand_in(
+  edit self,
+  thread: Thread,
+  turn: Turn,
+  take batch: Batch<Part>,
+) -> Order<Job> uses Clock, tasks {
   now = Clock.monotonic()
-  after = @scheduler.finish(turn, now)
   edit request = @request(turn.request)
-  while request.parts.size <= turn.slice { request.parts.push(none) }
-  request.parts[turn.slice] = part
-  match after {
-    // This opens no place for another thread, so there's nobody to wake.
-    :continues(next) => return :process(next, request.job)
-    :leaves => {}
-    :completes(_) if request.is_abandoned => _ = @requests.swap_remove(turn.request)
-    :completes(run) => {
+  request.batches.push(batch)
+  if @scheduler.leave(turn, now) is some(run) {
+    if request.is_abandoned {
+      _ = @requests.swap_remove(turn.request)
+    } else {
       request.outcome = Outcome { run, ended: now }
       request.answered.wake_all()
     }
@@ -283,7 +317,8 @@ internal fn Pool.hand_in(edit self, thread: Thread, turn: Turn, take part: Part)
 fn Pool.order_for(edit self, thread: Thread, now: MonotonicTime) -> Order<Job> {
   if @scheduler.assign(now) is some(turn) {
     @wake_threads(now)
-    :process(turn, @request(turn.request).job)
+    request = @request(turn.request)
+    :process(turn, request.job, request.slices)
   } else if @is_open {
     :sleep(@bells[thread], @sleepers.lie_down(thread, @scheduler.next_helper_time()))
   } else {

@@ -188,8 +188,10 @@ test "a reply is dropped if its caller gives up just after it's ready" {
   job = Frozen.of(Nap { name: 1, slice_time: 0s })
   id = naps.submit(job, 1, tasks.Notify.new()) else panic("the pool is open")
   thread = naps.enlist()
-  :process(turn, _) = naps.report(thread) else panic("a request is waiting")
-  _ = naps.hand_in(thread, turn, (1, 0))
+  :process(turn, _, _) = naps.report(thread) else panic("a request is waiting")
+  var batch = Batch<Stamp>.new(0, 1)
+  batch.add(0, (1, 0))
+  _ = naps.hand_in(thread, turn, batch)
   expect naps.give_up(id) == :abandoned and naps.held_count() == 0
 }
 

@@ -6,21 +6,29 @@ import ./helper_table { Table }
 pub type RequestId = Int
 pub type SliceCount = Size where it >= 1
 
-// A request's first thread stays until every slice is claimed. A helper leaves after each slice,
-// and has to be admitted again for the next, which is what lets a newcomer in.
+// Where the scheduler keeps a running request. It's used again once that request completes.
+pub type Seat = Size
+
+// A request's first thread stays until every slice is claimed. A helper has to be admitted again
+// for each slice, which is what lets a newcomer in.
 pub type Role = first | helper
 
-// One thread's hold on one slice.
-pub data Turn { request: RequestId, slice: Size, role: Role, began: MonotonicTime }
+// One thread's stay on a request, which begins with `slice`.
+pub data Turn { request: RequestId, seat: Seat, slice: Size, role: Role, began: MonotonicTime }
 
-// How a request was run. `thread_time` adds up the time that its slices took.
+// How a request was run. `thread_time` adds up the time that its turns took.
 pub data Run { started: MonotonicTime, thread_time: Duration, most_threads: Size }
 
-// What a thread does once it has finished a slice. With `completes`, it's free too.
-pub type After = continues(Turn) | leaves | completes(Run)
-
-type Running { id: RequestId, slices: SliceCount, claimed: Size, threads: Size, run: Run }
-  claim @threads >= 1 and @claimed <= @slices
+// Each slice writes to `claimed`, so the padding keeps two requests out of one cache line.
+type Running {
+  id: RequestId,
+  slices: SliceCount,
+  claimed: Size,
+  threads: Size,
+  run: Run,
+  padding: [Int; 9] = [0; 9],
+}
+  tested claim @threads >= 1 and @claimed <= @slices
 
 pub type Scheduler {
   pub table: Table,
@@ -29,10 +37,16 @@ pub type Scheduler {
   queue: Deque<SliceCount?> = Deque(),
   waiting: Size = 0,
   next_id: RequestId = 0,
-  // Oldest first. Each has a thread on it, so there are few, and a scan beats an index.
-  running: List<Running> = [],
+  seats: List<Running> = [],
+  // The seats that are taken, oldest first. Each has a thread on it, so there are few.
+  running: List<Seat> = [],
+  vacant: List<Seat> = [],
 }
-  claim @waiting == @queue.count(place => place is not none)
+  tested claim @waiting == @queue.count(place => place is not none)
+  tested claim every at, seat in @running { seat < @seats.size and not @running[..at].has(seat) }
+  tested claim every at, seat in @vacant {
+    seat < @seats.size and not @running.has(seat) and not @vacant[..at].has(seat)
+  }
 
 pub fn Scheduler.new(take table: Table) -> Scheduler { Scheduler { table } }
 
@@ -58,80 +72,114 @@ pub fn Scheduler.withdraw(edit self, id: RequestId) -> Bool {
 // helper, since that's the one on its way to the slowest response.
 pub fn Scheduler.assign(edit self, now: MonotonicTime) -> Turn? {
   // While anyone waits, the front of the queue starts, on one thread, and nobody else gains one.
-  claim if old @waiting > 0 {
-    result == Turn { request: old @next_id - old @queue.size, slice: 0, role: :first, began: now }
-      and @running.size == old @running.size + 1
-      and @running[..old @running.size] == old @running
-      and @running[old @running.size].threads == 1
+  tested claim if old @waiting > 0 {
+    result is some(turn)
+      and turn == Turn {
+        request: old @next_id - old @queue.size,
+        seat: turn.seat,
+        slice: 0,
+        role: :first,
+        began: now,
+      }
+      and @running == old @running + [turn.seat]
+      and @seats[turn.seat].threads == 1
+      and every seat in old @running { @seats[seat] == old @seats[seat] }
   }
 
   // Otherwise a thread is turned away only if no request may gain a helper.
-  claim if result is none {
-    @running == old @running and every request in @running { not @may_gain_helper(request, now) }
-  }
-
-  // And it joins only a request that may, to take that request's next slice.
-  claim if old @waiting == 0 and result is some(turn) {
-    turn.role is :helper and any at, before in old @running {
-      before.id == turn.request
-        and (old self).may_gain_helper(before, now)
-        and turn.slice == before.claimed
-        and @running[at].claimed == before.claimed + 1
-        and @running[at].threads == before.threads + 1
+  tested claim if result is none {
+    @running == old @running and @seats == old @seats and every seat in @running {
+      not @may_have_helper(@seats[seat], @seats[seat].threads, now)
     }
   }
 
+  // And it joins only a request that may, to take that request's next slice.
+  tested claim if old @waiting == 0 and result is some(turn) {
+    before = old @seats[turn.seat]
+    turn.role is :helper
+      and (old @running).has(turn.seat)
+      and before.id == turn.request
+      and (old self).may_have_helper(before, before.threads, now)
+      and turn.slice == before.claimed
+      and @seats[turn.seat].claimed == before.claimed + 1
+      and @seats[turn.seat].threads == before.threads + 1
+  }
+
   if not @queue.is_empty() { return @start_next(now) }
-  at = try @running.find_where(request => @open_places(request, now) > 0)
-  edit request = @running[at]
+  at = try @running.find_where(seat => @open_places(@seats[seat], now) > 0)
+  seat = @running[at]
+  edit request = @seats[seat]
   request.threads += 1
   request.run.most_threads = max(request.run.most_threads, request.threads)
-  request.claim_slice(:helper, now)
+  request.claimed += 1
+  Turn { request: request.id, seat, slice: request.claimed - 1, role: :helper, began: now }
 }
 
-// Records that a turn's slice is done. Each turn has to be handed back exactly once.
-pub fn Scheduler.finish(edit self, turn: Turn, now: MonotonicTime) -> After {
-  // Only `assign` adds a thread to a request, and a helper never goes on without asking it.
-  claim @running.all(
-    after => (old @running).any(before => before.id == after.id and before.threads >= after.threads)
-  )
-  claim if turn.role is :helper { result is not :continues(_) }
+// Gives a request's first thread its next slice, while there is one.
+pub fn Scheduler.next_slice(edit self, seat: Seat) -> Size? {
+  tested claim (result is none) == (old @seats[seat].claimed == old @seats[seat].slices)
+  tested claim @dealt(old self, seat, result)
 
-  // A first thread goes on to the next slice while there is one, and the last thread out completes.
-  claim any at, before in old @running {
-    before.id == turn.request
-      and match result {
-        :continues(next) => next.slice == before.claimed < before.slices
-          and @running[at].claimed == before.claimed + 1
-        :leaves => before.threads > 1 and @running[at].threads == before.threads - 1
-        :completes(_) => before.threads == 1
-      }
-      and (turn.role is :helper or before.claimed == before.slices or result is :continues(_))
+  edit request = @seats[seat]
+  if request.claimed == request.slices { return none }
+  request.claimed += 1
+  request.claimed - 1
+}
+
+// Gives a helper its request's next slice, if that's what it would get by leaving and asking again.
+pub fn Scheduler.next_helper_slice(edit self, seat: Seat, now: MonotonicTime) -> Size? {
+  // A helper goes on only while nobody waits, and the table allows all of the request's helpers.
+  tested claim if result is not none {
+    helpers = old @seats[seat].threads - 1
+    old @waiting == 0 and (old self).may_have_helper(old @seats[seat], helpers, now)
   }
 
-  at = @running.find_where(request => request.id == turn.request)
-    else panic("a request runs until all of its turns are handed back")
-  edit request = @running[at]
+  tested claim @dealt(old self, seat, result)
+
+  if @waiting > 0 { return none }
+  if not (1 <= @seats[seat].threads - 1 <= @helpers_allowed(@seats[seat], now)) { return none }
+  for older in @running {
+    if older == seat { break }
+    if @open_places(@seats[older], now) > 0 { return none }
+  }
+
+  @next_slice(seat)
+}
+
+// Ends a turn whose slices are done, and returns how the request ran if that completes it. Each
+// turn has to be ended exactly once, and a first thread's only when every slice is claimed.
+pub fn Scheduler.leave(edit self, turn: Turn, now: MonotonicTime) -> Run? {
+  // The last thread out completes the request, and nobody gains a thread.
+  tested claim (result is not none) == (old @seats[turn.seat].threads == 1)
+  tested claim if result is none {
+    @seats[turn.seat].threads == old @seats[turn.seat].threads - 1
+  }
+
+  tested claim every seat, before in old @seats { @seats[seat].threads <= before.threads }
+
+  edit request = @seats[turn.seat]
   request.run.thread_time += now - turn.began
-  if turn.role is :first and request.claimed < request.slices {
-    return :continues(request.claim_slice(:first, now))
+  if request.threads > 1 {
+    request.threads -= 1
+    return none
   }
 
-  if request.threads == 1 { return :completes(@running.remove(at).run) }
-  request.threads -= 1
-  :leaves
+  at = @running.find(turn.seat) else panic("a request runs until all of its turns have ended")
+  @vacant.push(@running.remove(at))
+  request.run
 }
 
 // Returns how many free threads `assign` would find a slice for, if each newcomer took only one.
 pub fn Scheduler.openings(self, now: MonotonicTime) -> Int {
-  @waiting + @running.sum(request => @open_places(request, now))
+  @waiting + @running.sum(seat => @open_places(@seats[seat], now))
 }
 
 // Returns when a running request may next gain a helper, unless something changes first. That's the
 // distant future if none ever may.
 pub fn Scheduler.next_helper_time(self) -> MonotonicTime {
   var soonest = MonotonicTime.distant_future()
-  for request in @running {
+  for seat in @running {
+    request = @seats[seat]
     if request.claimed == request.slices { continue }
     age = @table.next_helper_age(@load(), request.threads - 1) else continue
     soonest = min(soonest, request.run.started + age)
@@ -142,8 +190,12 @@ pub fn Scheduler.next_helper_time(self) -> MonotonicTime {
 
 // Returns how many more helpers a request may have now, and has slices for.
 fn Scheduler.open_places(self, request: Running, now: MonotonicTime) -> Int {
-  allowed = @table.helpers_allowed(@load(), now - request.run.started)
+  allowed = @helpers_allowed(request, now)
   max(min(allowed - (request.threads - 1), request.slices - request.claimed), 0)
+}
+
+fn Scheduler.helpers_allowed(self, request: Running, now: MonotonicTime) -> Size {
+  @table.helpers_allowed(@load(), now - request.run.started)
 }
 
 fn Scheduler.start_next(edit self, now: MonotonicTime) -> Turn {
@@ -152,8 +204,11 @@ fn Scheduler.start_next(edit self, now: MonotonicTime) -> Turn {
   @waiting -= 1
   @trim_queue()
   run = Run { started: now, thread_time: 0s, most_threads: 1 }
-  @running.push(Running { id, slices, claimed: 1, threads: 1, run })
-  Turn { request: id, slice: 0, role: :first, began: now }
+  request = Running { id, slices, claimed: 1, threads: 1, run }
+  seat = @vacant.pop() else @seats.size
+  if seat == @seats.size { @seats.push(request) } else { @seats[seat] = request }
+  @running.push(seat)
+  Turn { request: id, seat, slice: 0, role: :first, began: now }
 }
 
 fn Scheduler.front_id(self) -> RequestId { @next_id - @queue.size }
@@ -162,17 +217,26 @@ fn Scheduler.trim_queue(edit self) {
   while @queue.first() is some(none) { @queue.pop_front() }
 }
 
-fn Running.claim_slice(edit self, role: Role, now: MonotonicTime) -> Turn {
-  require @claimed < @slices
-
-  @claimed += 1
-  Turn { request: @id, slice: @claimed - 1, role, began: now }
+// The claims' own account of the table's rule: whether a request has a slice left for a helper, and
+// may have this many helpers.
+spec fn Scheduler.may_have_helper(
+  self,
+  request: Running,
+  helpers: Int,
+  now: MonotonicTime,
+) -> Bool {
+  load = @queue.count(place => place is not none) + @running.size
+  request.claimed < request.slices and @table.allows(load, now - request.run.started, helpers)
 }
 
-// The claims' own account of the table's rule. With one more helper, a request has as many helpers
-// as it has threads now.
-spec fn Scheduler.may_gain_helper(self, request: Running, now: MonotonicTime) -> Bool {
-  load = @queue.count(place => place is not none) + @running.size
-  request.claimed < request.slices
-    and @table.allows(load, now - request.run.started, request.threads)
+// Whether the only change since `before` is that `slice`, if there is one, was claimed as the next
+// slice of the request in `seat`.
+spec fn Scheduler.dealt(self, before: Scheduler, seat: Seat, slice: Size?) -> Bool {
+  @running == before.running
+    and @seats.size == before.seats.size
+    and (slice is none or slice == before.seats[seat].claimed)
+    and every at, request in before.seats {
+      @seats[at].threads == request.threads
+        and @seats[at].claimed == request.claimed + Int(at == seat and slice is not none)
+    }
 }

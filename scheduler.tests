@@ -11,7 +11,7 @@ test "a request gains a helper at the age that the table gives" {
   var scheduler = Scheduler.new(Table { rows: [[5ms, 9ms]] })
   id = scheduler.add(10)
   expect scheduler.must_assign(100ms)
-    == Turn { request: id, slice: 0, role: :first, began: at(100ms) }
+    == Turn { request: id, seat: 0, slice: 0, role: :first, began: at(100ms) }
   expect scheduler.next_helper_time() == at(105ms)
   expect scheduler.assign(at(104999us)) is none
   expect scheduler.must_assign(105ms) is Turn { slice: 1, role: :helper, .. }
@@ -24,9 +24,11 @@ test "a helper leaves for a newcomer, and the first thread stays" {
   _ = scheduler.add(10)
   first = scheduler.must_assign(0s)
   helper = scheduler.must_assign(0s)
+  expect scheduler.next_helper_slice(helper.seat, at(1ms)) == 2
   newcomer = scheduler.add(1)
-  expect scheduler.finish(first, at(1ms)) is :continues(Turn { slice: 2, .. })
-  expect scheduler.finish(helper, at(1ms)) is :leaves
+  expect scheduler.next_slice(first.seat) == 3
+  expect scheduler.next_helper_slice(helper.seat, at(1ms)) is none
+  expect scheduler.leave(helper, at(1ms)) is none
   expect scheduler.must_assign(1ms).request == newcomer
 }
 
@@ -35,16 +37,18 @@ test "a request completes only when its last helper does" {
   _ = scheduler.add(2)
   first = scheduler.must_assign(0s)
   helper = scheduler.must_assign(1ms)
-  expect scheduler.finish(first, at(2ms)) is :leaves
-  expect scheduler.finish(helper, at(5ms))
-    == :completes(Run { started: at(0s), thread_time: 6ms, most_threads: 2 })
+  expect scheduler.next_slice(first.seat) is none
+  expect scheduler.leave(first, at(2ms)) is none
+  expect scheduler.leave(helper, at(5ms))
+    == Run { started: at(0s), thread_time: 6ms, most_threads: 2 }
   expect scheduler.load() == 0
 }
 
 // The plain version, written from the spec. It keeps every request for good, and counts everything
-// afresh from the turns that threads hold.
+// afresh from the turns that threads hold. Its helpers leave after every slice.
 type PlainRequest {
   slices: Size,
+  seat: Seat = 0,
   started: MonotonicTime? = none,
   claimed: Size = 0,
   done: Size = 0,
@@ -72,15 +76,19 @@ fn Plain.all_places(self, now: MonotonicTime) -> Int {
 }
 
 fn Plain.hold(edit self, id: RequestId, role: Role, now: MonotonicTime) -> Turn {
-  turn = Turn { request: id, slice: @requests[id].claimed, role, began: now }
+  request = copy @requests[id]
+  turn = Turn { request: id, seat: request.seat, slice: request.claimed, role, began: now }
   @requests[id].claimed += 1
   @held.push(turn)
   turn
 }
 
-fn Plain.assign(edit self, now: MonotonicTime) -> Turn? {
+// A newcomer gets `seat`. Any will do, if no running request has it.
+fn Plain.assign(edit self, now: MonotonicTime, seat: Seat) -> Turn? {
   if @requests.find_where(request => request.is_waiting()) is some(id) {
+    expect not @held.any(turn => turn.seat == seat)
     @requests[id].started = now
+    @requests[id].seat = seat
     return @hold(id, :first, now)
   }
 
@@ -121,7 +129,10 @@ fn compare(rows: [List<Small>], steps: [Step]) {
         expect scheduler.withdraw(id) == can_withdraw
         if can_withdraw { plain.requests[id].is_withdrawn = true }
       }
-      :assign => expect scheduler.assign(now) == plain.assign(now)
+      :assign => {
+        turn = scheduler.assign(now)
+        expect turn == plain.assign(now, turn?.seat else 0)
+      }
       :finish(pick) => if not plain.held.is_empty() {
         compare_finish(edit scheduler, edit plain, pick % plain.held.size, now)
       }
@@ -145,14 +156,28 @@ fn compare_finish(edit scheduler: Scheduler, edit plain: Plain, pick: Size, now:
   turn = plain.held.remove(pick)
   plain.requests[turn.request].done += 1
   request = copy plain.requests[turn.request]
-  after = scheduler.finish(turn, now)
-  if request.done == request.slices {
-    expect after is :completes(run) and run.started == request.started
-  } else if turn.role is :first and request.claimed < request.slices {
-    expect after == :continues(plain.hold(turn.request, :first, now))
+  if turn.role is :first {
+    next = scheduler.next_slice(turn.seat)
+    if request.claimed < request.slices {
+      expect next == plain.hold(turn.request, :first, now).slice
+      return
+    }
+
+    expect next is none
   } else {
-    expect after is :leaves
+    next = scheduler.next_helper_slice(turn.seat, now)
+    var trial = copy plain
+    if trial.assign(now, Size.largest()) is some(again) and again.request == turn.request {
+      expect next == again.slice
+      plain = trial
+      return
+    }
+
+    expect next is none
   }
+
+  run = scheduler.leave(turn, now)
+  expect run?.started == if request.done == request.slices { request.started } else { none }
 }
 
 test "it agrees with the plain version" (rows: List<List<Small>>, steps: List<Step>) {
