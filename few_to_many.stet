@@ -98,6 +98,23 @@ type Order<Job: Owned> =
   | sleep(tasks.Notify, MonotonicTime)
   | stop
 
+// The bells that a method leaves its caller to ring, once the lock is free. A thread that's woken
+// often takes the core of the one that woke it, and if that one held the lock, all would wait.
+type Wakes = List<tasks.Notify>
+
+// As a cleanup, a bell is rung even if a limit stops the caller just after its change.
+unique type OwedWakes { bells: Wakes } cleanup ring_all(bells)
+
+fn ring(take bells: Wakes) {
+  if bells.is_empty() { return }
+  owed = OwedWakes { bells }
+  _ = take owed
+}
+
+fn ring_all(bells: Wakes) {
+  for bell in bells { bell.wake_all() }
+}
+
 pub fn Pool.new(take table: Table) -> Pool<Job, Part> uses nothing {
   Pool { scheduler: Scheduler.new(table), sleepers: Sleepers.new() }
 }
@@ -110,7 +127,7 @@ pub fn Pool.table(self) -> Table uses nothing { @scheduler.table }
 // Puts a new table in force at once, for running requests too.
 pub fn Pool.set_table(edit self, take table: Table) uses tasks, Clock {
   @scheduler.table = table
-  @wake_threads(Clock.monotonic())
+  ring_all(@threads_to_wake(Clock.monotonic()))
 }
 
 // Refuses new requests. Those in the pool still run to their end, and each call of `serve` returns
@@ -125,9 +142,11 @@ pub fn Pool.close(edit self) uses tasks {
 pub fn serve<Job: Owned, Part: Owned>(pool: port Pool<Job, Part>, process: fn(Job, Int) -> Part)
     uses tasks, Clock, Timer {
   thread = pool.enlist()
-  var order = pool.report(thread)
+  var next = pool.report(thread)
   loop {
-    order = match order {
+    (order, wakes) = take next
+    ring(wakes)
+    next = match order {
       :process(turn, job, slices) => {
         batch = take_turn(pool, turn, slices, slice => process(job.value, slice))
         pool.hand_in(thread, turn, batch)
@@ -178,9 +197,13 @@ pub fn call<Job: Owned, Part: Owned>(
 
   if not tasks.may_wait() { fail :withdrawn }
   answered = tasks.Notify.new()
-  id = pool.submit(Frozen.of(job), slices, answered) else fail :closed
-  :ok(request) = answered.wait_for_item(() => pool.collect(id)) else fail pool.give_up(id)
-  reply_to(request)
+  (id, wakes) = pool.submit(Frozen.of(job), slices, answered) else fail :closed
+  ring(wakes)
+  while answered.wait() is :woke and not tasks.is_canceled() {
+    return reply_to(pool.collect(id) else continue)
+  }
+
+  fail pool.give_up(id)
 }
 
 // Times each job on one thread, and then the slowest tenth of them on each number of threads up to
@@ -239,14 +262,13 @@ internal fn Pool.submit(
   take job: Frozen<Job>,
   slices: SliceCount,
   answered: tasks.Notify,
-) -> RequestId? uses Clock, tasks {
+) -> (RequestId, Wakes)? uses Clock, tasks {
   if not @is_open { return none }
   now = Clock.monotonic()
   id = @scheduler.add(slices)
   @requests[id] = Request { job, slices, arrived: now, caller: tasks.current_unit(), answered }
-  @wake_threads(now)
   if @requests.size >= @sweep_at { @sweep() }
-  id
+  (id, @threads_to_wake(now))
 }
 
 // A caller that's stopped by a panic or a limit never collects its reply, or gives up. Sweeping
@@ -278,7 +300,7 @@ internal fn Pool.collect(edit self, id: RequestId) -> Request<Job, Part>? {
 }
 
 // Takes in a thread that has just started or woken.
-internal fn Pool.report(edit self, thread: Thread) -> Order<Job> uses Clock, tasks {
+internal fn Pool.report(edit self, thread: Thread) -> (Order<Job>, Wakes) uses Clock, tasks {
   @sleepers.get_up(thread)
   @order_for(thread, Clock.monotonic())
 }
@@ -298,7 +320,7 @@ internal fn Pool.hand_in(
   thread: Thread,
   turn: Turn,
   take batch: Batch<Part>,
-) -> Order<Job> uses Clock, tasks {
+) -> (Order<Job>, Wakes) uses Clock, tasks {
   now = Clock.monotonic()
   edit request = @request(turn.request)
   request.batches.push(batch)
@@ -307,31 +329,35 @@ internal fn Pool.hand_in(
       _ = @requests.swap_remove(turn.request)
     } else {
       request.outcome = Outcome { run, ended: now }
-      request.answered.wake_all()
+      answered = copy request.answered
+      var next = @order_for(thread, now)
+      next.1.push(answered)
+      return next
     }
   }
 
   @order_for(thread, now)
 }
 
-fn Pool.order_for(edit self, thread: Thread, now: MonotonicTime) -> Order<Job> {
+fn Pool.order_for(edit self, thread: Thread, now: MonotonicTime) -> (Order<Job>, Wakes) {
   if @scheduler.assign(now) is some(turn) {
-    @wake_threads(now)
     request = @request(turn.request)
-    :process(turn, request.job, request.slices)
+    (:process(turn, request.job, request.slices), @threads_to_wake(now))
   } else if @is_open {
-    :sleep(@bells[thread], @sleepers.lie_down(thread, @scheduler.next_helper_time()))
+    (:sleep(@bells[thread], @sleepers.lie_down(thread, @scheduler.next_helper_time())), [])
   } else {
-    :stop
+    (:stop, [])
   }
 }
 
 // Call this after any change that may open a place, or bring a helper's time forward.
-fn Pool.wake_threads(edit self, now: MonotonicTime) {
-  if @sleepers.is_empty() { return }
+fn Pool.threads_to_wake(edit self, now: MonotonicTime) -> Wakes {
+  var wakes = Wakes()
+  if @sleepers.is_empty() { return wakes }
   openings = @scheduler.openings(now)
   due = @scheduler.next_helper_time()
-  while @sleepers.next_to_wake(openings, due) is some(thread) { @bells[thread].wake_all() }
+  while @sleepers.next_to_wake(openings, due) is some(thread) { wakes.push(@bells[thread]) }
+  wakes
 }
 
 fn Pool.request(self, id: RequestId) -> edit Request<Job, Part> {

@@ -186,9 +186,9 @@ test "a request outlives a caller that panicked" with Naps = pool([]) {
 test "a reply is dropped if its caller gives up just after it's ready" {
   var naps = pool([])
   job = Frozen.of(Nap { name: 1, slice_time: 0s })
-  id = naps.submit(job, 1, tasks.Notify.new()) else panic("the pool is open")
+  (id, _) = naps.submit(job, 1, tasks.Notify.new()) else panic("the pool is open")
   thread = naps.enlist()
-  :process(turn, _, _) = naps.report(thread) else panic("a request is waiting")
+  (:process(turn, _, _), _) = naps.report(thread) else panic("a request is waiting")
   var batch = Batch<Stamp>.new(0, 1)
   batch.add(0, (1, 0))
   _ = naps.hand_in(thread, turn, batch)
