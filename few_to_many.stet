@@ -19,6 +19,7 @@ import ./batches { Batch }
 import ./helper_table
 import ./measuring
 import ./planner
+import ./polling
 import ./scheduler { RequestId, Run, Scheduler, Seat, SliceCount, Turn }
 import ./sleepers { Sleepers, Thread, no_alarm }
 
@@ -76,7 +77,12 @@ pub port type Pool<Job: Owned, Part: Owned> {
   // Once there are this many requests, it's time to look for those whose callers were stopped.
   sweep_at: Size = 1,
   is_open: Bool = true,
+  polls: polling.Record = polling.Record.new(),
 }
+
+// How long a caller polls for its reply, and how soon its request has to start for it to go on.
+const poll_time = 250us
+const start_time = 25us
 
 // A request stays until its caller collects it.
 type Request<Job: Owned, Part: Owned> {
@@ -97,6 +103,9 @@ type Order<Job: Owned> =
   | process(Turn, Frozen<Job>, SliceCount)
   | sleep(tasks.Notify, MonotonicTime)
   | stop
+
+// What a caller gets for its request. It may poll for the reply until `poll_end`.
+type Receipt { id: RequestId, wakes: Wakes, poll_end: MonotonicTime? }
 
 // The bells that a method leaves its caller to ring, once the lock is free. A thread that's woken
 // often takes the core of the one that woke it, and if that one held the lock, all would wait.
@@ -197,13 +206,40 @@ pub fn call<Job: Owned, Part: Owned>(
 
   if not tasks.may_wait() { fail :withdrawn }
   answered = tasks.Notify.new()
-  (id, wakes) = pool.submit(Frozen.of(job), slices, answered) else fail :closed
+  Receipt { id, wakes, poll_end } = pool.submit(Frozen.of(job), slices, answered) else fail :closed
   ring(wakes)
-  while answered.wait() is :woke and not tasks.is_canceled() {
-    return reply_to(pool.collect(id) else continue)
+  var has_poll_paid: Bool? = none
+  if poll_end is some(end) {
+    has_poll_paid = poll_for_reply(pool, id, answered, end)
+  } else {
+    _ = answered.wait()
+  }
+
+  while not tasks.is_canceled() {
+    match take pool.collect(id, has_poll_paid.take()) {
+      some(request) => return reply_to(request)
+      none => _ = answered.wait()
+    }
   }
 
   fail pool.give_up(id)
+}
+
+// Waits for `answered`, and returns whether it came while this was still polling.
+fn poll_for_reply<Job: Owned, Part: Owned>(
+  pool: port Pool<Job, Part>,
+  id: RequestId,
+  answered: tasks.Notify,
+  end: MonotonicTime,
+) -> Bool {
+  tasks.cancel_on_wake(answered, () => {
+    if polling.poll_until(min(Clock.monotonic() + start_time, end)) { return true }
+
+    // If the request hasn't started, its thread may be waiting for this very core.
+    if pool.has_started(id) and polling.poll_until(end) { return true }
+    _ = answered.wait()
+    false
+  })
 }
 
 // Times each job on one thread, and then the slowest tenth of them on each number of threads up to
@@ -243,7 +279,7 @@ fn sleep(bell: tasks.Notify, alarm: MonotonicTime) {
     _ = bell.wait()
   } else {
     // `bell.wait` would round the time up to a millisecond, which is longer than many requests.
-    _ = tasks.cancel_on_wake(bell, () => Timer.sleep(alarm - Clock.monotonic()))
+    tasks.cancel_on_wake(bell, () => polling.sleep_until(alarm))
   }
 }
 
@@ -262,13 +298,26 @@ internal fn Pool.submit(
   take job: Frozen<Job>,
   slices: SliceCount,
   answered: tasks.Notify,
-) -> (RequestId, Wakes)? uses Clock, tasks {
+) -> Receipt? uses Clock, tasks {
   if not @is_open { return none }
   now = Clock.monotonic()
   id = @scheduler.add(slices)
   @requests[id] = Request { job, slices, arrived: now, caller: tasks.current_unit(), answered }
   if @requests.size >= @sweep_at { @sweep() }
-  (id, @threads_to_wake(now))
+  wakes = @threads_to_wake(now)
+  Receipt { id, wakes, poll_end: @poll_end(now) }
+}
+
+// A caller polls only if its request is alone and a thread sleeps on, so that there's a core to
+// spare. It stops when a helper may need that core.
+fn Pool.poll_end(edit self, now: MonotonicTime) -> MonotonicTime? {
+  if @scheduler.load() > 1 or @sleepers.is_empty() { return none }
+  time = min(@scheduler.table.next_helper_age(1, 0) else poll_time, poll_time)
+  if time > 0s and @polls.should_poll() { now + time } else { none }
+}
+
+internal fn Pool.has_started(self, id: RequestId) -> Bool uses nothing {
+  not @scheduler.is_waiting(id)
 }
 
 // A caller that's stopped by a panic or a limit never collects its reply, or gives up. Sweeping
@@ -287,7 +336,7 @@ internal fn Pool.give_up(edit self, id: RequestId) -> Unanswered uses nothing {
     return :withdrawn
   }
 
-  if @collect(id) is none { @request(id).is_abandoned = true }
+  if @collect(id, none) is none { @request(id).is_abandoned = true }
   :abandoned
 }
 
@@ -295,7 +344,8 @@ internal fn Pool.give_up(edit self, id: RequestId) -> Unanswered uses nothing {
 internal fn Pool.held_count(self) -> Int uses nothing { @requests.size }
 
 // Removes and returns a request once it has ended.
-internal fn Pool.collect(edit self, id: RequestId) -> Request<Job, Part>? {
+internal fn Pool.collect(edit self, id: RequestId, has_poll_paid: Bool?) -> Request<Job, Part>? {
+  if has_poll_paid is some(has_paid) { @polls.note(has_paid) }
   if @request(id).outcome is none { none } else { @requests.swap_remove(id) }
 }
 

@@ -76,6 +76,16 @@ test "a request gains helpers when the load falls" with Naps = pool([[0s, 0s, 0s
   expect long.run_time == 200ms and long.most_threads == 4
 }
 
+test "a reply that ends a caller's poll isn't taken for a cancel" with Naps = pool([]) {
+  sim.set_max_delay(0ms)
+  outcome = run(Naps, 2, nap, () => {
+    _ = tasks.sleep(1ms)  // The threads fall asleep, so the caller polls.
+    tasks.within(1s, () => ask(1, 2, each(0s, 10ms)).parts)
+  })
+
+  expect outcome == :whole(stamps(1, 2))
+}
+
 test "a request of no slices has an empty reply" with Naps = pool([]) {
   expect run(Naps, 1, nap, () => ask(1, 0)).parts.is_empty()
 }
@@ -186,7 +196,7 @@ test "a request outlives a caller that panicked" with Naps = pool([]) {
 test "a reply is dropped if its caller gives up just after it's ready" {
   var naps = pool([])
   job = Frozen.of(Nap { name: 1, slice_time: 0s })
-  (id, _) = naps.submit(job, 1, tasks.Notify.new()) else panic("the pool is open")
+  Receipt { id, .. } = naps.submit(job, 1, tasks.Notify.new()) else panic("the pool is open")
   thread = naps.enlist()
   (:process(turn, _, _), _) = naps.report(thread) else panic("a request is waiting")
   var batch = Batch<Stamp>.new(0, 1)

@@ -59,6 +59,10 @@ pub fn Scheduler.add(edit self, slices: SliceCount) -> RequestId {
   @next_id - 1
 }
 
+pub fn Scheduler.is_waiting(self, id: RequestId) -> Bool {
+  @queue.get(id - @front_id()) is some(some(_))
+}
+
 // Removes a request that hasn't started, and returns whether there was one.
 pub fn Scheduler.withdraw(edit self, id: RequestId) -> Bool {
   edit place = @queue.get(id - @front_id()) else return false

@@ -126,6 +126,7 @@ fn compare(rows: [List<Small>], steps: [Step]) {
       :withdraw(back) => {
         id = plain.requests.size - back
         can_withdraw = plain.requests.get(id) is some(request) and request.is_waiting()
+        expect scheduler.is_waiting(id) == can_withdraw
         expect scheduler.withdraw(id) == can_withdraw
         if can_withdraw { plain.requests[id].is_withdrawn = true }
       }
