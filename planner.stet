@@ -12,6 +12,7 @@
 // there's no search over rows, and no grid of ages.
 
 import ./helper_table { Ages, Load, Table, ThreadCount }
+import ./samples { Samples }
 
 pub data Demand {
   // How long past requests took on one thread, in any order.
@@ -49,12 +50,14 @@ BadDemand is Shown {
 // or is no faster than a smaller one, is never planned for.
 pub fn plan(demand: Demand, threads: ThreadCount, goal: Goal) -> Table fails BadDemand {
   if demand.durations.is_empty() { fail :no_durations }
-  if demand.durations.find_where(time => time < 0s) is some(at) { fail :negative_duration(at) }
+  samples = Samples.of(demand.durations) else fail :negative_duration(
+    demand.durations.find_where(time => time < 0s) else panic("one is")
+  )
+
   if demand.speedups.find_where(x => not (x.is_finite() and x > 0.0)) is some(at) {
     fail :bad_speedup(at)
   }
 
-  samples = Samples.new(demand.durations)
   var rows = List<Ages>()
   for load in 1..threads {
     // Each of the other requests holds a thread.
@@ -64,30 +67,6 @@ pub fn plan(demand: Demand, threads: ThreadCount, goal: Goal) -> Table fails Bad
   }
 
   Table { rows }
-}
-
-// The samples' work in rising order. `totals[i]` adds up the first `i`.
-type Samples { work: List<F64>, totals: List<F64> }
-
-fn Samples.new(durations: [Duration]) -> Samples {
-  var micros = durations.map(time => time.micros()), totals: List<F64> = [0.0]
-  micros.sort_by_int(time => time)
-  for at, time in micros { totals.push(totals[at] + F64(time)) }
-  Samples { work: micros.map(time => F64(time)), totals }
-}
-
-fn Samples.longest(self) -> F64 { @work[@work.size - 1] }
-
-// Returns the work that all of the samples do before they reach a mark.
-fn Samples.work_before(self, mark: F64) -> F64 {
-  shorter = @work.partition_point(work => work < mark)
-  @totals[shorter] + mark * F64(@work.size - shorter)
-}
-
-// Returns the earliest mark that at most `count` samples go past.
-fn Samples.mark_passed_by(self, count: F64) -> F64 {
-  if count >= F64(@work.size) { return 0.0 }
-  @work[@work.size - 1 - (count.floor().to_int() else panic("the count is under the size"))]
 }
 
 // `pace` is the time that a team takes for each unit of work.
@@ -149,7 +128,7 @@ fn Row.is_in_budget(self, samples: Samples, marks: [F64]) -> Bool {
 fn Row.best_marks(self, samples: Samples, goal: Goal) -> List<F64> {
   earliest = F64(goal.earliest.micros())
   latest = max(samples.longest(), earliest)
-  tail = goal.tail * F64(samples.work.size)
+  tail = goal.tail * F64(samples.size)
   var lean = List.filled(@steps.size, latest), rich = List.filled(@steps.size, earliest)
   if @is_in_budget(samples, rich) { return rich }
 

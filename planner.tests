@@ -1,3 +1,6 @@
+import random
+import ./tests/plain_planner
+
 fn times(milliseconds: [Int]) -> List<Duration> { milliseconds.map(ms => 1ms * ms) }
 
 // Of 100 requests, 90 take 1 ms, 9 take 10 ms and one takes 100 ms.
@@ -127,4 +130,59 @@ test "any samples give a table within the budget, or are refused" (
     busy = F64(at + 1) * forecast(demand, ages, 1).mean_threads
     expect busy <= max(goal.busy * F64(threads), F64(at + 1)) + 1e-6
   }
+}
+
+fn expect_plain_table(demand: Demand, threads: ThreadCount, goal: Goal) {
+  expected = plain_planner.plan(demand, threads, goal) catch why {
+    _ = plan(demand, threads, goal) catch other {
+      expect other == why
+      return
+    }
+
+    panic("the plain planner refuses this")
+  }
+
+  expect plan(demand, threads, goal) == expected
+}
+
+test "any input gives the plain planner's table or refusal" (
+  demand: Demand,
+  threads: FewThreads,
+  goal: Goal,
+) {
+  expect_plain_table(demand, threads, goal)
+}
+
+// Some of these samples are short enough to be counted, and the largest have sums that round.
+test "long-tailed samples give the plain planner's table" (seed: u16, threads: FewThreads) {
+  var rng = random.new(seed)
+  most_bits = [3, 6, 12, 60][rng.below(4)]
+  demand = Demand {
+    durations: List.filled_by(
+      rng.between(1, 800),
+      _ => 1us * rng.below(1 << rng.below(most_bits + 1)),
+    ),
+    speedups: List.filled_by(8, at => F64(at + 2).pow(0.6 + 0.4 * rng.float())),
+  }
+
+  goal = Goal {
+    tail: [0.01, 0.3, 1.0][rng.below(3)],
+    busy: [0.4, 0.8, 1.0][rng.below(3)],
+    earliest: 1us * rng.below(8),
+  }
+
+  expect_plain_table(demand, threads, goal)
+}
+
+test "a busy service's samples give the plain planner's table" {
+  set_time_limit(120s)
+  var rng = random.new(1)
+  durations = List.filled_by(20_000, _ => match rng.below(100) {
+    0..=84 => 1us * rng.between(20, 240)
+    85..=98 => 1us * rng.between(150, 2000)
+    else => 1us * rng.between(5000, 80_000)
+  })
+
+  speedups = List.filled_by(23, at => F64(at + 2).pow(0.8))
+  expect_plain_table(Demand { durations, speedups }, 24, Goal {})
 }
