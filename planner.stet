@@ -112,63 +112,101 @@ fn Row.price(self, from: Team, to: Team) -> F64 {
   (@excess(to) - @excess(from)) / (from.pace - to.pace)
 }
 
-fn Row.is_in_budget(self, samples: Samples, marks: [F64]) -> Bool {
+// A mark, and the work that all of the samples do before they reach it. That takes a search to
+// find, and most marks stay put from one try to the next.
+type Point { mark: F64, reached: F64 }
+
+fn Point.at(mark: F64, samples: Samples) -> Point {
+  Point { mark, reached: samples.work_before(mark) }
+}
+
+fn Row.is_in_budget(self, points: [Point], all_work: F64) -> Bool {
   var excess = 0.0, done = 0.0, team = alone
-  for at, mark in marks {
-    reached = samples.work_before(mark)
-    excess += (reached - done) * @excess(team)
-    (done, team) = (reached, @steps[at].team)
+  for at, point in points {
+    excess += (point.reached - done) * @excess(team)
+    (done, team) = (point.reached, @steps[at].team)
   }
 
-  excess + (samples.work_before(samples.longest()) - done) * @excess(team) <= 0.0
+  excess + (all_work - done) * @excess(team) <= 0.0
 }
 
 // Returns a mark for each step. A step that the budget can't pay for is put at the longest sample,
 // where it costs the samples nothing, and still helps a request that outlasts them all.
-fn Row.best_marks(self, samples: Samples, goal: Goal) -> List<F64> {
+fn Row.best_marks(self, samples: Samples, goal: Goal) -> List<Point> {
   earliest = F64(goal.earliest.micros())
-  latest = max(samples.longest(), earliest)
+  longest = samples.longest()
+  latest = max(longest, earliest)
+  all_work = samples.work_before(longest)
   tail = goal.tail * F64(samples.size)
-  var lean = List.filled(@steps.size, latest), rich = List.filled(@steps.size, earliest)
-  if @is_in_budget(samples, rich) { return rich }
+  var rich = List.filled(@steps.size, Point.at(earliest, samples))
+  if @is_in_budget(rich, all_work) { return rich }
+  var lean = List.filled(@steps.size, Point.at(latest, samples)), trial = copy lean
 
   // Positive floats are in the order of their bits, so this ends with two that are neighbors.
   var low: u64 = 0, high = F64.infinity().bits()
   while high - low > 1 {
     middle = low + (high - low) / 2
-    marks = @steps.map(step => {
+    for at, step in @steps {
+      // A mark never gets later as the cost rises, so one that's the same at both ends is settled.
+      trial[at] = lean[at]
+      if lean[at].mark == rich[at].mark { continue }
+
       // This is how many requests the step can be bought for, at this cost.
       count = F64.from_bits(middle) / step.price
-      if count >= tail { max(samples.mark_passed_by(count), earliest) } else { latest }
-    })
+      mark = if count >= tail { max(samples.mark_passed_by(count), earliest) } else { latest }
+      if mark == lean[at].mark { continue }
+      trial[at] = if mark == rich[at].mark { rich[at] } else { Point.at(mark, samples) }
+    }
 
-    if @is_in_budget(samples, marks) {
-      (low, lean) = (middle, marks)
+    if @is_in_budget(trial, all_work) {
+      low = middle
+      swap(edit lean, edit trial)
     } else {
-      (high, rich) = (middle, marks)
+      high = middle
+      swap(edit rich, edit trial)
     }
   }
 
-  @spend_the_rest(samples, lean, rich)
+  @spend_the_rest(samples, lean, rich, all_work)
 }
 
 // A mark jumps from one sample to another as the cost rises. Everything between `lean` and `rich`
 // is equally good value, so this goes as far toward `rich` as the budget allows.
-fn Row.spend_the_rest(self, samples: Samples, lean: [F64], rich: [F64]) -> List<F64> {
-  var best = copy lean, share = 0.0, stride = 1.0
+fn Row.spend_the_rest(
+  self,
+  samples: Samples,
+  lean: [Point],
+  rich: [Point],
+  all_work: F64,
+) -> List<Point> {
+  var best = copy lean, trial = copy lean, share = 0.0, stride = 1.0
   while stride > F64.epsilon() {
     stride /= 2.0
-    marks = List.filled_by(lean.size, at => lean[at] + (rich[at] - lean[at]) * (share + stride))
-    if @is_in_budget(samples, marks) { (best, share) = (marks, share + stride) }
+    for at, from in lean {
+      if from.mark == rich[at].mark { continue }
+      mark = from.mark + (rich[at].mark - from.mark) * (share + stride)
+
+      // Steps that have the same price move together.
+      trial[at] = if at > 0 and trial[at - 1].mark == mark {
+        trial[at - 1]
+      } else {
+        Point.at(mark, samples)
+      }
+    }
+
+    if @is_in_budget(trial, all_work) {
+      share += stride
+      swap(edit best, edit trial)
+    }
   }
 
   best
 }
 
 // Turns marks into ages. Each is rounded up, since an earlier helper would go over the budget.
-fn Row.ages(self, marks: [F64]) -> Ages {
+fn Row.ages(self, points: [Point]) -> Ages {
   var ages = List<Duration>(), age = 0s, done = 0.0, team = alone
-  for at, mark in marks {
+  for at, Point { mark, .. } in points {
     // Rounding may have put a mark just before an equal one.
     time = (max(mark - done, 0.0) * team.pace).ceil().to_int() else panic("it's a sample's at most")
     age += 1us * time
