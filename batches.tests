@@ -1,18 +1,32 @@
+import random
+
 type Worker = Int where 0 <= it <= 4
 
-// `makers` says which thread made each slice.
-test "parts come back in order, however the slices were shared" (makers: List<Worker>, turn: u8) {
-  var batches = List<Batch<Text>>()
+// `makers` says which thread made each slice, and `turn` which of them leaves first.
+fn expect_order(makers: [Worker], turn: u8) {
+  var all = Batch<Text>.for_request(makers.size), batch = Batch<Text>.new()
   for offset in 0..5 {
     worker = (turn + offset) % 5
-    first = makers.find(worker) else continue
-    var batch = Batch<Text>.new(first, 2)
+    if not makers.has(worker) { continue }
     for slice, maker in makers {
       if maker == worker { batch.add(slice, "{slice}") }
     }
 
-    batches.push(batch)
+    all.absorb(edit batch)
   }
 
-  expect in_order(batches, makers.size) == List.filled_by(makers.size, slice => "{slice}")
+  expect all.into_parts(makers.size) == List.filled_by(makers.size, slice => "{slice}")
+}
+
+test "parts come back in order, however the slices were shared" (makers: List<Worker>, turn: u8) {
+  expect_order(makers, turn)
+}
+
+test "so do those that fill many pieces" (slices: u8, last_worker: Worker, turn: u8) {
+  var rng = random.new(turn)
+  expect_order(List.filled_by(slices, _ => rng.between(0, last_worker)), turn)
+}
+
+test "and those of a request that's larger than the room kept for it" {
+  expect_order(List.filled_by(20_000, slice => slice % 7 / 6), 1)
 }

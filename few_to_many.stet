@@ -92,7 +92,7 @@ type Request<Job: Owned, Part: Owned> {
   caller: tasks.UnitId,
   answered: tasks.Notify,
   is_abandoned: Bool = false,
-  batches: List<Batch<Part>> = [],
+  done: Batch<Part>,
   outcome: Outcome? = none,
 }
 
@@ -151,14 +151,14 @@ pub fn Pool.close(edit self) uses tasks {
 pub fn serve<Job: Owned, Part: Owned>(pool: port Pool<Job, Part>, process: fn(Job, Int) -> Part)
     uses tasks, Clock, Timer {
   thread = pool.enlist()
-  var next = pool.report(thread)
+  var next = pool.report(thread), batch = Batch<Part>.new()
   loop {
     (order, wakes) = take next
     ring(wakes)
     next = match order {
       :process(turn, job, slices) => {
-        batch = take_turn(pool, turn, slices, slice => process(job.value, slice))
-        pool.hand_in(thread, turn, batch)
+        take_turn(pool, turn, slices, slice => batch.add(slice, process(job.value, slice)))
+        pool.hand_in(thread, turn, edit batch)
       }
       :sleep(bell, alarm) => {
         sleep(bell, alarm)
@@ -177,19 +177,19 @@ fn take_turn<Job: Owned, Part: Owned>(
   pool: port Pool<Job, Part>,
   turn: Turn,
   slices: SliceCount,
-  process: fn(Int) -> Part,
-) -> Batch<Part> {
-  var batch = Batch<Part>.new(turn.slice, min(slices - turn.slice, 16)), slice = turn.slice
+  process: fn(Int),
+) {
+  var slice = turn.slice
   loop {
-    batch.add(slice, process(slice))
-    if slice + 1 == slices { return batch }
+    process(slice)
+    if slice + 1 == slices { return }
     next = if turn.role is :first {
       pool.next_slice(turn.seat)
     } else {
       pool.next_helper_slice(turn.seat)
     }
 
-    slice = next else return batch
+    slice = next else return
   }
 }
 
@@ -266,7 +266,7 @@ pub fn measure<Job: Owned + Copy, Part: Owned>(
 fn reply_to<Job: Owned, Part: Owned>(take request: Request<Job, Part>) -> Reply<Part> {
   Outcome { run, ended } = copy request.outcome else panic("only an ended request is collected")
   Reply {
-    parts: batches.in_order(take request.batches, request.slices),
+    parts: (take request.done).into_parts(request.slices),
     queue_time: run.started - request.arrived,
     run_time: ended - run.started,
     thread_time: run.thread_time,
@@ -302,7 +302,15 @@ internal fn Pool.submit(
   if not @is_open { return none }
   now = Clock.monotonic()
   id = @scheduler.add(slices)
-  @requests[id] = Request { job, slices, arrived: now, caller: tasks.current_unit(), answered }
+  @requests[id] = Request {
+    job,
+    slices,
+    arrived: now,
+    caller: tasks.current_unit(),
+    answered,
+    done: Batch.for_request(slices),
+  }
+
   if @requests.size >= @sweep_at { @sweep() }
   wakes = @threads_to_wake(now)
   Receipt { id, wakes, poll_end: @poll_end(now) }
@@ -369,11 +377,11 @@ internal fn Pool.hand_in(
   edit self,
   thread: Thread,
   turn: Turn,
-  take batch: Batch<Part>,
+  edit batch: Batch<Part>,
 ) -> (Order<Job>, Wakes) uses Clock, tasks {
   now = Clock.monotonic()
   edit request = @request(turn.request)
-  request.batches.push(batch)
+  request.done.absorb(edit batch)
   if @scheduler.leave(turn, now) is some(run) {
     if request.is_abandoned {
       _ = @requests.swap_remove(turn.request)

@@ -199,9 +199,9 @@ test "a reply is dropped if its caller gives up just after it's ready" {
   Receipt { id, .. } = naps.submit(job, 1, tasks.Notify.new()) else panic("the pool is open")
   thread = naps.enlist()
   (:process(turn, _, _), _) = naps.report(thread) else panic("a request is waiting")
-  var batch = Batch<Stamp>.new(0, 1)
+  var batch = Batch<Stamp>.new()
   batch.add(0, (1, 0))
-  _ = naps.hand_in(thread, turn, batch)
+  _ = naps.hand_in(thread, turn, edit batch)
   expect naps.give_up(id) == :abandoned and naps.held_count() == 0
 }
 
