@@ -235,6 +235,11 @@ test "measure finds durations, and the slowest job's speedups" with Naps = pool(
   expect Naps.table().rows == [[7ms]]
 }
 
+test "measure runs the slowest job three times on each number of threads" with Naps = pool([]) {
+  _ = run(Naps, 2, nap, () => measure_naps(2, [1, 6, 2]))
+  expect [1, 6, 2].map(name => Begun.all().count(stamp => stamp == (name, 0))) == [1, 6, 1]
+}
+
 test "measure puts the table back if it's cut short" with Naps = pool([[7ms]]) {
   expect run(Naps, 2, nap, () => tasks.limit_waits(200ms, () => measure_naps(2, [
     6,

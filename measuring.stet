@@ -17,7 +17,7 @@ pub fn measure<E>(
   // Only long requests gain helpers, so it's their speedups that count.
   by_duration = List<Size>.filled_by(jobs, job => job).sorted_by(job => durations[job])
   slowest = by_duration.last_items(jobs.ceil_div(10))
-  times = List.filled_by(threads, helpers => best_total(slowest, helpers, time_job))
+  times = List.filled_by(threads, helpers => best_total(slowest, helpers, durations, time_job))
 
   // Jobs that are too quick for the clock have no speedup to measure.
   if times.has(0s) { return Demand { durations, speedups: [] } }
@@ -30,11 +30,13 @@ pub fn measure<E>(
 fn best_total<E>(
   jobs: [Size],
   helpers: Size,
+  durations: [Duration],
   time_job: fn(Size, Size) -> Duration fails E,
 ) -> Duration fails E {
   var total = 0s
   for job in jobs {
-    var best = time_job(job, helpers)
+    // Every job has had its first try alone already.
+    var best = if helpers == 0 { durations[job] } else { time_job(job, helpers) }
     for _ in 1..tries { best = min(best, time_job(job, helpers)) }
     total += best
   }
