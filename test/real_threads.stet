@@ -22,9 +22,12 @@ data Expected { id: Int, slices: Size, times: Int }
 
 fn main() {
   for (threads, callers) in [(1, 8), (4, 1), (4, 3), (4, 200), (255, 20)] {
-    crowd(threads, callers)
+    crowd(threads, callers, first_helper: 0s)
   }
 
+  // A caller that's alone polls for its reply until a helper is due.
+  for callers in [1, 2] { crowd(4, callers, first_helper: 20us) }
+  callers_stopped_by_a_limit()
   one_large_request()
   helper_joins_a_busy_thread()
 }
@@ -62,8 +65,8 @@ fn ensure(holds: Bool, rule: Str) {
   if not holds { panic("broken: {rule}") }
 }
 
-fn crowd(threads: ThreadCount, callers: Size) {
-  table = Table { rows: [[0s, 20us, 100us], [50us, 50us], [100us]] }
+fn crowd(threads: ThreadCount, callers: Size, first_helper: Duration) {
+  table = Table { rows: [[first_helper, 20us, 100us], [50us, 50us], [100us]] }
   each_sends = 4000 / callers
   with Jobs = Pool<Job, Text>.new(table), Processed = Tally {} {
     told = run(threads, process, () => tasks.map_index(callers, caller => {
@@ -98,6 +101,28 @@ fn send(id: Int, edit rng: random.Rng) -> Expected {
   }))
 
   Expected { id, slices, times }
+}
+
+// A limit stops a caller in the middle of a call, and the pool has to serve the next one. Nearly
+// all are stopped as they wait: this can't aim at the moment between a request and its wake.
+fn callers_stopped_by_a_limit() {
+  job = Job { id: 0, label: "" }
+  with Jobs = Pool<Job, Text>.new(Table { rows: [] }) {
+    run(
+      1,
+      (_, _) => "",
+      () => {
+        for _ in 0..100 {
+          tasks.isolated(limits: tasks.Limits { cpu: :total(2ms) }, () => {
+            loop { _ = few_to_many.call(Jobs, job, 1) }
+          }) catch tasks.StopReport(_) {}
+
+          reply = tasks.limit_waits(30s, () => few_to_many.call(Jobs, job, 1))
+          ensure(reply.parts.size == 1, "a stopped caller leaves no thread asleep")
+        }
+      },
+    )
+  }
 }
 
 fn one_large_request() {
