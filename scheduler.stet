@@ -28,7 +28,7 @@ type Running {
   run: Run,
   padding: [Int; 9] = [0; 9],
 }
-  tested claim @threads >= 1 and @claimed <= @slices
+  claim @threads >= 1 and @claimed <= @slices
 
 pub type Scheduler {
   pub table: Table,
@@ -42,9 +42,9 @@ pub type Scheduler {
   running: List<Seat> = [],
   vacant: List<Seat> = [],
 }
-  tested claim @waiting == @queue.count(place => place is not none)
-  tested claim every at, seat in @running { seat < @seats.size and not @running[..at].has(seat) }
-  tested claim every at, seat in @vacant {
+  claim @waiting == @queue.count(place => place is not none)
+  claim every at, seat in @running { seat < @seats.size and not @running[..at].has(seat) }
+  claim every at, seat in @vacant {
     seat < @seats.size and not @running.has(seat) and not @vacant[..at].has(seat)
   }
 
@@ -76,7 +76,7 @@ pub fn Scheduler.withdraw(edit self, id: RequestId) -> Bool {
 // helper, since that's the one on its way to the slowest response.
 pub fn Scheduler.assign(edit self, now: MonotonicTime) -> Turn? {
   // While anyone waits, the front of the queue starts, on one thread, and nobody else gains one.
-  tested claim if old @waiting > 0 {
+  claim if old @waiting > 0 {
     result is some(turn)
       and turn == Turn {
         request: old @next_id - old @queue.size,
@@ -91,14 +91,14 @@ pub fn Scheduler.assign(edit self, now: MonotonicTime) -> Turn? {
   }
 
   // Otherwise a thread is turned away only if no request may gain a helper.
-  tested claim if result is none {
+  claim if result is none {
     @running == old @running and @seats == old @seats and every seat in @running {
       not @may_have_helper(@seats[seat], @seats[seat].threads, now)
     }
   }
 
   // And it joins only a request that may, to take that request's next slice.
-  tested claim if old @waiting == 0 and result is some(turn) {
+  claim if old @waiting == 0 and result is some(turn) {
     before = old @seats[turn.seat]
     turn.role is :helper
       and (old @running).has(turn.seat)
@@ -121,8 +121,8 @@ pub fn Scheduler.assign(edit self, now: MonotonicTime) -> Turn? {
 
 // Gives a request's first thread its next slice, while there is one.
 pub fn Scheduler.next_slice(edit self, seat: Seat) -> Size? {
-  tested claim (result is none) == (old @seats[seat].claimed == old @seats[seat].slices)
-  tested claim @dealt(old self, seat, result)
+  claim (result is none) == (old @seats[seat].claimed == old @seats[seat].slices)
+  claim @dealt(old self, seat, result)
 
   edit request = @seats[seat]
   if request.claimed == request.slices { return none }
@@ -133,12 +133,12 @@ pub fn Scheduler.next_slice(edit self, seat: Seat) -> Size? {
 // Gives a helper its request's next slice, if that's what it would get by leaving and asking again.
 pub fn Scheduler.next_helper_slice(edit self, seat: Seat, now: MonotonicTime) -> Size? {
   // A helper goes on only while nobody waits, and the table allows all of the request's helpers.
-  tested claim if result is not none {
+  claim if result is not none {
     helpers = old @seats[seat].threads - 1
     old @waiting == 0 and (old self).may_have_helper(old @seats[seat], helpers, now)
   }
 
-  tested claim @dealt(old self, seat, result)
+  claim @dealt(old self, seat, result)
 
   if @waiting > 0 { return none }
   if not (1 <= @seats[seat].threads - 1 <= @helpers_allowed(@seats[seat], now)) { return none }
@@ -151,15 +151,18 @@ pub fn Scheduler.next_helper_slice(edit self, seat: Seat, now: MonotonicTime) ->
 }
 
 // Ends a turn whose slices are done, and returns how the request ran if that completes it. Each
-// turn has to be ended exactly once, and a first thread's only when every slice is claimed.
+// turn has to be ended exactly once.
 pub fn Scheduler.leave(edit self, turn: Turn, now: MonotonicTime) -> Run? {
+  // A first thread stays until every slice is claimed.
+  require turn.role is :helper or @seats[turn.seat].claimed == @seats[turn.seat].slices
+
   // The last thread out completes the request, and nobody gains a thread.
-  tested claim (result is not none) == (old @seats[turn.seat].threads == 1)
-  tested claim if result is none {
+  claim (result is not none) == (old @seats[turn.seat].threads == 1)
+  claim if result is none {
     @seats[turn.seat].threads == old @seats[turn.seat].threads - 1
   }
 
-  tested claim every seat, before in old @seats { @seats[seat].threads <= before.threads }
+  claim every seat, before in old @seats { @seats[seat].threads <= before.threads }
 
   edit request = @seats[turn.seat]
   request.run.thread_time += now - turn.began
