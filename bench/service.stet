@@ -3,7 +3,6 @@
 
 import cores
 import few_to_many { Demand, Pool, Table, ThreadCount }
-import hint
 import random
 import tasks
 
@@ -35,7 +34,6 @@ fn main() {
 
 // Computes for 5 to 20 us, and returns 128 bytes.
 fn render(view: View, slice: Int) -> List<u8> {
-  hint.no_inline()  // A profile can then tell the slices from the pool.
   var state = (view.seed +% u64(slice)) *% 0x9e37_79b9_7f4a_7c15
   for _ in 0..(5 + Int(state >> 60)) * steps_per_micro {
     state = (state ^ (state >> 29)) *% 0xbf58_476d_1ce4_e5b9
