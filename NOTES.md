@@ -22,6 +22,9 @@
 ## Other rules
 - A free thread helps the oldest request that may gain a helper.
 - If the load rises or the table changes, a helper that's no longer allowed leaves when its slice ends.
+- A lone caller starts to poll only if a thread is left asleep, and stops when a helper is due. Where
+  replies mostly come too late for that, callers stop polling, but for a rare retry.
+- An idle thread polls for up to 55 us before a helper is due.
 - A request of no slices is answered at once, with no parts.
 - A closed pool refuses new requests and finishes the rest, perhaps with fewer helpers, since its
   threads stop as soon as they're idle. Canceling a thread that serves it closes it once that thread is idle.

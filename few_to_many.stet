@@ -45,7 +45,7 @@ pub data Reply<Part> {
   queue_time: Duration,
   // The time from then until its last slice ended.
   run_time: Duration,
-  // The time that its slices took, added up.
+  // The time that threads spent on it, added up.
   thread_time: Duration,
   // The most threads that were on it at once, counting the first.
   most_threads: Size,
