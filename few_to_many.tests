@@ -193,6 +193,24 @@ test "a request outlives a caller that panicked" with Naps = pool([]) {
   expect Begun.all() == List.filled_by(5, name => stamps(name, 2)).flatten()
 }
 
+// A limit that's passed under the pool's lock stops the caller just afterward, before it has rung
+// any bell. A request this large takes 10 KB there, so some of these limits fall at that moment.
+test "a caller that's stopped as it submits still wakes a thread" with Naps = pool([]) {
+  sim.set_max_delay(0ms)
+  sim.allow_panics(1)
+  memory = 1024 * each(1..=12)
+  run(Naps, 1, nap, () => {
+    _ = tasks.sleep(1s)  // The thread falls asleep.
+    tasks.isolated(limits: tasks.Limits { memory }, () => {
+      _ = ask(1, 4096, 0s)
+    }) catch tasks.StopReport(_) {}
+
+    _ = tasks.sleep(1s)
+    expect Naps.load() == 0
+    if memory == 8192 { expect Begun.all().size == 4096 }  // The request did get in.
+  })
+}
+
 test "a reply is dropped if its caller gives up just after it's ready" {
   var naps = pool([])
   job = Frozen.of(Nap { name: 1, slice_time: 0s })
