@@ -382,10 +382,11 @@ internal fn Pool.hand_in(
   now = Clock.monotonic()
   edit request = @request(turn.request)
   request.done.absorb(edit batch)
-  if @scheduler.leave(turn, now) is some(run) {
-    if request.is_abandoned {
-      _ = @requests.swap_remove(turn.request)
-    } else {
+  match @scheduler.leave(turn, now) {
+    :continues(next) => return (:process(next, request.job, request.slices), [])
+    :leaves => {}
+    :completes(_) if request.is_abandoned => _ = @requests.swap_remove(turn.request)
+    :completes(run) => {
       request.outcome = Outcome { run, ended: now }
       answered = copy request.answered
       var next = @order_for(thread, now)

@@ -16,6 +16,9 @@ pub type Role = first | helper
 // One thread's stay on a request, which begins with `slice`.
 pub data Turn { request: RequestId, seat: Seat, slice: Size, role: Role, began: MonotonicTime }
 
+// What becomes of a thread when its turn ends.
+pub type Exit = continues(Turn) | leaves | completes(Run)
+
 // How a request was run. `thread_time` adds up the time that its turns took.
 pub data Run { started: MonotonicTime, thread_time: Duration, most_threads: Size }
 
@@ -24,11 +27,16 @@ type Running {
   id: RequestId,
   slices: SliceCount,
   claimed: Size,
-  threads: Size,
+  has_first: Bool,
+  helpers: Size,
   run: Run,
-  padding: [Int; 9] = [0; 9],
+  padding: [Int; 8] = [0; 8],
 }
-  claim @threads >= 1 and @claimed <= @slices
+  claim 1 <= @claimed <= @slices
+  // A request has its first thread for as long as a slice is unclaimed.
+  claim @has_first or @claimed == @slices
+
+spec fn Running.threads(self) -> Int { Int(@has_first) + @helpers }
 
 pub type Scheduler {
   pub table: Table,
@@ -44,6 +52,7 @@ pub type Scheduler {
 }
   claim @waiting == @queue.count(place => place is not none)
   claim every at, seat in @running { seat < @seats.size and not @running[..at].has(seat) }
+  claim every seat, request in @seats { @running.has(seat) == (request.threads() > 0) }
   claim every at, seat in @vacant {
     seat < @seats.size and not @running.has(seat) and not @vacant[..at].has(seat)
   }
@@ -86,14 +95,14 @@ pub fn Scheduler.assign(edit self, now: MonotonicTime) -> Turn? {
         began: now,
       }
       and @running == old @running + [turn.seat]
-      and @seats[turn.seat].threads == 1
+      and @seats[turn.seat].threads() == 1
       and every seat in old @running { @seats[seat] == old @seats[seat] }
   }
 
   // Otherwise a thread is turned away only if no request may gain a helper.
   claim if result is none {
     @running == old @running and @seats == old @seats and every seat in @running {
-      not @may_have_helper(@seats[seat], @seats[seat].threads, now)
+      not @may_have_helper(@seats[seat], @seats[seat].helpers + 1, now)
     }
   }
 
@@ -103,18 +112,18 @@ pub fn Scheduler.assign(edit self, now: MonotonicTime) -> Turn? {
     turn.role is :helper
       and (old @running).has(turn.seat)
       and before.id == turn.request
-      and (old self).may_have_helper(before, before.threads, now)
+      and (old self).may_have_helper(before, before.helpers + 1, now)
       and turn.slice == before.claimed
       and @seats[turn.seat].claimed == before.claimed + 1
-      and @seats[turn.seat].threads == before.threads + 1
+      and @seats[turn.seat].helpers == before.helpers + 1
   }
 
   if not @queue.is_empty() { return @start_next(now) }
   at = try @running.find_where(seat => @open_places(@seats[seat], now) > 0)
   seat = @running[at]
   edit request = @seats[seat]
-  request.threads += 1
-  request.run.most_threads = max(request.run.most_threads, request.threads)
+  request.helpers += 1
+  request.run.most_threads = max(request.run.most_threads, request.helpers + 1)
   request.claimed += 1
   Turn { request: request.id, seat, slice: request.claimed - 1, role: :helper, began: now }
 }
@@ -134,14 +143,14 @@ pub fn Scheduler.next_slice(edit self, seat: Seat) -> Size? {
 pub fn Scheduler.next_helper_slice(edit self, seat: Seat, now: MonotonicTime) -> Size? {
   // A helper goes on only while nobody waits, and the table allows all of the request's helpers.
   claim if result is not none {
-    helpers = old @seats[seat].threads - 1
+    helpers = old @seats[seat].helpers
     old @waiting == 0 and (old self).may_have_helper(old @seats[seat], helpers, now)
   }
 
   claim @dealt(old self, seat, result)
 
   if @waiting > 0 { return none }
-  if not (1 <= @seats[seat].threads - 1 <= @helpers_allowed(@seats[seat], now)) { return none }
+  if not (1 <= @seats[seat].helpers <= @helpers_allowed(@seats[seat], now)) { return none }
   for older in @running {
     if older == seat { break }
     if @open_places(@seats[older], now) > 0 { return none }
@@ -150,30 +159,65 @@ pub fn Scheduler.next_helper_slice(edit self, seat: Seat, now: MonotonicTime) ->
   @next_slice(seat)
 }
 
-// Ends a turn whose slices are done, and returns how the request ran if that completes it. Each
-// turn has to be ended exactly once.
-pub fn Scheduler.leave(edit self, turn: Turn, now: MonotonicTime) -> Run? {
-  // A first thread stays until every slice is claimed.
-  require turn.role is :helper or @seats[turn.seat].claimed == @seats[turn.seat].slices
+// Ends a turn whose slices are done. A first thread that asks too soon is given another.
+pub fn Scheduler.leave(edit self, turn: Turn, now: MonotonicTime) -> Exit {
+  require @is_under_way(turn)
+  spec before = old @seats[turn.seat]
 
-  // The last thread out completes the request, and nobody gains a thread.
-  claim (result is not none) == (old @seats[turn.seat].threads == 1)
-  claim if result is none {
-    @seats[turn.seat].threads == old @seats[turn.seat].threads - 1
+  // A first thread leaves only when no slice is left. Until then it takes the next.
+  claim (result is :continues(_)) == (turn.role is :first and before.claimed < before.slices)
+  claim if result is :continues(next) {
+    next.is_on(turn.seat, before) and next.role is :first and next.began == now
   }
 
-  claim every seat, before in old @seats { @seats[seat].threads <= before.threads }
+  // The last thread out completes the request, and by then every slice has been claimed.
+  claim (result is :completes(_)) == (before.threads() == 1 and result is not :continues(_))
+  claim if result is :completes(run) {
+    before.claimed == before.slices and run.started == before.run.started
+  }
+
+  // The seat keeps its request and its claimed slices, and loses only this thread.
+  claim {
+    after = @seats[turn.seat]
+    has_left = result is not :continues(_)
+    after.is_same_request(before)
+      and after.claimed == before.claimed + Int(not has_left)
+      and after.has_first == (before.has_first and not (has_left and turn.role is :first))
+      and after.helpers == before.helpers - Int(turn.role is :helper)
+  }
+
+  // It's freed only when that request completes, and no other request is touched.
+  claim @running
+    == if result is :completes(_) {
+      (old @running).filter(seat => seat != turn.seat)
+    } else {
+      old @running
+    }
+
+  claim @has_same_queue(old self) and @has_same_seats_but(turn.seat, old self)
 
   edit request = @seats[turn.seat]
   request.run.thread_time += now - turn.began
-  if request.threads > 1 {
-    request.threads -= 1
-    return none
+  if turn.role is :helper {
+    request.helpers -= 1
+  } else if request.claimed < request.slices {
+    request.claimed += 1
+    return :continues(Turn { ..turn, slice: request.claimed - 1, began: now })
+  } else {
+    request.has_first = false
   }
 
+  if request.has_first or request.helpers > 0 { return :leaves }
   at = @running.find(turn.seat) else panic("a request runs until all of its turns have ended")
   @vacant.push(@running.remove(at))
-  request.run
+  :completes(request.run)
+}
+
+// Whether a turn's request is in its seat, and has a thread in the turn's role.
+fn Scheduler.is_under_way(self, turn: Turn) -> Bool {
+  request = @seats.get(turn.seat) else return false
+  request.id == turn.request
+    and if turn.role is :first { request.has_first } else { request.helpers > 0 }
 }
 
 // Returns how many free threads `assign` would find a slice for, if each newcomer took only one.
@@ -188,7 +232,7 @@ pub fn Scheduler.next_helper_time(self) -> MonotonicTime {
   for seat in @running {
     request = @seats[seat]
     if request.claimed == request.slices { continue }
-    age = @table.next_helper_age(@load(), request.threads - 1) else continue
+    age = @table.next_helper_age(@load(), request.helpers) else continue
     soonest = min(soonest, request.run.started + age)
   }
 
@@ -198,7 +242,7 @@ pub fn Scheduler.next_helper_time(self) -> MonotonicTime {
 // Returns how many more helpers a request may have now, and has slices for.
 fn Scheduler.open_places(self, request: Running, now: MonotonicTime) -> Int {
   allowed = @helpers_allowed(request, now)
-  max(min(allowed - (request.threads - 1), request.slices - request.claimed), 0)
+  max(min(allowed - request.helpers, request.slices - request.claimed), 0)
 }
 
 fn Scheduler.helpers_allowed(self, request: Running, now: MonotonicTime) -> Size {
@@ -211,7 +255,7 @@ fn Scheduler.start_next(edit self, now: MonotonicTime) -> Turn {
   @waiting -= 1
   @trim_queue()
   run = Run { started: now, thread_time: 0s, most_threads: 1 }
-  request = Running { id, slices, claimed: 1, threads: 1, run }
+  request = Running { id, slices, claimed: 1, has_first: true, helpers: 0, run }
   seat = @vacant.pop() else @seats.size
   if seat == @seats.size { @seats.push(request) } else { @seats[seat] = request }
   @running.push(seat)
@@ -243,7 +287,26 @@ spec fn Scheduler.dealt(self, before: Scheduler, seat: Seat, slice: Size?) -> Bo
     and @seats.size == before.seats.size
     and (slice is none or slice == before.seats[seat].claimed)
     and every at, request in before.seats {
-      @seats[at].threads == request.threads
+      @seats[at].threads() == request.threads()
         and @seats[at].claimed == request.claimed + Int(at == seat and slice is not none)
     }
+}
+
+// Whether this turn is at the next slice of the request in `seat`, which was `before`.
+spec fn Turn.is_on(self, seat: Seat, before: Running) -> Bool {
+  @seat == seat and @request == before.id and @slice == before.claimed
+}
+
+// Whether what's fixed when a request starts is the same in both.
+spec fn Running.is_same_request(self, other: Running) -> Bool {
+  @id == other.id and @slices == other.slices and @run.started == other.run.started
+}
+
+spec fn Scheduler.has_same_queue(self, before: Scheduler) -> Bool {
+  identical(@queue, before.queue) and @next_id == before.next_id
+}
+
+spec fn Scheduler.has_same_seats_but(self, changed: Seat, before: Scheduler) -> Bool {
+  @seats.size == before.seats.size
+    and every seat, request in before.seats { seat == changed or @seats[seat] == request }
 }

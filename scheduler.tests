@@ -28,7 +28,7 @@ test "a helper leaves for a newcomer, and the first thread stays" {
   newcomer = scheduler.add(1)
   expect scheduler.next_slice(first.seat) == 3
   expect scheduler.next_helper_slice(helper.seat, at(1ms)) is none
-  expect scheduler.leave(helper, at(1ms)) is none
+  expect scheduler.leave(helper, at(1ms)) is :leaves
   expect scheduler.must_assign(1ms).request == newcomer
 }
 
@@ -38,10 +38,20 @@ test "a request completes only when its last helper does" {
   first = scheduler.must_assign(0s)
   helper = scheduler.must_assign(1ms)
   expect scheduler.next_slice(first.seat) is none
-  expect scheduler.leave(first, at(2ms)) is none
+  expect scheduler.leave(first, at(2ms)) is :leaves
   expect scheduler.leave(helper, at(5ms))
-    == Run { started: at(0s), thread_time: 6ms, most_threads: 2 }
+    == :completes(Run { started: at(0s), thread_time: 6ms, most_threads: 2 })
   expect scheduler.load() == 0
+}
+
+test "a first thread that asks to leave too soon is given the next slice" {
+  var scheduler = Scheduler.new(Table { rows: [] })
+  _ = scheduler.add(2)
+  first = scheduler.must_assign(0s)
+  :continues(next) = scheduler.leave(first, at(2ms)) else panic("a slice is left")
+  expect next.slice == 1 and next.role is :first
+  expect scheduler.leave(next, at(5ms))
+    == :completes(Run { started: at(0s), thread_time: 5ms, most_threads: 1 })
 }
 
 // The plain version, written from the spec. It keeps every request for good, and counts everything
@@ -177,8 +187,11 @@ fn compare_finish(edit scheduler: Scheduler, edit plain: Plain, pick: Size, now:
     expect next is none
   }
 
-  run = scheduler.leave(turn, now)
-  expect run?.started == if request.done == request.slices { request.started } else { none }
+  match scheduler.leave(turn, now) {
+    :continues(_) => panic("this thread was refused another slice")
+    :leaves => expect request.done < request.slices
+    :completes(run) => expect request.done == request.slices and run.started == request.started
+  }
 }
 
 test "it agrees with the plain version" (rows: List<List<Small>>, steps: List<Step>) {
