@@ -20,7 +20,7 @@ import ./helper_table
 import ./measuring
 import ./planner
 import ./polling
-import ./scheduler { RequestId, Run, Scheduler, Seat, SliceCount, Turn }
+import ./scheduler { RequestId, Run, Scheduler, SliceCount, Turn }
 import ./sleepers { Sleepers, Thread, no_alarm }
 
 pub type Table = helper_table.Table
@@ -155,9 +155,10 @@ pub fn serve<Job: Owned, Part: Owned>(pool: port Pool<Job, Part>, process: fn(Jo
   loop {
     (order, wakes) = take next
     ring(wakes)
-    next = match order {
-      :process(turn, job, slices) => {
-        take_turn(pool, turn, slices, slice => batch.add(slice, process(job.value, slice)))
+    next = match take order {
+      :process(given, job, slices) => {
+        var turn = given
+        take_turn(pool, edit turn, slices, slice => batch.add(slice, process(job.value, slice)))
         pool.hand_in(thread, turn, edit batch)
       }
       :sleep(bell, alarm) => {
@@ -175,21 +176,13 @@ pub fn serve<Job: Owned, Part: Owned>(pool: port Pool<Job, Part>, process: fn(Jo
 // Processes slices of one request for as long as the pool gives this thread another.
 fn take_turn<Job: Owned, Part: Owned>(
   pool: port Pool<Job, Part>,
-  turn: Turn,
+  edit turn: Turn,
   slices: SliceCount,
   process: fn(Int),
 ) {
-  var slice = turn.slice
   loop {
-    process(slice)
-    if slice + 1 == slices { return }
-    next = if turn.role is :first {
-      pool.next_slice(turn.seat)
-    } else {
-      pool.next_helper_slice(turn.seat)
-    }
-
-    slice = next else return
+    process(turn.slice)
+    if turn.slice + 1 == slices or not pool.next_slice(edit turn) { return }
   }
 }
 
@@ -363,29 +356,30 @@ internal fn Pool.report(edit self, thread: Thread) -> (Order<Job>, Wakes) uses C
   @order_for(thread, Clock.monotonic())
 }
 
-// This opens no place for another thread, so there's nobody to wake.
-internal fn Pool.next_slice(edit self, seat: Seat) -> Size? uses nothing {
-  @scheduler.next_slice(seat)
-}
-
-internal fn Pool.next_helper_slice(edit self, seat: Seat) -> Size? uses Clock {
-  @scheduler.next_helper_slice(seat, Clock.monotonic())
+// Moves a turn on to another slice, and returns whether it got one. This opens no place for another
+// thread, so there's nobody to wake.
+internal fn Pool.next_slice(edit self, edit turn: Turn) -> Bool uses Clock {
+  match turn.role {
+    :first => @scheduler.next_slice(edit turn)
+    :helper => @scheduler.next_helper_slice(edit turn, Clock.monotonic())
+  }
 }
 
 // Ends a thread's turn, and gives it its next order.
 internal fn Pool.hand_in(
   edit self,
   thread: Thread,
-  turn: Turn,
+  take turn: Turn,
   edit batch: Batch<Part>,
 ) -> (Order<Job>, Wakes) uses Clock, tasks {
   now = Clock.monotonic()
-  edit request = @request(turn.request)
+  id = turn.request
+  edit request = @request(id)
   request.done.absorb(edit batch)
-  match @scheduler.leave(turn, now) {
+  match take @scheduler.leave(turn, now) {
     :continues(next) => return (:process(next, request.job, request.slices), [])
     :leaves => {}
-    :completes(_) if request.is_abandoned => _ = @requests.swap_remove(turn.request)
+    :completes(_) if request.is_abandoned => _ = @requests.swap_remove(id)
     :completes(run) => {
       request.outcome = Outcome { run, ended: now }
       answered = copy request.answered
@@ -399,13 +393,16 @@ internal fn Pool.hand_in(
 }
 
 fn Pool.order_for(edit self, thread: Thread, now: MonotonicTime) -> (Order<Job>, Wakes) {
-  if @scheduler.assign(now) is some(turn) {
-    request = @request(turn.request)
-    (:process(turn, request.job, request.slices), @threads_to_wake(now))
-  } else if @is_open {
-    (:sleep(@bells[thread], @sleepers.lie_down(thread, @scheduler.next_helper_time())), [])
-  } else {
-    (:stop, [])
+  match @scheduler.assign(now) {
+    some(turn) => {
+      request = @request(turn.request)
+      (:process(turn, request.job, request.slices), @threads_to_wake(now))
+    }
+    none if @is_open => {
+      alarm = @sleepers.lie_down(thread, @scheduler.next_helper_time())
+      (:sleep(@bells[thread], alarm), [])
+    }
+    none => (:stop, [])
   }
 }
 

@@ -219,7 +219,7 @@ test "a reply is dropped if its caller gives up just after it's ready" {
   (:process(turn, _, _), _) = naps.report(thread) else panic("a request is waiting")
   var batch = Batch<Stamp>.new()
   batch.add(0, (1, 0))
-  _ = naps.hand_in(thread, turn, edit batch)
+  (:sleep(_, _), _) = naps.hand_in(thread, turn, edit batch) else panic("no work is left")
   expect naps.give_up(id) == :abandoned and naps.held_count() == 0
 }
 

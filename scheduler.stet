@@ -13,8 +13,16 @@ pub type Seat = Size
 // for each slice, which is what lets a newcomer in.
 pub type Role = first | helper
 
-// One thread's stay on a request, which begins with `slice`.
-pub data Turn { request: RequestId, seat: Seat, slice: Size, role: Role, began: MonotonicTime }
+// One thread's stay on a request, and the slice that it's at. Only the scheduler can make a turn or
+// end one, and none can be copied or dropped. So a thread can't change its role, leave twice, or go
+// off without leaving.
+pub unique type Turn {
+  pub readonly request: RequestId,
+  pub readonly seat: Seat,
+  pub readonly slice: Size,
+  pub readonly role: Role,
+  began: MonotonicTime,
+} must finish
 
 // What becomes of a thread when its turn ends.
 pub type Exit = continues(Turn) | leaves | completes(Run)
@@ -87,13 +95,10 @@ pub fn Scheduler.assign(edit self, now: MonotonicTime) -> Turn? {
   // While anyone waits, the front of the queue starts, on one thread, and nobody else gains one.
   claim if old @waiting > 0 {
     result is some(turn)
-      and turn == Turn {
-        request: old @next_id - old @queue.size,
-        seat: turn.seat,
-        slice: 0,
-        role: :first,
-        began: now,
-      }
+      and turn.request == old @next_id - old @queue.size
+      and turn.slice == 0
+      and turn.role is :first
+      and turn.began == now
       and @running == old @running + [turn.seat]
       and @seats[turn.seat].threads() == 1
       and every seat in old @running { @seats[seat] == old @seats[seat] }
@@ -128,39 +133,50 @@ pub fn Scheduler.assign(edit self, now: MonotonicTime) -> Turn? {
   Turn { request: request.id, seat, slice: request.claimed - 1, role: :helper, began: now }
 }
 
-// Gives a request's first thread its next slice, while there is one.
-pub fn Scheduler.next_slice(edit self, seat: Seat) -> Size? {
-  claim (result is none) == (old @seats[seat].claimed == old @seats[seat].slices)
-  claim @dealt(old self, seat, result)
+// Moves a first thread on to its request's next slice, and returns whether there was one.
+pub fn Scheduler.next_slice(edit self, edit turn: Turn) -> Bool {
+  // This applies no table, so no helper may call it.
+  proved require turn.role is :first
+  spec before = old @seats[old turn.seat]
 
-  edit request = @seats[seat]
-  if request.claimed == request.slices { return none }
-  request.claimed += 1
-  request.claimed - 1
+  claim result == (before.claimed < before.slices)
+  claim @dealt(old self, old turn, turn, result)
+
+  @deal(edit turn)
 }
 
-// Gives a helper its request's next slice, if that's what it would get by leaving and asking again.
-pub fn Scheduler.next_helper_slice(edit self, seat: Seat, now: MonotonicTime) -> Size? {
+// Moves a helper on to its request's next slice, and returns true, if that's what it would get by
+// leaving and asking again.
+pub fn Scheduler.next_helper_slice(edit self, edit turn: Turn, now: MonotonicTime) -> Bool {
+  spec before = old @seats[old turn.seat]
+
   // A helper goes on only while nobody waits, and the table allows all of the request's helpers.
-  claim if result is not none {
-    helpers = old @seats[seat].helpers
-    old @waiting == 0 and (old self).may_have_helper(old @seats[seat], helpers, now)
+  claim if result {
+    old @waiting == 0 and (old self).may_have_helper(before, before.helpers, now)
   }
 
-  claim @dealt(old self, seat, result)
+  claim @dealt(old self, old turn, turn, result)
 
-  if @waiting > 0 { return none }
-  if not (1 <= @seats[seat].helpers <= @helpers_allowed(@seats[seat], now)) { return none }
+  request = @seats[turn.seat]
+  if @waiting > 0 or not (1 <= request.helpers <= @helpers_allowed(request, now)) { return false }
   for older in @running {
-    if older == seat { break }
-    if @open_places(@seats[older], now) > 0 { return none }
+    if older == turn.seat { break }
+    if @open_places(@seats[older], now) > 0 { return false }
   }
 
-  @next_slice(seat)
+  @deal(edit turn)
+}
+
+fn Scheduler.deal(edit self, edit turn: Turn) -> Bool {
+  edit request = @seats[turn.seat]
+  if request.claimed == request.slices { return false }
+  turn.slice = request.claimed
+  request.claimed += 1
+  true
 }
 
 // Ends a turn whose slices are done. A first thread that asks too soon is given another.
-pub fn Scheduler.leave(edit self, turn: Turn, now: MonotonicTime) -> Exit {
+pub fn Scheduler.leave(edit self, take turn: Turn, now: MonotonicTime) -> Exit {
   require @is_under_way(turn)
   spec before = old @seats[turn.seat]
 
@@ -189,26 +205,28 @@ pub fn Scheduler.leave(edit self, turn: Turn, now: MonotonicTime) -> Exit {
   // It's freed only when that request completes, and no other request is touched.
   claim @running
     == if result is :completes(_) {
-      (old @running).filter(seat => seat != turn.seat)
+      (old @running).filter(other => other != turn.seat)
     } else {
       old @running
     }
 
   claim @has_same_queue(old self) and @has_same_seats_but(turn.seat, old self)
 
-  edit request = @seats[turn.seat]
-  request.run.thread_time += now - turn.began
-  if turn.role is :helper {
+  Turn { seat, role, began, .. } = take turn
+  edit request = @seats[seat]
+  request.run.thread_time += now - began
+  if role is :helper {
     request.helpers -= 1
   } else if request.claimed < request.slices {
     request.claimed += 1
-    return :continues(Turn { ..turn, slice: request.claimed - 1, began: now })
+    next = Turn { request: request.id, seat, slice: request.claimed - 1, role, began: now }
+    return :continues(next)
   } else {
     request.has_first = false
   }
 
   if request.has_first or request.helpers > 0 { return :leaves }
-  at = @running.find(turn.seat) else panic("a request runs until all of its turns have ended")
+  at = @running.find(seat) else panic("a request runs until all of its turns have ended")
   @vacant.push(@running.remove(at))
   :completes(request.run)
 }
@@ -280,16 +298,19 @@ spec fn Scheduler.may_have_helper(
   request.claimed < request.slices and @table.allows(load, now - request.run.started, helpers)
 }
 
-// Whether the only change since `before` is that `slice`, if there is one, was claimed as the next
-// slice of the request in `seat`.
-spec fn Scheduler.dealt(self, before: Scheduler, seat: Seat, slice: Size?) -> Bool {
-  @running == before.running
-    and @seats.size == before.seats.size
-    and (slice is none or slice == before.seats[seat].claimed)
-    and every at, request in before.seats {
-      @seats[at].threads() == request.threads()
-        and @seats[at].claimed == request.claimed + Int(at == seat and slice is not none)
-    }
+// Whether the only change since `before` is that the turn that `was` moved on to its request's next
+// slice, if it `got_one`.
+spec fn Scheduler.dealt(self, before: Scheduler, was: Turn, turn: Turn, got_one: Bool) -> Bool {
+  request = @seats[was.seat]
+  earlier = before.seats[was.seat]
+  @has_same_queue(before)
+    and @running == before.running
+    and @has_same_seats_but(was.seat, before)
+    and request.is_same_request(earlier)
+    and request.claimed == earlier.claimed + Int(got_one)
+    and (request.has_first, request.helpers) == (earlier.has_first, earlier.helpers)
+    and (turn.request, turn.seat, turn.role) == (was.request, was.seat, was.role)
+    and turn.slice == if got_one { earlier.claimed } else { was.slice }
 }
 
 // Whether this turn is at the next slice of the request in `seat`, which was `before`.
@@ -302,8 +323,9 @@ spec fn Running.is_same_request(self, other: Running) -> Bool {
   @id == other.id and @slices == other.slices and @run.started == other.run.started
 }
 
+// Whether the queue, its ids and the table are as they were `before`.
 spec fn Scheduler.has_same_queue(self, before: Scheduler) -> Bool {
-  identical(@queue, before.queue) and @next_id == before.next_id
+  identical(@queue, before.queue) and @next_id == before.next_id and @table == before.table
 }
 
 spec fn Scheduler.has_same_seats_but(self, changed: Seat, before: Scheduler) -> Bool {

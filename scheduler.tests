@@ -7,40 +7,69 @@ fn Scheduler.must_assign(edit self, time: Duration) -> Turn {
   @assign(at(time)) else panic("there should be a slice to take")
 }
 
+// A turn can't be copied or compared, so the tests look at this.
+data Seen { request: RequestId, seat: Seat, slice: Size, role: Role, began: MonotonicTime }
+
+fn Turn.seen(self) -> Seen {
+  Seen { request: @request, seat: @seat, slice: @slice, role: @role, began: @began }
+}
+
+// Leaves a turn under way for good.
+fn Turn.forget(take self) -> Seen {
+  Turn { request, seat, slice, role, began } = take self
+  Seen { request, seat, slice, role, began }
+}
+
+fn Scheduler.assign_for_good(edit self, time: Duration) -> Seen? {
+  match @assign(at(time)) {
+    some(turn) => turn.forget()
+    none => none
+  }
+}
+
+// Returns how the request ran, if this completes it.
+fn Scheduler.must_leave(edit self, take turn: Turn, now: MonotonicTime) -> Run? {
+  match @leave(turn, now) {
+    :continues(_next) => panic("this thread should be free to leave")
+    :leaves => none
+    :completes(run) => run
+  }
+}
+
 test "a request gains a helper at the age that the table gives" {
   var scheduler = Scheduler.new(Table { rows: [[5ms, 9ms]] })
   id = scheduler.add(10)
-  expect scheduler.must_assign(100ms)
-    == Turn { request: id, seat: 0, slice: 0, role: :first, began: at(100ms) }
+  expect scheduler.assign_for_good(100ms)
+    == Seen { request: id, seat: 0, slice: 0, role: :first, began: at(100ms) }
   expect scheduler.next_helper_time() == at(105ms)
-  expect scheduler.assign(at(104999us)) is none
-  expect scheduler.must_assign(105ms) is Turn { slice: 1, role: :helper, .. }
-  expect scheduler.assign(at(105ms)) is none
+  expect scheduler.assign_for_good(104999us) is none
+  expect scheduler.assign_for_good(105ms) is some(Seen { slice: 1, role: :helper, .. })
+  expect scheduler.assign_for_good(105ms) is none
   expect scheduler.next_helper_time() == at(109ms)
 }
 
 test "a helper leaves for a newcomer, and the first thread stays" {
   var scheduler = Scheduler.new(Table { rows: [[0s], [0s]] })
   _ = scheduler.add(10)
-  first = scheduler.must_assign(0s)
-  helper = scheduler.must_assign(0s)
-  expect scheduler.next_helper_slice(helper.seat, at(1ms)) == 2
+  var first = scheduler.must_assign(0s), helper = scheduler.must_assign(0s)
+  expect scheduler.next_helper_slice(edit helper, at(1ms)) and helper.slice == 2
   newcomer = scheduler.add(1)
-  expect scheduler.next_slice(first.seat) == 3
-  expect scheduler.next_helper_slice(helper.seat, at(1ms)) is none
-  expect scheduler.leave(helper, at(1ms)) is :leaves
-  expect scheduler.must_assign(1ms).request == newcomer
+  expect scheduler.next_slice(edit first)
+  expect first.forget().slice == 3
+  expect not scheduler.next_helper_slice(edit helper, at(1ms))
+  expect scheduler.must_leave(helper, at(1ms)) is none
+  expect scheduler.assign_for_good(1ms)?.request == newcomer
 }
 
 test "a request completes only when its last helper does" {
   var scheduler = Scheduler.new(Table { rows: [[0s]] })
   _ = scheduler.add(2)
-  first = scheduler.must_assign(0s)
+  var first = scheduler.must_assign(0s)
   helper = scheduler.must_assign(1ms)
-  expect scheduler.next_slice(first.seat) is none
-  expect scheduler.leave(first, at(2ms)) is :leaves
-  expect scheduler.leave(helper, at(5ms))
-    == :completes(Run { started: at(0s), thread_time: 6ms, most_threads: 2 })
+  expect not scheduler.next_slice(edit first)
+  expect scheduler.must_leave(first, at(2ms)) is none
+  expect scheduler.must_leave(helper, at(5ms))
+    == Run { started: at(0s), thread_time: 6ms, most_threads: 2 }
   expect scheduler.load() == 0
 }
 
@@ -50,8 +79,8 @@ test "a first thread that asks to leave too soon is given the next slice" {
   first = scheduler.must_assign(0s)
   :continues(next) = scheduler.leave(first, at(2ms)) else panic("a slice is left")
   expect next.slice == 1 and next.role is :first
-  expect scheduler.leave(next, at(5ms))
-    == :completes(Run { started: at(0s), thread_time: 5ms, most_threads: 1 })
+  expect scheduler.must_leave(next, at(5ms))
+    == Run { started: at(0s), thread_time: 5ms, most_threads: 1 }
 }
 
 // The plain version, written from the spec. It keeps every request for good, and counts everything
@@ -65,7 +94,7 @@ type PlainRequest {
   is_withdrawn: Bool = false,
 }
 
-type Plain { rows: List<List<Duration>>, requests: List<PlainRequest> = [], held: List<Turn> = [] }
+type Plain { rows: List<List<Duration>>, requests: List<PlainRequest> = [], held: List<Seen> = [] }
 
 fn PlainRequest.is_waiting(self) -> Bool { @started is none and not @is_withdrawn }
 
@@ -85,16 +114,16 @@ fn Plain.all_places(self, now: MonotonicTime) -> Int {
   List.filled_by(@requests.size, id => @places(id, now)).sum()
 }
 
-fn Plain.hold(edit self, id: RequestId, role: Role, now: MonotonicTime) -> Turn {
+fn Plain.hold(edit self, id: RequestId, role: Role, now: MonotonicTime) -> Seen {
   request = copy @requests[id]
-  turn = Turn { request: id, seat: request.seat, slice: request.claimed, role, began: now }
+  turn = Seen { request: id, seat: request.seat, slice: request.claimed, role, began: now }
   @requests[id].claimed += 1
   @held.push(turn)
   turn
 }
 
 // A newcomer gets `seat`. Any will do, if no running request has it.
-fn Plain.assign(edit self, now: MonotonicTime, seat: Seat) -> Turn? {
+fn Plain.assign(edit self, now: MonotonicTime, seat: Seat) -> Seen? {
   if @requests.find_where(request => request.is_waiting()) is some(id) {
     expect not @held.any(turn => turn.seat == seat)
     @requests[id].started = now
@@ -127,6 +156,7 @@ fn table_of(rows: [List<Small>]) -> Table { Table { rows: ages_of(rows).map(row 
 
 fn compare(rows: [List<Small>], steps: [Step]) {
   var scheduler = Scheduler.new(table_of(rows)), plain = Plain { rows: ages_of(rows) }, now = at(0s)
+  var turns = List<Turn>()
   for step in steps {
     match step {
       :add(more) => {
@@ -140,12 +170,15 @@ fn compare(rows: [List<Small>], steps: [Step]) {
         expect scheduler.withdraw(id) == can_withdraw
         if can_withdraw { plain.requests[id].is_withdrawn = true }
       }
-      :assign => {
-        turn = scheduler.assign(now)
-        expect turn == plain.assign(now, turn?.seat else 0)
+      :assign => match scheduler.assign(now) {
+        some(turn) => {
+          expect turn.seen() == plain.assign(now, turn.seat)
+          turns.push(turn)
+        }
+        none => expect plain.assign(now, 0) is none
       }
       :finish(pick) => if not plain.held.is_empty() {
-        compare_finish(edit scheduler, edit plain, pick % plain.held.size, now)
+        compare_finish(edit scheduler, edit turns, edit plain, pick % plain.held.size, now)
       }
       :wait => now += 1ms
       :new_table(new_rows) => {
@@ -161,37 +194,43 @@ fn compare(rows: [List<Small>], steps: [Step]) {
     expect plain.all_places(due - 1us) == 0
     expect due == MonotonicTime.distant_future() or plain.all_places(due) > 0
   }
+
+  for turn in take turns { _ = turn.forget() }
 }
 
-fn compare_finish(edit scheduler: Scheduler, edit plain: Plain, pick: Size, now: MonotonicTime) {
-  turn = plain.held.remove(pick)
-  plain.requests[turn.request].done += 1
-  request = copy plain.requests[turn.request]
-  if turn.role is :first {
-    next = scheduler.next_slice(turn.seat)
+fn compare_finish(
+  edit scheduler: Scheduler,
+  edit turns: List<Turn>,
+  edit plain: Plain,
+  pick: Size,
+  now: MonotonicTime,
+) {
+  var turn = turns.remove(pick)
+  Seen { request: id, role, .. } = plain.held.remove(pick)
+  plain.requests[id].done += 1
+  request = copy plain.requests[id]
+  if role is :first {
+    has_next = scheduler.next_slice(edit turn)
     if request.claimed < request.slices {
-      expect next == plain.hold(turn.request, :first, now).slice
-      return
+      expect has_next and turn.slice == plain.hold(id, :first, now).slice
+      return turns.push(turn)
     }
 
-    expect next is none
+    expect not has_next
   } else {
-    next = scheduler.next_helper_slice(turn.seat, now)
+    has_next = scheduler.next_helper_slice(edit turn, now)
     var trial = copy plain
-    if trial.assign(now, Size.largest()) is some(again) and again.request == turn.request {
-      expect next == again.slice
+    if trial.assign(now, Size.largest()) is some(again) and again.request == id {
+      expect has_next and turn.slice == again.slice
       plain = trial
-      return
+      return turns.push(turn)
     }
 
-    expect next is none
+    expect not has_next
   }
 
-  match scheduler.leave(turn, now) {
-    :continues(_) => panic("this thread was refused another slice")
-    :leaves => expect request.done < request.slices
-    :completes(run) => expect request.done == request.slices and run.started == request.started
-  }
+  run = scheduler.must_leave(turn, now)
+  expect run?.started == if request.done == request.slices { request.started } else { none }
 }
 
 test "it agrees with the plain version" (rows: List<List<Small>>, steps: List<Step>) {
