@@ -59,17 +59,35 @@ pub type Scheduler {
   vacant: List<Seat> = [],
 }
   claim @waiting == @queue.count(place => place is not none)
+  claim @queue.first() is not some(none)
   claim every at, seat in @running { seat < @seats.size and not @running[..at].has(seat) }
   claim every seat, request in @seats { @running.has(seat) == (request.threads() > 0) }
   claim every at, seat in @vacant {
     seat < @seats.size and not @running.has(seat) and not @vacant[..at].has(seat)
   }
+  // Requests started in the order that they came, so no two have the same id.
+  claim every at, seat in @running {
+    @seats[seat].id < @next_id - @queue.size
+      and every older in @running[..at] { @seats[older].id < @seats[seat].id }
+  }
 
 pub fn Scheduler.new(take table: Table) -> Scheduler { Scheduler { table } }
 
-pub fn Scheduler.load(self) -> Int { @waiting + @running.size }
+pub fn Scheduler.load(self) -> Int {
+  claim result == @request_count()
+
+  @waiting + @running.size
+}
 
 pub fn Scheduler.add(edit self, slices: SliceCount) -> RequestId {
+  // It waits behind all the others, under an id that's never been used.
+  claim result == old @next_id and @next_id == result + 1
+  claim every id: RequestId {
+    @queued(id) == if id == result { slices } else { (old self).queued(id) }
+  }
+
+  claim @running == old @running and @seats == old @seats and @table == old @table
+
   @queue.push_back(slices)
   @waiting += 1
   @next_id += 1
@@ -77,50 +95,76 @@ pub fn Scheduler.add(edit self, slices: SliceCount) -> RequestId {
 }
 
 pub fn Scheduler.is_waiting(self, id: RequestId) -> Bool {
+  claim result == (@queued(id) is not none)
+
   @queue.get(id - @front_id()) is some(some(_))
 }
 
 // Removes a request that hasn't started, and returns whether there was one.
 pub fn Scheduler.withdraw(edit self, id: RequestId) -> Bool {
+  claim result == ((old self).queued(id) is not none)
+  claim @has_same_queue_but(id, old self) and @waiting == old @waiting - Int(result)
+  claim @running == old @running and @seats == old @seats
+
   edit place = @queue.get(id - @front_id()) else return false
   if place.take() is none { return false }
   @waiting -= 1
-  @trim_queue()
+  trim(edit @queue)
   true
 }
 
 // Gives a free thread a slice. A newcomer comes first, and then the oldest request that may gain a
 // helper, since that's the one on its way to the slowest response.
 pub fn Scheduler.assign(edit self, now: MonotonicTime) -> Turn? {
-  // While anyone waits, the front of the queue starts, on one thread, and nobody else gains one.
+  // While anyone waits, the earliest of them starts, and nobody else gains a thread.
   claim if old @waiting > 0 {
     result is some(turn)
-      and turn.request == old @next_id - old @queue.size
-      and turn.slice == 0
       and turn.role is :first
-      and turn.began == now
+      and (every id: RequestId { id >= turn.request or (old self).queued(id) is none })
+      and @has_same_queue_but(turn.request, old self)
       and @running == old @running + [turn.seat]
-      and @seats[turn.seat].threads() == 1
       and every seat in old @running { @seats[seat] == old @seats[seat] }
+  }
+
+  // Its seat has its id and its slice count, one thread at its first slice, and an age of zero.
+  claim if old @waiting > 0 and result is some(turn) {
+    request = @seats[turn.seat]
+    request.id == turn.request
+      and (old self).queued(turn.request) == request.slices
+      and request.has_first
+      and request.helpers == 0
+      and turn.slice == 0
+      and request.claimed == 1
+      and request.run.started == now
   }
 
   // Otherwise a thread is turned away only if no request may gain a helper.
   claim if result is none {
-    @running == old @running and @seats == old @seats and every seat in @running {
-      not @may_have_helper(@seats[seat], @seats[seat].helpers + 1, now)
-    }
+    identical(self, old self) and every seat in @running { not @may_gain_helper(seat, now) }
   }
 
-  // And it joins only a request that may, to take that request's next slice.
+  // And it joins the oldest request that may, to take that request's next slice.
   claim if old @waiting == 0 and result is some(turn) {
-    before = old @seats[turn.seat]
     turn.role is :helper
       and (old @running).has(turn.seat)
-      and before.id == turn.request
-      and (old self).may_have_helper(before, before.helpers + 1, now)
-      and turn.slice == before.claimed
-      and @seats[turn.seat].claimed == before.claimed + 1
-      and @seats[turn.seat].helpers == before.helpers + 1
+      and (old self).may_gain_helper(turn.seat, now)
+      and turn.is_on(turn.seat, old @seats[turn.seat])
+      and every seat in old @running {
+        (old @seats)[seat].id >= turn.request or not (old self).may_gain_helper(seat, now)
+      }
+  }
+
+  // That request gains one helper, and nothing else changes.
+  claim if old @waiting == 0 and result is some(turn) {
+    before = old @seats[turn.seat]
+    after = @seats[turn.seat]
+    after.is_same_request(before)
+      and after.claimed == before.claimed + 1
+      and after.has_first
+      and after.helpers == before.helpers + 1
+      and @has_same_queue(old self)
+      and @running == old @running
+      and @has_same_seats_but(turn.seat, old self)
   }
 
   if not @queue.is_empty() { return @start_next(now) }
@@ -271,7 +315,7 @@ fn Scheduler.start_next(edit self, now: MonotonicTime) -> Turn {
   id = @front_id()
   some(some(slices)) = @queue.pop_front() else panic("the front of the queue is a waiting request")
   @waiting -= 1
-  @trim_queue()
+  trim(edit @queue)
   run = Run { started: now, thread_time: 0s, most_threads: 1 }
   request = Running { id, slices, claimed: 1, has_first: true, helpers: 0, run }
   seat = @vacant.pop() else @seats.size
@@ -282,8 +326,22 @@ fn Scheduler.start_next(edit self, now: MonotonicTime) -> Turn {
 
 fn Scheduler.front_id(self) -> RequestId { @next_id - @queue.size }
 
-fn Scheduler.trim_queue(edit self) {
-  while @queue.first() is some(none) { @queue.pop_front() }
+// Drops the gaps that withdrawn requests have left at the front.
+fn trim(edit queue: Deque<SliceCount?>) {
+  claim queue.count(place => place is not none) == (old queue).count(place => place is not none)
+
+  while queue.first() is some(none) { queue.pop_front() }
+}
+
+// The slice count of the request that has this id, if it's waiting.
+spec fn Scheduler.queued(self, id: RequestId) -> SliceCount? {
+  at = id - (@next_id - @queue.size)
+  if 0 <= at < @queue.size { @queue.items()[at] } else { none }
+}
+
+// The load, counted afresh.
+spec fn Scheduler.request_count(self) -> Int {
+  @queue.count(place => place is not none) + @running.size
 }
 
 // The claims' own account of the table's rule: whether a request has a slice left for a helper, and
@@ -294,8 +352,12 @@ spec fn Scheduler.may_have_helper(
   helpers: Int,
   now: MonotonicTime,
 ) -> Bool {
-  load = @queue.count(place => place is not none) + @running.size
-  request.claimed < request.slices and @table.allows(load, now - request.run.started, helpers)
+  request.claimed < request.slices
+    and @table.allows(@request_count(), now - request.run.started, helpers)
+}
+
+spec fn Scheduler.may_gain_helper(self, seat: Seat, now: MonotonicTime) -> Bool {
+  @may_have_helper(@seats[seat], @seats[seat].helpers + 1, now)
 }
 
 // Whether the only change since `before` is that the turn that `was` moved on to its request's next
@@ -326,6 +388,13 @@ spec fn Running.is_same_request(self, other: Running) -> Bool {
 // Whether the queue, its ids and the table are as they were `before`.
 spec fn Scheduler.has_same_queue(self, before: Scheduler) -> Bool {
   identical(@queue, before.queue) and @next_id == before.next_id and @table == before.table
+}
+
+// The same, except that the request with the id `gone` isn't waiting.
+spec fn Scheduler.has_same_queue_but(self, gone: RequestId, before: Scheduler) -> Bool {
+  @next_id == before.next_id and @table == before.table and every id: RequestId {
+    @queued(id) == if id == gone { none } else { before.queued(id) }
+  }
 }
 
 spec fn Scheduler.has_same_seats_but(self, changed: Seat, before: Scheduler) -> Bool {
