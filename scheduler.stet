@@ -284,12 +284,21 @@ fn Scheduler.is_under_way(self, turn: Turn) -> Bool {
 
 // Returns how many free threads `assign` would find a slice for, if each newcomer took only one.
 pub fn Scheduler.openings(self, now: MonotonicTime) -> Int {
+  claim result == @waiting + @running.sum(seat => @places_for_helpers(@seats[seat], now))
+  claim result >= @waiting
+
   @waiting + @running.sum(seat => @open_places(@seats[seat], now))
 }
 
 // Returns when a running request may next gain a helper, unless something changes first. That's the
 // distant future if none ever may.
 pub fn Scheduler.next_helper_time(self) -> MonotonicTime {
+  claim every now: MonotonicTime {
+    if now < MonotonicTime.distant_future() {
+      (result <= now) == any seat in @running { @may_gain_helper(seat, now) }
+    }
+  }
+
   var soonest = MonotonicTime.distant_future()
   for seat in @running {
     request = @seats[seat]
@@ -303,7 +312,16 @@ pub fn Scheduler.next_helper_time(self) -> MonotonicTime {
 
 // Returns how many more helpers a request may have now, and has slices for.
 fn Scheduler.open_places(self, request: Running, now: MonotonicTime) -> Int {
+  claim result == @places_for_helpers(request, now)
+
   allowed = @helpers_allowed(request, now)
+  prove every others in 0..request.slices - request.claimed {
+    @may_have_helper(request, request.helpers + others + 1, now)
+      == (others < allowed - request.helpers)
+  }
+
+  proof count_below(request.slices - request.claimed, allowed - request.helpers)
+
   max(min(allowed - request.helpers, request.slices - request.claimed), 0)
 }
 
@@ -360,6 +378,12 @@ spec fn Scheduler.may_gain_helper(self, seat: Seat, now: MonotonicTime) -> Bool 
   @may_have_helper(@seats[seat], @seats[seat].helpers + 1, now)
 }
 
+// How many of a request's unclaimed slices could each go to a new helper.
+spec fn Scheduler.places_for_helpers(self, request: Running, now: MonotonicTime) -> Int {
+  range_list(0, request.slices - request.claimed)
+    .count(others => @may_have_helper(request, request.helpers + others + 1, now))
+}
+
 // Whether the only change since `before` is that the turn that `was` moved on to its request's next
 // slice, if it `got_one`.
 spec fn Scheduler.dealt(self, before: Scheduler, was: Turn, turn: Turn, got_one: Bool) -> Bool {
@@ -400,4 +424,11 @@ spec fn Scheduler.has_same_queue_but(self, gone: RequestId, before: Scheduler) -
 spec fn Scheduler.has_same_seats_but(self, changed: Seat, before: Scheduler) -> Bool {
   @seats.size == before.seats.size
     and every seat, request in before.seats { seat == changed or @seats[seat] == request }
+}
+
+proof fn count_below(size: Int, limit: Int) {
+  require size >= 0
+  claim range_list(0, size).count(n => n < limit) == max(min(limit, size), 0)
+
+  if size > 0 { count_below(size - 1, limit) }
 }

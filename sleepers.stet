@@ -19,6 +19,11 @@ pub fn Sleepers.is_empty(self) -> Bool { @asleep.is_empty() }
 
 // Puts a thread to sleep while the next helper is due at `due`, and returns the alarm to set.
 pub fn Sleepers.lie_down(edit self, thread: Thread, due: MonotonicTime) -> MonotonicTime {
+  // Some sleeper then has an alarm for that time or sooner, and it's this one only if none had.
+  claim @asleep == old @asleep + [Sleeper { thread, alarm: result }] and @woken == old @woken
+  claim @has_alarm_by(due)
+  claim result == if (old self).has_alarm_by(due) { no_alarm } else { due }
+
   alarm = if @is_watched(due) { no_alarm } else { due }
   @asleep.push(Sleeper { thread, alarm })
   alarm
@@ -26,6 +31,9 @@ pub fn Sleepers.lie_down(edit self, thread: Thread, due: MonotonicTime) -> Monot
 
 // Records that a thread is awake, whatever woke it.
 pub fn Sleepers.get_up(edit self, thread: Thread) {
+  claim @asleep == (old @asleep).filter(sleeper => sleeper.thread != thread)
+  claim @woken == (old @woken).filter(other => other != thread)
+
   @asleep.retain(sleeper => sleeper.thread != thread)
   @woken.retain(other => other != thread)
 }
@@ -33,6 +41,17 @@ pub fn Sleepers.get_up(edit self, thread: Thread) {
 // Returns a thread to wake, if one is needed to fill an opening or to set an alarm for `due`. Call
 // it until it returns none.
 pub fn Sleepers.next_to_wake(edit self, openings: Int, due: MonotonicTime) -> Thread? {
+  // It stops only when nobody is left asleep, or no more threads are needed.
+  claim (result is none) == (old self).are_enough_awake(openings, due)
+  claim if result is none { self == old self }
+
+  // A thread that it returns was asleep, and is now on its way. The others sleep on.
+  claim if result is some(thread) {
+    @woken == old @woken + [thread] and any at, sleeper in old @asleep {
+      sleeper.thread == thread and @asleep == (old @asleep).without(at)
+    }
+  }
+
   // A thread that's on its way will set the alarm itself, or wake another to.
   if @woken.size >= openings and (not @woken.is_empty() or @is_watched(due)) { return none }
 
@@ -46,4 +65,15 @@ pub fn Sleepers.next_to_wake(edit self, openings: Int, due: MonotonicTime) -> Th
 
 fn Sleepers.is_watched(self, due: MonotonicTime) -> Bool {
   due == no_alarm or @asleep.any(sleeper => sleeper.alarm <= due)
+}
+
+// Whether some sleeper's alarm rings by this time, if it ever comes.
+pub spec fn Sleepers.has_alarm_by(self, time: MonotonicTime) -> Bool {
+  time == no_alarm or any sleeper in @asleep { sleeper.alarm <= time }
+}
+
+// Whether nobody sleeps, or else a thread is on its way to each opening and someone will see to the
+// helper that's `due`.
+pub spec fn Sleepers.are_enough_awake(self, openings: Int, due: MonotonicTime) -> Bool {
+  @asleep.is_empty() or (@woken.size >= openings and (@woken.size > 0 or @has_alarm_by(due)))
 }
