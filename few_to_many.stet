@@ -79,6 +79,35 @@ pub port type Pool<Job: Owned, Part: Owned> {
   is_open: Bool = true,
   polls: polling.Record = polling.Record.new(),
 }
+  // No thread sleeps through work. The exceptions are helpers that the other methods call.
+  claim every method except [order_for, wake, request] {
+    if (old self).misses_no_work() { @misses_no_work() }
+  }
+
+// While any thread sleeps, one is on its way to each waiting request. And by the time that a helper
+// is allowed, a thread is on its way or an alarm has rung. Nobody sleeps in a closed pool.
+spec fn Pool.misses_no_work(self) -> Bool {
+  @sleepers.is_empty()
+    or (@is_open and @sleepers.woken.size >= @scheduler.waiting and every time: MonotonicTime {
+      if @scheduler.wants_helper(time) { @sleepers.woken.size > 0 or @sleepers.has_alarm_by(time) }
+    })
+}
+
+// Whether `wakes` has the bell of each thread that has been counted as on its way since `before`.
+spec fn Pool.rings_for(self, before: Pool<Job, Part>, wakes: Wakes) -> Bool {
+  every thread in @sleepers.woken {
+    before.sleepers.woken.has(thread) or (thread < @bells.size and wakes.has(@bells[thread]))
+  }
+}
+
+// Whether a thread that's told to sleep is given the bell and the alarm that the pool counts on.
+spec fn Pool.is_recorded(self, thread: Thread, order: Order<Job>) -> Bool {
+  if order is :sleep(bell, alarm) {
+    @bells.get(thread) == bell and @sleepers.sleeps_until(thread, alarm)
+  } else {
+    true
+  }
+}
 
 // How long a caller polls for its reply, and how soon its request has to start for it to go on.
 const poll_time = 250us
@@ -125,6 +154,8 @@ fn ring_all(bells: Wakes) {
 }
 
 pub fn Pool.new(take table: Table) -> Pool<Job, Part> uses nothing {
+  claim result.misses_no_work()
+
   Pool { scheduler: Scheduler.new(table), sleepers: Sleepers.new() }
 }
 
@@ -135,6 +166,8 @@ pub fn Pool.table(self) -> Table uses nothing { @scheduler.table }
 
 // Puts a new table in force at once, for running requests too.
 pub fn Pool.set_table(edit self, take table: Table) uses tasks, Clock {
+  claim any ring_all(wakes) returned _ { @rings_for(old self, wakes) }
+
   @scheduler.table = table
   ring_all(@threads_to_wake(Clock.monotonic()))
 }
@@ -142,8 +175,10 @@ pub fn Pool.set_table(edit self, take table: Table) uses tasks, Clock {
 // Refuses new requests. Those in the pool still run to their end, and each call of `serve` returns
 // as soon as it finds nothing to do.
 pub fn Pool.close(edit self) uses tasks {
+  claim any ring_all(wakes) returned _ { @rings_for(old self, wakes) }
+
   @is_open = false
-  while @sleepers.next_to_wake(@bells.size, no_alarm) is some(thread) { @bells[thread].wake_all() }
+  ring_all(@wake(Int.max_value(), no_alarm))
 }
 
 // Makes this thread one of the pool's, until the pool is closed. It calls `process(job, slice)` for
@@ -292,6 +327,8 @@ internal fn Pool.submit(
   slices: SliceCount,
   answered: tasks.Notify,
 ) -> Receipt? uses Clock, tasks {
+  claim @rings_for(old self, result?.wakes else [])
+
   if not @is_open { return none }
   now = Clock.monotonic()
   id = @scheduler.add(slices)
@@ -352,6 +389,8 @@ internal fn Pool.collect(edit self, id: RequestId, has_poll_paid: Bool?) -> Requ
 
 // Takes in a thread that has just started or woken.
 internal fn Pool.report(edit self, thread: Thread) -> (Order<Job>, Wakes) uses Clock, tasks {
+  claim @rings_for(old self, result.1) and @is_recorded(thread, result.0)
+
   @sleepers.get_up(thread)
   @order_for(thread, Clock.monotonic())
 }
@@ -372,6 +411,14 @@ internal fn Pool.hand_in(
   take turn: Turn,
   edit batch: Batch<Part>,
 ) -> (Order<Job>, Wakes) uses Clock, tasks {
+  claim @rings_for(old self, result.1) and @is_recorded(thread, result.0)
+
+  // If this completes the request, its caller is woken too.
+  claim if @requests.get(turn.request) is some(request)
+      and request.outcome != (old @requests)[turn.request].outcome {
+    result.1.has(request.answered)
+  }
+
   now = Clock.monotonic()
   id = turn.request
   edit request = @request(id)
@@ -393,6 +440,8 @@ internal fn Pool.hand_in(
 }
 
 fn Pool.order_for(edit self, thread: Thread, now: MonotonicTime) -> (Order<Job>, Wakes) {
+  claim if old @is_open or (old @sleepers).is_empty() { @misses_no_work() }
+
   match @scheduler.assign(now) {
     some(turn) => {
       request = @request(turn.request)
@@ -408,11 +457,24 @@ fn Pool.order_for(edit self, thread: Thread, now: MonotonicTime) -> (Order<Job>,
 
 // Call this after any change that may open a place, or bring a helper's time forward.
 fn Pool.threads_to_wake(edit self, now: MonotonicTime) -> Wakes {
+  claim if @is_open { @misses_no_work() }
+
+  if @sleepers.is_empty() { return [] }
+  @wake(@scheduler.openings(now), @scheduler.next_helper_time())
+}
+
+fn Pool.wake(edit self, openings: Int, due: MonotonicTime) -> Wakes {
+  claim @sleepers.are_enough_awake(openings, due) and @rings_for(old self, result)
+  claim if (old @sleepers).is_empty() { @sleepers.is_empty() }
+
   var wakes = Wakes()
-  if @sleepers.is_empty() { return wakes }
-  openings = @scheduler.openings(now)
-  due = @scheduler.next_helper_time()
-  while @sleepers.next_to_wake(openings, due) is some(thread) { wakes.push(@bells[thread]) }
+  while @sleepers.next_to_wake(openings, due) is some(thread) {
+    invariant @rings_for(old self, wakes)
+    invariant if (old @sleepers).is_empty() { @sleepers.is_empty() }
+
+    wakes.push(@bells[thread])
+  }
+
   wakes
 }
 

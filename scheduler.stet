@@ -51,7 +51,7 @@ pub type Scheduler {
   // The newest ids, up to `next_id`. A withdrawn request leaves a `none`, so that an id always
   // gives a position. The front is never one.
   queue: Deque<SliceCount?> = Deque(),
-  waiting: Size = 0,
+  pub readonly waiting: Size = 0,
   next_id: RequestId = 0,
   seats: List<Running> = [],
   // The seats that are taken, oldest first. Each has a thread on it, so there are few.
@@ -139,9 +139,7 @@ pub fn Scheduler.assign(edit self, now: MonotonicTime) -> Turn? {
   }
 
   // Otherwise a thread is turned away only if no request may gain a helper.
-  claim if result is none {
-    identical(self, old self) and every seat in @running { not @may_gain_helper(seat, now) }
-  }
+  claim if result is none { identical(self, old self) and not @wants_helper(now) }
 
   // And it joins the oldest request that may, to take that request's next slice.
   claim if old @waiting == 0 and result is some(turn) {
@@ -294,9 +292,7 @@ pub fn Scheduler.openings(self, now: MonotonicTime) -> Int {
 // distant future if none ever may.
 pub fn Scheduler.next_helper_time(self) -> MonotonicTime {
   claim every now: MonotonicTime {
-    if now < MonotonicTime.distant_future() {
-      (result <= now) == any seat in @running { @may_gain_helper(seat, now) }
-    }
+    if now < MonotonicTime.distant_future() { (result <= now) == @wants_helper(now) }
   }
 
   var soonest = MonotonicTime.distant_future()
@@ -376,6 +372,11 @@ spec fn Scheduler.may_have_helper(
 
 spec fn Scheduler.may_gain_helper(self, seat: Seat, now: MonotonicTime) -> Bool {
   @may_have_helper(@seats[seat], @seats[seat].helpers + 1, now)
+}
+
+// Whether some running request may gain a helper at this time, unless something changes first.
+pub spec fn Scheduler.wants_helper(self, time: MonotonicTime) -> Bool {
+  any seat in @running { @may_gain_helper(seat, time) }
 }
 
 // How many of a request's unclaimed slices could each go to a new helper.

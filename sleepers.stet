@@ -11,7 +11,7 @@ pub const no_alarm = MonotonicTime.distant_future()
 type Sleeper { thread: Thread, alarm: MonotonicTime }
 
 // The threads in `woken` are on their way, and haven't asked for a slice yet.
-pub type Sleepers { asleep: List<Sleeper> = [], woken: List<Thread> = [] }
+pub type Sleepers { asleep: List<Sleeper> = [], pub readonly woken: List<Thread> = [] }
 
 pub fn Sleepers.new() -> Sleepers { Sleepers {} }
 
@@ -70,6 +70,10 @@ fn Sleepers.is_watched(self, due: MonotonicTime) -> Bool {
 // Whether some sleeper's alarm rings by this time, if it ever comes.
 pub spec fn Sleepers.has_alarm_by(self, time: MonotonicTime) -> Bool {
   time == no_alarm or any sleeper in @asleep { sleeper.alarm <= time }
+}
+
+pub spec fn Sleepers.sleeps_until(self, thread: Thread, alarm: MonotonicTime) -> Bool {
+  @asleep.has(Sleeper { thread, alarm })
 }
 
 // Whether nobody sleeps, or else a thread is on its way to each opening and someone will see to the
