@@ -30,3 +30,11 @@ test "so do those that fill many pieces" (slices: u8, last_worker: Worker, turn:
 test "and those of a request that's larger than the room kept for it" {
   expect_order(List.filled_by(20_000, slice => slice % 7 / 6), 1)
 }
+
+test "and those that one thread adds in any order" (slices: u8, seed: u8) {
+  var order = List<Size>.filled_by(slices, slice => slice), batch = Batch<Size>.new()
+  var rng = random.new(seed)
+  rng.shuffle(edit order)
+  for slice in order { batch.add(slice, slice) }
+  expect batch.into_parts(slices) == order.sorted()
+}
