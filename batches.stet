@@ -18,10 +18,10 @@ const most_spare_pieces = 256
 type Piece<Part: Owned> { window: Size, slices: u64, parts: List<Part> }
 
 // How many parts a batch has for a slice.
-pub spec fn Batch.count(self, slice: Size) -> Int { @pieces.count(piece => piece.has(slice)) }
+pub spec fn Batch.count(self, slice: Int) -> Int { @pieces.count(piece => piece.has(slice)) }
 
 // Whether a batch has this part for this slice.
-pub spec fn Batch.holds(self, slice: Size, part: Part) -> Bool {
+pub spec fn Batch.holds(self, slice: Int, part: Part) -> Bool {
   any piece in @pieces { piece.holds(slice, part) }
 }
 
@@ -29,11 +29,11 @@ pub spec fn Batch.is_empty(self) -> Bool { @pieces.is_empty() }
 
 spec fn Piece.is_valid(self) -> Bool { @parts.size == bits_below(@slices, window_size) }
 
-spec fn Piece.has(self, slice: Size) -> Bool {
+spec fn Piece.has(self, slice: Int) -> Bool {
   slice / window_size == @window and has_bit(@slices, slice % window_size)
 }
 
-spec fn Piece.holds(self, slice: Size, part: Part) -> Bool {
+spec fn Piece.holds(self, slice: Int, part: Part) -> Bool {
   at = bits_below(@slices, slice % window_size)
   @has(slice) and at < @parts.size and identical(@parts[at], part)
 }
@@ -55,11 +55,11 @@ pub fn Batch.for_request(slices: Size) -> Batch<Part> {
 
 // Slices that are added in rising order share pieces.
 pub fn Batch.add(edit self, slice: Size, take part: Part) {
-  claim every other: Size {
+  claim every other: Int {
     @count(other) == (old self).count(other) + Int(other == slice)
   }
 
-  claim every other: Size {
+  claim every other: Int {
     every held: Part {
       @holds(other, held)
         == ((old self).holds(other, held) or (other == slice and identical(held, part)))
@@ -81,8 +81,8 @@ fn Piece.push(edit self, slice: Size, take part: Part) {
   proved require @is_valid() and @window == slice / window_size
   proved require @slices >> (slice % window_size) == 0
   claim @is_valid()
-  claim every other: Size { @has(other) == ((old self).has(other) or other == slice) }
-  claim every other: Size {
+  claim every other: Int { @has(other) == ((old self).has(other) or other == slice) }
+  claim every other: Int {
     every held: Part {
       @holds(other, held)
         == ((old self).holds(other, held) or (other == slice and identical(held, part)))
@@ -97,11 +97,11 @@ fn Piece.push(edit self, slice: Size, take part: Part) {
 // Moves another batch's parts here. It keeps its room for the next turn, unless that's large.
 pub fn Batch.absorb(edit self, edit other: Batch<Part>) {
   claim other.is_empty()
-  claim every slice: Size {
+  claim every slice: Int {
     @count(slice) == (old self).count(slice) + (old other).count(slice)
   }
 
-  claim every slice: Size {
+  claim every slice: Int {
     every part: Part {
       @holds(slice, part) == ((old self).holds(slice, part) or (old other).holds(slice, part))
     }
@@ -116,16 +116,40 @@ pub fn Batch.absorb(edit self, edit other: Batch<Part>) {
   }
 }
 
-// Returns the parts in order. The batch has to hold each of a request's slices once.
+// Returns the parts in order. It panics if a slice has no part.
 pub fn Batch.into_parts(take self, slices: Size) -> List<Part> {
+  claim result.size == slices
+  claim every slice, part in result { @holds(slice, part) }
+
+  spec all = @pieces
   var pieces = take @pieces
-  if pieces.size == 1 and pieces[0].parts.size == slices { return pieces.remove(0).parts }
+  if pieces.size == 1 and pieces[0].is_whole(0, slices) { return pieces.remove(0).parts }
   pieces.sort_by(piece => piece.window)
+  spec sorted = pieces
   var parts = List<Part>(), start = 0
   parts.reserve_exact(slices)
   while parts.size < slices {
-    var end = start + 1
-    while pieces.get(end)?.window == pieces[start].window { end += 1 }
+    invariant 0 <= start <= pieces.size == sorted.size
+      and identical(pieces[start..], sorted[start..])
+    invariant parts.size == slices or (parts.size < slices and parts.size % window_size == 0)
+    invariant every slice, part in parts {
+      any piece in all { piece.holds(slice, part) }
+    }
+
+    window = parts.size / window_size
+    var end = start
+    while pieces.get(end)?.window == window {
+      invariant start <= end <= pieces.size
+      invariant every at in start..end { pieces[at].window == window }
+
+      end += 1
+    }
+
+    prove identical(pieces[start..end], sorted[start..end])
+    prove every piece in pieces[start..end] {
+      any other in all { identical(piece, other) }
+    }
+
     merge(edit pieces[start..end], min(slices - parts.size, window_size), edit parts)
     start = end
   }
@@ -133,21 +157,97 @@ pub fn Batch.into_parts(take self, slices: Size) -> List<Part> {
   parts
 }
 
-// Moves the parts of one window, which has `size` slices, out of its pieces.
+// Whether a piece has all of a window that has `size` slices.
+fn Piece.is_whole(self, window: Size, size: Size) -> Bool {
+  proved require @is_valid()
+  claim if result {
+    @parts.size == size and every at, part in @parts { @holds(window * window_size + at, part) }
+  }
+
+  if not (@window == window and 1 <= size <= window_size) { return false }
+  proof all_low_bits(@slices, size)
+  @slices == u64.max_value() >> (window_size - size)
+}
+
+// Moves the parts of the next window, which has `size` slices, out of its pieces.
 fn merge<Part: Owned>(edit pieces: [Piece<Part>], size: Size, edit parts: List<Part>) {
-  if pieces[0].parts.size == size { return parts.append(pieces[0].parts.take()) }
-  var owners = [pieces.size; window_size]
-  for at, edit piece in pieces {
-    var left = piece.slices
-    while left != 0 {
-      owners[left.trailing_zeros()] = at
-      left &= left - 1
+  proved require parts.size % window_size == 0 and size <= window_size
+  proved require every piece in pieces {
+    piece.is_valid() and piece.window == parts.size / window_size
+  }
+
+  claim parts.size == old parts.size + size and identical(parts[..old parts.size], old parts)
+  claim every slice in old parts.size..parts.size {
+    any piece in old pieces { piece.holds(slice, parts[slice]) }
+  }
+
+  if pieces[0].is_whole(parts.size / window_size, size) {
+    return parts.append(pieces[0].parts.take())
+  }
+
+  owners = owners_of(pieces)
+  for edit piece in pieces { piece.parts.reverse() }
+  prove every at in 0..pieces.size {
+    identical(pieces[at].parts, (old pieces)[at].parts.reversed())
+  }
+
+  for offset in 0..size {
+    invariant parts.size == old parts.size + offset
+      and identical(parts[..old parts.size], old parts)
+    invariant every slice in old parts.size..parts.size {
+      any piece in old pieces { piece.holds(slice, parts[slice]) }
     }
 
-    piece.parts.reverse()
+    invariant every at, piece in old pieces { piece.has_left(pieces[at].parts, offset) }
+
+    owner = owners[offset]
+    parts.push(pieces[owner].parts.pop() else panic("every slice has its part"))
+    prove (old pieces)[owner].holds(parts.size - 1, parts[parts.size - 1])
+  }
+}
+
+// Whether `left` is this piece's parts from `offset` on, last first.
+spec fn Piece.has_left(self, left: [Part], offset: Int) -> Bool {
+  left.size == @parts.size - bits_below(@slices, offset)
+    and every at, part in left { identical(part, @parts[@parts.size - 1 - at]) }
+}
+
+// Returns which of a window's pieces has each of its slices, or `pieces.size` if none has.
+fn owners_of<Part: Owned>(pieces: [Piece<Part>]) -> [Int; window_size] {
+  claim every offset in 0..window_size {
+    every at, piece in pieces { has_bit(piece.slices, offset) == (result[offset] == at) }
   }
 
-  for at in owners[..size] {
-    parts.push(pieces[at].parts.pop() else panic("every slice has its part"))
+  var owners = [pieces.size; window_size]
+  for at, piece in pieces {
+    invariant every offset in 0..window_size {
+      (owners[offset] < at or owners[offset] == pieces.size) and every other in 0..at {
+        has_bit(pieces[other].slices, offset) == (owners[offset] == other)
+      }
+    }
+
+    spec before = owners
+    var left = piece.slices
+    while left != 0 {
+      invariant every offset in 0..window_size {
+        if has_bit(piece.slices, offset) and not has_bit(left, offset) {
+          owners[offset] == at and before[offset] == pieces.size
+        } else {
+          owners[offset] == before[offset]
+        }
+      }
+
+      invariant every offset in 0..window_size {
+        not has_bit(left, offset) or has_bit(piece.slices, offset)
+      }
+
+      offset = left.trailing_zeros()
+      if owners[offset] != pieces.size { panic("no slice has two parts") }
+      owners[offset] = at
+      proof drop_lowest_bit(left)
+      left &= left - 1
+    }
   }
+
+  owners
 }

@@ -1,4 +1,6 @@
 import random
+import sim
+import tasks
 
 type Worker = Int where 0 <= it <= 4
 
@@ -37,4 +39,16 @@ test "and those that one thread adds in any order" (slices: u8, seed: u8) {
   rng.shuffle(edit order)
   for slice in order { batch.add(slice, slice) }
   expect batch.into_parts(slices) == order.sorted()
+}
+
+fn parts_of(added: [Size], slices: Size) -> List<Size> {
+  var batch = Batch<Size>.new()
+  for slice in added { batch.add(slice, slice) }
+  batch.into_parts(slices)
+}
+
+test "as many parts as slices won't do, if they're for the wrong ones" {
+  sim.allow_panics(1)
+  added: List<Size> = each([1], [64], [0, 0], [1, 2])
+  expect tasks.isolated(() => parts_of(added, added.size)) fails tasks.StopReport { .. }
 }

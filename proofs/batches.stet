@@ -62,3 +62,32 @@ proof fn add_top_bit(bits: u64, top: Int) {
   no_bits_from(bits, top, window_size)
   no_bits_from(more, top + 1, window_size)
 }
+
+proof fn all_low_bits(bits: u64, size: Int) {
+  require 1 <= size <= window_size
+  claim if bits == u64.max_value() >> (window_size - size) {
+    bits_below(bits, window_size) == size
+      and every at in 0..size { has_bit(bits, at) and bits_below(bits, at) == at }
+  }
+
+  if bits == u64.max_value() >> (window_size - size) {
+    prove every at in 0..64 { has_bit(bits, at) == (at < size) } by bits
+    prove every at in 0..=size { bits_below(bits, at) == at } by { all_bits_below(bits, at) }
+    no_bits_from(bits, size, window_size)
+  }
+}
+
+proof fn all_bits_below(bits: u64, end: Int) {
+  require end >= 0 and every at in 0..end { has_bit(bits, at) }
+  claim bits_below(bits, end) == end
+
+  if end > 0 { all_bits_below(bits, end - 1) }
+}
+
+proof fn drop_lowest_bit(bits: u64) {
+  require bits != 0
+  claim has_bit(bits, bits.trailing_zeros()) by bits
+  claim every at in 0..64 {
+    has_bit(bits & (bits - 1), at) == (has_bit(bits, at) and at != bits.trailing_zeros())
+  } by bits
+}
