@@ -22,6 +22,7 @@ import ./planner
 import ./polling
 import ./scheduler { RequestId, Run, Scheduler, SliceCount, Turn }
 import ./sleepers { Sleepers, Thread, no_alarm }
+import ./work { Work }
 
 pub type Table = helper_table.Table
 pub type Ages = helper_table.Ages
@@ -101,7 +102,7 @@ spec fn Pool.rings_for(self, before: Pool<Job, Part>, wakes: Wakes) -> Bool {
 }
 
 // Whether a thread that's told to sleep is given the bell and the alarm that the pool counts on.
-spec fn Pool.is_recorded(self, thread: Thread, order: Order<Job>) -> Bool {
+spec fn Pool.is_recorded(self, thread: Thread, order: Order<Job, Part>) -> Bool {
   if order is :sleep(bell, alarm) {
     @bells.get(thread) == bell and @sleepers.sleeps_until(thread, alarm)
   } else {
@@ -128,8 +129,8 @@ type Request<Job: Owned, Part: Owned> {
 type Outcome { run: Run, ended: MonotonicTime }
 
 // What the pool tells a thread to do next.
-type Order<Job: Owned> =
-  | process(Turn, Frozen<Job>, SliceCount)
+type Order<Job: Owned, Part: Owned> =
+  | process(Work<Job, Part>)
   | sleep(tasks.Notify, MonotonicTime)
   | stop
 
@@ -186,16 +187,12 @@ pub fn Pool.close(edit self) uses tasks {
 pub fn serve<Job: Owned, Part: Owned>(pool: port Pool<Job, Part>, process: fn(Job, Int) -> Part)
     uses tasks, Clock, Timer {
   thread = pool.enlist()
-  var next = pool.report(thread), batch = Batch<Part>.new()
+  var next = pool.report(thread)
   loop {
     (order, wakes) = take next
     ring(wakes)
     next = match take order {
-      :process(given, job, slices) => {
-        var turn = given
-        take_turn(pool, edit turn, slices, slice => batch.add(slice, process(job.value, slice)))
-        pool.hand_in(thread, turn, edit batch)
-      }
+      :process(work) => pool.hand_in(thread, take_turn(pool, work, process))
       :sleep(bell, alarm) => {
         sleep(bell, alarm)
 
@@ -211,14 +208,18 @@ pub fn serve<Job: Owned, Part: Owned>(pool: port Pool<Job, Part>, process: fn(Jo
 // Processes slices of one request for as long as the pool gives this thread another.
 fn take_turn<Job: Owned, Part: Owned>(
   pool: port Pool<Job, Part>,
-  edit turn: Turn,
-  slices: SliceCount,
-  process: fn(Int),
-) {
-  loop {
-    process(turn.slice)
-    if turn.slice + 1 == slices or not pool.next_slice(edit turn) { return }
+  take work: Work<Job, Part>,
+  process: fn(Job, Int) -> Part,
+) -> Work<Job, Part> {
+  // It leaves no slice that it was given unprocessed.
+  claim not result.has_slice
+
+  while work.has_slice {
+    work.process_slice(process)
+    if not work.is_at_last_slice() { pool.next_slice(edit work) }
   }
+
+  work
 }
 
 // Has the pool process slices 0 to `slices - 1` of a job, and waits for all of them.
@@ -388,71 +389,76 @@ internal fn Pool.collect(edit self, id: RequestId, has_poll_paid: Bool?) -> Requ
 }
 
 // Takes in a thread that has just started or woken.
-internal fn Pool.report(edit self, thread: Thread) -> (Order<Job>, Wakes) uses Clock, tasks {
+internal fn Pool.report(edit self, thread: Thread) -> (Order<Job, Part>, Wakes) uses Clock, tasks {
   claim @rings_for(old self, result.1) and @is_recorded(thread, result.0)
 
   @sleepers.get_up(thread)
-  @order_for(thread, Clock.monotonic())
+  @order_for(thread, Batch.new(), Clock.monotonic())
 }
 
-// Moves a turn on to another slice, and returns whether it got one. This opens no place for another
-// thread, so there's nobody to wake.
-internal fn Pool.next_slice(edit self, edit turn: Turn) -> Bool uses Clock {
-  match turn.role {
-    :first => @scheduler.next_slice(edit turn)
-    :helper => @scheduler.next_helper_slice(edit turn, Clock.monotonic())
-  }
+// This opens no place for another thread, so there's nobody to wake.
+internal fn Pool.next_slice(edit self, edit work: Work<Job, Part>) uses Clock {
+  work.move_on(edit @scheduler)
 }
 
 // Ends a thread's turn, and gives it its next order.
 internal fn Pool.hand_in(
   edit self,
   thread: Thread,
-  take turn: Turn,
-  edit batch: Batch<Part>,
-) -> (Order<Job>, Wakes) uses Clock, tasks {
+  take work: Work<Job, Part>,
+) -> (Order<Job, Part>, Wakes) uses Clock, tasks {
   claim @rings_for(old self, result.1) and @is_recorded(thread, result.0)
 
   // If this completes the request, its caller is woken too.
-  claim if @requests.get(turn.request) is some(request)
-      and request.outcome != (old @requests)[turn.request].outcome {
+  claim if @requests.get(work.turn.request) is some(request)
+      and request.outcome != (old @requests)[work.turn.request].outcome {
     result.1.has(request.answered)
   }
 
   now = Clock.monotonic()
-  id = turn.request
+  id = work.turn.request
   edit request = @request(id)
-  request.done.absorb(edit batch)
+  (turn, batch) = work.finish(edit request.done)
   match take @scheduler.leave(turn, now) {
-    :continues(next) => return (:process(next, request.job, request.slices), [])
+    :continues(next) => return (@order_to_process(next, batch), [])
     :leaves => {}
     :completes(_) if request.is_abandoned => _ = @requests.swap_remove(id)
     :completes(run) => {
       request.outcome = Outcome { run, ended: now }
       answered = copy request.answered
-      var next = @order_for(thread, now)
+      var next = @order_for(thread, batch, now)
       next.1.push(answered)
       return next
     }
   }
 
-  @order_for(thread, now)
+  @order_for(thread, batch, now)
 }
 
-fn Pool.order_for(edit self, thread: Thread, now: MonotonicTime) -> (Order<Job>, Wakes) {
+fn Pool.order_for(
+  edit self,
+  thread: Thread,
+  take batch: Batch<Part>,
+  now: MonotonicTime,
+) -> (Order<Job, Part>, Wakes) {
+  proved require batch.is_empty()
   claim if old @is_open or (old @sleepers).is_empty() { @misses_no_work() }
 
   match @scheduler.assign(now) {
-    some(turn) => {
-      request = @request(turn.request)
-      (:process(turn, request.job, request.slices), @threads_to_wake(now))
-    }
+    some(turn) => (@order_to_process(turn, batch), @threads_to_wake(now))
     none if @is_open => {
       alarm = @sleepers.lie_down(thread, @scheduler.next_helper_time())
       (:sleep(@bells[thread], alarm), [])
     }
     none => (:stop, [])
   }
+}
+
+fn Pool.order_to_process(self, take turn: Turn, take batch: Batch<Part>) -> Order<Job, Part> {
+  proved require turn.dealt == [turn.slice] and batch.is_empty()
+
+  request = @request(turn.request)
+  :process(Work.new(turn, request.job, request.slices, batch))
 }
 
 // Call this after any change that may open a place, or bring a helper's time forward.

@@ -216,10 +216,10 @@ test "a reply is dropped if its caller gives up just after it's ready" {
   job = Frozen.of(Nap { name: 1, slice_time: 0s })
   Receipt { id, .. } = naps.submit(job, 1, tasks.Notify.new()) else panic("the pool is open")
   thread = naps.enlist()
-  (:process(turn, _, _), _) = naps.report(thread) else panic("a request is waiting")
-  var batch = Batch<Stamp>.new()
-  batch.add(0, (1, 0))
-  (:sleep(_, _), _) = naps.hand_in(thread, turn, edit batch) else panic("no work is left")
+  (:process(given), _) = naps.report(thread) else panic("a request is waiting")
+  var work = given
+  work.process_slice(nap)
+  (:sleep(_, _), _) = naps.hand_in(thread, work) else panic("no work is left")
   expect naps.give_up(id) == :abandoned and naps.held_count() == 0
 }
 

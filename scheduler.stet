@@ -22,7 +22,15 @@ pub unique type Turn {
   pub readonly slice: Size,
   pub readonly role: Role,
   began: MonotonicTime,
+  // Every slice that this turn has been given, ending with `slice`.
+  pub readonly dealt: ProofOnly<List<Size>>,
 } must finish
+
+fn Turn.new(request: RequestId, seat: Seat, slice: Size, role: Role, began: MonotonicTime) -> Turn {
+  Turn { request, seat, slice, role, began, dealt: proof_only([slice]) }
+}
+
+pub spec fn Turn.times_given(self, slice: Int) -> Int { @dealt.count(given => given == slice) }
 
 // What becomes of a thread when its turn ends.
 pub type Exit = continues(Turn) | leaves | completes(Run)
@@ -134,6 +142,7 @@ pub fn Scheduler.assign(edit self, now: MonotonicTime) -> Turn? {
       and request.has_first
       and request.helpers == 0
       and turn.slice == 0
+      and turn.dealt == [0]
       and request.claimed == 1
       and request.run.started == now
   }
@@ -172,7 +181,7 @@ pub fn Scheduler.assign(edit self, now: MonotonicTime) -> Turn? {
   request.helpers += 1
   request.run.most_threads = max(request.run.most_threads, request.helpers + 1)
   request.claimed += 1
-  Turn { request: request.id, seat, slice: request.claimed - 1, role: :helper, began: now }
+  Turn.new(request.id, seat, request.claimed - 1, :helper, now)
 }
 
 // Moves a first thread on to its request's next slice, and returns whether there was one.
@@ -182,7 +191,7 @@ pub fn Scheduler.next_slice(edit self, edit turn: Turn) -> Bool {
   spec before = old @seats[old turn.seat]
 
   claim result == (before.claimed < before.slices)
-  claim @dealt(old self, old turn, turn, result)
+  claim @moved_on(old self, old turn, turn, result)
 
   @deal(edit turn)
 }
@@ -197,7 +206,7 @@ pub fn Scheduler.next_helper_slice(edit self, edit turn: Turn, now: MonotonicTim
     old @waiting == 0 and (old self).may_have_helper(before, before.helpers, now)
   }
 
-  claim @dealt(old self, old turn, turn, result)
+  claim @moved_on(old self, old turn, turn, result)
 
   request = @seats[turn.seat]
   if @waiting > 0 or not (1 <= request.helpers <= @helpers_allowed(request, now)) { return false }
@@ -213,6 +222,7 @@ fn Scheduler.deal(edit self, edit turn: Turn) -> Bool {
   edit request = @seats[turn.seat]
   if request.claimed == request.slices { return false }
   turn.slice = request.claimed
+  turn.dealt = proof_only(turn.dealt + [turn.slice])
   request.claimed += 1
   true
 }
@@ -261,8 +271,7 @@ pub fn Scheduler.leave(edit self, take turn: Turn, now: MonotonicTime) -> Exit {
     request.helpers -= 1
   } else if request.claimed < request.slices {
     request.claimed += 1
-    next = Turn { request: request.id, seat, slice: request.claimed - 1, role, began: now }
-    return :continues(next)
+    return :continues(Turn.new(request.id, seat, request.claimed - 1, role, now))
   } else {
     request.has_first = false
   }
@@ -335,7 +344,7 @@ fn Scheduler.start_next(edit self, now: MonotonicTime) -> Turn {
   seat = @vacant.pop() else @seats.size
   if seat == @seats.size { @seats.push(request) } else { @seats[seat] = request }
   @running.push(seat)
-  Turn { request: id, seat, slice: 0, role: :first, began: now }
+  Turn.new(id, seat, 0, :first, now)
 }
 
 fn Scheduler.front_id(self) -> RequestId { @next_id - @queue.size }
@@ -387,7 +396,7 @@ spec fn Scheduler.places_for_helpers(self, request: Running, now: MonotonicTime)
 
 // Whether the only change since `before` is that the turn that `was` moved on to its request's next
 // slice, if it `got_one`.
-spec fn Scheduler.dealt(self, before: Scheduler, was: Turn, turn: Turn, got_one: Bool) -> Bool {
+spec fn Scheduler.moved_on(self, before: Scheduler, was: Turn, turn: Turn, got_one: Bool) -> Bool {
   request = @seats[was.seat]
   earlier = before.seats[was.seat]
   @has_same_queue(before)
@@ -398,11 +407,12 @@ spec fn Scheduler.dealt(self, before: Scheduler, was: Turn, turn: Turn, got_one:
     and (request.has_first, request.helpers) == (earlier.has_first, earlier.helpers)
     and (turn.request, turn.seat, turn.role) == (was.request, was.seat, was.role)
     and turn.slice == if got_one { earlier.claimed } else { was.slice }
+    and turn.dealt == if got_one { was.dealt + [turn.slice] } else { was.dealt }
 }
 
-// Whether this turn is at the next slice of the request in `seat`, which was `before`.
+// Whether this turn begins with the next slice of the request in `seat`, which was `before`.
 spec fn Turn.is_on(self, seat: Seat, before: Running) -> Bool {
-  @seat == seat and @request == before.id and @slice == before.claimed
+  @seat == seat and @request == before.id and @slice == before.claimed and @dealt == [@slice]
 }
 
 // Whether what's fixed when a request starts is the same in both.

@@ -16,7 +16,7 @@ fn Turn.seen(self) -> Seen {
 
 // Leaves a turn under way for good.
 fn Turn.forget(take self) -> Seen {
-  Turn { request, seat, slice, role, began } = take self
+  Turn { request, seat, slice, role, began, .. } = take self
   Seen { request, seat, slice, role, began }
 }
 
