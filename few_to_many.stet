@@ -22,6 +22,7 @@ import ./planner
 import ./polling
 import ./scheduler { RequestId, Run, Scheduler, SliceCount, Turn }
 import ./sleepers { Sleepers, Thread, no_alarm }
+import ./wakes { Wakes }
 import ./work { Work }
 
 pub type Table = helper_table.Table
@@ -85,6 +86,11 @@ pub port type Pool<Job: Owned, Part: Owned> {
     if (old self).misses_no_work() { @misses_no_work() }
   }
 
+  // A request's age goes by the clock, as it was just read under the lock.
+  claim every method except [order_for, request] {
+    before Scheduler.assign(_, now) { last Clock.monotonic returned time and time == now }
+  }
+
 // While any thread sleeps, one is on its way to each waiting request. And by the time that a helper
 // is allowed, a thread is on its way or an alarm has rung. Nobody sleeps in a closed pool.
 spec fn Pool.misses_no_work(self) -> Bool {
@@ -97,7 +103,7 @@ spec fn Pool.misses_no_work(self) -> Bool {
 // Whether `wakes` has the bell of each thread that has been counted as on its way since `before`.
 spec fn Pool.rings_for(self, before: Pool<Job, Part>, wakes: Wakes) -> Bool {
   every thread in @sleepers.woken {
-    before.sleepers.woken.has(thread) or (thread < @bells.size and wakes.has(@bells[thread]))
+    before.sleepers.woken.has(thread) or (thread < @bells.size and wakes.bells.has(@bells[thread]))
   }
 }
 
@@ -137,23 +143,6 @@ type Order<Job: Owned, Part: Owned> =
 // What a caller gets for its request. It may poll for the reply until `poll_end`.
 type Receipt { id: RequestId, wakes: Wakes, poll_end: MonotonicTime? }
 
-// The bells that a method leaves its caller to ring, once the lock is free. A thread that's woken
-// often takes the core of the one that woke it, and if that one held the lock, all would wait.
-type Wakes = List<tasks.Notify>
-
-// As a cleanup, a bell is rung even if a limit stops the caller just after its change.
-unique type OwedWakes { bells: Wakes } cleanup ring_all(bells)
-
-fn ring(take bells: Wakes) {
-  if bells.is_empty() { return }
-  owed = OwedWakes { bells }
-  _ = take owed
-}
-
-fn ring_all(bells: Wakes) {
-  for bell in bells { bell.wake_all() }
-}
-
 pub fn Pool.new(take table: Table) -> Pool<Job, Part> uses nothing {
   claim result.misses_no_work()
 
@@ -167,19 +156,19 @@ pub fn Pool.table(self) -> Table uses nothing { @scheduler.table }
 
 // Puts a new table in force at once, for running requests too.
 pub fn Pool.set_table(edit self, take table: Table) uses tasks, Clock {
-  claim any ring_all(wakes) returned _ { @rings_for(old self, wakes) }
+  claim any Wakes.ring_under_lock(wakes) returned _ { @rings_for(old self, wakes) }
 
   @scheduler.table = table
-  ring_all(@threads_to_wake(Clock.monotonic()))
+  @threads_to_wake(Clock.monotonic()).ring_under_lock()
 }
 
 // Refuses new requests. Those in the pool still run to their end, and each call of `serve` returns
 // as soon as it finds nothing to do.
 pub fn Pool.close(edit self) uses tasks {
-  claim any ring_all(wakes) returned _ { @rings_for(old self, wakes) }
+  claim any Wakes.ring_under_lock(wakes) returned _ { @rings_for(old self, wakes) }
 
   @is_open = false
-  ring_all(@wake(Int.max_value(), no_alarm))
+  @wake(Int.max_value(), no_alarm).ring_under_lock()
 }
 
 // Makes this thread one of the pool's, until the pool is closed. It calls `process(job, slice)` for
@@ -190,7 +179,7 @@ pub fn serve<Job: Owned, Part: Owned>(pool: port Pool<Job, Part>, process: fn(Jo
   var next = pool.report(thread)
   loop {
     (order, wakes) = take next
-    ring(wakes)
+    wakes.ring()
     next = match take order {
       :process(work) => pool.hand_in(thread, take_turn(pool, work, process))
       :sleep(bell, alarm) => {
@@ -236,7 +225,7 @@ pub fn call<Job: Owned, Part: Owned>(
   if not tasks.may_wait() { fail :withdrawn }
   answered = tasks.Notify.new()
   Receipt { id, wakes, poll_end } = pool.submit(Frozen.of(job), slices, answered) else fail :closed
-  ring(wakes)
+  wakes.ring()
   var has_poll_paid: Bool? = none
   if poll_end is some(end) {
     has_poll_paid = poll_for_reply(pool, id, answered, end)
@@ -328,7 +317,11 @@ internal fn Pool.submit(
   slices: SliceCount,
   answered: tasks.Notify,
 ) -> Receipt? uses Clock, tasks {
-  claim @rings_for(old self, result?.wakes else [])
+  claim if result is some(receipt) {
+    @rings_for(old self, receipt.wakes)
+  } else {
+    identical(self, old self)
+  }
 
   if not @is_open { return none }
   now = Clock.monotonic()
@@ -412,7 +405,7 @@ internal fn Pool.hand_in(
   // If this completes the request, its caller is woken too.
   claim if @requests.get(work.turn.request) is some(request)
       and request.outcome != (old @requests)[work.turn.request].outcome {
-    result.1.has(request.answered)
+    result.1.bells.has(request.answered)
   }
 
   now = Clock.monotonic()
@@ -420,14 +413,14 @@ internal fn Pool.hand_in(
   edit request = @request(id)
   (turn, batch) = work.finish(edit request.done)
   match take @scheduler.leave(turn, now) {
-    :continues(next) => return (@order_to_process(next, batch), [])
+    :continues(next) => return (@order_to_process(next, batch), Wakes.new())
     :leaves => {}
     :completes(_) if request.is_abandoned => _ = @requests.swap_remove(id)
     :completes(run) => {
       request.outcome = Outcome { run, ended: now }
       answered = copy request.answered
       var next = @order_for(thread, batch, now)
-      next.1.push(answered)
+      next.1.add(answered)
       return next
     }
   }
@@ -448,9 +441,9 @@ fn Pool.order_for(
     some(turn) => (@order_to_process(turn, batch), @threads_to_wake(now))
     none if @is_open => {
       alarm = @sleepers.lie_down(thread, @scheduler.next_helper_time())
-      (:sleep(@bells[thread], alarm), [])
+      (:sleep(@bells[thread], alarm), Wakes.new())
     }
-    none => (:stop, [])
+    none => (:stop, Wakes.new())
   }
 }
 
@@ -465,7 +458,7 @@ fn Pool.order_to_process(self, take turn: Turn, take batch: Batch<Part>) -> Orde
 fn Pool.threads_to_wake(edit self, now: MonotonicTime) -> Wakes {
   claim if @is_open { @misses_no_work() }
 
-  if @sleepers.is_empty() { return [] }
+  if @sleepers.is_empty() { return Wakes.new() }
   @wake(@scheduler.openings(now), @scheduler.next_helper_time())
 }
 
@@ -473,12 +466,12 @@ fn Pool.wake(edit self, openings: Int, due: MonotonicTime) -> Wakes {
   claim @sleepers.are_enough_awake(openings, due) and @rings_for(old self, result)
   claim if (old @sleepers).is_empty() { @sleepers.is_empty() }
 
-  var wakes = Wakes()
+  var wakes = Wakes.new()
   while @sleepers.next_to_wake(openings, due) is some(thread) {
     invariant @rings_for(old self, wakes)
     invariant if (old @sleepers).is_empty() { @sleepers.is_empty() }
 
-    wakes.push(@bells[thread])
+    wakes.add(@bells[thread])
   }
 
   wakes

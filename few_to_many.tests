@@ -214,12 +214,16 @@ test "a caller that's stopped as it submits still wakes a thread" with Naps = po
 test "a reply is dropped if its caller gives up just after it's ready" {
   var naps = pool([])
   job = Frozen.of(Nap { name: 1, slice_time: 0s })
-  Receipt { id, .. } = naps.submit(job, 1, tasks.Notify.new()) else panic("the pool is open")
+  receipt = naps.submit(job, 1, tasks.Notify.new()) else panic("the pool is open")
+  Receipt { id, wakes, .. } = take receipt
+  wakes.ring()
   thread = naps.enlist()
-  (:process(given), _) = naps.report(thread) else panic("a request is waiting")
+  (:process(given), at_start) = naps.report(thread) else panic("a request is waiting")
+  at_start.ring()
   var work = given
   work.process_slice(nap)
-  (:sleep(_, _), _) = naps.hand_in(thread, work) else panic("no work is left")
+  (:sleep(_, _), at_end) = naps.hand_in(thread, work) else panic("no work is left")
+  at_end.ring()
   expect naps.give_up(id) == :abandoned and naps.held_count() == 0
 }
 

@@ -58,6 +58,9 @@ fn call_process<Job: Owned, Part: Owned>(
 // Asks for another slice, by the rule for the turn's role.
 pub fn Work.move_on(edit self, edit scheduler: Scheduler) {
   require not @has_slice
+  claim before Scheduler.next_helper_slice(_, _, now) {
+    last Clock.monotonic returned time and time == now
+  }
 
   @has_slice = match @turn.role {
     :first => scheduler.next_slice(edit @turn)
