@@ -25,6 +25,8 @@ import ./sleepers { Sleepers, Thread, no_alarm }
 import ./wakes { Wakes }
 import ./work { Work }
 
+part any_order, proofs/any_order
+
 pub type Table = helper_table.Table
 pub type Ages = helper_table.Ages
 pub type Load = helper_table.Load
@@ -82,9 +84,12 @@ pub port type Pool<Job: Owned, Part: Owned> {
   polls: polling.Record = polling.Record.new(),
 }
   // No thread sleeps through work. The exceptions are helpers that the other methods call.
-  claim every method except [order_for, wake, request] {
+  claim every method except [end_turn, order_for, wake, request] {
     if (old self).misses_no_work() { @misses_no_work() }
   }
+
+  // Only a caller changes the table.
+  claim every method except [set_table, request] { @scheduler.table == old @scheduler.table }
 
   // A request's age goes by the clock, as it was just read under the lock.
   claim every method except [order_for, request] {
@@ -132,6 +137,10 @@ type Request<Job: Owned, Part: Owned> {
   outcome: Outcome? = none,
 }
 
+spec fn Request.is_same_as(self, other: Request<Job, Part>) -> Bool {
+  identical(@job, other.job) and @slices == other.slices
+}
+
 type Outcome { run: Run, ended: MonotonicTime }
 
 // What the pool tells a thread to do next.
@@ -157,6 +166,7 @@ pub fn Pool.table(self) -> Table uses nothing { @scheduler.table }
 // Puts a new table in force at once, for running requests too.
 pub fn Pool.set_table(edit self, take table: Table) uses tasks, Clock {
   claim any Wakes.ring_under_lock(wakes) returned _ { @rings_for(old self, wakes) }
+  claim @scheduler.table == table
 
   @scheduler.table = table
   @threads_to_wake(Clock.monotonic()).ring_under_lock()
@@ -323,6 +333,23 @@ internal fn Pool.submit(
     identical(self, old self)
   }
 
+  // It adds this request under a new id, and changes no other.
+  claim if result is some(receipt) {
+    receipt.id == old @scheduler.next_id
+      and @scheduler.next_id == receipt.id + 1
+      and every id, request in @requests {
+        if id == receipt.id {
+          identical(request.job, job) and request.slices == slices and request.done.is_empty()
+        } else {
+          (old @requests).get(id) is some(was) and identical(request, was)
+        }
+      }
+  }
+
+  claim every works: List<Work<Job, Part>> {
+    if (old self).agrees_with(works) { @agrees_with(works) }
+  }
+
   if not @is_open { return none }
   now = Clock.monotonic()
   id = @scheduler.add(slices)
@@ -356,7 +383,17 @@ internal fn Pool.has_started(self, id: RequestId) -> Bool uses nothing {
 // each time that the requests double bounds what those leave behind, at a constant cost for each
 // request.
 fn Pool.sweep(edit self) {
-  @requests.retain((_, request) => request.outcome is none or not request.caller.has_ended())
+  claim every id, request in @requests {
+    (old @requests).get(id) is some(was) and identical(request, was)
+  }
+
+  claim every id, was in old @requests { was.outcome is not none or @requests.has(id) }
+
+  for id in @requests.keys() {
+    request = @request(id)
+    if request.outcome is not none and request.caller.has_ended() { _ = @requests.swap_remove(id) }
+  }
+
   @sweep_at = 2 * @requests.size + 1
 }
 
@@ -384,6 +421,10 @@ internal fn Pool.collect(edit self, id: RequestId, has_poll_paid: Bool?) -> Requ
 // Takes in a thread that has just started or woken.
 internal fn Pool.report(edit self, thread: Thread) -> (Order<Job, Part>, Wakes) uses Clock, tasks {
   claim @rings_for(old self, result.1) and @is_recorded(thread, result.0)
+  claim identical(@requests, old @requests) and @scheduler.next_id == old @scheduler.next_id
+  claim every works: List<Work<Job, Part>> {
+    if (old self).agrees_with(works) { @agrees_after(result.0, works) }
+  }
 
   @sleepers.get_up(thread)
   @order_for(thread, Batch.new(), Clock.monotonic())
@@ -408,24 +449,70 @@ internal fn Pool.hand_in(
     result.1.bells.has(request.answered)
   }
 
+  // The work's parts go to its own request, and no other's change.
+  claim @scheduler.next_id == old @scheduler.next_id
+  claim every id, request in @requests {
+    (old @requests).get(id) is some(was) and request.is_same_as(was) and every slice: Int {
+      every part: Part {
+        request.done.holds(slice, part)
+          == (was.done.holds(slice, part)
+            or (id == work.turn.request and work.batch.holds(slice, part)))
+      }
+    }
+  }
+
+  claim every works: List<Work<Job, Part>> {
+    if (old self).agrees_with(works + [work]) { @agrees_after(result.0, works) }
+  }
+
   now = Clock.monotonic()
+  match take @end_turn(work, now) {
+    :stays(next) => (:process(next), Wakes.new())
+    :is_free(batch, answered) => {
+      var next = @order_for(thread, batch, now)
+      if answered is some(bell) { next.1.add(bell) }
+      next
+    }
+  }
+}
+
+// A thread that's free has its emptied batch, and the caller's bell if the reply is now ready.
+type AfterTurn<Job: Owned, Part: Owned> =
+  | stays(Work<Job, Part>)
+  | is_free(Batch<Part>, tasks.Notify?)
+
+fn Pool.end_turn(
+  edit self,
+  take work: Work<Job, Part>,
+  now: MonotonicTime,
+) -> AfterTurn<Job, Part> {
+  claim if result is :stays(next) {
+    every works: List<Work<Job, Part>> {
+      if (old self).agrees_with(works + [work]) { @agrees_with(works + [next]) }
+    }
+  }
+
+  claim if result is :is_free(batch, _) {
+    batch.is_empty() and every works: List<Work<Job, Part>> {
+      if (old self).agrees_with(works + [work]) { @agrees_with(works) }
+    }
+  }
+
   id = work.turn.request
   edit request = @request(id)
   (turn, batch) = work.finish(edit request.done)
   match take @scheduler.leave(turn, now) {
-    :continues(next) => return (@order_to_process(next, batch), Wakes.new())
-    :leaves => {}
-    :completes(_) if request.is_abandoned => _ = @requests.swap_remove(id)
+    :continues(next) => :stays(@work_for(next, batch))
+    :leaves => :is_free(batch, none)
+    :completes(_) if request.is_abandoned => {
+      _ = @requests.swap_remove(id)
+      :is_free(batch, none)
+    }
     :completes(run) => {
       request.outcome = Outcome { run, ended: now }
-      answered = copy request.answered
-      var next = @order_for(thread, batch, now)
-      next.1.add(answered)
-      return next
+      :is_free(batch, request.answered)
     }
   }
-
-  @order_for(thread, batch, now)
 }
 
 fn Pool.order_for(
@@ -436,9 +523,13 @@ fn Pool.order_for(
 ) -> (Order<Job, Part>, Wakes) {
   proved require batch.is_empty()
   claim if old @is_open or (old @sleepers).is_empty() { @misses_no_work() }
+  claim identical(@requests, old @requests) and @scheduler.next_id == old @scheduler.next_id
+  claim every works: List<Work<Job, Part>> {
+    if (old self).agrees_with(works) { @agrees_after(result.0, works) }
+  }
 
   match @scheduler.assign(now) {
-    some(turn) => (@order_to_process(turn, batch), @threads_to_wake(now))
+    some(turn) => (:process(@work_for(turn, batch)), @threads_to_wake(now))
     none if @is_open => {
       alarm = @sleepers.lie_down(thread, @scheduler.next_helper_time())
       (:sleep(@bells[thread], alarm), Wakes.new())
@@ -447,11 +538,11 @@ fn Pool.order_for(
   }
 }
 
-fn Pool.order_to_process(self, take turn: Turn, take batch: Batch<Part>) -> Order<Job, Part> {
+fn Pool.work_for(self, take turn: Turn, take batch: Batch<Part>) -> Work<Job, Part> {
   proved require turn.dealt == [turn.slice] and batch.is_empty()
 
   request = @request(turn.request)
-  :process(Work.new(turn, request.job, request.slices, batch))
+  Work.new(turn, request.job, request.slices, batch)
 }
 
 // Call this after any change that may open a place, or bring a helper's time forward.

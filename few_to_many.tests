@@ -275,3 +275,42 @@ test "jobs that take no time have no speedups" with Naps = pool([]) {
     expect measure_naps(2, []) == Demand { durations: [], speedups: [] }
   })
 }
+
+type Few = Int where 0 <= it <= 4
+type Move = submit(Few) | give_up(Few) | wake(Few) | work(Few) | leave_early(Few) | new_table(Few)
+
+// Takes a thread through one slice, and on to the next or out of its request.
+fn Scene.work(edit self, at: Size, asks_for_more: Bool) {
+  @process_slice(at)
+  if asks_for_more { @next_slice(at) }
+  if not @works[at].has_slice { @hand_in(0, at) }
+}
+
+// The proofs of a Scene are about calls that return, so this shows that they do, with a reply.
+test "after any moves, each caller that waited gets its reply" (moves: List<Move>) {
+  var scene = Scene.new(Table { rows: [[0s, 0s], [0s]] }), waiting = List<RequestId>()
+  thread = scene.enlist()
+  for job, move in moves {
+    match move {
+      :submit(more) => waiting.push(scene.submit(job, 1 + 20 * more) else panic("the pool is open"))
+      :give_up(at) => if at < waiting.size { _ = scene.give_up(waiting.remove(at)) }
+      :wake(more) => for _ in 0..=more { scene.report(thread) }
+      :work(at) => if at < scene.works.size { scene.work(at, asks_for_more: true) }
+      :leave_early(at) => if at < scene.works.size { scene.work(at, asks_for_more: false) }
+      :new_table(helpers) =>
+        scene.set_table(Table { rows: List.filled(3, List.filled(helpers, 0s)) })
+    }
+  }
+
+  scene.close()
+  scene.report(thread)
+  while not scene.works.is_empty() { scene.work(0, asks_for_more: true) }
+  for id in waiting {
+    Asked { job, slices } = copy scene.asked[id]
+    expect scene.collect(id, none) == stamps(job, slices)
+  }
+
+  expect scene.pool.load() == 0 and scene.pool.held_count() == 0
+  Scene { works, .. } = take scene
+  for _work in take works { panic("none is left") }
+}

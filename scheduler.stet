@@ -39,12 +39,12 @@ pub type Exit = continues(Turn) | leaves | completes(Run)
 pub data Run { started: MonotonicTime, thread_time: Duration, most_threads: Size }
 
 // Each slice writes to `claimed`, so the padding keeps two requests out of one cache line.
-type Running {
-  id: RequestId,
-  slices: SliceCount,
-  claimed: Size,
-  has_first: Bool,
-  helpers: Size,
+pub type Running {
+  pub readonly id: RequestId,
+  pub readonly slices: SliceCount,
+  pub readonly claimed: Size,
+  pub readonly has_first: Bool,
+  pub readonly helpers: Size,
   run: Run,
   padding: [Int; 8] = [0; 8],
 }
@@ -60,10 +60,10 @@ pub type Scheduler {
   // gives a position. The front is never one.
   queue: Deque<SliceCount?> = Deque(),
   pub readonly waiting: Size = 0,
-  next_id: RequestId = 0,
-  seats: List<Running> = [],
+  pub readonly next_id: RequestId = 0,
+  pub readonly seats: List<Running> = [],
   // The seats that are taken, oldest first. Each has a thread on it, so there are few.
-  running: List<Seat> = [],
+  pub readonly running: List<Seat> = [],
   vacant: List<Seat> = [],
 }
   claim @waiting == @queue.count(place => place is not none)
@@ -357,7 +357,7 @@ fn trim(edit queue: Deque<SliceCount?>) {
 }
 
 // The slice count of the request that has this id, if it's waiting.
-spec fn Scheduler.queued(self, id: RequestId) -> SliceCount? {
+pub spec fn Scheduler.queued(self, id: RequestId) -> SliceCount? {
   at = id - (@next_id - @queue.size)
   if 0 <= at < @queue.size { @queue.items()[at] } else { none }
 }

@@ -1,0 +1,212 @@
+// Proves the rules that span many calls. Each of the pool's methods runs alone, under its lock, so
+// a run of the pool is some order of those calls and of the slices between them. A `Scene` has a
+// step for each, which calls the real code, and its claims hold after any steps in any order.
+//
+// Here a job is a number, and a slice's part is that job and that slice. Only proofs and tests
+// make a Scene.
+
+part of few_to_many
+
+type Label = (Int, Int)
+type LabelPool = Pool<Int, Label>
+type LabelWork = Work<Int, Label>
+
+fn label(job: Int, slice: Int) -> Label { (job, slice) }
+
+type Asked { job: Int, slices: SliceCount }
+
+type Scene {
+  pool: LabelPool,
+  // What each caller asked for, by its request's id.
+  asked: List<Asked>,
+  // What the threads that are on a request have with them.
+  works: List<LabelWork>,
+}
+  claim @pool.agrees_with(@works)
+
+  // Each request is what its caller asked for, and has no part of anybody else's.
+  claim @asked.size == @pool.scheduler.next_id
+  claim every id, request in @pool.requests {
+    0 <= id < @asked.size
+      and @asked[id].job == request.job.value
+      and @asked[id].slices == request.slices
+      and has_labels_of(request.job.value, request.done)
+  }
+  claim every work in @works { has_labels_of(work.job.value, work.batch) }
+
+// Whether the pool accounts for every slice and every thread, when the threads hold these works.
+spec fn Pool.agrees_with(self, works: [Work<Job, Part>]) -> Bool {
+  opaque
+  @has_waiting_requests()
+    and @has_running_requests(works)
+    and @has_whole_replies()
+    and @knows_threads(works)
+}
+
+// Of a request that's waiting, no slice has been processed.
+spec fn Pool.has_waiting_requests(self) -> Bool {
+  every id: RequestId {
+    if @scheduler.queued(id) is some(slices) {
+      @requests.get(id) is some(request)
+        and request.slices == slices
+        and request.outcome is none
+        and request.done.is_empty()
+    }
+  }
+}
+
+// A running request has no reply yet. Each slice that it has claimed was given out once, and its
+// part has been handed in or is still with that thread.
+spec fn Pool.has_running_requests(self, works: [Work<Job, Part>]) -> Bool {
+  every seat in @scheduler.running {
+    running = @scheduler.seats[seat]
+    @requests.get(running.id) is some(request)
+      and request.slices == running.slices
+      and request.outcome is none
+      and every slice: Int {
+        request.done.count(slice) + times_held(works, seat, slice)
+          == Int(0 <= slice < running.claimed)
+      }
+  }
+}
+
+// A request that has its reply has had each of its slices processed once, and no others.
+spec fn Pool.has_whole_replies(self) -> Bool {
+  every _, request in @requests {
+    request.outcome is none or every slice: Int {
+      request.done.count(slice) == Int(0 <= slice < request.slices)
+    }
+  }
+}
+
+// The scheduler's count of a request's threads is the true one. A thread's request stays in its
+// seat, and the thread works on that request's job.
+spec fn Pool.knows_threads(self, works: [Work<Job, Part>]) -> Bool {
+  (every seat in @scheduler.running {
+    running = @scheduler.seats[seat]
+    threads_in(works, seat, :first) == Int(running.has_first)
+      and threads_in(works, seat, :helper) == running.helpers
+  })
+    and every work in works {
+      @scheduler.running.has(work.turn.seat)
+        and @scheduler.seats[work.turn.seat].id == work.turn.request
+        and @requests.get(work.turn.request) is some(request)
+        and identical(request.job, work.job)
+    }
+}
+
+spec fn has_labels_of(job: Int, batch: Batch<Label>) -> Bool {
+  every slice: Int {
+    every part: Label {
+      if batch.holds(slice, part) { part == (job, slice) }
+    }
+  }
+}
+
+spec fn times_held<Job: Owned, Part: Owned>(
+  works: [Work<Job, Part>],
+  seat: Int,
+  slice: Int,
+) -> Int {
+  opaque
+
+  claim if every work in works { work.turn.seat != seat } { result == 0 }
+
+  works.sum(work => if work.turn.seat == seat { work.turn.times_given(slice) } else { 0 })
+}
+
+spec fn threads_in<Job: Owned, Part: Owned>(
+  works: [Work<Job, Part>],
+  seat: Int,
+  role: scheduler.Role,
+) -> Int {
+  opaque
+
+  claim result >= 0
+  claim (result > 0) == any work in works { work.turn.seat == seat and work.turn.role == role }
+
+  works.count(work => work.turn.seat == seat and work.turn.role == role)
+}
+
+// Whether the pool agrees with these works, and with the one that an order adds to them.
+spec fn Pool.agrees_after(self, order: Order<Job, Part>, works: [Work<Job, Part>]) -> Bool {
+  if order is :process(work) {
+    work.batch.is_empty() and @agrees_with(works + [work])
+  } else {
+    @agrees_with(works)
+  }
+}
+
+fn Scene.new(take table: Table) -> Scene { Scene { pool: Pool.new(table), asked: [], works: [] } }
+
+fn Scene.set_table(edit self, take table: Table) { @pool.set_table(table) }
+
+fn Scene.close(edit self) { @pool.close() }
+
+fn Scene.enlist(edit self) -> Thread { @pool.enlist() }
+
+fn Scene.submit(edit self, job: Int, slices: SliceCount) -> RequestId? {
+  claim if result is some(id) { @asked.get(id) == Asked { job, slices } }
+
+  Receipt { id, wakes, .. } = try @pool.submit(Frozen.of(job), slices, tasks.Notify.new())
+  wakes.ring()
+  @asked.push(Asked { job, slices })
+  id
+}
+
+fn Scene.give_up(edit self, id: RequestId) -> Unanswered {
+  // No slice of a withdrawn request was ever given out, and it's gone, so none will be.
+  claim if result is :withdrawn {
+    (old @pool.requests)[id].done.is_empty()
+      and not @pool.requests.has(id)
+      and every work in @works { work.turn.request != id }
+  }
+
+  @pool.give_up(id)
+}
+
+fn Scene.collect(edit self, id: RequestId, has_poll_paid: Bool?) -> List<Label>? {
+  // A reply has each of its caller's slices in order, and nothing else.
+  claim if result is some(parts) {
+    parts.size == @asked[id].slices
+      and every slice, part in parts { part == (@asked[id].job, slice) }
+  }
+
+  reply_to(try @pool.collect(id, has_poll_paid)).parts
+}
+
+fn Scene.report(edit self, thread: Thread) { follow(@pool.report(thread), edit @works) }
+
+fn Scene.process_slice(edit self, at: Size) {
+  require at < @works.size and @works[at].has_slice
+
+  @works[at].process_slice(label)
+}
+
+fn Scene.next_slice(edit self, at: Size) { @pool.next_slice(edit @works[at]) }
+
+fn Scene.hand_in(edit self, thread: Thread, at: Size) {
+  spec turn = (old @works)[at].turn
+  spec request = (old @pool.requests)[turn.request]
+
+  // A request whose caller gave up is dropped only once each of its slices has been processed.
+  claim if not @pool.requests.has(turn.request) {
+    request.is_abandoned and every slice: Int {
+      request.done.count(slice) + turn.times_given(slice) == Int(0 <= slice < request.slices)
+    }
+  }
+
+  spec all = @works
+  work = @works.remove(at)
+  proof any_work_may_be_last(@pool, all, at)
+  follow(@pool.hand_in(thread, work), edit @works)
+}
+
+fn follow(take next: (Order<Int, Label>, Wakes), edit works: List<LabelWork>) {
+  (order, wakes) = take next
+  wakes.ring()
+  match take order {
+    :process(work) => works.push(work)
+    :sleep(_, _) | :stop => {}
+  }
+}
