@@ -70,7 +70,6 @@ pub fn Batch.add(edit self, slice: Size, take part: Part) {
   if not (@pieces.last() is some(last) and last.window == window and last.slices >> offset == 0) {
     var parts = List<Part>()
     parts.reserve_exact(16)
-    proof no_bits_from(0, 0, window_size)
     @pieces.push(Piece { window, slices: 0, parts })
   }
 
@@ -121,7 +120,6 @@ pub fn Batch.into_parts(take self, slices: Size) -> List<Part> {
   claim result.size == slices
   claim every slice, part in result { @holds(slice, part) }
 
-  spec all = @pieces
   var pieces = take @pieces
   if pieces.size == 1 and pieces[0].is_whole(0, slices) { return pieces.remove(0).parts }
   pieces.sort_by(piece => piece.window)
@@ -132,23 +130,10 @@ pub fn Batch.into_parts(take self, slices: Size) -> List<Part> {
     invariant 0 <= start <= pieces.size == sorted.size
       and identical(pieces[start..], sorted[start..])
     invariant parts.size == slices or (parts.size < slices and parts.size % window_size == 0)
-    invariant every slice, part in parts {
-      any piece in all { piece.holds(slice, part) }
-    }
 
     window = parts.size / window_size
     var end = start
-    while pieces.get(end)?.window == window {
-      invariant start <= end <= pieces.size
-      invariant every at in start..end { pieces[at].window == window }
-
-      end += 1
-    }
-
-    prove identical(pieces[start..end], sorted[start..end])
-    prove every piece in pieces[start..end] {
-      any other in all { identical(piece, other) }
-    }
+    while pieces.get(end)?.window == window { end += 1 }
 
     merge(edit pieces[start..end], min(slices - parts.size, window_size), edit parts)
     start = end
@@ -192,17 +177,16 @@ fn merge<Part: Owned>(edit pieces: [Piece<Part>], size: Size, edit parts: List<P
   }
 
   for offset in 0..size {
-    invariant parts.size == old parts.size + offset
-      and identical(parts[..old parts.size], old parts)
+    // Each part so far is the one that some piece had for that slice.
     invariant every slice in old parts.size..parts.size {
       any piece in old pieces { piece.holds(slice, parts[slice]) }
     }
 
+    // The slices come in rising order, so the next part of any piece is the last that it has left.
     invariant every at, piece in old pieces { piece.has_left(pieces[at].parts, offset) }
 
     owner = owners[offset]
     parts.push(pieces[owner].parts.pop() else panic("every slice has its part"))
-    prove (old pieces)[owner].holds(parts.size - 1, parts[parts.size - 1])
   }
 }
 

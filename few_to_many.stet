@@ -558,12 +558,7 @@ fn Pool.wake(edit self, openings: Int, due: MonotonicTime) -> Wakes {
   claim if (old @sleepers).is_empty() { @sleepers.is_empty() }
 
   var wakes = Wakes.new()
-  while @sleepers.next_to_wake(openings, due) is some(thread) {
-    invariant @rings_for(old self, wakes)
-    invariant if (old @sleepers).is_empty() { @sleepers.is_empty() }
-
-    wakes.add(@bells[thread])
-  }
+  while @sleepers.next_to_wake(openings, due) is some(thread) { wakes.add(@bells[thread]) }
 
   wakes
 }

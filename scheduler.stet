@@ -114,9 +114,13 @@ pub fn Scheduler.withdraw(edit self, id: RequestId) -> Bool {
   claim @has_same_queue_but(id, old self) and @waiting == old @waiting - Int(result)
   claim @running == old @running and @seats == old @seats
 
-  edit place = @queue.get(id - @front_id()) else return false
-  if place.take() is none { return false }
+  if not @is_waiting(id) { return false }
+  at = id - @front_id()
+  @queue[at] = none
   @waiting -= 1
+
+  // Without this step, the count takes a long search to prove.
+  prove @queue.items() == (old @queue).items().with_item_at(at, none)
   trim(edit @queue)
   true
 }

@@ -69,7 +69,6 @@ proof fn only_thread<Job: Owned, Part: Owned>(
       }
   }
 
-  prove identical((works + [work])[works.size], work)
   prove threads_in(works + [work], seat, :first) + threads_in(works + [work], seat, :helper)
     == threads_in(works, seat, :first) + threads_in(works, seat, :helper) + 1
 }

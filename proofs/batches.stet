@@ -18,13 +18,6 @@ proof fn no_bits_from(bits: u64, from: Int, end: Int) {
   if end > from { no_bits_from(bits, from, end - 1) }
 }
 
-proof fn same_bits_below(a: u64, b: u64, end: Int) {
-  require every at in 0..end { has_bit(a, at) == has_bit(b, at) }
-  claim bits_below(a, end) == bits_below(b, end)
-
-  if end > 0 { same_bits_below(a, b, end - 1) }
-}
-
 proof fn set_bit_is_counted(bits: u64, at: Int, end: Int) {
   require has_bit(bits, at) and at < end
   claim bits_below(bits, at) < bits_below(bits, end)
@@ -47,12 +40,6 @@ proof fn add_top_bit(bits: u64, top: Int) {
   claim bits_below(bits, window_size) == bits_below(bits, top)
   claim bits_below(more, window_size) == bits_below(bits, top) + 1
 
-  prove every at in 0..64 { has_bit(more, at) == (has_bit(bits, at) or at == top) } by bits
-  prove every at in 0..64 { at < top or not has_bit(bits, at) } by bits
-  prove every at in 0..=top { bits_below(more, at) == bits_below(bits, at) } by {
-    same_bits_below(more, bits, at)
-  }
-
   prove every at in 0..top {
     if has_bit(bits, at) { bits_below(bits, at) < bits_below(bits, top) }
   } by {
@@ -69,19 +56,6 @@ proof fn all_low_bits(bits: u64, size: Int) {
     bits_below(bits, window_size) == size
       and every at in 0..size { has_bit(bits, at) and bits_below(bits, at) == at }
   }
-
-  if bits == u64.max_value() >> (window_size - size) {
-    prove every at in 0..64 { has_bit(bits, at) == (at < size) } by bits
-    prove every at in 0..=size { bits_below(bits, at) == at } by { all_bits_below(bits, at) }
-    no_bits_from(bits, size, window_size)
-  }
-}
-
-proof fn all_bits_below(bits: u64, end: Int) {
-  require end >= 0 and every at in 0..end { has_bit(bits, at) }
-  claim bits_below(bits, end) == end
-
-  if end > 0 { all_bits_below(bits, end - 1) }
 }
 
 proof fn drop_lowest_bit(bits: u64) {
