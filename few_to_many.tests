@@ -86,6 +86,59 @@ test "a reply that ends a caller's poll isn't taken for a cancel" with Naps = po
   expect outcome == :whole(stamps(1, 2))
 }
 
+// Returns how long the caller of a new request may poll.
+fn Pool.poll_time_for(edit self, take job: Job) -> Duration? {
+  receipt = @submit(Frozen.of(job), 1, tasks.Notify.new()) else panic("the pool is open")
+  Receipt { id, wakes, poll_end } = take receipt
+  wakes.ring()
+  poll_end.map(end => end - @request(id).arrived)
+}
+
+fn idle_pool(take rows: List<Ages>, threads: Size) -> Pool<Int, Int> {
+  var idle = Pool<Int, Int>.new(Table { rows })
+  for _ in 0..threads {
+    thread = idle.enlist()
+    (:sleep(_, _), wakes) = idle.report(thread) else panic("there's no work")
+    wakes.ring()
+  }
+
+  idle
+}
+
+test "only a lone caller polls, while a thread sleeps on and until a helper is due" {
+  var roomy = idle_pool([], 4), tight = idle_pool([], 1), eager = idle_pool([[40us]], 4)
+  expect roomy.poll_time_for(1) == 250us
+  expect roomy.poll_time_for(2) is none
+  expect tight.poll_time_for(1) is none
+  expect eager.poll_time_for(1) == 40us
+}
+
+test "callers stop polling where replies come too late for it" with Naps = pool([]) {
+  sim.set_max_delay(0ms)
+  run(Naps, 2, nap, () => {
+    for name in 0..40 {
+      _ = tasks.sleep(1ms)
+      _ = ask(name, 1)
+    }
+  })
+
+  expect Naps.collect.calls.count(call => call.args.has_poll_paid is not none) == 16
+}
+
+test "a lone thread takes all of a request's slices in one turn" with Naps = pool([]) {
+  job = Frozen.of(Nap { name: 1, slice_time: 0s })
+  receipt = Naps.submit(job, 5, tasks.Notify.new()) else panic("the pool is open")
+  Receipt { wakes, .. } = take receipt
+  wakes.ring()
+  thread = Naps.enlist()
+  (:process(given), at_start) = Naps.report(thread) else panic("a request is waiting")
+  at_start.ring()
+  work = take_turn(Naps, given, nap)
+  expect Begun.all() == stamps(1, 5)
+  (:sleep(_, _), at_end) = Naps.hand_in(thread, work) else panic("no work is left")
+  at_end.ring()
+}
+
 test "a request of no slices has an empty reply" with Naps = pool([]) {
   expect run(Naps, 1, nap, () => ask(1, 0)).parts.is_empty()
 }
