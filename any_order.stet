@@ -3,7 +3,7 @@
 // step for each, which calls the real code, and its claims hold after any steps in any order.
 //
 // Here a job is a number, and a slice's part is that job and that slice. Only proofs and tests
-// make a Scene.
+// make a Scene. Give it a step for any new operation that edits the pool.
 
 part of few_to_many
 

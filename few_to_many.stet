@@ -88,6 +88,10 @@ pub port type Pool<Job: Owned, Part: Owned> {
     if (old self).misses_no_work() { @misses_no_work() }
   }
 
+  claim every method except [request] {
+    if (old self).forgets_no_request() { @forgets_no_request() }
+  }
+
   // Only a caller changes the table.
   claim every method except [set_table, request] { @scheduler.table == old @scheduler.table }
 
@@ -96,6 +100,9 @@ pub port type Pool<Job: Owned, Part: Owned> {
     before Scheduler.assign(_, now) { last Clock.monotonic returned time and time == now }
   }
 
+// Whatever picks a thread to wake gets its bell, and so has to ring it.
+claim never uses Sleepers.next_to_wake except [Pool.wake]
+
 // While any thread sleeps, one is on its way to each waiting request. And by the time that a helper
 // is allowed, a thread is on its way or an alarm has rung. Nobody sleeps in a closed pool.
 spec fn Pool.misses_no_work(self) -> Bool {
@@ -103,6 +110,15 @@ spec fn Pool.misses_no_work(self) -> Bool {
     or (@is_open and @sleepers.woken.size >= @scheduler.waiting and every time: MonotonicTime {
       if @scheduler.wants_helper(time) { @sleepers.woken.size > 0 or @sleepers.has_alarm_by(time) }
     })
+}
+
+// A request that has no reply yet is waiting or running, so the last thread out gives it one.
+spec fn Pool.forgets_no_request(self) -> Bool {
+  every id, request in @requests {
+    request.outcome is not none
+      or @scheduler.queued(id) is not none
+      or any seat in @scheduler.running { @scheduler.seats[seat].id == id }
+  }
 }
 
 // Whether `wakes` has the bell of each thread that has been counted as on its way since `before`.
@@ -138,7 +154,7 @@ type Request<Job: Owned, Part: Owned> {
 }
 
 spec fn Request.is_same_as(self, other: Request<Job, Part>) -> Bool {
-  identical(@job, other.job) and @slices == other.slices
+  identical(@job, other.job) and @slices == other.slices and @answered == other.answered
 }
 
 type Outcome { run: Run, ended: MonotonicTime }
@@ -153,7 +169,7 @@ type Order<Job: Owned, Part: Owned> =
 type Receipt { id: RequestId, wakes: Wakes, poll_end: MonotonicTime? }
 
 pub fn Pool.new(take table: Table) -> Pool<Job, Part> uses nothing {
-  claim result.misses_no_work()
+  claim result.misses_no_work() and result.forgets_no_request()
 
   Pool { scheduler: Scheduler.new(table), sleepers: Sleepers.new() }
 }
@@ -339,7 +355,10 @@ internal fn Pool.submit(
       and @scheduler.next_id == receipt.id + 1
       and every id, request in @requests {
         if id == receipt.id {
-          identical(request.job, job) and request.slices == slices and request.done.is_empty()
+          identical(request.job, job)
+            and request.slices == slices
+            and request.answered == answered
+            and request.done.is_empty()
         } else {
           (old @requests).get(id) is some(was) and identical(request, was)
         }
@@ -495,6 +514,23 @@ fn Pool.end_turn(
   claim if result is :is_free(batch, _) {
     batch.is_empty() and every works: List<Work<Job, Part>> {
       if (old self).agrees_with(works + [work]) { @agrees_with(works) }
+    }
+  } by {
+    // In one piece, this comes near the prover's limit, and each importer has to prove it again.
+    prove every works: List<Work<Job, Part>> {
+      if (old self).agrees_with(works + [work]) { @has_waiting_requests() }
+    }
+
+    prove every works: List<Work<Job, Part>> {
+      if (old self).agrees_with(works + [work]) { @has_whole_replies() }
+    }
+
+    prove every works: List<Work<Job, Part>> {
+      if (old self).agrees_with(works + [work]) { @has_running_requests(works) }
+    }
+
+    prove every works: List<Work<Job, Part>> {
+      if (old self).agrees_with(works + [work]) { @knows_threads(works) }
     }
   }
 
