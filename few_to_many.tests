@@ -322,6 +322,47 @@ test "measure puts the table back if it's cut short" with Naps = pool([[7ms]]) {
   expect Naps.table().rows == [[7ms]]
 }
 
+test "the table outlives a caller of measure that panics" with Naps = pool([[7ms]]) {
+  sim.allow_panics(1)
+  jobs = [Nap { name: 1, slice_time: 1ms }, Nap { name: 2, slice_time: 1ms }]
+  run(Naps, 2, nap, () => {
+    tasks.isolated(() => {
+      _ = measure(Naps, 2, jobs, job => if job.name == 1 { 4 } else { panic("a bad sample") })
+    }) catch tasks.StopReport(_) {}
+  })
+
+  expect Naps.table().rows == [[7ms]]
+}
+
+test "the table outlives two measurements that overlap" with Naps = pool([[7ms]]) {
+  samples: List<List<Size>> = each([[1], [1, 1, 1]], [[1, 1, 1], [1]])
+  _ = run(Naps, 2, nap, () => tasks.map(samples, names => measure_naps(2, names)))
+  expect Naps.table().rows == [[7ms]]
+}
+
+test "a table that's set during a measurement stays" with Naps = pool([[7ms]]) {
+  _ = run(
+    Naps,
+    2,
+    nap,
+    () => tasks.all(
+      () => measure_naps(2, [6]),
+      () => {
+        _ = tasks.sleep(200ms)
+        Naps.set_table(Table { rows: [[9ms]] })
+      },
+    ),
+  )
+
+  expect Naps.table().rows == [[9ms]]
+}
+
+test "a request that comes during a measurement goes by the table" with Naps = pool([]) {
+  sim.set_max_delay(0ms)
+  (_, reply) = run(Naps, 4, nap, () => tasks.all(() => measure_naps(4, [2]), () => ask(9, 500)))
+  expect reply.most_threads == 1
+}
+
 test "jobs that take no time have no speedups" with Naps = pool([]) {
   run(Naps, 2, nap, () => {
     expect measure_naps(2, [0]) == Demand { durations: [0s], speedups: [] }
