@@ -294,6 +294,9 @@ pub fn measure<Job: Owned + Copy, Part: Owned>(
   jobs: [Job],
   slices_of: fn(Job) -> Size,
 ) -> Demand fails Unanswered uses tasks, Clock {
+  // The table is the program's, and other requests go by it.
+  claim never uses Pool.set_table except [slices_of]
+
   previous = pool.table()
   demand = measuring.measure(jobs.size, threads, (at, helpers) => {
     pool.set_table(Table { rows: [List.filled(helpers, 0s)] })

@@ -130,6 +130,27 @@ test "helpers come when the table says, and never ahead of a newcomer" (
   expect lives.all(a => lives.all(b => a.arrived >= b.arrived or a.started <= b.started))
 }
 
+test "a measurement changes no table, and wins no other request a helper" (
+  threads: Threads,
+  sample: Order,
+  orders: Orders,
+) {
+  with Jobs = Pool<Job, Span>.new(Table { rows: [] }) {
+    (_, replies) = run(Jobs, threads, process, () => tasks.all(
+      () => measure_one(threads, sample),
+      () => tasks.map_index(orders.size, name => send(name, orders[name])),
+    ))
+
+    expect replies.all(reply => reply.most_threads == 1) and Jobs.table().rows.is_empty()
+  }
+}
+
+fn measure_one(threads: Threads, sample: Order) -> few_to_many.Demand {
+  _ = tasks.sleep(10ms * sample.arrives)
+  job = Job { name: -1, slice_time: 1ms * sample.slice_time }
+  few_to_many.measure(Jobs, threads, [job], _ => sample.slices)
+}
+
 const crowd: List<Order> = [
   Order { arrives: 1, slices: 8, slice_time: 2 },
   Order { arrives: 1, slices: 1, slice_time: 1 },
