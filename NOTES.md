@@ -8,6 +8,8 @@
   that would gain the helper.
 - **What if a caller gives up?** The spec doesn't say. A request that hasn't started is withdrawn,
   and none of its slices is processed. One that has started runs to its end, and its reply is dropped.
+- **May `measure`'s own jobs go beyond the table?** They do, while they're alone in the pool, since it
+  has to time teams that no table allows yet. The alternative is to measure on a pool of its own.
 
 ## Rules that must always hold
 1. My request starts on one thread, and never gains helpers beyond what the table allows for its age
@@ -34,4 +36,4 @@
 - A helper that the plan can't afford is still allowed to a request that outlasts every sample.
 - `plan` fails if there are no durations, one is negative, or a speedup isn't a finite number above zero.
 - `measure` takes its speedups from the slowest tenth of the jobs, by the best of three runs, so it
-  processes those jobs many times. It puts the pool's table back afterward.
+  processes those jobs many times.

@@ -46,9 +46,9 @@ spec fn Pool.agrees_with(self, works: [Work<Job, Part>]) -> Bool {
 // Of a request that's waiting, no slice has been processed.
 spec fn Pool.has_waiting_requests(self) -> Bool {
   every id: RequestId {
-    if @scheduler.queued(id) is some(slices) {
+    if @scheduler.queued(id) is some(terms) {
       @requests.get(id) is some(request)
-        and request.slices == slices
+        and request.slices == terms.slices
         and request.outcome is none
         and request.done.is_empty()
     }
@@ -145,10 +145,16 @@ fn Scene.close(edit self) { @pool.close() }
 
 fn Scene.enlist(edit self) -> Thread { @pool.enlist() }
 
-fn Scene.submit(edit self, job: Int, slices: SliceCount) -> RequestId? {
+fn Scene.submit(
+  edit self,
+  job: Int,
+  slices: SliceCount,
+  allowance: Allowance = :by_table,
+) -> RequestId? {
   claim if result is some(id) { @asked.get(id) == Asked { job, slices } }
 
-  Receipt { id, wakes, .. } = try @pool.submit(Frozen.of(job), slices, tasks.Notify.new())
+  terms = Terms { slices, allowance }
+  Receipt { id, wakes, .. } = try @pool.submit(Frozen.of(job), terms, tasks.Notify.new())
   wakes.ring()
   @asked.push(Asked { job, slices })
   id

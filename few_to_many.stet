@@ -15,12 +15,13 @@
 pub module
 
 import tasks
+import ./allowance { Allowance }
 import ./batches { Batch }
 import ./helper_table
 import ./measuring
 import ./planner
 import ./polling
-import ./scheduler { RequestId, Run, Scheduler, SliceCount, Turn }
+import ./scheduler { RequestId, Run, Scheduler, SliceCount, Terms, Turn }
 import ./sleepers { Sleepers, Thread, no_alarm }
 import ./wakes { Wakes }
 import ./work { Work }
@@ -243,6 +244,17 @@ pub fn call<Job: Owned, Part: Owned>(
   take job: Job,
   slices: Size,
 ) -> Reply<Part> fails Unanswered uses tasks, Clock {
+  claim before send(allowance: given) { given is :by_table }
+
+  send(pool, job, slices, :by_table)
+}
+
+fn send<Job: Owned, Part: Owned>(
+  pool: port Pool<Job, Part>,
+  take job: Job,
+  slices: Size,
+  allowance: Allowance,
+) -> Reply<Part> fails Unanswered {
   if slices == 0 {
     if not pool.accepts_requests() { fail :closed }
     return Reply { parts: [], queue_time: 0s, run_time: 0s, thread_time: 0s, most_threads: 0 }
@@ -250,7 +262,8 @@ pub fn call<Job: Owned, Part: Owned>(
 
   if not tasks.may_wait() { fail :withdrawn }
   answered = tasks.Notify.new()
-  Receipt { id, wakes, poll_end } = pool.submit(Frozen.of(job), slices, answered) else fail :closed
+  terms = Terms { slices, allowance }
+  Receipt { id, wakes, poll_end } = pool.submit(Frozen.of(job), terms, answered) else fail :closed
   wakes.ring()
   var has_poll_paid: Bool? = none
   if poll_end is some(end) {
@@ -287,7 +300,7 @@ fn poll_for_reply<Job: Owned, Part: Owned>(
 }
 
 // Times each job on one thread, and then the slowest tenth of them on each number of threads up to
-// `threads`. It uses tables of its own meanwhile, so call it while the pool has no other requests.
+// `threads`. Call it while the pool is quiet, since a job that isn't alone gains no helpers.
 pub fn measure<Job: Owned + Copy, Part: Owned>(
   pool: port Pool<Job, Part>,
   threads: ThreadCount,
@@ -297,17 +310,9 @@ pub fn measure<Job: Owned + Copy, Part: Owned>(
   // The table is the program's, and other requests go by it.
   claim never uses Pool.set_table except [slices_of]
 
-  previous = pool.table()
-  demand = measuring.measure(jobs.size, threads, (at, helpers) => {
-    pool.set_table(Table { rows: [List.filled(helpers, 0s)] })
-    call(pool, jobs[at], slices_of(jobs[at])).run_time
-  }) catch why {
-    pool.set_table(previous)
-    fail why
-  }
-
-  pool.set_table(previous)
-  demand
+  measuring.measure(jobs.size, threads, (at, helpers) => {
+    send(pool, jobs[at], slices_of(jobs[at]), :trial(helpers)).run_time
+  })
 }
 
 fn reply_to<Job: Owned, Part: Owned>(take request: Request<Job, Part>) -> Reply<Part> {
@@ -343,7 +348,7 @@ internal fn Pool.enlist(edit self) -> Thread uses tasks {
 internal fn Pool.submit(
   edit self,
   take job: Frozen<Job>,
-  slices: SliceCount,
+  terms: Terms,
   answered: tasks.Notify,
 ) -> Receipt? uses Clock, tasks {
   claim if result is some(receipt) {
@@ -356,10 +361,11 @@ internal fn Pool.submit(
   claim if result is some(receipt) {
     receipt.id == old @scheduler.next_id
       and @scheduler.next_id == receipt.id + 1
+      and @scheduler.queued(receipt.id) == terms
       and every id, request in @requests {
         if id == receipt.id {
           identical(request.job, job)
-            and request.slices == slices
+            and request.slices == terms.slices
             and request.answered == answered
             and request.done.is_empty()
         } else {
@@ -374,26 +380,26 @@ internal fn Pool.submit(
 
   if not @is_open { return none }
   now = Clock.monotonic()
-  id = @scheduler.add(slices)
+  id = @scheduler.add(terms)
   @requests[id] = Request {
     job,
-    slices,
+    slices: terms.slices,
     arrived: now,
     caller: tasks.current_unit(),
     answered,
-    done: Batch.for_request(slices),
+    done: Batch.for_request(terms.slices),
   }
 
   if @requests.size >= @sweep_at { @sweep() }
   wakes = @threads_to_wake(now)
-  Receipt { id, wakes, poll_end: @poll_end(now) }
+  Receipt { id, wakes, poll_end: @poll_end(terms.allowance, now) }
 }
 
 // A caller polls only if its request is alone and a thread sleeps on, so that there's a core to
 // spare. It stops when a helper may need that core.
-fn Pool.poll_end(edit self, now: MonotonicTime) -> MonotonicTime? {
+fn Pool.poll_end(edit self, allowance: Allowance, now: MonotonicTime) -> MonotonicTime? {
   if @scheduler.load() > 1 or @sleepers.is_empty() { return none }
-  time = min(@scheduler.table.next_helper_age(1, 0) else poll_time, poll_time)
+  time = min(allowance.next_helper_age(@scheduler.table, 1, 0) else poll_time, poll_time)
   if time > 0s and @polls.should_poll() { now + time } else { none }
 }
 

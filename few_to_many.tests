@@ -88,7 +88,8 @@ test "a reply that ends a caller's poll isn't taken for a cancel" with Naps = po
 
 // Returns how long the caller of a new request may poll.
 fn Pool.poll_time_for(edit self, take job: Job) -> Duration? {
-  receipt = @submit(Frozen.of(job), 1, tasks.Notify.new()) else panic("the pool is open")
+  receipt =
+    @submit(Frozen.of(job), Terms { slices: 1 }, tasks.Notify.new()) else panic("the pool is open")
   Receipt { id, wakes, poll_end } = take receipt
   wakes.ring()
   poll_end.map(end => end - @request(id).arrived)
@@ -127,7 +128,7 @@ test "callers stop polling where replies come too late for it" with Naps = pool(
 
 test "a lone thread takes all of a request's slices in one turn" with Naps = pool([]) {
   job = Frozen.of(Nap { name: 1, slice_time: 0s })
-  receipt = Naps.submit(job, 5, tasks.Notify.new()) else panic("the pool is open")
+  receipt = Naps.submit(job, Terms { slices: 5 }, tasks.Notify.new()) else panic("the pool is open")
   Receipt { wakes, .. } = take receipt
   wakes.ring()
   thread = Naps.enlist()
@@ -267,7 +268,7 @@ test "a caller that's stopped as it submits still wakes a thread" with Naps = po
 test "a reply is dropped if its caller gives up just after it's ready" {
   var naps = pool([])
   job = Frozen.of(Nap { name: 1, slice_time: 0s })
-  receipt = naps.submit(job, 1, tasks.Notify.new()) else panic("the pool is open")
+  receipt = naps.submit(job, Terms { slices: 1 }, tasks.Notify.new()) else panic("the pool is open")
   Receipt { id, wakes, .. } = take receipt
   wakes.ring()
   thread = naps.enlist()

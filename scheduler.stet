@@ -1,10 +1,14 @@
 // Decides which slice a free thread takes next. It has no threads, clock or payloads of its own, so
 // a test can drive it through any order of events.
 
+import ./allowance { Allowance }
 import ./helper_table { Table }
 
 pub type RequestId = Int
 pub type SliceCount = Size where it >= 1
+
+// What a request brings to the queue.
+pub data Terms { slices: SliceCount, allowance: Allowance = :by_table }
 
 // Where the scheduler keeps a running request. It's used again once that request completes.
 pub type Seat = Size
@@ -42,6 +46,7 @@ pub data Run { started: MonotonicTime, thread_time: Duration, most_threads: Size
 pub type Running {
   pub readonly id: RequestId,
   pub readonly slices: SliceCount,
+  allowance: Allowance,
   pub readonly claimed: Size,
   pub readonly has_first: Bool,
   pub readonly helpers: Size,
@@ -52,13 +57,15 @@ pub type Running {
   // A request has its first thread for as long as a slice is unclaimed.
   claim @has_first or @claimed == @slices
 
+spec fn Running.terms(self) -> Terms { Terms { slices: @slices, allowance: @allowance } }
+
 spec fn Running.threads(self) -> Int { Int(@has_first) + @helpers }
 
 pub type Scheduler {
   pub table: Table,
   // The newest ids, up to `next_id`. A withdrawn request leaves a `none`, so that an id always
   // gives a position. The front is never one.
-  queue: Deque<SliceCount?> = Deque(),
+  queue: Deque<Terms?> = Deque(),
   pub readonly waiting: Size = 0,
   pub readonly next_id: RequestId = 0,
   pub readonly seats: List<Running> = [],
@@ -87,16 +94,16 @@ pub fn Scheduler.load(self) -> Int {
   @waiting + @running.size
 }
 
-pub fn Scheduler.add(edit self, slices: SliceCount) -> RequestId {
+pub fn Scheduler.add(edit self, terms: Terms) -> RequestId {
   // It waits behind all the others, under an id that's never been used.
   claim result == old @next_id and @next_id == result + 1
   claim every id: RequestId {
-    @queued(id) == if id == result { slices } else { (old self).queued(id) }
+    @queued(id) == if id == result { terms } else { (old self).queued(id) }
   }
 
   claim @running == old @running and @seats == old @seats and @table == old @table
 
-  @queue.push_back(slices)
+  @queue.push_back(terms)
   @waiting += 1
   @next_id += 1
   @next_id - 1
@@ -142,7 +149,7 @@ pub fn Scheduler.assign(edit self, now: MonotonicTime) -> Turn? {
   claim if old @waiting > 0 and result is some(turn) {
     request = @seats[turn.seat]
     request.id == turn.request
-      and (old self).queued(turn.request) == request.slices
+      and (old self).queued(turn.request) == request.terms()
       and request.has_first
       and request.helpers == 0
       and turn.slice == 0
@@ -312,7 +319,7 @@ pub fn Scheduler.next_helper_time(self) -> MonotonicTime {
   for seat in @running {
     request = @seats[seat]
     if request.claimed == request.slices { continue }
-    age = @table.next_helper_age(@load(), request.helpers) else continue
+    age = request.allowance.next_helper_age(@table, @load(), request.helpers) else continue
     soonest = min(soonest, request.run.started + age)
   }
 
@@ -335,16 +342,17 @@ fn Scheduler.open_places(self, request: Running, now: MonotonicTime) -> Int {
 }
 
 fn Scheduler.helpers_allowed(self, request: Running, now: MonotonicTime) -> Size {
-  @table.helpers_allowed(@load(), now - request.run.started)
+  request.allowance.helpers_allowed(@table, @load(), now - request.run.started)
 }
 
 fn Scheduler.start_next(edit self, now: MonotonicTime) -> Turn {
   id = @front_id()
-  some(some(slices)) = @queue.pop_front() else panic("the front of the queue is a waiting request")
+  some(some(terms)) = @queue.pop_front() else panic("the front of the queue is a waiting request")
+  Terms { slices, allowance } = terms
   @waiting -= 1
   trim(edit @queue)
   run = Run { started: now, thread_time: 0s, most_threads: 1 }
-  request = Running { id, slices, claimed: 1, has_first: true, helpers: 0, run }
+  request = Running { id, slices, allowance, claimed: 1, has_first: true, helpers: 0, run }
   seat = @vacant.pop() else @seats.size
   if seat == @seats.size { @seats.push(request) } else { @seats[seat] = request }
   @running.push(seat)
@@ -354,14 +362,14 @@ fn Scheduler.start_next(edit self, now: MonotonicTime) -> Turn {
 fn Scheduler.front_id(self) -> RequestId { @next_id - @queue.size }
 
 // Drops the gaps that withdrawn requests have left at the front.
-fn trim(edit queue: Deque<SliceCount?>) {
+fn trim(edit queue: Deque<Terms?>) {
   claim queue.count(place => place is not none) == (old queue).count(place => place is not none)
 
   while queue.first() is some(none) { queue.pop_front() }
 }
 
-// The slice count of the request that has this id, if it's waiting.
-pub spec fn Scheduler.queued(self, id: RequestId) -> SliceCount? {
+// The terms of the request that has this id, if it's waiting.
+pub spec fn Scheduler.queued(self, id: RequestId) -> Terms? {
   at = id - (@next_id - @queue.size)
   if 0 <= at < @queue.size { @queue.items()[at] } else { none }
 }
@@ -380,7 +388,7 @@ spec fn Scheduler.may_have_helper(
   now: MonotonicTime,
 ) -> Bool {
   request.claimed < request.slices
-    and @table.allows(@request_count(), now - request.run.started, helpers)
+    and request.allowance.allows(@table, @request_count(), now - request.run.started, helpers)
 }
 
 spec fn Scheduler.may_gain_helper(self, seat: Seat, now: MonotonicTime) -> Bool {
@@ -421,7 +429,7 @@ spec fn Turn.is_on(self, seat: Seat, before: Running) -> Bool {
 
 // Whether what's fixed when a request starts is the same in both.
 spec fn Running.is_same_request(self, other: Running) -> Bool {
-  @id == other.id and @slices == other.slices and @run.started == other.run.started
+  @id == other.id and @terms() == other.terms() and @run.started == other.run.started
 }
 
 // Whether the queue, its ids and the table are as they were `before`.

@@ -38,7 +38,7 @@ fn Scheduler.must_leave(edit self, take turn: Turn, now: MonotonicTime) -> Run? 
 
 test "a request gains a helper at the age that the table gives" {
   var scheduler = Scheduler.new(Table { rows: [[5ms, 9ms]] })
-  id = scheduler.add(10)
+  id = scheduler.add(Terms { slices: 10 })
   expect scheduler.assign_for_good(100ms)
     == Seen { request: id, seat: 0, slice: 0, role: :first, began: at(100ms) }
   expect scheduler.next_helper_time() == at(105ms)
@@ -50,10 +50,10 @@ test "a request gains a helper at the age that the table gives" {
 
 test "a helper leaves for a newcomer, and the first thread stays" {
   var scheduler = Scheduler.new(Table { rows: [[0s], [0s]] })
-  _ = scheduler.add(10)
+  _ = scheduler.add(Terms { slices: 10 })
   var first = scheduler.must_assign(0s), helper = scheduler.must_assign(0s)
   expect scheduler.next_helper_slice(edit helper, at(1ms)) and helper.slice == 2
-  newcomer = scheduler.add(1)
+  newcomer = scheduler.add(Terms { slices: 1 })
   expect scheduler.next_slice(edit first)
   expect first.forget().slice == 3
   expect not scheduler.next_helper_slice(edit helper, at(1ms))
@@ -61,9 +61,24 @@ test "a helper leaves for a newcomer, and the first thread stays" {
   expect scheduler.assign_for_good(1ms)?.request == newcomer
 }
 
+test "a trial has its own number of helpers while it's alone, and otherwise none" {
+  var scheduler = Scheduler.new(Table { rows: [[], [0s, 0s]] })
+  _ = scheduler.add(Terms { slices: 10, allowance: :trial(1) })
+  _ = scheduler.assign_for_good(0s)
+  expect scheduler.next_helper_time() == at(0s)
+  var helper = scheduler.must_assign(0s)
+  expect scheduler.assign_for_good(1s) is none
+
+  _ = scheduler.add(Terms { slices: 1 })
+  _ = scheduler.assign_for_good(1s)
+  expect not scheduler.next_helper_slice(edit helper, at(1s))
+  expect scheduler.must_leave(helper, at(1s)) is none
+  expect scheduler.next_helper_time() == MonotonicTime.distant_future()
+}
+
 test "a request completes only when its last helper does" {
   var scheduler = Scheduler.new(Table { rows: [[0s]] })
-  _ = scheduler.add(2)
+  _ = scheduler.add(Terms { slices: 2 })
   var first = scheduler.must_assign(0s)
   helper = scheduler.must_assign(1ms)
   expect not scheduler.next_slice(edit first)
@@ -75,7 +90,7 @@ test "a request completes only when its last helper does" {
 
 test "a first thread that asks to leave too soon is given the next slice" {
   var scheduler = Scheduler.new(Table { rows: [] })
-  _ = scheduler.add(2)
+  _ = scheduler.add(Terms { slices: 2 })
   first = scheduler.must_assign(0s)
   :continues(next) = scheduler.leave(first, at(2ms)) else panic("a slice is left")
   expect next.slice == 1 and next.role is :first
@@ -160,7 +175,7 @@ fn compare(rows: [List<Small>], steps: [Step]) {
   for step in steps {
     match step {
       :add(more) => {
-        expect scheduler.add(more + 1) == plain.requests.size
+        expect scheduler.add(Terms { slices: more + 1 }) == plain.requests.size
         plain.requests.push(PlainRequest { slices: more + 1 })
       }
       :withdraw(back) => {

@@ -136,10 +136,15 @@ test "a measurement changes no table, and wins no other request a helper" (
   orders: Orders,
 ) {
   with Jobs = Pool<Job, Span>.new(Table { rows: [] }) {
-    (_, replies) = run(Jobs, threads, process, () => tasks.all(
-      () => measure_one(threads, sample),
-      () => tasks.map_index(orders.size, name => send(name, orders[name])),
-    ))
+    (_, replies) = run(
+      Jobs,
+      threads,
+      process,
+      () => tasks.all(
+        () => measure_one(threads, sample),
+        () => tasks.map_index(orders.size, name => send(name, orders[name])),
+      ),
+    )
 
     expect replies.all(reply => reply.most_threads == 1) and Jobs.table().rows.is_empty()
   }
