@@ -212,6 +212,19 @@ test "a deadline on the threads closes the pool" with Naps = pool([[0s]]) {
   expect Begun.all() == stamps(1, 9) and Naps.held_count() == 0
 }
 
+test "a deadline closes a pool whose thread is never idle" with Naps = pool([]) {
+  sim.set_max_delay(0ms)
+  (_, refusals) = tasks.all(
+    () => tasks.limit_waits(
+      15ms,
+      () => serve(Naps, (job, slice) => as_cleanup(() => nap(job, slice))),
+    ),
+    () => tasks.map_index(6, name => refusal(name, 1, 6ms * name, 1s)),
+  )
+
+  expect refusals == [none, none, none, none, :closed, :closed]
+}
+
 fn ask_and_panic(name: Int) {
   _ = tasks.all(
     () => ask(name, 2),
