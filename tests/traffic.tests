@@ -156,6 +156,48 @@ fn measure_one(threads: Threads, sample: Order) -> few_to_many.Demand {
   few_to_many.measure(Jobs, threads, [job], _ => sample.slices)
 }
 
+test "a canceled thread closes the pool by the end of its request, however busy it is" (
+  orders: Orders,
+  lasts: Ticks,
+  is_deadline: Bool,
+) {
+  sim.set_max_delay(0ms)
+  time = 10ms * lasts
+  longest = orders.map(order => 1ms * order.slices * order.slice_time).max() else 0s
+  closed_by = Clock.monotonic() + time + longest
+  with Jobs = new_pool() {
+    _ = tasks.all(
+      () => serve_for(time, is_deadline),
+      () => tasks.each_index(orders.size, name => send_until_closed(name, orders[name], closed_by)),
+    )
+  }
+}
+
+fn serve_for(time: Duration, is_deadline: Bool) {
+  if is_deadline {
+    tasks.limit_waits(time, serve_whole_slices)
+  } else {
+    tasks.cancel_when(serve_whole_slices, () => { _ = tasks.sleep(time) })
+  }
+}
+
+// A cancel doesn't shorten these slices, as it wouldn't if they were computing.
+fn serve_whole_slices() {
+  few_to_many.serve(Jobs, (job, slice) => as_cleanup(() => process(job, slice)))
+}
+
+fn send_until_closed(name: Int, order: Order, closed_by: MonotonicTime) {
+  loop {
+    sent = Clock.monotonic()
+    reply = call(Jobs, Job { name, slice_time: 1ms * order.slice_time }, order.slices) catch why {
+      expect why is :closed
+      return
+    }
+
+    expect sent <= closed_by and reply.parts.size == order.slices
+  }
+}
+
 const crowd: List<Order> = [
   Order { arrives: 1, slices: 8, slice_time: 2 },
   Order { arrives: 1, slices: 1, slice_time: 1 },
