@@ -29,7 +29,8 @@
 - An idle thread polls for up to 55 us before a helper is due.
 - A request of no slices is answered at once, with no parts.
 - A closed pool refuses new requests and finishes the rest, perhaps with fewer helpers, since its
-  threads stop as soon as they're idle. Canceling a thread that serves it closes it once that thread is idle.
+  threads stop as soon as they're idle. Canceling a thread that serves it closes it once that thread is idle
+  or leaves its request.
 - A request waits, and doesn't fail, while no thread serves the pool yet.
 - At a load of n, a plan lets each request average 1/n of the threads, or of `Goal.busy`'s share of
   them. It allows no helper before 250 us unless `Goal.earliest` says so.

@@ -208,7 +208,14 @@ pub fn serve<Job: Owned, Part: Owned>(pool: port Pool<Job, Part>, process: fn(Jo
     (order, wakes) = take next
     wakes.ring()
     next = match take order {
-      :process(work) => pool.hand_in(thread, take_turn(pool, work, process))
+      :process(work) => {
+        done = take_turn(pool, work, process)
+
+        // A cancel arrives only at a wait, and a busy thread has no other. Once it has arrived,
+        // this mustn't yield again, since the runtime stops work that keeps ignoring one.
+        if tasks.is_canceled() or not tasks.yield_now() { pool.close() }
+        pool.hand_in(thread, done)
+      }
       :sleep(bell, alarm) => {
         sleep(bell, alarm)
 

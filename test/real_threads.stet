@@ -30,6 +30,7 @@ fn main() {
   callers_stopped_by_a_limit()
   one_large_request()
   helper_joins_a_busy_thread()
+  cancel_closes_a_busy_pool()
 }
 
 // Runs `body` while some threads serve the pool, and then closes it and waits for them.
@@ -158,5 +159,29 @@ fn wait_for_second_slice(job: Job, slice: Int) -> Text {
     spin(100us)
   }
 
+  ""
+}
+
+// The callers aren't canceled, and there are enough of them that no thread is ever idle.
+fn cancel_closes_a_busy_pool() {
+  deadline = Clock.monotonic() + 30s
+  with Jobs = Pool<Job, Text>.new(Table { rows: [] }) {
+    _ = tasks.all(
+      () => tasks.cancel_when(
+        () => cores.each(3, core => if core > 0 { few_to_many.serve(Jobs, slow_slice) }),
+        () => { _ = tasks.sleep(50ms) },
+      ),
+      () => tasks.each_index(200, id => {
+        loop {
+          _ = few_to_many.call(Jobs, Job { id, label: "" }, 1) catch :closed { return }
+          ensure(Clock.monotonic() < deadline, "a cancel closes a busy pool")
+        }
+      }),
+    )
+  }
+}
+
+fn slow_slice(_job: Job, _slice: Int) -> Text {
+  spin(1ms)
   ""
 }
