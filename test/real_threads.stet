@@ -29,6 +29,7 @@ fn main() {
   for callers in [1, 2] { crowd(4, callers, first_helper: 20us) }
   callers_stopped_by_a_limit()
   one_large_request()
+  large_request_on_an_isolated_thread()
   helper_joins_a_busy_thread()
   cancel_closes_a_busy_pool()
 }
@@ -135,6 +136,23 @@ fn one_large_request() {
     )
 
     ensure(reply.parts == List.filled_by(1_000_000, slice => "{slice}"), "the reply is whole")
+  }
+}
+
+fn large_request_on_an_isolated_thread() {
+  with Jobs = Pool<Job, Text>.new(Table { rows: [] }) {
+    cores.each(2, core => {
+      if core > 0 {
+        return tasks.isolated(() => few_to_many.serve(Jobs, (_, slice) => "{slice}"))
+      }
+
+      job = Job { id: 0, label: "" }
+      _ = tasks.limit_waits(30s, () => few_to_many.call(Jobs, job, 1_000_000)) catch _ {
+        panic("broken: a request's time grows in step with its slices")
+      }
+
+      Jobs.close()
+    })
   }
 }
 
