@@ -28,8 +28,10 @@ fn main() {
   // A caller that's alone polls for its reply until a helper is due.
   for callers in [1, 2] { crowd(4, callers, first_helper: 20us) }
   callers_stopped_by_a_limit()
-  one_large_request()
-  large_request_on_an_isolated_thread()
+  for isolates_threads in [false, true] {
+    for isolates_caller in [false, true] { one_large_request(isolates_threads, isolates_caller) }
+  }
+
   helper_joins_a_busy_thread()
   cancel_closes_a_busy_pool()
 }
@@ -127,33 +129,30 @@ fn callers_stopped_by_a_limit() {
   }
 }
 
-fn one_large_request() {
+// A unit of work copies whatever it passes to the pool or gets from it. At this size, any cost that
+// grows faster than the slices takes hours.
+fn one_large_request(isolates_threads: Bool, isolates_caller: Bool) {
   with Jobs = Pool<Job, Text>.new(Table { rows: [[1ms, 2ms, 3ms]] }) {
-    reply = run(
-      4,
-      (_, slice) => "{slice}",
-      () => { few_to_many.call(Jobs, Job { id: 0, label: "" }, 1_000_000) },
-    )
-
-    ensure(reply.parts == List.filled_by(1_000_000, slice => "{slice}"), "the reply is whole")
-  }
-}
-
-fn large_request_on_an_isolated_thread() {
-  with Jobs = Pool<Job, Text>.new(Table { rows: [] }) {
-    cores.each(2, core => {
-      if core > 0 {
-        return tasks.isolated(() => few_to_many.serve(Jobs, (_, slice) => "{slice}"))
-      }
-
-      job = Job { id: 0, label: "" }
-      _ = tasks.limit_waits(30s, () => few_to_many.call(Jobs, job, 1_000_000)) catch _ {
-        panic("broken: a request's time grows in step with its slices")
-      }
-
+    cores.each(5, core => if core > 0 {
+      isolate_if(isolates_threads, () => few_to_many.serve(Jobs, (_, slice) => "{slice}"))
+    } else {
+      isolate_if(isolates_caller, send_large_request)
       Jobs.close()
     })
   }
+}
+
+fn send_large_request() {
+  job = Job { id: 0, label: "" }
+  reply = tasks.limit_waits(60s, () => few_to_many.call(Jobs, job, 1_000_000)) catch _ {
+    panic("broken: a request's time grows in step with its slices")
+  }
+
+  ensure(reply.parts == List.filled_by(1_000_000, slice => "{slice}"), "the reply is whole")
+}
+
+fn isolate_if(is_isolated: Bool, body: concurrent fn()) {
+  if is_isolated { tasks.isolated(body) } else { body() }
 }
 
 // The first slice doesn't end until the second has begun, so only a sleeper's alarm can finish
