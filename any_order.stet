@@ -189,7 +189,12 @@ fn Scene.process_slice(edit self, at: Size) {
   @works[at].process_slice(label)
 }
 
-fn Scene.next_slice(edit self, at: Size) { @pool.next_slice(edit @works[at]) }
+fn Scene.next_slice(edit self, at: Size) {
+  require at < @works.size and not @works[at].has_slice
+
+  next = @pool.next_slice(@works[at].turn) else return
+  @works[at].move_to(next)
+}
 
 fn Scene.hand_in(edit self, thread: Thread, at: Size) {
   spec turn = (old @works)[at].turn

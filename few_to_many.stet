@@ -21,7 +21,7 @@ import ./helper_table
 import ./measuring
 import ./planner
 import ./polling
-import ./scheduler { RequestId, Run, Scheduler, SliceCount, Terms, Turn }
+import ./scheduler { NextSlice, RequestId, Run, Scheduler, SliceCount, Terms, Turn }
 import ./sleepers { Sleepers, Thread, no_alarm }
 import ./wakes { Wakes }
 import ./work { Work }
@@ -239,7 +239,8 @@ fn take_turn<Job: Owned, Part: Owned>(
 
   while work.has_slice {
     work.process_slice(process)
-    if not work.is_at_last_slice() { pool.next_slice(edit work) }
+    if work.is_at_last_slice() { break }
+    work.move_to(pool.next_slice(work.turn) else break)
   }
 
   work
@@ -465,9 +466,17 @@ internal fn Pool.report(edit self, thread: Thread) -> (Order<Job, Part>, Wakes) 
   @order_for(thread, Batch.new(), Clock.monotonic())
 }
 
-// This opens no place for another thread, so there's nobody to wake.
-internal fn Pool.next_slice(edit self, edit work: Work<Job, Part>) uses Clock {
-  work.move_on(edit @scheduler)
+// This opens no place for another thread, so there's nobody to wake. It takes only the turn, since
+// a thread that's in a unit of work copies all that it passes to the pool.
+internal fn Pool.next_slice(edit self, turn: Turn) -> NextSlice? uses Clock {
+  claim before Scheduler.next_helper_slice(_, _, now) {
+    last Clock.monotonic returned time and time == now
+  }
+
+  match turn.role {
+    :first => @scheduler.next_slice(turn)
+    :helper => @scheduler.next_helper_slice(turn, Clock.monotonic())
+  }
 }
 
 // Ends a thread's turn, and gives it its next order.

@@ -34,6 +34,15 @@ fn Turn.new(request: RequestId, seat: Seat, slice: Size, role: Role, began: Mono
   Turn { request, seat, slice, role, began, dealt: proof_only([slice]) }
 }
 
+// A slice that has been claimed for a turn. The only way to be rid of it is to move on to it.
+pub unique type NextSlice { pub readonly slice: Size } must finish
+
+pub fn Turn.move_to(edit self, take next: NextSlice) {
+  NextSlice { slice } = take next
+  @slice = slice
+  @dealt = proof_only(@dealt + [slice])
+}
+
 pub spec fn Turn.times_given(self, slice: Int) -> Int { @dealt.count(given => given == slice) }
 
 // What becomes of a thread when its turn ends.
@@ -195,47 +204,44 @@ pub fn Scheduler.assign(edit self, now: MonotonicTime) -> Turn? {
   Turn.new(request.id, seat, request.claimed - 1, :helper, now)
 }
 
-// Moves a first thread on to its request's next slice, and returns whether there was one.
-pub fn Scheduler.next_slice(edit self, edit turn: Turn) -> Bool {
+// Claims a first thread's next slice, if its request has one left.
+pub fn Scheduler.next_slice(edit self, turn: Turn) -> NextSlice? {
   // This applies no table, so no helper may call it.
   proved require turn.role is :first
-  spec before = old @seats[old turn.seat]
+  spec before = old @seats[turn.seat]
 
-  claim result == (before.claimed < before.slices)
-  claim @moved_on(old self, old turn, turn, result)
+  claim (result is not none) == (before.claimed < before.slices)
+  claim @has_dealt(result, turn.seat, old self)
 
-  @deal(edit turn)
+  @deal(turn.seat)
 }
 
-// Moves a helper on to its request's next slice, and returns true, if that's what it would get by
-// leaving and asking again.
-pub fn Scheduler.next_helper_slice(edit self, edit turn: Turn, now: MonotonicTime) -> Bool {
-  spec before = old @seats[old turn.seat]
+// Claims a helper's next slice, if that's what it would get by leaving and asking again.
+pub fn Scheduler.next_helper_slice(edit self, turn: Turn, now: MonotonicTime) -> NextSlice? {
+  spec before = old @seats[turn.seat]
 
   // A helper goes on only while nobody waits, and the table allows all of the request's helpers.
-  claim if result {
+  claim if result is not none {
     old @waiting == 0 and (old self).may_have_helper(before, before.helpers, now)
   }
 
-  claim @moved_on(old self, old turn, turn, result)
+  claim @has_dealt(result, turn.seat, old self)
 
   request = @seats[turn.seat]
-  if @waiting > 0 or not (1 <= request.helpers <= @helpers_allowed(request, now)) { return false }
+  if @waiting > 0 or not (1 <= request.helpers <= @helpers_allowed(request, now)) { return none }
   for older in @running {
     if older == turn.seat { break }
-    if @open_places(@seats[older], now) > 0 { return false }
+    if @open_places(@seats[older], now) > 0 { return none }
   }
 
-  @deal(edit turn)
+  @deal(turn.seat)
 }
 
-fn Scheduler.deal(edit self, edit turn: Turn) -> Bool {
-  edit request = @seats[turn.seat]
-  if request.claimed == request.slices { return false }
-  turn.slice = request.claimed
-  turn.dealt = proof_only(turn.dealt + [turn.slice])
+fn Scheduler.deal(edit self, seat: Seat) -> NextSlice? {
+  edit request = @seats[seat]
+  if request.claimed == request.slices { return none }
   request.claimed += 1
-  true
+  NextSlice { slice: request.claimed - 1 }
 }
 
 // Ends a turn whose slices are done. A first thread that asks too soon is given another.
@@ -406,20 +412,18 @@ spec fn Scheduler.places_for_helpers(self, request: Running, now: MonotonicTime)
     .count(others => @may_have_helper(request, request.helpers + others + 1, now))
 }
 
-// Whether the only change since `before` is that the turn that `was` moved on to its request's next
-// slice, if it `got_one`.
-spec fn Scheduler.moved_on(self, before: Scheduler, was: Turn, turn: Turn, got_one: Bool) -> Bool {
-  request = @seats[was.seat]
-  earlier = before.seats[was.seat]
+// Whether the only change since `before` is that `next`, if there is one, has claimed the next
+// slice of the request in `seat`.
+spec fn Scheduler.has_dealt(self, next: NextSlice?, seat: Seat, before: Scheduler) -> Bool {
+  request = @seats[seat]
+  earlier = before.seats[seat]
   @has_same_queue(before)
     and @running == before.running
-    and @has_same_seats_but(was.seat, before)
+    and @has_same_seats_but(seat, before)
     and request.is_same_request(earlier)
-    and request.claimed == earlier.claimed + Int(got_one)
+    and request.claimed == earlier.claimed + Int(next is not none)
     and (request.has_first, request.helpers) == (earlier.has_first, earlier.helpers)
-    and (turn.request, turn.seat, turn.role) == (was.request, was.seat, was.role)
-    and turn.slice == if got_one { earlier.claimed } else { was.slice }
-    and turn.dealt == if got_one { was.dealt + [turn.slice] } else { was.dealt }
+    and if next is some(dealt) { dealt.slice == earlier.claimed } else { true }
 }
 
 // Whether this turn begins with the next slice of the request in `seat`, which was `before`.

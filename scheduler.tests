@@ -27,6 +27,13 @@ fn Scheduler.assign_for_good(edit self, time: Duration) -> Seen? {
   }
 }
 
+// Returns whether the turn got another slice.
+fn Scheduler.move_on(edit self, edit turn: Turn, now: MonotonicTime) -> Bool {
+  next = if turn.role is :first { @next_slice(turn) } else { @next_helper_slice(turn, now) }
+  turn.move_to(next else return false)
+  true
+}
+
 // Returns how the request ran, if this completes it.
 fn Scheduler.must_leave(edit self, take turn: Turn, now: MonotonicTime) -> Run? {
   match @leave(turn, now) {
@@ -52,11 +59,11 @@ test "a helper leaves for a newcomer, and the first thread stays" {
   var scheduler = Scheduler.new(Table { rows: [[0s], [0s]] })
   _ = scheduler.add(Terms { slices: 10 })
   var first = scheduler.must_assign(0s), helper = scheduler.must_assign(0s)
-  expect scheduler.next_helper_slice(edit helper, at(1ms)) and helper.slice == 2
+  expect scheduler.move_on(edit helper, at(1ms)) and helper.slice == 2
   newcomer = scheduler.add(Terms { slices: 1 })
-  expect scheduler.next_slice(edit first)
+  expect scheduler.move_on(edit first, at(1ms))
   expect first.forget().slice == 3
-  expect not scheduler.next_helper_slice(edit helper, at(1ms))
+  expect not scheduler.move_on(edit helper, at(1ms))
   expect scheduler.must_leave(helper, at(1ms)) is none
   expect scheduler.assign_for_good(1ms)?.request == newcomer
 }
@@ -71,7 +78,7 @@ test "a trial has its own number of helpers while it's alone, and otherwise none
 
   _ = scheduler.add(Terms { slices: 1 })
   _ = scheduler.assign_for_good(1s)
-  expect not scheduler.next_helper_slice(edit helper, at(1s))
+  expect not scheduler.move_on(edit helper, at(1s))
   expect scheduler.must_leave(helper, at(1s)) is none
   expect scheduler.next_helper_time() == MonotonicTime.distant_future()
 }
@@ -81,7 +88,7 @@ test "a request completes only when its last helper does" {
   _ = scheduler.add(Terms { slices: 2 })
   var first = scheduler.must_assign(0s)
   helper = scheduler.must_assign(1ms)
-  expect not scheduler.next_slice(edit first)
+  expect not scheduler.move_on(edit first, at(1ms))
   expect scheduler.must_leave(first, at(2ms)) is none
   expect scheduler.must_leave(helper, at(5ms))
     == Run { started: at(0s), thread_time: 6ms, most_threads: 2 }
@@ -225,7 +232,7 @@ fn compare_finish(
   plain.requests[id].done += 1
   request = copy plain.requests[id]
   if role is :first {
-    has_next = scheduler.next_slice(edit turn)
+    has_next = scheduler.move_on(edit turn, now)
     if request.claimed < request.slices {
       expect has_next and turn.slice == plain.hold(id, :first, now).slice
       return turns.push(turn)
@@ -233,7 +240,7 @@ fn compare_finish(
 
     expect not has_next
   } else {
-    has_next = scheduler.next_helper_slice(edit turn, now)
+    has_next = scheduler.move_on(edit turn, now)
     var trial = copy plain
     if trial.assign(now, Size.largest()) is some(again) and again.request == id {
       expect has_next and turn.slice == again.slice

@@ -2,7 +2,7 @@
 // operation did, so the rule that ties a turn to its parts is kept in the type that crosses it.
 
 import ./batches { Batch }
-import ./scheduler { Scheduler, SliceCount, Turn }
+import ./scheduler { NextSlice, SliceCount, Turn }
 
 pub unique type Work<Job: Owned, Part: Owned> {
   pub readonly turn: Turn,
@@ -55,17 +55,11 @@ fn call_process<Job: Owned, Part: Owned>(
   process(job, slice)
 }
 
-// Asks for another slice, by the rule for the turn's role.
-pub fn Work.move_on(edit self, edit scheduler: Scheduler) {
-  require not @has_slice
-  claim before Scheduler.next_helper_slice(_, _, now) {
-    last Clock.monotonic returned time and time == now
-  }
+pub fn Work.move_to(edit self, take next: NextSlice) {
+  proved require not @has_slice
 
-  @has_slice = match @turn.role {
-    :first => scheduler.next_slice(edit @turn)
-    :helper => scheduler.next_helper_slice(edit @turn, Clock.monotonic())
-  }
+  @turn.move_to(next)
+  @has_slice = true
 }
 
 // Moves the parts to those that are `done`, and gives back the turn and the emptied batch.
