@@ -240,7 +240,7 @@ test "replies to callers that panicked don't pile up" with Naps = pool([]) {
   sim.allow_panics(30)
   run(Naps, 1, nap, () => {
     for name in 0..30 {
-      tasks.isolated(() => ask_and_panic(name)) catch tasks.StopReport(_) {}
+      panic_in_isolation(name)
       _ = tasks.sleep(1s)
     }
   })
@@ -248,13 +248,26 @@ test "replies to callers that panicked don't pile up" with Naps = pool([]) {
   expect Begun.all().size == 60 and Naps.held_count() <= 2
 }
 
+fn panic_in_isolation(name: Int) {
+  tasks.isolated(() => ask_and_panic(name)) catch tasks.StopReport(_) {}
+}
+
+test "replies to a burst of callers that panicked are freed later" with Naps = pool([]) {
+  sim.set_max_delay(0ms)
+  sim.allow_panics(20)
+  run(Naps, 1, nap, () => {
+    tasks.each_index(20, name => panic_in_isolation(name))
+    for name in 0..500 { _ = ask(name, 1) }
+  })
+
+  expect Naps.held_count() == 0
+}
+
 test "a request outlives a caller that panicked" with Naps = pool([]) {
   sim.set_max_delay(0ms)
   sim.allow_panics(5)
   run(Naps, 1, nap, () => {
-    for name in 0..5 {
-      tasks.isolated(() => ask_and_panic(name)) catch tasks.StopReport(_) {}
-    }
+    for name in 0..5 { panic_in_isolation(name) }
   })
 
   expect Begun.all() == List.filled_by(5, name => stamps(name, 2)).flatten()
