@@ -263,6 +263,27 @@ test "replies to a burst of callers that panicked are freed later" with Naps = p
   expect Naps.held_count() == 0
 }
 
+// Whether each of some callers, who come at once, panics.
+type Burst = List<Bool> where it.size <= 12
+
+test "after any bursts, as many requests again free all that they left" (bursts: [Burst; 3])
+    with Naps = pool([]) {
+  sim.set_max_delay(0ms)
+  sim.allow_panics(bursts.sum(burst => burst.count(panics => panics)))
+  run(Naps, 1, nap, () => {
+    for burst in bursts {
+      tasks.each_index(burst.size, name => {
+        if burst[name] { panic_in_isolation(name) } else { _ = ask(name, 1) }
+      })
+    }
+
+    _ = tasks.sleep(1s)  // Every reply is ready.
+    for name in 0..=bursts.sum(burst => burst.size) { _ = ask(name, 1) }
+  })
+
+  expect Naps.held_count() == 0
+}
+
 test "a request outlives a caller that panicked" with Naps = pool([]) {
   sim.set_max_delay(0ms)
   sim.allow_panics(5)
