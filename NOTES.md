@@ -27,6 +27,8 @@
 - A lone caller starts to poll only if a thread is left asleep, and stops when a helper is due. Where
   replies mostly come too late for that, callers stop polling, but for a rare retry.
 - An idle thread polls for up to 55 us before a helper is due.
+- If a panic or a limit stops a caller, its request still runs. Its reply is freed as later requests
+  come, after about as many as the pool was holding.
 - A request of no slices is answered at once, with no parts.
 - A closed pool refuses new requests and finishes the rest, perhaps with fewer helpers, since its
   threads stop as soon as they're idle. Canceling a thread that serves it closes it once that thread is idle

@@ -79,8 +79,8 @@ pub port type Pool<Job: Owned, Part: Owned> {
   // Each thread has its own, so that a wake disturbs no other.
   bells: List<tasks.Notify> = [],
   requests: Map<RequestId, Request<Job, Part>> = Map(),
-  // Once there are this many requests, it's time to look for those whose callers were stopped.
-  sweep_at: Size = 1,
+  // When this request comes, it's time to look for those whose callers were stopped.
+  sweep_at: RequestId = 0,
   is_open: Bool = true,
   polls: polling.Record = polling.Record.new(),
 }
@@ -398,7 +398,7 @@ internal fn Pool.submit(
     done: Batch.for_request(terms.slices),
   }
 
-  if @requests.size >= @sweep_at { @sweep() }
+  if id >= @sweep_at { @sweep() }
   wakes = @threads_to_wake(now)
   Receipt { id, wakes, poll_end: @poll_end(terms.allowance, now) }
 }
@@ -415,9 +415,8 @@ internal fn Pool.has_started(self, id: RequestId) -> Bool uses nothing {
   not @scheduler.is_waiting(id)
 }
 
-// A caller that's stopped by a panic or a limit never collects its reply, or gives up. Sweeping
-// each time that the requests double bounds what those leave behind, at a constant cost for each
-// request.
+// A caller that's stopped by a panic or a limit never collects its reply, or gives up. The next
+// sweep comes after as many new requests as this one keeps, so the cost for each is constant.
 fn Pool.sweep(edit self) {
   claim every id, request in @requests {
     (old @requests).get(id) is some(was) and identical(request, was)
@@ -430,7 +429,7 @@ fn Pool.sweep(edit self) {
     if request.outcome is not none and request.caller.has_ended() { _ = @requests.swap_remove(id) }
   }
 
-  @sweep_at = 2 * @requests.size + 1
+  @sweep_at = @scheduler.next_id + @requests.size
 }
 
 internal fn Pool.give_up(edit self, id: RequestId) -> Unanswered uses nothing {
