@@ -3,7 +3,8 @@
 // step for each, which calls the real code, and its claims hold after any steps in any order.
 //
 // Here a job is a number, and a slice's part is that job and that slice. Only proofs and tests
-// make a Scene. Give it a step for any new operation that edits the pool.
+// make a Scene. Give it a step for any new operation that edits the pool. One that has none still
+// has to keep the pool's account of slices, by a claim on Pool.
 
 part of few_to_many
 
@@ -41,6 +42,13 @@ spec fn Pool.agrees_with(self, works: [Work<Job, Part>]) -> Bool {
     and @has_running_requests(works)
     and @has_whole_replies()
     and @knows_threads(works)
+}
+
+// Whether the pool still agrees with any works that it did `before`.
+spec fn Pool.keeps_account(self, before: Pool<Job, Part>) -> Bool {
+  every works: List<Work<Job, Part>> {
+    if before.agrees_with(works) { @agrees_with(works) }
+  }
 }
 
 // Of a request that's waiting, no slice has been processed.

@@ -93,6 +93,12 @@ pub port type Pool<Job: Owned, Part: Owned> {
     if (old self).forgets_no_request() { @forgets_no_request() }
   }
 
+  // No method loses or repeats a slice. Those that move one to or from a thread say so in their
+  // own terms, and have steps in any_order.stet.
+  claim every method except [report, next_slice, hand_in, end_turn, order_for, request] {
+    @keeps_account(old self)
+  }
+
   // Only a caller changes the table.
   claim every method except [set_table, request] { @scheduler.table == old @scheduler.table }
 
@@ -380,10 +386,6 @@ internal fn Pool.submit(
           (old @requests).get(id) is some(was) and identical(request, was)
         }
       }
-  }
-
-  claim every works: List<Work<Job, Part>> {
-    if (old self).agrees_with(works) { @agrees_with(works) }
   }
 
   if not @is_open { return none }
