@@ -99,7 +99,11 @@ pub port type Pool<Job: Owned, Part: Owned> {
     @keeps_account(old self)
   }
 
-  // Only a caller changes the table.
+  // Nobody else can cost a waiting caller its reply.
+  claim every method except [collect, give_up, request] { @keeps_requests(old self) }
+
+  // Only a caller closes the pool, or changes the table.
+  claim every method except [close, request] { @is_open == old @is_open }
   claim every method except [set_table, request] { @scheduler.table == old @scheduler.table }
 
   // A request's age goes by the clock, as it was just read under the lock.
@@ -128,6 +132,24 @@ spec fn Pool.forgets_no_request(self) -> Bool {
   }
 }
 
+// Whether each request is as wanted as it was `before`. One may go only if its caller has given up
+// or been stopped.
+spec fn Pool.keeps_requests(self, before: Pool<Job, Part>) -> Bool {
+  every id, was in before.requests {
+    if @requests.get(id) is some(request) {
+      was.is_abandoned or not request.is_abandoned
+    } else {
+      was.is_abandoned or has_ended(was.caller) returned true
+    }
+  }
+}
+
+spec fn Pool.has_same_requests_but(self, changed: RequestId, before: Pool<Job, Part>) -> Bool {
+  every id: RequestId {
+    id == changed or identical(@requests.get(id), before.requests.get(id))
+  }
+}
+
 // Whether `wakes` has the bell of each thread that has been counted as on its way since `before`.
 spec fn Pool.rings_for(self, before: Pool<Job, Part>, wakes: Wakes) -> Bool {
   every thread in @sleepers.woken {
@@ -135,12 +157,13 @@ spec fn Pool.rings_for(self, before: Pool<Job, Part>, wakes: Wakes) -> Bool {
   }
 }
 
-// Whether a thread that's told to sleep is given the bell and the alarm that the pool counts on.
+// Whether a thread that's told to sleep is given the bell and the alarm that the pool counts on,
+// and one is told to stop only by a closed pool.
 spec fn Pool.is_recorded(self, thread: Thread, order: Order<Job, Part>) -> Bool {
-  if order is :sleep(bell, alarm) {
-    @bells.get(thread) == bell and @sleepers.sleeps_until(thread, alarm)
-  } else {
-    true
+  match order {
+    :process(_) => true
+    :sleep(bell, alarm) => @bells.get(thread) == bell and @sleepers.sleeps_until(thread, alarm)
+    :stop => not @is_open
   }
 }
 
@@ -199,6 +222,7 @@ pub fn Pool.set_table(edit self, take table: Table) uses tasks, Clock {
 // as soon as it finds nothing to do.
 pub fn Pool.close(edit self) uses tasks {
   claim any Wakes.ring_under_lock(wakes) returned _ { @rings_for(old self, wakes) }
+  claim not @is_open
 
   @is_open = false
   @wake(Int.max_value(), no_alarm).ring_under_lock()
@@ -365,6 +389,7 @@ internal fn Pool.submit(
   terms: Terms,
   answered: tasks.Notify,
 ) -> Receipt? uses Clock, tasks {
+  claim (result is not none) == old @is_open
   claim if result is some(receipt) {
     @rings_for(old self, receipt.wakes)
   } else {
@@ -382,6 +407,7 @@ internal fn Pool.submit(
             and request.slices == terms.slices
             and request.answered == answered
             and request.done.is_empty()
+            and not request.is_abandoned
         } else {
           (old @requests).get(id) is some(was) and identical(request, was)
         }
@@ -428,13 +454,19 @@ fn Pool.sweep(edit self) {
 
   for id in @requests.keys() {
     request = @request(id)
-    if request.outcome is not none and request.caller.has_ended() { _ = @requests.swap_remove(id) }
+    if request.outcome is not none and has_ended(request.caller) { _ = @requests.swap_remove(id) }
   }
 
   @sweep_at = @scheduler.next_id + @requests.size
 }
 
+// A claim can't name the calls of std's tasks, so they go through this one.
+fn has_ended(caller: tasks.UnitId) -> Bool { caller.has_ended() }
+
 internal fn Pool.give_up(edit self, id: RequestId) -> Unanswered uses nothing {
+  claim result == if (old @scheduler).is_waiting(id) { :withdrawn } else { :abandoned }
+  claim @has_same_requests_but(id, old self)
+
   if @scheduler.withdraw(id) {
     // The load falls, but nobody needs waking: while a request waits, no thread sleeps unless
     // another is on its way.
@@ -451,6 +483,10 @@ internal fn Pool.held_count(self) -> Int uses nothing { @requests.size }
 
 // Removes and returns a request once it has ended.
 internal fn Pool.collect(edit self, id: RequestId, has_poll_paid: Bool?) -> Request<Job, Part>? {
+  claim (result is none) == ((old @requests)[id].outcome is none)
+  claim if result is none { identical(@requests, old @requests) }
+  claim @has_same_requests_but(id, old self)
+
   if has_poll_paid is some(has_paid) { @polls.note(has_paid) }
   if @request(id).outcome is none { none } else { @requests.swap_remove(id) }
 }
@@ -462,6 +498,10 @@ internal fn Pool.report(edit self, thread: Thread) -> (Order<Job, Part>, Wakes) 
   claim every works: List<Work<Job, Part>> {
     if (old self).agrees_with(works) { @agrees_after(result.0, works) }
   }
+
+  // The pool stops counting on this thread to come, and unless it sleeps, to be there to wake.
+  claim not @sleepers.woken.has(thread)
+  claim result.0 is :sleep(_, _) or not @sleepers.counts_on(thread)
 
   @sleepers.get_up(thread)
   @order_for(thread, Batch.new(), Clock.monotonic())
@@ -618,6 +658,9 @@ fn Pool.threads_to_wake(edit self, now: MonotonicTime) -> Wakes {
 fn Pool.wake(edit self, openings: Int, due: MonotonicTime) -> Wakes {
   claim @sleepers.are_enough_awake(openings, due) and @rings_for(old self, result)
   claim if (old @sleepers).is_empty() { @sleepers.is_empty() }
+  claim every thread: Thread {
+    (old @sleepers).counts_on(thread) or not @sleepers.counts_on(thread)
+  }
 
   var wakes = Wakes.new()
   while @sleepers.next_to_wake(openings, due) is some(thread) { wakes.add(@bells[thread]) }

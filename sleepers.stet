@@ -72,6 +72,11 @@ pub spec fn Sleepers.has_alarm_by(self, time: MonotonicTime) -> Bool {
   time == no_alarm or any sleeper in @asleep { sleeper.alarm <= time }
 }
 
+// Whether a thread is down as on its way, or as asleep.
+pub spec fn Sleepers.counts_on(self, thread: Thread) -> Bool {
+  @woken.has(thread) or any sleeper in @asleep { sleeper.thread == thread }
+}
+
 pub spec fn Sleepers.sleeps_until(self, thread: Thread, alarm: MonotonicTime) -> Bool {
   @asleep.has(Sleeper { thread, alarm })
 }
