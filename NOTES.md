@@ -10,6 +10,16 @@
   and none of its slices is processed. One that has started runs to its end, and its reply is dropped.
 - **May `measure`'s own jobs go beyond the table?** They do, while they're alone in the pool, since it
   has to time teams that no table allows yet. The alternative is to measure on a pool of its own.
+- **What if a serving thread is stopped, and the program goes on?** That takes a panic or a limit in a
+  unit of work around `serve`. Its request then never gets a reply, and if it was asleep, a later one
+  may wait for it. The alternative is a new failure for `call`, with that request half processed.
+- **Should a closed pool keep its threads until its last request ends?** Idle ones stop at once, so a
+  long request may finish on one thread. Keeping them would end it sooner, and hold the threads longer.
+- **Should `close` fail the waiting requests of a pool that no thread serves?** They wait on, since a
+  thread may still be starting. If none ever does, only their callers' deadlines end them.
+- **Should the queue have a limit?** The spec gives none, so there's none.
+- **May `process` call its own pool?** No: once every thread does, they all wait for good. Allowing it
+  would take a waiting thread running other requests' slices.
 
 ## Rules that must always hold
 1. My request starts on one thread, and never gains helpers beyond what the table allows for its age
