@@ -9,8 +9,18 @@ pub fn run<Job: Owned, Part: Owned, R: Owned, E>(
   process: concurrent fn(Job, Int) -> Part,
   body: concurrent fn() -> R fails E,
 ) -> R fails E {
+  run_each(pool, threads, _ => serve(pool, process), body)
+}
+
+// The same, where each thread serves in its own way. They're numbered from 0.
+pub fn run_each<Job: Owned, Part: Owned, R: Owned, E>(
+  pool: port Pool<Job, Part>,
+  threads: Int,
+  serve_as: concurrent fn(Int),
+  body: concurrent fn() -> R fails E,
+) -> R fails E {
   (_, result) = tasks.all(
-    () => cores.each(threads + 1, core => if core > 0 { serve(pool, process) }),
+    () => cores.each(threads + 1, core => if core > 0 { serve_as(core - 1) }),
     () => {
       value = body()
       pool.close()
@@ -19,4 +29,21 @@ pub fn run<Job: Owned, Part: Owned, R: Owned, E>(
   )
 
   result
+}
+
+// Runs `work` in a unit of work, where a neighboring task panics after `delay` if `should_panic`.
+// Returns whether the unit was stopped.
+pub fn stop_after(
+  delay: Duration,
+  should_panic: concurrent fn() -> Bool,
+  work: concurrent fn(),
+) -> Bool {
+  tasks.isolated(() => tasks.cancel_when(work, () => {
+    if tasks.sleep(delay) is :woke and should_panic() { panic("a neighbor has a bug") }
+    _ = tasks.sleep(forever)
+  })) catch tasks.StopReport(_) {
+    return true
+  }
+
+  false
 }
