@@ -4,7 +4,7 @@
 import few_to_many { Pool, Reply, Table, Unanswered, call }
 import sim
 import tasks
-import ./serving { run }
+import ./serving { run, run_each, stop_after }
 
 // Times are counted in ticks of 10 ms.
 type Ticks = Int where 1 <= it <= 8
@@ -15,14 +15,30 @@ type Threads = Int where 1 <= it <= 5
 data Job { name: Int, slice_time: Duration }
 data Span { name: Int, slice: Int, began: MonotonicTime, ended: MonotonicTime }
 
-type Journal { spans: List<Span> = [] }
+type Journal {
+  spans: List<Span> = [],
+  // The threads that are in a slice.
+  busy: Set<Int> = Set(),
+  // When threads left the pool for good.
+  departures: List<MonotonicTime> = [],
+}
 
 fn Journal.add(edit self, span: Span) { @spans.push(span) }
 
 fn Journal.all(self) -> List<Span> { @spans }
 
+fn Journal.begin(edit self, thread: Int) { @busy.add(thread) }
+
+fn Journal.end(edit self, thread: Int) { @busy.swap_remove(thread) }
+
+fn Journal.is_idle(self, thread: Int) -> Bool { not @busy.has(thread) }
+
+fn Journal.depart(edit self) { @departures.push(Clock.monotonic()) }
+
+fn Journal.departed_by(self, time: MonotonicTime) -> Int { @departures.count(left => left <= time) }
+
 locked port Jobs = Pool<Job, Span>
-locked port Record = Journal { add, all }
+locked port Record = Journal { add, all, begin, end, is_idle, depart, departed_by }
 
 with Record = Journal {}
 
@@ -93,7 +109,7 @@ fn check_helpers(lives: [Life], time: MonotonicTime) {
   }
 }
 
-fn check_nobody_oversleeps(lives: [Life], threads: Threads, time: MonotonicTime) {
+fn check_nobody_oversleeps(lives: [Life], threads: Int, time: MonotonicTime) {
   busy = lives.sum(life => life.threads_at(time))
   expect busy <= threads
   if busy == threads { return }
@@ -128,6 +144,63 @@ test "helpers come when the table says, and never ahead of a newcomer" (
   }
 
   expect lives.all(a => lives.all(b => a.arrived >= b.arrived or a.started <= b.started))
+}
+
+// What befalls a thread, and after how many ticks.
+type Ending = stopped | stopped_for_good
+type Later = Int where 0 <= it <= 20
+data Fate { ending: Ending, after: Later }
+type Fates = List<Fate> where 1 <= it.size <= 4
+
+// Each thread meets its fate at its own millisecond of a tick, so that nothing else happens just
+// then. The first always starts again, so that every request is served.
+fn serve_to_fate(thread: Int, fate: Fate) {
+  is_stopped = stop_after(
+    10ms * fate.after + 1ms * (thread + 1),
+    () => Record.is_idle(thread),
+    () => serve_as(thread),
+  )
+
+  if is_stopped and (fate.ending is :stopped or thread == 0) { serve_as(thread) }
+  Record.depart()
+}
+
+fn serve_as(thread: Int) {
+  few_to_many.serve(Jobs, (job, slice) => {
+    Record.begin(thread)
+    span = process(job, slice)
+    Record.end(thread)
+    span
+  })
+}
+
+test "however threads end, the rest start requests and help as the table says" (
+  fates: Fates,
+  orders: Orders,
+) {
+  sim.set_max_delay(0ms)
+  sim.allow_panics(fates.size)
+  start = Clock.monotonic()
+  with Jobs = new_pool() {
+    _ = run_each(
+      Jobs,
+      fates.size,
+      thread => serve_to_fate(thread, fates[thread]),
+      () => tasks.limit_waits(
+        10s,
+        () => tasks.map_index(orders.size, name => send(name, orders[name])),
+      ),
+    )
+  }
+
+  lives = List.filled_by(orders.size, name => life_of(name, start + 10ms * orders[name].arrives))
+  for tick in 0..=(Clock.monotonic() - start) / 10ms {
+    for millisecond in 0..=fates.size {
+      time = start + 10ms * tick + 1ms * millisecond
+      check_helpers(lives, time)
+      check_nobody_oversleeps(lives, fates.size - Record.departed_by(time), time)
+    }
+  }
 }
 
 test "a measurement changes no table, and wins no other request a helper" (
