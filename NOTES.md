@@ -11,8 +11,8 @@
 - **May `measure`'s own jobs go beyond the table?** They do, while they're alone in the pool, since it
   has to time teams that no table allows yet. The alternative is to measure on a pool of its own.
 - **What if a serving thread is stopped, and the program goes on?** That takes a panic or a limit in a
-  unit of work around `serve`. Its request then never gets a reply, and if it was asleep, a later one
-  may wait for it. The alternative is a new failure for `call`, with that request half processed.
+  unit of work around `serve`. Its request then never gets a reply. The alternative is a new failure
+  for `call`, with that request half processed.
 - **Should a closed pool keep its threads until its last request ends?** Idle ones stop at once, so a
   long request may finish on one thread. Keeping them would end it sooner, and hold the threads longer.
 - **Should `close` fail the waiting requests of a pool that no thread serves?** They wait on, since a
@@ -37,6 +37,7 @@
 - A lone caller starts to poll only if a thread is left asleep, and stops when a helper is due. Where
   replies mostly come too late for that, callers stop polling, but for a rare retry.
 - An idle thread polls for up to 55 us before a helper is due.
+- A thread that's stopped in its sleep holds up neither a start nor a helper for more than 100 ms.
 - If a panic or a limit stops a caller, its request still runs. Its reply is freed as later requests
   come, after about as many as the pool was holding.
 - A request of no slices is answered at once, with no parts.

@@ -151,7 +151,7 @@ fn Scene.set_table(edit self, take table: Table) { @pool.set_table(table) }
 
 fn Scene.close(edit self) { @pool.close() }
 
-fn Scene.enlist(edit self) -> Thread { @pool.enlist() }
+fn Scene.enlist(edit self) -> Thread { @pool.enlist().0 }
 
 fn Scene.submit(
   edit self,

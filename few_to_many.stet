@@ -17,6 +17,7 @@ pub module
 import tasks
 import ./allowance { Allowance }
 import ./batches { Batch }
+import ./crew { Crew, Lookout }
 import ./helper_table
 import ./measuring
 import ./planner
@@ -75,6 +76,7 @@ Unanswered is Shown {
 // port` from this type, and pass the port to `serve` and `call`.
 pub port type Pool<Job: Owned, Part: Owned> {
   scheduler: Scheduler,
+  crew: Crew,
   sleepers: Sleepers,
   // Each thread has its own, so that a wake disturbs no other.
   bells: List<tasks.Notify> = [],
@@ -201,7 +203,7 @@ type Receipt { id: RequestId, wakes: Wakes, poll_end: MonotonicTime? }
 pub fn Pool.new(take table: Table) -> Pool<Job, Part> uses nothing {
   claim result.misses_no_work() and result.forgets_no_request()
 
-  Pool { scheduler: Scheduler.new(table), sleepers: Sleepers.new() }
+  Pool { scheduler: Scheduler.new(table), crew: Crew.new(), sleepers: Sleepers.new() }
 }
 
 // Returns the number of requests that are waiting or running.
@@ -232,7 +234,9 @@ pub fn Pool.close(edit self) uses tasks {
 // each slice that it's given, and should have its core to itself. A cancel closes the pool.
 pub fn serve<Job: Owned, Part: Owned>(pool: port Pool<Job, Part>, process: fn(Job, Int) -> Part)
     uses tasks, Clock, Timer {
-  thread = pool.enlist()
+  var lookout = Lookout.new()
+  pool.drop_stopped_threads()
+  (thread, stop_bell) = pool.enlist()
   var next = pool.report(thread)
   loop {
     (order, wakes) = take next
@@ -244,18 +248,25 @@ pub fn serve<Job: Owned, Part: Owned>(pool: port Pool<Job, Part>, process: fn(Jo
         // A cancel arrives only at a wait, and a busy thread has no other. Once it has arrived,
         // this mustn't yield again, since the runtime stops work that keeps ignoring one.
         if tasks.is_canceled() or not tasks.yield_now() { pool.close() }
+        look_for_stops(pool, edit lookout)
         pool.hand_in(thread, done)
       }
       :sleep(bell, alarm) => {
-        sleep(bell, alarm)
+        tasks.cancel_on_wake(stop_bell, () => sleep(bell, alarm))
 
         // A canceled thread can't sleep. Once the pool is closed, it isn't asked to.
         if tasks.is_canceled() { pool.close() }
+        look_for_stops(pool, edit lookout)
         pool.report(thread)
       }
       :stop => return
     }
   }
+}
+
+// Don't wait between this and a sleep that a stop should end, or that stop's wake could be missed.
+fn look_for_stops<Job: Owned, Part: Owned>(pool: port Pool<Job, Part>, edit lookout: Lookout) {
+  if lookout.has_news() { pool.drop_stopped_threads() }
 }
 
 // Processes slices of one request for as long as the pool gives this thread another.
@@ -378,9 +389,24 @@ fn sleep(bell: tasks.Notify, alarm: MonotonicTime) {
 
 internal fn Pool.accepts_requests(self) -> Bool uses nothing { @is_open }
 
-internal fn Pool.enlist(edit self) -> Thread uses tasks {
-  @bells.push(tasks.Notify.new())
-  @bells.size - 1
+// Returns the calling thread's number, and the bell that's rung when any thread is stopped.
+internal fn Pool.enlist(edit self) -> (Thread, tasks.Notify) uses tasks {
+  (thread, stop_bell) = @crew.join()
+  if thread == @bells.size { @bells.push(tasks.Notify.new()) }
+  (thread, stop_bell)
+}
+
+internal fn Pool.drop_stopped_threads(edit self) uses Clock, tasks {
+  for thread in 0..@bells.size {
+    if @crew.is_stopped(thread) { @drop_thread(thread).ring_under_lock() }
+  }
+}
+
+// Forgets a thread that has been stopped, and finds another for whatever it was counted on to do.
+fn Pool.drop_thread(edit self, thread: Thread) -> Wakes {
+  @crew.remove(thread)
+  @sleepers.get_up(thread)
+  @threads_to_wake(Clock.monotonic())
 }
 
 internal fn Pool.submit(
@@ -636,7 +662,10 @@ fn Pool.order_for(
       alarm = @sleepers.lie_down(thread, @scheduler.next_helper_time())
       (:sleep(@bells[thread], alarm), Wakes.new())
     }
-    none => (:stop, Wakes.new())
+    none => {
+      @crew.remove(thread)
+      (:stop, Wakes.new())
+    }
   }
 }
 

@@ -1,5 +1,5 @@
 import sim
-import ./tests/serving { run }
+import ./tests/serving { run, run_each, stop_after }
 
 // Each slice of a job sleeps for `slice_time`, and returns the job's name and its own number.
 data Nap { name: Int, slice_time: Duration }
@@ -98,7 +98,7 @@ fn Pool.poll_time_for(edit self, take job: Job) -> Duration? {
 fn idle_pool(take rows: List<Ages>, threads: Size) -> Pool<Int, Int> {
   var idle = Pool<Int, Int>.new(Table { rows })
   for _ in 0..threads {
-    thread = idle.enlist()
+    (thread, _) = idle.enlist()
     (:sleep(_, _), wakes) = idle.report(thread) else panic("there's no work")
     wakes.ring()
   }
@@ -131,7 +131,7 @@ test "a lone thread takes all of a request's slices in one turn" with Naps = poo
   receipt = Naps.submit(job, Terms { slices: 5 }, tasks.Notify.new()) else panic("the pool is open")
   Receipt { wakes, .. } = take receipt
   wakes.ring()
-  thread = Naps.enlist()
+  (thread, _) = Naps.enlist()
   (:process(given), at_start) = Naps.report(thread) else panic("a request is waiting")
   at_start.ring()
   work = take_turn(Naps, given, nap)
@@ -312,13 +312,28 @@ test "a caller that's stopped as it submits still wakes a thread" with Naps = po
   })
 }
 
+test "a thread that starts again takes the place of the one that was stopped" with Naps = pool([]) {
+  sim.allow_panics(40)
+  run_each(
+    Naps,
+    2,
+    _ => {
+      for _ in 0..20 { _ = stop_after(1s, () => true, () => serve(Naps, nap)) }
+    },
+    () => { _ = tasks.sleep(1m) },
+  )
+
+  expect Naps.enlist.calls.size == 40
+    and Naps.enlist.calls.all(call => call.result is some((0 | 1, _)))
+}
+
 test "a reply is dropped if its caller gives up just after it's ready" {
   var naps = pool([])
   job = Frozen.of(Nap { name: 1, slice_time: 0s })
   receipt = naps.submit(job, Terms { slices: 1 }, tasks.Notify.new()) else panic("the pool is open")
   Receipt { id, wakes, .. } = take receipt
   wakes.ring()
-  thread = naps.enlist()
+  (thread, _) = naps.enlist()
   (:process(given), at_start) = naps.report(thread) else panic("a request is waiting")
   at_start.ring()
   var work = given
