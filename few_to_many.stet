@@ -59,8 +59,9 @@ pub data Reply<Part> {
 
 // Why a call has no reply. If its caller is canceled or reaches a deadline, a request that hasn't
 // started is `withdrawn`, and none of its slices is processed. One that has is `abandoned`, and all
-// of them still are.
-pub type Unanswered = closed | withdrawn | abandoned
+// of them still are. A request is `stopped` if a panic or a limit stops a thread that's on it. Some
+// of its slices may then never be begun, and none is begun twice.
+pub type Unanswered = closed | withdrawn | abandoned | stopped
 
 Unanswered is Shown {
   fn text(self) -> Text {
@@ -68,6 +69,7 @@ Unanswered is Shown {
       :closed => "the pool is closed"
       :withdrawn => "the caller gave up before the request started"
       :abandoned => "the caller gave up after the request started"
+      :stopped => "a panic or a limit stopped a thread that was on the request"
     }
   }
 }

@@ -1,18 +1,36 @@
 // What requests get when a thread's service ends. Each thread serves inside `tasks.isolated`.
 
-import few_to_many { Ages, Pool, Reply, Table, call, serve }
+import few_to_many { Ages, Pool, Reply, Table, call, measure, serve }
 import sim
 import tasks
 import ./serving { run_each, stop_after }
 
-// Each slice sleeps for `slice_time`, and returns its own number.
-data Job { slice_time: Duration }
+// Each slice sleeps for `slice_time`, and returns its own number, unless it's the one with the bug.
+data Job { slice_time: Duration, bug: Bug? = none }
+data Bug { slice: Int, after: Duration = 0s }
 
 locked port Jobs = Pool<Job, Int>
+
+// Lists each slice as it begins.
+locked port Begun = Journal { add, all }
+
+type Journal { slices: List<Int> = [] }
+
+fn Journal.add(edit self, slice: Int) { @slices.push(slice) }
+
+fn Journal.all(self) -> List<Int> { @slices }
+
+with Begun = Journal {}
 
 fn pool(take rows: List<Ages>) -> Pool<Job, Int> { Pool.new(Table { rows }) }
 
 fn process(job: Job, slice: Int) -> Int {
+  Begun.add(slice)
+  if job.bug is some(bug) and bug.slice == slice {
+    if bug.after > 0s { _ = tasks.sleep(bug.after) }
+    panic("a bad scan")
+  }
+
   _ = tasks.sleep(job.slice_time)
   slice
 }
@@ -29,6 +47,126 @@ fn numbers(size: Size) -> List<Int> { List.filled_by(size, slice => slice) }
 // Serves until the pool is closed, or for good if `is_stopped` after `delay`.
 fn serve_unless(is_stopped: Bool, delay: Duration) {
   _ = stop_after(delay, () => is_stopped, () => serve(Jobs, process))
+}
+
+// Returns whether the thread was stopped.
+fn serve_once() -> Bool {
+  tasks.isolated(() => serve(Jobs, process)) catch tasks.StopReport(_) { return true }
+  false
+}
+
+// Runs `body` while some threads serve, and start again after each stop.
+fn run<R: Owned, E>(threads: Int, body: concurrent fn() -> R fails E) -> R fails E {
+  run_each(Jobs, threads, _ => {
+    while serve_once() {}
+  }, body)
+}
+
+// Returns how long a call took to fail `stopped`.
+fn time_to_stop(slices: Size, job: Job) -> Duration {
+  start = Clock.monotonic()
+  expect ask(slices, job) fails :stopped
+  Clock.monotonic() - start
+}
+
+fn expect_all_three_threads() {
+  reply = ask(600, Job { slice_time: 1ms })
+  expect reply.most_threads == 3 and reply.run_time == 201ms and Jobs.load() == 0
+}
+
+test "a panic in a slice fails its call, and slows no later one" with Jobs = pool([[1ms, 1ms]]) {
+  sim.set_max_delay(0ms)
+  sim.allow_panics(1)
+  run(3, () => {
+    expect ask(8, Job { slice_time: 100us, bug: Bug { slice: 3 } }) fails :stopped
+    expect Begun.all() == numbers(4) and Jobs.load() == 0
+    expect_all_three_threads()
+  })
+}
+
+test "a stopped request fails once its other slices have ended" with Jobs = pool([[0ms]]) {
+  sim.set_max_delay(0ms)
+  sim.allow_panics(1)
+  bug = each(Bug { slice: 1 }, Bug { slice: 0, after: 10ms })
+  expect 1s <= run(2, () => time_to_stop(100, Job { slice_time: 1s, bug })) <= 1100ms
+  expect Begun.all() == numbers(2)
+}
+
+test "a request fails when the only thread is stopped, and the next one waits"
+    with Jobs = pool([]) {
+  sim.set_max_delay(0ms)
+  sim.allow_panics(1)
+  run_each(
+    Jobs,
+    1,
+    _ => {
+      expect serve_once()
+      _ = tasks.sleep(990ms)
+      expect Begun.all() == [0] and Jobs.load() == 1
+      expect not serve_once()
+    },
+    () => {
+      (time, reply) = tasks.all(
+        () => time_to_stop(1, Job { slice_time: 0s, bug: Bug { slice: 0, after: 10ms } }),
+        () => {
+          _ = tasks.sleep(5ms)
+          ask(2, Job { slice_time: 1ms })
+        },
+      )
+
+      expect time <= 110ms and reply.queue_time == 995ms
+    },
+  )
+}
+
+fn abandon_a_bad_scan() {
+  job = Job { slice_time: 0s, bug: Bug { slice: 0, after: 50ms } }
+  expect ask(1, job, patience: 10ms) fails :abandoned
+}
+
+test "a stopped request whose caller gave up costs no helpers" with Jobs = pool([[1ms, 1ms]]) {
+  sim.set_max_delay(0ms)
+  sim.allow_panics(1)
+  run(3, () => {
+    abandon_a_bad_scan()
+    _ = tasks.sleep(990ms)
+    expect_all_three_threads()
+  })
+}
+
+test "it leaves the load even if no caller or thread is left" with Jobs = pool([]) {
+  sim.set_max_delay(0ms)
+  sim.allow_panics(1)
+  run_each(
+    Jobs,
+    1,
+    _ => { expect serve_once() },
+    () => {
+      abandon_a_bad_scan()
+      _ = tasks.sleep(140ms)
+      expect Jobs.load() == 0
+    },
+  )
+}
+
+test "and its other thread begins no more of it, though nobody else sees the stop"
+    with Jobs = pool([[0ms]]) {
+  sim.set_max_delay(0ms)
+  sim.allow_panics(1)
+  job = Job { slice_time: 200ms, bug: Bug { slice: each(0, 1), after: 50ms } }
+  expect run_each(
+    Jobs,
+    2,
+    _ => { _ = serve_once() },
+    () => ask(9, job, patience: 10ms),
+  ) fails :abandoned
+  expect Begun.all() == numbers(2)
+}
+
+test "measure passes a stop on" with Jobs = pool([]) {
+  sim.allow_panics(1)
+  job = Job { slice_time: 1ms, bug: Bug { slice: 1 } }
+  expect run(2, () => tasks.limit_waits(3s, () => measure(Jobs, 2, [job], _ => 4))) fails :stopped
 }
 
 test "a thread that's stopped in its sleep holds up no start" with Jobs = pool([]) {
