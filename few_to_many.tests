@@ -318,7 +318,7 @@ test "a thread that starts again takes the place of the one that was stopped" wi
     Naps,
     2,
     _ => {
-      for _ in 0..20 { _ = stop_after(1s, () => true, () => serve(Naps, nap)) }
+      for _ in 0..20 { _ = stop_after(1s, () => serve(Naps, nap)) }
     },
     () => { _ = tasks.sleep(1m) },
   )

@@ -44,9 +44,9 @@ fn ask(slices: Size, job: Job, patience: Duration = 3s) -> Reply<Int> {
 
 fn numbers(size: Size) -> List<Int> { List.filled_by(size, slice => slice) }
 
-// Serves until the pool is closed, or for good if `is_stopped` after `delay`.
+// Serves until the pool is closed. If `is_stopped`, a panic ends that for good after `delay`.
 fn serve_unless(is_stopped: Bool, delay: Duration) {
-  _ = stop_after(delay, () => is_stopped, () => serve(Jobs, process))
+  _ = stop_after(if is_stopped { delay } else { forever }, () => serve(Jobs, process))
 }
 
 // Returns whether the thread was stopped.

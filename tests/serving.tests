@@ -31,19 +31,12 @@ pub fn run_each<Job: Owned, Part: Owned, R: Owned, E>(
   result
 }
 
-// Runs `work` in a unit of work, where a neighboring task panics after `delay` if `should_panic`.
-// Returns whether the unit was stopped.
-pub fn stop_after(
-  delay: Duration,
-  should_panic: concurrent fn() -> Bool,
-  work: concurrent fn(),
-) -> Bool {
+// Runs `work` in a unit of work, where a neighboring task panics after `delay`. Returns whether the
+// unit was stopped before `work` returned.
+pub fn stop_after(delay: Duration, work: concurrent fn()) -> Bool {
   tasks.isolated(() => tasks.cancel_when(work, () => {
-    if tasks.sleep(delay) is :woke and should_panic() { panic("a neighbor has a bug") }
-    _ = tasks.sleep(forever)
-  })) catch tasks.StopReport(_) {
-    return true
-  }
+    if tasks.sleep(delay) is :woke { panic("a neighbor has a bug") }
+  })) catch tasks.StopReport(_) { return true }
 
   false
 }

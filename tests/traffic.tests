@@ -17,8 +17,10 @@ data Span { name: Int, slice: Int, began: MonotonicTime, ended: MonotonicTime }
 
 type Journal {
   spans: List<Span> = [],
-  // The threads that are in a slice.
-  busy: Set<Int> = Set(),
+  // The slice that each busy thread is in.
+  under_way: Map<Int, Span> = Map(),
+  // The slices that were cut short by a stop. They're among the spans too.
+  cut: List<Span> = [],
   // When threads left the pool for good.
   departures: List<MonotonicTime> = [],
 }
@@ -27,18 +29,31 @@ fn Journal.add(edit self, span: Span) { @spans.push(span) }
 
 fn Journal.all(self) -> List<Span> { @spans }
 
-fn Journal.begin(edit self, thread: Int) { @busy.add(thread) }
+fn Journal.begin(edit self, thread: Int, name: Int, slice: Int) {
+  now = Clock.monotonic()
+  @under_way[thread] = Span { name, slice, began: now, ended: now }
+}
 
-fn Journal.end(edit self, thread: Int) { @busy.swap_remove(thread) }
+fn Journal.end(edit self, thread: Int) { _ = @under_way.swap_remove(thread) }
 
-fn Journal.is_idle(self, thread: Int) -> Bool { not @busy.has(thread) }
+fn Journal.stop(edit self, thread: Int) {
+  begun = @under_way.swap_remove(thread) else return
+  span = Span { ..begun, ended: Clock.monotonic() }
+  @spans.push(span)
+  @cut.push(span)
+}
+
+// Returns when a thread that was on this request was first stopped, if one was.
+fn Journal.stop_of(self, name: Int) -> MonotonicTime? {
+  @cut.first_where(span => span.name == name)?.ended
+}
 
 fn Journal.depart(edit self) { @departures.push(Clock.monotonic()) }
 
 fn Journal.departed_by(self, time: MonotonicTime) -> Int { @departures.count(left => left <= time) }
 
 locked port Jobs = Pool<Job, Span>
-locked port Record = Journal { add, all, begin, end, is_idle, depart, departed_by }
+locked port Record = Journal { add, all, begin, end, stop, stop_of, depart, departed_by }
 
 with Record = Journal {}
 
@@ -155,51 +170,82 @@ type Fates = List<Fate> where 1 <= it.size <= 4
 // Each thread meets its fate at its own millisecond of a tick, so that nothing else happens just
 // then. The first always starts again, so that every request is served.
 fn serve_to_fate(thread: Int, fate: Fate) {
-  is_stopped = stop_after(
-    10ms * fate.after + 1ms * (thread + 1),
-    () => Record.is_idle(thread),
-    () => serve_as(thread),
-  )
+  if stop_after(10ms * fate.after + 1ms * (thread + 1), () => serve_as(thread)) {
+    Record.stop(thread)
+    if fate.ending is :stopped or thread == 0 { serve_as(thread) }
+  }
 
-  if is_stopped and (fate.ending is :stopped or thread == 0) { serve_as(thread) }
   Record.depart()
 }
 
 fn serve_as(thread: Int) {
   few_to_many.serve(Jobs, (job, slice) => {
-    Record.begin(thread)
+    Record.begin(thread, job.name, slice)
     span = process(job, slice)
     Record.end(thread)
     span
   })
 }
 
-test "however threads end, the rest start requests and help as the table says" (
+// What a caller was told, and when.
+data Answer { refusal: Unanswered?, time: MonotonicTime }
+
+// A caller that isn't patient gives up just before the next tick.
+fn answer_to(name: Int, order: Order, is_patient: Bool) -> Answer {
+  patience = if is_patient { 10s } else { 10ms * order.arrives + 9ms }
+  _ = tasks.limit_waits(patience, () => send(name, order)) catch Unanswered(why) {
+    expect not is_patient or why is :stopped
+    return Answer { refusal: why, time: Clock.monotonic() }
+  }
+
+  Answer { refusal: none, time: Clock.monotonic() }
+}
+
+// A stop ends the request that its thread was on, and any other is processed in full or not at all.
+fn check_slices(name: Int, order: Order, refusal: Unanswered?) {
+  spans = spans_of(name)
+  expect spans.map(span => span.slice) == List.filled_by(spans.size, slice => slice)
+  if Record.stop_of(name) is some(time) {
+    expect refusal is some(:stopped | :abandoned) and spans.all(span => span.began <= time)
+  } else {
+    expect refusal != :stopped
+    expect spans.size == if refusal == :withdrawn { 0 } else { order.slices }
+  }
+}
+
+test "however threads end, only their own requests fail, and the rest go by the table" (
   fates: Fates,
   orders: Orders,
+  is_patient: [Bool; 6],
 ) {
   sim.set_max_delay(0ms)
   sim.allow_panics(fates.size)
   start = Clock.monotonic()
-  with Jobs = new_pool() {
-    _ = run_each(
+  answers = with Jobs = new_pool() {
+    run_each(
       Jobs,
       fates.size,
       thread => serve_to_fate(thread, fates[thread]),
-      () => tasks.limit_waits(
-        10s,
-        () => tasks.map_index(orders.size, name => send(name, orders[name])),
-      ),
+      () => tasks.map_index(orders.size, name => answer_to(name, orders[name], is_patient[name])),
     )
   }
 
-  lives = List.filled_by(orders.size, name => life_of(name, start + 10ms * orders[name].arrives))
-  for tick in 0..=(Clock.monotonic() - start) / 10ms {
-    for millisecond in 0..=fates.size {
-      time = start + 10ms * tick + 1ms * millisecond
-      check_helpers(lives, time)
-      check_nobody_oversleeps(lives, fates.size - Record.departed_by(time), time)
+  var lives = List<Life>()
+  for name, Answer { refusal, time } in answers {
+    check_slices(name, orders[name], refusal)
+    arrived = start + 10ms * orders[name].arrives
+    if refusal == :withdrawn {
+      lives.push(Life { arrived, started: time, ended: time, spans: [] })
+    } else {
+      lives.push(life_of(name, arrived))
+      expect refusal == :abandoned or time == lives[name].ended
     }
+  }
+
+  for millisecond in 0..=(Clock.monotonic() - start) / 1ms {
+    time = start + 1ms * millisecond
+    check_helpers(lives, time)
+    check_nobody_oversleeps(lives, fates.size - Record.departed_by(time), time)
   }
 }
 
@@ -308,5 +354,28 @@ test "whenever callers give up, no request is half processed" with Jobs = new_po
     expect spans_of(name).map(span => span.slice) == List.filled_by(slices, slice => slice)
   }
 
+  expect Jobs.load() == 0
+}
+
+test "in any order of threads and stops, each caller gets its reply or is told"
+    with Jobs = new_pool() {
+  sim.allow_panics(3)
+  answers = simulate(
+    only: [],
+    () => run_each(
+      Jobs,
+      3,
+      thread => serve_to_fate(thread, Fate { ending: :stopped, after: Later(Sim.below(12)) }),
+      () => tasks.map_index(crowd.size, name => answer_to(name, crowd[name], is_patient: true)),
+    ),
+  )
+
+  for name, answer in answers {
+    slices = spans_of(name).map(span => span.slice)
+    expect Set.of(slices).size == slices.size
+    expect Record.stop_of(name) is none or answer.refusal == :stopped
+  }
+
+  expect answers.count(answer => answer.refusal == :stopped) <= sim.panic_count()
   expect Jobs.load() == 0
 }
