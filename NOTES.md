@@ -10,9 +10,6 @@
   and none of its slices is processed. One that has started runs to its end, and its reply is dropped.
 - **May `measure`'s own jobs go beyond the table?** They do, while they're alone in the pool, since it
   has to time teams that no table allows yet. The alternative is to measure on a pool of its own.
-- **What if a serving thread is stopped, and the program goes on?** That takes a panic or a limit in a
-  unit of work around `serve`. Its request then never gets a reply. The alternative is a new failure
-  for `call`, with that request half processed.
 - **Should a closed pool keep its threads until its last request ends?** Idle ones stop at once, so a
   long request may finish on one thread. Keeping them would end it sooner, and hold the threads longer.
 - **Should `close` fail the waiting requests of a pool that no thread serves?** They wait on, since a
@@ -26,10 +23,11 @@
    and the load.
 2. Nobody gains a helper while my new request lacks its first thread, and requests start in the
    order that they came.
-3. Every slice of my request is processed once.
+3. I get my whole reply, with each slice processed once, or a failure. No slice is ever begun twice.
 4. My reply waits for all of my slices, and holds their results in order, and nobody else's.
 5. No thread sleeps through work that it could do for me.
 6. A planned table never expects more threads, on the sample demand, than I gave it.
+7. A stopped thread fails only the request that it was on, and leaves nobody waiting for it.
 
 ## Other rules
 - A free thread helps the oldest request that may gain a helper.
@@ -37,6 +35,12 @@
 - A lone caller starts to poll only if a thread is left asleep, and stops when a helper is due. Where
   replies mostly come too late for that, callers stop polling, but for a rare retry.
 - An idle thread polls for up to 55 us before a helper is due.
+- If a panic or a limit stops a thread that's on a request, the pool notices within 100 ms, and gives
+  out no more of its slices. The call fails `stopped`, with no parts, once the request's other threads
+  have ended the slices that they're in. The pool stays open. A thread is on a request from when it's
+  given a slice until it has handed in its parts.
+- A stopped request leaves the load and is freed, even if its caller had given up. If no thread is left
+  either, it's freed at the next call of `serve` or `load`, since none of the pool's code runs till then.
 - A thread that's stopped in its sleep holds up neither a start nor a helper for more than 100 ms.
 - If a panic or a limit stops a caller, its request still runs. Its reply is freed as later requests
   come, after about as many as the pool was holding.

@@ -181,7 +181,7 @@ fn Scene.give_up(edit self, id: RequestId) -> Unanswered {
 
 fn Scene.collect(edit self, id: RequestId, has_poll_paid: Bool?) -> List<Label>? {
   // A reply has each of its caller's slices in order, and nothing else.
-  claim if result is some(parts) {
+  claim if succeeds and result is some(parts) {
     parts.size == @asked[id].slices
       and every slice, part in parts { part == (@asked[id].job, slice) }
   }
@@ -204,7 +204,7 @@ fn Scene.next_slice(edit self, at: Size) {
   @works[at].move_to(next)
 }
 
-fn Scene.hand_in(edit self, thread: Thread, at: Size) {
+fn Scene.hand_in(edit self, at: Size) {
   spec turn = (old @works)[at].turn
   spec request = (old @pool.requests)[turn.request]
 
@@ -218,7 +218,14 @@ fn Scene.hand_in(edit self, thread: Thread, at: Size) {
   spec all = @works
   work = @works.remove(at)
   proof any_work_may_be_last(@pool, all, at)
-  follow(@pool.hand_in(thread, work), edit @works)
+  follow(@pool.hand_in(work), edit @works)
+}
+
+// A thread may be stopped anywhere. This returns the work that's lost with it.
+fn Scene.stop(edit self, thread: Thread) -> LabelWork? {
+  @pool.drop_thread(thread).ring()
+  at = try @works.find_where(work => work.thread == thread)
+  @works.remove(at)
 }
 
 fn follow(take next: (Order<Int, Label>, Wakes), edit works: List<LabelWork>) {

@@ -1,10 +1,11 @@
-// Keeps track of the threads that serve a pool, and of which have been stopped.
+// Keeps track of the threads that serve a pool: what each is on, and which have been stopped.
 //
 // A thread that a panic or a limit stops can't tell the pool so, since only cleanups run then, and
 // none can name a port that was passed in. So the runtime rings a bell for it, and whoever is left
 // has the pool look for it.
 
 import tasks
+import ./scheduler { Place }
 import ./sleepers { Thread }
 
 pub type Crew {
@@ -14,7 +15,10 @@ pub type Crew {
   stop_bell: tasks.Notify? = none,
 }
 
-type Member { unit: tasks.UnitId, at_stop: tasks.EndWake }
+type Member { unit: tasks.UnitId, at_stop: tasks.EndWake, post: Post? = none }
+
+// Where a thread is on a request, and the wake that its stop would give that request's caller.
+type Post { place: Place, at_stop: tasks.EndWake }
 
 pub fn Crew.new() -> Crew { Crew {} }
 
@@ -29,11 +33,33 @@ pub fn Crew.join(edit self) -> (Thread, tasks.Notify) {
 }
 
 pub fn Crew.remove(edit self, thread: Thread) {
-  if @members[thread].take() is some(member) { member.at_stop.cancel() }
+  @end_turn(thread)
+  @member(thread).at_stop.cancel()
+  @members[thread] = none
+}
+
+// The thread itself has to call this. If it's stopped before `end_turn`, `caller` is rung, since
+// there may be no other thread to see it.
+pub fn Crew.begin_turn(edit self, thread: Thread, place: Place, caller: tasks.Notify) {
+  require @place(thread) is none
+
+  @member(thread).post = Post { place, at_stop: caller.wake_one_at_end() }
+}
+
+pub fn Crew.end_turn(edit self, thread: Thread) {
+  if @member(thread).post.take() is some(post) { post.at_stop.cancel() }
+}
+
+pub fn Crew.place(self, thread: Thread) -> Place? {
+  if @members.get(thread) is some(some(member)) { member.post?.place } else { none }
 }
 
 pub fn Crew.is_stopped(self, thread: Thread) -> Bool {
   @members[thread] is some(member) and member.unit.has_ended()
+}
+
+fn Crew.member(self, thread: Thread) -> edit Member {
+  @members[thread] else panic("a thread is in the crew until it's stopped or told to stop")
 }
 
 // Says, without the pool's lock, when it's worth looking for stopped threads.

@@ -22,7 +22,7 @@ import ./helper_table
 import ./measuring
 import ./planner
 import ./polling
-import ./scheduler { NextSlice, RequestId, Run, Scheduler, SliceCount, Terms, Turn }
+import ./scheduler { NextSlice, Place, RequestId, Run, Scheduler, SliceCount, Terms, Turn }
 import ./sleepers { Sleepers, Thread, no_alarm }
 import ./wakes { Wakes }
 import ./work { Work }
@@ -183,6 +183,7 @@ type Request<Job: Owned, Part: Owned> {
   caller: tasks.UnitId,
   answered: tasks.Notify,
   is_abandoned: Bool = false,
+  is_stopped: Bool = false,
   done: Batch<Part>,
   outcome: Outcome? = none,
 }
@@ -209,7 +210,11 @@ pub fn Pool.new(take table: Table) -> Pool<Job, Part> uses nothing {
 }
 
 // Returns the number of requests that are waiting or running.
-pub fn Pool.load(self) -> Int uses nothing { @scheduler.load() }
+pub fn Pool.load(edit self) -> Int uses tasks, Clock {
+  // A stop may have left no thread or caller to notice it.
+  @drop_stopped_threads()
+  @scheduler.load()
+}
 
 pub fn Pool.table(self) -> Table uses nothing { @scheduler.table }
 
@@ -233,7 +238,8 @@ pub fn Pool.close(edit self) uses tasks {
 }
 
 // Makes this thread one of the pool's, until the pool is closed. It calls `process(job, slice)` for
-// each slice that it's given, and should have its core to itself. A cancel closes the pool.
+// each slice that it's given, and should have its core to itself. A cancel closes the pool. If a
+// panic or a limit stops it, the request that it's on fails, and the pool stays open.
 pub fn serve<Job: Owned, Part: Owned>(pool: port Pool<Job, Part>, process: fn(Job, Int) -> Part)
     uses tasks, Clock, Timer {
   var lookout = Lookout.new()
@@ -245,13 +251,13 @@ pub fn serve<Job: Owned, Part: Owned>(pool: port Pool<Job, Part>, process: fn(Jo
     wakes.ring()
     next = match take order {
       :process(work) => {
-        done = take_turn(pool, work, process)
+        done = take_turn(pool, work, process, edit lookout)
 
         // A cancel arrives only at a wait, and a busy thread has no other. Once it has arrived,
         // this mustn't yield again, since the runtime stops work that keeps ignoring one.
         if tasks.is_canceled() or not tasks.yield_now() { pool.close() }
         look_for_stops(pool, edit lookout)
-        pool.hand_in(thread, done)
+        pool.hand_in(done)
       }
       :sleep(bell, alarm) => {
         tasks.cancel_on_wake(stop_bell, () => sleep(bell, alarm))
@@ -266,7 +272,7 @@ pub fn serve<Job: Owned, Part: Owned>(pool: port Pool<Job, Part>, process: fn(Jo
   }
 }
 
-// Don't wait between this and a sleep that a stop should end, or that stop's wake could be missed.
+// Don't put another wait between this and one that a stop should end, or its wake could be missed.
 fn look_for_stops<Job: Owned, Part: Owned>(pool: port Pool<Job, Part>, edit lookout: Lookout) {
   if lookout.has_news() { pool.drop_stopped_threads() }
 }
@@ -276,6 +282,7 @@ fn take_turn<Job: Owned, Part: Owned>(
   pool: port Pool<Job, Part>,
   take work: Work<Job, Part>,
   process: fn(Job, Int) -> Part,
+  edit lookout: Lookout,
 ) -> Work<Job, Part> {
   // It leaves no slice that it was given unprocessed.
   claim not result.has_slice
@@ -283,6 +290,7 @@ fn take_turn<Job: Owned, Part: Owned>(
   while work.has_slice {
     work.process_slice(process)
     if work.is_at_last_slice() { break }
+    look_for_stops(pool, edit lookout)
     work.move_to(pool.next_slice(work.turn) else break)
   }
 
@@ -312,6 +320,7 @@ fn send<Job: Owned, Part: Owned>(
   }
 
   if not tasks.may_wait() { fail :withdrawn }
+  var lookout = Lookout.new()
   answered = tasks.Notify.new()
   terms = Terms { slices, allowance }
   Receipt { id, wakes, poll_end } = pool.submit(Frozen.of(job), terms, answered) else fail :closed
@@ -324,6 +333,7 @@ fn send<Job: Owned, Part: Owned>(
   }
 
   while not tasks.is_canceled() {
+    look_for_stops(pool, edit lookout)
     match take pool.collect(id, has_poll_paid.take()) {
       some(request) => return reply_to(request)
       none => _ = answered.wait()
@@ -366,7 +376,9 @@ pub fn measure<Job: Owned + Copy, Part: Owned>(
   })
 }
 
-fn reply_to<Job: Owned, Part: Owned>(take request: Request<Job, Part>) -> Reply<Part> {
+fn reply_to<Job: Owned, Part: Owned>(take request: Request<Job, Part>) -> Reply<Part>
+    fails Unanswered {
+  if request.is_stopped { fail :stopped }
   Outcome { run, ended } = copy request.outcome else panic("only an ended request is collected")
   Reply {
     parts: (take request.done).into_parts(request.slices),
@@ -404,11 +416,23 @@ internal fn Pool.drop_stopped_threads(edit self) uses Clock, tasks {
   }
 }
 
-// Forgets a thread that has been stopped, and finds another for whatever it was counted on to do.
+// Forgets a thread that has been stopped, and fails the request that it was on. Another thread is
+// woken for whatever this one was counted on to do.
 fn Pool.drop_thread(edit self, thread: Thread) -> Wakes {
+  now = Clock.monotonic()
+  answered = if @crew.place(thread) is some(place) { @stop_request(place, now) } else { none }
   @crew.remove(thread)
   @sleepers.get_up(thread)
-  @threads_to_wake(Clock.monotonic())
+  var wakes = @threads_to_wake(now)
+  if answered is some(bell) { wakes.add(bell) }
+  wakes
+}
+
+// Returns the caller's bell, if the request has no other thread to wait for.
+fn Pool.stop_request(edit self, place: Place, now: MonotonicTime) -> tasks.Notify? {
+  @request(place.request).is_stopped = true
+  run = try @scheduler.lose_thread(place)
+  end_request(edit @requests, place.request, Outcome { run, ended: now })
 }
 
 internal fn Pool.submit(
@@ -549,12 +573,9 @@ internal fn Pool.next_slice(edit self, turn: Turn) -> NextSlice? uses Clock {
 }
 
 // Ends a thread's turn, and gives it its next order.
-internal fn Pool.hand_in(
-  edit self,
-  thread: Thread,
-  take work: Work<Job, Part>,
-) -> (Order<Job, Part>, Wakes) uses Clock, tasks {
-  claim @rings_for(old self, result.1) and @is_recorded(thread, result.0)
+internal fn Pool.hand_in(edit self, take work: Work<Job, Part>) -> (Order<Job, Part>, Wakes)
+    uses Clock, tasks {
+  claim @rings_for(old self, result.1) and @is_recorded(work.thread, result.0)
 
   // If this completes the request, its caller is woken too.
   claim if @requests.get(work.turn.request) is some(request)
@@ -579,9 +600,11 @@ internal fn Pool.hand_in(
   }
 
   now = Clock.monotonic()
+  thread = work.thread
   match take @end_turn(work, now) {
     :stays(next) => (:process(next), Wakes.new())
     :is_free(batch, answered) => {
+      @crew.end_turn(thread)
       var next = @order_for(thread, batch, now)
       if answered is some(bell) { next.1.add(bell) }
       next
@@ -628,21 +651,30 @@ fn Pool.end_turn(
     }
   }
 
-  id = work.turn.request
-  edit request = @request(id)
-  (turn, batch) = work.finish(edit request.done)
+  (thread, id) = (work.thread, work.turn.request)
+  (turn, batch) = work.finish(edit @request(id).done)
   match take @scheduler.leave(turn, now) {
-    :continues(next) => :stays(@work_for(next, batch))
+    :continues(next) => :stays(@work_for(thread, next, batch))
     :leaves => :is_free(batch, none)
-    :completes(_) if request.is_abandoned => {
-      _ = @requests.swap_remove(id)
-      :is_free(batch, none)
-    }
-    :completes(run) => {
-      request.outcome = Outcome { run, ended: now }
-      :is_free(batch, request.answered)
-    }
+    :completes(run) => :is_free(batch, end_request(edit @requests, id, Outcome { run, ended: now }))
   }
+}
+
+// Settles a request that its last thread has left. Returns its caller's bell, unless that gave up.
+fn end_request<Job: Owned, Part: Owned>(
+  edit requests: Map<RequestId, Request<Job, Part>>,
+  id: RequestId,
+  outcome: Outcome,
+) -> tasks.Notify? {
+  edit request = requests[id]
+  if request.is_abandoned {
+    _ = requests.swap_remove(id)
+    return none
+  }
+
+  if request.is_stopped { request.done = Batch.new() }
+  request.outcome = outcome
+  request.answered
 }
 
 fn Pool.order_for(
@@ -659,7 +691,10 @@ fn Pool.order_for(
   }
 
   match @scheduler.assign(now) {
-    some(turn) => (:process(@work_for(turn, batch)), @threads_to_wake(now))
+    some(turn) => {
+      @crew.begin_turn(thread, turn.place(), @request(turn.request).answered)
+      (:process(@work_for(thread, turn, batch)), @threads_to_wake(now))
+    }
     none if @is_open => {
       alarm = @sleepers.lie_down(thread, @scheduler.next_helper_time())
       (:sleep(@bells[thread], alarm), Wakes.new())
@@ -671,11 +706,16 @@ fn Pool.order_for(
   }
 }
 
-fn Pool.work_for(self, take turn: Turn, take batch: Batch<Part>) -> Work<Job, Part> {
+fn Pool.work_for(
+  self,
+  thread: Thread,
+  take turn: Turn,
+  take batch: Batch<Part>,
+) -> Work<Job, Part> {
   proved require turn.dealt == [turn.slice] and batch.is_empty()
 
   request = @request(turn.request)
-  Work.new(turn, request.job, request.slices, batch)
+  Work.new(thread, turn, request.job, request.slices, batch)
 }
 
 // Call this after any change that may open a place, or bring a helper's time forward.

@@ -134,9 +134,10 @@ test "a lone thread takes all of a request's slices in one turn" with Naps = poo
   (thread, _) = Naps.enlist()
   (:process(given), at_start) = Naps.report(thread) else panic("a request is waiting")
   at_start.ring()
-  work = take_turn(Naps, given, nap)
+  var lookout = Lookout.new()
+  work = take_turn(Naps, given, nap, edit lookout)
   expect Begun.all() == stamps(1, 5)
-  (:sleep(_, _), at_end) = Naps.hand_in(thread, work) else panic("no work is left")
+  (:sleep(_, _), at_end) = Naps.hand_in(work) else panic("no work is left")
   at_end.ring()
 }
 
@@ -327,6 +328,28 @@ test "a thread that starts again takes the place of the one that was stopped" wi
     and Naps.enlist.calls.all(call => call.result is some((0 | 1, _)))
 }
 
+// Asks for a request whose thread is stopped 15 ms in, and returns why it had no reply.
+fn refusal_after_stop(patience: Duration) -> Unanswered? {
+  run_each(
+    Naps,
+    1,
+    _ => { _ = stop_after(15ms, () => serve(Naps, nap)) },
+    () => {
+      why = refusal(1, 5, 0s, patience)
+      _ = tasks.sleep(1s)
+      why
+    },
+  )
+}
+
+test "a stopped request is freed, whether or not its caller waits" with Naps = pool([]) {
+  sim.set_max_delay(0ms)
+  sim.allow_panics(1)
+  (patience, why) = each((1s, Unanswered.stopped), (5ms, Unanswered.abandoned))
+  expect refusal_after_stop(patience) == why
+  expect Naps.load() == 0 and Naps.held_count() == 0
+}
+
 test "a reply is dropped if its caller gives up just after it's ready" {
   var naps = pool([])
   job = Frozen.of(Nap { name: 1, slice_time: 0s })
@@ -338,7 +361,7 @@ test "a reply is dropped if its caller gives up just after it's ready" {
   at_start.ring()
   var work = given
   work.process_slice(nap)
-  (:sleep(_, _), at_end) = naps.hand_in(thread, work) else panic("no work is left")
+  (:sleep(_, _), at_end) = naps.hand_in(work) else panic("no work is left")
   at_end.ring()
   expect naps.give_up(id) == :abandoned and naps.held_count() == 0
 }
@@ -434,37 +457,62 @@ test "jobs that take no time have no speedups" with Naps = pool([]) {
 }
 
 type Few = Int where 0 <= it <= 4
-type Move = submit(Few) | give_up(Few) | wake(Few) | work(Few) | leave_early(Few) | new_table(Few)
+
+type Move =
+  | submit(Few)
+  | give_up(Few)
+  | wake(Few)
+  | work(Few)
+  | leave_early(Few)
+  | new_table(Few)
+  | stop(Few)
 
 // Takes a thread through one slice, and on to the next or out of its request.
 fn Scene.work(edit self, at: Size, asks_for_more: Bool) {
   @process_slice(at)
   if asks_for_more { @next_slice(at) }
-  if not @works[at].has_slice { @hand_in(0, at) }
+  if not @works[at].has_slice { @hand_in(at) }
+}
+
+// Stops the thread that has this work, and returns the request that it was on.
+fn Scene.stop_work(edit self, at: Size) -> RequestId {
+  var work = @stop(@works[at].thread) else panic("that thread has a work")
+  var parts = Batch<Label>.new()
+  work.process_slice(label)
+  (turn, _) = work.finish(edit parts)
+  scheduler.lose(turn).request
 }
 
 // The proofs of a Scene are about calls that return, so this shows that they do, with a reply.
-test "after any moves, each caller that waited gets its reply" (moves: List<Move>) {
+test "after any moves, each caller that waited gets its reply, unless its thread was stopped" (
+  moves: List<Move>,
+) {
   var scene = Scene.new(Table { rows: [[0s, 0s], [0s]] }), waiting = List<RequestId>()
-  thread = scene.enlist()
+  var stopped = Set<RequestId>()
   for job, move in moves {
     match move {
       :submit(more) => waiting.push(scene.submit(job, 1 + 20 * more) else panic("the pool is open"))
       :give_up(at) => if at < waiting.size { _ = scene.give_up(waiting.remove(at)) }
-      :wake(more) => for _ in 0..=more { scene.report(thread) }
+      :wake(more) => for _ in 0..=more { scene.report(scene.enlist()) }
       :work(at) => if at < scene.works.size { scene.work(at, asks_for_more: true) }
       :leave_early(at) => if at < scene.works.size { scene.work(at, asks_for_more: false) }
+      :stop(at) => if at < scene.works.size { stopped.add(scene.stop_work(at)) }
       :new_table(helpers) =>
         scene.set_table(Table { rows: List.filled(3, List.filled(helpers, 0s)) })
     }
   }
 
   scene.close()
-  scene.report(thread)
+  scene.report(scene.enlist())
   while not scene.works.is_empty() { scene.work(0, asks_for_more: true) }
   for id in waiting {
     Asked { job, slices } = copy scene.asked[id]
-    expect scene.collect(id, none) == stamps(job, slices)
+    parts = scene.collect(id, none) catch why {
+      expect why is :stopped and stopped.has(id)
+      continue
+    }
+
+    expect parts == stamps(job, slices) and not stopped.has(id)
   }
 
   expect scene.pool.load() == 0 and scene.pool.held_count() == 0

@@ -34,6 +34,11 @@ fn Turn.new(request: RequestId, seat: Seat, slice: Size, role: Role, began: Mono
   Turn { request, seat, slice, role, began, dealt: proof_only([slice]) }
 }
 
+// What's left to know of a turn once its thread has been stopped, and the turn lost with it.
+pub data Place { request: RequestId, seat: Seat, role: Role }
+
+pub fn Turn.place(self) -> Place { Place { request: @request, seat: @seat, role: @role } }
+
 // A slice that has been claimed for a turn. The only way to be rid of it is to move on to it.
 pub unique type NextSlice { pub readonly slice: Size } must finish
 
@@ -246,7 +251,7 @@ fn Scheduler.deal(edit self, seat: Seat) -> NextSlice? {
 
 // Ends a turn whose slices are done. A first thread that asks too soon is given another.
 pub fn Scheduler.leave(edit self, take turn: Turn, now: MonotonicTime) -> Exit {
-  require @is_under_way(turn)
+  require @is_under_way(turn.place())
   spec before = old @seats[turn.seat]
 
   // A first thread leaves only when no slice is left. Until then it takes the next.
@@ -284,26 +289,39 @@ pub fn Scheduler.leave(edit self, take turn: Turn, now: MonotonicTime) -> Exit {
   Turn { seat, role, began, .. } = take turn
   edit request = @seats[seat]
   request.run.thread_time += now - began
-  if role is :helper {
-    request.helpers -= 1
-  } else if request.claimed < request.slices {
+  if role is :first and request.claimed < request.slices {
     request.claimed += 1
     return :continues(Turn.new(request.id, seat, request.claimed - 1, role, now))
-  } else {
-    request.has_first = false
   }
 
-  if request.has_first or request.helpers > 0 { return :leaves }
-  at = @running.find(seat) else panic("a request runs until all of its turns have ended")
-  @vacant.push(@running.remove(at))
-  :completes(request.run)
+  if @remove_thread(seat, role) is some(run) { :completes(run) } else { :leaves }
 }
 
-// Whether a turn's request is in its seat, and has a thread in the turn's role.
-fn Scheduler.is_under_way(self, turn: Turn) -> Bool {
-  request = @seats.get(turn.seat) else return false
-  request.id == turn.request
-    and if turn.role is :first { request.has_first } else { request.helpers > 0 }
+// Ends the turn of a thread that was stopped. It claims all of the request's slices that are left,
+// so that nobody is given another. Returns how the request ran, if no other thread is on it.
+pub fn Scheduler.lose_thread(edit self, place: Place) -> Run? {
+  require @is_under_way(place)
+
+  edit request = @seats[place.seat]
+  request.claimed = request.slices
+  @remove_thread(place.seat, place.role)
+}
+
+// The last thread out frees the seat, and gets the request's run.
+fn Scheduler.remove_thread(edit self, seat: Seat, role: Role) -> Run? {
+  edit request = @seats[seat]
+  if role is :helper { request.helpers -= 1 } else { request.has_first = false }
+  if request.has_first or request.helpers > 0 { return none }
+  at = @running.find(seat) else panic("a request runs until all of its turns have ended")
+  @vacant.push(@running.remove(at))
+  request.run
+}
+
+// Whether a request is in this seat, and has a thread in this role.
+fn Scheduler.is_under_way(self, place: Place) -> Bool {
+  request = @seats.get(place.seat) else return false
+  request.id == place.request
+    and if place.role is :first { request.has_first } else { request.helpers > 0 }
 }
 
 // Returns how many free threads `assign` would find a slice for, if each newcomer took only one.

@@ -114,14 +114,22 @@ type PlainRequest {
   claimed: Size = 0,
   done: Size = 0,
   is_withdrawn: Bool = false,
+  is_stopped: Bool = false,
 }
 
 type Plain { rows: List<List<Duration>>, requests: List<PlainRequest> = [], held: List<Seen> = [] }
 
 fn PlainRequest.is_waiting(self) -> Bool { @started is none and not @is_withdrawn }
 
+// A stopped request ends with the slices that it had given out.
+fn PlainRequest.slices_to_run(self) -> Size {
+  if @is_stopped { @claimed } else { @slices }
+}
+
+fn PlainRequest.has_ended(self) -> Bool { @done == @slices_to_run() }
+
 fn Plain.load(self) -> Int {
-  @requests.count(request => not request.is_withdrawn and request.done < request.slices)
+  @requests.count(request => not request.is_withdrawn and not request.has_ended())
 }
 
 fn Plain.places(self, id: RequestId, now: MonotonicTime) -> Int {
@@ -129,7 +137,8 @@ fn Plain.places(self, id: RequestId, now: MonotonicTime) -> Int {
   started = request.started else return 0
   row = @rows.get(@load() - 1) else return 0
   helpers = @held.count(turn => turn.request == id and turn.role is :helper)
-  max(0, min(row.count(age => started + age <= now) - helpers, request.slices - request.claimed))
+  left = request.slices_to_run() - request.claimed
+  max(0, min(row.count(age => started + age <= now) - helpers, left))
 }
 
 fn Plain.all_places(self, now: MonotonicTime) -> Int {
@@ -167,6 +176,7 @@ type Step =
   | withdraw(Small)
   | assign
   | finish(Small)
+  | stop(Small)
   | wait
   | new_table(List<List<Small>>)
 
@@ -202,6 +212,9 @@ fn compare(rows: [List<Small>], steps: [Step]) {
       :finish(pick) => if not plain.held.is_empty() {
         compare_finish(edit scheduler, edit turns, edit plain, pick % plain.held.size, now)
       }
+      :stop(pick) => if not plain.held.is_empty() {
+        compare_stop(edit scheduler, edit turns, edit plain, pick % plain.held.size)
+      }
       :wait => now += 1ms
       :new_table(new_rows) => {
         scheduler.table = table_of(new_rows)
@@ -233,7 +246,7 @@ fn compare_finish(
   request = copy plain.requests[id]
   if role is :first {
     has_next = scheduler.move_on(edit turn, now)
-    if request.claimed < request.slices {
+    if request.claimed < request.slices_to_run() {
       expect has_next and turn.slice == plain.hold(id, :first, now).slice
       return turns.push(turn)
     }
@@ -252,7 +265,15 @@ fn compare_finish(
   }
 
   run = scheduler.must_leave(turn, now)
-  expect run?.started == if request.done == request.slices { request.started } else { none }
+  expect run?.started == if request.has_ended() { request.started } else { none }
+}
+
+fn compare_stop(edit scheduler: Scheduler, edit turns: List<Turn>, edit plain: Plain, pick: Size) {
+  edit request = plain.requests[plain.held.remove(pick).request]
+  request.is_stopped = true
+  request.done += 1
+  run = scheduler.lose_thread(lose(turns.remove(pick)))
+  expect run?.started == if request.has_ended() { request.started } else { none }
 }
 
 test "it agrees with the plain version" (rows: List<List<Small>>, steps: List<Step>) {
@@ -262,11 +283,12 @@ test "it agrees with the plain version" (rows: List<List<Small>>, steps: List<St
 // Generated lists are short and seldom drain, so this one keeps the load within the table's rows.
 test "it agrees with the plain version on a long, steady run" (seed: u8) {
   var rng = random.new(seed)
-  steps = List<Step>.filled_by(400, _ => match rng.below(20) {
+  steps = List<Step>.filled_by(400, _ => match rng.below(21) {
     0..=1 => :add(rng.below(6))
     2 => :withdraw(rng.below(6))
     3..=9 => :assign
     10..=15 => :finish(rng.below(6))
+    16 => :stop(rng.below(6))
     else => :wait
   })
 

@@ -3,8 +3,10 @@
 
 import ./batches { Batch }
 import ./scheduler { NextSlice, SliceCount, Turn }
+import ./sleepers { Thread }
 
 pub unique type Work<Job: Owned, Part: Owned> {
+  pub readonly thread: Thread,
   pub readonly turn: Turn,
   pub readonly job: Frozen<Job>,
   slices: SliceCount,
@@ -19,6 +21,7 @@ pub unique type Work<Job: Owned, Part: Owned> {
 
 // The batch is an empty one, which may have room left from the thread's last turn.
 pub fn Work.new(
+  thread: Thread,
   take turn: Turn,
   take job: Frozen<Job>,
   slices: SliceCount,
@@ -26,7 +29,7 @@ pub fn Work.new(
 ) -> Work<Job, Part> {
   proved require turn.dealt == [turn.slice] and batch.is_empty()
 
-  Work { turn, job, slices, batch, has_slice: true }
+  Work { thread, turn, job, slices, batch, has_slice: true }
 }
 
 pub fn Work.is_at_last_slice(self) -> Bool { @turn.slice + 1 == @slices }

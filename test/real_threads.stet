@@ -34,6 +34,8 @@ fn main() {
 
   helper_joins_a_busy_thread()
   cancel_closes_a_busy_pool()
+  for callers in [1, 20] { threads_stopped_in_a_crowd(callers) }
+  threads_stopped_by_a_limit()
 }
 
 // Runs `body` while some threads serve the pool, and then closes it and waits for them.
@@ -201,4 +203,93 @@ fn cancel_closes_a_busy_pool() {
 fn slow_slice(_job: Job, _slice: Int) -> Text {
   spin(1ms)
   ""
+}
+
+// Runs `body` while some threads serve in units of work, and start again after each stop.
+fn run_isolated<R: Owned>(
+  threads: ThreadCount,
+  limits: tasks.Limits,
+  process_slice: concurrent fn(Job, Int) -> Text,
+  body: concurrent fn() -> R,
+) -> R {
+  (_, result) = tasks.all(
+    () => cores.each(
+      threads + 1,
+      core => while core > 0 {
+        tasks.isolated(limits: limits, () => few_to_many.serve(Jobs, process_slice)) catch _ {
+          continue
+        }
+
+        break
+      },
+    ),
+    () => {
+      value = body()
+      Jobs.close()
+      value
+    },
+  )
+
+  result
+}
+
+// Returns whether the reply came, or false if the request was stopped.
+fn is_answered(job: Job, slices: Size) -> Bool {
+  reply = tasks.limit_waits(30s, () => few_to_many.call(Jobs, job, slices)) catch why {
+    ensure(why is :stopped, "a stopped thread leaves nobody waiting")
+    return false
+  }
+
+  ensure(
+    reply.parts == List.filled_by(slices, slice => "{job.label}/{slice}"),
+    "the reply is whole",
+  )
+  true
+}
+
+fn has_bug(job: Job) -> Bool { job.id % 50 == 0 }
+
+fn threads_stopped_in_a_crowd(callers: Size) {
+  table = Table { rows: [[0s, 20us, 100us], [50us, 50us], [100us]] }
+  with Jobs = Pool<Job, Text>.new(table), Processed = Tally {} {
+    run_isolated(
+      4,
+      tasks.Limits {},
+      (job, slice) => {
+        part = process(job, slice)
+        if has_bug(job) and slice == job.id % 24 { panic("a bad scan, on purpose") }
+        part
+      },
+      () => tasks.each_index(2000, max_tasks: callers, id => {
+        job = Job { id, label: "job {id}" }
+        ensure(is_answered(job, 24) != has_bug(job), "only a stopped thread's request fails")
+      }),
+    )
+
+    ensure(Jobs.load() == 0, "the pool drains")
+    ensure_none_ran_twice(2000, 24)
+  }
+}
+
+// A limit can stop a thread anywhere, even between a call of the pool and the wakes that it owes.
+fn threads_stopped_by_a_limit() {
+  with Jobs = Pool<Job, Text>.new(Table { rows: [[0s, 20us], [50us]] }), Processed = Tally {} {
+    answers = run_isolated(
+      3,
+      tasks.Limits { cpu: :total(2ms) },
+      process,
+      () => tasks.map_index(20_000, max_tasks: 2, id => is_answered(Job { id, label: "" }, 4)),
+    )
+
+    ensure(answers.has(false) and Jobs.load() == 0, "requests are stopped, and the pool drains")
+    ensure_none_ran_twice(20_000, 4)
+  }
+}
+
+fn ensure_none_ran_twice(jobs: Size, slices: Size) {
+  for id in 0..jobs {
+    for slice in 0..slices {
+      ensure(Processed.of(id, slice) <= 1, "no slice is begun twice")
+    }
+  }
 }

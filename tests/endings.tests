@@ -154,13 +154,45 @@ test "and its other thread begins no more of it, though nobody else sees the sto
   sim.set_max_delay(0ms)
   sim.allow_panics(1)
   job = Job { slice_time: 200ms, bug: Bug { slice: each(0, 1), after: 50ms } }
-  expect run_each(
+  run_each(
     Jobs,
     2,
     _ => { _ = serve_once() },
-    () => ask(9, job, patience: 10ms),
-  ) fails :abandoned
+    () => { expect ask(9, job, patience: 10ms) fails :abandoned },
+  )
+
   expect Begun.all() == numbers(2)
+}
+
+// These limits run from too little to start a thread to enough for both requests. The second is
+// waiting when the thread hands in the first.
+test "a limit that one request passes doesn't fail the next" with Jobs = pool([]) {
+  sim.set_max_delay(0ms)
+  sim.allow_panics(1)
+  limits = tasks.Limits { memory: 64 * each(48..=128) }
+  run_each(
+    Jobs,
+    1,
+    _ => serve_within(limits),
+    () => {
+      _ = tasks.all(
+        () => {
+          _ = ask(128, Job { slice_time: 1ms }) catch :stopped { return }
+        },
+        () => {
+          _ = tasks.sleep(500us)
+          ask(1, Job { slice_time: 0s })
+        },
+      )
+    },
+  )
+}
+
+// After a stop, it starts again with no limit.
+fn serve_within(limits: tasks.Limits) {
+  tasks.isolated(limits: limits, () => serve(Jobs, process)) catch tasks.StopReport(_) {
+    serve(Jobs, process)
+  }
 }
 
 test "measure passes a stop on" with Jobs = pool([]) {

@@ -36,7 +36,9 @@ pub fn run_each<Job: Owned, Part: Owned, R: Owned, E>(
 pub fn stop_after(delay: Duration, work: concurrent fn()) -> Bool {
   tasks.isolated(() => tasks.cancel_when(work, () => {
     if tasks.sleep(delay) is :woke { panic("a neighbor has a bug") }
-  })) catch tasks.StopReport(_) { return true }
+  })) catch tasks.StopReport(_) {
+    return true
+  }
 
   false
 }
