@@ -234,3 +234,53 @@ test "a thread that's stopped in its sleep holds up no helper" with Jobs = pool(
 
   expect reply.run_time == 1200ms
 }
+
+// Has three threads take a request of 600 slices, and calls again at 10 ms, when the pool should be
+// closed. Returns the first reply, and when each thread's `serve_as` returned.
+fn reply_while_closing(
+  serve_as: concurrent fn(Int),
+  at_5ms: concurrent fn(),
+) -> (Reply<Int>, List<Duration>) {
+  start = Clock.monotonic()
+  (returns, reply, _) = tasks.all(
+    () => tasks.map_index(3, thread => {
+      _ = tasks.sleep(1ms * thread)  // Thread 0 starts the request, and thread 1 sets the alarm.
+      tasks.isolated(() => serve_as(thread))
+      Clock.monotonic() - start
+    }),
+    () => ask(600, Job { slice_time: 1ms }),
+    () => {
+      _ = tasks.sleep(5ms)
+      at_5ms()
+      _ = tasks.sleep(5ms)
+      expect ask(1, Job { slice_time: 1ms }) fails :closed
+    },
+  )
+
+  (reply, returns)
+}
+
+test "a closed pool keeps its threads until its last request ends"
+    with Jobs = pool([[20ms, 20ms]]) {
+  sim.set_max_delay(0ms)
+  (reply, returns) = reply_while_closing(_ => serve(Jobs, process), () => Jobs.close())
+  expect reply.most_threads == 3 and reply.run_time == 214ms
+  expect returns == [214ms, 214ms, 214ms]
+}
+
+test "a canceled thread returns at once, and the others carry on" with Jobs = pool([[20ms, 20ms]]) {
+  sim.set_max_delay(0ms)
+  canceled = each(1, 2)
+  (reply, returns) = reply_while_closing(
+    thread => tasks.cancel_when(
+      () => serve(Jobs, process),
+      () => {
+        _ = tasks.sleep(if thread == canceled { 5ms - 1ms * thread } else { forever })
+      },
+    ),
+    () => {},
+  )
+
+  expect reply.most_threads == 2 and reply.run_time == 310ms
+  expect returns == List.filled_by(3, thread => if thread == canceled { 5ms } else { 310ms })
+}
