@@ -21,8 +21,11 @@ type Journal {
   under_way: Map<Int, Span> = Map(),
   // The slices that were cut short by a stop. They're among the spans too.
   cut: List<Span> = [],
-  // When threads left the pool for good.
+  // When threads were stopped for good, or returned after a cancel.
   departures: List<MonotonicTime> = [],
+  // When the others returned.
+  returns: List<MonotonicTime> = [],
+  last_slice_ends: Map<Int, MonotonicTime> = Map(),
 }
 
 fn Journal.add(edit self, span: Span) { @spans.push(span) }
@@ -34,7 +37,14 @@ fn Journal.begin(edit self, thread: Int, name: Int, slice: Int) {
   @under_way[thread] = Span { name, slice, began: now, ended: now }
 }
 
-fn Journal.end(edit self, thread: Int) { _ = @under_way.swap_remove(thread) }
+fn Journal.end(edit self, thread: Int) {
+  _ = @under_way.swap_remove(thread)
+  @last_slice_ends[thread] = Clock.monotonic()
+}
+
+fn Journal.last_slice_end(self, thread: Int) -> MonotonicTime {
+  @last_slice_ends.get(thread) else MonotonicTime.distant_past()
+}
 
 fn Journal.stop(edit self, thread: Int) {
   begun = @under_way.swap_remove(thread) else return
@@ -52,8 +62,25 @@ fn Journal.depart(edit self) { @departures.push(Clock.monotonic()) }
 
 fn Journal.departed_by(self, time: MonotonicTime) -> Int { @departures.count(left => left <= time) }
 
+fn Journal.note_return(edit self) { @returns.push(Clock.monotonic()) }
+
+fn Journal.all_returns(self) -> List<MonotonicTime> { @returns }
+
 locked port Jobs = Pool<Job, Span>
-locked port Record = Journal { add, all, begin, end, stop, stop_of, depart, departed_by }
+
+locked port Record = Journal {
+  add,
+  all,
+  begin,
+  end,
+  last_slice_end,
+  stop,
+  stop_of,
+  depart,
+  departed_by,
+  note_return,
+  all_returns,
+}
 
 with Record = Journal {}
 
@@ -162,26 +189,39 @@ test "helpers come when the table says, and never ahead of a newcomer" (
 }
 
 // What befalls a thread, and after how many ticks.
-type Ending = stopped | stopped_for_good
+type Ending = stopped | stopped_for_good | canceled
 type Later = Int where 0 <= it <= 20
 data Fate { ending: Ending, after: Later }
 type Fates = List<Fate> where 1 <= it.size <= 4
 
 // Each thread meets its fate at its own millisecond of a tick, so that nothing else happens just
-// then. The first always starts again, so that every request is served.
+// then. The first is always stopped and starts again, so that every request is served.
 fn serve_to_fate(thread: Int, fate: Fate) {
-  if stop_after(10ms * fate.after + 1ms * (thread + 1), () => serve_as(thread)) {
+  delay = 10ms * fate.after + 1ms * (thread + 1)
+  ending = if thread == 0 { Ending.stopped } else { fate.ending }
+  if ending is :canceled { return serve_until_canceled(thread, delay) }
+  if stop_after(delay, () => serve_as(thread)) {
     Record.stop(thread)
-    if fate.ending is :stopped or thread == 0 { serve_as(thread) }
+    if ending is :stopped_for_good { return Record.depart() }
+    serve_as(thread)
   }
 
+  Record.note_return()
+}
+
+// A canceled thread returns as soon as it's idle.
+fn serve_until_canceled(thread: Int, delay: Duration) {
+  canceled = Clock.monotonic() + delay
+  tasks.cancel_when(() => serve_as(thread), () => { _ = tasks.sleep(delay) })
+  if Clock.monotonic() < canceled { return Record.note_return() }
+  expect Clock.monotonic() == max(canceled, Record.last_slice_end(thread))
   Record.depart()
 }
 
 fn serve_as(thread: Int) {
   few_to_many.serve(Jobs, (job, slice) => {
     Record.begin(thread, job.name, slice)
-    span = process(job, slice)
+    span = as_cleanup(() => process(job, slice))
     Record.end(thread)
     span
   })
@@ -194,7 +234,7 @@ data Answer { refusal: Unanswered?, time: MonotonicTime }
 fn answer_to(name: Int, order: Order, is_patient: Bool) -> Answer {
   patience = if is_patient { 10s } else { 10ms * order.arrives + 9ms }
   _ = tasks.limit_waits(patience, () => send(name, order)) catch Unanswered(why) {
-    expect not is_patient or why is :stopped
+    expect not is_patient or why is :stopped | :closed
     return Answer { refusal: why, time: Clock.monotonic() }
   }
 
@@ -209,14 +249,15 @@ fn check_slices(name: Int, order: Order, refusal: Unanswered?) {
     expect refusal is some(:stopped | :abandoned) and spans.all(span => span.began <= time)
   } else {
     expect refusal != :stopped
-    expect spans.size == if refusal == :withdrawn { 0 } else { order.slices }
+    expect spans.size == if refusal is some(:withdrawn | :closed) { 0 } else { order.slices }
   }
 }
 
-test "however threads end, only their own requests fail, and the rest go by the table" (
+test "however threads end or the pool closes, other requests go on by the table" (
   fates: Fates,
   orders: Orders,
   is_patient: [Bool; 6],
+  closes_after: Later?,
 ) {
   sim.set_max_delay(0ms)
   sim.allow_panics(fates.size)
@@ -226,7 +267,16 @@ test "however threads end, only their own requests fail, and the rest go by the 
       Jobs,
       fates.size,
       thread => serve_to_fate(thread, fates[thread]),
-      () => tasks.map_index(orders.size, name => answer_to(name, orders[name], is_patient[name])),
+      () => tasks.cancel_when(
+        () => tasks.map_index(orders.size, name => answer_to(name, orders[name], is_patient[name])),
+        () => {
+          if closes_after is some(ticks) and tasks.sleep(10ms * ticks + 7ms) is :woke {
+            Jobs.close()
+          }
+
+          _ = tasks.sleep(forever)
+        },
+      ),
     )
   }
 
@@ -234,13 +284,24 @@ test "however threads end, only their own requests fail, and the rest go by the 
   for name, Answer { refusal, time } in answers {
     check_slices(name, orders[name], refusal)
     arrived = start + 10ms * orders[name].arrives
-    if refusal == :withdrawn {
+    is_late = closes_after is some(ticks) and ticks < orders[name].arrives
+    if is_late or refusal == :closed {
+      expect refusal == :closed
+      expect is_late
+        or fates.any(fate => fate.ending is :canceled and fate.after < orders[name].arrives)
+    } else if refusal == :withdrawn {
       lives.push(Life { arrived, started: time, ended: time, spans: [] })
     } else {
       lives.push(life_of(name, arrived))
       expect refusal == :abandoned or time == lives[name].ended
     }
   }
+
+  // The threads that are left return together, once the pool is closed and its last request ends.
+  returns = Record.all_returns()
+  latest = (lives.map(life => life.ended) + answers.map(answer => answer.time)).max() else start
+  expect returns.all(time => lives.all(life => life.ended <= time))
+  expect returns.all(time => time <= latest and time == returns[0])
 
   for millisecond in 0..=(Clock.monotonic() - start) / 1ms {
     time = start + 1ms * millisecond
@@ -374,6 +435,7 @@ test "in any order of threads and stops, each caller gets its reply or is told"
     slices = spans_of(name).map(span => span.slice)
     expect Set.of(slices).size == slices.size
     expect Record.stop_of(name) is none or answer.refusal == :stopped
+    expect answer.refusal != :closed
   }
 
   expect answers.count(answer => answer.refusal == :stopped) <= sim.panic_count()
