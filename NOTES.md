@@ -10,8 +10,6 @@
   and none of its slices is processed. One that has started runs to its end, and its reply is dropped.
 - **May `measure`'s own jobs go beyond the table?** They do, while they're alone in the pool, since it
   has to time teams that no table allows yet. The alternative is to measure on a pool of its own.
-- **Should a closed pool keep its threads until its last request ends?** Idle ones stop at once, so a
-  long request may finish on one thread. Keeping them would end it sooner, and hold the threads longer.
 - **Should `close` fail the waiting requests of a pool that no thread serves?** They wait on, since a
   thread may still be starting. If none ever does, only their callers' deadlines end them.
 - **Should the queue have a limit?** The spec gives none, so there's none.
@@ -28,6 +26,7 @@
 5. No thread sleeps through work that it could do for me.
 6. A planned table never expects more threads, on the sample demand, than I gave it.
 7. A stopped thread fails only the request that it was on, and leaves nobody waiting for it.
+8. Closing the pool costs my request none of the helpers that the table allows it.
 
 ## Other rules
 - A free thread helps the oldest request that may gain a helper.
@@ -45,9 +44,10 @@
 - If a panic or a limit stops a caller, its request still runs. Its reply is freed as later requests
   come, after about as many as the pool was holding.
 - A request of no slices is answered at once, with no parts.
-- A closed pool refuses new requests and finishes the rest, perhaps with fewer helpers, since its
-  threads stop as soon as they're idle. Canceling a thread that serves it closes it once that thread is idle
-  or leaves its request.
+- A closed pool refuses new requests. It keeps its threads, and gives helpers by the table, until its
+  last request ends. Then every `serve` returns.
+- Canceling a thread closes the pool once that thread is idle or leaves its request. It returns as soon
+  as it's idle, and the others carry on without it.
 - A request waits, and doesn't fail, while no thread serves the pool yet.
 - At a load of n, a plan lets each request average 1/n of the threads, or of `Goal.busy`'s share of
   them. It allows no helper before 250 us unless `Goal.earliest` says so.

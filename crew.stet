@@ -15,7 +15,12 @@ pub type Crew {
   stop_bell: tasks.Notify? = none,
 }
 
-type Member { unit: tasks.UnitId, at_stop: tasks.EndWake, post: Post? = none }
+type Member {
+  unit: tasks.UnitId,
+  at_stop: tasks.EndWake,
+  post: Post? = none,
+  is_canceled: Bool = false,
+}
 
 // Where a thread is on a request, and the wake that its stop would give that request's caller.
 type Post { place: Place, at_stop: tasks.EndWake }
@@ -52,6 +57,12 @@ pub fn Crew.end_turn(edit self, thread: Thread) {
 
 pub fn Crew.place(self, thread: Thread) -> Place? {
   if @members.get(thread) is some(some(member)) { member.post?.place } else { none }
+}
+
+pub fn Crew.note_cancel(edit self, thread: Thread) { @member(thread).is_canceled = true }
+
+pub fn Crew.is_canceled(self, thread: Thread) -> Bool {
+  @members[thread] is some(member) and member.is_canceled
 }
 
 pub fn Crew.is_stopped(self, thread: Thread) -> Bool {

@@ -106,8 +106,8 @@ pub port type Pool<Job: Owned, Part: Owned> {
   // Nobody else can cost a waiting caller its reply.
   claim every method except [collect, give_up, request] { @keeps_requests(old self) }
 
-  // Only a caller closes the pool, or changes the table.
-  claim every method except [close, request] { @is_open == old @is_open }
+  // Only a caller or a cancel closes the pool, and only a caller changes the table.
+  claim every method except [close, note_cancel, request] { @is_open == old @is_open }
   claim every method except [set_table, request] { @scheduler.table == old @scheduler.table }
 
   // A request's age goes by the clock, as it was just read under the lock.
@@ -119,12 +119,16 @@ pub port type Pool<Job: Owned, Part: Owned> {
 claim never uses Sleepers.next_to_wake except [Pool.wake]
 
 // While any thread sleeps, one is on its way to each waiting request. And by the time that a helper
-// is allowed, a thread is on its way or an alarm has rung. Nobody sleeps in a closed pool.
+// is allowed, a thread is on its way or an alarm has rung. Once a closed pool is empty, one is on
+// its way too, and it wakes the rest.
 spec fn Pool.misses_no_work(self) -> Bool {
   @sleepers.is_empty()
-    or (@is_open and @sleepers.woken.size >= @scheduler.waiting and every time: MonotonicTime {
-      if @scheduler.wants_helper(time) { @sleepers.woken.size > 0 or @sleepers.has_alarm_by(time) }
-    })
+    or (@sleepers.woken.size >= max(@scheduler.waiting, Int(@is_finished()))
+      and every time: MonotonicTime {
+        if @scheduler.wants_helper(time) {
+          @sleepers.woken.size > 0 or @sleepers.has_alarm_by(time)
+        }
+      })
 }
 
 // A request that has no reply yet is waiting or running, so the last thread out gives it one.
@@ -227,19 +231,20 @@ pub fn Pool.set_table(edit self, take table: Table) uses tasks, Clock {
   @threads_to_wake(Clock.monotonic()).ring_under_lock()
 }
 
-// Refuses new requests. Those in the pool still run to their end, and each call of `serve` returns
-// as soon as it finds nothing to do.
-pub fn Pool.close(edit self) uses tasks {
+// Refuses new requests. Those in the pool still run to their end, with helpers by the table, and
+// then each call of `serve` returns.
+pub fn Pool.close(edit self) uses tasks, Clock {
   claim any Wakes.ring_under_lock(wakes) returned _ { @rings_for(old self, wakes) }
   claim not @is_open
 
   @is_open = false
-  @wake(Int.max_value(), no_alarm).ring_under_lock()
+  @threads_to_wake(Clock.monotonic()).ring_under_lock()
 }
 
-// Makes this thread one of the pool's, until the pool is closed. It calls `process(job, slice)` for
-// each slice that it's given, and should have its core to itself. A cancel closes the pool. If a
-// panic or a limit stops it, the request that it's on fails, and the pool stays open.
+// Makes this thread one of the pool's, until the pool is closed and its last request has ended. It
+// calls `process(job, slice)` for each slice that it's given, and should have its core to itself.
+// A cancel closes the pool, and this then returns as soon as it's idle. If a panic or a limit stops
+// it, the request that it's on fails, and the pool stays open.
 pub fn serve<Job: Owned, Part: Owned>(pool: port Pool<Job, Part>, process: fn(Job, Int) -> Part)
     uses tasks, Clock, Timer {
   var lookout = Lookout.new()
@@ -255,15 +260,15 @@ pub fn serve<Job: Owned, Part: Owned>(pool: port Pool<Job, Part>, process: fn(Jo
 
         // A cancel arrives only at a wait, and a busy thread has no other. Once it has arrived,
         // this mustn't yield again, since the runtime stops work that keeps ignoring one.
-        if tasks.is_canceled() or not tasks.yield_now() { pool.close() }
+        if tasks.is_canceled() or not tasks.yield_now() { pool.note_cancel(thread) }
         look_for_stops(pool, edit lookout)
         pool.hand_in(done)
       }
       :sleep(bell, alarm) => {
         tasks.cancel_on_wake(stop_bell, () => sleep(bell, alarm))
 
-        // A canceled thread can't sleep. Once the pool is closed, it isn't asked to.
-        if tasks.is_canceled() { pool.close() }
+        // A canceled thread can't sleep. Once the pool knows, it isn't asked to.
+        if tasks.is_canceled() { pool.note_cancel(thread) }
         look_for_stops(pool, edit lookout)
         pool.report(thread)
       }
@@ -408,6 +413,11 @@ internal fn Pool.enlist(edit self) -> (Thread, tasks.Notify) uses tasks {
   (thread, stop_bell) = @crew.join()
   if thread == @bells.size { @bells.push(tasks.Notify.new()) }
   (thread, stop_bell)
+}
+
+internal fn Pool.note_cancel(edit self, thread: Thread) uses Clock, tasks {
+  @crew.note_cancel(thread)
+  @close()
 }
 
 internal fn Pool.drop_stopped_threads(edit self) uses Clock, tasks {
@@ -684,7 +694,7 @@ fn Pool.order_for(
   now: MonotonicTime,
 ) -> (Order<Job, Part>, Wakes) {
   proved require batch.is_empty()
-  claim if old @is_open or (old @sleepers).is_empty() { @misses_no_work() }
+  claim @misses_no_work()
   claim identical(@requests, old @requests) and @scheduler.next_id == old @scheduler.next_id
   claim every works: List<Work<Job, Part>> {
     if (old self).agrees_with(works) { @agrees_after(result.0, works) }
@@ -695,13 +705,13 @@ fn Pool.order_for(
       @crew.begin_turn(thread, turn.place(), @request(turn.request).answered)
       (:process(@work_for(thread, turn, batch)), @threads_to_wake(now))
     }
-    none if @is_open => {
+    none if not @is_finished() and not @crew.is_canceled(thread) => {
       alarm = @sleepers.lie_down(thread, @scheduler.next_helper_time())
       (:sleep(@bells[thread], alarm), Wakes.new())
     }
     none => {
       @crew.remove(thread)
-      (:stop, Wakes.new())
+      (:stop, @threads_to_wake(now))
     }
   }
 }
@@ -718,11 +728,16 @@ fn Pool.work_for(
   Work.new(thread, turn, request.job, request.slices, batch)
 }
 
-// Call this after any change that may open a place, or bring a helper's time forward.
+// Whether the pool is closed and its last request has ended, so that it needs no threads.
+fn Pool.is_finished(self) -> Bool { not @is_open and @scheduler.load() == 0 }
+
+// Call this after any change that may open a place, bring a helper's time forward, take a thread
+// away or finish the pool.
 fn Pool.threads_to_wake(edit self, now: MonotonicTime) -> Wakes {
-  claim if @is_open { @misses_no_work() }
+  claim @misses_no_work()
 
   if @sleepers.is_empty() { return Wakes.new() }
+  if @is_finished() { return @wake(Int.max_value(), no_alarm) }
   @wake(@scheduler.openings(now), @scheduler.next_helper_time())
 }
 

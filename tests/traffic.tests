@@ -292,8 +292,9 @@ test "however threads end or the pool closes, other requests go on by the table"
     } else if refusal == :withdrawn {
       lives.push(Life { arrived, started: time, ended: time, spans: [] })
     } else {
-      lives.push(life_of(name, arrived))
-      expect refusal == :abandoned or time == lives[name].ended
+      life = life_of(name, arrived)
+      expect refusal == :abandoned or time == life.ended
+      lives.push(life)
     }
   }
 
