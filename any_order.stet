@@ -24,6 +24,7 @@ type Scene {
   works: List<LabelWork>,
 }
   claim @pool.agrees_with(@works)
+  claim @pool.knows_places(@works)
 
   // Each request is what its caller asked for, and has no part of anybody else's.
   claim @asked.size == @pool.scheduler.next_id
@@ -31,7 +32,7 @@ type Scene {
     0 <= id < @asked.size
       and @asked[id].job == request.job.value
       and @asked[id].slices == request.slices
-      and has_labels_of(request.job.value, request.done)
+      and (request.is_stopped or has_labels_of(request.job.value, request.done))
   }
   claim every work in @works { has_labels_of(work.job.value, work.batch) }
 
@@ -59,21 +60,26 @@ spec fn Pool.has_waiting_requests(self) -> Bool {
         and request.slices == terms.slices
         and request.outcome is none
         and request.done.is_empty()
+        and not request.is_stopped
     }
   }
 }
 
 // A running request has no reply yet. Each slice that it has claimed was given out once, and its
-// part has been handed in or is still with that thread.
+// part has been handed in or is still with that thread. If it was stopped, it has none to give out.
 spec fn Pool.has_running_requests(self, works: [Work<Job, Part>]) -> Bool {
   every seat in @scheduler.running {
     running = @scheduler.seats[seat]
     @requests.get(running.id) is some(request)
       and request.slices == running.slices
       and request.outcome is none
-      and every slice: Int {
-        request.done.count(slice) + times_held(works, seat, slice)
-          == Int(0 <= slice < running.claimed)
+      and if request.is_stopped {
+        running.claimed == running.slices
+      } else {
+        every slice: Int {
+          request.done.count(slice) + times_held(works, seat, slice)
+            == Int(0 <= slice < running.claimed)
+        }
       }
   }
 }
@@ -81,7 +87,7 @@ spec fn Pool.has_running_requests(self, works: [Work<Job, Part>]) -> Bool {
 // A request that has its reply has had each of its slices processed once, and no others.
 spec fn Pool.has_whole_replies(self) -> Bool {
   every _, request in @requests {
-    request.outcome is none or every slice: Int {
+    request.outcome is none or request.is_stopped or every slice: Int {
       request.done.count(slice) == Int(0 <= slice < request.slices)
     }
   }
@@ -100,6 +106,18 @@ spec fn Pool.knows_threads(self, works: [Work<Job, Part>]) -> Bool {
         and @scheduler.seats[work.turn.seat].id == work.turn.request
         and @requests.get(work.turn.request) is some(request)
         and identical(request.job, work.job)
+    }
+}
+
+// The pool has each thread down as at the place where it really is, so a stop hits the right
+// request.
+spec fn Pool.knows_places(self, works: [Work<Job, Part>]) -> Bool {
+  (every at, work in works {
+    @crew.place(work.thread) == work.turn.place()
+      and every other in 0..at { works[other].thread != work.thread }
+  })
+    and every thread: Thread {
+      @crew.place(thread) is none or any work in works { work.thread == thread }
     }
 }
 
@@ -138,11 +156,15 @@ spec fn threads_in<Job: Owned, Part: Owned>(
 
 // Whether the pool agrees with these works, and with the one that an order adds to them.
 spec fn Pool.agrees_after(self, order: Order<Job, Part>, works: [Work<Job, Part>]) -> Bool {
-  if order is :process(work) {
-    work.batch.is_empty() and @agrees_with(works + [work])
-  } else {
-    @agrees_with(works)
-  }
+  if order is :process(work) { @agrees_with_new(work, works) } else { @agrees_with(works) }
+}
+
+// No new work is on a request that was stopped.
+spec fn Pool.agrees_with_new(self, work: Work<Job, Part>, works: [Work<Job, Part>]) -> Bool {
+  work.batch.is_empty()
+    and @agrees_with(works + [work])
+    and @requests.get(work.turn.request) is some(request)
+    and not request.is_stopped
 }
 
 fn Scene.new(take table: Table) -> Scene { Scene { pool: Pool.new(table), asked: [], works: [] } }
@@ -152,6 +174,8 @@ fn Scene.set_table(edit self, take table: Table) { @pool.set_table(table) }
 fn Scene.close(edit self) { @pool.close() }
 
 fn Scene.enlist(edit self) -> Thread { @pool.enlist().0 }
+
+fn Scene.note_cancel(edit self, thread: Thread) { @pool.note_cancel(thread) }
 
 fn Scene.submit(
   edit self,
@@ -186,6 +210,11 @@ fn Scene.collect(edit self, id: RequestId, has_poll_paid: Bool?) -> List<Label>?
       and every slice, part in parts { part == (@asked[id].job, slice) }
   }
 
+  // A call fails only if its request was stopped, and only once no thread is left on it.
+  claim if fails {
+    (old @pool.requests)[id].is_stopped and every work in @works { work.turn.request != id }
+  }
+
   reply_to(try @pool.collect(id, has_poll_paid)).parts
 }
 
@@ -200,6 +229,9 @@ fn Scene.process_slice(edit self, at: Size) {
 fn Scene.next_slice(edit self, at: Size) {
   require at < @works.size and not @works[at].has_slice
 
+  // No thread is given another slice of a request that was stopped.
+  claim not (@works[at].has_slice and @pool.requests[@works[at].turn.request].is_stopped)
+
   next = @pool.next_slice(@works[at].turn) else return
   @works[at].move_to(next)
 }
@@ -208,11 +240,13 @@ fn Scene.hand_in(edit self, at: Size) {
   spec turn = (old @works)[at].turn
   spec request = (old @pool.requests)[turn.request]
 
-  // A request whose caller gave up is dropped only once each of its slices has been processed.
+  // A request whose caller gave up is dropped only once each of its slices has been processed,
+  // unless it was stopped.
   claim if not @pool.requests.has(turn.request) {
-    request.is_abandoned and every slice: Int {
-      request.done.count(slice) + turn.times_given(slice) == Int(0 <= slice < request.slices)
-    }
+    request.is_abandoned
+      and (request.is_stopped or every slice: Int {
+        request.done.count(slice) + turn.times_given(slice) == Int(0 <= slice < request.slices)
+      })
   }
 
   spec all = @works
@@ -223,9 +257,23 @@ fn Scene.hand_in(edit self, at: Size) {
 
 // A thread may be stopped anywhere. This returns the work that's lost with it.
 fn Scene.stop(edit self, thread: Thread) -> LabelWork? {
+  // It stops the request that this thread was working on, if any, and changes no other.
+  claim if result is some(work) {
+    work.thread == thread and @pool.has_stopped(work.turn.request, old @pool)
+  } else {
+    identical(@pool.requests, old @pool.requests)
+  }
+
+  at = @works.find_where(work => work.thread == thread) else {
+    @pool.drop_thread(thread).ring()
+    return none
+  }
+
+  spec all = @works
+  work = @works.remove(at)
+  proof any_work_may_be_last(@pool, all, at)
   @pool.drop_thread(thread).ring()
-  at = try @works.find_where(work => work.thread == thread)
-  @works.remove(at)
+  work
 }
 
 fn follow(take next: (Order<Int, Label>, Wakes), edit works: List<LabelWork>) {

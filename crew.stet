@@ -46,7 +46,7 @@ pub fn Crew.remove(edit self, thread: Thread) {
 // The thread itself has to call this. If it's stopped before `end_turn`, `caller` is rung, since
 // there may be no other thread to see it.
 pub fn Crew.begin_turn(edit self, thread: Thread, place: Place, caller: tasks.Notify) {
-  require @place(thread) is none
+  proved require @place(thread) is none
 
   @member(thread).post = Post { place, at_stop: caller.wake_one_at_end() }
 }
@@ -62,7 +62,7 @@ pub fn Crew.place(self, thread: Thread) -> Place? {
 pub fn Crew.note_cancel(edit self, thread: Thread) { @member(thread).is_canceled = true }
 
 pub fn Crew.is_canceled(self, thread: Thread) -> Bool {
-  @members[thread] is some(member) and member.is_canceled
+  @members.get(thread) is some(some(member)) and member.is_canceled
 }
 
 pub fn Crew.is_stopped(self, thread: Thread) -> Bool {

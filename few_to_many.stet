@@ -89,7 +89,7 @@ pub port type Pool<Job: Owned, Part: Owned> {
   polls: polling.Record = polling.Record.new(),
 }
   // No thread sleeps through work. The exceptions are helpers that the other methods call.
-  claim every method except [end_turn, order_for, wake, request] {
+  claim every method except [end_turn, stop_request, order_for, wake, request] {
     if (old self).misses_no_work() { @misses_no_work() }
   }
 
@@ -97,10 +97,37 @@ pub port type Pool<Job: Owned, Part: Owned> {
     if (old self).forgets_no_request() { @forgets_no_request() }
   }
 
-  // No method loses or repeats a slice. Those that move one to or from a thread say so in their
-  // own terms, and have steps in any_order.stet.
-  claim every method except [report, next_slice, hand_in, end_turn, order_for, request] {
-    @keeps_account(old self)
+  // No method loses or repeats a slice. Those that move one to or from a thread, or drop a thread,
+  // say so in their own terms, and have steps in any_order.stet.
+  claim every method except [
+    report,
+    next_slice,
+    hand_in,
+    end_turn,
+    order_for,
+    load,
+    drop_stopped_threads,
+    drop_thread,
+    stop_request,
+    request,
+  ] { @keeps_account(old self) and @has_same_places(old self) }
+
+  // A request is stopped only by dropping a thread, and a thread is dropped only if it was stopped.
+  claim every method except [load, drop_stopped_threads, drop_thread, stop_request, request] {
+    @stops_no_request(old self)
+  }
+
+  claim every method except [request] {
+    before Pool.drop_thread(_, thread) {
+      last Crew.is_stopped(_, asked) returned true and asked == thread
+    }
+  }
+
+  // A thread counts as canceled only once it has said so, which closes the pool.
+  claim every method except [note_cancel, request] {
+    every thread: Thread {
+      (old @crew).is_canceled(thread) or not @crew.is_canceled(thread)
+    }
   }
 
   // Nobody else can cost a waiting caller its reply.
@@ -123,13 +150,15 @@ claim never uses Sleepers.next_to_wake except [Pool.wake]
 // its way too, and it wakes the rest.
 spec fn Pool.misses_no_work(self) -> Bool {
   @sleepers.is_empty()
-    or (@sleepers.woken.size >= max(@scheduler.waiting, Int(@is_finished()))
+    or (@sleepers.woken.size >= max(@scheduler.waiting, Int(not @needs_threads()))
       and every time: MonotonicTime {
         if @scheduler.wants_helper(time) {
           @sleepers.woken.size > 0 or @sleepers.has_alarm_by(time)
         }
       })
 }
+
+spec fn Pool.needs_threads(self) -> Bool { @is_open or @scheduler.load() > 0 }
 
 // A request that has no reply yet is waiting or running, so the last thread out gives it one.
 spec fn Pool.forgets_no_request(self) -> Bool {
@@ -152,10 +181,66 @@ spec fn Pool.keeps_requests(self, before: Pool<Job, Part>) -> Bool {
   }
 }
 
+spec fn Pool.stops_no_request(self, before: Pool<Job, Part>) -> Bool {
+  every id, request in @requests {
+    not request.is_stopped or (before.requests.get(id) is some(was) and was.is_stopped)
+  }
+}
+
+spec fn Pool.has_same_places(self, before: Pool<Job, Part>) -> Bool {
+  every thread: Thread { @crew.place(thread) == before.crew.place(thread) }
+}
+
+// Whether this thread is now down as at `place`, and the others are where they were `before`.
+spec fn Pool.has_moved(self, moved: Thread, place: Place?, before: Pool<Job, Part>) -> Bool {
+  every thread: Thread {
+    @crew.place(thread) == if thread == moved { place } else { before.crew.place(thread) }
+  }
+}
+
+spec fn Order.place(self) -> Place? {
+  if self is :process(work) { work.turn.place() } else { none }
+}
+
 spec fn Pool.has_same_requests_but(self, changed: RequestId, before: Pool<Job, Part>) -> Bool {
   every id: RequestId {
     id == changed or identical(@requests.get(id), before.requests.get(id))
   }
+}
+
+// Whether the work's parts have gone to its own request, and no other's have changed since
+// `before`. A stopped request's parts don't matter, since nobody gets them.
+spec fn Pool.has_parts_of(self, work: Work<Job, Part>, before: Pool<Job, Part>) -> Bool {
+  every id, request in @requests {
+    before.requests.get(id) is some(was)
+      and request.is_same_as(was)
+      and request.is_stopped == was.is_stopped
+      and (request.is_stopped or every slice: Int {
+        every part: Part {
+          request.done.holds(slice, part)
+            == (was.done.holds(slice, part)
+              or (id == work.turn.request and work.batch.holds(slice, part)))
+        }
+      })
+  }
+}
+
+// Whether the work's request is still held, unless `before` this was its last thread and it had no
+// slice left.
+spec fn Pool.drops_only_at_end(self, work: Work<Job, Part>, before: Pool<Job, Part>) -> Bool {
+  running = before.scheduler.seats[work.turn.seat]
+  @requests.has(work.turn.request)
+    or (Int(running.has_first) + running.helpers == 1 and running.claimed == running.slices)
+}
+
+// Whether this request has been stopped since `before`, and no other has changed.
+spec fn Pool.has_stopped(self, id: RequestId, before: Pool<Job, Part>) -> Bool {
+  @has_same_requests_but(id, before)
+    and if @requests.get(id) is some(request) {
+      request.is_stopped and before.requests.get(id) is some(was) and request.is_same_as(was)
+    } else {
+      true
+    }
 }
 
 // Whether `wakes` has the bell of each thread that has been counted as on its way since `before`.
@@ -165,13 +250,20 @@ spec fn Pool.rings_for(self, before: Pool<Job, Part>, wakes: Wakes) -> Bool {
   }
 }
 
-// Whether a thread that's told to sleep is given the bell and the alarm that the pool counts on,
-// and one is told to stop only by a closed pool.
-spec fn Pool.is_recorded(self, thread: Thread, order: Order<Job, Part>) -> Bool {
+// Whether a thread that's told to sleep is given the bell and the alarm that the pool counts on. An
+// idle one is told to stop just when the pool is closed and empty, or that thread was canceled.
+spec fn Pool.is_recorded(
+  self,
+  thread: Thread,
+  order: Order<Job, Part>,
+  before: Pool<Job, Part>,
+) -> Bool {
+  may_stop = not @needs_threads() or before.crew.is_canceled(thread)
   match order {
-    :process(_) => true
-    :sleep(bell, alarm) => @bells.get(thread) == bell and @sleepers.sleeps_until(thread, alarm)
-    :stop => not @is_open
+    :process(work) => work.thread == thread
+    :sleep(bell, alarm) =>
+      not may_stop and @bells.get(thread) == bell and @sleepers.sleeps_until(thread, alarm)
+    :stop => may_stop
   }
 }
 
@@ -215,6 +307,9 @@ pub fn Pool.new(take table: Table) -> Pool<Job, Part> uses nothing {
 
 // Returns the number of requests that are waiting or running.
 pub fn Pool.load(edit self) -> Int uses tasks, Clock {
+  claim result == @scheduler.load()
+    and (Pool<Job, Part>.drop_thread called or identical(self, old self))
+
   // A stop may have left no thread or caller to notice it.
   @drop_stopped_threads()
   @scheduler.load()
@@ -235,7 +330,7 @@ pub fn Pool.set_table(edit self, take table: Table) uses tasks, Clock {
 // then each call of `serve` returns.
 pub fn Pool.close(edit self) uses tasks, Clock {
   claim any Wakes.ring_under_lock(wakes) returned _ { @rings_for(old self, wakes) }
-  claim not @is_open
+  claim not @is_open and identical(@scheduler, old @scheduler)
 
   @is_open = false
   @threads_to_wake(Clock.monotonic()).ring_under_lock()
@@ -416,11 +511,17 @@ internal fn Pool.enlist(edit self) -> (Thread, tasks.Notify) uses tasks {
 }
 
 internal fn Pool.note_cancel(edit self, thread: Thread) uses Clock, tasks {
+  claim not @is_open and every other: Thread {
+    @crew.is_canceled(other) == (other == thread or (old @crew).is_canceled(other))
+  }
+
   @crew.note_cancel(thread)
   @close()
 }
 
 internal fn Pool.drop_stopped_threads(edit self) uses Clock, tasks {
+  claim Pool<Job, Part>.drop_thread called or identical(self, old self)
+
   for thread in 0..@bells.size {
     if @crew.is_stopped(thread) { @drop_thread(thread).ring_under_lock() }
   }
@@ -429,6 +530,33 @@ internal fn Pool.drop_stopped_threads(edit self) uses Clock, tasks {
 // Forgets a thread that has been stopped, and fails the request that it was on. Another thread is
 // woken for whatever this one was counted on to do.
 fn Pool.drop_thread(edit self, thread: Thread) -> Wakes {
+  spec lost = (old @crew).place(thread)
+
+  claim @has_moved(thread, none, old self) and not @sleepers.counts_on(thread)
+  claim @rings_for(old self, result) and @scheduler.next_id == old @scheduler.next_id
+
+  // It stops the request that the thread was on, if any, and changes no other.
+  claim if lost is some(place) {
+    @has_stopped(place.request, old self)
+  } else {
+    identical(@requests, old @requests) and @keeps_account(old self)
+  }
+
+  // If that ends the request, its caller is woken.
+  claim if lost is some(place)
+      and @requests.get(place.request) is some(request)
+      and request.outcome != (old @requests)[place.request].outcome {
+    result.bells.has(request.answered)
+  }
+
+  claim every works: List<Work<Job, Part>> {
+    every work: Work<Job, Part> {
+      if lost == work.turn.place() and (old self).agrees_with(works + [work]) {
+        @agrees_with(works)
+      }
+    }
+  }
+
   now = Clock.monotonic()
   answered = if @crew.place(thread) is some(place) { @stop_request(place, now) } else { none }
   @crew.remove(thread)
@@ -440,6 +568,15 @@ fn Pool.drop_thread(edit self, thread: Thread) -> Wakes {
 
 // Returns the caller's bell, if the request has no other thread to wait for.
 fn Pool.stop_request(edit self, place: Place, now: MonotonicTime) -> tasks.Notify? {
+  claim @has_stopped(place.request, old self)
+  claim every works: List<Work<Job, Part>> {
+    every work: Work<Job, Part> {
+      if place == work.turn.place() and (old self).agrees_with(works + [work]) {
+        @agrees_with(works)
+      }
+    }
+  }
+
   @request(place.request).is_stopped = true
   run = try @scheduler.lose_thread(place)
   end_request(edit @requests, place.request, Outcome { run, ended: now })
@@ -470,6 +607,7 @@ internal fn Pool.submit(
             and request.answered == answered
             and request.done.is_empty()
             and not request.is_abandoned
+            and not request.is_stopped
         } else {
           (old @requests).get(id) is some(was) and identical(request, was)
         }
@@ -555,7 +693,9 @@ internal fn Pool.collect(edit self, id: RequestId, has_poll_paid: Bool?) -> Requ
 
 // Takes in a thread that has just started or woken.
 internal fn Pool.report(edit self, thread: Thread) -> (Order<Job, Part>, Wakes) uses Clock, tasks {
-  claim @rings_for(old self, result.1) and @is_recorded(thread, result.0)
+  require @crew.place(thread) is none
+  claim @rings_for(old self, result.1) and @is_recorded(thread, result.0, old self)
+  claim @has_moved(thread, result.0.place(), old self)
   claim identical(@requests, old @requests) and @scheduler.next_id == old @scheduler.next_id
   claim every works: List<Work<Job, Part>> {
     if (old self).agrees_with(works) { @agrees_after(result.0, works) }
@@ -585,7 +725,10 @@ internal fn Pool.next_slice(edit self, turn: Turn) -> NextSlice? uses Clock {
 // Ends a thread's turn, and gives it its next order.
 internal fn Pool.hand_in(edit self, take work: Work<Job, Part>) -> (Order<Job, Part>, Wakes)
     uses Clock, tasks {
-  claim @rings_for(old self, result.1) and @is_recorded(work.thread, result.0)
+  claim @rings_for(old self, result.1) and @is_recorded(work.thread, result.0, old self)
+  claim if (old @crew).place(work.thread) == work.turn.place() {
+    @has_moved(work.thread, result.0.place(), old self)
+  }
 
   // If this completes the request, its caller is woken too.
   claim if @requests.get(work.turn.request) is some(request)
@@ -593,18 +736,8 @@ internal fn Pool.hand_in(edit self, take work: Work<Job, Part>) -> (Order<Job, P
     result.1.bells.has(request.answered)
   }
 
-  // The work's parts go to its own request, and no other's change.
   claim @scheduler.next_id == old @scheduler.next_id
-  claim every id, request in @requests {
-    (old @requests).get(id) is some(was) and request.is_same_as(was) and every slice: Int {
-      every part: Part {
-        request.done.holds(slice, part)
-          == (was.done.holds(slice, part)
-            or (id == work.turn.request and work.batch.holds(slice, part)))
-      }
-    }
-  }
-
+  claim @has_parts_of(work, old self) and @drops_only_at_end(work, old self)
   claim every works: List<Work<Job, Part>> {
     if (old self).agrees_with(works + [work]) { @agrees_after(result.0, works) }
   }
@@ -632,10 +765,18 @@ fn Pool.end_turn(
   take work: Work<Job, Part>,
   now: MonotonicTime,
 ) -> AfterTurn<Job, Part> {
+  claim @has_parts_of(work, old self) and @drops_only_at_end(work, old self)
+  claim if @requests.get(work.turn.request) is some(request)
+      and request.outcome != (old @requests)[work.turn.request].outcome {
+    result is :is_free(_, some(bell)) and bell == request.answered
+  }
+
   claim if result is :stays(next) {
-    every works: List<Work<Job, Part>> {
-      if (old self).agrees_with(works + [work]) { @agrees_with(works + [next]) }
-    }
+    next.thread == work.thread
+      and next.turn.place() == work.turn.place()
+      and every works: List<Work<Job, Part>> {
+        if (old self).agrees_with(works + [work]) { @agrees_with_new(next, works) }
+      }
   }
 
   claim if result is :is_free(batch, _) {
@@ -676,6 +817,12 @@ fn end_request<Job: Owned, Part: Owned>(
   id: RequestId,
   outcome: Outcome,
 ) -> tasks.Notify? {
+  claim every other: RequestId {
+    other == id or identical(requests.get(other), (old requests).get(other))
+  }
+
+  claim if requests.get(id) is some(request) { request.outcome == outcome }
+
   edit request = requests[id]
   if request.is_abandoned {
     _ = requests.swap_remove(id)
@@ -693,8 +840,12 @@ fn Pool.order_for(
   take batch: Batch<Part>,
   now: MonotonicTime,
 ) -> (Order<Job, Part>, Wakes) {
-  proved require batch.is_empty()
-  claim @misses_no_work()
+  proved require batch.is_empty() and @crew.place(thread) is none
+  claim @misses_no_work() and @rings_for(old self, result.1)
+  claim @is_recorded(thread, result.0, old self) and @has_moved(thread, result.0.place(), old self)
+
+  // Whether the pool is open or closed, a thread is left idle only if there's nothing for it to do.
+  claim result.0 is :process(_) or (@scheduler.waiting == 0 and not @scheduler.wants_helper(now))
   claim identical(@requests, old @requests) and @scheduler.next_id == old @scheduler.next_id
   claim every works: List<Work<Job, Part>> {
     if (old self).agrees_with(works) { @agrees_after(result.0, works) }

@@ -486,6 +486,7 @@ fn Scene.stop_work(edit self, at: Size) -> RequestId {
 // The proofs of a Scene are about calls that return, so this shows that they do, with a reply.
 test "after any moves, each caller that waited gets its reply, unless its thread was stopped" (
   moves: List<Move>,
+  is_canceled: Bool,
 ) {
   var scene = Scene.new(Table { rows: [[0s, 0s], [0s]] }), waiting = List<RequestId>()
   var stopped = Set<RequestId>()
@@ -502,7 +503,7 @@ test "after any moves, each caller that waited gets its reply, unless its thread
     }
   }
 
-  scene.close()
+  if is_canceled { scene.note_cancel(scene.enlist()) } else { scene.close() }
   scene.report(scene.enlist())
   while not scene.works.is_empty() { scene.work(0, asks_for_more: true) }
   for id in waiting {

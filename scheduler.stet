@@ -301,6 +301,27 @@ pub fn Scheduler.leave(edit self, take turn: Turn, now: MonotonicTime) -> Exit {
 // so that nobody is given another. Returns how the request ran, if no other thread is on it.
 pub fn Scheduler.lose_thread(edit self, place: Place) -> Run? {
   require @is_under_way(place)
+  spec before = old @seats[place.seat]
+
+  // The request loses only this thread, and has no slice left to give out.
+  claim {
+    after = @seats[place.seat]
+    after.is_same_request(before)
+      and after.claimed == after.slices
+      and after.has_first == (before.has_first and place.role is :helper)
+      and after.helpers == before.helpers - Int(place.role is :helper)
+  }
+
+  // Its seat is freed only if that was its last thread, and no other request is touched.
+  claim (result is not none) == (before.threads() == 1)
+  claim @running
+    == if result is none {
+      old @running
+    } else {
+      (old @running).filter(other => other != place.seat)
+    }
+
+  claim @has_same_queue(old self) and @has_same_seats_but(place.seat, old self)
 
   edit request = @seats[place.seat]
   request.claimed = request.slices
@@ -309,6 +330,13 @@ pub fn Scheduler.lose_thread(edit self, place: Place) -> Run? {
 
 // The last thread out frees the seat, and gets the request's run.
 fn Scheduler.remove_thread(edit self, seat: Seat, role: Role) -> Run? {
+  proved require @running.has(seat)
+    and if role is :helper {
+      @seats[seat].helpers > 0
+    } else {
+      @seats[seat].claimed == @seats[seat].slices
+    }
+
   edit request = @seats[seat]
   if role is :helper { request.helpers -= 1 } else { request.has_first = false }
   if request.has_first or request.helpers > 0 { return none }
