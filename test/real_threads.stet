@@ -36,6 +36,7 @@ fn main() {
   cancel_closes_a_busy_pool()
   for callers in [1, 20] { threads_stopped_in_a_crowd(callers) }
   threads_stopped_by_a_limit()
+  for stopped in 1..=3 { helper_comes_after_a_stop_and_a_close(stopped) }
 }
 
 // Runs `body` while some threads serve the pool, and then closes it and waits for them.
@@ -292,4 +293,37 @@ fn ensure_none_ran_twice(jobs: Size, slices: Size) {
       ensure(Processed.of(id, slice) <= 1, "no slice is begun twice")
     }
   }
+}
+
+// One of three threads is stopped in its sleep, and the pool is closed before the helper is due.
+// The first slice doesn't end until that helper has come.
+fn helper_comes_after_a_stop_and_a_close(stopped: Int) {
+  with Jobs = Pool<Job, Text>.new(Table { rows: [[50ms]] }), Processed = Tally {} {
+    cores.each(4, core => if core == stopped {
+      tasks.isolated(serve_beside_a_bug) catch tasks.StopReport(_) { Processed.add(-1, 0) }
+    } else if core > 0 {
+      few_to_many.serve(Jobs, wait_for_second_slice)
+    } else {
+      while Processed.of(-1, 0) == 0 { _ = tasks.sleep(1ms) }
+      (reply, _) = tasks.all(
+        () => tasks.limit_waits(30s, () => few_to_many.call(Jobs, Job { id: 0, label: "" }, 2)),
+        () => {
+          while Processed.of(0, 0) == 0 and tasks.sleep(1ms) is :woke {}
+          Jobs.close()
+        },
+      )
+
+      ensure(reply.most_threads == 2, "a stop and a close cost a request no helper")
+    })
+  }
+}
+
+fn serve_beside_a_bug() {
+  tasks.cancel_when(
+    () => few_to_many.serve(Jobs, wait_for_second_slice),
+    () => {
+      _ = tasks.sleep(20ms)
+      panic("a neighbor has a bug, on purpose")
+    },
+  )
 }
