@@ -821,7 +821,10 @@ fn end_request<Job: Owned, Part: Owned>(
     other == id or identical(requests.get(other), (old requests).get(other))
   }
 
-  claim if requests.get(id) is some(request) { request.outcome == outcome }
+  // A stopped request keeps none of its parts.
+  claim if requests.get(id) is some(request) {
+    request.outcome == outcome and (request.done.is_empty() or not request.is_stopped)
+  }
 
   edit request = requests[id]
   if request.is_abandoned {
