@@ -69,6 +69,7 @@ proof fn only_thread<Job: Owned, Part: Owned>(
       })
   }
 
+  // This work counts as one of the seat's threads, whichever role it has.
   prove threads_in(works + [work], seat, :first) + threads_in(works + [work], seat, :helper)
     == threads_in(works, seat, :first) + threads_in(works, seat, :helper) + 1
 }

@@ -295,16 +295,19 @@ fn ensure_none_ran_twice(jobs: Size, slices: Size) {
   }
 }
 
+// The tally has this id once the thread has been stopped.
+const stop_mark = -1
+
 // One of three threads is stopped in its sleep, and the pool is closed before the helper is due.
 // The first slice doesn't end until that helper has come.
 fn helper_comes_after_a_stop_and_a_close(stopped: Int) {
   with Jobs = Pool<Job, Text>.new(Table { rows: [[50ms]] }), Processed = Tally {} {
     cores.each(4, core => if core == stopped {
-      tasks.isolated(serve_beside_a_bug) catch tasks.StopReport(_) { Processed.add(-1, 0) }
+      tasks.isolated(serve_beside_a_bug) catch tasks.StopReport(_) { Processed.add(stop_mark, 0) }
     } else if core > 0 {
       few_to_many.serve(Jobs, wait_for_second_slice)
     } else {
-      while Processed.of(-1, 0) == 0 { _ = tasks.sleep(1ms) }
+      while Processed.of(stop_mark, 0) == 0 and tasks.sleep(1ms) is :woke {}
       (reply, _) = tasks.all(
         () => tasks.limit_waits(30s, () => few_to_many.call(Jobs, Job { id: 0, label: "" }, 2)),
         () => {
