@@ -252,7 +252,18 @@ fn Scene.hand_in(edit self, at: Size) {
   spec all = @works
   work = @works.remove(at)
   proof any_work_may_be_last(@pool, all, at)
-  follow(@pool.hand_in(work), edit @works)
+
+  // Without these, the claim above takes a long search to prove.
+  prove @pool.scheduler.seats[turn.seat].slices == request.slices
+  proof only_thread(@pool, @works, work)
+
+  spec before = @pool
+  spec handed = work
+  next = @pool.hand_in(work)
+
+  // Without this step, the parts' labels take a long search to prove.
+  proof labels_stay(before, @pool, handed)
+  follow(next, edit @works)
 }
 
 // A thread may be stopped anywhere. This returns the work that's lost with it.

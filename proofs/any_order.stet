@@ -73,3 +73,17 @@ proof fn only_thread<Job: Owned, Part: Owned>(
   prove threads_in(works + [work], seat, :first) + threads_in(works + [work], seat, :helper)
     == threads_in(works, seat, :first) + threads_in(works, seat, :helper) + 1
 }
+
+// Handing in a work that has its own request's labels gives no request anybody else's.
+proof fn labels_stay(before: LabelPool, after: LabelPool, work: LabelWork) {
+  require after.has_parts_of(work, before)
+  require before.requests.has(work.turn.request)
+  require has_labels_of(before.requests[work.turn.request].job.value, work.batch)
+  require every _, was in before.requests {
+    was.is_stopped or has_labels_of(was.job.value, was.done)
+  }
+
+  claim every _, request in after.requests {
+    request.is_stopped or has_labels_of(request.job.value, request.done)
+  }
+}
