@@ -1,24 +1,11 @@
 # Notes
 
 ## Open questions about the spec
-- **When does a request's age begin?** When its first thread starts on it. Time in the queue says
-  nothing about how long a request is, and counting from the start never adds a helper sooner than
-  counting from its arrival would.
-- **What is the load?** The number of requests in the pool, waiting or running, including the one
-  that would gain the helper.
-- **What if a caller gives up?** The spec doesn't say. A request that hasn't started is withdrawn,
-  and none of its slices is processed. One that has started runs to its end, and its reply is dropped.
-- **May `measure`'s own jobs go beyond the table?** They do, while they're alone in the pool, since it
-  has to time teams that no table allows yet. The alternative is to measure on a pool of its own.
-- **Should `close` fail the waiting requests of a pool that no thread serves?** They wait on, since a
-  thread may still be starting. If none ever does, only their callers' deadlines end them.
-- **Should the queue have a limit?** The spec gives none, so there's none.
-- **May `process` call its own pool?** No: once every thread does, they all wait for good. Allowing it
-  would take a waiting thread running other requests' slices.
+None.
 
 ## Rules that must always hold
 1. My request starts on one thread, and never gains helpers beyond what the table allows for its age
-   and the load.
+   and the load. Only `measure`'s own jobs may, while they're alone in the pool.
 2. Nobody gains a helper while my new request lacks its first thread, and requests start in the
    order that they came.
 3. I get my whole reply, with each slice processed once, or a failure. No slice is ever begun twice.
@@ -29,6 +16,13 @@
 8. Closing the pool costs my request none of the helpers that the table allows it.
 
 ## Other rules
+- A request's age counts from when its first thread starts on it.
+- The load is the number of requests in the pool, waiting or running, including the one that would
+  gain the helper.
+- If a caller gives up, a request that hasn't started is withdrawn, and none of its slices is
+  processed. One that has started runs to its end, and its reply is dropped.
+- The queue has no limit.
+- `process` may not call its own pool.
 - A free thread helps the oldest request that may gain a helper.
 - If the load rises or the table changes, a helper that's no longer allowed leaves when its slice ends.
 - A lone caller starts to poll only if a thread is left asleep, and stops when a helper is due. Where
@@ -36,8 +30,9 @@
 - An idle thread polls for up to 55 us before a helper is due.
 - If a panic or a limit stops a thread that's on a request, the pool notices within 100 ms, and gives
   out no more of its slices. The call fails `stopped`, with no parts, once the request's other threads
-  have ended the slices that they're in. The pool stays open. A thread is on a request from when it's
-  given a slice until it has handed in its parts.
+  have ended the slices that they're in. `measure` passes that on. A thread is on a request from when
+  it's given a slice until it has handed in its parts.
+- A stop leaves the pool open, and a thread may serve it again any number of times without it growing.
 - A stopped request leaves the load and is freed, even if its caller had given up. If no thread is left
   either, it's freed at the next call of `serve` or `load`, since none of the pool's code runs till then.
 - A thread that's stopped in its sleep holds up neither a start nor a helper for more than 100 ms.
@@ -48,7 +43,7 @@
   last request ends. Then every `serve` returns.
 - Canceling a thread closes the pool once that thread is idle or leaves its request. It returns as soon
   as it's idle, and the others carry on without it.
-- A request waits, and doesn't fail, while no thread serves the pool yet.
+- A request waits, and doesn't fail, while no thread serves the pool, even a closed one.
 - At a load of n, a plan lets each request average 1/n of the threads, or of `Goal.busy`'s share of
   them. It allows no helper before 250 us unless `Goal.earliest` says so.
 - A helper that the plan can't afford is still allowed to a request that outlasts every sample.
