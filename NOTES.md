@@ -14,14 +14,30 @@ None.
 6. A planned table never expects more threads, on the sample demand, than I gave it.
 7. A stopped thread fails only the request that it was on, and leaves nobody waiting for it.
 8. Closing the pool costs my request none of the helpers that the table allows it.
+9. If my call fails `full` or `expired`, none of its slices was begun, and none ever will be.
+10. The pool takes no request beyond my load limit, and starts none that has reached its wait limit.
+11. My request is cut short only if I asked for that and gave up.
 
 ## Other rules
 - A request's age counts from when its first thread starts on it.
 - The load is the number of requests in the pool, waiting or running, including the one that would
   gain the helper.
 - If a caller gives up, a request that hasn't started is withdrawn, and none of its slices is
-  processed. One that has started runs to its end, and its reply is dropped.
-- The queue has no limit.
+  processed. One that has started runs to its end, and its reply is dropped, unless its call asked to
+  be cut short.
+- A request that's cut short fails `abandoned` at once, and gives out no more slices. It counts in the
+  load until those under way have ended, and is then freed.
+- The queue has no limit but the load limit and the wait limit. Each is off until it's set, and a
+  change applies only to later calls.
+- A call that would take the load above the load limit fails `full` at once, and never counts in the
+  load. A closed pool says `closed` instead.
+- A request may start only while it has waited less than the wait limit that it came with. Then it
+  leaves the load and fails `expired`, even if no thread is free or the pool is closed. Its caller
+  wakes for that within about a millisecond. A request that has started never expires.
+- A caller that gives up just as its wait limit is reached, or later, gets `expired` and not `withdrawn`.
+- If an expired request's caller is stopped or slow to wake, the request stays in the load only while
+  an earlier one is still waiting.
+- `measure` goes by both limits, and passes `full` and `expired` on. Its jobs are never cut short.
 - `process` may not call its own pool.
 - A free thread helps the oldest request that may gain a helper.
 - If the load rises or the table changes, a helper that's no longer allowed leaves when its slice ends.
@@ -34,16 +50,16 @@ None.
   it's given a slice until it has handed in its parts.
 - A stop leaves the pool open, and a thread may serve it again any number of times without it growing.
 - A stopped request leaves the load and is freed, even if its caller had given up. If no thread is left
-  either, it's freed at the next call of `serve` or `load`, since none of the pool's code runs till then.
+  either, it's freed at the next `serve`, `load` or request, since none of the pool's code runs till then.
 - A thread that's stopped in its sleep holds up neither a start nor a helper for more than 100 ms.
-- If a panic or a limit stops a caller, its request still runs. Its reply is freed as later requests
-  come, after about as many as the pool was holding.
-- A request of no slices is answered at once, with no parts.
+- If a panic or a limit stops a caller, that isn't giving up, so its request still runs in full, or
+  expires. Its reply is freed as later requests come, after about as many as the pool was holding.
+- A request of no slices is answered at once, with no parts, even by a full pool.
 - A closed pool refuses new requests. It keeps its threads, and gives helpers by the table, until its
   last request ends. Then every `serve` returns.
 - Canceling a thread closes the pool once that thread is idle or leaves its request. It returns as soon
   as it's idle, and the others carry on without it.
-- A request waits, and doesn't fail, while no thread serves the pool, even a closed one.
+- While no thread serves the pool, even a closed one, a request waits until its wait limit, if any.
 - At a load of n, a plan lets each request average 1/n of the threads, or of `Goal.busy`'s share of
   them. It allows no helper before 250 us unless `Goal.earliest` says so.
 - A helper that the plan can't afford is still allowed to a request that outlasts every sample.
