@@ -171,6 +171,8 @@ fn Scene.new(take table: Table) -> Scene { Scene { pool: Pool.new(table), asked:
 
 fn Scene.set_table(edit self, take table: Table) { @pool.set_table(table) }
 
+fn Scene.set_load_limit(edit self, limit: Load?) { @pool.set_load_limit(limit) }
+
 fn Scene.close(edit self) { @pool.close() }
 
 fn Scene.enlist(edit self) -> Thread { @pool.enlist().0 }
@@ -182,11 +184,14 @@ fn Scene.submit(
   job: Int,
   slices: SliceCount,
   allowance: Allowance = :by_table,
-) -> RequestId? {
-  claim if result is some(id) { @asked.get(id) == Asked { job, slices } }
+) -> RequestId fails Unanswered {
+  claim if succeeds { @asked.get(result) == Asked { job, slices } }
+
+  // A call that's refused leaves no trace, so none of its slices can ever be given out.
+  claim if fails { identical(self, old self) }
 
   terms = Terms { slices, allowance }
-  Receipt { id, wakes, .. } = try @pool.submit(Frozen.of(job), terms, tasks.Notify.new())
+  Receipt { id, wakes, .. } = @pool.submit(Frozen.of(job), terms, tasks.Notify.new())
   wakes.ring()
   @asked.push(Asked { job, slices })
   id

@@ -60,8 +60,9 @@ pub data Reply<Part> {
 // Why a call has no reply. If its caller is canceled or reaches a deadline, a request that hasn't
 // started is `withdrawn`, and none of its slices is processed. One that has is `abandoned`, and all
 // of them still are. A request is `stopped` if a panic or a limit stops a thread that's on it. Some
-// of its slices may then never be begun, and none is begun twice.
-pub type Unanswered = closed | withdrawn | abandoned | stopped
+// of its slices may then never be begun, and none is begun twice. A call is refused as `full`
+// at the load limit, and none of its slices is processed.
+pub type Unanswered = closed | withdrawn | abandoned | stopped | full
 
 Unanswered is Shown {
   fn text(self) -> Text {
@@ -70,6 +71,7 @@ Unanswered is Shown {
       :withdrawn => "the caller gave up before the request started"
       :abandoned => "the caller gave up after the request started"
       :stopped => "a panic or a limit stopped a thread that was on the request"
+      :full => "the pool is at its load limit"
     }
   }
 }
@@ -86,6 +88,7 @@ pub port type Pool<Job: Owned, Part: Owned> {
   // When this request comes, it's time to look for those whose callers were stopped.
   sweep_at: RequestId = 0,
   is_open: Bool = true,
+  limits: Limits = Limits {},
   polls: polling.Record = polling.Record.new(),
 }
   // No thread sleeps through work. The exceptions are helpers that the other methods call.
@@ -136,6 +139,12 @@ pub port type Pool<Job: Owned, Part: Owned> {
   // Only a caller or a cancel closes the pool, and only a caller changes the table.
   claim every method except [close, note_cancel, request] { @is_open == old @is_open }
   claim every method except [set_table, request] { @scheduler.table == old @scheduler.table }
+
+  // Only a caller changes a limit, and the load never rises beyond the one that's in force.
+  claim every method except [set_load_limit, request] { @limits.load == old @limits.load }
+  claim every method except [request] {
+    if @limits.load is some(limit) { @scheduler.load() <= max(limit, (old @scheduler).load()) }
+  }
 
   // A request's age goes by the clock, as it was just read under the lock.
   claim every method except [order_for, request] {
@@ -271,6 +280,8 @@ spec fn Pool.is_recorded(
 const poll_time = 250us
 const start_time = 25us
 
+type Limits { load: Load? = none }
+
 // A request stays until its caller collects it.
 type Request<Job: Owned, Part: Owned> {
   job: Frozen<Job>,
@@ -324,6 +335,17 @@ pub fn Pool.set_table(edit self, take table: Table) uses tasks, Clock {
 
   @scheduler.table = table
   @threads_to_wake(Clock.monotonic()).ring_under_lock()
+}
+
+pub fn Pool.load_limit(self) -> Load? uses nothing { @limits.load }
+
+// From now on, a call that would take the load above `limit` fails `full`. `none` removes the
+// limit. The requests that are in the pool stay.
+pub fn Pool.set_load_limit(edit self, limit: Load?) uses nothing {
+  claim @load_limit() == limit
+  claim identical(self, Pool { ..old self, limits: @limits })
+
+  @limits.load = limit
 }
 
 // Refuses new requests. Those in the pool still run to their end, with helpers by the table, and
@@ -423,7 +445,7 @@ fn send<Job: Owned, Part: Owned>(
   var lookout = Lookout.new()
   answered = tasks.Notify.new()
   terms = Terms { slices, allowance }
-  Receipt { id, wakes, poll_end } = pool.submit(Frozen.of(job), terms, answered) else fail :closed
+  Receipt { id, wakes, poll_end } = pool.submit(Frozen.of(job), terms, answered)
   wakes.ring()
   var has_poll_paid: Bool? = none
   if poll_end is some(end) {
@@ -587,21 +609,24 @@ internal fn Pool.submit(
   take job: Frozen<Job>,
   terms: Terms,
   answered: tasks.Notify,
-) -> Receipt? uses Clock, tasks {
-  claim (result is not none) == old @is_open
-  claim if result is some(receipt) {
-    @rings_for(old self, receipt.wakes)
+) -> Receipt fails Unanswered uses Clock, tasks {
+  claim if not old @is_open {
+    fails Unanswered.closed
+  } else if old @limits.load is some(limit) and (old @scheduler).load() + 1 > limit {
+    fails Unanswered.full
   } else {
-    identical(self, old self)
+    succeeds
   }
 
+  claim if succeeds { @rings_for(old self, result.wakes) } else { identical(self, old self) }
+
   // It adds this request under a new id, and changes no other.
-  claim if result is some(receipt) {
-    receipt.id == old @scheduler.next_id
-      and @scheduler.next_id == receipt.id + 1
-      and @scheduler.queued(receipt.id) == terms
+  claim if succeeds {
+    result.id == old @scheduler.next_id
+      and @scheduler.next_id == result.id + 1
+      and @scheduler.queued(result.id) == terms
       and every id, request in @requests {
-        if id == receipt.id {
+        if id == result.id {
           identical(request.job, job)
             and request.slices == terms.slices
             and request.answered == answered
@@ -614,7 +639,8 @@ internal fn Pool.submit(
       }
   }
 
-  if not @is_open { return none }
+  if not @is_open { fail :closed }
+  if @limits.load is some(limit) and @scheduler.load() >= limit { fail :full }
   now = Clock.monotonic()
   id = @scheduler.add(terms)
   @requests[id] = Request {

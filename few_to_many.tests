@@ -88,9 +88,7 @@ test "a reply that ends a caller's poll isn't taken for a cancel" with Naps = po
 
 // Returns how long the caller of a new request may poll.
 fn Pool.poll_time_for(edit self, take job: Job) -> Duration? {
-  receipt =
-    @submit(Frozen.of(job), Terms { slices: 1 }, tasks.Notify.new()) else panic("the pool is open")
-  Receipt { id, wakes, poll_end } = take receipt
+  Receipt { id, wakes, poll_end } = @submit(Frozen.of(job), Terms { slices: 1 }, tasks.Notify.new())
   wakes.ring()
   poll_end.map(end => end - @request(id).arrived)
 }
@@ -128,8 +126,7 @@ test "callers stop polling where replies come too late for it" with Naps = pool(
 
 test "a lone thread takes all of a request's slices in one turn" with Naps = pool([]) {
   job = Frozen.of(Nap { name: 1, slice_time: 0s })
-  receipt = Naps.submit(job, Terms { slices: 5 }, tasks.Notify.new()) else panic("the pool is open")
-  Receipt { wakes, .. } = take receipt
+  Receipt { wakes, .. } = Naps.submit(job, Terms { slices: 5 }, tasks.Notify.new())
   wakes.ring()
   (thread, _) = Naps.enlist()
   (:process(given), at_start) = Naps.report(thread) else panic("a request is waiting")
@@ -353,8 +350,7 @@ test "a stopped request is freed, whether or not its caller waits" with Naps = p
 test "a reply is dropped if its caller gives up just after it's ready" {
   var naps = pool([])
   job = Frozen.of(Nap { name: 1, slice_time: 0s })
-  receipt = naps.submit(job, Terms { slices: 1 }, tasks.Notify.new()) else panic("the pool is open")
-  Receipt { id, wakes, .. } = take receipt
+  Receipt { id, wakes, .. } = naps.submit(job, Terms { slices: 1 }, tasks.Notify.new())
   wakes.ring()
   (thread, _) = naps.enlist()
   (:process(given), at_start) = naps.report(thread) else panic("a request is waiting")
@@ -492,7 +488,8 @@ test "after any moves, each caller that waited gets its reply, unless its thread
   var stopped = Set<RequestId>()
   for job, move in moves {
     match move {
-      :submit(more) => waiting.push(scene.submit(job, 1 + 20 * more) else panic("the pool is open"))
+      :submit(more) =>
+        waiting.push(scene.submit(job, 1 + 20 * more) catch _ { panic("the pool is open") })
       :give_up(at) => if at < waiting.size { _ = scene.give_up(waiting.remove(at)) }
       :wake(more) => for _ in 0..=more { scene.report(scene.enlist()) }
       :work(at) => if at < scene.works.size { scene.work(at, asks_for_more: true) }
