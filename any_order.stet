@@ -55,9 +55,9 @@ spec fn Pool.keeps_account(self, before: Pool<Job, Part>) -> Bool {
 // Of a request that's waiting, no slice has been processed.
 spec fn Pool.has_waiting_requests(self) -> Bool {
   every id: RequestId {
-    if @scheduler.queued(id) is some(terms) {
+    if @scheduler.queued(id) is some(waiting) {
       @requests.get(id) is some(request)
-        and request.slices == terms.slices
+        and request.slices == waiting.terms.slices
         and request.outcome is none
         and request.done.is_empty()
         and not request.is_stopped

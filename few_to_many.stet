@@ -624,7 +624,7 @@ internal fn Pool.submit(
   claim if succeeds {
     result.id == old @scheduler.next_id
       and @scheduler.next_id == result.id + 1
-      and @scheduler.queued(result.id) == terms
+      and @scheduler.queued(result.id)?.terms == terms
       and every id, request in @requests {
         if id == result.id {
           identical(request.job, job)

@@ -10,6 +10,9 @@ pub type SliceCount = Size where it >= 1
 // What a request brings to the queue.
 pub data Terms { slices: SliceCount, allowance: Allowance = :by_table }
 
+// A request that's in the queue. It may start only before it `expires`.
+pub data Waiting { terms: Terms, expires: MonotonicTime? }
+
 // Where the scheduler keeps a running request. It's used again once that request completes.
 pub type Seat = Size
 
@@ -79,7 +82,7 @@ pub type Scheduler {
   pub table: Table,
   // The newest ids, up to `next_id`. A withdrawn request leaves a `none`, so that an id always
   // gives a position. The front is never one.
-  queue: Deque<Terms?> = Deque(),
+  queue: Deque<Waiting?> = Deque(),
   pub readonly waiting: Size = 0,
   pub readonly next_id: RequestId = 0,
   pub readonly seats: List<Running> = [],
@@ -108,16 +111,16 @@ pub fn Scheduler.load(self) -> Int {
   @waiting + @running.size
 }
 
-pub fn Scheduler.add(edit self, terms: Terms) -> RequestId {
+pub fn Scheduler.add(edit self, terms: Terms, expires: MonotonicTime? = none) -> RequestId {
   // It waits behind all the others, under an id that's never been used.
   claim result == old @next_id and @next_id == result + 1
   claim every id: RequestId {
-    @queued(id) == if id == result { terms } else { (old self).queued(id) }
+    @queued(id) == if id == result { Waiting { terms, expires } } else { (old self).queued(id) }
   }
 
   claim @running == old @running and @seats == old @seats and @table == old @table
 
-  @queue.push_back(terms)
+  @queue.push_back(Waiting { terms, expires })
   @waiting += 1
   @next_id += 1
   @next_id - 1
@@ -127,6 +130,20 @@ pub fn Scheduler.is_waiting(self, id: RequestId) -> Bool {
   claim result == (@queued(id) is not none)
 
   @queue.get(id - @front_id()) is some(some(_))
+}
+
+// Whether a request is waiting, and has reached its wait limit.
+pub fn Scheduler.is_overdue(self, id: RequestId, now: MonotonicTime) -> Bool {
+  claim result == (@queued(id) is some(request) and not request.may_start(now))
+
+  @queue.get(id - @front_id()) is some(some(request))
+    and request.expires is some(end)
+    and end <= now
+}
+
+// Returns the earliest request that's waiting, if it's too late for it to start.
+pub fn Scheduler.overdue_front(self, now: MonotonicTime) -> RequestId? {
+  if @is_overdue(@front_id(), now) { @front_id() } else { none }
 }
 
 // Removes a request that hasn't started, and returns whether there was one.
@@ -149,6 +166,8 @@ pub fn Scheduler.withdraw(edit self, id: RequestId) -> Bool {
 // Gives a free thread a slice. A newcomer comes first, and then the oldest request that may gain a
 // helper, since that's the one on its way to the slowest response.
 pub fn Scheduler.assign(edit self, now: MonotonicTime) -> Turn? {
+  proved require @overdue_front(now) is none
+
   // While anyone waits, the earliest of them starts, and nobody else gains a thread.
   claim if old @waiting > 0 {
     result is some(turn)
@@ -159,11 +178,14 @@ pub fn Scheduler.assign(edit self, now: MonotonicTime) -> Turn? {
       and every seat in old @running { @seats[seat] == old @seats[seat] }
   }
 
-  // Its seat has its id and its slice count, one thread at its first slice, and an age of zero.
+  // Its seat has its id and its slice count, one thread at its first slice, and an age of zero. It
+  // hadn't reached its wait limit.
   claim if old @waiting > 0 and result is some(turn) {
     request = @seats[turn.seat]
     request.id == turn.request
-      and (old self).queued(turn.request) == request.terms()
+      and (old self).queued(turn.request) is some(was)
+      and was.terms == request.terms()
+      and was.may_start(now)
       and request.has_first
       and request.helpers == 0
       and turn.slice == 0
@@ -399,8 +421,8 @@ fn Scheduler.helpers_allowed(self, request: Running, now: MonotonicTime) -> Size
 
 fn Scheduler.start_next(edit self, now: MonotonicTime) -> Turn {
   id = @front_id()
-  some(some(terms)) = @queue.pop_front() else panic("the front of the queue is a waiting request")
-  Terms { slices, allowance } = terms
+  some(some(front)) = @queue.pop_front() else panic("the front of the queue is a waiting request")
+  Terms { slices, allowance } = front.terms
   @waiting -= 1
   trim(edit @queue)
   run = Run { started: now, thread_time: 0s, most_threads: 1 }
@@ -414,14 +436,18 @@ fn Scheduler.start_next(edit self, now: MonotonicTime) -> Turn {
 fn Scheduler.front_id(self) -> RequestId { @next_id - @queue.size }
 
 // Drops the gaps that withdrawn requests have left at the front.
-fn trim(edit queue: Deque<Terms?>) {
+fn trim(edit queue: Deque<Waiting?>) {
   claim queue.count(place => place is not none) == (old queue).count(place => place is not none)
 
   while queue.first() is some(none) { queue.pop_front() }
 }
 
-// The terms of the request that has this id, if it's waiting.
-pub spec fn Scheduler.queued(self, id: RequestId) -> Terms? {
+pub spec fn Waiting.may_start(self, now: MonotonicTime) -> Bool {
+  if @expires is some(end) { now < end } else { true }
+}
+
+// The request that has this id, if it's waiting.
+pub spec fn Scheduler.queued(self, id: RequestId) -> Waiting? {
   at = id - (@next_id - @queue.size)
   if 0 <= at < @queue.size { @queue.items()[at] } else { none }
 }

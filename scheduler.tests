@@ -105,10 +105,22 @@ test "a first thread that asks to leave too soon is given the next slice" {
     == Run { started: at(0s), thread_time: 5ms, most_threads: 1 }
 }
 
+test "a request is overdue from its wait limit on, unless it has started" {
+  var scheduler = Scheduler.new(Table { rows: [] })
+  first = scheduler.add(Terms { slices: 1 }, expires: at(9ms))
+  second = scheduler.add(Terms { slices: 1 }, expires: at(5ms))
+  expect not scheduler.is_overdue(second, at(4999us)) and scheduler.is_overdue(second, at(5ms))
+  expect scheduler.overdue_front(at(5ms)) is none
+  expect scheduler.assign_for_good(8999us)?.request == first
+  expect not scheduler.is_overdue(first, at(1s)) and scheduler.overdue_front(at(1s)) == second
+}
+
 // The plain version, written from the spec. It keeps every request for good, and counts everything
 // afresh from the turns that threads hold. Its helpers leave after every slice.
 type PlainRequest {
   slices: Size,
+  arrived: MonotonicTime,
+  wait_limit: Duration?,
   seat: Seat = 0,
   started: MonotonicTime? = none,
   claimed: Size = 0,
@@ -120,6 +132,10 @@ type PlainRequest {
 type Plain { rows: List<List<Duration>>, requests: List<PlainRequest> = [], held: List<Seen> = [] }
 
 fn PlainRequest.is_waiting(self) -> Bool { @started is none and not @is_withdrawn }
+
+fn PlainRequest.has_waited_too_long(self, now: MonotonicTime) -> Bool {
+  @is_waiting() and @wait_limit is some(limit) and now - @arrived >= limit
+}
 
 // A stopped request ends with the slices that it had given out.
 fn PlainRequest.slices_to_run(self) -> Size {
@@ -172,7 +188,7 @@ fn Plain.assign(edit self, now: MonotonicTime, seat: Seat) -> Seen? {
 type Small = Int where 0 <= it <= 5
 
 type Step =
-  | add(Small)
+  | add(Small, Small?)
   | withdraw(Small)
   | assign
   | finish(Small)
@@ -191,9 +207,11 @@ fn compare(rows: [List<Small>], steps: [Step]) {
   var turns = List<Turn>()
   for step in steps {
     match step {
-      :add(more) => {
-        expect scheduler.add(Terms { slices: more + 1 }) == plain.requests.size
-        plain.requests.push(PlainRequest { slices: more + 1 })
+      :add(more, patience) => {
+        wait_limit = patience.map(ticks => 1ms * (ticks + 1))
+        expires = wait_limit.map(limit => now + limit)
+        expect scheduler.add(Terms { slices: more + 1 }, expires) == plain.requests.size
+        plain.requests.push(PlainRequest { slices: more + 1, arrived: now, wait_limit })
       }
       :withdraw(back) => {
         id = plain.requests.size - back
@@ -202,12 +220,15 @@ fn compare(rows: [List<Small>], steps: [Step]) {
         expect scheduler.withdraw(id) == can_withdraw
         if can_withdraw { plain.requests[id].is_withdrawn = true }
       }
-      :assign => match scheduler.assign(now) {
-        some(turn) => {
-          expect turn.seen() == plain.assign(now, turn.seat)
-          turns.push(turn)
+      :assign => {
+        compare_expiry(edit scheduler, edit plain, now)
+        match scheduler.assign(now) {
+          some(turn) => {
+            expect turn.seen() == plain.assign(now, turn.seat)
+            turns.push(turn)
+          }
+          none => expect plain.assign(now, 0) is none
         }
-        none => expect plain.assign(now, 0) is none
       }
       :finish(pick) => if not plain.held.is_empty() {
         compare_finish(edit scheduler, edit turns, edit plain, pick % plain.held.size, now)
@@ -231,6 +252,21 @@ fn compare(rows: [List<Small>], steps: [Step]) {
   }
 
   for turn in take turns { _ = turn.forget() }
+}
+
+// Removes the requests that a free thread would come to too late.
+fn compare_expiry(edit scheduler: Scheduler, edit plain: Plain, now: MonotonicTime) {
+  for id in 0..plain.requests.size {
+    expect scheduler.is_overdue(id, now) == plain.requests[id].has_waited_too_long(now)
+  }
+
+  while plain.requests.find_where(request => request.is_waiting()) is some(id)
+      and plain.requests[id].has_waited_too_long(now) {
+    expect scheduler.overdue_front(now) == id and scheduler.withdraw(id)
+    plain.requests[id].is_withdrawn = true
+  }
+
+  expect scheduler.overdue_front(now) is none
 }
 
 fn compare_finish(
@@ -284,7 +320,8 @@ test "it agrees with the plain version" (rows: List<List<Small>>, steps: List<St
 test "it agrees with the plain version on a long, steady run" (seed: u8) {
   var rng = random.new(seed)
   steps = List<Step>.filled_by(400, _ => match rng.below(21) {
-    0..=1 => :add(rng.below(6))
+    0 => :add(rng.below(6), none)
+    1 => :add(rng.below(6), rng.below(6))
     2 => :withdraw(rng.below(6))
     3..=9 => :assign
     10..=15 => :finish(rng.below(6))
