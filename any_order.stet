@@ -173,6 +173,8 @@ fn Scene.set_table(edit self, take table: Table) { @pool.set_table(table) }
 
 fn Scene.set_load_limit(edit self, limit: Load?) { @pool.set_load_limit(limit) }
 
+fn Scene.set_wait_limit(edit self, limit: WaitLimit?) { @pool.set_wait_limit(limit) }
+
 fn Scene.close(edit self) { @pool.close() }
 
 fn Scene.enlist(edit self) -> Thread { @pool.enlist().0 }
@@ -196,6 +198,8 @@ fn Scene.submit(
   @asked.push(Asked { job, slices })
   id
 }
+
+fn Scene.expire_if_overdue(edit self, id: RequestId) { @pool.expire_if_overdue(id) }
 
 fn Scene.give_up(edit self, id: RequestId) -> Unanswered {
   // No slice of a withdrawn request was ever given out, and it's gone, so none will be.

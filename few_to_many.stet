@@ -37,6 +37,7 @@ pub type Demand = planner.Demand
 pub type Goal = planner.Goal
 pub type Share = planner.Share
 pub type BadDemand = planner.BadDemand
+pub type WaitLimit = Duration where it > 0s
 
 // Builds the table that keeps the slowest of the sampled requests shortest, at each load.
 pub fn plan(demand: Demand, threads: ThreadCount, goal: Goal = Goal {}) -> Table fails BadDemand
@@ -60,9 +61,9 @@ pub data Reply<Part> {
 // Why a call has no reply. If its caller is canceled or reaches a deadline, a request that hasn't
 // started is `withdrawn`, and none of its slices is processed. One that has is `abandoned`, and all
 // of them still are. A request is `stopped` if a panic or a limit stops a thread that's on it. Some
-// of its slices may then never be begun, and none is begun twice. A call is refused as `full`
-// at the load limit, and none of its slices is processed.
-pub type Unanswered = closed | withdrawn | abandoned | stopped | full
+// of its slices may then never be begun, and none is begun twice. A call fails `full` at the load
+// limit, and `expired` at the wait limit. None of its slices is then ever begun.
+pub type Unanswered = closed | withdrawn | abandoned | stopped | full | expired
 
 Unanswered is Shown {
   fn text(self) -> Text {
@@ -72,6 +73,7 @@ Unanswered is Shown {
       :abandoned => "the caller gave up after the request started"
       :stopped => "a panic or a limit stopped a thread that was on the request"
       :full => "the pool is at its load limit"
+      :expired => "the request reached its wait limit before it started"
     }
   }
 }
@@ -141,6 +143,7 @@ pub port type Pool<Job: Owned, Part: Owned> {
   claim every method except [set_table, request] { @scheduler.table == old @scheduler.table }
 
   // Only a caller changes a limit, and the load never rises beyond the one that's in force.
+  claim every method except [set_wait_limit, request] { @limits.wait == old @limits.wait }
   claim every method except [set_load_limit, request] { @limits.load == old @limits.load }
   claim every method except [request] {
     if @limits.load is some(limit) { @scheduler.load() <= max(limit, (old @scheduler).load()) }
@@ -280,7 +283,7 @@ spec fn Pool.is_recorded(
 const poll_time = 250us
 const start_time = 25us
 
-type Limits { load: Load? = none }
+type Limits { load: Load? = none, wait: WaitLimit? = none }
 
 // A request stays until its caller collects it.
 type Request<Job: Owned, Part: Owned> {
@@ -299,7 +302,8 @@ spec fn Request.is_same_as(self, other: Request<Job, Part>) -> Bool {
   identical(@job, other.job) and @slices == other.slices and @answered == other.answered
 }
 
-type Outcome { run: Run, ended: MonotonicTime }
+// A request that ran has the time at which it ended.
+type Outcome = ran(Run, MonotonicTime) | expired
 
 // What the pool tells a thread to do next.
 type Order<Job: Owned, Part: Owned> =
@@ -307,8 +311,9 @@ type Order<Job: Owned, Part: Owned> =
   | sleep(tasks.Notify, MonotonicTime)
   | stop
 
-// What a caller gets for its request. It may poll for the reply until `poll_end`.
-type Receipt { id: RequestId, wakes: Wakes, poll_end: MonotonicTime? }
+// What a caller gets for its request. It may poll for the reply until `poll_end`. It has to wake
+// when the request `expires`, since there may be no thread free to notice that.
+type Receipt { id: RequestId, wakes: Wakes, poll_end: MonotonicTime?, expires: MonotonicTime? }
 
 pub fn Pool.new(take table: Table) -> Pool<Job, Part> uses nothing {
   claim result.misses_no_work() and result.forgets_no_request()
@@ -346,6 +351,17 @@ pub fn Pool.set_load_limit(edit self, limit: Load?) uses nothing {
   claim identical(self, Pool { ..old self, limits: @limits })
 
   @limits.load = limit
+}
+
+pub fn Pool.wait_limit(self) -> WaitLimit? uses nothing { @limits.wait }
+
+// A request that comes from now on fails `expired` if it has waited this long for its first thread.
+// `none` removes the limit. The requests that are in the pool keep the one that they came with.
+pub fn Pool.set_wait_limit(edit self, limit: WaitLimit?) uses nothing {
+  claim @wait_limit() == limit
+  claim identical(self, Pool { ..old self, limits: @limits })
+
+  @limits.wait = limit
 }
 
 // Refuses new requests. Those in the pool still run to their end, with helpers by the table, and
@@ -445,39 +461,50 @@ fn send<Job: Owned, Part: Owned>(
   var lookout = Lookout.new()
   answered = tasks.Notify.new()
   terms = Terms { slices, allowance }
-  Receipt { id, wakes, poll_end } = pool.submit(Frozen.of(job), terms, answered)
+  Receipt { id, wakes, poll_end, expires } = pool.submit(Frozen.of(job), terms, answered)
   wakes.ring()
-  var has_poll_paid: Bool? = none
+  var has_poll_paid: Bool? = none, alarm = expires
   if poll_end is some(end) {
-    has_poll_paid = poll_for_reply(pool, id, answered, end)
+    has_poll_paid = poll_for_reply(pool, id, answered, end, alarm)
   } else {
-    _ = answered.wait()
+    wait_for(answered, alarm)
   }
 
-  while not tasks.is_canceled() {
+  loop {
+    // The request has started by its wait limit, or it never will, so one look is enough.
+    if alarm is some(time) and time <= Clock.monotonic() {
+      pool.expire_if_overdue(id)
+      alarm = none
+    }
+
+    if tasks.is_canceled() { fail pool.give_up(id) }
     look_for_stops(pool, edit lookout)
     match take pool.collect(id, has_poll_paid.take()) {
       some(request) => return reply_to(request)
-      none => _ = answered.wait()
+      none => wait_for(answered, alarm)
     }
   }
-
-  fail pool.give_up(id)
 }
 
-// Waits for `answered`, and returns whether it came while this was still polling.
+// A Timer would be more exact, but every function that calls `call` would then use that port.
+fn wait_for(answered: tasks.Notify, alarm: MonotonicTime?) {
+  _ = answered.wait(if alarm is some(time) { time - Clock.monotonic() } else { forever })
+}
+
+// Waits for `answered` or the alarm, and returns whether it was answered while still polling.
 fn poll_for_reply<Job: Owned, Part: Owned>(
   pool: port Pool<Job, Part>,
   id: RequestId,
   answered: tasks.Notify,
   end: MonotonicTime,
+  alarm: MonotonicTime?,
 ) -> Bool {
   tasks.cancel_on_wake(answered, () => {
     if polling.poll_until(min(Clock.monotonic() + start_time, end)) { return true }
 
     // If the request hasn't started, its thread may be waiting for this very core.
     if pool.has_started(id) and polling.poll_until(end) { return true }
-    _ = answered.wait()
+    wait_for(answered, alarm)
     false
   })
 }
@@ -501,7 +528,8 @@ pub fn measure<Job: Owned + Copy, Part: Owned>(
 fn reply_to<Job: Owned, Part: Owned>(take request: Request<Job, Part>) -> Reply<Part>
     fails Unanswered {
   if request.is_stopped { fail :stopped }
-  Outcome { run, ended } = copy request.outcome else panic("only an ended request is collected")
+  outcome = copy request.outcome else panic("only an ended request is collected")
+  :ran(run, ended) = outcome else fail :expired
   Reply {
     parts: (take request.done).into_parts(request.slices),
     queue_time: run.started - request.arrived,
@@ -601,7 +629,7 @@ fn Pool.stop_request(edit self, place: Place, now: MonotonicTime) -> tasks.Notif
 
   @request(place.request).is_stopped = true
   run = try @scheduler.lose_thread(place)
-  end_request(edit @requests, place.request, Outcome { run, ended: now })
+  end_request(edit @requests, place.request, :ran(run, now))
 }
 
 internal fn Pool.submit(
@@ -642,7 +670,8 @@ internal fn Pool.submit(
   if not @is_open { fail :closed }
   if @limits.load is some(limit) and @scheduler.load() >= limit { fail :full }
   now = Clock.monotonic()
-  id = @scheduler.add(terms)
+  expires = @limits.wait.map(limit => now + limit)
+  id = @scheduler.add(terms, expires)
   @requests[id] = Request {
     job,
     slices: terms.slices,
@@ -654,7 +683,7 @@ internal fn Pool.submit(
 
   if id >= @sweep_at { @sweep() }
   wakes = @threads_to_wake(now)
-  Receipt { id, wakes, poll_end: @poll_end(terms.allowance, now) }
+  Receipt { id, wakes, poll_end: @poll_end(terms.allowance, now), expires }
 }
 
 // A caller polls only if its request is alone and a thread sleeps on, so that there's a core to
@@ -689,8 +718,32 @@ fn Pool.sweep(edit self) {
 // A claim can't name the calls of std's tasks, so they go through this one.
 fn has_ended(caller: tasks.UnitId) -> Bool { caller.has_ended() }
 
+internal fn Pool.expire_if_overdue(edit self, id: RequestId) uses Clock, tasks {
+  if @scheduler.is_overdue(id, Clock.monotonic()) { @expire(id) }
+}
+
+// Expires the requests that a free thread would come to too late.
+fn Pool.expire_front(edit self, now: MonotonicTime) {
+  while @scheduler.overdue_front(now) is some(id) { @expire(id) }
+}
+
+// As with a withdrawal, no thread needs waking. The caller has an alarm of its own.
+fn Pool.expire(edit self, id: RequestId) {
+  _ = @scheduler.withdraw(id)
+  edit request = @request(id)
+  if has_ended(request.caller) { _ = @requests.swap_remove(id) } else { request.outcome = :expired }
+}
+
 internal fn Pool.give_up(edit self, id: RequestId) -> Unanswered uses nothing {
-  claim result == if (old @scheduler).is_waiting(id) { :withdrawn } else { :abandoned }
+  claim result
+    == if (old @scheduler).is_waiting(id) {
+      :withdrawn
+    } else if (old @requests)[id].outcome == :expired {
+      :expired
+    } else {
+      :abandoned
+    }
+
   claim @has_same_requests_but(id, old self)
 
   if @scheduler.withdraw(id) {
@@ -700,7 +753,11 @@ internal fn Pool.give_up(edit self, id: RequestId) -> Unanswered uses nothing {
     return :withdrawn
   }
 
-  if @collect(id, none) is none { @request(id).is_abandoned = true }
+  if @collect(id, none) is some(ended) {
+    return if ended.outcome is some(:expired) { :expired } else { :abandoned }
+  }
+
+  @request(id).is_abandoned = true
   :abandoned
 }
 
@@ -731,8 +788,10 @@ internal fn Pool.report(edit self, thread: Thread) -> (Order<Job, Part>, Wakes) 
   claim not @sleepers.woken.has(thread)
   claim result.0 is :sleep(_, _) or not @sleepers.counts_on(thread)
 
+  now = Clock.monotonic()
+  @expire_front(now)
   @sleepers.get_up(thread)
-  @order_for(thread, Batch.new(), Clock.monotonic())
+  @order_for(thread, Batch.new(), now)
 }
 
 // This opens no place for another thread, so there's nobody to wake. It takes only the turn, since
@@ -774,6 +833,7 @@ internal fn Pool.hand_in(edit self, take work: Work<Job, Part>) -> (Order<Job, P
     :stays(next) => (:process(next), Wakes.new())
     :is_free(batch, answered) => {
       @crew.end_turn(thread)
+      @expire_front(now)
       var next = @order_for(thread, batch, now)
       if answered is some(bell) { next.1.add(bell) }
       next
@@ -833,7 +893,7 @@ fn Pool.end_turn(
   match take @scheduler.leave(turn, now) {
     :continues(next) => :stays(@work_for(thread, next, batch))
     :leaves => :is_free(batch, none)
-    :completes(run) => :is_free(batch, end_request(edit @requests, id, Outcome { run, ended: now }))
+    :completes(run) => :is_free(batch, end_request(edit @requests, id, :ran(run, now)))
   }
 }
 
@@ -870,6 +930,7 @@ fn Pool.order_for(
   now: MonotonicTime,
 ) -> (Order<Job, Part>, Wakes) {
   proved require batch.is_empty() and @crew.place(thread) is none
+  proved require @scheduler.overdue_front(now) is none
   claim @misses_no_work() and @rings_for(old self, result.1)
   claim @is_recorded(thread, result.0, old self) and @has_moved(thread, result.0.place(), old self)
 

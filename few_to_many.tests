@@ -88,7 +88,8 @@ test "a reply that ends a caller's poll isn't taken for a cancel" with Naps = po
 
 // Returns how long the caller of a new request may poll.
 fn Pool.poll_time_for(edit self, take job: Job) -> Duration? {
-  Receipt { id, wakes, poll_end } = @submit(Frozen.of(job), Terms { slices: 1 }, tasks.Notify.new())
+  Receipt { id, wakes, poll_end, .. } =
+    @submit(Frozen.of(job), Terms { slices: 1 }, tasks.Notify.new())
   wakes.ring()
   poll_end.map(end => end - @request(id).arrived)
 }

@@ -1,9 +1,9 @@
 // What callers get from a pool that has limits. Times count from the start of a test.
 
-import few_to_many { Ages, Pool, Table, Unanswered, call, measure }
+import few_to_many { Ages, Pool, Table, Unanswered, WaitLimit, call, measure }
 import sim
 import tasks
-import ./serving { run }
+import ./serving { run, stop_after }
 
 // Each slice sleeps for `slice_time`, and returns its own number.
 data Job { name: Char, slice_time: Duration }
@@ -123,6 +123,122 @@ test "with no limit, the same calls are answered and do cost one" with Jobs = po
     == [:replied(120ms, 0ms), :replied(30ms, 5ms), :replied(70ms, 5ms)]
 }
 
+fn load_at(time: Duration) -> Int {
+  sleep_until(time)
+  Jobs.load()
+}
+
+test "a request fails once it has waited for the wait limit" with Jobs = pool([]) {
+  Jobs.set_wait_limit(50ms)
+  calls = [
+    Call { name: 'A', comes: 0ms, slice_time: 100ms },
+    Call { name: 'B', comes: 10ms },
+    Call { name: 'C', comes: 50ms },
+    Call { name: 'D', comes: 65ms },
+  ]
+
+  expect answers(1, calls, () => { expect load_at(70ms) == 3 }) == [
+    :replied(100ms, 0ms),
+    :failed(60ms, :expired),
+    :failed(100ms, :expired),
+    :replied(110ms, 35ms),
+  ]
+}
+
+test "a change of limits applies only to later calls" with Jobs = pool([]) {
+  calls = [
+    Call { name: 'A', comes: 0ms, slice_time: 100ms },
+    Call { name: 'B', comes: 10ms },
+    Call { name: 'C', comes: 20ms },
+    Call { name: 'D', comes: 40ms },
+    Call { name: 'E', comes: 60ms },
+  ]
+
+  told = answers(1, calls, () => {
+    sleep_until(30ms)
+    expect Jobs.load_limit() is none and Jobs.wait_limit() is none
+    Jobs.set_load_limit(1)
+    Jobs.set_wait_limit(5ms)
+    expect Jobs.load_limit() == 1 and Jobs.wait_limit() == 5ms
+    sleep_until(50ms)
+    Jobs.set_load_limit(none)
+    expect Jobs.load_limit() is none and Jobs.wait_limit() == 5ms
+  })
+
+  expect told == [
+    :replied(100ms, 0ms),
+    :replied(110ms, 90ms),
+    :replied(120ms, 90ms),
+    :failed(40ms, :full),
+    :failed(65ms, :expired),
+  ]
+}
+
+test "a request keeps its wait limit when that's raised or removed" with Jobs = pool([]) {
+  Jobs.set_wait_limit(50ms)
+  calls = [
+    Call { name: 'A', comes: 0ms, slice_time: 100ms },
+    Call { name: 'B', comes: 10ms },
+    Call { name: 'C', comes: 30ms },
+  ]
+
+  later: WaitLimit? = each(none, some(1s), some(forever))
+  told = answers(1, calls, () => {
+    sleep_until(20ms)
+    Jobs.set_wait_limit(later)
+  })
+
+  expect told == [:replied(100ms, 0ms), :failed(60ms, :expired), :replied(110ms, 70ms)]
+}
+
+test "a request expires in a closed pool that no thread serves" with Jobs = pool([]) {
+  Jobs.set_wait_limit(50ms)
+  told = answers(0, [Call { name: 'A', comes: 0ms }], () => {
+    sleep_until(10ms)
+    Jobs.close()
+  })
+
+  expect told == [:failed(50ms, :expired)]
+}
+
+test "a request whose caller was stopped doesn't start late" with Jobs = pool([]) {
+  sim.allow_panics(1)
+  Jobs.set_wait_limit(50ms)
+  told = answers(1, [Call { name: 'A', comes: 0ms, slice_time: 100ms }], () => {
+    expect stop_after(20ms, () => { _ = ask(Call { name: 'B', comes: 10ms }) })
+    expect load_at(30ms) == 2 and load_at(101ms) == 0
+  })
+
+  expect told == [:replied(100ms, 0ms)] and Begun.of('B').is_empty()
+}
+
+test "only a caller that gives up before its wait limit gets withdrawn" with Jobs = pool([]) {
+  Jobs.set_wait_limit(50ms)
+  (gives_up, expected) = each(
+    (59ms, Answer.failed(59ms, :withdrawn)),
+    (60ms, Answer.failed(60ms, :expired)),
+    (61ms, Answer.failed(60ms, :expired)),
+  )
+
+  calls = [
+    Call { name: 'A', comes: 0ms, slice_time: each(60ms, 100ms) },
+    Call { name: 'B', comes: 10ms, gives_up },
+  ]
+
+  expect answers(1, calls, () => {})[1] == expected
+}
+
+test "a request that has started never expires, though its caller polled" with Jobs = pool([]) {
+  Jobs.set_wait_limit(each(1us, 5ms))
+  calls = [
+    Call { name: 'A', comes: 10ms, slices: 3 },
+    Call { name: 'B', comes: 100ms, slices: 3, gives_up: 115ms },
+  ]
+
+  expect answers(2, calls, () => {}) == [:replied(40ms, 0ms), :failed(115ms, :abandoned)]
+  expect Begun.of('B') == numbers(3)
+}
+
 // Returns why a measurement that begins at 10 ms failed, while the only thread is busy until 100
 // ms.
 fn refusal_of_measure() -> Unanswered? {
@@ -151,6 +267,11 @@ fn refusal_of_measure() -> Unanswered? {
 test "measure goes by the load limit" with Jobs = pool([]) {
   Jobs.set_load_limit(1)
   expect refusal_of_measure() == :full and Begun.of('M').is_empty()
+}
+
+test "measure goes by the wait limit" with Jobs = pool([]) {
+  Jobs.set_wait_limit(50ms)
+  expect refusal_of_measure() == :expired and Begun.of('M').is_empty()
 }
 
 test "a load limit of 1 leaves room for measure's own jobs" with Jobs = pool([]) {
