@@ -193,13 +193,16 @@ fn Scene.submit(
   claim if fails { identical(self, old self) }
 
   terms = Terms { slices, allowance }
-  Receipt { id, wakes, .. } = @pool.submit(Frozen.of(job), terms, tasks.Notify.new())
+  Receipt { id, wakes, .. } =
+    @pool.admit(Frozen.of(job), terms, tasks.Notify.new(), Clock.monotonic())
   wakes.ring()
   @asked.push(Asked { job, slices })
   id
 }
 
 fn Scene.expire_if_overdue(edit self, id: RequestId) { @pool.expire_if_overdue(id) }
+
+fn Scene.expire_front(edit self) { @pool.expire_front(Clock.monotonic()) }
 
 fn Scene.give_up(edit self, id: RequestId) -> Unanswered {
   // No slice of a withdrawn request was ever given out, and it's gone, so none will be.

@@ -74,9 +74,12 @@ fn Crew.member(self, thread: Thread) -> edit Member {
 }
 
 // Says, without the pool's lock, when it's worth looking for stopped threads.
-pub type Lookout { stops_seen: Int }
+pub type Lookout { stops_seen: Int? }
 
 pub fn Lookout.new() -> Lookout { Lookout { stops_seen: tasks.end_wake_count() } }
+
+// This one uses no port until it's first asked, and so has news then.
+pub fn Lookout.blank() -> Lookout { Lookout { stops_seen: none } }
 
 // Whether a thread may have been stopped since the last call.
 pub fn Lookout.has_news(edit self) -> Bool {

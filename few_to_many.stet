@@ -91,6 +91,7 @@ pub port type Pool<Job: Owned, Part: Owned> {
   sweep_at: RequestId = 0,
   is_open: Bool = true,
   limits: Limits = Limits {},
+  lookout: Lookout = Lookout.blank(),
   polls: polling.Record = polling.Record.new(),
 }
   // No thread sleeps through work. The exceptions are helpers that the other methods call.
@@ -328,6 +329,7 @@ pub fn Pool.load(edit self) -> Int uses tasks, Clock {
 
   // A stop may have left no thread or caller to notice it.
   @drop_stopped_threads()
+  @expire_front(Clock.monotonic())
   @scheduler.load()
 }
 
@@ -638,6 +640,20 @@ internal fn Pool.submit(
   terms: Terms,
   answered: tasks.Notify,
 ) -> Receipt fails Unanswered uses Clock, tasks {
+  // A request that's over mustn't fill the pool, even if nobody else has noticed yet.
+  if @lookout.has_news() { @drop_stopped_threads() }
+  now = Clock.monotonic()
+  @expire_front(now)
+  @admit(job, terms, answered, now)
+}
+
+fn Pool.admit(
+  edit self,
+  take job: Frozen<Job>,
+  terms: Terms,
+  answered: tasks.Notify,
+  now: MonotonicTime,
+) -> Receipt fails Unanswered {
   claim if not old @is_open {
     fails Unanswered.closed
   } else if old @limits.load is some(limit) and (old @scheduler).load() + 1 > limit {
@@ -669,7 +685,6 @@ internal fn Pool.submit(
 
   if not @is_open { fail :closed }
   if @limits.load is some(limit) and @scheduler.load() >= limit { fail :full }
-  now = Clock.monotonic()
   expires = @limits.wait.map(limit => now + limit)
   id = @scheduler.add(terms, expires)
   @requests[id] = Request {

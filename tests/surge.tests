@@ -1,9 +1,9 @@
 // What callers get from a pool that has limits. Times count from the start of a test.
 
-import few_to_many { Ages, Pool, Table, Unanswered, WaitLimit, call, measure }
+import few_to_many { Ages, Pool, Table, Unanswered, WaitLimit, call, measure, serve }
 import sim
 import tasks
-import ./serving { run, stop_after }
+import ./serving { run, run_each, stop_after }
 
 // Each slice sleeps for `slice_time`, and returns its own number.
 data Job { name: Char, slice_time: Duration }
@@ -237,6 +237,51 @@ test "a request that has started never expires, though its caller polled" with J
 
   expect answers(2, calls, () => {}) == [:replied(40ms, 0ms), :failed(115ms, :abandoned)]
   expect Begun.of('B') == numbers(3)
+}
+
+test "a call that comes just as another expires gets its place" with Jobs = pool([]) {
+  Jobs.set_load_limit(2)
+  Jobs.set_wait_limit(50ms)
+  calls = [
+    Call { name: 'A', comes: 0ms, slice_time: 100ms },
+    Call { name: 'B', comes: 10ms },
+    Call { name: 'C', comes: 60ms },
+  ]
+
+  expect answers(1, calls, () => {})
+    == [:replied(100ms, 0ms), :failed(60ms, :expired), :replied(110ms, 40ms)]
+}
+
+test "a request is out of the load at its wait limit, even if its caller doesn't wake"
+    with Jobs = pool([]) {
+  sim.set_max_delay(0ms)
+  sim.allow_panics(1)
+  Jobs.set_wait_limit(50ms)
+  expect stop_after(20ms, () => { _ = ask(Call { name: 'A', comes: 10ms }) })
+  expect load_at(59ms) == 1 and load_at(60ms) == 0
+}
+
+test "a stopped request that nobody has noticed doesn't fill the pool" with Jobs = pool([]) {
+  sim.set_max_delay(0ms)
+  sim.allow_panics(1)
+  Jobs.set_load_limit(1)
+  calls = [
+    Call { name: 'A', comes: 0ms, slice_time: 100ms, gives_up: 10ms },
+    Call { name: 'B', comes: 200ms },
+  ]
+
+  told = run_each(
+    Jobs,
+    1,
+    _ => {
+      expect stop_after(50ms, () => serve(Jobs, process))
+      sleep_until(300ms)
+      serve(Jobs, process)
+    },
+    () => tasks.map(calls, ask),
+  )
+
+  expect told == [:failed(10ms, :abandoned), :replied(310ms, 100ms)]
 }
 
 // Returns why a measurement that begins at 10 ms failed, while the only thread is busy until 100
