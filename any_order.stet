@@ -14,7 +14,7 @@ type LabelWork = Work<Int, Label>
 
 fn label(job: Int, slice: Int) -> Label { (job, slice) }
 
-type Asked { job: Int, slices: SliceCount }
+type Asked { job: Int, slices: SliceCount, cut_short: Bool }
 
 type Scene {
   pool: LabelPool,
@@ -32,6 +32,7 @@ type Scene {
     0 <= id < @asked.size
       and @asked[id].job == request.job.value
       and @asked[id].slices == request.slices
+      and @asked[id].cut_short == request.cut_short
       and (request.is_stopped or has_labels_of(request.job.value, request.done))
   }
   claim every work in @works { has_labels_of(work.job.value, work.batch) }
@@ -186,17 +187,18 @@ fn Scene.submit(
   job: Int,
   slices: SliceCount,
   allowance: Allowance = :by_table,
+  cut_short: Bool = false,
 ) -> RequestId fails Unanswered {
-  claim if succeeds { @asked.get(result) == Asked { job, slices } }
+  claim if succeeds { @asked.get(result) == Asked { job, slices, cut_short } }
 
   // A call that's refused leaves no trace, so none of its slices can ever be given out.
   claim if fails { identical(self, old self) }
 
   terms = Terms { slices, allowance }
   Receipt { id, wakes, .. } =
-    @pool.admit(Frozen.of(job), terms, tasks.Notify.new(), Clock.monotonic())
+    @pool.admit(Frozen.of(job), terms, cut_short, tasks.Notify.new(), Clock.monotonic())
   wakes.ring()
-  @asked.push(Asked { job, slices })
+  @asked.push(Asked { job, slices, cut_short })
   id
 }
 

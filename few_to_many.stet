@@ -60,9 +60,10 @@ pub data Reply<Part> {
 
 // Why a call has no reply. If its caller is canceled or reaches a deadline, a request that hasn't
 // started is `withdrawn`, and none of its slices is processed. One that has is `abandoned`, and all
-// of them still are. A request is `stopped` if a panic or a limit stops a thread that's on it. Some
-// of its slices may then never be begun, and none is begun twice. A call fails `full` at the load
-// limit, and `expired` at the wait limit. None of its slices is then ever begun.
+// of them still are, unless it asked to be cut short. A request is `stopped` if a panic or a limit
+// stops a thread that's on it. Some of its slices may then never be begun, and none is begun twice.
+// A call fails `full` at the load limit, and `expired` at the wait limit. None of its slices is
+// then ever begun.
 pub type Unanswered = closed | withdrawn | abandoned | stopped | full | expired
 
 Unanswered is Shown {
@@ -293,6 +294,8 @@ type Request<Job: Owned, Part: Owned> {
   arrived: MonotonicTime,
   caller: tasks.UnitId,
   answered: tasks.Notify,
+  // Whether its caller asked for it to be cut short, if it's abandoned.
+  cut_short: Bool,
   is_abandoned: Bool = false,
   is_stopped: Bool = false,
   done: Batch<Part>,
@@ -300,7 +303,10 @@ type Request<Job: Owned, Part: Owned> {
 }
 
 spec fn Request.is_same_as(self, other: Request<Job, Part>) -> Bool {
-  identical(@job, other.job) and @slices == other.slices and @answered == other.answered
+  identical(@job, other.job)
+    and @slices == other.slices
+    and @answered == other.answered
+    and @cut_short == other.cut_short
 }
 
 // A request that ran has the time at which it ended.
@@ -437,15 +443,20 @@ fn take_turn<Job: Owned, Part: Owned>(
   work
 }
 
-// Has the pool process slices 0 to `slices - 1` of a job, and waits for all of them.
+// Has the pool process slices 0 to `slices - 1` of a job, and waits for all of them. If the caller
+// gives up after the start, the rest are still processed, unless it passes `cut_short: true`. Then
+// only those that are under way are.
 pub fn call<Job: Owned, Part: Owned>(
   pool: port Pool<Job, Part>,
   take job: Job,
   slices: Size,
+  cut_short: Bool = false,
 ) -> Reply<Part> fails Unanswered uses tasks, Clock {
-  claim before send(allowance: given) { given is :by_table }
+  claim before send(allowance: given, cut_short: asked) {
+    given is :by_table and asked == cut_short
+  }
 
-  send(pool, job, slices, :by_table)
+  send(pool, job, slices, :by_table, cut_short)
 }
 
 fn send<Job: Owned, Part: Owned>(
@@ -453,6 +464,7 @@ fn send<Job: Owned, Part: Owned>(
   take job: Job,
   slices: Size,
   allowance: Allowance,
+  cut_short: Bool,
 ) -> Reply<Part> fails Unanswered {
   if slices == 0 {
     if not pool.accepts_requests() { fail :closed }
@@ -463,7 +475,7 @@ fn send<Job: Owned, Part: Owned>(
   var lookout = Lookout.new()
   answered = tasks.Notify.new()
   terms = Terms { slices, allowance }
-  Receipt { id, wakes, poll_end, expires } = pool.submit(Frozen.of(job), terms, answered)
+  Receipt { id, wakes, poll_end, expires } = pool.submit(Frozen.of(job), terms, cut_short, answered)
   wakes.ring()
   var has_poll_paid: Bool? = none, alarm = expires
   if poll_end is some(end) {
@@ -523,7 +535,7 @@ pub fn measure<Job: Owned + Copy, Part: Owned>(
   claim never uses Pool.set_table except [slices_of]
 
   measuring.measure(jobs.size, threads, (at, helpers) => {
-    send(pool, jobs[at], slices_of(jobs[at]), :trial(helpers)).run_time
+    send(pool, jobs[at], slices_of(jobs[at]), :trial(helpers), cut_short: false).run_time
   })
 }
 
@@ -638,19 +650,21 @@ internal fn Pool.submit(
   edit self,
   take job: Frozen<Job>,
   terms: Terms,
+  cut_short: Bool,
   answered: tasks.Notify,
 ) -> Receipt fails Unanswered uses Clock, tasks {
   // A request that's over mustn't fill the pool, even if nobody else has noticed yet.
   if @lookout.has_news() { @drop_stopped_threads() }
   now = Clock.monotonic()
   @expire_front(now)
-  @admit(job, terms, answered, now)
+  @admit(job, terms, cut_short, answered, now)
 }
 
 fn Pool.admit(
   edit self,
   take job: Frozen<Job>,
   terms: Terms,
+  cut_short: Bool,
   answered: tasks.Notify,
   now: MonotonicTime,
 ) -> Receipt fails Unanswered {
@@ -674,6 +688,7 @@ fn Pool.admit(
           identical(request.job, job)
             and request.slices == terms.slices
             and request.answered == answered
+            and request.cut_short == cut_short
             and request.done.is_empty()
             and not request.is_abandoned
             and not request.is_stopped
@@ -693,6 +708,7 @@ fn Pool.admit(
     arrived: now,
     caller: tasks.current_unit(),
     answered,
+    cut_short,
     done: Batch.for_request(terms.slices),
   }
 
@@ -772,7 +788,9 @@ internal fn Pool.give_up(edit self, id: RequestId) -> Unanswered uses nothing {
     return if ended.outcome is some(:expired) { :expired } else { :abandoned }
   }
 
-  @request(id).is_abandoned = true
+  edit request = @request(id)
+  request.is_abandoned = true
+  if request.cut_short { @scheduler.cut_short(id) }
   :abandoned
 }
 

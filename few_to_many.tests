@@ -89,7 +89,7 @@ test "a reply that ends a caller's poll isn't taken for a cancel" with Naps = po
 // Returns how long the caller of a new request may poll.
 fn Pool.poll_time_for(edit self, take job: Job) -> Duration? {
   Receipt { id, wakes, poll_end, .. } =
-    @submit(Frozen.of(job), Terms { slices: 1 }, tasks.Notify.new())
+    @submit(Frozen.of(job), Terms { slices: 1 }, cut_short: false, answered: tasks.Notify.new())
   wakes.ring()
   poll_end.map(end => end - @request(id).arrived)
 }
@@ -127,7 +127,8 @@ test "callers stop polling where replies come too late for it" with Naps = pool(
 
 test "a lone thread takes all of a request's slices in one turn" with Naps = pool([]) {
   job = Frozen.of(Nap { name: 1, slice_time: 0s })
-  Receipt { wakes, .. } = Naps.submit(job, Terms { slices: 5 }, tasks.Notify.new())
+  Receipt { wakes, .. } =
+    Naps.submit(job, Terms { slices: 5 }, cut_short: false, answered: tasks.Notify.new())
   wakes.ring()
   (thread, _) = Naps.enlist()
   (:process(given), at_start) = Naps.report(thread) else panic("a request is waiting")
@@ -348,10 +349,32 @@ test "a stopped request is freed, whether or not its caller waits" with Naps = p
   expect Naps.load() == 0 and Naps.held_count() == 0
 }
 
+test "a request that's cut short is freed when its slices have ended" with Naps = pool([[0s]]) {
+  sim.set_max_delay(0ms)
+  job = Nap { name: 1, slice_time: 10ms }
+  run(Naps, 2, nap, () => {
+    expect tasks.limit_waits(15ms, () => call(Naps, job, 9, cut_short: true)) fails :abandoned
+    expect Naps.held_count() == 1
+    _ = tasks.sleep(6ms)
+    expect Naps.held_count() == 0
+  })
+}
+
+test "an expired request is freed, even if its caller was stopped" with Naps = pool([]) {
+  sim.set_max_delay(0ms)
+  sim.allow_panics(1)
+  Naps.set_wait_limit(5ms)
+  expect ask(1, 1) fails :expired
+  panic_in_isolation(2)
+  _ = tasks.sleep(1s)
+  expect Naps.load() == 0 and Naps.held_count() == 0
+}
+
 test "a reply is dropped if its caller gives up just after it's ready" {
   var naps = pool([])
   job = Frozen.of(Nap { name: 1, slice_time: 0s })
-  Receipt { id, wakes, .. } = naps.submit(job, Terms { slices: 1 }, tasks.Notify.new())
+  Receipt { id, wakes, .. } =
+    naps.submit(job, Terms { slices: 1 }, cut_short: false, answered: tasks.Notify.new())
   wakes.ring()
   (thread, _) = naps.enlist()
   (:process(given), at_start) = naps.report(thread) else panic("a request is waiting")
@@ -505,7 +528,7 @@ test "after any moves, each caller that waited gets its reply, unless its thread
   scene.report(scene.enlist())
   while not scene.works.is_empty() { scene.work(0, asks_for_more: true) }
   for id in waiting {
-    Asked { job, slices } = copy scene.asked[id]
+    Asked { job, slices, .. } = copy scene.asked[id]
     parts = scene.collect(id, none) catch why {
       expect why is :stopped and stopped.has(id)
       continue

@@ -350,6 +350,21 @@ pub fn Scheduler.lose_thread(edit self, place: Place) -> Run? {
   @remove_thread(place.seat, place.role)
 }
 
+// Claims all of a running request's slices that are left, so that nobody is given another. Its
+// threads leave as they end the slices that they're in.
+pub fn Scheduler.cut_short(edit self, id: RequestId) {
+  claim @running == old @running and @has_same_queue(old self) and @seats.size == old @seats.size
+  claim every seat in @running {
+    before = (old @seats)[seat]
+    @seats[seat]
+      == if before.id == id { Running { ..before, claimed: before.slices } } else { before }
+  }
+
+  at = @running.find_where(seat => @seats[seat].id == id) else panic("that request is running")
+  edit request = @seats[@running[at]]
+  request.claimed = request.slices
+}
+
 // The last thread out frees the seat, and gets the request's run.
 fn Scheduler.remove_thread(edit self, seat: Seat, role: Role) -> Run? {
   proved require @running.has(seat)

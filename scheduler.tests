@@ -127,6 +127,7 @@ type PlainRequest {
   done: Size = 0,
   is_withdrawn: Bool = false,
   is_stopped: Bool = false,
+  is_cut_short: Bool = false,
 }
 
 type Plain { rows: List<List<Duration>>, requests: List<PlainRequest> = [], held: List<Seen> = [] }
@@ -137,9 +138,9 @@ fn PlainRequest.has_waited_too_long(self, now: MonotonicTime) -> Bool {
   @is_waiting() and @wait_limit is some(limit) and now - @arrived >= limit
 }
 
-// A stopped request ends with the slices that it had given out.
+// A request that's stopped or cut short ends with the slices that it had given out.
 fn PlainRequest.slices_to_run(self) -> Size {
-  if @is_stopped { @claimed } else { @slices }
+  if @is_stopped or @is_cut_short { @claimed } else { @slices }
 }
 
 fn PlainRequest.has_ended(self) -> Bool { @done == @slices_to_run() }
@@ -193,6 +194,7 @@ type Step =
   | assign
   | finish(Small)
   | stop(Small)
+  | cut_short(Small)
   | wait
   | new_table(List<List<Small>>)
 
@@ -235,6 +237,11 @@ fn compare(rows: [List<Small>], steps: [Step]) {
       }
       :stop(pick) => if not plain.held.is_empty() {
         compare_stop(edit scheduler, edit turns, edit plain, pick % plain.held.size)
+      }
+      :cut_short(pick) => if not plain.held.is_empty() {
+        id = plain.held[pick % plain.held.size].request
+        scheduler.cut_short(id)
+        plain.requests[id].is_cut_short = true
       }
       :wait => now += 1ms
       :new_table(new_rows) => {
@@ -319,13 +326,14 @@ test "it agrees with the plain version" (rows: List<List<Small>>, steps: List<St
 // Generated lists are short and seldom drain, so this one keeps the load within the table's rows.
 test "it agrees with the plain version on a long, steady run" (seed: u8) {
   var rng = random.new(seed)
-  steps = List<Step>.filled_by(400, _ => match rng.below(21) {
+  steps = List<Step>.filled_by(400, _ => match rng.below(22) {
     0 => :add(rng.below(6), none)
     1 => :add(rng.below(6), rng.below(6))
     2 => :withdraw(rng.below(6))
     3..=9 => :assign
     10..=15 => :finish(rng.below(6))
     16 => :stop(rng.below(6))
+    17 => :cut_short(rng.below(6))
     else => :wait
   })
 

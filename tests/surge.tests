@@ -1,12 +1,13 @@
-// What callers get from a pool that has limits. Times count from the start of a test.
+// What callers get from a pool that has limits, or that cuts requests short. Times count from the
+// start of a test.
 
 import few_to_many { Ages, Pool, Table, Unanswered, WaitLimit, call, measure, serve }
 import sim
 import tasks
 import ./serving { run, run_each, stop_after }
 
-// Each slice sleeps for `slice_time`, and returns its own number.
-data Job { name: Char, slice_time: Duration }
+// Each slice sleeps for `slice_time`, and returns its own number, unless it panics first.
+data Job { name: Char, slice_time: Duration, panics_after: Duration? = none }
 
 locked port Jobs = Pool<Job, Int>
 
@@ -29,7 +30,8 @@ fn pool(take rows: List<Ages>) -> Pool<Job, Int> { Pool.new(Table { rows }) }
 
 fn process(job: Job, slice: Int) -> Int {
   Begun.add(job.name, slice)
-  _ = tasks.sleep(job.slice_time)
+  _ = tasks.sleep(job.panics_after else job.slice_time)
+  if job.panics_after is not none { panic("a bad scan") }
   slice
 }
 
@@ -46,6 +48,7 @@ data Call {
   slices: Size = 1,
   slice_time: Duration = 10ms,
   gives_up: Duration = 1m,
+  cut_short: Bool = false,
 }
 
 // When a call ended, and its queue time or why it had no reply.
@@ -56,7 +59,7 @@ fn ask(order: Call) -> Answer {
   job = Job { name: order.name, slice_time: order.slice_time }
   reply = tasks.limit_waits(
     order.gives_up - order.comes,
-    () => call(Jobs, job, order.slices),
+    () => call(Jobs, job, order.slices, cut_short: order.cut_short),
   ) catch why {
     return :failed(Begun.elapsed(), why)
   }
@@ -324,4 +327,83 @@ test "a load limit of 1 leaves room for measure's own jobs" with Jobs = pool([])
   Jobs.set_load_limit(1)
   job = Job { name: 'M', slice_time: 125ms }
   expect run(Jobs, 2, process, () => measure(Jobs, 2, [job], _ => 4)).speedups == [2.0]
+}
+
+const large_view = Call { name: 'A', comes: 0ms, slices: 300, gives_up: 25ms, cut_short: true }
+
+test "a request that's cut short ends with the slices that are under way"
+    with Jobs = pool([[0ms, 0ms]]) {
+  told = answers(3, [large_view], () => { expect load_at(27ms) == 1 and load_at(31ms) == 0 })
+  expect told == [:failed(25ms, :abandoned)] and Begun.of('A') == numbers(9)
+}
+
+test "one that doesn't ask for that runs to its end" with Jobs = pool([[0ms, 0ms]]) {
+  export = Call { ..large_view, cut_short: false }
+  told = answers(3, [export], () => { expect load_at(999ms) == 1 and load_at(1001ms) == 0 })
+  expect told == [:failed(25ms, :abandoned)] and Begun.of('A') == numbers(300)
+}
+
+test "one that asks, and doesn't give up, gets its whole reply" with Jobs = pool([[0ms, 0ms]]) {
+  expect answers(3, [Call { ..large_view, gives_up: 1m }], () => {}) == [:replied(1s, 0ms)]
+}
+
+test "a caller that's stopped hasn't given up" with Jobs = pool([[0ms, 0ms]]) {
+  sim.allow_panics(1)
+  _ = answers(3, [], () => {
+    expect stop_after(15ms, () => { _ = ask(large_view) })
+  })
+
+  expect Begun.of('A') == numbers(300)
+}
+
+test "a caller that's canceled has given up" with Jobs = pool([[0ms, 0ms]]) {
+  _ = answers(3, [], () => {
+    told = tasks.cancel_when(() => ask(large_view), () => sleep_until(15ms))
+    expect told == :failed(15ms, :abandoned)
+  })
+
+  expect Begun.of('A') == numbers(6)
+}
+
+test "a request that's cut short makes room once its slice has ended" with Jobs = pool([]) {
+  Jobs.set_load_limit(2)
+  Jobs.set_wait_limit(50ms)
+  (cut_short, next) =
+    each((true, Answer.replied(40ms, 25ms)), (false, Answer.failed(55ms, :expired)))
+  calls = [
+    Call { name: 'A', comes: 0ms, slices: 100, gives_up: 25ms, cut_short },
+    Call { name: 'B', comes: 5ms },
+    Call { name: 'C', comes: 27ms },
+  ]
+
+  expect answers(1, calls, () => {}) == [:failed(25ms, :abandoned), next, :failed(27ms, :full)]
+  expect Begun.of('A') == numbers(if cut_short { 3 } else { 100 })
+}
+
+fn serve_and_start_again() {
+  loop {
+    tasks.isolated(() => serve(Jobs, process)) catch tasks.StopReport(_) { continue }
+    return
+  }
+}
+
+test "a request that's cut short gains no helper, and may still be stopped"
+    with Jobs = pool([[40ms]]) {
+  sim.set_max_delay(0ms)
+  sim.allow_panics(1)
+  bad = Job { name: 'A', slice_time: 100ms, panics_after: 60ms }
+  run_each(
+    Jobs,
+    2,
+    _ => serve_and_start_again(),
+    () => {
+      expect tasks.limit_waits(25ms, () => call(Jobs, bad, 10, cut_short: true)) fails :abandoned
+      sleep_until(200ms)
+      reply = call(Jobs, Job { name: 'B', slice_time: 100ms }, 10)
+      expect reply.parts == numbers(10) and reply.most_threads == 2 and reply.run_time == 540ms
+      expect Jobs.load() == 0
+    },
+  )
+
+  expect Begun.of('A') == [0] and sim.panic_count() == 1
 }
