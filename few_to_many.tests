@@ -479,13 +479,17 @@ test "jobs that take no time have no speedups" with Naps = pool([]) {
 type Few = Int where 0 <= it <= 4
 
 type Move =
-  | submit(Few)
+  | submit(Few, Bool)
   | give_up(Few)
   | wake(Few)
   | work(Few)
   | leave_early(Few)
   | new_table(Few)
   | stop(Few)
+  | limit_load(Few)
+  | limit_wait(Few)
+  | wait
+  | check_wait(Few)
 
 // Takes a thread through one slice, and on to the next or out of its request.
 fn Scene.work(edit self, at: Size, asks_for_more: Bool) {
@@ -504,16 +508,30 @@ fn Scene.stop_work(edit self, at: Size) -> RequestId {
 }
 
 // The proofs of a Scene are about calls that return, so this shows that they do, with a reply.
-test "after any moves, each caller that waited gets its reply, unless its thread was stopped" (
+test "after any moves, each caller that waited gets its reply, unless it was stopped or expired" (
   moves: List<Move>,
   is_canceled: Bool,
 ) {
   var scene = Scene.new(Table { rows: [[0s, 0s], [0s]] }), waiting = List<RequestId>()
-  var stopped = Set<RequestId>()
+  var stopped = Set<RequestId>(), may_expire = Set<RequestId>()
   for job, move in moves {
     match move {
-      :submit(more) =>
-        waiting.push(scene.submit(job, 1 + 20 * more) catch _ { panic("the pool is open") })
+      :submit(more, cut_short) => {
+        scene.expire_front()
+        id = scene.submit(job, 1 + 20 * more, cut_short: cut_short) catch why {
+          expect why is :full
+            and scene.pool.load_limit() is some(limit)
+            and scene.pool.load() >= limit
+          continue
+        }
+
+        waiting.push(id)
+        if scene.pool.wait_limit() is not none { may_expire.add(id) }
+      }
+      :limit_load(limit) => scene.set_load_limit(Load.of(limit))
+      :limit_wait(limit) => scene.set_wait_limit(WaitLimit.of(1ms * limit))
+      :wait => _ = tasks.sleep(1ms)
+      :check_wait(at) => if at < waiting.size { scene.expire_if_overdue(waiting[at]) }
       :give_up(at) => if at < waiting.size { _ = scene.give_up(waiting.remove(at)) }
       :wake(more) => for _ in 0..=more { scene.report(scene.enlist()) }
       :work(at) => if at < scene.works.size { scene.work(at, asks_for_more: true) }
@@ -530,7 +548,7 @@ test "after any moves, each caller that waited gets its reply, unless its thread
   for id in waiting {
     Asked { job, slices, .. } = copy scene.asked[id]
     parts = scene.collect(id, none) catch why {
-      expect why is :stopped and stopped.has(id)
+      expect if stopped.has(id) { why is :stopped } else { why is :expired and may_expire.has(id) }
       continue
     }
 

@@ -105,9 +105,9 @@ fn process(job: Job, slice: Int) -> Span {
   span
 }
 
-fn send(name: Int, order: Order) -> Reply<Span> {
+fn send(name: Int, order: Order, cut_short: Bool = false) -> Reply<Span> {
   _ = tasks.sleep(10ms * order.arrives)
-  reply = call(Jobs, Job { name, slice_time: 10ms * order.slice_time }, order.slices)
+  reply = call(Jobs, Job { name, slice_time: 10ms * order.slice_time }, order.slices, cut_short)
   expect reply.parts == spans_of(name)
   expect reply.parts.map(span => span.slice) == List.filled_by(order.slices, slice => slice)
   reply
@@ -230,27 +230,78 @@ fn serve_as(thread: Int) {
 // What a caller was told, and when.
 data Answer { refusal: Unanswered?, time: MonotonicTime }
 
-// A caller that isn't patient gives up just before the next tick.
-fn answer_to(name: Int, order: Order, is_patient: Bool) -> Answer {
-  patience = if is_patient { 10s } else { 10ms * order.arrives + 9ms }
-  _ = tasks.limit_waits(patience, () => send(name, order)) catch Unanswered(why) {
-    expect not is_patient or why is :stopped | :closed
+// A caller may give up after so many ticks, just before the next.
+data Caller { gives_up_after: Later? = none, cut_short: Bool = false }
+
+fn answer_to(name: Int, order: Order, caller: Caller) -> Answer {
+  patience = caller.gives_up_after.map(ticks => 10ms * (order.arrives + ticks) + 9ms) else 10s
+  _ = tasks.limit_waits(patience, () => send(name, order, caller.cut_short)) catch Unanswered(why) {
+    expect caller.gives_up_after is not none or why is not (:withdrawn | :abandoned)
     return Answer { refusal: why, time: Clock.monotonic() }
   }
 
   Answer { refusal: none, time: Clock.monotonic() }
 }
 
-// A stop ends the request that its thread was on, and any other is processed in full or not at all.
-fn check_slices(name: Int, order: Order, refusal: Unanswered?) {
-  spans = spans_of(name)
+// A stop ends the request that its thread was on, and so does giving up one that asked to be cut
+// short. Any other is processed in full or not at all.
+fn check_slices(name: Int, order: Order, caller: Caller, answer: Answer) {
+  (spans, refusal) = (spans_of(name), answer.refusal)
   expect spans.map(span => span.slice) == List.filled_by(spans.size, slice => slice)
+  is_cut_short = caller.cut_short and refusal == :abandoned
+  if is_cut_short {
+    expect spans.size > 0 and spans.all(span => span.began < answer.time)
+  }
+
   if Record.stop_of(name) is some(time) {
     expect refusal is some(:stopped | :abandoned) and spans.all(span => span.began <= time)
   } else {
     expect refusal != :stopped
-    expect spans.size == if refusal is some(:withdrawn | :closed) { 0 } else { order.slices }
+    has_started = refusal is none or refusal == :abandoned
+    expect is_cut_short or spans.size == if has_started { order.slices } else { 0 }
   }
+}
+
+type FewRequests = Int where 1 <= it <= 4
+data Limits { load: FewRequests? = none, wait: Ticks? = none }
+
+// The limits change in the middle of a tick.
+data Policy { before: Limits = Limits {}, changes_after: Ticks = 1, after: Limits = Limits {} }
+
+fn Policy.limits_for(self, order: Order) -> Limits {
+  if order.arrives <= @changes_after { @before } else { @after }
+}
+
+fn Policy.follow(self) {
+  for limits in [@before, @after] {
+    Jobs.set_load_limit(limits.load)
+    Jobs.set_wait_limit(limits.wait.map(ticks => few_to_many.WaitLimit(10ms * ticks)))
+    _ = tasks.sleep(10ms * @changes_after + 5ms)
+  }
+}
+
+// A request that ends at the tick when another comes may or may not leave it room.
+fn check_load_limit(lives: [Life], limits: Limits, arrived: MonotonicTime, is_refused: Bool) {
+  limit = limits.load else {
+    expect not is_refused
+    return
+  }
+
+  if is_refused {
+    expect lives.count(life => life.arrived <= arrived <= life.ended) >= limit
+  } else {
+    expect lives.count(life => life.arrived <= arrived < life.ended) <= limit
+  }
+}
+
+fn check_wait_limit(life: Life, limits: Limits, has_expired: Bool) {
+  limit = 10ms * (limits.wait else {
+    expect not has_expired
+    return
+  })
+
+  waited = life.started - life.arrived
+  expect if has_expired { waited == limit } else { waited < limit }
 }
 
 test "however threads end or the pool closes, other requests go on by the table" (
@@ -258,6 +309,27 @@ test "however threads end or the pool closes, other requests go on by the table"
   orders: Orders,
   is_patient: [Bool; 6],
   closes_after: Later?,
+) {
+  callers = is_patient.map(waits => Caller { gives_up_after: if waits { none } else { 0 } })
+  check_traffic(fates, orders, callers, closes_after, Policy {})
+}
+
+test "and so they do among requests that are refused, expire or are cut short" (
+  fates: Fates,
+  orders: [Order; 8],
+  callers: [Caller; 8],
+  closes_after: Later?,
+  policy: Policy,
+) {
+  check_traffic(fates, orders, callers, closes_after, policy)
+}
+
+fn check_traffic(
+  fates: [Fate],
+  orders: [Order],
+  callers: [Caller],
+  closes_after: Later?,
+  policy: Policy,
 ) {
   sim.set_max_delay(0ms)
   sim.allow_panics(fates.size)
@@ -268,12 +340,9 @@ test "however threads end or the pool closes, other requests go on by the table"
       fates.size,
       thread => serve_to_fate(thread, fates[thread]),
       () => tasks.cancel_when(
-        () => tasks.map_index(orders.size, name => answer_to(name, orders[name], is_patient[name])),
+        () => tasks.map_index(orders.size, name => answer_to(name, orders[name], callers[name])),
         () => {
-          if closes_after is some(ticks) and tasks.sleep(10ms * ticks + 7ms) is :woke {
-            Jobs.close()
-          }
-
+          _ = tasks.all(() => policy.follow(), () => close_after(closes_after))
           _ = tasks.sleep(forever)
         },
       ),
@@ -282,21 +351,36 @@ test "however threads end or the pool closes, other requests go on by the table"
 
   var lives = List<Life>()
   for name, Answer { refusal, time } in answers {
-    check_slices(name, orders[name], refusal)
+    check_slices(name, orders[name], callers[name], answers[name])
     arrived = start + 10ms * orders[name].arrives
     is_late = closes_after is some(ticks) and ticks < orders[name].arrives
     if is_late or refusal == :closed {
       expect refusal == :closed
       expect is_late
         or fates.any(fate => fate.ending is :canceled and fate.after < orders[name].arrives)
-    } else if refusal == :withdrawn {
-      lives.push(Life { arrived, started: time, ended: time, spans: [] })
+    } else if refusal == :full {
+      expect time == arrived
     } else {
-      life = life_of(name, arrived)
+      life = if refusal is some(:withdrawn | :expired) {
+        Life { arrived, started: time, ended: time, spans: [] }
+      } else {
+        life_of(name, arrived)
+      }
+
       expect refusal == :abandoned or time == life.ended
+      check_wait_limit(life, policy.limits_for(orders[name]), refusal == :expired)
       lives.push(life)
     }
   }
+
+  for name, Answer { refusal, .. } in answers {
+    if refusal == :closed { continue }
+    arrived = start + 10ms * orders[name].arrives
+    check_load_limit(lives, policy.limits_for(orders[name]), arrived, refusal == :full)
+  }
+
+  begun = lives.filter(life => not life.spans.is_empty())
+  expect begun.all(a => begun.all(b => a.arrived >= b.arrived or a.started <= b.started))
 
   // The threads that are left return together, once the pool is closed and its last request ends.
   returns = Record.all_returns()
@@ -309,6 +393,10 @@ test "however threads end or the pool closes, other requests go on by the table"
     check_helpers(lives, time)
     check_nobody_oversleeps(lives, fates.size - Record.departed_by(time), time)
   }
+}
+
+fn close_after(delay: Later?) {
+  if delay is some(ticks) and tasks.sleep(10ms * ticks + 7ms) is :woke { Jobs.close() }
 }
 
 test "a measurement changes no table, and wins no other request a helper" (
@@ -428,7 +516,7 @@ test "in any order of threads and stops, each caller gets its reply or is told"
       Jobs,
       3,
       thread => serve_to_fate(thread, Fate { ending: :stopped, after: Later(Sim.below(12)) }),
-      () => tasks.map_index(crowd.size, name => answer_to(name, crowd[name], is_patient: true)),
+      () => tasks.map_index(crowd.size, name => answer_to(name, crowd[name], Caller {})),
     ),
   )
 
@@ -436,9 +524,31 @@ test "in any order of threads and stops, each caller gets its reply or is told"
     slices = spans_of(name).map(span => span.slice)
     expect Set.of(slices).size == slices.size
     expect Record.stop_of(name) is none or answer.refusal == :stopped
-    expect answer.refusal != :closed
+    expect answer.refusal is none or answer.refusal == :stopped
   }
 
   expect answers.count(answer => answer.refusal == :stopped) <= sim.panic_count()
+  expect Jobs.load() == 0
+}
+
+test "in any order of threads, only a call that asked and gave up is half processed"
+    with Jobs = new_pool() {
+  Jobs.set_load_limit(3)
+  Jobs.set_wait_limit(20ms)
+  told = simulate(only: [], () => run(Jobs, 2, process, () => tasks.map_index(crowd.size, name => {
+    caller = Caller { gives_up_after: Later(Sim.below(12)), cut_short: Sim.below(2) == 0 }
+    (caller, answer_to(name, crowd[name], caller).refusal)
+  })))
+
+  for name, (caller, refusal) in told {
+    slices = spans_of(name).map(span => span.slice)
+    expect slices == List.filled_by(slices.size, slice => slice)
+    match refusal {
+      some(:abandoned) if caller.cut_short => expect slices.size > 0
+      none | some(:abandoned) => expect slices.size == crowd[name].slices
+      some(why) => expect why is :withdrawn | :full | :expired and slices.is_empty()
+    }
+  }
+
   expect Jobs.load() == 0
 }
