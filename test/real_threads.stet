@@ -37,6 +37,9 @@ fn main() {
   for callers in [1, 20] { threads_stopped_in_a_crowd(callers) }
   threads_stopped_by_a_limit()
   for stopped in 1..=3 { helper_comes_after_a_stop_and_a_close(stopped) }
+  for threads in [1, 3] { surge(threads) }
+  many_requests_expire()
+  large_request_is_cut_short()
 }
 
 // Runs `body` while some threads serve the pool, and then closes it and waits for them.
@@ -329,4 +332,107 @@ fn serve_beside_a_bug() {
       panic("a neighbor has a bug, on purpose")
     },
   )
+}
+
+// How a call ended, and whether it had asked to be cut short.
+data Told { refusal: Unanswered?, cut_short: Bool }
+
+const surge_slices = 12
+
+// The tally counts the cores that have made all of their calls under this id.
+const done_mark = -2
+
+// Callers on two cores send far more than the threads can do, and each is a unit of work.
+fn surge(threads: ThreadCount) {
+  with Jobs = Pool<Job, Text>.new(Table { rows: [[0s, 20us], [50us]] }), Processed = Tally {} {
+    Jobs.set_load_limit(12)
+    Jobs.set_wait_limit(1ms)
+    cores.each(threads + 3, core => if core > 2 {
+      few_to_many.serve(Jobs, process)
+    } else if core > 0 {
+      ids = List.filled_by(4000, turn => 2 * turn + core - 1)
+      told = tasks.map(ids, max_tasks: 10, id => tasks.isolated(() => send_in_surge(id)))
+      Processed.add(done_mark, 0)
+      while (Processed.of(done_mark, 0) < 2 or Jobs.load() > 0) and tasks.sleep(1ms) is :woke {}
+      for at, id in ids { ensure_slices_match(id, told[at]) }
+      Jobs.close()
+    })
+  }
+}
+
+fn send_in_surge(id: Int) -> Told {
+  (is_impatient, cut_short) = (id % 3 == 0, id % 5 < 3)
+  patience = if is_impatient { 50us * (id % 32) } else { 60s }
+  job = Job { id, label: "job {id}" }
+  reply = tasks.limit_waits(
+    patience,
+    () => few_to_many.call(Jobs, job, surge_slices, cut_short),
+  ) catch why {
+    ensure(is_impatient or why is :full | :expired, "only a limit fails a patient caller")
+    if why is :full { _ = tasks.sleep(200us) }
+    return Told { refusal: why, cut_short }
+  }
+
+  ensure(
+    reply.parts == List.filled_by(surge_slices, slice => "job {id}/{slice}"),
+    "the reply is whole",
+  )
+  ensure(reply.queue_time < 1ms, "no request starts late")
+  ensure(Jobs.load() <= 12, "the load stays within its limit")
+  Told { refusal: none, cut_short }
+}
+
+fn ensure_slices_match(id: Int, told: Told) {
+  for slice in 0..surge_slices {
+    times = Processed.of(id, slice)
+    match told.refusal {
+      some(:abandoned) if told.cut_short => ensure(times <= 1, "no slice is begun twice")
+      none | some(:abandoned) => ensure(times == 1, "each slice runs once")
+      some(_) => ensure(times == 0, "a request that didn't start has no slice begun")
+    }
+  }
+}
+
+// No thread serves, and they all expire behind a request that has no wait limit. At this size, any
+// cost that grows with the queue takes minutes.
+fn many_requests_expire() {
+  job = Job { id: 0, label: "" }
+  with Jobs = Pool<Job, Text>.new(Table { rows: [] }) {
+    tasks.cancel_when(
+      () => {
+        while Jobs.load() == 0 and tasks.sleep(1ms) is :woke {}
+        Jobs.set_wait_limit(200ms)
+        tasks.limit_waits(30s, () => tasks.each_index(200_000, max_tasks: 20_000, _ => {
+          _ = few_to_many.call(Jobs, job, 1) catch :expired { return }
+          panic("broken: a request that no thread serves expires")
+        }))
+
+        ensure(Jobs.load() == 1, "an expired request leaves the load")
+      },
+      () => {
+        _ = few_to_many.call(Jobs, job, 1) catch _ { return }
+      },
+    )
+  }
+}
+
+// In full, this request would take years. The threads return only once it has ended.
+fn large_request_is_cut_short() {
+  job = Job { id: 0, label: "" }
+  with Jobs = Pool<Job, Text>.new(Table { rows: [[0s, 0s]] }), Processed = Tally {} {
+    run(
+      3,
+      process,
+      () => tasks.cancel_when(
+        () => {
+          _ = few_to_many.call(Jobs, job, 1 << 48, cut_short: true) catch :abandoned { return }
+        },
+        () => {
+          while Processed.of(0, 10_000) == 0 and tasks.sleep(1ms) is :woke {}
+        },
+      ),
+    )
+
+    ensure(Jobs.load() == 0, "a request that's cut short leaves the load")
+  }
 }
