@@ -1,12 +1,15 @@
 // An imaging service. It measures some past requests, plans a table, and then serves the same
-// traffic under three tables to compare them. Given a file name, it also saves a view as a PGM.
+// traffic under three tables to compare them. Last comes a surge. Given a file name, it also saves
+// a view as a PGM.
 
 import cores
-import few_to_many { Demand, Pool, Table, ThreadCount }
+import few_to_many { Demand, Load, Pool, Table, ThreadCount, WaitLimit }
 import io
 import random
 import tasks
 import ./scan { Band, View, Volume }
+
+part surge
 
 locked port Renders = Pool<View, Band>
 
@@ -31,6 +34,8 @@ fn main() {
       Renders.close()
     })
   }
+
+  compare_ways(volume)
 }
 
 fn render(view: View) -> List<u8> {
@@ -51,7 +56,7 @@ fn compare_tables(threads: ThreadCount) {
 
   all_at_once = Table { rows: List.filled(threads, List.filled(threads - 1, 0s)) }
   for percent in [30, 70] {
-    traffic = random_traffic(edit rng, demand, F64(threads * percent) / 100.0)
+    traffic = random_traffic(edit rng, demand, F64(threads * percent) / 100.0, request_count)
     Console.print("\n{columns("{percent}% busy", ["median", "p99", "p99.9", "mean queue"])}")
     serve("one thread", Table { rows: [] }, traffic)
     serve("all at once", all_at_once, traffic)
@@ -71,10 +76,15 @@ fn random_view(edit rng: random.Rng) -> View {
 }
 
 // Requests arrive at random, often enough to keep this many threads busy on average.
-fn random_traffic(edit rng: random.Rng, demand: Demand, busy_threads: F64) -> List<Arrival> {
+fn random_traffic(
+  edit rng: random.Rng,
+  demand: Demand,
+  busy_threads: F64,
+  count: Size,
+) -> List<Arrival> {
   gap = mean(demand.durations).float_seconds() / busy_threads
   var seconds = 0.0
-  List.filled_by(request_count, _ => {
+  List.filled_by(count, _ => {
     seconds -= gap * (1.0 - rng.float()).ln()
     after = Duration.from_float_seconds(seconds) else panic("the traffic lasts for seconds")
     Arrival { view: random_view(edit rng), after }
@@ -92,10 +102,16 @@ fn serve(name: Str, table: Table, traffic: [Arrival]) {
   })
 
   responses = timings.map(timing => timing.response).sorted()
-  percentiles = [500, 990, 999].map(per_mille => responses[responses.size * per_mille / 1000])
+  percentiles = [500, 990, 999].map(per_mille => percentile(responses, per_mille))
   shown = percentiles + [mean(timings.map(timing => timing.queue))]
-  Console.print(columns(name, shown.map(time => "{(F64(time.micros()) / 1000.0).to_fixed(2)} ms")))
+  Console.print(columns(name, shown.map(in_ms)))
 }
+
+fn percentile(sorted: [Duration], per_mille: Int) -> Duration {
+  sorted[sorted.size * per_mille / 1000]
+}
+
+fn in_ms(time: Duration) -> Text { "{(F64(time.micros()) / 1000.0).to_fixed(2)} ms" }
 
 fn mean(times: [Duration]) -> Duration { 1us * times.sum(time => time.micros()) / times.size }
 
