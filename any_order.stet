@@ -62,19 +62,21 @@ spec fn Pool.has_waiting_requests(self) -> Bool {
         and request.outcome is none
         and request.done.is_empty()
         and not request.is_stopped
+        and not request.is_abandoned
     }
   }
 }
 
 // A running request has no reply yet. Each slice that it has claimed was given out once, and its
-// part has been handed in or is still with that thread. If it was stopped, it has none to give out.
+// part has been handed in or is still with that thread. If it was stopped or cut short, it has none
+// to give out.
 spec fn Pool.has_running_requests(self, works: [Work<Job, Part>]) -> Bool {
   every seat in @scheduler.running {
     running = @scheduler.seats[seat]
     @requests.get(running.id) is some(request)
       and request.slices == running.slices
       and request.outcome is none
-      and if request.is_stopped {
+      and if request.is_cut_off() {
         running.claimed == running.slices
       } else {
         every slice: Int {
@@ -85,11 +87,16 @@ spec fn Pool.has_running_requests(self, works: [Work<Job, Part>]) -> Bool {
   }
 }
 
-// A request that has its reply has had each of its slices processed once, and no others.
+// A request that has its reply has had each of its slices processed once, and no others. One that
+// has expired has had none.
 spec fn Pool.has_whole_replies(self) -> Bool {
   every _, request in @requests {
-    request.outcome is none or request.is_stopped or every slice: Int {
-      request.done.count(slice) == Int(0 <= slice < request.slices)
+    if request.outcome is some(:expired) {
+      request.done.is_empty() and not request.is_stopped
+    } else {
+      request.outcome is none or request.is_stopped or every slice: Int {
+        request.done.count(slice) == Int(0 <= slice < request.slices)
+      }
     }
   }
 }
@@ -160,12 +167,12 @@ spec fn Pool.agrees_after(self, order: Order<Job, Part>, works: [Work<Job, Part>
   if order is :process(work) { @agrees_with_new(work, works) } else { @agrees_with(works) }
 }
 
-// No new work is on a request that was stopped.
+// No new work is on a request that was stopped or cut short.
 spec fn Pool.agrees_with_new(self, work: Work<Job, Part>, works: [Work<Job, Part>]) -> Bool {
   work.batch.is_empty()
     and @agrees_with(works + [work])
     and @requests.get(work.turn.request) is some(request)
-    and not request.is_stopped
+    and not request.is_cut_off()
 }
 
 fn Scene.new(take table: Table) -> Scene { Scene { pool: Pool.new(table), asked: [], works: [] } }
@@ -207,8 +214,8 @@ fn Scene.expire_if_overdue(edit self, id: RequestId) { @pool.expire_if_overdue(i
 fn Scene.expire_front(edit self) { @pool.expire_front(Clock.monotonic()) }
 
 fn Scene.give_up(edit self, id: RequestId) -> Unanswered {
-  // No slice of a withdrawn request was ever given out, and it's gone, so none will be.
-  claim if result is :withdrawn {
+  // No slice of a withdrawn or expired request was ever given out, and it's gone, so none will be.
+  claim if result is :withdrawn | :expired {
     (old @pool.requests)[id].done.is_empty()
       and not @pool.requests.has(id)
       and every work in @works { work.turn.request != id }
@@ -224,9 +231,17 @@ fn Scene.collect(edit self, id: RequestId, has_poll_paid: Bool?) -> List<Label>?
       and every slice, part in parts { part == (@asked[id].job, slice) }
   }
 
-  // A call fails only if its request was stopped, and only once no thread is left on it.
+  // A call fails only if its request was stopped or has expired, and only once it's gone and no
+  // thread is left on it. No slice of one that expired was ever given out.
   claim if fails {
-    (old @pool.requests)[id].is_stopped and every work in @works { work.turn.request != id }
+    request = (old @pool.requests)[id]
+    not @pool.requests.has(id)
+      and (every work in @works { work.turn.request != id })
+      and if request.is_stopped {
+        fails Unanswered.stopped
+      } else {
+        fails Unanswered.expired and request.outcome is some(:expired) and request.done.is_empty()
+      }
   }
 
   reply_to(try @pool.collect(id, has_poll_paid)).parts
@@ -243,8 +258,8 @@ fn Scene.process_slice(edit self, at: Size) {
 fn Scene.next_slice(edit self, at: Size) {
   require at < @works.size and not @works[at].has_slice
 
-  // No thread is given another slice of a request that was stopped.
-  claim not (@works[at].has_slice and @pool.requests[@works[at].turn.request].is_stopped)
+  // No thread is given another slice of a request that was stopped or cut short.
+  claim not (@works[at].has_slice and @pool.requests[@works[at].turn.request].is_cut_off())
 
   next = @pool.next_slice(@works[at].turn) else return
   @works[at].move_to(next)
@@ -255,10 +270,10 @@ fn Scene.hand_in(edit self, at: Size) {
   spec request = (old @pool.requests)[turn.request]
 
   // A request whose caller gave up is dropped only once each of its slices has been processed,
-  // unless it was stopped.
+  // unless it was stopped or had asked to be cut short.
   claim if not @pool.requests.has(turn.request) {
     request.is_abandoned
-      and (request.is_stopped or every slice: Int {
+      and (request.is_cut_off() or every slice: Int {
         request.done.count(slice) + turn.times_given(slice) == Int(0 <= slice < request.slices)
       })
   }
@@ -273,7 +288,12 @@ fn Scene.hand_in(edit self, at: Size) {
 
   spec before = @pool
   spec handed = work
+  prove before.agrees_with(@works + [handed])
   next = @pool.hand_in(work)
+  prove @pool.agrees_after(next.0, @works)
+  prove every other in @works {
+    other.thread != handed.thread and @pool.crew.place(other.thread) == other.turn.place()
+  }
 
   // Without this step, the parts' labels take a long search to prove.
   proof labels_stay(before, @pool, handed)
@@ -302,6 +322,10 @@ fn Scene.stop(edit self, thread: Thread) -> LabelWork? {
 }
 
 fn follow(take next: (Order<Int, Label>, Wakes), edit works: List<LabelWork>) {
+  claim every pool: LabelPool {
+    if pool.agrees_after(next.0, old works) { pool.agrees_with(works) }
+  }
+
   (order, wakes) = take next
   wakes.ring()
   match take order {

@@ -22,7 +22,7 @@ import ./helper_table
 import ./measuring
 import ./planner
 import ./polling
-import ./scheduler { NextSlice, Place, RequestId, Run, Scheduler, SliceCount, Terms, Turn }
+import ./scheduler { NextSlice, Place, RequestId, Run, Scheduler, SliceCount, Terms, Turn, Waiting }
 import ./sleepers { Sleepers, Thread, no_alarm }
 import ./wakes { Wakes }
 import ./work { Work }
@@ -113,6 +113,7 @@ pub port type Pool<Job: Owned, Part: Owned> {
     end_turn,
     order_for,
     load,
+    submit,
     drop_stopped_threads,
     drop_thread,
     stop_request,
@@ -120,15 +121,23 @@ pub port type Pool<Job: Owned, Part: Owned> {
   ] { @keeps_account(old self) and @has_same_places(old self) }
 
   // A request is stopped only by dropping a thread, and a thread is dropped only if it was stopped.
-  claim every method except [load, drop_stopped_threads, drop_thread, stop_request, request] {
-    @stops_no_request(old self)
-  }
+  claim every method except [
+    load,
+    submit,
+    drop_stopped_threads,
+    drop_thread,
+    stop_request,
+    request,
+  ] { @stops_no_request(old self) }
 
   claim every method except [request] {
     before Pool.drop_thread(_, thread) {
       last Crew.is_stopped(_, asked) returned true and asked == thread
     }
   }
+
+  // A request expires only from the queue, and only if it came with a wait limit.
+  claim every method except [request] { @expires_only_from_queue(old self) }
 
   // A thread counts as canceled only once it has said so, which closes the pool.
   claim every method except [note_cancel, request] {
@@ -154,6 +163,11 @@ pub port type Pool<Job: Owned, Part: Owned> {
   // A request's age goes by the clock, as it was just read under the lock.
   claim every method except [order_for, request] {
     before Scheduler.assign(_, now) { last Clock.monotonic returned time and time == now }
+  }
+
+  // So does its wait.
+  claim every method except [expire_front, request] {
+    before Pool.expire(_, _, now) { last Clock.monotonic returned time and time == now }
   }
 
 // Whatever picks a thread to wake gets its bell, and so has to ring it.
@@ -201,6 +215,64 @@ spec fn Pool.stops_no_request(self, before: Pool<Job, Part>) -> Bool {
   }
 }
 
+spec fn Pool.expires_only_from_queue(self, before: Pool<Job, Part>) -> Bool {
+  every id, request in @requests {
+    if request.outcome is some(:expired) {
+      (before.requests.get(id) is some(was) and was.outcome is some(:expired))
+        or (before.scheduler.queued(id) is some(waiting) and waiting.expires is not none)
+    }
+  }
+}
+
+// Whether each request is as it was `before`, apart from those that have expired from the queue.
+spec fn Pool.has_same_requests_but_expired(self, before: Pool<Job, Part>) -> Bool {
+  every id: RequestId {
+    identical(@requests.get(id), before.requests.get(id))
+      or (before.scheduler.queued(id) is not none and @has_expired(id, before))
+  }
+}
+
+// Whether this request has expired since `before`. It's gone if its caller had been stopped.
+spec fn Pool.has_expired(self, id: RequestId, before: Pool<Job, Part>) -> Bool {
+  if @requests.get(id) is some(request) {
+    before.requests.get(id) is some(was)
+      and identical(request, Request { ..was, outcome: :expired })
+  } else {
+    true
+  }
+}
+
+// Whether the pool has lost no slice, moved no thread and stopped no request since `before`.
+spec fn Pool.goes_on_from(self, before: Pool<Job, Part>) -> Bool {
+  @keeps_account(before) and @has_same_places(before) and @stops_no_request(before)
+}
+
+// Whether the receipt is for a request that's waiting as its caller asked, with the wait limit
+// that's now in force.
+spec fn Pool.has_new_request(
+  self,
+  receipt: Receipt,
+  job: Frozen<Job>,
+  terms: Terms,
+  cut_short: Bool,
+  answered: tasks.Notify,
+) -> Bool {
+  @requests.get(receipt.id) is some(request)
+    and identical(request.job, job)
+    and request.slices == terms.slices
+    and request.answered == answered
+    and request.cut_short == cut_short
+    and request.done.is_empty()
+    and not request.is_abandoned
+    and not request.is_stopped
+    and @scheduler.queued(receipt.id) == Waiting { terms, expires: receipt.expires }
+    and if @limits.wait is some(limit) {
+      receipt.expires == request.arrived + limit
+    } else {
+      receipt.expires is none
+    }
+}
+
 spec fn Pool.has_same_places(self, before: Pool<Job, Part>) -> Bool {
   every thread: Thread { @crew.place(thread) == before.crew.place(thread) }
 }
@@ -239,12 +311,14 @@ spec fn Pool.has_parts_of(self, work: Work<Job, Part>, before: Pool<Job, Part>) 
   }
 }
 
-// Whether the work's request is still held, unless `before` this was its last thread and it had no
-// slice left.
+// Whether the work's request is still held, unless `before` it was abandoned, this was its last
+// thread and it had no slice left.
 spec fn Pool.drops_only_at_end(self, work: Work<Job, Part>, before: Pool<Job, Part>) -> Bool {
   running = before.scheduler.seats[work.turn.seat]
   @requests.has(work.turn.request)
-    or (Int(running.has_first) + running.helpers == 1 and running.claimed == running.slices)
+    or (before.requests[work.turn.request].is_abandoned
+      and Int(running.has_first) + running.helpers == 1
+      and running.claimed == running.slices)
 }
 
 // Whether this request has been stopped since `before`, and no other has changed.
@@ -306,8 +380,13 @@ spec fn Request.is_same_as(self, other: Request<Job, Part>) -> Bool {
   identical(@job, other.job)
     and @slices == other.slices
     and @answered == other.answered
+    and @caller == other.caller
     and @cut_short == other.cut_short
 }
+
+// Whether its slices may be left unprocessed. It was stopped, or its caller asked for it to be cut
+// short and then gave up.
+spec fn Request.is_cut_off(self) -> Bool { @is_stopped or (@cut_short and @is_abandoned) }
 
 // A request that ran has the time at which it ended.
 type Outcome = ran(Run, MonotonicTime) | expired
@@ -331,7 +410,10 @@ pub fn Pool.new(take table: Table) -> Pool<Job, Part> uses nothing {
 // Returns the number of requests that are waiting or running.
 pub fn Pool.load(edit self) -> Int uses tasks, Clock {
   claim result == @scheduler.load()
-    and (Pool<Job, Part>.drop_thread called or identical(self, old self))
+    and (Pool<Job, Part>.drop_thread called
+      or Pool<Job, Part>.expire called
+      or identical(self, old self))
+  claim Pool<Job, Part>.drop_thread called or @goes_on_from(old self)
 
   // A stop may have left no thread or caller to notice it.
   @drop_stopped_threads()
@@ -585,6 +667,10 @@ internal fn Pool.note_cancel(edit self, thread: Thread) uses Clock, tasks {
 
 internal fn Pool.drop_stopped_threads(edit self) uses Clock, tasks {
   claim Pool<Job, Part>.drop_thread called or identical(self, old self)
+  claim every id: RequestId { @scheduler.queued(id) == (old @scheduler).queued(id) }
+  claim every id, request in @requests {
+    (old @requests).get(id) is some(was) and request.is_same_as(was)
+  }
 
   for thread in 0..@bells.size {
     if @crew.is_stopped(thread) { @drop_thread(thread).ring_under_lock() }
@@ -653,10 +739,31 @@ internal fn Pool.submit(
   cut_short: Bool,
   answered: tasks.Notify,
 ) -> Receipt fails Unanswered uses Clock, tasks {
+  // A call is refused only by a pool that's closed or full, and then no request is added.
+  claim fails Unanswered.closed == not old @is_open
+  claim if fails and @is_open {
+    fails Unanswered.full and @limits.load is some(limit) and @scheduler.load() >= limit
+  }
+
+  claim @scheduler.next_id == old @scheduler.next_id + Int(succeeds)
+  claim if succeeds and @limits.load is some(limit) { @scheduler.load() <= limit }
+  claim if succeeds { @has_new_request(result, job, terms, cut_short, answered) }
+  claim before Pool.admit(now: now) { last Clock.monotonic returned time and time == now }
+  claim Pool<Job, Part>.drop_thread called
+    or (@goes_on_from(old self)
+      and if succeeds { @rings_for(old self, result.wakes) } else { true })
+
   // A request that's over mustn't fill the pool, even if nobody else has noticed yet.
   if @lookout.has_news() { @drop_stopped_threads() }
   now = Clock.monotonic()
   @expire_front(now)
+  prove @keeps_requests(old self)
+  prove every id, request in @requests {
+    (old @requests).get(id) is some(was) and request.caller == was.caller
+  }
+
+  prove @expires_only_from_queue(old self)
+  prove Pool<Job, Part>.drop_thread called or @goes_on_from(old self)
   @admit(job, terms, cut_short, answered, now)
 }
 
@@ -682,19 +789,10 @@ fn Pool.admit(
   claim if succeeds {
     result.id == old @scheduler.next_id
       and @scheduler.next_id == result.id + 1
-      and @scheduler.queued(result.id)?.terms == terms
+      and @has_new_request(result, job, terms, cut_short, answered)
+      and @requests[result.id].arrived == now
       and every id, request in @requests {
-        if id == result.id {
-          identical(request.job, job)
-            and request.slices == terms.slices
-            and request.answered == answered
-            and request.cut_short == cut_short
-            and request.done.is_empty()
-            and not request.is_abandoned
-            and not request.is_stopped
-        } else {
-          (old @requests).get(id) is some(was) and identical(request, was)
-        }
+        id == result.id or ((old @requests).get(id) is some(was) and identical(request, was))
       }
   }
 
@@ -750,16 +848,41 @@ fn Pool.sweep(edit self) {
 fn has_ended(caller: tasks.UnitId) -> Bool { caller.has_ended() }
 
 internal fn Pool.expire_if_overdue(edit self, id: RequestId) uses Clock, tasks {
-  if @scheduler.is_overdue(id, Clock.monotonic()) { @expire(id) }
+  claim @has_same_requests_but(id, old self)
+  claim last Clock.monotonic returned now
+    and if (old @scheduler).is_too_late_for(id, now) {
+      @scheduler.queued(id) is none and @has_expired(id, old self)
+    } else {
+      identical(self, old self)
+    }
+
+  now = Clock.monotonic()
+  if @scheduler.is_overdue(id, now) { @expire(id, now) }
 }
 
 // Expires the requests that a free thread would come to too late.
 fn Pool.expire_front(edit self, now: MonotonicTime) {
-  while @scheduler.overdue_front(now) is some(id) { @expire(id) }
+  claim @scheduler.front_may_start(now) and @has_same_requests_but_expired(old self)
+  claim Pool<Job, Part>.expire called or identical(self, old self)
+  claim @scheduler.next_id == old @scheduler.next_id
+
+  while @scheduler.overdue_front(now) is some(id) {
+    invariant @has_same_requests_but_expired(old self) and @expires_only_from_queue(old self)
+    invariant every other: RequestId {
+      @scheduler.queued(other) is none
+        or (@scheduler.queued(other) == (old @scheduler).queued(other)
+          and identical(@requests.get(other), (old @requests).get(other)))
+    }
+
+    @expire(id, now)
+  }
 }
 
 // As with a withdrawal, no thread needs waking. The caller has an alarm of its own.
-fn Pool.expire(edit self, id: RequestId) {
+fn Pool.expire(edit self, id: RequestId, now: MonotonicTime) {
+  proved require @scheduler.is_too_late_for(id, now)
+  claim @has_same_requests_but(id, old self) and @has_expired(id, old self)
+
   _ = @scheduler.withdraw(id)
   edit request = @request(id)
   if has_ended(request.caller) { _ = @requests.swap_remove(id) } else { request.outcome = :expired }
@@ -812,7 +935,7 @@ internal fn Pool.report(edit self, thread: Thread) -> (Order<Job, Part>, Wakes) 
   require @crew.place(thread) is none
   claim @rings_for(old self, result.1) and @is_recorded(thread, result.0, old self)
   claim @has_moved(thread, result.0.place(), old self)
-  claim identical(@requests, old @requests) and @scheduler.next_id == old @scheduler.next_id
+  claim @has_same_requests_but_expired(old self) and @scheduler.next_id == old @scheduler.next_id
   claim every works: List<Work<Job, Part>> {
     if (old self).agrees_with(works) { @agrees_after(result.0, works) }
   }
@@ -824,6 +947,7 @@ internal fn Pool.report(edit self, thread: Thread) -> (Order<Job, Part>, Wakes) 
   now = Clock.monotonic()
   @expire_front(now)
   @sleepers.get_up(thread)
+  prove not @sleepers.counts_on(thread)
   @order_for(thread, Batch.new(), now)
 }
 
@@ -884,6 +1008,7 @@ fn Pool.end_turn(
   take work: Work<Job, Part>,
   now: MonotonicTime,
 ) -> AfterTurn<Job, Part> {
+  claim @scheduler.queued(work.turn.request) is none
   claim @has_parts_of(work, old self) and @drops_only_at_end(work, old self)
   claim if @requests.get(work.turn.request) is some(request)
       and request.outcome != (old @requests)[work.turn.request].outcome {
@@ -923,7 +1048,14 @@ fn Pool.end_turn(
 
   (thread, id) = (work.thread, work.turn.request)
   (turn, batch) = work.finish(edit @request(id).done)
-  match take @scheduler.leave(turn, now) {
+  exit = @scheduler.leave(turn, now)
+  prove every seat in old @scheduler.running {
+    @scheduler.seats[seat].id == (old @scheduler.seats)[seat].id
+      and (@scheduler.running.has(seat)
+        or (exit is :completes(_) and @scheduler.seats[seat].id == id))
+  }
+
+  match take exit {
     :continues(next) => :stays(@work_for(thread, next, batch))
     :leaves => :is_free(batch, none)
     :completes(run) => :is_free(batch, end_request(edit @requests, id, :ran(run, now)))
@@ -963,9 +1095,13 @@ fn Pool.order_for(
   now: MonotonicTime,
 ) -> (Order<Job, Part>, Wakes) {
   proved require batch.is_empty() and @crew.place(thread) is none
-  proved require @scheduler.overdue_front(now) is none
+  proved require @scheduler.front_may_start(now)
   claim @misses_no_work() and @rings_for(old self, result.1)
   claim @is_recorded(thread, result.0, old self) and @has_moved(thread, result.0.place(), old self)
+  claim if not (old @sleepers).counts_on(thread) {
+    not @sleepers.woken.has(thread)
+      and (result.0 is :sleep(_, _) or not @sleepers.counts_on(thread))
+  }
 
   // Whether the pool is open or closed, a thread is left idle only if there's nothing for it to do.
   claim result.0 is :process(_) or (@scheduler.waiting == 0 and not @scheduler.wants_helper(now))

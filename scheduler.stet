@@ -134,7 +134,7 @@ pub fn Scheduler.is_waiting(self, id: RequestId) -> Bool {
 
 // Whether a request is waiting, and has reached its wait limit.
 pub fn Scheduler.is_overdue(self, id: RequestId, now: MonotonicTime) -> Bool {
-  claim result == (@queued(id) is some(request) and not request.may_start(now))
+  claim result == @is_too_late_for(id, now)
 
   @queue.get(id - @front_id()) is some(some(request))
     and request.expires is some(end)
@@ -166,7 +166,7 @@ pub fn Scheduler.withdraw(edit self, id: RequestId) -> Bool {
 // Gives a free thread a slice. A newcomer comes first, and then the oldest request that may gain a
 // helper, since that's the one on its way to the slowest response.
 pub fn Scheduler.assign(edit self, now: MonotonicTime) -> Turn? {
-  proved require @overdue_front(now) is none
+  proved require @front_may_start(now)
 
   // While anyone waits, the earliest of them starts, and nobody else gains a thread.
   claim if old @waiting > 0 {
@@ -457,8 +457,17 @@ fn trim(edit queue: Deque<Waiting?>) {
   while queue.first() is some(none) { queue.pop_front() }
 }
 
-pub spec fn Waiting.may_start(self, now: MonotonicTime) -> Bool {
+spec fn Waiting.may_start(self, now: MonotonicTime) -> Bool {
   if @expires is some(end) { now < end } else { true }
+}
+
+pub spec fn Scheduler.is_too_late_for(self, id: RequestId, now: MonotonicTime) -> Bool {
+  @queued(id) is some(request) and not request.may_start(now)
+}
+
+// Whether the earliest request that's waiting, if there is one, may still start.
+pub spec fn Scheduler.front_may_start(self, now: MonotonicTime) -> Bool {
+  not @is_too_late_for(@next_id - @queue.size, now)
 }
 
 // The request that has this id, if it's waiting.

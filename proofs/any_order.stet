@@ -63,7 +63,7 @@ proof fn only_thread<Job: Owned, Part: Owned>(
     (every other in works {
       other.turn.seat != seat and other.turn.request != work.turn.request
     })
-      and (pool.requests[work.turn.request].is_stopped or every slice: Int {
+      and (pool.requests[work.turn.request].is_cut_off() or every slice: Int {
         pool.requests[work.turn.request].done.count(slice) + work.turn.times_given(slice)
           == Int(0 <= slice < pool.scheduler.seats[seat].claimed)
       })
