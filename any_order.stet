@@ -247,7 +247,17 @@ fn Scene.collect(edit self, id: RequestId, has_poll_paid: Bool?) -> List<Label>?
   reply_to(try @pool.collect(id, has_poll_paid)).parts
 }
 
-fn Scene.report(edit self, thread: Thread) { follow(@pool.report(thread), edit @works) }
+fn Scene.report(edit self, thread: Thread) {
+  prove every work in @works { @pool.crew.place(work.thread) is not none }
+  next = @pool.report(thread)
+
+  // Without this step, the threads' places take a long search to prove.
+  prove every other in @works {
+    other.thread != thread and @pool.crew.place(other.thread) == other.turn.place()
+  }
+
+  follow(next, edit @works)
+}
 
 fn Scene.process_slice(edit self, at: Size) {
   require at < @works.size and @works[at].has_slice
@@ -322,6 +332,12 @@ fn Scene.stop(edit self, thread: Thread) -> LabelWork? {
 }
 
 fn follow(take next: (Order<Int, Label>, Wakes), edit works: List<LabelWork>) {
+  claim if next.0 is :process(work) {
+    identical(works, old works + [work])
+  } else {
+    identical(works, old works)
+  }
+
   claim every pool: LabelPool {
     if pool.agrees_after(next.0, old works) { pool.agrees_with(works) }
   }

@@ -882,6 +882,9 @@ fn Pool.expire_front(edit self, now: MonotonicTime) {
 fn Pool.expire(edit self, id: RequestId, now: MonotonicTime) {
   proved require @scheduler.is_too_late_for(id, now)
   claim @has_same_requests_but(id, old self) and @has_expired(id, old self)
+  claim every other: RequestId {
+    @scheduler.queued(other) == if other == id { none } else { (old @scheduler).queued(other) }
+  }
 
   _ = @scheduler.withdraw(id)
   edit request = @request(id)
@@ -899,6 +902,7 @@ internal fn Pool.give_up(edit self, id: RequestId) -> Unanswered uses nothing {
     }
 
   claim @has_same_requests_but(id, old self)
+  claim if @requests.get(id) is some(request) { request.is_abandoned }
 
   if @scheduler.withdraw(id) {
     // The load falls, but nobody needs waking: while a request waits, no thread sleeps unless
