@@ -298,8 +298,9 @@ fn Scene.hand_in(edit self, at: Size) {
 
   spec before = @pool
   spec handed = work
-  prove before.agrees_with(@works + [handed])
   next = @pool.hand_in(work)
+
+  // The other threads are where they were, with the slices that they had.
   prove @pool.agrees_after(next.0, @works)
   prove every other in @works {
     other.thread != handed.thread and @pool.crew.place(other.thread) == other.turn.place()

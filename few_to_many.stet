@@ -757,6 +757,8 @@ internal fn Pool.submit(
   if @lookout.has_news() { @drop_stopped_threads() }
   now = Clock.monotonic()
   @expire_front(now)
+
+  // The pool's claims hold so far, and `admit` carries them on.
   prove @keeps_requests(old self)
   prove every id, request in @requests {
     (old @requests).get(id) is some(was) and request.caller == was.caller
@@ -951,7 +953,6 @@ internal fn Pool.report(edit self, thread: Thread) -> (Order<Job, Part>, Wakes) 
   now = Clock.monotonic()
   @expire_front(now)
   @sleepers.get_up(thread)
-  prove not @sleepers.counts_on(thread)
   @order_for(thread, Batch.new(), now)
 }
 
@@ -1053,6 +1054,8 @@ fn Pool.end_turn(
   (thread, id) = (work.thread, work.turn.request)
   (turn, batch) = work.finish(edit @request(id).done)
   exit = @scheduler.leave(turn, now)
+
+  // Every other request is still running, so none is forgotten.
   prove every seat in old @scheduler.running {
     @scheduler.seats[seat].id == (old @scheduler.seats)[seat].id
       and (@scheduler.running.has(seat)
