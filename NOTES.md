@@ -1,7 +1,10 @@
 # Notes
 
 ## Open questions about the spec
-None.
+- Should a running request have helpers while a pause keeps another waiting? The ticket asks for
+  "helpers as usual", so that it's done soon, but SPEC.md adds no helper while a new request lacks its
+  first thread (rule 2). That rule is kept. So once a call is waiting in a pause, helpers leave as their
+  slices end, and each running request finishes on its first thread, though others are idle.
 
 ## Rules that must always hold
 1. My request starts on one thread, and never gains helpers beyond what the table allows for its age
@@ -17,6 +20,10 @@ None.
 9. If my call fails `full` or `expired`, none of its slices was begun, and none ever will be.
 10. The pool takes no request beyond my load limit, and starts none that has reached its wait limit.
 11. My request is cut short only if I asked for that and gave up.
+12. Once I've paused the pool, no request starts until I resume it.
+13. If the pool is paused and I read that none is running, no slice is under way, and none begins until
+    I resume.
+14. A pause loses no request. After I resume, each one that's still waiting is served as usual.
 
 ## Other rules
 - A request's age counts from when its first thread starts on it.
@@ -50,16 +57,27 @@ None.
   it's given a slice until it has handed in its parts.
 - A stop leaves the pool open, and a thread may serve it again any number of times without it growing.
 - A stopped request leaves the load and is freed, even if its caller had given up. If no thread is left
-  either, it's freed at the next `serve`, `load` or request, since none of the pool's code runs till then.
+  either, it's freed at the next `serve`, `load`, `running_count` or request, since none of the pool's
+  code runs till then.
 - A thread that's stopped in its sleep holds up neither a start nor a helper for more than 100 ms.
 - If a panic or a limit stops a caller, that isn't giving up, so its request still runs in full, or
   expires. Its reply is freed as later requests come, after about as many as the pool was holding.
-- A request of no slices is answered at once, with no parts, even by a full pool.
+- A request of no slices is answered at once, with no parts, even by a full or paused pool.
 - A closed pool refuses new requests. It keeps its threads, and gives helpers by the table, until its
-  last request ends. Then every `serve` returns.
+  last request ends, expires or is withdrawn. Then every `serve` returns, paused or not.
 - Canceling a thread closes the pool once that thread is idle or leaves its request. It returns as soon
-  as it's idle, and the others carry on without it.
+  as it's idle, even if a pause is keeping requests waiting, and the others carry on without it.
 - While no thread serves the pool, even a closed one, a request waits until its wait limit, if any.
+- A new pool isn't paused, and only resuming ends a pause. Pausing a paused pool changes nothing, and
+  neither does resuming one that isn't paused. A closed pool can be paused and resumed.
+- A call during a pause waits like any other, and so does `measure`. It counts in the load, both limits
+  apply, its caller can give up, and the pause counts in its queue time and toward its wait limit.
+- During a pause, running requests have helpers by the table whenever no request is waiting. That
+  includes when the last one that was waiting has just expired or been withdrawn.
+- During a pause, idle threads sleep and callers don't poll. On resuming, the waiting requests start at
+  once, on all the threads that are free.
+- The count of running requests is of those that have started and are still in the load, even if their
+  callers have gone.
 - At a load of n, a plan lets each request average 1/n of the threads, or of `Goal.busy`'s share of
   them. It allows no helper before 250 us unless `Goal.earliest` says so.
 - A helper that the plan can't afford is still allowed to a request that outlasts every sample.
