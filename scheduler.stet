@@ -80,6 +80,8 @@ spec fn Running.threads(self) -> Int { Int(@has_first) + @helpers }
 
 pub type Scheduler {
   pub table: Table,
+  // While this is set, no request starts.
+  pub is_paused: Bool = false,
   // The newest ids, up to `next_id`. A withdrawn request leaves a `none`, so that an id always
   // gives a position. The front is never one.
   queue: Deque<Waiting?> = Deque(),
@@ -118,7 +120,7 @@ pub fn Scheduler.add(edit self, terms: Terms, expires: MonotonicTime? = none) ->
     @queued(id) == if id == result { Waiting { terms, expires } } else { (old self).queued(id) }
   }
 
-  claim @running == old @running and @seats == old @seats and @table == old @table
+  claim @running == old @running and @seats == old @seats and @has_same_settings(old self)
 
   @queue.push_back(Waiting { terms, expires })
   @waiting += 1
@@ -131,6 +133,10 @@ pub fn Scheduler.is_waiting(self, id: RequestId) -> Bool {
 
   @queue.get(id - @front_id()) is some(some(_))
 }
+
+// Whether a pause is keeping a request waiting. A free thread then has nothing to do, since nobody
+// gains a helper while a request lacks its first thread.
+pub fn Scheduler.is_held(self) -> Bool { @is_paused and @waiting > 0 }
 
 // Whether a request is waiting, and has reached its wait limit.
 pub fn Scheduler.is_overdue(self, id: RequestId, now: MonotonicTime) -> Bool {
@@ -168,8 +174,11 @@ pub fn Scheduler.withdraw(edit self, id: RequestId) -> Bool {
 pub fn Scheduler.assign(edit self, now: MonotonicTime) -> Turn? {
   proved require @front_may_start(now)
 
-  // While anyone waits, the earliest of them starts, and nobody else gains a thread.
-  claim if old @waiting > 0 {
+  // While anyone waits in a pause, nobody starts or gains a thread.
+  claim if old @waiting > 0 and old @is_paused { result is none }
+
+  // While anyone waits otherwise, the earliest of them starts, and nobody else gains a thread.
+  claim if old @waiting > 0 and not old @is_paused {
     result is some(turn)
       and turn.role is :first
       and (every id: RequestId { id >= turn.request or (old self).queued(id) is none })
@@ -194,8 +203,10 @@ pub fn Scheduler.assign(edit self, now: MonotonicTime) -> Turn? {
       and request.run.started == now
   }
 
-  // Otherwise a thread is turned away only if no request may gain a helper.
-  claim if result is none { identical(self, old self) and not @wants_helper(now) }
+  // If nobody waits, a thread is turned away only if no request may gain a helper.
+  claim if result is none {
+    identical(self, old self) and (@waiting > 0 or not @wants_helper(now))
+  }
 
   // And it joins the oldest request that may, to take that request's next slice.
   claim if old @waiting == 0 and result is some(turn) {
@@ -221,6 +232,7 @@ pub fn Scheduler.assign(edit self, now: MonotonicTime) -> Turn? {
       and @has_same_seats_but(turn.seat, old self)
   }
 
+  if @is_held() { return none }
   if not @queue.is_empty() { return @start_next(now) }
   at = try @running.find_where(seat => @open_places(@seats[seat], now) > 0)
   seat = @running[at]
@@ -391,14 +403,19 @@ fn Scheduler.is_under_way(self, place: Place) -> Bool {
 
 // Returns how many free threads `assign` would find a slice for, if each newcomer took only one.
 pub fn Scheduler.openings(self, now: MonotonicTime) -> Int {
-  claim result == @waiting + @running.sum(seat => @places_for_helpers(@seats[seat], now))
-  claim result >= @waiting
+  claim if @is_paused and @waiting > 0 {
+    result == 0
+  } else {
+    result == @waiting + @running.sum(seat => @places_for_helpers(@seats[seat], now))
+      and result >= @waiting
+  }
 
+  if @is_held() { return 0 }
   @waiting + @running.sum(seat => @open_places(@seats[seat], now))
 }
 
-// Returns when a running request may next gain a helper, unless something changes first. That's the
-// distant future if none ever may.
+// Returns when the table next allows a running request a helper, unless something changes first.
+// That's the distant future if it never does.
 pub fn Scheduler.next_helper_time(self) -> MonotonicTime {
   claim every now: MonotonicTime {
     if now < MonotonicTime.distant_future() { (result <= now) == @wants_helper(now) }
@@ -532,16 +549,20 @@ spec fn Running.is_same_request(self, other: Running) -> Bool {
   @id == other.id and @terms() == other.terms() and @run.started == other.run.started
 }
 
-// Whether the queue, its ids and the table are as they were `before`.
+// Whether the queue, its ids, the table and the pause are as they were `before`.
 spec fn Scheduler.has_same_queue(self, before: Scheduler) -> Bool {
-  identical(@queue, before.queue) and @next_id == before.next_id and @table == before.table
+  identical(@queue, before.queue) and @next_id == before.next_id and @has_same_settings(before)
 }
 
 // The same, except that the request with the id `gone` isn't waiting.
 spec fn Scheduler.has_same_queue_but(self, gone: RequestId, before: Scheduler) -> Bool {
-  @next_id == before.next_id and @table == before.table and every id: RequestId {
+  @next_id == before.next_id and @has_same_settings(before) and every id: RequestId {
     @queued(id) == if id == gone { none } else { before.queued(id) }
   }
+}
+
+spec fn Scheduler.has_same_settings(self, before: Scheduler) -> Bool {
+  @table == before.table and @is_paused == before.is_paused
 }
 
 spec fn Scheduler.has_same_seats_but(self, changed: Seat, before: Scheduler) -> Bool {

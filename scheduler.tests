@@ -115,6 +115,19 @@ test "a request is overdue from its wait limit on, unless it has started" {
   expect not scheduler.is_overdue(first, at(1s)) and scheduler.overdue_front(at(1s)) == second
 }
 
+test "a pause starts no request, and gives helpers only while none is waiting" {
+  var scheduler = Scheduler.new(Table { rows: [[0s, 0s], [0s, 0s]] })
+  _ = scheduler.add(Terms { slices: 10 })
+  _ = scheduler.assign_for_good(0s)
+  scheduler.is_paused = true
+  expect scheduler.assign_for_good(0s)?.role == :helper
+
+  newcomer = scheduler.add(Terms { slices: 1 })
+  expect scheduler.openings(at(1s)) == 0 and scheduler.assign_for_good(1s) is none
+  scheduler.is_paused = false
+  expect scheduler.assign_for_good(1s)?.request == newcomer
+}
+
 // The plain version, written from the spec. It keeps every request for good, and counts everything
 // afresh from the turns that threads hold. Its helpers leave after every slice.
 type PlainRequest {
@@ -130,7 +143,12 @@ type PlainRequest {
   is_cut_short: Bool = false,
 }
 
-type Plain { rows: List<List<Duration>>, requests: List<PlainRequest> = [], held: List<Seen> = [] }
+type Plain {
+  rows: List<List<Duration>>,
+  requests: List<PlainRequest> = [],
+  held: List<Seen> = [],
+  is_paused: Bool = false,
+}
 
 fn PlainRequest.is_waiting(self) -> Bool { @started is none and not @is_withdrawn }
 
@@ -173,6 +191,7 @@ fn Plain.hold(edit self, id: RequestId, role: Role, now: MonotonicTime) -> Seen 
 // A newcomer gets `seat`. Any will do, if no running request has it.
 fn Plain.assign(edit self, now: MonotonicTime, seat: Seat) -> Seen? {
   if @requests.find_where(request => request.is_waiting()) is some(id) {
+    if @is_paused { return none }
     expect not @held.any(turn => turn.seat == seat)
     @requests[id].started = now
     @requests[id].seat = seat
@@ -195,6 +214,7 @@ type Step =
   | finish(Small)
   | stop(Small)
   | cut_short(Small)
+  | set_paused(Bool)
   | wait
   | new_table(List<List<Small>>)
 
@@ -243,6 +263,10 @@ fn compare(rows: [List<Small>], steps: [Step]) {
         scheduler.cut_short(id)
         plain.requests[id].is_cut_short = true
       }
+      :set_paused(is_paused) => {
+        scheduler.is_paused = is_paused
+        plain.is_paused = is_paused
+      }
       :wait => now += 1ms
       :new_table(new_rows) => {
         scheduler.table = table_of(new_rows)
@@ -252,7 +276,8 @@ fn compare(rows: [List<Small>], steps: [Step]) {
 
     expect scheduler.load() == plain.load()
     waiting = plain.requests.count(request => request.is_waiting())
-    expect scheduler.openings(now) == waiting + plain.all_places(now)
+    has_work = not plain.is_paused or waiting == 0
+    expect scheduler.openings(now) == if has_work { waiting + plain.all_places(now) } else { 0 }
     due = scheduler.next_helper_time()
     expect plain.all_places(due - 1us) == 0
     expect due == MonotonicTime.distant_future() or plain.all_places(due) > 0
@@ -326,7 +351,7 @@ test "it agrees with the plain version" (rows: List<List<Small>>, steps: List<St
 // Generated lists are short and seldom drain, so this one keeps the load within the table's rows.
 test "it agrees with the plain version on a long, steady run" (seed: u8) {
   var rng = random.new(seed)
-  steps = List<Step>.filled_by(400, _ => match rng.below(22) {
+  steps = List<Step>.filled_by(400, _ => match rng.below(23) {
     0 => :add(rng.below(6), none)
     1 => :add(rng.below(6), rng.below(6))
     2 => :withdraw(rng.below(6))
@@ -334,6 +359,7 @@ test "it agrees with the plain version on a long, steady run" (seed: u8) {
     10..=15 => :finish(rng.below(6))
     16 => :stop(rng.below(6))
     17 => :cut_short(rng.below(6))
+    18 => :set_paused(rng.below(3) == 0)
     else => :wait
   })
 
