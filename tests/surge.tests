@@ -1,86 +1,16 @@
 // What callers get from a pool that has limits, or that cuts requests short. Times count from the
 // start of a test.
 
-import few_to_many { Ages, Pool, Table, Unanswered, WaitLimit, call, measure, serve }
+import few_to_many { Unanswered, WaitLimit, call, measure, serve }
 import sim
 import tasks
 import ./serving { run, run_each, stop_after }
-
-// Each slice sleeps for `slice_time`, and returns its own number, unless it panics first.
-data Job { name: Char, slice_time: Duration, panics_after: Duration? = none }
-
-locked port Jobs = Pool<Job, Int>
-
-// Lists each slice as it begins.
-locked port Begun = Journal { add, of, elapsed }
-
-type Journal { start: MonotonicTime, slices: List<(Char, Int)> = [] }
-
-fn Journal.add(edit self, name: Char, slice: Int) { @slices.push((name, slice)) }
-
-fn Journal.of(self, name: Char) -> List<Int> {
-  @slices.filter(begun => begun.0 == name).map(begun => begun.1).sorted()
+import ./timeline {
+  Answer, Begun, Call, Job, Jobs, Journal, answers, ask, load_at, numbers, pool, process,
+  sleep_until,
 }
 
-fn Journal.elapsed(self) -> Duration { Clock.monotonic() - @start }
-
-with Begun = Journal { start: Clock.monotonic() }
-
-fn pool(take rows: List<Ages>) -> Pool<Job, Int> { Pool.new(Table { rows }) }
-
-fn process(job: Job, slice: Int) -> Int {
-  Begun.add(job.name, slice)
-  _ = tasks.sleep(job.panics_after else job.slice_time)
-  if job.panics_after is not none { panic("a bad scan") }
-  slice
-}
-
-fn numbers(size: Size) -> List<Int> { List.filled_by(size, slice => slice) }
-
-fn sleep_until(time: Duration) {
-  if time > Begun.elapsed() { _ = tasks.sleep(time - Begun.elapsed()) }
-}
-
-// Unless a test sets it, `gives_up` just turns a hang into a failure.
-data Call {
-  name: Char,
-  comes: Duration,
-  slices: Size = 1,
-  slice_time: Duration = 10ms,
-  gives_up: Duration = 1m,
-  cut_short: Bool = false,
-}
-
-// When a call ended, and its queue time or why it had no reply.
-type Answer = replied(Duration, Duration) | failed(Duration, Unanswered)
-
-fn ask(order: Call) -> Answer {
-  sleep_until(order.comes)
-  job = Job { name: order.name, slice_time: order.slice_time }
-  reply = tasks.limit_waits(
-    order.gives_up - order.comes,
-    () => call(Jobs, job, order.slices, cut_short: order.cut_short),
-  ) catch why {
-    return :failed(Begun.elapsed(), why)
-  }
-
-  expect reply.parts == numbers(order.slices) and Begun.of(order.name) == reply.parts
-  :replied(Begun.elapsed(), reply.queue_time)
-}
-
-// Makes the calls while some threads serve and `meanwhile` runs, and then drains the pool.
-fn answers(threads: Int, calls: [Call], meanwhile: concurrent fn()) -> List<Answer> {
-  sim.set_max_delay(0ms)
-  (told, _) = run(Jobs, threads, process, () => tasks.all(() => tasks.map(calls, ask), meanwhile))
-  for at, answer in told {
-    if answer is :failed(_, why) and why is not :abandoned {
-      expect Begun.of(calls[at].name).is_empty()
-    }
-  }
-
-  expect Jobs.load() == 0
-  told
-}
+with Begun = Journal.new()
 
 test "a call that would pass the load limit fails at once" with Jobs = pool([]) {
   Jobs.set_load_limit(2)
@@ -124,11 +54,6 @@ test "with no limit, the same calls are answered and do cost one" with Jobs = po
   expect Jobs.load_limit() is none
   expect answers(3, long_and_two_short, () => {})
     == [:replied(120ms, 0ms), :replied(30ms, 5ms), :replied(70ms, 5ms)]
-}
-
-fn load_at(time: Duration) -> Int {
-  sleep_until(time)
-  Jobs.load()
 }
 
 test "a request fails once it has waited for the wait limit" with Jobs = pool([]) {
