@@ -454,6 +454,19 @@ pub fn Pool.set_wait_limit(edit self, limit: WaitLimit?) uses nothing {
   @limits.wait = limit
 }
 
+pub fn Pool.is_paused(self) -> Bool uses nothing { @scheduler.is_paused }
+
+// Starts no request until `resume`. Those that have started run on to their end, and new calls
+// wait. As at any time, nobody has a helper for another slice while a request is waiting.
+pub fn Pool.pause(edit self) uses nothing { @scheduler.is_paused = true }
+
+// Ends any number of pauses. The requests that are waiting start on all the threads that are free.
+pub fn Pool.resume(edit self) uses tasks, Clock {
+  if not @scheduler.is_paused { return }
+  @scheduler.is_paused = false
+  @threads_to_wake(Clock.monotonic()).ring_under_lock()
+}
+
 // Refuses new requests. Those in the pool still run to their end, with helpers by the table, and
 // then each call of `serve` returns.
 pub fn Pool.close(edit self) uses tasks, Clock {
@@ -818,9 +831,9 @@ fn Pool.admit(
 }
 
 // A caller polls only if its request is alone and a thread sleeps on, so that there's a core to
-// spare. It stops when a helper may need that core.
+// spare. It stops when a helper may need that core. In a pause, no reply would come.
 fn Pool.poll_end(edit self, allowance: Allowance, now: MonotonicTime) -> MonotonicTime? {
-  if @scheduler.load() > 1 or @sleepers.is_empty() { return none }
+  if @scheduler.load() > 1 or @sleepers.is_empty() or @scheduler.is_paused { return none }
   time = min(allowance.next_helper_age(@scheduler.table, 1, 0) else poll_time, poll_time)
   if time > 0s and @polls.should_poll() { now + time } else { none }
 }
@@ -1123,7 +1136,7 @@ fn Pool.order_for(
       (:process(@work_for(thread, turn, batch)), @threads_to_wake(now))
     }
     none if not @is_finished() and not @crew.is_canceled(thread) => {
-      alarm = @sleepers.lie_down(thread, @scheduler.next_helper_time())
+      alarm = @sleepers.lie_down(thread, @next_alarm())
       (:sleep(@bells[thread], alarm), Wakes.new())
     }
     none => {
@@ -1155,7 +1168,12 @@ fn Pool.threads_to_wake(edit self, now: MonotonicTime) -> Wakes {
 
   if @sleepers.is_empty() { return Wakes.new() }
   if @is_finished() { return @wake(Int.max_value(), no_alarm) }
-  @wake(@scheduler.openings(now), @scheduler.next_helper_time())
+  @wake(@scheduler.openings(now), @next_alarm())
+}
+
+// Returns when the clock alone may next give an idle thread something to do.
+fn Pool.next_alarm(self) -> MonotonicTime {
+  if @scheduler.is_held() { no_alarm } else { @scheduler.next_helper_time() }
 }
 
 fn Pool.wake(edit self, openings: Int, due: MonotonicTime) -> Wakes {

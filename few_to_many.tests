@@ -113,6 +113,37 @@ test "only a lone caller polls, while a thread sleeps on and until a helper is d
   expect eager.poll_time_for(1) == 40us
 }
 
+test "a caller doesn't poll during a pause" {
+  var roomy = idle_pool([], 4)
+  roomy.pause()
+  expect roomy.poll_time_for(1) is none
+}
+
+test "idle threads sleep through a pause, though a helper's age has passed"
+    with Naps = pool([[5ms], [5ms]]) {
+  sim.set_max_delay(0ms)
+  _ = run(
+    Naps,
+    3,
+    nap,
+    () => tasks.all(
+      () => ask(1, 2, 1s),
+      () => {
+        _ = tasks.sleep(1ms)
+        Naps.pause()
+        ask(2, 1)
+      },
+      () => {
+        _ = tasks.sleep(6ms)  // The alarm that was set before the pause has rung.
+        reports = Naps.report.calls.size
+        _ = tasks.sleep(1m)
+        expect Naps.report.calls.size == reports
+        Naps.resume()
+      },
+    ),
+  )
+}
+
 test "callers stop polling where replies come too late for it" with Naps = pool([]) {
   sim.set_max_delay(0ms)
   run(Naps, 2, nap, () => {
