@@ -421,6 +421,13 @@ pub fn Pool.load(edit self) -> Int uses tasks, Clock {
   @scheduler.load()
 }
 
+// Returns the number of requests that have started and are still in the load, even if their callers
+// have gone. If that's 0 in a pause, no slice is under way, and none begins until `resume`.
+pub fn Pool.running_count(edit self) -> Int uses tasks, Clock {
+  @drop_stopped_threads()
+  @scheduler.running.size
+}
+
 pub fn Pool.table(self) -> Table uses nothing { @scheduler.table }
 
 // Puts a new table in force at once, for running requests too.

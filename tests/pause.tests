@@ -1,10 +1,12 @@
 // What callers get from a pool that's paused. Times count from the start of a test.
 
-import few_to_many { call, measure }
+import few_to_many { call, measure, serve }
 import sim
 import tasks
-import ./serving { run }
-import ./timeline { Begun, Call, Job, Jobs, Journal, answers, numbers, pool, process, sleep_until }
+import ./serving { run, run_each, stop_after }
+import ./timeline {
+  Begun, Call, Job, Jobs, Journal, answers, ask, load_at, numbers, pool, process, sleep_until,
+}
 
 with Begun = Journal.new()
 
@@ -16,6 +18,28 @@ fn pause_at(time: Duration) {
 fn resume_at(time: Duration) {
   sleep_until(time)
   Jobs.resume()
+}
+
+fn running_at(time: Duration) -> Int {
+  sleep_until(time)
+  Jobs.running_count()
+}
+
+test "a pause lets a started request end, and keeps the others waiting" with Jobs = pool([]) {
+  calls = [
+    Call { name: 'A', comes: 0ms, slices: 3 },
+    Call { name: 'B', comes: 5ms },
+    Call { name: 'C', comes: 50ms },
+  ]
+
+  told = answers(1, calls, () => {
+    pause_at(15ms)
+    expect load_at(20ms) == 2 and running_at(20ms) == 1
+    expect load_at(60ms) == 2 and running_at(60ms) == 0
+    resume_at(100ms)
+  })
+
+  expect told == [:replied(30ms, 0ms), :replied(110ms, 95ms), :replied(120ms, 60ms)]
 }
 
 test "only pausing and resuming change whether a pool is paused" with Jobs = pool([]) {
@@ -124,4 +148,64 @@ test "measure waits for a pause to end, and doesn't time it" with Jobs = pool([]
   )
 
   expect demand.durations == [500ms] and demand.speedups == [2.0]
+}
+
+const abandoned = Call { name: 'A', comes: 0ms, slices: 5, gives_up: 15ms }
+
+test "a request counts as running until it ends, though its caller has gone" with Jobs = pool([]) {
+  (cut_short, ends) = each((false, 50ms), (true, 20ms))
+  told = answers(1, [Call { ..abandoned, cut_short }], () => {
+    pause_at(5ms)
+    expect running_at(ends - 1ms) == 1 and running_at(ends + 1ms) == 0
+  })
+
+  expect told == [:failed(15ms, :abandoned)]
+}
+
+fn serve_until_slice_2_panics() {
+  tasks.isolated(() => serve(Jobs, (job, slice) => {
+    process(Job { ..job, panics_after: if slice == 2 { 5ms } else { none } }, slice)
+  })) catch tasks.StopReport(_) {}
+}
+
+test "or until a stop, though no thread or caller is left to notice that" with Jobs = pool([]) {
+  sim.set_max_delay(0ms)
+  sim.allow_panics(1)
+  _ = run_each(
+    Jobs,
+    1,
+    _ => serve_until_slice_2_panics(),
+    () => tasks.all(
+      () => ask(abandoned),
+      () => {
+        pause_at(5ms)
+        expect running_at(24ms) == 1 and running_at(130ms) == 0
+      },
+    ),
+  )
+
+  expect Begun.of('A') == numbers(3) and sim.panic_count() == 1
+}
+
+test "a stopped request counts as running while another thread is in its slice"
+    with Jobs = pool([[0ms]]) {
+  sim.set_max_delay(0ms)
+  sim.allow_panics(1)
+  stopped = each(0, 1)
+  (told, _) = run_each(
+    Jobs,
+    2,
+    thread => {
+      _ = stop_after(if thread == stopped { 20ms } else { forever }, () => serve(Jobs, process))
+    },
+    () => tasks.all(
+      () => ask(Call { name: 'A', comes: 0ms, slices: 5, slice_time: 1s }),
+      () => {
+        pause_at(5ms)
+        expect running_at(999ms) == 1 and running_at(1001ms) == 0
+      },
+    ),
+  )
+
+  expect told == :failed(1s, :stopped)
 }
