@@ -417,7 +417,12 @@ pub fn Pool.load(edit self) -> Int uses tasks, Clock {
 
   // A stop may have left no thread or caller to notice it.
   @drop_stopped_threads()
-  @expire_front(Clock.monotonic())
+  now = Clock.monotonic()
+  if @scheduler.overdue_front(now) is not none {
+    @expire_front(now)
+    @wake_if_paused()
+  }
+
   @scheduler.load()
 }
 
@@ -786,7 +791,10 @@ internal fn Pool.submit(
 
   prove @expires_only_from_queue(old self)
   prove Pool<Job, Part>.drop_thread called or @goes_on_from(old self)
-  @admit(job, terms, cut_short, answered, now)
+  @admit(job, terms, cut_short, answered, now) catch why {
+    @wake_if_paused()
+    fail why
+  }
 }
 
 fn Pool.admit(
@@ -879,7 +887,9 @@ internal fn Pool.expire_if_overdue(edit self, id: RequestId) uses Clock, tasks {
     }
 
   now = Clock.monotonic()
-  if @scheduler.is_overdue(id, now) { @expire(id, now) }
+  if not @scheduler.is_overdue(id, now) { return }
+  @expire(id, now)
+  @wake_if_paused()
 }
 
 // Expires the requests that a free thread would come to too late.
@@ -900,7 +910,7 @@ fn Pool.expire_front(edit self, now: MonotonicTime) {
   }
 }
 
-// As with a withdrawal, no thread needs waking. The caller has an alarm of its own.
+// The request's caller needs no waking, since it has an alarm of its own. In a pause, a thread may.
 fn Pool.expire(edit self, id: RequestId, now: MonotonicTime) {
   proved require @scheduler.is_too_late_for(id, now)
   claim @has_same_requests_but(id, old self) and @has_expired(id, old self)
@@ -913,7 +923,7 @@ fn Pool.expire(edit self, id: RequestId, now: MonotonicTime) {
   if has_ended(request.caller) { _ = @requests.swap_remove(id) } else { request.outcome = :expired }
 }
 
-internal fn Pool.give_up(edit self, id: RequestId) -> Unanswered uses nothing {
+internal fn Pool.give_up(edit self, id: RequestId) -> Unanswered uses Clock, tasks {
   claim result
     == if (old @scheduler).is_waiting(id) {
       :withdrawn
@@ -927,9 +937,8 @@ internal fn Pool.give_up(edit self, id: RequestId) -> Unanswered uses nothing {
   claim if @requests.get(id) is some(request) { request.is_abandoned }
 
   if @scheduler.withdraw(id) {
-    // The load falls, but nobody needs waking: while a request waits, no thread sleeps unless
-    // another is on its way.
     _ = @requests.swap_remove(id)
+    @wake_if_paused()
     return :withdrawn
   }
 
@@ -1167,6 +1176,13 @@ fn Pool.work_for(
 
 // Whether the pool is closed and its last request has ended, so that it needs no threads.
 fn Pool.is_finished(self) -> Bool { not @is_open and @scheduler.load() == 0 }
+
+// Call this after a request has left the queue unstarted, which may allow a helper or finish the
+// pool. Outside a pause nobody needs waking: while a request waits, no thread sleeps unless another
+// is on its way.
+fn Pool.wake_if_paused(edit self) {
+  if @scheduler.is_paused { @threads_to_wake(Clock.monotonic()).ring_under_lock() }
+}
 
 // Call this after any change that may open a place, bring a helper's time forward, take a thread
 // away or finish the pool.

@@ -1,6 +1,6 @@
 // What callers get from a pool that's paused. Times count from the start of a test.
 
-import few_to_many { call, measure, serve }
+import few_to_many { Unanswered, call, measure, serve }
 import sim
 import tasks
 import ./serving { run, run_each, stop_after }
@@ -208,4 +208,72 @@ test "a stopped request counts as running while another thread is in its slice"
   )
 
   expect told == :failed(1s, :stopped)
+}
+
+// Two threads serve a pool that's paused at 0 and closed at 20 ms. Returns what `meanwhile` does,
+// and when each thread returned.
+fn returns_after_close<R: Owned>(meanwhile: concurrent fn() -> R) -> (R, List<Duration>) {
+  sim.set_max_delay(0ms)
+  Jobs.pause()
+  (result, returns, _) = tasks.all(
+    meanwhile,
+    () => tasks.map_index(2, _ => {
+      tasks.limit_waits(1m, () => serve(Jobs, process))
+      Begun.elapsed()
+    }),
+    () => {
+      sleep_until(20ms)
+      Jobs.close()
+      expect ask(Call { name: 'B', comes: 30ms }) == :failed(30ms, :closed)
+    },
+  )
+
+  (result, returns)
+}
+
+test "a closed pool keeps its threads for a request that a pause holds" with Jobs = pool([]) {
+  ((told, _), returns) = returns_after_close(
+    () => tasks.all(() => ask(Call { name: 'A', comes: 10ms }), () => resume_at(50ms))
+  )
+  expect told == :replied(60ms, 40ms) and returns == [60ms, 60ms]
+}
+
+test "they return when that request is withdrawn" with Jobs = pool([]) {
+  expect returns_after_close(() => ask(Call { name: 'A', comes: 10ms, gives_up: 40ms }))
+    == (:failed(40ms, :withdrawn), [40ms, 40ms])
+  expect Jobs.is_paused()
+}
+
+test "or when it expires" with Jobs = pool([]) {
+  Jobs.set_wait_limit(30ms)
+  expect returns_after_close(() => ask(Call { name: 'A', comes: 10ms }))
+    == (:failed(40ms, :expired), [40ms, 40ms])
+}
+
+// A has begun 9 slices by 45 ms, and three threads share the other 12.
+const held_up = Call { name: 'A', comes: 0ms, slices: 21 }
+
+test "helpers come back once nothing waits, though the pause goes on"
+    with Jobs = pool([[0ms, 0ms]]) {
+  (wait_limit, why) = each((1s, Unanswered.withdrawn), (30ms, Unanswered.expired))
+  Jobs.set_wait_limit(wait_limit)
+  waiter = Call { name: 'B', comes: 15ms, gives_up: if why is :withdrawn { 45ms } else { 1m } }
+  expect answers(3, [held_up, waiter], () => pause_at(5ms))
+    == [:replied(90ms, 0ms), :failed(45ms, why)]
+}
+
+test "a canceled thread doesn't end a pause, and the other serves after it" with Jobs = pool([]) {
+  sim.set_max_delay(0ms)
+  Jobs.pause()
+  _ = tasks.all(
+    () => {
+      tasks.cancel_when(() => serve(Jobs, process), () => sleep_until(20ms))
+      expect Begun.elapsed() == 20ms and Jobs.is_paused()
+      resume_at(50ms)
+    },
+    () => serve(Jobs, process),
+    () => {
+      expect ask(Call { name: 'A', comes: 10ms }) == :replied(60ms, 40ms)
+    },
+  )
 }
