@@ -1196,7 +1196,12 @@ fn Pool.threads_to_wake(edit self, now: MonotonicTime) -> Wakes {
 
 // Returns when the clock alone may next give an idle thread something to do.
 fn Pool.next_alarm(self) -> MonotonicTime {
-  if @scheduler.is_held() { no_alarm } else { @scheduler.next_helper_time() }
+  if not @scheduler.is_held() { return @scheduler.next_helper_time() }
+
+  // An expiry may let a running request have helpers, or finish a closed pool. The caller can't be
+  // counted on to notice it, since it may have been stopped.
+  if @is_open and @scheduler.running.is_empty() { return no_alarm }
+  @scheduler.front_expiry() else no_alarm
 }
 
 fn Pool.wake(edit self, openings: Int, due: MonotonicTime) -> Wakes {

@@ -144,6 +144,16 @@ test "idle threads sleep through a pause, though a helper's age has passed"
   )
 }
 
+test "an expiry wakes no thread of an open pool that's paused, with nothing running"
+    with Naps = pool([]) {
+  Naps.set_wait_limit(5ms)
+  Naps.pause()
+  run(Naps, 3, nap, () => {
+    for name in 0..20 { expect ask(name, 1) fails :expired }
+    expect Naps.report.calls.size == 3
+  })
+}
+
 test "callers stop polling where replies come too late for it" with Naps = pool([]) {
   sim.set_max_delay(0ms)
   run(Naps, 2, nap, () => {

@@ -152,6 +152,11 @@ pub fn Scheduler.overdue_front(self, now: MonotonicTime) -> RequestId? {
   if @is_overdue(@front_id(), now) { @front_id() } else { none }
 }
 
+// Returns when the earliest request that's waiting reaches its wait limit, if it has one.
+pub fn Scheduler.front_expiry(self) -> MonotonicTime? {
+  if @queue.first() is some(some(request)) { request.expires } else { none }
+}
+
 // Removes a request that hasn't started, and returns whether there was one.
 pub fn Scheduler.withdraw(edit self, id: RequestId) -> Bool {
   claim result == ((old self).queued(id) is not none)

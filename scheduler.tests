@@ -110,7 +110,7 @@ test "a request is overdue from its wait limit on, unless it has started" {
   first = scheduler.add(Terms { slices: 1 }, expires: at(9ms))
   second = scheduler.add(Terms { slices: 1 }, expires: at(5ms))
   expect not scheduler.is_overdue(second, at(4999us)) and scheduler.is_overdue(second, at(5ms))
-  expect scheduler.overdue_front(at(5ms)) is none
+  expect scheduler.overdue_front(at(5ms)) is none and scheduler.front_expiry() == at(9ms)
   expect scheduler.assign_for_good(8999us)?.request == first
   expect not scheduler.is_overdue(first, at(1s)) and scheduler.overdue_front(at(1s)) == second
 }

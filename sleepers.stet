@@ -1,7 +1,8 @@
 // Keeps track of the threads that have nothing to do, and decides which of them to wake.
 //
 // A helper falls due by the clock alone, while its request's threads may be deep in a long slice.
-// So one sleeper sets an alarm for that time, and the others sleep until they're woken.
+// So one sleeper sets an alarm for that time, and the others sleep until they're woken. While a
+// pause keeps a request waiting, what's due is that request's wait limit instead.
 
 pub type Thread = Size
 

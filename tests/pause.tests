@@ -250,6 +250,19 @@ test "or when it expires" with Jobs = pool([]) {
     == (:failed(40ms, :expired), [40ms, 40ms])
 }
 
+// No caller is then left to notice when this request reaches its wait limit.
+fn ask_and_be_stopped(order: Call) {
+  expect stop_after(order.comes + 1ms, () => { _ = ask(order) })
+}
+
+test "even if its caller was stopped, and others' too" with Jobs = pool([]) {
+  sim.allow_panics(2)
+  Jobs.set_wait_limit(30ms)
+  calls = [Call { name: 'A', comes: 5ms }, Call { name: 'C', comes: 10ms }]
+  (_, returns) = returns_after_close(() => tasks.each_index(2, at => ask_and_be_stopped(calls[at])))
+  expect returns == [40ms, 40ms]
+}
+
 // A has begun 9 slices by 45 ms, and three threads share the other 12.
 const held_up = Call { name: 'A', comes: 0ms, slices: 21 }
 
@@ -260,6 +273,19 @@ test "helpers come back once nothing waits, though the pause goes on"
   waiter = Call { name: 'B', comes: 15ms, gives_up: if why is :withdrawn { 45ms } else { 1m } }
   expect answers(3, [held_up, waiter], () => pause_at(5ms))
     == [:replied(90ms, 0ms), :failed(45ms, why)]
+}
+
+test "they come back at a wait limit that no caller is left to notice"
+    with Jobs = pool([[20ms, 20ms]]) {
+  sim.allow_panics(1)
+  Jobs.set_wait_limit(30ms)
+  long_slices = Call { name: 'A', comes: 0ms, slices: 3, slice_time: 1s }
+  told = answers(3, [long_slices], () => {
+    pause_at(5ms)
+    ask_and_be_stopped(Call { name: 'B', comes: 15ms })
+  })
+
+  expect told == [:replied(1045ms, 0ms)]
 }
 
 test "a canceled thread doesn't end a pause, and the other serves after it" with Jobs = pool([]) {
