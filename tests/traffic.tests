@@ -26,6 +26,8 @@ type Journal {
   // When the others returned.
   returns: List<MonotonicTime> = [],
   last_slice_ends: Map<Int, MonotonicTime> = Map(),
+  // The counts of running requests that were read, and when.
+  readings: List<(MonotonicTime, Int)> = [],
 }
 
 fn Journal.add(edit self, span: Span) { @spans.push(span) }
@@ -40,6 +42,10 @@ fn Journal.begin(edit self, thread: Int, name: Int, slice: Int) {
 fn Journal.end(edit self, thread: Int) {
   _ = @under_way.swap_remove(thread)
   @last_slice_ends[thread] = Clock.monotonic()
+}
+
+fn Journal.begun_count(self, name: Int) -> Int {
+  @spans.count(span => span.name == name) + @under_way.count((_, span) => span.name == name)
 }
 
 fn Journal.last_slice_end(self, thread: Int) -> MonotonicTime {
@@ -66,6 +72,10 @@ fn Journal.note_return(edit self) { @returns.push(Clock.monotonic()) }
 
 fn Journal.all_returns(self) -> List<MonotonicTime> { @returns }
 
+fn Journal.note_reading(edit self, running: Int) { @readings.push((Clock.monotonic(), running)) }
+
+fn Journal.all_readings(self) -> List<(MonotonicTime, Int)> { @readings }
+
 locked port Jobs = Pool<Job, Span>
 
 locked port Record = Journal {
@@ -73,6 +83,7 @@ locked port Record = Journal {
   all,
   begin,
   end,
+  begun_count,
   last_slice_end,
   stop,
   stop_of,
@@ -80,6 +91,8 @@ locked port Record = Journal {
   departed_by,
   note_return,
   all_returns,
+  note_reading,
+  all_readings,
 }
 
 with Record = Journal {}
@@ -151,11 +164,19 @@ fn check_helpers(lives: [Life], time: MonotonicTime) {
   }
 }
 
-fn check_nobody_oversleeps(lives: [Life], threads: Int, time: MonotonicTime) {
+fn check_nobody_oversleeps(
+  lives: [Life],
+  threads: Int,
+  time: MonotonicTime,
+  is_paused: Bool = false,
+) {
   busy = lives.sum(life => life.threads_at(time))
   expect busy <= threads
   if busy == threads { return }
   present = lives.filter(life => life.arrived <= time < life.ended)
+
+  // A request that a pause holds can't start, and no other may have a helper meanwhile.
+  if is_paused and present.any(life => life.started > time) { return }
   for life in present {
     expect life.started <= time
     if life.spans.any(span => span.began > time) {
@@ -227,8 +248,12 @@ fn serve_as(thread: Int) {
   })
 }
 
-// What a caller was told, and when.
-data Answer { refusal: Unanswered?, time: MonotonicTime }
+// What a caller was told, when, and how many of its slices had begun by then.
+data Answer { refusal: Unanswered?, time: MonotonicTime, slices_begun: Int }
+
+fn Answer.new(name: Int, refusal: Unanswered?) -> Answer {
+  Answer { refusal, time: Clock.monotonic(), slices_begun: Record.begun_count(name) }
+}
 
 // A caller may give up after so many ticks, just before the next.
 data Caller { gives_up_after: Later? = none, cut_short: Bool = false }
@@ -237,10 +262,10 @@ fn answer_to(name: Int, order: Order, caller: Caller) -> Answer {
   patience = caller.gives_up_after.map(ticks => 10ms * (order.arrives + ticks) + 9ms) else 10s
   _ = tasks.limit_waits(patience, () => send(name, order, caller.cut_short)) catch Unanswered(why) {
     expect caller.gives_up_after is not none or why is not (:withdrawn | :abandoned)
-    return Answer { refusal: why, time: Clock.monotonic() }
+    return Answer.new(name, why)
   }
 
-  Answer { refusal: none, time: Clock.monotonic() }
+  Answer.new(name, none)
 }
 
 // A stop ends the request that its thread was on, and so does giving up one that asked to be cut
@@ -249,9 +274,7 @@ fn check_slices(name: Int, order: Order, caller: Caller, answer: Answer) {
   (spans, refusal) = (spans_of(name), answer.refusal)
   expect spans.map(span => span.slice) == List.filled_by(spans.size, slice => slice)
   is_cut_short = caller.cut_short and refusal == :abandoned
-  if is_cut_short {
-    expect spans.size > 0 and spans.all(span => span.began < answer.time)
-  }
+  if is_cut_short { expect spans.size > 0 and spans.size == answer.slices_begun }
 
   if Record.stop_of(name) is some(time) {
     expect refusal is some(:stopped | :abandoned) and spans.all(span => span.began <= time)
@@ -324,16 +347,58 @@ test "and so they do among requests that are refused, expire or are cut short" (
   check_traffic(fates, orders, callers, closes_after, policy)
 }
 
+// A pause begins so many ticks after the last one ended.
+type Gap = Int where 0 <= it <= 5
+data Pause { after: Gap, lasts: Ticks }
+
+// When each pause begins and ends. No slice begins or ends just as one begins, or 1 ms before it
+// ends.
+fn times_of(pauses: [Pause], start: MonotonicTime) -> List<(MonotonicTime, MonotonicTime)> {
+  var times = List<(MonotonicTime, MonotonicTime)>(), tick = start
+  for Pause { after, lasts } in pauses {
+    times.push((tick + 10ms * after + 6ms, tick + 10ms * (after + lasts - 1) + 8ms))
+    tick += 10ms * (after + lasts)
+  }
+
+  times
+}
+
+// It reads the count only near a pause's end, since that also looks for stopped threads.
+fn pause_between(times: [(MonotonicTime, MonotonicTime)]) {
+  for (from, to) in times {
+    if tasks.sleep(from - Clock.monotonic()) is not :woke { return }
+    Jobs.pause()
+    if tasks.sleep(to - 1ms - Clock.monotonic()) is not :woke { return }
+    Record.note_reading(Jobs.running_count())
+    if tasks.sleep(1ms) is not :woke { return }
+    expect Jobs.is_paused() and Clock.monotonic() == to
+    Jobs.resume()
+  }
+}
+
+test "and around pauses, in which no request starts" (
+  fates: Fates,
+  orders: [Order; 6],
+  callers: [Caller; 6],
+  closes_after: Later?,
+  policy: Policy,
+  pauses: [Pause; 3],
+) {
+  check_traffic(fates, orders, callers, closes_after, policy, pauses)
+}
+
 fn check_traffic(
   fates: [Fate],
   orders: [Order],
   callers: [Caller],
   closes_after: Later?,
   policy: Policy,
+  pauses: [Pause] = [],
 ) {
   sim.set_max_delay(0ms)
   sim.allow_panics(fates.size)
   start = Clock.monotonic()
+  pause_times = times_of(pauses, start)
   answers = with Jobs = new_pool() {
     run_each(
       Jobs,
@@ -342,7 +407,11 @@ fn check_traffic(
       () => tasks.cancel_when(
         () => tasks.map_index(orders.size, name => answer_to(name, orders[name], callers[name])),
         () => {
-          _ = tasks.all(() => policy.follow(), () => close_after(closes_after))
+          _ = tasks.all(
+            () => policy.follow(),
+            () => close_after(closes_after),
+            () => pause_between(pause_times),
+          )
           _ = tasks.sleep(forever)
         },
       ),
@@ -350,7 +419,7 @@ fn check_traffic(
   }
 
   var lives = List<Life>()
-  for name, Answer { refusal, time } in answers {
+  for name, Answer { refusal, time, .. } in answers {
     check_slices(name, orders[name], callers[name], answers[name])
     arrived = start + 10ms * orders[name].arrives
     is_late = closes_after is some(ticks) and ticks < orders[name].arrives
@@ -381,6 +450,11 @@ fn check_traffic(
 
   begun = lives.filter(life => not life.spans.is_empty())
   expect begun.all(a => begun.all(b => a.arrived >= b.arrived or a.started <= b.started))
+  for (from, to) in pause_times { expect not begun.any(life => from < life.started < to) }
+
+  for (time, running) in Record.all_readings() {
+    expect running == begun.count(life => life.started < time < life.ended)
+  }
 
   // The threads that are left return together, once the pool is closed and its last request ends.
   returns = Record.all_returns()
@@ -391,7 +465,8 @@ fn check_traffic(
   for millisecond in 0..=(Clock.monotonic() - start) / 1ms {
     time = start + 1ms * millisecond
     check_helpers(lives, time)
-    check_nobody_oversleeps(lives, fates.size - Record.departed_by(time), time)
+    is_paused = pause_times.any(((from, to)) => from <= time < to)
+    check_nobody_oversleeps(lives, fates.size - Record.departed_by(time), time, is_paused)
   }
 }
 
@@ -551,4 +626,33 @@ test "in any order of threads, only a call that asked and gave up is half proces
   }
 
   expect Jobs.load() == 0
+}
+
+// Pauses the pool until none is running, and for a while after that.
+fn swap_in_a_pause() {
+  _ = tasks.sleep(1ms * Sim.below(40))
+  Jobs.pause()
+  while Jobs.running_count() > 0 { _ = tasks.sleep(1ms) }
+  done = Record.all().size
+  _ = tasks.sleep(50ms)
+  expect Record.all().size == done and Jobs.running_count() == 0
+  Jobs.resume()
+}
+
+test "in any order of threads, no slice runs during a swap, and no request is lost"
+    with Jobs = new_pool() {
+  (replies, _) = simulate(
+    only: [],
+    () => run(
+      Jobs,
+      3,
+      process,
+      () => tasks.all(
+        () => tasks.map_index(crowd.size, name => send(name, crowd[name])),
+        () => for _ in 0..3 { swap_in_a_pause() },
+      ),
+    ),
+  )
+
+  expect replies.size == crowd.size and Record.all().size == 14
 }
