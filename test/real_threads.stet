@@ -40,6 +40,8 @@ fn main() {
   for threads in [1, 3] { surge(threads) }
   many_requests_expire()
   large_request_is_cut_short()
+  pauses_in_a_crowd()
+  many_requests_wait_through_a_pause()
 }
 
 // Runs `body` while some threads serve the pool, and then closes it and waits for them.
@@ -434,5 +436,98 @@ fn large_request_is_cut_short() {
     )
 
     ensure(Jobs.load() == 0, "a request that's cut short leaves the load")
+  }
+}
+
+// The tally counts the slices that have begun, and those that have ended, under these ids.
+const began_mark = -3
+const ended_mark = -4
+
+fn counted_slice(job: Job, slice: Int) -> Text {
+  Processed.add(began_mark, 0)
+  part = process(job, slice)
+  Processed.add(ended_mark, 0)
+  part
+}
+
+// The callers have a core of their own, so that their calls race with the pauses.
+fn pauses_in_a_crowd() {
+  table = Table { rows: List.filled(16, [0s, 20us]) }
+  with Jobs = Pool<Job, Text>.new(table), Processed = Tally {} {
+    cores.each(6, core => if core > 1 {
+      few_to_many.serve(Jobs, counted_slice)
+    } else if core == 1 {
+      tasks.each_index(16, caller => send_until_done(caller))
+      Jobs.close()
+    } else {
+      for _ in 0..200 { pause_for_a_swap() }
+      Processed.add(done_mark, 0)
+    })
+  }
+}
+
+fn send_until_done(caller: Int) {
+  var rng = random.new(u64(caller)), id = caller
+  while Processed.of(done_mark, 0) == 0 {
+    slices = rng.between(1, 8)
+    ensure(is_answered(Job { id, label: "job {id}" }, slices), "a pause loses no request")
+    for slice in 0..slices { ensure(Processed.of(id, slice) == 1, "each slice runs once") }
+    id += 16
+  }
+}
+
+// Returns once the pool has taken up its work again.
+fn pause_for_a_swap() {
+  Jobs.pause()
+  wait_until("a paused pool's running requests end", () => Jobs.running_count() == 0)
+  ended = Processed.of(ended_mark, 0)
+  _ = tasks.sleep(1ms)
+  ensure(Processed.of(began_mark, 0) == ended, "no slice is under way during a swap")
+  Jobs.resume()
+  wait_until("a resumed pool serves again", () => Processed.of(began_mark, 0) > ended)
+}
+
+// It polls, so as to act at the earliest moment that a user could.
+fn wait_until(rule: Str, holds: fn() -> Bool) {
+  deadline = Clock.monotonic() + 30s
+  while not holds() {
+    ensure(Clock.monotonic() < deadline, rule)
+    _ = tasks.sleep(0s)
+  }
+}
+
+// Half of the callers give up during the pause, and the pool is closed meanwhile. At this size, any
+// cost that grows with the queue takes minutes.
+fn many_requests_wait_through_a_pause() {
+  callers = 40_000
+  with Jobs = Pool<Job, Text>.new(Table { rows: [] }), Processed = Tally {} {
+    Jobs.set_wait_limit(forever)
+    Jobs.pause()
+    _ = run(
+      3,
+      counted_slice,
+      () => tasks.all(
+        () => tasks.each_index(callers / 2, id => {
+          ensure(is_answered(Job { id, label: "" }, 1), "a pause loses no request")
+        }),
+        () => {
+          tasks.cancel_when(
+            () => tasks.each_index(callers / 2, id => {
+              _ = few_to_many.call(Jobs, Job { id, label: "" }, 1) catch :withdrawn { return }
+              panic("broken: no request starts during a pause")
+            }),
+            () => {
+              wait_until("a paused pool takes calls", () => Jobs.load() == callers)
+              Jobs.close()
+            },
+          )
+
+          ensure(Processed.of(began_mark, 0) == 0, "no request starts during a pause")
+          Jobs.resume()
+        },
+      ),
+    )
+
+    ensure(Processed.of(began_mark, 0) == callers / 2, "no withdrawn request starts")
   }
 }
