@@ -37,6 +37,15 @@ type Scene {
   }
   claim every work in @works { has_labels_of(work.job.value, work.batch) }
 
+  // Once no request is running in a pause, no thread is given a slice until the pool is resumed.
+  claim every method except [resume] {
+    if (old self).is_safe_to_swap() { @is_safe_to_swap() and @works.is_empty() }
+  }
+
+spec fn Scene.is_safe_to_swap(self) -> Bool {
+  @pool.scheduler.is_paused and @pool.scheduler.running.is_empty()
+}
+
 // Whether the pool accounts for every slice and every thread, when the threads hold these works.
 spec fn Pool.agrees_with(self, works: [Work<Job, Part>]) -> Bool {
   opaque
@@ -182,6 +191,10 @@ fn Scene.set_table(edit self, take table: Table) { @pool.set_table(table) }
 fn Scene.set_load_limit(edit self, limit: Load?) { @pool.set_load_limit(limit) }
 
 fn Scene.set_wait_limit(edit self, limit: WaitLimit?) { @pool.set_wait_limit(limit) }
+
+fn Scene.pause(edit self) { @pool.pause() }
+
+fn Scene.resume(edit self) { @pool.resume() }
 
 fn Scene.close(edit self) { @pool.close() }
 

@@ -96,7 +96,15 @@ pub port type Pool<Job: Owned, Part: Owned> {
   polls: polling.Record = polling.Record.new(),
 }
   // No thread sleeps through work. The exceptions are helpers that the other methods call.
-  claim every method except [end_turn, stop_request, order_for, wake, request] {
+  claim every method except [
+    end_turn,
+    stop_request,
+    expire_front,
+    expire,
+    order_for,
+    wake,
+    request,
+  ] {
     if (old self).misses_no_work() { @misses_no_work() }
   }
 
@@ -113,6 +121,7 @@ pub port type Pool<Job: Owned, Part: Owned> {
     end_turn,
     order_for,
     load,
+    running_count,
     submit,
     drop_stopped_threads,
     drop_thread,
@@ -123,6 +132,7 @@ pub port type Pool<Job: Owned, Part: Owned> {
   // A request is stopped only by dropping a thread, and a thread is dropped only if it was stopped.
   claim every method except [
     load,
+    running_count,
     submit,
     drop_stopped_threads,
     drop_thread,
@@ -153,6 +163,14 @@ pub port type Pool<Job: Owned, Part: Owned> {
   claim every method except [close, note_cancel, request] { @is_open == old @is_open }
   claim every method except [set_table, request] { @scheduler.table == old @scheduler.table }
 
+  // Only a caller begins or ends a pause, and no request starts during one.
+  claim every method except [pause, resume, request] {
+    @scheduler.is_paused == old @scheduler.is_paused
+  }
+  claim every method except [request] {
+    if old @scheduler.is_paused { @scheduler.has_started_none_since(old @scheduler) }
+  }
+
   // Only a caller changes a limit, and the load never rises beyond the one that's in force.
   claim every method except [set_wait_limit, request] { @limits.wait == old @limits.wait }
   claim every method except [set_load_limit, request] { @limits.load == old @limits.load }
@@ -176,14 +194,28 @@ claim never uses Sleepers.next_to_wake except [Pool.wake]
 // While any thread sleeps, one is on its way to each waiting request. And by the time that a helper
 // is allowed, a thread is on its way or an alarm has rung. Once a closed pool is empty, one is on
 // its way too, and it wakes the rest.
+//
+// While a pause keeps a request waiting there's no work, but an expiry may change that.
 spec fn Pool.misses_no_work(self) -> Bool {
   @sleepers.is_empty()
-    or (@sleepers.woken.size >= max(@scheduler.waiting, Int(not @needs_threads()))
-      and every time: MonotonicTime {
-        if @scheduler.wants_helper(time) {
-          @sleepers.woken.size > 0 or @sleepers.has_alarm_by(time)
+    or if @scheduler.is_paused and @scheduler.waiting > 0 {
+      @misses_no_expiry()
+    } else {
+      @sleepers.woken.size >= max(@scheduler.waiting, Int(not @needs_threads()))
+        and every time: MonotonicTime {
+          if @scheduler.wants_helper(time) {
+            @sleepers.woken.size > 0 or @sleepers.has_alarm_by(time)
+          }
         }
-      })
+    }
+}
+
+// By the time that the earliest waiting request reaches its wait limit, a thread is on its way or
+// an alarm has rung. An open pool with no running request has no need of that.
+spec fn Pool.misses_no_expiry(self) -> Bool {
+  (@is_open and @scheduler.running.is_empty()) or every time: MonotonicTime {
+    @scheduler.front_may_start(time) or @sleepers.woken.size > 0 or @sleepers.has_alarm_by(time)
+  }
 }
 
 spec fn Pool.needs_threads(self) -> Bool { @is_open or @scheduler.load() > 0 }
@@ -402,7 +434,7 @@ type Order<Job: Owned, Part: Owned> =
 type Receipt { id: RequestId, wakes: Wakes, poll_end: MonotonicTime?, expires: MonotonicTime? }
 
 pub fn Pool.new(take table: Table) -> Pool<Job, Part> uses nothing {
-  claim result.misses_no_work() and result.forgets_no_request()
+  claim result.misses_no_work() and result.forgets_no_request() and not result.is_paused()
 
   Pool { scheduler: Scheduler.new(table), crew: Crew.new(), sleepers: Sleepers.new() }
 }
@@ -420,7 +452,7 @@ pub fn Pool.load(edit self) -> Int uses tasks, Clock {
   now = Clock.monotonic()
   if @scheduler.overdue_front(now) is not none {
     @expire_front(now)
-    @wake_if_paused()
+    @wake_if_paused(now)
   }
 
   @scheduler.load()
@@ -429,6 +461,14 @@ pub fn Pool.load(edit self) -> Int uses tasks, Clock {
 // Returns the number of requests that have started and are still in the load, even if their callers
 // have gone. If that's 0 in a pause, no slice is under way, and none begins until `resume`.
 pub fn Pool.running_count(edit self) -> Int uses tasks, Clock {
+  claim result == @scheduler.running.size
+    and (Pool<Job, Part>.drop_thread called or identical(self, old self))
+
+  // It's 0 only if no thread has a slice.
+  claim every works: List<Work<Job, Part>> {
+    if result == 0 and @agrees_with(works) { works.is_empty() }
+  }
+
   @drop_stopped_threads()
   @scheduler.running.size
 }
@@ -470,10 +510,23 @@ pub fn Pool.is_paused(self) -> Bool uses nothing { @scheduler.is_paused }
 
 // Starts no request until `resume`. Those that have started run on to their end, and new calls
 // wait. As at any time, nobody has a helper for another slice while a request is waiting.
-pub fn Pool.pause(edit self) uses nothing { @scheduler.is_paused = true }
+pub fn Pool.pause(edit self) uses nothing {
+  claim @is_paused() and @scheduler.is_same_but_for_pause(old @scheduler)
+  claim identical(self, Pool { ..old self, scheduler: @scheduler })
+
+  @scheduler.is_paused = true
+}
 
 // Ends any number of pauses. The requests that are waiting start on all the threads that are free.
 pub fn Pool.resume(edit self) uses tasks, Clock {
+  claim not @is_paused() and @scheduler.is_same_but_for_pause(old @scheduler)
+  claim identical(@requests, old @requests)
+  claim if (old self).is_paused() {
+    any Wakes.ring_under_lock(wakes) returned _ { @rings_for(old self, wakes) }
+  } else {
+    identical(self, old self)
+  }
+
   if not @scheduler.is_paused { return }
   @scheduler.is_paused = false
   @threads_to_wake(Clock.monotonic()).ring_under_lock()
@@ -792,7 +845,7 @@ internal fn Pool.submit(
   prove @expires_only_from_queue(old self)
   prove Pool<Job, Part>.drop_thread called or @goes_on_from(old self)
   @admit(job, terms, cut_short, answered, now) catch why {
-    @wake_if_paused()
+    @wake_if_paused(now)
     fail why
   }
 }
@@ -889,12 +942,13 @@ internal fn Pool.expire_if_overdue(edit self, id: RequestId) uses Clock, tasks {
   now = Clock.monotonic()
   if not @scheduler.is_overdue(id, now) { return }
   @expire(id, now)
-  @wake_if_paused()
+  @wake_if_paused(now)
 }
 
 // Expires the requests that a free thread would come to too late.
 fn Pool.expire_front(edit self, now: MonotonicTime) {
   claim @scheduler.front_may_start(now) and @has_same_requests_but_expired(old self)
+  claim if (old self).misses_no_work() and not @is_paused() { @misses_no_work() }
   claim Pool<Job, Part>.expire called or identical(self, old self)
   claim @scheduler.next_id == old @scheduler.next_id
 
@@ -914,6 +968,7 @@ fn Pool.expire_front(edit self, now: MonotonicTime) {
 fn Pool.expire(edit self, id: RequestId, now: MonotonicTime) {
   proved require @scheduler.is_too_late_for(id, now)
   claim @has_same_requests_but(id, old self) and @has_expired(id, old self)
+  claim if (old self).misses_no_work() and not @is_paused() { @misses_no_work() }
   claim every other: RequestId {
     @scheduler.queued(other) == if other == id { none } else { (old @scheduler).queued(other) }
   }
@@ -938,7 +993,7 @@ internal fn Pool.give_up(edit self, id: RequestId) -> Unanswered uses Clock, tas
 
   if @scheduler.withdraw(id) {
     _ = @requests.swap_remove(id)
-    @wake_if_paused()
+    @wake_if_paused(Clock.monotonic())
     return :withdrawn
   }
 
@@ -1140,7 +1195,8 @@ fn Pool.order_for(
   }
 
   // Whether the pool is open or closed, a thread is left idle only if there's nothing for it to do.
-  claim result.0 is :process(_) or (@scheduler.waiting == 0 and not @scheduler.wants_helper(now))
+  claim result.0 is :process(_)
+    or if @scheduler.waiting > 0 { @is_paused() } else { not @scheduler.wants_helper(now) }
   claim identical(@requests, old @requests) and @scheduler.next_id == old @scheduler.next_id
   claim every works: List<Work<Job, Part>> {
     if (old self).agrees_with(works) { @agrees_after(result.0, works) }
@@ -1180,8 +1236,15 @@ fn Pool.is_finished(self) -> Bool { not @is_open and @scheduler.load() == 0 }
 // Call this after a request has left the queue unstarted, which may allow a helper or finish the
 // pool. Outside a pause nobody needs waking: while a request waits, no thread sleeps unless another
 // is on its way.
-fn Pool.wake_if_paused(edit self) {
-  if @scheduler.is_paused { @threads_to_wake(Clock.monotonic()).ring_under_lock() }
+fn Pool.wake_if_paused(edit self, now: MonotonicTime) {
+  claim if (old self).is_paused() {
+    @misses_no_work()
+      and any Wakes.ring_under_lock(wakes) returned _ { @rings_for(old self, wakes) }
+  } else {
+    identical(self, old self)
+  }
+
+  if @scheduler.is_paused { @threads_to_wake(now).ring_under_lock() }
 }
 
 // Call this after any change that may open a place, bring a helper's time forward, take a thread

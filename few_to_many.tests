@@ -531,6 +531,8 @@ type Move =
   | limit_wait(Few)
   | wait
   | check_wait(Few)
+  | pause
+  | resume
 
 // Takes a thread through one slice, and on to the next or out of its request.
 fn Scene.work(edit self, at: Size, asks_for_more: Bool) {
@@ -571,6 +573,8 @@ test "after any moves, each caller that waited gets its reply, unless it was sto
       }
       :limit_load(limit) => scene.set_load_limit(Load.of(limit))
       :limit_wait(limit) => scene.set_wait_limit(WaitLimit.of(1ms * limit))
+      :pause => scene.pause()
+      :resume => scene.resume()
       :wait => _ = tasks.sleep(1ms)
       :check_wait(at) => if at < waiting.size { scene.expire_if_overdue(waiting[at]) }
       :give_up(at) => if at < waiting.size { _ = scene.give_up(waiting.remove(at)) }
@@ -584,6 +588,7 @@ test "after any moves, each caller that waited gets its reply, unless it was sto
   }
 
   if is_canceled { scene.note_cancel(scene.enlist()) } else { scene.close() }
+  scene.resume()
   scene.report(scene.enlist())
   while not scene.works.is_empty() { scene.work(0, asks_for_more: true) }
   for id in waiting {

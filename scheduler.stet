@@ -154,6 +154,10 @@ pub fn Scheduler.overdue_front(self, now: MonotonicTime) -> RequestId? {
 
 // Returns when the earliest request that's waiting reaches its wait limit, if it has one.
 pub fn Scheduler.front_expiry(self) -> MonotonicTime? {
+  claim every now: MonotonicTime {
+    @front_may_start(now) == not (result is some(end) and end <= now)
+  }
+
   if @queue.first() is some(some(request)) { request.expires } else { none }
 }
 
@@ -496,6 +500,17 @@ pub spec fn Scheduler.front_may_start(self, now: MonotonicTime) -> Bool {
 pub spec fn Scheduler.queued(self, id: RequestId) -> Waiting? {
   at = id - (@next_id - @queue.size)
   if 0 <= at < @queue.size { @queue.items()[at] } else { none }
+}
+
+// Whether each request that's running already was `before`.
+pub spec fn Scheduler.has_started_none_since(self, before: Scheduler) -> Bool {
+  every seat in @running {
+    before.running.has(seat) and @seats[seat].id == before.seats[seat].id
+  }
+}
+
+pub spec fn Scheduler.is_same_but_for_pause(self, before: Scheduler) -> Bool {
+  identical(self, Scheduler { ..before, is_paused: @is_paused })
 }
 
 // The load, counted afresh.
