@@ -325,6 +325,19 @@ test "after any bursts, as many requests again free all that they left" (bursts:
   expect Naps.held_count() == 0
 }
 
+test "a stopped caller's reply is freed, though no other call comes" with Naps = pool([]) {
+  sim.set_max_delay(0ms)
+  sim.allow_panics(1)
+  run(Naps, 1, nap, () => {
+    expect stop_after(15ms, () => {
+      _ = ask(1, 3) catch _ { return }
+    })
+
+    _ = tasks.sleep(115ms)
+    expect Begun.all() == stamps(1, 3) and Naps.held_count() == 0
+  })
+}
+
 test "a request outlives a caller that panicked" with Naps = pool([]) {
   sim.set_max_delay(0ms)
   sim.allow_panics(5)
