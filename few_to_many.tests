@@ -338,6 +338,88 @@ test "a stopped caller's reply is freed, though no other call comes" with Naps =
   })
 }
 
+// Makes a request, and is stopped after `delay` without having collected it, even if it has ended.
+fn submit_and_be_stopped(name: Int, slices: SliceCount, delay: Duration) {
+  job = Frozen.of(Nap { name, slice_time: 10ms })
+  expect stop_after(delay, () => {
+    Receipt { wakes, .. } = Naps.submit(
+      job,
+      Terms { slices },
+      cut_short: false,
+      answered: tasks.Notify.new(),
+    ) catch _ {
+      panic("the pool is open, and has no load limit")
+    }
+
+    wakes.ring()
+    _ = tasks.sleep(forever)
+  })
+}
+
+// Times are counted in ticks of 10 ms, which is also how long a slice takes.
+type Ticks = Int where 1 <= it <= 20
+data Doomed { comes: Ticks, slices: Ticks, lasts: Ticks }
+
+// Reads nothing from the pool but what it holds, which changes nothing.
+fn watch_what_is_held(callers: [Doomed; 3]) {
+  var ends = [Int.max_value(); 3]
+  _ = tasks.sleep(5ms)
+  for tick in 0..100 {
+    var may_hold = 0
+    for name, caller in callers {
+      if Begun.all().has((name, caller.slices - 1)) { ends[name] = min(ends[name], tick + 1) }
+      may_hold += Int(
+        caller.comes <= tick and tick - 10 < max(ends[name], caller.comes + caller.lasts)
+      )
+    }
+
+    expect Naps.held_count() <= may_hold
+    _ = tasks.sleep(10ms)
+  }
+}
+
+test "whenever callers are stopped, their requests run in full, and are freed within 100 ms" (
+  more_threads: Few,
+  callers: [Doomed; 3],
+) with Naps = pool([[0s], [20ms]]) {
+  sim.set_max_delay(0ms)
+  sim.allow_panics(callers.size)
+  _ = run(
+    Naps,
+    1 + more_threads,
+    nap,
+    () => tasks.all(
+      () => watch_what_is_held(callers),
+      () => tasks.each_index(callers.size, name => {
+        _ = tasks.sleep(10ms * callers[name].comes)
+        submit_and_be_stopped(name, callers[name].slices, 10ms * callers[name].lasts + 1ms)
+      }),
+    ),
+  )
+
+  expect Begun.all().sorted()
+    == List.filled_by(3, name => stamps(name, callers[name].slices)).flatten()
+  expect Naps.held_count() == 0
+}
+
+test "a request that has expired is freed when its caller is stopped" with Naps = pool([]) {
+  sim.set_max_delay(0ms)
+  sim.allow_panics(1)
+  Naps.set_wait_limit(5ms)
+  run(Naps, 1, nap, () => {
+    _ = tasks.all(
+      () => ask(1, 1),
+      () => {
+        _ = tasks.sleep(1ms)
+        submit_and_be_stopped(2, 1, 50ms)
+      },
+    )
+
+    _ = tasks.sleep(100ms)
+    expect Begun.all() == stamps(1, 1) and Naps.held_count() == 0
+  })
+}
+
 test "a request outlives a caller that panicked" with Naps = pool([]) {
   sim.set_max_delay(0ms)
   sim.allow_panics(5)
