@@ -24,6 +24,8 @@
 13. If the pool is paused and I read that none is running, no slice is under way, and none begins until
     I resume.
 14. A pause loses no request. After I resume, each one that's still waiting is served as usual.
+15. Once a stopped caller's request has ended, its reply, however large, doesn't keep later calls from
+    being answered.
 
 ## Other rules
 - A request's age counts from when its first thread starts on it.
@@ -61,7 +63,9 @@
   code runs till then.
 - A thread that's stopped in its sleep holds up neither a start nor a helper for more than 100 ms.
 - If a panic or a limit stops a caller, that isn't giving up, so its request still runs in full, or
-  expires. Its reply is freed as later requests come, after about as many as the pool was holding.
+  expires. Its reply is freed within 100 ms of the stop or of the request's end, whichever is later, if
+  a thread is idle or ends a slice by then. Otherwise it's freed when one does, or at the next `serve` or
+  request.
 - A request of no slices is answered at once, with no parts, even by a full or paused pool.
 - A closed pool refuses new requests. It keeps its threads, and gives helpers by the table, until its
   last request ends, expires or is withdrawn. Then every `serve` returns, paused or not.

@@ -88,8 +88,8 @@ pub port type Pool<Job: Owned, Part: Owned> {
   // Each thread has its own, so that a wake disturbs no other.
   bells: List<tasks.Notify> = [],
   requests: Map<RequestId, Request<Job, Part>> = Map(),
-  // When this request comes, it's time to look for those whose callers were stopped.
-  sweep_at: RequestId = 0,
+  // The requests that have ended, so that a stop needn't cost a search of the whole queue.
+  uncollected: Set<RequestId> = Set(),
   is_open: Bool = true,
   limits: Limits = Limits {},
   lookout: Lookout = Lookout.blank(),
@@ -393,12 +393,14 @@ const start_time = 25us
 
 type Limits { load: Load? = none, wait: WaitLimit? = none }
 
-// A request stays until its caller collects it.
+// A request stays until its caller collects it, or until it has ended and its caller has gone.
 type Request<Job: Owned, Part: Owned> {
   job: Frozen<Job>,
   slices: SliceCount,
   arrived: MonotonicTime,
   caller: tasks.UnitId,
+  // A stop of its caller wakes a thread, which frees the request if it has ended.
+  at_stop: tasks.EndWake,
   answered: tasks.Notify,
   // Whether its caller asked for it to be cut short, if it's abandoned.
   cut_short: Bool,
@@ -549,7 +551,7 @@ pub fn Pool.close(edit self) uses tasks, Clock {
 pub fn serve<Job: Owned, Part: Owned>(pool: port Pool<Job, Part>, process: fn(Job, Int) -> Part)
     uses tasks, Clock, Timer {
   var lookout = Lookout.new()
-  pool.drop_stopped_threads()
+  pool.clear_up_after_stops()
   (thread, stop_bell) = pool.enlist()
   var next = pool.report(thread)
   loop {
@@ -580,7 +582,7 @@ pub fn serve<Job: Owned, Part: Owned>(pool: port Pool<Job, Part>, process: fn(Jo
 
 // Don't put another wait between this and one that a stop should end, or its wake could be missed.
 fn look_for_stops<Job: Owned, Part: Owned>(pool: port Pool<Job, Part>, edit lookout: Lookout) {
-  if lookout.has_news() { pool.drop_stopped_threads() }
+  if lookout.has_news() { pool.clear_up_after_stops() }
 }
 
 // Processes slices of one request for as long as the pool gives this thread another.
@@ -743,7 +745,14 @@ internal fn Pool.note_cancel(edit self, thread: Thread) uses Clock, tasks {
   @close()
 }
 
-internal fn Pool.drop_stopped_threads(edit self) uses Clock, tasks {
+// Everyone who hears of a stop calls this, and only the first has anything to do.
+internal fn Pool.clear_up_after_stops(edit self) uses Clock, tasks {
+  if not @lookout.has_news() { return }
+  @drop_stopped_threads()
+  @drop_unwanted_replies()
+}
+
+fn Pool.drop_stopped_threads(edit self) {
   claim Pool<Job, Part>.drop_thread called or identical(self, old self)
   claim every id: RequestId { @scheduler.queued(id) == (old @scheduler).queued(id) }
   claim every id, request in @requests {
@@ -807,7 +816,7 @@ fn Pool.stop_request(edit self, place: Place, now: MonotonicTime) -> tasks.Notif
 
   @request(place.request).is_stopped = true
   run = try @scheduler.lose_thread(place)
-  end_request(edit @requests, place.request, :ran(run, now))
+  end_request(edit @requests, edit @uncollected, place.request, :ran(run, now))
 }
 
 internal fn Pool.submit(
@@ -832,7 +841,7 @@ internal fn Pool.submit(
       and if succeeds { @rings_for(old self, result.wakes) } else { true })
 
   // A request that's over mustn't fill the pool, even if nobody else has noticed yet.
-  if @lookout.has_news() { @drop_stopped_threads() }
+  @clear_up_after_stops()
   now = Clock.monotonic()
   @expire_front(now)
 
@@ -888,12 +897,12 @@ fn Pool.admit(
     slices: terms.slices,
     arrived: now,
     caller: tasks.current_unit(),
+    at_stop: @crew.watch_caller(),
     answered,
     cut_short,
     done: Batch.for_request(terms.slices),
   }
 
-  if id >= @sweep_at { @sweep() }
   wakes = @threads_to_wake(now)
   Receipt { id, wakes, poll_end: @poll_end(terms.allowance, now), expires }
 }
@@ -910,21 +919,18 @@ internal fn Pool.has_started(self, id: RequestId) -> Bool uses nothing {
   not @scheduler.is_waiting(id)
 }
 
-// A caller that's stopped by a panic or a limit never collects its reply, or gives up. The next
-// sweep comes after as many new requests as this one keeps, so the cost for each is constant.
-fn Pool.sweep(edit self) {
+// A caller that's stopped by a panic or a limit never collects its reply, or gives up. That can't
+// be left for a later call to see to, since the reply may leave no memory for one.
+fn Pool.drop_unwanted_replies(edit self) {
   claim every id, request in @requests {
     (old @requests).get(id) is some(was) and identical(request, was)
   }
 
   claim every id, was in old @requests { was.outcome is not none or @requests.has(id) }
 
-  for id in @requests.keys() {
-    request = @request(id)
-    if request.outcome is not none and has_ended(request.caller) { _ = @requests.swap_remove(id) }
+  for id in @uncollected.keys() {
+    if has_ended(@request(id).caller) { _ = @remove_ended(id) }
   }
-
-  @sweep_at = @scheduler.next_id + @requests.size
 }
 
 // A claim can't name the calls of std's tasks, so they go through this one.
@@ -975,7 +981,12 @@ fn Pool.expire(edit self, id: RequestId, now: MonotonicTime) {
 
   _ = @scheduler.withdraw(id)
   edit request = @request(id)
-  if has_ended(request.caller) { _ = @requests.swap_remove(id) } else { request.outcome = :expired }
+  if has_ended(request.caller) {
+    _ = @requests.swap_remove(id)
+  } else {
+    request.outcome = :expired
+    @uncollected.add(id)
+  }
 }
 
 internal fn Pool.give_up(edit self, id: RequestId) -> Unanswered uses Clock, tasks {
@@ -991,13 +1002,14 @@ internal fn Pool.give_up(edit self, id: RequestId) -> Unanswered uses Clock, tas
   claim @has_same_requests_but(id, old self)
   claim if @requests.get(id) is some(request) { request.is_abandoned }
 
+  @request(id).at_stop.cancel()
   if @scheduler.withdraw(id) {
     _ = @requests.swap_remove(id)
     @wake_if_paused(Clock.monotonic())
     return :withdrawn
   }
 
-  if @collect(id, none) is some(ended) {
+  if @remove_ended(id) is some(ended) {
     return if ended.outcome is some(:expired) { :expired } else { :abandoned }
   }
 
@@ -1011,13 +1023,22 @@ internal fn Pool.give_up(edit self, id: RequestId) -> Unanswered uses Clock, tas
 internal fn Pool.held_count(self) -> Int uses nothing { @requests.size }
 
 // Removes and returns a request once it has ended.
-internal fn Pool.collect(edit self, id: RequestId, has_poll_paid: Bool?) -> Request<Job, Part>? {
+internal fn Pool.collect(edit self, id: RequestId, has_poll_paid: Bool?) -> Request<Job, Part>?
+    uses tasks {
   claim (result is none) == ((old @requests)[id].outcome is none)
   claim if result is none { identical(@requests, old @requests) }
   claim @has_same_requests_but(id, old self)
 
   if has_poll_paid is some(has_paid) { @polls.note(has_paid) }
-  if @request(id).outcome is none { none } else { @requests.swap_remove(id) }
+  request = try @remove_ended(id)
+  request.at_stop.cancel()
+  request
+}
+
+fn Pool.remove_ended(edit self, id: RequestId) -> Request<Job, Part>? {
+  if @request(id).outcome is none { return none }
+  _ = @uncollected.swap_remove(id)
+  @requests.swap_remove(id)
 }
 
 // Takes in a thread that has just started or woken.
@@ -1149,13 +1170,15 @@ fn Pool.end_turn(
   match take exit {
     :continues(next) => :stays(@work_for(thread, next, batch))
     :leaves => :is_free(batch, none)
-    :completes(run) => :is_free(batch, end_request(edit @requests, id, :ran(run, now)))
+    :completes(run) =>
+      :is_free(batch, end_request(edit @requests, edit @uncollected, id, :ran(run, now)))
   }
 }
 
-// Settles a request that its last thread has left. Returns its caller's bell, unless that gave up.
+// Settles a request that its last thread has left. Returns its caller's bell, unless that has gone.
 fn end_request<Job: Owned, Part: Owned>(
   edit requests: Map<RequestId, Request<Job, Part>>,
+  edit uncollected: Set<RequestId>,
   id: RequestId,
   outcome: Outcome,
 ) -> tasks.Notify? {
@@ -1169,13 +1192,14 @@ fn end_request<Job: Owned, Part: Owned>(
   }
 
   edit request = requests[id]
-  if request.is_abandoned {
+  if request.is_abandoned or has_ended(request.caller) {
     _ = requests.swap_remove(id)
     return none
   }
 
   if request.is_stopped { request.done = Batch.new() }
   request.outcome = outcome
+  uncollected.add(id)
   request.answered
 }
 
