@@ -3,7 +3,7 @@
 import few_to_many { Ages, Pool, Reply, Table, call, measure, serve }
 import sim
 import tasks
-import ./serving { run_each, stop_after }
+import ./serving { run_each, serve_and_restart, stop_after }
 
 // Each slice sleeps for `slice_time`, and returns its own number, unless it's the one with the bug.
 data Job { slice_time: Duration, bug: Bug? = none }
@@ -57,9 +57,7 @@ fn serve_once() -> Bool {
 
 // Runs `body` while some threads serve, and start again after each stop.
 fn run<R: Owned, E>(threads: Int, body: concurrent fn() -> R fails E) -> R fails E {
-  run_each(Jobs, threads, _ => {
-    while serve_once() {}
-  }, body)
+  run_each(Jobs, threads, _ => serve_and_restart(Jobs, process), body)
 }
 
 // Returns how long a call took to fail `stopped`.

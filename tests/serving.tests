@@ -31,6 +31,21 @@ pub fn run_each<Job: Owned, Part: Owned, R: Owned, E>(
   result
 }
 
+// Serves as README.md shows, and so starts again after each stop.
+pub fn serve_and_restart<Job: Owned, Part: Owned>(
+  pool: port Pool<Job, Part>,
+  process: concurrent fn(Job, Int) -> Part,
+) {
+  loop {
+    tasks.isolated(() => serve(pool, process)) catch tasks.StopReport(_) {
+      if tasks.is_canceled() { return }
+      continue
+    }
+
+    return
+  }
+}
+
 // Runs `work` in a unit of work, where a neighboring task panics after `delay`. Returns whether the
 // unit was stopped before `work` returned.
 pub fn stop_after(delay: Duration, work: concurrent fn()) -> Bool {

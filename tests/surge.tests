@@ -4,7 +4,7 @@
 import few_to_many { Unanswered, WaitLimit, call, measure, serve }
 import sim
 import tasks
-import ./serving { run, run_each, stop_after }
+import ./serving { run, run_each, serve_and_restart, stop_after }
 import ./timeline {
   Answer, Begun, Call, Job, Jobs, Journal, answers, ask, load_at, numbers, pool, process,
   sleep_until,
@@ -305,13 +305,6 @@ test "a request that's cut short makes room once its slice has ended" with Jobs 
   expect Begun.of('A') == numbers(if cut_short { 3 } else { 100 })
 }
 
-fn serve_and_start_again() {
-  loop {
-    tasks.isolated(() => serve(Jobs, process)) catch tasks.StopReport(_) { continue }
-    return
-  }
-}
-
 test "a request that's cut short gains no helper, and may still be stopped"
     with Jobs = pool([[40ms]]) {
   sim.set_max_delay(0ms)
@@ -320,7 +313,7 @@ test "a request that's cut short gains no helper, and may still be stopped"
   run_each(
     Jobs,
     2,
-    _ => serve_and_start_again(),
+    _ => serve_and_restart(Jobs, process),
     () => {
       expect tasks.limit_waits(25ms, () => call(Jobs, bad, 10, cut_short: true)) fails :abandoned
       sleep_until(200ms)
