@@ -1,5 +1,6 @@
 // What callers get when threads are canceled. Times count from the start of a test.
 
+import few_to_many { Ages, Load, WaitLimit }
 import sim
 import tasks
 import ./serving { serve_and_restart }
@@ -68,4 +69,79 @@ test "canceled restarting threads stay for a request that a pause holds" with Jo
   calls = [Call { name: 'A', comes: 10ms }]
   expect shut_down(serve_restarting, [20ms, 20ms, 20ms], calls, () => resume_at(50ms))
     == ([:replied(60ms, 40ms)], [60ms, 60ms, 60ms])
+}
+
+// Times are counted in ticks of 10 ms. A long request takes over 5 s and 1,000 waits, after which
+// the runtime stops a unit of work that ignores a cancel.
+type Ticks = Int where 0 <= it <= 8
+type Length = short(Ticks) | long | bad
+data Visit { comes: Ticks, length: Length, gives_up_after: Ticks?, cut_short: Bool }
+
+// The first thread is always canceled, and the others may be, then or later.
+type LaterCancels = List<Ticks?> where it.size <= 2
+
+data Shutdown {
+  begins: Ticks,
+  later_cancels: LaterCancels,
+  pause: (Ticks, Ticks)?,
+  load_limit: Ticks,
+  wait_limit: Ticks,
+}
+
+// Each kind of event has its own millisecond of a tick, and each call its own part of that.
+fn call_for(at: Int, visit: Visit) -> Call {
+  comes = 10ms * visit.comes + 100us * at
+  Call {
+    name: if visit.length is :bad { bad_scan } else { Char(u8(65 + at)) },
+    comes,
+    slices: match visit.length {
+      :short(more) => 1 + more
+      :long => 1100
+      :bad => 3
+    },
+    gives_up: visit.gives_up_after.map(ticks => comes + 10ms * ticks + 9ms) else 10m,
+    cut_short: visit.cut_short,
+  }
+}
+
+fn Shutdown.time(self) -> Duration { 10ms * @begins + 3ms }
+
+fn Shutdown.cancels(self) -> List<Duration> {
+  [@time()] + @later_cancels.map(later => later.map(ticks => @time() + 10ms * ticks) else 1h)
+}
+
+fn Shutdown.set_limits_and_pause(self) {
+  Jobs.set_load_limit(Load.of(@load_limit))
+  Jobs.set_wait_limit(WaitLimit.of(25ms * @wait_limit))
+  (begins, lasts) = @pause else return
+  sleep_until(10ms * begins + 6ms)
+  Jobs.pause()
+  resume_at(10ms * (begins + lasts) + 7ms)
+}
+
+test "canceling restarting threads, one or all, gives each call the answer that closing would" (
+  visits: [Visit; 4],
+  shutdown: Shutdown,
+) {
+  sim.allow_panics(4 * visits.size)
+  calls = List.filled_by(visits.size, at => call_for(at, visits[at]))
+  cancels = shutdown.cancels()
+  rows: List<Ages> = [[15ms, 35ms], [25ms]]
+  after_close = with Jobs = pool(rows), Begun = Journal.new() {
+    shut_down(serve_restarting, cancels.map(_ => 1h), calls, () => {
+      _ = tasks.all(
+        () => shutdown.set_limits_and_pause(),
+        () => {
+          sleep_until(shutdown.time())
+          Jobs.close()
+        },
+      )
+    })
+  }
+
+  after_cancel = with Jobs = pool(rows), Begun = Journal.new() {
+    shut_down(serve_restarting, cancels, calls, () => shutdown.set_limits_and_pause())
+  }
+
+  expect after_cancel == after_close
 }
