@@ -26,6 +26,7 @@
 14. A pause loses no request. After I resume, each one that's still waiting is served as usual.
 15. Once a stopped caller's request has ended, its reply, however large, doesn't keep later calls from
     being answered.
+16. Canceling threads that restart as README.md shows costs no request in the pool its whole reply.
 
 ## Other rules
 - A request's age counts from when its first thread starts on it.
@@ -69,8 +70,10 @@
 - A request of no slices is answered at once, with no parts, even by a full or paused pool.
 - A closed pool refuses new requests. It keeps its threads, and gives helpers by the table, until its
   last request ends, expires or is withdrawn. Then every `serve` returns, paused or not.
-- Canceling a thread closes the pool once that thread is idle or leaves its request. It returns as soon
-  as it's idle, even if a pause is keeping requests waiting, and the others carry on without it.
+- Canceling a restarting thread closes the pool, between slices or at a wait in one, and does nothing
+  else. A deadline counts as a cancel.
+- Canceling a direct thread closes the pool once that thread is idle or leaves its request. It returns as
+  soon as it's idle, even if a pause is keeping requests waiting, and the others carry on without it.
 - While no thread serves the pool, even a closed one, a request waits until its wait limit, if any.
 - A new pool isn't paused, and only resuming ends a pause. Pausing a paused pool changes nothing, and
   neither does resuming one that isn't paused. A closed pool can be paused and resumed.

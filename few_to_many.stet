@@ -546,8 +546,8 @@ pub fn Pool.close(edit self) uses tasks, Clock {
 
 // Makes this thread one of the pool's, until the pool is closed and its last request has ended. It
 // calls `process(job, slice)` for each slice that it's given, and should have its core to itself.
-// A cancel closes the pool, and this then returns as soon as it's idle. If a panic or a limit stops
-// it, the request that it's on fails, and the pool stays open.
+// A cancel closes the pool and ends the waits in `process`, and this then returns as soon as it's
+// idle. If a panic or a limit stops it, the request that it's on fails, and the pool stays open.
 pub fn serve<Job: Owned, Part: Owned>(pool: port Pool<Job, Part>, process: fn(Job, Int) -> Part)
     uses tasks, Clock, Timer {
   var lookout = Lookout.new()
@@ -577,6 +577,46 @@ pub fn serve<Job: Owned, Part: Owned>(pool: port Pool<Job, Part>, process: fn(Jo
       }
       :stop => return
     }
+  }
+}
+
+// Serves in a unit of work with these limits, and starts again whenever that's stopped. A cancel
+// only closes the pool, so this returns once the last request has gone, however long that takes.
+//
+//     few_to_many.serve_restarting(Renders, render_band, work => tasks.uncanceled(forever, work))
+//
+// `uncanceled` has to be that closure, since only a program may hold off a cancel for over 5 s.
+pub fn serve_restarting<Job: Owned, Part: Owned>(
+  pool: port Pool<Job, Part>,
+  process: concurrent fn(Job, Int) -> Part,
+  uncanceled: fn(fn()),
+  limits: tasks.Limits = tasks.Limits {},
+) uses tasks, Clock, Timer {
+  tasks.cancel_when(
+    () => uncanceled(() => serve_through_stops(pool, process, limits)),
+    () => {
+      _ = tasks.sleep(forever)
+      pool.close()
+    },
+  )
+}
+
+fn serve_through_stops<Job: Owned, Part: Owned>(
+  pool: port Pool<Job, Part>,
+  process: concurrent fn(Job, Int) -> Part,
+  limits: tasks.Limits,
+) {
+  // If a cancel does get through, no unit of work can start.
+  while not tasks.is_canceled() {
+    tasks.isolated(limits: limits, () => serve(pool, (job, slice) => {
+      // The task that closes the pool shares this core, and mustn't wait for a whole request.
+      _ = tasks.yield_now()
+      process(job, slice)
+    })) catch tasks.StopReport(_) {
+      continue
+    }
+
+    return
   }
 }
 

@@ -219,16 +219,14 @@ fn run_isolated<R: Owned>(
   body: concurrent fn() -> R,
 ) -> R {
   (_, result) = tasks.all(
-    () => cores.each(
-      threads + 1,
-      core => while core > 0 {
-        tasks.isolated(limits: limits, () => few_to_many.serve(Jobs, process_slice)) catch _ {
-          continue
-        }
-
-        break
-      },
-    ),
+    () => cores.each(threads + 1, core => if core > 0 {
+      few_to_many.serve_restarting(
+        Jobs,
+        process_slice,
+        work => tasks.uncanceled(forever, work),
+        limits,
+      )
+    }),
     () => {
       value = body()
       Jobs.close()

@@ -23,17 +23,11 @@ fn main() {
   // These take over 5 s, after which the runtime stops a unit of work that ignores a cancel.
   shut_down(all_three, List.filled(3000, Job { slices: 64, manner: :yields }))
   shut_down([20ms], [Job { slices: 60_000, manner: :yields }])
+  cancel_in_a_long_request()
 }
 
 fn serve_and_restart() {
-  loop {
-    tasks.isolated(() => few_to_many.serve(Jobs, process)) catch tasks.StopReport(_) {
-      if tasks.is_canceled() { return }
-      continue
-    }
-
-    return
-  }
+  few_to_many.serve_restarting(Jobs, process, work => tasks.uncanceled(forever, work))
 }
 
 fn process(job: Job, slice: Int) -> Bool {
@@ -63,6 +57,32 @@ fn shut_down(cancels: [Duration], jobs: [Job]) {
     )
 
     ensure(refusal_of(jobs[0]) == :closed and Jobs.load() == 0, "a cancel closes the pool")
+  }
+}
+
+// The only thread never waits, and its request would take years if it weren't cut short.
+fn cancel_in_a_long_request() {
+  job = Job { slices: 1 << 48, manner: :computes }
+  with Jobs = Pool<Job, Bool>.new(Table { rows: [] }) {
+    _ = tasks.all(
+      () => tasks.cancel_when(
+        () => cores.each(2, core => if core > 0 { serve_and_restart() }),
+        () => {
+          while Jobs.running_count() == 0 and tasks.sleep(1ms) is :woke {}
+        },
+      ),
+      () => tasks.cancel_when(wait_until_closed, () => {
+        _ = few_to_many.call(Jobs, job, job.slices, cut_short: true) catch _ { return }
+      }),
+    )
+  }
+}
+
+fn wait_until_closed() {
+  deadline = Clock.monotonic() + 30s
+  while refusal_of(Job { slices: 0, manner: :computes }) != :closed {
+    ensure(Clock.monotonic() < deadline, "a cancel closes the pool in the middle of a request")
+    _ = tasks.sleep(1ms)
   }
 }
 

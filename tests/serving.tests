@@ -36,14 +36,7 @@ pub fn serve_and_restart<Job: Owned, Part: Owned>(
   pool: port Pool<Job, Part>,
   process: concurrent fn(Job, Int) -> Part,
 ) {
-  loop {
-    tasks.isolated(() => serve(pool, process)) catch tasks.StopReport(_) {
-      if tasks.is_canceled() { return }
-      continue
-    }
-
-    return
-  }
+  few_to_many.serve_restarting(pool, process, work => tasks.uncanceled(forever, work))
 }
 
 // Runs `work` in a unit of work, where a neighboring task panics after `delay`. Returns whether the
