@@ -613,6 +613,8 @@ fn serve_through_stops<Job: Owned, Part: Owned>(
       _ = tasks.yield_now()
       process(job, slice)
     })) catch tasks.StopReport(_) {
+      // If the pool holds too much memory, no unit of work can get in to free it.
+      pool.clear_up_after_stops()
       continue
     }
 
