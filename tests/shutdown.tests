@@ -1,10 +1,12 @@
 // What callers get when threads are canceled. Times count from the start of a test.
 
-import few_to_many { Ages, Load, WaitLimit }
+import few_to_many { Ages, Load, WaitLimit, serve }
 import sim
 import tasks
 import ./serving { serve_and_restart }
-import ./timeline { Answer, Begun, Call, Job, Jobs, Journal, ask, pool, process, sleep_until }
+import ./timeline {
+  Answer, Begun, Call, Job, Jobs, Journal, ask, load_at, pool, process, sleep_until,
+}
 
 with Begun = Journal.new()
 
@@ -144,4 +146,26 @@ test "canceling restarting threads, one or all, gives each call the answer that 
   }
 
   expect after_cancel == after_close
+}
+
+fn serve_directly() { serve(Jobs, process) }
+
+const held_calls = [Call { name: 'A', comes: 10ms }, Call { name: 'B', comes: 10ms }]
+
+test "the last direct thread to return fails the calls that a pause holds" with Jobs = pool([]) {
+  Jobs.pause()
+  (told, returns) = shut_down(serve_directly, [20ms, 30ms], held_calls, () => {
+    expect load_at(25ms) == 2 and load_at(31ms) == 0 and Jobs.is_paused()
+    resume_at(50ms)
+    serve_directly()
+  })
+
+  expect told == [:failed(30ms, :closed), :failed(30ms, :closed)] and returns == [20ms, 30ms]
+  expect Begun.of('A').is_empty() and Begun.of('B').is_empty()
+}
+
+test "they wait while another thread is left" with Jobs = pool([]) {
+  Jobs.pause()
+  expect shut_down(serve_directly, [20ms, 1m], held_calls, () => resume_at(50ms))
+    == ([:replied(60ms, 40ms), :replied(70ms, 50ms)], [20ms, 70ms])
 }
