@@ -3,7 +3,7 @@
 import few_to_many { Ages, Load, WaitLimit, serve }
 import sim
 import tasks
-import ./serving { serve_and_restart }
+import ./serving { serve_and_restart, stop_after }
 import ./timeline {
   Answer, Begun, Call, Job, Jobs, Journal, ask, load_at, pool, process, sleep_until,
 }
@@ -90,9 +90,9 @@ data Shutdown {
   wait_limit: Ticks,
 }
 
-// Each kind of event has its own millisecond of a tick, and each call its own part of that.
+// Each call comes at its own millisecond of a tick, and the shutdown at the next.
 fn call_for(at: Int, visit: Visit) -> Call {
-  comes = 10ms * visit.comes + 100us * at
+  comes = 10ms * visit.comes + 1ms * at
   Call {
     name: if visit.length is :bad { bad_scan } else { Char(u8(65 + at)) },
     comes,
@@ -106,7 +106,7 @@ fn call_for(at: Int, visit: Visit) -> Call {
   }
 }
 
-fn Shutdown.time(self) -> Duration { 10ms * @begins + 3ms }
+fn Shutdown.time(self) -> Duration { 10ms * @begins + 4ms }
 
 fn Shutdown.cancels(self) -> List<Duration> {
   [@time()] + @later_cancels.map(later => later.map(ticks => @time() + 10ms * ticks) else 1h)
@@ -168,4 +168,62 @@ test "they wait while another thread is left" with Jobs = pool([]) {
   Jobs.pause()
   expect shut_down(serve_directly, [20ms, 1m], held_calls, () => resume_at(50ms))
     == ([:replied(60ms, 40ms), :replied(70ms, 50ms)], [20ms, 70ms])
+}
+
+// A direct thread is canceled or stopped for good, each at its own millisecond of a tick.
+data Exit { after: Ticks, is_stopped: Bool }
+type Exits = List<Exit> where 1 <= it.size <= 3
+data Waiter { comes: Ticks, slices: Ticks, wait_limit: Ticks }
+
+// Returns when the thread went, and whether it returned.
+fn serve_to_exit(thread: Int, exit: Exit) -> (Duration, Bool) {
+  time = 10ms * exit.after + 1ms * (thread + 4)
+  is_stopped = stop_after(if exit.is_stopped { time } else { forever }, () => {
+    tasks.cancel_when(serve_directly, () => sleep_until(if exit.is_stopped { 1h } else { time }))
+  })
+
+  (Begun.elapsed(), not is_stopped)
+}
+
+test "however direct threads go, the last to return leaves no call waiting" (
+  exits: Exits,
+  waiters: [Waiter; 4],
+  pauses_after: Ticks,
+) with Jobs = pool([[15ms]]) {
+  sim.set_max_delay(0ms)
+  sim.allow_panics(exits.size)
+  calls = List.filled_by(waiters.size, at => Call {
+    name: Char(u8(65 + at)),
+    comes: 10ms * waiters[at].comes + 1ms * at,
+    slices: 1 + waiters[at].slices,
+  })
+
+  (told, gone, _) = tasks.all(
+    () => tasks.map_index(calls.size, at => {
+      sleep_until(calls[at].comes)
+      Jobs.set_wait_limit(WaitLimit.of(10ms * waiters[at].wait_limit))
+      ask(calls[at])
+    }),
+    () => tasks.map_index(exits.size, thread => serve_to_exit(thread, exits[thread])),
+    () => {
+      sleep_until(10ms * pauses_after + 8ms)
+      Jobs.pause()
+    },
+  )
+
+  (last_went, has_returned) = gone.max() else panic("there's a thread")
+  for at, answer in told {
+    (Call { name, comes, .. }, wait_limit) = (calls[at], 10ms * waiters[at].wait_limit)
+    :failed(time, why) = answer else continue
+    if has_returned { expect time <= max(comes, last_went) }
+    if why is :closed | :expired { expect Begun.of(name).is_empty() }
+    if why is :expired { expect time == comes + wait_limit }
+
+    // A request that got in is turned away only then, and only if it could still have started.
+    if why is :closed and time > comes {
+      expect has_returned and time == last_went and (wait_limit == 0s or time < comes + wait_limit)
+    }
+  }
+
+  expect Jobs.load() == 0 and Jobs.is_paused()
 }
