@@ -1,32 +1,31 @@
 # Notes
 
 ## Open questions about the spec
-- Should a running request have helpers while a pause keeps another waiting? The ticket asks for
-  "helpers as usual", so that it's done soon, but SPEC.md adds no helper while a new request lacks its
-  first thread (rule 2). That rule is kept. So once a call is waiting in a pause, helpers leave as their
-  slices end, and each running request finishes on its first thread, though others are idle.
+None.
 
 ## Rules that must always hold
 1. My request starts on one thread, and never gains helpers beyond what the table allows for its age
    and the load. Only `measure`'s own jobs may, while they're alone in the pool.
-2. Nobody gains a helper while my new request lacks its first thread, and requests start in the
-   order that they came.
+2. Nobody gains a helper while my new request lacks its first thread, even in a pause, and requests
+   start in the order that they came.
 3. I get my whole reply, with each slice processed once, or a failure. No slice is ever begun twice.
 4. My reply waits for all of my slices, and holds their results in order, and nobody else's.
 5. No thread sleeps through work that it could do for me.
 6. A planned table never expects more threads, on the sample demand, than I gave it.
 7. A stopped thread fails only the request that it was on, and leaves nobody waiting for it.
 8. Closing the pool costs my request none of the helpers that the table allows it.
-9. If my call fails `full` or `expired`, none of its slices was begun, and none ever will be.
+9. If my call fails `full`, `expired` or `closed`, none of its slices was begun, and none ever will be.
 10. The pool takes no request beyond my load limit, and starts none that has reached its wait limit.
 11. My request is cut short only if I asked for that and gave up.
 12. Once I've paused the pool, no request starts until I resume it.
 13. If the pool is paused and I read that none is running, no slice is under way, and none begins until
     I resume.
-14. A pause loses no request. After I resume, each one that's still waiting is served as usual.
+14. A pause loses no request, except by rule 17. After I resume, each one that's still waiting is served
+    as usual.
 15. Once a stopped caller's request has ended, its reply, however large, doesn't keep later calls from
     being answered.
 16. Canceling threads that restart as README.md shows costs no request in the pool its whole reply.
+17. A last thread that returns on a cancel leaves no call waiting.
 
 ## Other rules
 - A request's age counts from when its first thread starts on it.
@@ -74,7 +73,10 @@
   else. A deadline counts as a cancel.
 - Canceling a direct thread closes the pool once that thread is idle or leaves its request. It returns as
   soon as it's idle, even if a pause is keeping requests waiting, and the others carry on without it.
-- While no thread serves the pool, even a closed one, a request waits until its wait limit, if any.
+- When a cancel makes the last thread return, each waiting request leaves the load and fails `closed`, or
+  `expired` if it has reached its wait limit. A caller that gives up just then gets the same. A thread that
+  has been stopped doesn't count as left until it has started again.
+- Otherwise, while no thread serves the pool, even a closed one, a request waits until its wait limit, if any.
 - A new pool isn't paused, and only resuming ends a pause. Pausing a paused pool changes nothing, and
   neither does resuming one that isn't paused. A closed pool can be paused and resumed.
 - A call during a pause waits like any other, and so does `measure`. It counts in the load, both limits

@@ -63,6 +63,8 @@ pub fn Crew.end_turn(edit self, thread: Thread) {
   if @member(thread).post.take() is some(post) { post.at_stop.cancel() }
 }
 
+pub fn Crew.is_empty(self) -> Bool { @members.all(member => member is none) }
+
 pub fn Crew.place(self, thread: Thread) -> Place? {
   if @members.get(thread) is some(some(member)) { member.post?.place } else { none }
 }

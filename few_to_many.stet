@@ -62,8 +62,9 @@ pub data Reply<Part> {
 // started is `withdrawn`, and none of its slices is processed. One that has is `abandoned`, and all
 // of them still are, unless it asked to be cut short. A request is `stopped` if a panic or a limit
 // stops a thread that's on it. Some of its slices may then never be begun, and none is begun twice.
-// A call fails `full` at the load limit, and `expired` at the wait limit. None of its slices is
-// then ever begun.
+// A call fails `full` at the load limit, and `expired` at the wait limit. It fails `closed` if the
+// pool is closed when it comes, or if it's still waiting when a cancel makes the last thread
+// return. After any of those three, none of its slices is ever begun.
 pub type Unanswered = closed | withdrawn | abandoned | stopped | full | expired
 
 Unanswered is Shown {
@@ -423,7 +424,7 @@ spec fn Request.is_same_as(self, other: Request<Job, Part>) -> Bool {
 spec fn Request.is_cut_off(self) -> Bool { @is_stopped or (@cut_short and @is_abandoned) }
 
 // A request that ran has the time at which it ended.
-type Outcome = ran(Run, MonotonicTime) | expired
+type Outcome = ran(Run, MonotonicTime) | expired | closed
 
 // What the pool tells a thread to do next.
 type Order<Job: Owned, Part: Owned> =
@@ -575,7 +576,7 @@ pub fn serve<Job: Owned, Part: Owned>(pool: port Pool<Job, Part>, process: fn(Jo
         look_for_stops(pool, edit lookout)
         pool.report(thread)
       }
-      :stop => return
+      :stop => return pool.turn_away_if_unserved()
     }
   }
 }
@@ -620,6 +621,9 @@ fn serve_through_stops<Job: Owned, Part: Owned>(
 
     return
   }
+
+  pool.close()
+  pool.turn_away_if_unserved()
 }
 
 // Don't put another wait between this and one that a stop should end, or its wake could be missed.
@@ -747,7 +751,7 @@ fn reply_to<Job: Owned, Part: Owned>(take request: Request<Job, Part>) -> Reply<
     fails Unanswered {
   if request.is_stopped { fail :stopped }
   outcome = copy request.outcome else panic("only an ended request is collected")
-  :ran(run, ended) = outcome else fail :expired
+  :ran(run, ended) = outcome else fail if outcome is :expired { :expired } else { :closed }
   Reply {
     parts: (take request.done).into_parts(request.slices),
     queue_time: run.started - request.arrived,
@@ -1031,12 +1035,41 @@ fn Pool.expire(edit self, id: RequestId, now: MonotonicTime) {
   }
 }
 
+// A thread calls this as it returns. A canceled one doesn't stay for the requests that a pause
+// holds, so if it was the last, nobody would ever start them.
+internal fn Pool.turn_away_if_unserved(edit self) uses Clock, tasks {
+  @drop_stopped_threads()
+  if not @is_open and @crew.is_empty() { @turn_away_all().ring_under_lock() }
+}
+
+fn Pool.turn_away_all(edit self) -> Wakes {
+  now = Clock.monotonic()
+  var wakes = Wakes.new()
+  while @scheduler.front() is some(id) {
+    if @scheduler.is_overdue(id, now) {
+      @expire(id, now)
+    } else if @turn_away(id) is some(bell) {
+      wakes.add(bell)
+    }
+  }
+
+  wakes
+}
+
+// Returns the caller's bell, unless that has gone.
+fn Pool.turn_away(edit self, id: RequestId) -> tasks.Notify? {
+  _ = @scheduler.withdraw(id)
+  end_request(edit @requests, edit @uncollected, id, :closed)
+}
+
 internal fn Pool.give_up(edit self, id: RequestId) -> Unanswered uses Clock, tasks {
   claim result
     == if (old @scheduler).is_waiting(id) {
       :withdrawn
     } else if (old @requests)[id].outcome == :expired {
       :expired
+    } else if (old @requests)[id].outcome == :closed {
+      :closed
     } else {
       :abandoned
     }
@@ -1052,7 +1085,11 @@ internal fn Pool.give_up(edit self, id: RequestId) -> Unanswered uses Clock, tas
   }
 
   if @remove_ended(id) is some(ended) {
-    return if ended.outcome is some(:expired) { :expired } else { :abandoned }
+    return match ended.outcome {
+      some(:expired) => :expired
+      some(:closed) => :closed
+      else => :abandoned
+    }
   }
 
   edit request = @request(id)
@@ -1217,7 +1254,7 @@ fn Pool.end_turn(
   }
 }
 
-// Settles a request that its last thread has left. Returns its caller's bell, unless that has gone.
+// Settles a request that has left the load. Returns its caller's bell, unless that has gone.
 fn end_request<Job: Owned, Part: Owned>(
   edit requests: Map<RequestId, Request<Job, Part>>,
   edit uncollected: Set<RequestId>,

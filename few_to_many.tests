@@ -522,6 +522,55 @@ test "a reply is dropped if its caller gives up just after it's ready" {
   expect naps.give_up(id) == :abandoned and naps.held_count() == 0
 }
 
+// Adds a request whose caller doesn't wake for its wait limit.
+fn Pool.queue_up(edit self, take job: Job, wait_limit: WaitLimit?) -> RequestId {
+  @set_wait_limit(wait_limit)
+  Receipt { id, wakes, .. } =
+    @submit(Frozen.of(job), Terms { slices: 1 }, cut_short: false, answered: tasks.Notify.new())
+  wakes.ring()
+  id
+}
+
+fn why_unanswered(take request: Request<Int, Int>) -> Unanswered? {
+  _ = reply_to(request) catch why { return why }
+  none
+}
+
+test "when the last thread returns, a request that's overdue expires, and the others are closed" {
+  sim.set_max_delay(0ms)
+  var held = Pool<Int, Int>.new(Table { rows: [] })
+  ids = [held.queue_up(1, none), held.queue_up(2, 10ms), held.queue_up(3, 11ms)]
+  _ = tasks.sleep(10ms)
+  held.close()
+  held.turn_away_if_unserved()
+  expect held.load() == 0
+  gives_up = each(false, true)
+  for at, why in [Unanswered.closed, :expired, :closed] {
+    if gives_up {
+      expect held.give_up(ids[at]) == why
+    } else {
+      request = held.collect(ids[at], none) else panic("it has ended")
+      expect why_unanswered(request) == why
+    }
+  }
+
+  expect held.held_count() == 0
+}
+
+test "a thread that was stopped doesn't count as left, though nobody has noticed"
+    with Naps = pool([]) {
+  sim.allow_panics(1)
+  Naps.pause()
+  _ = tasks.all(
+    () => {
+      expect stop_after(20ms, () => serve(Naps, nap))
+      Naps.close()
+      Naps.turn_away_if_unserved()
+    },
+    () => { expect refusal(1, 1, 0s, 1s) == :closed },
+  )
+}
+
 test "a new table applies to a request that's running" with Naps = pool([]) {
   sim.set_max_delay(0ms)
   (reply, _) = run(

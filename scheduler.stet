@@ -147,6 +147,13 @@ pub fn Scheduler.is_overdue(self, id: RequestId, now: MonotonicTime) -> Bool {
     and end <= now
 }
 
+// Returns the earliest request that's waiting.
+pub fn Scheduler.front(self) -> RequestId? {
+  claim if result is some(id) { @queued(id) is not none } else { @waiting == 0 }
+
+  if @queue.is_empty() { none } else { @front_id() }
+}
+
 // Returns the earliest request that's waiting, if it's too late for it to start.
 pub fn Scheduler.overdue_front(self, now: MonotonicTime) -> RequestId? {
   if @is_overdue(@front_id(), now) { @front_id() } else { none }

@@ -1,4 +1,4 @@
-// Cancels real threads that restart as README.md shows, with a queue of requests still to serve.
+// Cancels real threads, with a queue of requests still to serve. Most restart as README.md shows.
 
 import cores
 import few_to_many { Pool, Table, Unanswered }
@@ -24,6 +24,7 @@ fn main() {
   shut_down(all_three, List.filled(3000, Job { slices: 64, manner: :yields }))
   shut_down([20ms], [Job { slices: 60_000, manner: :yields }])
   cancel_in_a_long_request()
+  cancel_direct_threads_in_a_pause()
 }
 
 fn serve_and_restart() {
@@ -83,6 +84,28 @@ fn wait_until_closed() {
   while refusal_of(Job { slices: 0, manner: :computes }) != :closed {
     ensure(Clock.monotonic() < deadline, "a cancel closes the pool in the middle of a request")
     _ = tasks.sleep(1ms)
+  }
+}
+
+// At this size, any cost that grows with the queue takes minutes.
+fn cancel_direct_threads_in_a_pause() {
+  callers = 40_000
+  job = Job { slices: 1, manner: :computes, bad_slice: 0 }
+  with Jobs = Pool<Job, Bool>.new(Table { rows: [] }) {
+    Jobs.pause()
+    _ = tasks.all(
+      () => tasks.cancel_when(
+        () => cores.each(4, core => if core > 0 { few_to_many.serve(Jobs, process) }),
+        () => {
+          while Jobs.load() < callers and tasks.sleep(1ms) is :woke {}
+        },
+      ),
+      () => tasks.each_index(callers, _ => {
+        ensure(refusal_of(job) == :closed, "the last thread leaves no call waiting")
+      }),
+    )
+
+    ensure(Jobs.load() == 0 and Jobs.is_paused(), "they leave the load, and the pause goes on")
   }
 }
 

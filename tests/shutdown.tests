@@ -227,3 +227,14 @@ test "however direct threads go, the last to return leaves no call waiting" (
 
   expect Jobs.load() == 0 and Jobs.is_paused()
 }
+
+test "nor does a restarting thread that the cancel gets through to" with Jobs = pool([]) {
+  sim.allow_panics(1)
+  calls = [Call { name: bad_scan, comes: 0ms, slices: 2 }, Call { name: 'B', comes: 0ms }]
+  expect shut_down(
+    () => few_to_many.serve_restarting(Jobs, process_whole, work => work()),
+    [5ms],
+    calls,
+    () => {},
+  ) == ([:failed(5ms, :stopped), :failed(5ms, :closed)], [5ms])
+}
