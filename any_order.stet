@@ -97,10 +97,10 @@ spec fn Pool.has_running_requests(self, works: [Work<Job, Part>]) -> Bool {
 }
 
 // A request that has its reply has had each of its slices processed once, and no others. One that
-// has expired has had none.
+// has expired or been turned away has had none.
 spec fn Pool.has_whole_replies(self) -> Bool {
   every _, request in @requests {
-    if request.outcome is some(:expired) {
+    if request.outcome is some(:expired | :closed) {
       request.done.is_empty() and not request.is_stopped
     } else {
       request.outcome is none or request.is_stopped or every slice: Int {
@@ -108,6 +108,20 @@ spec fn Pool.has_whole_replies(self) -> Bool {
       }
     }
   }
+}
+
+// Whether a request has left the load, with the slices processed that this outcome would say.
+spec fn Pool.may_end(self, id: RequestId, outcome: Outcome) -> Bool {
+  @scheduler.queued(id) is none
+    and (every seat in @scheduler.running { @scheduler.seats[seat].id != id })
+    and @requests.get(id) is some(request)
+    and if outcome is :ran(_, _) {
+      request.is_cut_off() or every slice: Int {
+        request.done.count(slice) == Int(0 <= slice < request.slices)
+      }
+    } else {
+      request.done.is_empty() and not request.is_stopped
+    }
 }
 
 // The scheduler's count of a request's threads is the true one. A thread's request stays in its
@@ -226,9 +240,13 @@ fn Scene.expire_if_overdue(edit self, id: RequestId) { @pool.expire_if_overdue(i
 
 fn Scene.expire_front(edit self) { @pool.expire_front(Clock.monotonic()) }
 
+fn Scene.turn_away_all(edit self) { @pool.turn_away_all().ring() }
+
+fn Scene.drop_unwanted_replies(edit self) { @pool.drop_unwanted_replies() }
+
 fn Scene.give_up(edit self, id: RequestId) -> Unanswered {
-  // No slice of a withdrawn or expired request was ever given out, and it's gone, so none will be.
-  claim if result is :withdrawn | :expired {
+  // Unless it was abandoned, none of its slices was ever given out, and it's gone, so none will be.
+  claim if result is :withdrawn | :expired | :closed {
     (old @pool.requests)[id].done.is_empty()
       and not @pool.requests.has(id)
       and every work in @works { work.turn.request != id }
@@ -244,14 +262,16 @@ fn Scene.collect(edit self, id: RequestId, has_poll_paid: Bool?) -> List<Label>?
       and every slice, part in parts { part == (@asked[id].job, slice) }
   }
 
-  // A call fails only if its request was stopped or has expired, and only once it's gone and no
-  // thread is left on it. No slice of one that expired was ever given out.
+  // A call fails only if its request was stopped, expired or was turned away, and only once it's
+  // gone and no thread is left on it. Unless it was stopped, none of its slices was ever given out.
   claim if fails {
     request = (old @pool.requests)[id]
     not @pool.requests.has(id)
       and (every work in @works { work.turn.request != id })
       and if request.is_stopped {
         fails Unanswered.stopped
+      } else if request.outcome is some(:closed) {
+        fails Unanswered.closed and request.done.is_empty()
       } else {
         fails Unanswered.expired and request.outcome is some(:expired) and request.done.is_empty()
       }
@@ -292,10 +312,10 @@ fn Scene.hand_in(edit self, at: Size) {
   spec turn = (old @works)[at].turn
   spec request = (old @pool.requests)[turn.request]
 
-  // A request whose caller gave up is dropped only once each of its slices has been processed,
-  // unless it was stopped or had asked to be cut short.
+  // A request whose caller has gone is dropped only once each of its slices has been processed,
+  // unless it was stopped or cut short.
   claim if not @pool.requests.has(turn.request) {
-    request.is_abandoned
+    (request.is_abandoned or has_ended(request.caller) returned true)
       and (request.is_cut_off() or every slice: Int {
         request.done.count(slice) + turn.times_given(slice) == Int(0 <= slice < request.slices)
       })

@@ -102,6 +102,7 @@ pub port type Pool<Job: Owned, Part: Owned> {
     stop_request,
     expire_front,
     expire,
+    turn_away,
     order_for,
     wake,
     request,
@@ -111,6 +112,11 @@ pub port type Pool<Job: Owned, Part: Owned> {
 
   claim every method except [request] {
     if (old self).forgets_no_request() { @forgets_no_request() }
+  }
+
+  // So the search for replies that nobody will collect misses none.
+  claim every method except [request] {
+    if (old self).lists_ended_requests() { @lists_ended_requests() }
   }
 
   // No method loses or repeats a slice. Those that move one to or from a thread, or drop a thread,
@@ -124,9 +130,12 @@ pub port type Pool<Job: Owned, Part: Owned> {
     load,
     running_count,
     submit,
+    clear_up_after_stops,
+    turn_away_if_unserved,
     drop_stopped_threads,
     drop_thread,
     stop_request,
+    end_request,
     request,
   ] { @keeps_account(old self) and @has_same_places(old self) }
 
@@ -135,6 +144,8 @@ pub port type Pool<Job: Owned, Part: Owned> {
     load,
     running_count,
     submit,
+    clear_up_after_stops,
+    turn_away_if_unserved,
     drop_stopped_threads,
     drop_thread,
     stop_request,
@@ -150,6 +161,15 @@ pub port type Pool<Job: Owned, Part: Owned> {
   // A request expires only from the queue, and only if it came with a wait limit.
   claim every method except [request] { @expires_only_from_queue(old self) }
 
+  // A request that got in fails `closed` only if the pool is closed and has no thread.
+  claim every method except [
+    turn_away_if_unserved,
+    turn_away_all,
+    turn_away,
+    end_request,
+    request,
+  ] { @turns_none_away(old self) }
+
   // A thread counts as canceled only once it has said so, which closes the pool.
   claim every method except [note_cancel, request] {
     every thread: Thread {
@@ -158,7 +178,7 @@ pub port type Pool<Job: Owned, Part: Owned> {
   }
 
   // Nobody else can cost a waiting caller its reply.
-  claim every method except [collect, give_up, request] { @keeps_requests(old self) }
+  claim every method except [collect, give_up, remove_ended, request] { @keeps_requests(old self) }
 
   // Only a caller or a cancel closes the pool, and only a caller changes the table.
   claim every method except [close, note_cancel, request] { @is_open == old @is_open }
@@ -222,12 +242,19 @@ spec fn Pool.misses_no_expiry(self) -> Bool {
 spec fn Pool.needs_threads(self) -> Bool { @is_open or @scheduler.load() > 0 }
 
 // A request that has no reply yet is waiting or running, so the last thread out gives it one.
-spec fn Pool.forgets_no_request(self) -> Bool {
+spec fn Pool.forgets_no_request(self) -> Bool { @forgets_no_request_but(none) }
+
+spec fn Pool.forgets_no_request_but(self, ending: RequestId?) -> Bool {
   every id, request in @requests {
-    request.outcome is not none
+    id == ending
+      or request.outcome is not none
       or @scheduler.queued(id) is not none
       or any seat in @scheduler.running { @scheduler.seats[seat].id == id }
   }
+}
+
+spec fn Pool.lists_ended_requests(self) -> Bool {
+  every id, request in @requests { request.outcome is none or @uncollected.has(id) }
 }
 
 // Whether each request is as wanted as it was `before`. One may go only if its caller has given up
@@ -245,6 +272,14 @@ spec fn Pool.keeps_requests(self, before: Pool<Job, Part>) -> Bool {
 spec fn Pool.stops_no_request(self, before: Pool<Job, Part>) -> Bool {
   every id, request in @requests {
     not request.is_stopped or (before.requests.get(id) is some(was) and was.is_stopped)
+  }
+}
+
+spec fn Pool.turns_none_away(self, before: Pool<Job, Part>) -> Bool {
+  every id, request in @requests {
+    if request.outcome is some(:closed) {
+      before.requests.get(id) is some(was) and was.outcome is some(:closed)
+    }
   }
 }
 
@@ -272,6 +307,26 @@ spec fn Pool.has_expired(self, id: RequestId, before: Pool<Job, Part>) -> Bool {
       and identical(request, Request { ..was, outcome: :expired })
   } else {
     true
+  }
+}
+
+// Whether each request that has left the queue since `before` has expired if it was overdue, and
+// otherwise is closed and has its caller's bell in `wakes`. No other has changed.
+spec fn Pool.has_turned_away(
+  self,
+  before: Pool<Job, Part>,
+  now: MonotonicTime,
+  wakes: Wakes,
+) -> Bool {
+  every id, request in @requests {
+    before.requests.get(id) is some(was)
+      and if before.scheduler.queued(id) is none or @scheduler.queued(id) is not none {
+        identical(request, was)
+      } else if before.scheduler.is_too_late_for(id, now) {
+        identical(request, Request { ..was, outcome: :expired })
+      } else {
+        request.is_closed_from(was) and wakes.bells.has(request.answered)
+      }
   }
 }
 
@@ -344,12 +399,13 @@ spec fn Pool.has_parts_of(self, work: Work<Job, Part>, before: Pool<Job, Part>) 
   }
 }
 
-// Whether the work's request is still held, unless `before` it was abandoned, this was its last
-// thread and it had no slice left.
+// Whether the work's request is still held, unless its caller had gone, this was its last thread
+// and it had no slice left.
 spec fn Pool.drops_only_at_end(self, work: Work<Job, Part>, before: Pool<Job, Part>) -> Bool {
-  running = before.scheduler.seats[work.turn.seat]
   @requests.has(work.turn.request)
-    or (before.requests[work.turn.request].is_abandoned
+    or (before.requests.get(work.turn.request) is some(was)
+      and before.scheduler.seats.get(work.turn.seat) is some(running)
+      and (was.is_abandoned or has_ended(was.caller) returned true)
       and Int(running.has_first) + running.helpers == 1
       and running.claimed == running.slices)
 }
@@ -417,6 +473,12 @@ spec fn Request.is_same_as(self, other: Request<Job, Part>) -> Bool {
     and @answered == other.answered
     and @caller == other.caller
     and @cut_short == other.cut_short
+}
+
+// A stopped request's parts don't matter, since nobody gets them.
+spec fn Request.is_closed_from(self, was: Request<Job, Part>) -> Bool {
+  identical(self, Request { ..was, outcome: :closed, done: @done })
+    and (@is_stopped or identical(@done, was.done))
 }
 
 // Whether its slices may be left unprocessed. It was stopped, or its caller asked for it to be cut
@@ -793,6 +855,14 @@ internal fn Pool.note_cancel(edit self, thread: Thread) uses Clock, tasks {
 
 // Everyone who hears of a stop calls this, and only the first has anything to do.
 internal fn Pool.clear_up_after_stops(edit self) uses Clock, tasks {
+  claim Pool<Job, Part>.drop_thread called or @goes_on_from(old self)
+  claim Pool<Job, Part>.drop_thread called or @sleepers == old @sleepers
+  claim @scheduler.next_id == old @scheduler.next_id
+  claim every id: RequestId { @scheduler.queued(id) == (old @scheduler).queued(id) }
+  claim every id, request in @requests {
+    (old @requests).get(id) is some(was) and request.is_same_as(was)
+  }
+
   if not @lookout.has_news() { return }
   @drop_stopped_threads()
   @drop_unwanted_replies()
@@ -806,6 +876,12 @@ fn Pool.drop_stopped_threads(edit self) {
   }
 
   for thread in 0..@bells.size {
+    invariant @keeps_requests(old self) and @turns_none_away(old self)
+    invariant if (old self).lists_ended_requests() { @lists_ended_requests() }
+    invariant every id, request in @requests {
+      (old @requests).get(id) is some(was) and request.is_same_as(was)
+    }
+
     if @crew.is_stopped(thread) { @drop_thread(thread).ring_under_lock() }
   }
 }
@@ -861,8 +937,49 @@ fn Pool.stop_request(edit self, place: Place, now: MonotonicTime) -> tasks.Notif
   }
 
   @request(place.request).is_stopped = true
-  run = try @scheduler.lose_thread(place)
-  end_request(edit @requests, edit @uncollected, place.request, :ran(run, now))
+  ended = @scheduler.lose_thread(place)
+  prove every works: List<Work<Job, Part>> {
+    every work: Work<Job, Part> {
+      if place == work.turn.place() and (old self).agrees_with(works + [work]) {
+        @has_running_requests(works)
+      }
+    }
+  }
+
+  prove every works: List<Work<Job, Part>> {
+    every work: Work<Job, Part> {
+      if place == work.turn.place() and (old self).agrees_with(works + [work]) {
+        @knows_threads(works)
+      }
+    }
+  }
+
+  prove every works: List<Work<Job, Part>> {
+    every work: Work<Job, Part> {
+      if place == work.turn.place() and (old self).agrees_with(works + [work]) {
+        @agrees_with(works)
+      }
+    }
+  }
+
+  run = try ended
+
+  // Every other request is still running, so none is forgotten.
+  prove every seat in old @scheduler.running {
+    @scheduler.seats[seat].id == (old @scheduler.seats)[seat].id
+      and (@scheduler.running.has(seat) or @scheduler.seats[seat].id == place.request)
+  }
+
+  prove if (old self).forgets_no_request() { @forgets_no_request_but(place.request) }
+  prove every works: List<Work<Job, Part>> {
+    every work: Work<Job, Part> {
+      if place == work.turn.place() and (old self).agrees_with(works + [work]) {
+        @may_end(place.request, :ran(run, now))
+      }
+    }
+  }
+
+  @end_request(place.request, :ran(run, now))
 }
 
 internal fn Pool.submit(
@@ -898,6 +1015,8 @@ internal fn Pool.submit(
   }
 
   prove @expires_only_from_queue(old self)
+  prove @turns_none_away(old self)
+  prove if (old self).misses_no_work() and not @is_paused() { @misses_no_work() }
   prove Pool<Job, Part>.drop_thread called or @goes_on_from(old self)
   @admit(job, terms, cut_short, answered, now) catch why {
     @wake_if_paused(now)
@@ -922,6 +1041,10 @@ fn Pool.admit(
   }
 
   claim if succeeds { @rings_for(old self, result.wakes) } else { identical(self, old self) }
+  claim if succeeds { @misses_no_work() }
+  claim every id, was in old @requests {
+    @requests.get(id) is some(request) and (was.is_abandoned or not request.is_abandoned)
+  }
 
   // It adds this request under a new id, and changes no other.
   claim if succeeds {
@@ -974,7 +1097,25 @@ fn Pool.drop_unwanted_replies(edit self) {
 
   claim every id, was in old @requests { was.outcome is not none or @requests.has(id) }
 
-  for id in @uncollected.keys() {
+  // It keeps a request that has ended only if it has just found that its caller is still there.
+  claim if (old self).lists_ended_requests() {
+    every _, request in @requests {
+      request.outcome is none or has_ended(request.caller) returned false
+    }
+  }
+
+  ids = @uncollected.keys()
+  for at, id in ids {
+    invariant every other, request in @requests {
+      (old @requests).get(other) is some(was) and identical(request, was)
+    }
+
+    invariant every other, request in @requests {
+      not ids[..at].has(other)
+        or request.outcome is none
+        or has_ended(request.caller) returned false
+    }
+
     if has_ended(@request(id).caller) { _ = @remove_ended(id) }
   }
 }
@@ -1038,14 +1179,30 @@ fn Pool.expire(edit self, id: RequestId, now: MonotonicTime) {
 // A thread calls this as it returns. A canceled one doesn't stay for the requests that a pause
 // holds, so if it was the last, nobody would ever start them.
 internal fn Pool.turn_away_if_unserved(edit self) uses Clock, tasks {
+  claim if not @is_open and @crew.is_empty() {
+    @scheduler.waiting == 0
+  } else {
+    @turns_none_away(old self)
+      and every id: RequestId { @scheduler.queued(id) == (old @scheduler).queued(id) }
+  }
+
   @drop_stopped_threads()
   if not @is_open and @crew.is_empty() { @turn_away_all().ring_under_lock() }
 }
 
 fn Pool.turn_away_all(edit self) -> Wakes {
+  require @sleepers.is_empty()
+  claim @scheduler.waiting == 0 and @scheduler.next_id == old @scheduler.next_id
+  claim last Clock.monotonic returned now and @has_turned_away(old self, now, result)
+
   now = Clock.monotonic()
   var wakes = Wakes.new()
   while @scheduler.front() is some(id) {
+    invariant @has_turned_away(old self, now, wakes)
+    invariant every other: RequestId {
+      @scheduler.queued(other) is none or @scheduler.queued(other) == (old @scheduler).queued(other)
+    }
+
     if @scheduler.is_overdue(id, now) {
       @expire(id, now)
     } else if @turn_away(id) is some(bell) {
@@ -1058,8 +1215,20 @@ fn Pool.turn_away_all(edit self) -> Wakes {
 
 // Returns the caller's bell, unless that has gone.
 fn Pool.turn_away(edit self, id: RequestId) -> tasks.Notify? {
+  proved require @scheduler.queued(id) is not none
+  claim @has_same_requests_but(id, old self)
+  claim every other: RequestId {
+    @scheduler.queued(other) == if other == id { none } else { (old @scheduler).queued(other) }
+  }
+
+  claim if @requests.get(id) is some(request) {
+    (old @requests).get(id) is some(was)
+      and request.is_closed_from(was)
+      and result == request.answered
+  }
+
   _ = @scheduler.withdraw(id)
-  end_request(edit @requests, edit @uncollected, id, :closed)
+  @end_request(id, :closed)
 }
 
 internal fn Pool.give_up(edit self, id: RequestId) -> Unanswered uses Clock, tasks {
@@ -1168,7 +1337,8 @@ internal fn Pool.hand_in(edit self, take work: Work<Job, Part>) -> (Order<Job, P
   }
 
   claim @scheduler.next_id == old @scheduler.next_id
-  claim @has_parts_of(work, old self) and @drops_only_at_end(work, old self)
+  claim @has_parts_of(work, old self)
+  claim @drops_only_at_end(work, old self)
   claim every works: List<Work<Job, Part>> {
     if (old self).agrees_with(works + [work]) { @agrees_after(result.0, works) }
   }
@@ -1198,7 +1368,9 @@ fn Pool.end_turn(
   now: MonotonicTime,
 ) -> AfterTurn<Job, Part> {
   claim @scheduler.queued(work.turn.request) is none
-  claim @has_parts_of(work, old self) and @drops_only_at_end(work, old self)
+  claim if result is :stays(_) and (old self).misses_no_work() { @misses_no_work() }
+  claim @has_parts_of(work, old self)
+  claim @drops_only_at_end(work, old self)
   claim if @requests.get(work.turn.request) is some(request)
       and request.outcome != (old @requests)[work.turn.request].outcome {
     result is :is_free(_, some(bell)) and bell == request.answered
@@ -1216,25 +1388,9 @@ fn Pool.end_turn(
     batch.is_empty() and every works: List<Work<Job, Part>> {
       if (old self).agrees_with(works + [work]) { @agrees_with(works) }
     }
-  } by {
-    // In one piece, this comes near the prover's limit, and each importer has to prove it again.
-    prove every works: List<Work<Job, Part>> {
-      if (old self).agrees_with(works + [work]) { @has_waiting_requests() }
-    }
-
-    prove every works: List<Work<Job, Part>> {
-      if (old self).agrees_with(works + [work]) { @has_whole_replies() }
-    }
-
-    prove every works: List<Work<Job, Part>> {
-      if (old self).agrees_with(works + [work]) { @has_running_requests(works) }
-    }
-
-    prove every works: List<Work<Job, Part>> {
-      if (old self).agrees_with(works + [work]) { @knows_threads(works) }
-    }
   }
 
+  spec handed = work
   (thread, id) = (work.thread, work.turn.request)
   (turn, batch) = work.finish(edit @request(id).done)
   exit = @scheduler.leave(turn, now)
@@ -1246,39 +1402,88 @@ fn Pool.end_turn(
         or (exit is :completes(_) and @scheduler.seats[seat].id == id))
   }
 
+  prove if (old self).forgets_no_request() {
+    @forgets_no_request_but(if exit is :completes(_) { id } else { none })
+  }
+
+  // In one piece, this comes near the prover's limit, and each importer has to prove it again.
+  prove every works: List<Work<Job, Part>> {
+    if exit is not :continues(_) and (old self).agrees_with(works + [handed]) {
+      @has_waiting_requests()
+    }
+  }
+
+  prove every works: List<Work<Job, Part>> {
+    if exit is not :continues(_) and (old self).agrees_with(works + [handed]) {
+      @has_whole_replies()
+    }
+  }
+
+  prove every works: List<Work<Job, Part>> {
+    if exit is not :continues(_) and (old self).agrees_with(works + [handed]) {
+      @has_running_requests(works)
+    }
+  }
+
+  prove every works: List<Work<Job, Part>> {
+    if exit is not :continues(_) and (old self).agrees_with(works + [handed]) {
+      @knows_threads(works)
+    }
+  }
+
+  prove every works: List<Work<Job, Part>> {
+    if exit is not :continues(_) and (old self).agrees_with(works + [handed]) {
+      @agrees_with(works)
+    }
+  }
+
+  prove every works: List<Work<Job, Part>> {
+    if exit is :completes(run) and (old self).agrees_with(works + [handed]) {
+      @may_end(id, :ran(run, now))
+    }
+  } by {
+    if (old self).agrees_with(works + [handed]) { only_thread(old self, works, handed) }
+  }
+
+  prove @has_parts_of(handed, old self)
   match take exit {
     :continues(next) => :stays(@work_for(thread, next, batch))
     :leaves => :is_free(batch, none)
-    :completes(run) =>
-      :is_free(batch, end_request(edit @requests, edit @uncollected, id, :ran(run, now)))
+    :completes(run) => :is_free(batch, @end_request(id, :ran(run, now)))
   }
 }
 
 // Settles a request that has left the load. Returns its caller's bell, unless that has gone.
-fn end_request<Job: Owned, Part: Owned>(
-  edit requests: Map<RequestId, Request<Job, Part>>,
-  edit uncollected: Set<RequestId>,
-  id: RequestId,
-  outcome: Outcome,
-) -> tasks.Notify? {
-  claim every other: RequestId {
-    other == id or identical(requests.get(other), (old requests).get(other))
+fn Pool.end_request(edit self, id: RequestId, outcome: Outcome) -> tasks.Notify? {
+  proved require outcome is not :expired
+  spec was = (old @requests)[id]
+
+  claim if (old self).forgets_no_request_but(id) { @forgets_no_request() }
+  claim (old @requests).has(id) and @has_same_requests_but(id, old self)
+  claim every works: List<Work<Job, Part>> {
+    if (old self).agrees_with(works) and (old self).may_end(id, outcome) { @agrees_with(works) }
   }
 
-  // A stopped request keeps none of its parts.
-  claim if requests.get(id) is some(request) {
-    request.outcome == outcome and (request.done.is_empty() or not request.is_stopped)
+  // It's kept just if its caller is still there. A stopped request keeps none of its parts.
+  claim if @requests.get(id) is some(request) {
+    not was.is_abandoned
+      and has_ended(was.caller) returned false
+      and result == was.answered
+      and identical(request, Request { ..was, outcome, done: request.done })
+      and if was.is_stopped { request.done.is_empty() } else { identical(request.done, was.done) }
+  } else {
+    was.is_abandoned or has_ended(was.caller) returned true
   }
 
-  edit request = requests[id]
+  edit request = @request(id)
   if request.is_abandoned or has_ended(request.caller) {
-    _ = requests.swap_remove(id)
+    _ = @requests.swap_remove(id)
     return none
   }
 
   if request.is_stopped { request.done = Batch.new() }
   request.outcome = outcome
-  uncollected.add(id)
+  @uncollected.add(id)
   request.answered
 }
 

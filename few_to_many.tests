@@ -522,41 +522,6 @@ test "a reply is dropped if its caller gives up just after it's ready" {
   expect naps.give_up(id) == :abandoned and naps.held_count() == 0
 }
 
-// Adds a request whose caller doesn't wake for its wait limit.
-fn Pool.queue_up(edit self, take job: Job, wait_limit: WaitLimit?) -> RequestId {
-  @set_wait_limit(wait_limit)
-  Receipt { id, wakes, .. } =
-    @submit(Frozen.of(job), Terms { slices: 1 }, cut_short: false, answered: tasks.Notify.new())
-  wakes.ring()
-  id
-}
-
-fn why_unanswered(take request: Request<Int, Int>) -> Unanswered? {
-  _ = reply_to(request) catch why { return why }
-  none
-}
-
-test "when the last thread returns, a request that's overdue expires, and the others are closed" {
-  sim.set_max_delay(0ms)
-  var held = Pool<Int, Int>.new(Table { rows: [] })
-  ids = [held.queue_up(1, none), held.queue_up(2, 10ms), held.queue_up(3, 11ms)]
-  _ = tasks.sleep(10ms)
-  held.close()
-  held.turn_away_if_unserved()
-  expect held.load() == 0
-  gives_up = each(false, true)
-  for at, why in [Unanswered.closed, :expired, :closed] {
-    if gives_up {
-      expect held.give_up(ids[at]) == why
-    } else {
-      request = held.collect(ids[at], none) else panic("it has ended")
-      expect why_unanswered(request) == why
-    }
-  }
-
-  expect held.held_count() == 0
-}
-
 test "a thread that was stopped doesn't count as left, though nobody has noticed"
     with Naps = pool([]) {
   sim.allow_panics(1)
@@ -677,6 +642,7 @@ type Move =
   | check_wait(Few)
   | pause
   | resume
+  | clear_up
 
 // Takes a thread through one slice, and on to the next or out of its request.
 fn Scene.work(edit self, at: Size, asks_for_more: Bool) {
@@ -719,6 +685,7 @@ test "after any moves, each caller that waited gets its reply, unless it was sto
       :limit_wait(limit) => scene.set_wait_limit(WaitLimit.of(1ms * limit))
       :pause => scene.pause()
       :resume => scene.resume()
+      :clear_up => scene.drop_unwanted_replies()
       :wait => _ = tasks.sleep(1ms)
       :check_wait(at) => if at < waiting.size { scene.expire_if_overdue(waiting[at]) }
       :give_up(at) => if at < waiting.size { _ = scene.give_up(waiting.remove(at)) }
@@ -748,4 +715,30 @@ test "after any moves, each caller that waited gets its reply, unless it was sto
   expect scene.pool.load() == 0 and scene.pool.held_count() == 0
   Scene { works, .. } = take scene
   for _work in take works { panic("none is left") }
+}
+
+// No caller here wakes for its own wait limit.
+test "of the requests that are turned away, one that's overdue expires instead" {
+  sim.set_max_delay(0ms)
+  var scene = Scene.new(Table { rows: [] })
+  for limit in [0ms, 10ms, 11ms] {
+    scene.set_wait_limit(WaitLimit.of(limit))
+    _ = scene.submit(0, 1) catch _ { panic("the pool is open") }
+  }
+
+  _ = tasks.sleep(10ms)
+  scene.turn_away_all()
+  gives_up = each(false, true)
+  for id, why in [Unanswered.closed, :expired, :closed] {
+    expect why == if gives_up { scene.give_up(id) } else { scene.refusal_of(id) }
+  }
+
+  expect scene.pool.load() == 0 and scene.pool.held_count() == 0
+  Scene { works, .. } = take scene
+  for _work in take works { panic("there's no thread") }
+}
+
+fn Scene.refusal_of(edit self, id: RequestId) -> Unanswered {
+  _ = @collect(id, none) catch why { return why }
+  panic("it has no reply")
 }
