@@ -1146,6 +1146,7 @@ fn Pool.expire_front(edit self, now: MonotonicTime) {
   claim @scheduler.next_id == old @scheduler.next_id
 
   while @scheduler.overdue_front(now) is some(id) {
+    // Only requests that were waiting have changed so far, and each of those has expired.
     invariant @has_same_requests_but_expired(old self) and @expires_only_from_queue(old self)
     invariant every other: RequestId {
       @scheduler.queued(other) is none
