@@ -286,7 +286,7 @@ test "replies to callers that panicked don't pile up" with Naps = pool([]) {
     }
   })
 
-  expect Begun.all().size == 60 and Naps.held_count() <= 2
+  expect Begun.all().size == 60 and Naps.held_count() == 0
 }
 
 fn panic_in_isolation(name: Int) {
