@@ -554,6 +554,42 @@ test "a new table applies to a request that's running" with Naps = pool([]) {
   expect reply.run_time == 1040ms
 }
 
+test "a new table that allows no helpers takes them away when their slices end"
+    with Naps = pool([[0ms, 0ms]]) {
+  sim.set_max_delay(0ms)
+  (reply, _) = run(
+    Naps,
+    3,
+    nap,
+    () => tasks.all(
+      () => ask(1, 12),
+      () => {
+        _ = tasks.sleep(15ms)
+        Naps.set_table(Table { rows: [] })
+      },
+    ),
+  )
+
+  expect reply == Reply {
+    parts: stamps(1, 12),
+    queue_time: 0s,
+    run_time: 80ms,
+    thread_time: 120ms,
+    most_threads: 3,
+  }
+}
+
+test "each of a call's failures prints as a sentence" {
+  expect Unanswered.all.map(why => "{why.name}: {why}") == [
+    "closed: the pool is closed",
+    "withdrawn: the caller gave up before the request started",
+    "abandoned: the caller gave up after the request started",
+    "stopped: a panic or a limit stopped a thread that was on the request",
+    "full: the pool is at its load limit",
+    "expired: the request reached its wait limit before it started",
+  ]
+}
+
 // These jobs have as many slices as their name says.
 fn measure_naps(threads: ThreadCount, names: [Size]) -> Demand {
   measure(Naps, threads, names.map(name => Nap { name, slice_time: 125ms }), job => job.name)

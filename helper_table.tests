@@ -38,3 +38,7 @@ test "a table prints a line for each load" {
     "load 4 or more: no helpers",
   ]
 }
+
+test "a table with no rows prints that no load has helpers" {
+  expect "{Table { rows: [] }}" == "load 1 or more: no helpers"
+}

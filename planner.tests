@@ -41,6 +41,12 @@ test "bad samples are refused" {
   expect plan(Demand { durations: [1s], speedups }, 2, Goal {}) fails :bad_speedup(1)
 }
 
+test "each of a plan's failures prints as a sentence" {
+  expect "{BadDemand.no_durations}" == "there are no sample durations"
+  expect "{BadDemand.negative_duration(1)}" == "duration 1 is negative"
+  expect "{BadDemand.bad_speedup(0)}" == "speedup 0 isn't a finite number above zero"
+}
+
 // The plain version runs each sample through a row, one helper at a time.
 data Forecast { tail_time: F64, mean_threads: F64 }
 

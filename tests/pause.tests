@@ -150,6 +150,25 @@ test "measure waits for a pause to end, and doesn't time it" with Jobs = pool([]
   expect demand.durations == [500ms] and demand.speedups == [2.0]
 }
 
+test "a swap whose task is stopped leaves the pool paused" with Jobs = pool([]) {
+  sim.allow_panics(1)
+  calls = [Call { name: 'A', comes: 0ms, slices: 3 }, Call { name: 'B', comes: 40ms }]
+  told = answers(1, calls, () => {
+    sleep_until(5ms)
+    expect stop_after(10ms, () => {
+      Jobs.pause()
+      while Jobs.running_count() > 0 and tasks.sleep(1ms) is :woke {}
+      Jobs.resume()
+    })
+
+    expect Begun.elapsed() == 15ms
+    expect load_at(100ms) == 1 and running_at(100ms) == 0 and Jobs.is_paused()
+    Jobs.resume()
+  })
+
+  expect told == [:replied(30ms, 0ms), :replied(110ms, 60ms)]
+}
+
 const abandoned = Call { name: 'A', comes: 0ms, slices: 5, gives_up: 15ms }
 
 test "a request counts as running until it ends, though its caller has gone" with Jobs = pool([]) {

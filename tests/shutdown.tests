@@ -1,6 +1,6 @@
 // What callers get when threads are canceled. Times count from the start of a test.
 
-import few_to_many { Ages, Load, WaitLimit, serve }
+import few_to_many { Ages, Load, WaitLimit, call, measure, serve }
 import sim
 import tasks
 import ./serving { serve_and_restart, stop_after }
@@ -71,6 +71,23 @@ test "canceled restarting threads stay for a request that a pause holds" with Jo
   calls = [Call { name: 'A', comes: 10ms }]
   expect shut_down(serve_restarting, [20ms, 20ms, 20ms], calls, () => resume_at(50ms))
     == ([:replied(60ms, 40ms)], [60ms, 60ms, 60ms])
+}
+
+test "a deadline on restarting threads closes the pool, and costs a request no helper"
+    with Jobs = pool([[20ms]]) {
+  sim.set_max_delay(0ms)
+  (returns, reply, late) = tasks.all(
+    () => tasks.map_index(2, _ => {
+      tasks.limit_waits(15ms, serve_restarting)
+      Begun.elapsed()
+    }),
+    () => call(Jobs, Job { name: 'A', slice_time: 10ms }, 6),
+    () => ask(Call { name: 'B', comes: 17ms }),
+  )
+
+  expect reply.parts == [0, 1, 2, 3, 4, 5] and reply.queue_time == 0s and reply.run_time == 40ms
+  expect reply.most_threads == 2 and reply.thread_time == 60ms
+  expect returns == [40ms, 40ms] and late == :failed(17ms, :closed)
 }
 
 // Times are counted in ticks of 10 ms. A long request takes over 5 s and 1,000 waits, after which
@@ -168,6 +185,36 @@ test "they wait while another thread is left" with Jobs = pool([]) {
   Jobs.pause()
   expect shut_down(serve_directly, [20ms, 1m], held_calls, () => resume_at(50ms))
     == ([:replied(60ms, 40ms), :replied(70ms, 50ms)], [20ms, 70ms])
+}
+
+test "a canceled restarting thread serves a held call that a canceled direct one leaves"
+    with Jobs = pool([]) {
+  Jobs.pause()
+  (direct_return, restarting) = tasks.all(
+    () => {
+      tasks.cancel_when(serve_directly, () => sleep_until(20ms))
+      Begun.elapsed()
+    },
+    () => shut_down(
+      serve_restarting,
+      [20ms],
+      [Call { name: 'A', comes: 10ms }],
+      () => resume_at(50ms),
+    ),
+  )
+
+  expect direct_return == 20ms and restarting == ([:replied(60ms, 40ms)], [60ms])
+}
+
+test "a pool that's closed twice before it's used keeps no thread and takes no job"
+    with Jobs = pool([]) {
+  sim.set_max_delay(0ms)
+  Jobs.close()
+  Jobs.close()
+  serve_directly()
+  serve_restarting()
+  expect measure(Jobs, 1, [Job { name: 'M', slice_time: 10ms }], _ => 1) fails :closed
+  expect Begun.elapsed() == 0s and Jobs.load() == 0
 }
 
 // A direct thread is canceled or stopped for good, each at its own millisecond of a tick.
