@@ -1,0 +1,164 @@
+// Clears up after the threads and callers that a panic or a limit has stopped.
+
+part of few_to_many
+
+// Everyone who hears of a stop calls this, and only the first has anything to do.
+internal fn Pool.clear_up_after_stops(edit self) uses Clock, tasks {
+  claim Pool<Job, Part>.drop_thread called or @goes_on_from(old self)
+  claim Pool<Job, Part>.drop_thread called or @sleepers == old @sleepers
+  claim @scheduler.next_id == old @scheduler.next_id
+  claim every id: RequestId { @scheduler.queued(id) == (old @scheduler).queued(id) }
+  claim every id, request in @requests {
+    (old @requests).get(id) is some(was) and request.is_same_as(was)
+  }
+
+  if not @lookout.has_news() { return }
+  @drop_stopped_threads()
+  @drop_unwanted_replies()
+}
+
+fn Pool.drop_stopped_threads(edit self) {
+  claim Pool<Job, Part>.drop_thread called or identical(self, old self)
+  claim every id: RequestId { @scheduler.queued(id) == (old @scheduler).queued(id) }
+  claim every id, request in @requests {
+    (old @requests).get(id) is some(was) and request.is_same_as(was)
+  }
+
+  for thread in 0..@bells.size {
+    invariant @keeps_requests(old self) and @turns_none_away(old self)
+    invariant if (old self).lists_ended_requests() { @lists_ended_requests() }
+    invariant every id, request in @requests {
+      (old @requests).get(id) is some(was) and request.is_same_as(was)
+    }
+
+    if @crew.is_stopped(thread) { @drop_thread(thread).ring_under_lock() }
+  }
+}
+
+// Forgets a thread that has been stopped, and fails the request that it was on. Another thread is
+// woken for whatever this one was counted on to do.
+fn Pool.drop_thread(edit self, thread: Thread) -> Wakes {
+  spec lost = (old @crew).place(thread)
+
+  claim @has_moved(thread, none, old self) and not @sleepers.counts_on(thread)
+  claim @rings_for(old self, result) and @scheduler.next_id == old @scheduler.next_id
+
+  // It stops the request that the thread was on, if any, and changes no other.
+  claim if lost is some(place) {
+    @has_stopped(place.request, old self)
+  } else {
+    identical(@requests, old @requests) and @keeps_account(old self)
+  }
+
+  // If that ends the request, its caller is woken.
+  claim if lost is some(place)
+      and @requests.get(place.request) is some(request)
+      and request.outcome != (old @requests)[place.request].outcome {
+    result.bells.has(request.answered)
+  }
+
+  claim every works: List<Work<Job, Part>> {
+    every work: Work<Job, Part> {
+      if lost == work.turn.place() and (old self).agrees_with(works + [work]) {
+        @agrees_with(works)
+      }
+    }
+  }
+
+  now = Clock.monotonic()
+  answered = if @crew.place(thread) is some(place) { @stop_request(place, now) } else { none }
+  @crew.remove(thread)
+  @sleepers.get_up(thread)
+  var wakes = @threads_to_wake(now)
+  if answered is some(bell) { wakes.add(bell) }
+  wakes
+}
+
+// Returns the caller's bell, if the request has no other thread to wait for.
+fn Pool.stop_request(edit self, place: Place, now: MonotonicTime) -> tasks.Notify? {
+  claim @has_stopped(place.request, old self)
+  claim every works: List<Work<Job, Part>> {
+    every work: Work<Job, Part> {
+      if place == work.turn.place() and (old self).agrees_with(works + [work]) {
+        @agrees_with(works)
+      }
+    }
+  }
+
+  @request(place.request).is_stopped = true
+  ended = @scheduler.lose_thread(place)
+  prove every works: List<Work<Job, Part>> {
+    every work: Work<Job, Part> {
+      if place == work.turn.place() and (old self).agrees_with(works + [work]) {
+        @has_running_requests(works)
+      }
+    }
+  }
+
+  prove every works: List<Work<Job, Part>> {
+    every work: Work<Job, Part> {
+      if place == work.turn.place() and (old self).agrees_with(works + [work]) {
+        @knows_threads(works)
+      }
+    }
+  }
+
+  prove every works: List<Work<Job, Part>> {
+    every work: Work<Job, Part> {
+      if place == work.turn.place() and (old self).agrees_with(works + [work]) {
+        @agrees_with(works)
+      }
+    }
+  }
+
+  run = try ended
+
+  // Every other request is still running, so none is forgotten.
+  prove every seat in old @scheduler.running {
+    @scheduler.seats[seat].id == (old @scheduler.seats)[seat].id
+      and (@scheduler.running.has(seat) or @scheduler.seats[seat].id == place.request)
+  }
+
+  prove if (old self).forgets_no_request() { @forgets_no_request_but(place.request) }
+  prove every works: List<Work<Job, Part>> {
+    every work: Work<Job, Part> {
+      if place == work.turn.place() and (old self).agrees_with(works + [work]) {
+        @may_end(place.request, :ran(run, now))
+      }
+    }
+  }
+
+  @end_request(place.request, :ran(run, now))
+}
+
+// A caller that's stopped by a panic or a limit never collects its reply, or gives up. That can't
+// be left for a later call to see to, since the reply may leave no memory for one.
+fn Pool.drop_unwanted_replies(edit self) {
+  claim every id, request in @requests {
+    (old @requests).get(id) is some(was) and identical(request, was)
+  }
+
+  claim every id, was in old @requests { was.outcome is not none or @requests.has(id) }
+
+  // It keeps a request that has ended only if it has just found that its caller is still there.
+  claim if (old self).lists_ended_requests() {
+    every _, request in @requests {
+      request.outcome is none or has_ended(request.caller) returned false
+    }
+  }
+
+  ids = @uncollected.keys()
+  for at, id in ids {
+    invariant every other, request in @requests {
+      (old @requests).get(other) is some(was) and identical(request, was)
+    }
+
+    invariant every other, request in @requests {
+      not ids[..at].has(other)
+        or request.outcome is none
+        or has_ended(request.caller) returned false
+    }
+
+    if has_ended(@request(id).caller) { _ = @remove_ended(id) }
+  }
+}
