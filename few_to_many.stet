@@ -17,13 +17,14 @@ pub module
 import tasks
 import ./allowance { Allowance }
 import ./batches { Batch }
-import ./crew { Crew, Lookout }
+import ./crew { Crew }
 import ./helper_table
 import ./measuring
 import ./planner
 import ./polling
 import ./scheduler { NextSlice, Place, RequestId, Run, Scheduler, SliceCount, Terms, Turn, Waiting }
 import ./sleepers { Sleepers, Thread, no_alarm }
+import ./stop_bell { Lookout, StopBell }
 import ./wakes { Wakes }
 import ./work { Work }
 

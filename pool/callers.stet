@@ -92,7 +92,7 @@ fn Pool.admit(
     slices: terms.slices,
     arrived: now,
     caller: tasks.current_unit(),
-    at_stop: @crew.watch_caller(),
+    at_stop: @stop_bell.watch(),
     answered,
     cut_short,
     done: Batch.for_request(terms.slices),

@@ -10,7 +10,6 @@ pub fn Pool.load(edit self) -> Int uses tasks, Clock {
       or identical(self, old self))
   claim Pool<Job, Part>.drop_thread called or @goes_on_from(old self)
 
-  // A stop may have left no thread or caller to notice it.
   @drop_stopped_threads()
   now = Clock.monotonic()
   if @scheduler.overdue_front(now) is not none {

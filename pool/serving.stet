@@ -46,11 +46,6 @@ fn take_turn<Job: Owned, Part: Owned>(
   work
 }
 
-// Don't put another wait between this and one that a stop should end, or its wake could be missed.
-fn look_for_stops<Job: Owned, Part: Owned>(pool: port Pool<Job, Part>, edit lookout: Lookout) {
-  if lookout.has_news() { pool.clear_up_after_stops() }
-}
-
 fn sleep(bell: tasks.Notify, alarm: MonotonicTime) {
   if alarm == no_alarm {
     _ = bell.wait()

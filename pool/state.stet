@@ -18,7 +18,7 @@ pub port type Pool<Job: Owned, Part: Owned> {
   uncollected: Set<RequestId> = Set(),
   is_open: Bool = true,
   limits: Limits = Limits {},
-  lookout: Lookout = Lookout.blank(),
+  stop_bell: StopBell = StopBell.new(),
   polls: polling.Record = polling.Record.new(),
 }
   // No thread sleeps through work. The exceptions are helpers that the other methods call.

@@ -1,6 +1,20 @@
 // Clears up after the threads and callers that a panic or a limit has stopped.
+//
+// `clear_up_after_stops` is the usual way. It drops stopped threads and frees stopped callers'
+// replies, but only if the stop bell has rung since it last did, so it's cheap enough for `submit`
+// to call for every request. Threads and callers reach it through `look_for_stops`.
+//
+// `drop_stopped_threads` is for `load`, `running_count` and `turn_away_if_unserved`, whose answers
+// depend on which threads are left. It asks each thread every time, so they needn't rely on the
+// bell. It leaves the replies alone, since a request that has ended changes none of those answers.
 
 part of few_to_many
+
+// Takes the pool's lock only if there's news, so it's cheap enough to call after every slice.
+// Don't put another wait between this and one that a stop should end, or its wake could be missed.
+fn look_for_stops<Job: Owned, Part: Owned>(pool: port Pool<Job, Part>, edit lookout: Lookout) {
+  if lookout.has_news() { pool.clear_up_after_stops() }
+}
 
 // Everyone who hears of a stop calls this, and only the first has anything to do.
 internal fn Pool.clear_up_after_stops(edit self) uses Clock, tasks {
@@ -12,11 +26,12 @@ internal fn Pool.clear_up_after_stops(edit self) uses Clock, tasks {
     (old @requests).get(id) is some(was) and request.is_same_as(was)
   }
 
-  if not @lookout.has_news() { return }
+  if not @stop_bell.has_news() { return }
   @drop_stopped_threads()
   @drop_unwanted_replies()
 }
 
+// A stop may have left no thread or caller to hear the bell.
 fn Pool.drop_stopped_threads(edit self) {
   claim Pool<Job, Part>.drop_thread called or identical(self, old self)
   claim every id: RequestId { @scheduler.queued(id) == (old @scheduler).queued(id) }

@@ -8,11 +8,12 @@ type Order<Job: Owned, Part: Owned> =
   | sleep(tasks.Notify, MonotonicTime)
   | stop
 
-// Returns the calling thread's number, and the bell that's rung when any thread is stopped.
+// Returns the calling thread's number, and the bell that's rung when a thread or a caller is
+// stopped.
 internal fn Pool.enlist(edit self) -> (Thread, tasks.Notify) uses tasks {
-  (thread, stop_bell) = @crew.join()
+  thread = @crew.join(@stop_bell.watch())
   if thread == @bells.size { @bells.push(tasks.Notify.new()) }
-  (thread, stop_bell)
+  (thread, @stop_bell.bell())
 }
 
 internal fn Pool.note_cancel(edit self, thread: Thread) uses Clock, tasks {
