@@ -32,8 +32,8 @@ type Scene {
     0 <= id < @asked.size
       and @asked[id].job == request.job.value
       and @asked[id].slices == request.slices
-      and @asked[id].cut_short == request.cut_short
-      and (request.is_stopped or has_labels_of(request.job.value, request.done))
+      and @asked[id].cut_short == request.caller.cut_short
+      and (request.is_stopped() or has_labels_of(request.job.value, request.done))
   }
   claim every work in @works { has_labels_of(work.job.value, work.batch) }
 
@@ -136,12 +136,12 @@ fn Scene.collect(edit self, id: RequestId, has_poll_paid: Bool?) -> List<Label>?
     request = (old @pool.requests)[id]
     not @pool.requests.has(id)
       and (every work in @works { work.turn.request != id })
-      and if request.is_stopped {
+      and if request.state is :failed(:stopped) {
         fails Unanswered.stopped
-      } else if request.outcome is some(:closed) {
+      } else if request.state is :failed(:closed) {
         fails Unanswered.closed and request.done.is_empty()
       } else {
-        fails Unanswered.expired and request.outcome is some(:expired) and request.done.is_empty()
+        fails Unanswered.expired and request.state is :failed(:expired) and request.done.is_empty()
       }
   }
 
@@ -183,7 +183,7 @@ fn Scene.hand_in(edit self, at: Size) {
   // A request whose caller has gone is dropped only once each of its slices has been processed,
   // unless it was stopped or cut short.
   claim if not @pool.requests.has(turn.request) {
-    (request.is_abandoned or has_ended(request.caller) returned true)
+    (request.caller.has_given_up or has_ended(request.caller.unit) returned true)
       and (request.is_cut_off() or every slice: Int {
         request.done.count(slice) + turn.times_given(slice) == Int(0 <= slice < request.slices)
       })

@@ -25,10 +25,9 @@ spec fn Pool.has_waiting_requests(self) -> Bool {
     if @scheduler.queued(id) is some(waiting) {
       @requests.get(id) is some(request)
         and request.slices == waiting.terms.slices
-        and request.outcome is none
+        and request.state is :live
         and request.done.is_empty()
-        and not request.is_stopped
-        and not request.is_abandoned
+        and not request.caller.has_given_up
     }
   }
 }
@@ -41,7 +40,7 @@ spec fn Pool.has_running_requests(self, works: [Work<Job, Part>]) -> Bool {
     running = @scheduler.seats[seat]
     @requests.get(running.id) is some(request)
       and request.slices == running.slices
-      and request.outcome is none
+      and not request.is_over()
       and if request.is_cut_off() {
         running.claimed == running.slices
       } else {
@@ -57,10 +56,10 @@ spec fn Pool.has_running_requests(self, works: [Work<Job, Part>]) -> Bool {
 // has expired or been turned away has had none.
 spec fn Pool.has_whole_replies(self) -> Bool {
   every _, request in @requests {
-    if request.outcome is some(:expired | :closed) {
-      request.done.is_empty() and not request.is_stopped
+    if request.state is :failed(:expired | :closed) {
+      request.done.is_empty()
     } else {
-      request.outcome is none or request.is_stopped or every slice: Int {
+      request.state is not :ran(_, _) or every slice: Int {
         request.done.count(slice) == Int(0 <= slice < request.slices)
       }
     }
@@ -68,7 +67,7 @@ spec fn Pool.has_whole_replies(self) -> Bool {
 }
 
 // Whether a request has left the load, with the slices processed that this outcome would say.
-spec fn Pool.may_end(self, id: RequestId, outcome: Outcome) -> Bool {
+spec fn Pool.may_end(self, id: RequestId, outcome: State) -> Bool {
   @scheduler.queued(id) is none
     and (every seat in @scheduler.running { @scheduler.seats[seat].id != id })
     and @requests.get(id) is some(request)
@@ -76,8 +75,10 @@ spec fn Pool.may_end(self, id: RequestId, outcome: Outcome) -> Bool {
       request.is_cut_off() or every slice: Int {
         request.done.count(slice) == Int(0 <= slice < request.slices)
       }
+    } else if outcome is :failed(:stopped) {
+      request.is_stopped()
     } else {
-      request.done.is_empty() and not request.is_stopped
+      request.done.is_empty() and not request.is_stopped()
     }
 }
 

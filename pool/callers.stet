@@ -37,7 +37,7 @@ internal fn Pool.submit(
   // The pool's claims hold so far, and `admit` carries them on.
   prove @keeps_requests(old self)
   prove every id, request in @requests {
-    (old @requests).get(id) is some(was) and request.caller == was.caller
+    (old @requests).get(id) is some(was) and request.caller.unit == was.caller.unit
   }
 
   prove @expires_only_from_queue(old self)
@@ -69,7 +69,8 @@ fn Pool.admit(
   claim if succeeds { @rings_for(old self, result.wakes) } else { identical(self, old self) }
   claim if succeeds { @misses_no_work() }
   claim every id, was in old @requests {
-    @requests.get(id) is some(request) and (was.is_abandoned or not request.is_abandoned)
+    @requests.get(id) is some(request)
+      and (was.caller.has_given_up or not request.caller.has_given_up)
   }
 
   // It adds this request under a new id, and changes no other.
@@ -91,10 +92,7 @@ fn Pool.admit(
     job,
     slices: terms.slices,
     arrived: now,
-    caller: tasks.current_unit(),
-    at_stop: @stop_bell.watch(),
-    answered,
-    cut_short,
+    caller: Caller { unit: tasks.current_unit(), at_stop: @stop_bell.watch(), answered, cut_short },
     done: Batch.for_request(terms.slices),
   }
 
@@ -117,13 +115,13 @@ internal fn Pool.has_started(self, id: RequestId) -> Bool uses nothing {
 // Removes and returns a request once it has ended.
 internal fn Pool.collect(edit self, id: RequestId, has_poll_paid: Bool?) -> Request<Job, Part>?
     uses tasks {
-  claim (result is none) == ((old @requests)[id].outcome is none)
+  claim (result is not none) == (old @requests)[id].is_over()
   claim if result is none { identical(@requests, old @requests) }
   claim @has_same_requests_but(id, old self)
 
   if has_poll_paid is some(has_paid) { @polls.note(has_paid) }
   request = try @remove_ended(id)
-  request.at_stop.cancel()
+  request.caller.at_stop.cancel()
   request
 }
 
@@ -131,34 +129,31 @@ internal fn Pool.give_up(edit self, id: RequestId) -> Unanswered uses Clock, tas
   claim result
     == if (old @scheduler).is_waiting(id) {
       :withdrawn
-    } else if (old @requests)[id].outcome == :expired {
+    } else if (old @requests)[id].state is :failed(:expired) {
       :expired
-    } else if (old @requests)[id].outcome == :closed {
+    } else if (old @requests)[id].state is :failed(:closed) {
       :closed
     } else {
       :abandoned
     }
 
   claim @has_same_requests_but(id, old self)
-  claim if @requests.get(id) is some(request) { request.is_abandoned }
+  claim if @requests.get(id) is some(request) { request.caller.has_given_up }
 
-  @request(id).at_stop.cancel()
+  @request(id).caller.at_stop.cancel()
   if @scheduler.withdraw(id) {
     _ = @requests.swap_remove(id)
     @wake_if_paused(Clock.monotonic())
     return :withdrawn
   }
 
+  // Any request that had started is `abandoned`, however it ended.
   if @remove_ended(id) is some(ended) {
-    return match ended.outcome {
-      some(:expired) => :expired
-      some(:closed) => :closed
-      else => :abandoned
-    }
+    return if ended.state is :failed(why) and why is not :stopped { why } else { :abandoned }
   }
 
   edit request = @request(id)
-  request.is_abandoned = true
-  if request.cut_short { @scheduler.cut_short(id) }
+  request.caller.has_given_up = true
+  if request.caller.cut_short { @scheduler.cut_short(id) }
   :abandoned
 }

@@ -48,13 +48,7 @@ fn Pool.expire(edit self, id: RequestId, now: MonotonicTime) {
   }
 
   _ = @scheduler.withdraw(id)
-  edit request = @request(id)
-  if has_ended(request.caller) {
-    _ = @requests.swap_remove(id)
-  } else {
-    request.outcome = :expired
-    @uncollected.add(id)
-  }
+  _ = @end_request(id, :failed(:expired))
 }
 
 // A thread calls this as it returns. A canceled one doesn't stay for the requests that a pause
@@ -104,10 +98,10 @@ fn Pool.turn_away(edit self, id: RequestId) -> tasks.Notify? {
 
   claim if @requests.get(id) is some(request) {
     (old @requests).get(id) is some(was)
-      and request.is_closed_from(was)
-      and result == request.answered
+      and request.is_ended_from(was, :failed(:closed))
+      and result == request.caller.answered
   }
 
   _ = @scheduler.withdraw(id)
-  @end_request(id, :closed)
+  @end_request(id, :failed(:closed))
 }

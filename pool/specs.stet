@@ -38,14 +38,14 @@ spec fn Pool.forgets_no_request(self) -> Bool { @forgets_no_request_but(none) }
 spec fn Pool.forgets_no_request_but(self, ending: RequestId?) -> Bool {
   every id, request in @requests {
     id == ending
-      or request.outcome is not none
+      or request.is_over()
       or @scheduler.queued(id) is not none
       or any seat in @scheduler.running { @scheduler.seats[seat].id == id }
   }
 }
 
 spec fn Pool.lists_ended_requests(self) -> Bool {
-  every id, request in @requests { request.outcome is none or @uncollected.has(id) }
+  every id, request in @requests { not request.is_over() or @uncollected.has(id) }
 }
 
 // Whether each request is as wanted as it was `before`. One may go only if its caller has given up
@@ -53,31 +53,31 @@ spec fn Pool.lists_ended_requests(self) -> Bool {
 spec fn Pool.keeps_requests(self, before: Pool<Job, Part>) -> Bool {
   every id, was in before.requests {
     if @requests.get(id) is some(request) {
-      was.is_abandoned or not request.is_abandoned
+      was.caller.has_given_up or not request.caller.has_given_up
     } else {
-      was.is_abandoned or has_ended(was.caller) returned true
+      was.caller.has_given_up or has_ended(was.caller.unit) returned true
     }
   }
 }
 
 spec fn Pool.stops_no_request(self, before: Pool<Job, Part>) -> Bool {
   every id, request in @requests {
-    not request.is_stopped or (before.requests.get(id) is some(was) and was.is_stopped)
+    not request.is_stopped() or (before.requests.get(id) is some(was) and was.is_stopped())
   }
 }
 
 spec fn Pool.turns_none_away(self, before: Pool<Job, Part>) -> Bool {
   every id, request in @requests {
-    if request.outcome is some(:closed) {
-      before.requests.get(id) is some(was) and was.outcome is some(:closed)
+    if request.state is :failed(:closed) {
+      before.requests.get(id) is some(was) and was.state is :failed(:closed)
     }
   }
 }
 
 spec fn Pool.expires_only_from_queue(self, before: Pool<Job, Part>) -> Bool {
   every id, request in @requests {
-    if request.outcome is some(:expired) {
-      (before.requests.get(id) is some(was) and was.outcome is some(:expired))
+    if request.state is :failed(:expired) {
+      (before.requests.get(id) is some(was) and was.state is :failed(:expired))
         or (before.scheduler.queued(id) is some(waiting) and waiting.expires is not none)
     }
   }
@@ -94,8 +94,7 @@ spec fn Pool.has_same_requests_but_expired(self, before: Pool<Job, Part>) -> Boo
 // Whether this request has expired since `before`. It's gone if its caller had been stopped.
 spec fn Pool.has_expired(self, id: RequestId, before: Pool<Job, Part>) -> Bool {
   if @requests.get(id) is some(request) {
-    before.requests.get(id) is some(was)
-      and identical(request, Request { ..was, outcome: :expired })
+    before.requests.get(id) is some(was) and request.is_ended_from(was, :failed(:expired))
   } else {
     true
   }
@@ -114,9 +113,9 @@ spec fn Pool.has_turned_away(
       and if before.scheduler.queued(id) is none or @scheduler.queued(id) is not none {
         identical(request, was)
       } else if before.scheduler.is_too_late_for(id, now) {
-        identical(request, Request { ..was, outcome: :expired })
+        request.is_ended_from(was, :failed(:expired))
       } else {
-        request.is_closed_from(was) and wakes.bells.has(request.answered)
+        request.is_ended_from(was, :failed(:closed)) and wakes.bells.has(request.caller.answered)
       }
   }
 }
@@ -139,11 +138,11 @@ spec fn Pool.has_new_request(
   @requests.get(receipt.id) is some(request)
     and identical(request.job, job)
     and request.slices == terms.slices
-    and request.answered == answered
-    and request.cut_short == cut_short
+    and request.caller.answered == answered
+    and request.caller.cut_short == cut_short
     and request.done.is_empty()
-    and not request.is_abandoned
-    and not request.is_stopped
+    and not request.caller.has_given_up
+    and request.state is :live
     and @scheduler.queued(receipt.id) == Waiting { terms, expires: receipt.expires }
     and if @limits.wait is some(limit) {
       receipt.expires == request.arrived + limit
@@ -179,8 +178,8 @@ spec fn Pool.has_parts_of(self, work: Work<Job, Part>, before: Pool<Job, Part>) 
   every id, request in @requests {
     before.requests.get(id) is some(was)
       and request.is_same_as(was)
-      and request.is_stopped == was.is_stopped
-      and (request.is_stopped or every slice: Int {
+      and request.is_stopped() == was.is_stopped()
+      and (request.is_stopped() or every slice: Int {
         every part: Part {
           request.done.holds(slice, part)
             == (was.done.holds(slice, part)
@@ -196,7 +195,7 @@ spec fn Pool.drops_only_at_end(self, work: Work<Job, Part>, before: Pool<Job, Pa
   @requests.has(work.turn.request)
     or (before.requests.get(work.turn.request) is some(was)
       and before.scheduler.seats.get(work.turn.seat) is some(running)
-      and (was.is_abandoned or has_ended(was.caller) returned true)
+      and (was.caller.has_given_up or has_ended(was.caller.unit) returned true)
       and Int(running.has_first) + running.helpers == 1
       and running.claimed == running.slices)
 }
@@ -205,7 +204,7 @@ spec fn Pool.drops_only_at_end(self, work: Work<Job, Part>, before: Pool<Job, Pa
 spec fn Pool.has_stopped(self, id: RequestId, before: Pool<Job, Part>) -> Bool {
   @has_same_requests_but(id, before)
     and if @requests.get(id) is some(request) {
-      request.is_stopped and before.requests.get(id) is some(was) and request.is_same_as(was)
+      request.is_stopped() and before.requests.get(id) is some(was) and request.is_same_as(was)
     } else {
       true
     }
@@ -232,5 +231,33 @@ spec fn Pool.is_recorded(
     :sleep(bell, alarm) =>
       not may_stop and @bells.get(thread) == bell and @sleepers.sleeps_until(thread, alarm)
     :stop => may_stop
+  }
+}
+
+spec fn Request.is_over(self) -> Bool { @state is :ran(_, _) | :failed(_) }
+
+spec fn Request.is_stopped(self) -> Bool { @state is :stopping | :failed(:stopped) }
+
+// Whether its slices may be left unprocessed. It was stopped, or its caller asked for it to be cut
+// short and then gave up.
+spec fn Request.is_cut_off(self) -> Bool {
+  @is_stopped() or (@caller.cut_short and @caller.has_given_up)
+}
+
+spec fn Request.is_same_as(self, other: Request<Job, Part>) -> Bool {
+  identical(@job, other.job)
+    and @slices == other.slices
+    and @caller.answered == other.caller.answered
+    and @caller.unit == other.caller.unit
+    and @caller.cut_short == other.caller.cut_short
+}
+
+// Whether it's as it `was`, but for having ended with this outcome. A request that was stopped
+// fails `stopped` instead, and keeps none of its parts.
+spec fn Request.is_ended_from(self, was: Request<Job, Part>, outcome: State) -> Bool {
+  if was.is_stopped() {
+    identical(self, Request { ..was, state: :failed(:stopped), done: @done }) and @done.is_empty()
+  } else {
+    identical(self, Request { ..was, state: outcome })
   }
 }

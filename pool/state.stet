@@ -74,6 +74,7 @@ pub port type Pool<Job: Owned, Part: Owned> {
     drop_stopped_threads,
     drop_thread,
     stop_request,
+    end_request,
     request,
   ] { @stops_no_request(old self) }
 
@@ -84,7 +85,15 @@ pub port type Pool<Job: Owned, Part: Owned> {
   }
 
   // A request expires only from the queue, and only if it came with a wait limit.
-  claim every method except [request] { @expires_only_from_queue(old self) }
+  claim every method except [end_request, request] { @expires_only_from_queue(old self) }
+
+  // And only if it has just been found to have reached that limit.
+  claim every method except [expire, request] {
+    before Pool.end_request(_, id, outcome) {
+      outcome is not :failed(:expired)
+        or (last Scheduler.is_overdue(_, asked, _) returned true and asked == id)
+    }
+  }
 
   // A request that got in fails `closed` only if the pool is closed and has no thread.
   claim every method except [

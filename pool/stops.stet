@@ -68,8 +68,9 @@ fn Pool.drop_thread(edit self, thread: Thread) -> Wakes {
   // If that ends the request, its caller is woken.
   claim if lost is some(place)
       and @requests.get(place.request) is some(request)
-      and request.outcome != (old @requests)[place.request].outcome {
-    result.bells.has(request.answered)
+      and request.is_over()
+      and request.state != (old @requests)[place.request].state {
+    result.bells.has(request.caller.answered)
   }
 
   claim every works: List<Work<Job, Part>> {
@@ -81,7 +82,7 @@ fn Pool.drop_thread(edit self, thread: Thread) -> Wakes {
   }
 
   now = Clock.monotonic()
-  answered = if @crew.place(thread) is some(place) { @stop_request(place, now) } else { none }
+  answered = if @crew.place(thread) is some(place) { @stop_request(place) } else { none }
   @crew.remove(thread)
   @sleepers.get_up(thread)
   var wakes = @threads_to_wake(now)
@@ -90,7 +91,7 @@ fn Pool.drop_thread(edit self, thread: Thread) -> Wakes {
 }
 
 // Returns the caller's bell, if the request has no other thread to wait for.
-fn Pool.stop_request(edit self, place: Place, now: MonotonicTime) -> tasks.Notify? {
+fn Pool.stop_request(edit self, place: Place) -> tasks.Notify? {
   claim @has_stopped(place.request, old self)
   claim every works: List<Work<Job, Part>> {
     every work: Work<Job, Part> {
@@ -100,7 +101,7 @@ fn Pool.stop_request(edit self, place: Place, now: MonotonicTime) -> tasks.Notif
     }
   }
 
-  @request(place.request).is_stopped = true
+  @request(place.request).state = :stopping
   ended = @scheduler.lose_thread(place)
   prove every works: List<Work<Job, Part>> {
     every work: Work<Job, Part> {
@@ -126,7 +127,7 @@ fn Pool.stop_request(edit self, place: Place, now: MonotonicTime) -> tasks.Notif
     }
   }
 
-  run = try ended
+  _ = try ended
 
   // Every other request is still running, so none is forgotten.
   prove every seat in old @scheduler.running {
@@ -138,12 +139,12 @@ fn Pool.stop_request(edit self, place: Place, now: MonotonicTime) -> tasks.Notif
   prove every works: List<Work<Job, Part>> {
     every work: Work<Job, Part> {
       if place == work.turn.place() and (old self).agrees_with(works + [work]) {
-        @may_end(place.request, :ran(run, now))
+        @may_end(place.request, :failed(:stopped))
       }
     }
   }
 
-  @end_request(place.request, :ran(run, now))
+  @end_request(place.request, :failed(:stopped))
 }
 
 // A caller that's stopped by a panic or a limit never collects its reply, or gives up. That can't
@@ -153,12 +154,12 @@ fn Pool.drop_unwanted_replies(edit self) {
     (old @requests).get(id) is some(was) and identical(request, was)
   }
 
-  claim every id, was in old @requests { was.outcome is not none or @requests.has(id) }
+  claim every id, was in old @requests { was.is_over() or @requests.has(id) }
 
   // It keeps a request that has ended only if it has just found that its caller is still there.
   claim if (old self).lists_ended_requests() {
     every _, request in @requests {
-      request.outcome is none or has_ended(request.caller) returned false
+      not request.is_over() or has_ended(request.caller.unit) returned false
     }
   }
 
@@ -170,10 +171,10 @@ fn Pool.drop_unwanted_replies(edit self) {
 
     invariant every other, request in @requests {
       not ids[..at].has(other)
-        or request.outcome is none
-        or has_ended(request.caller) returned false
+        or not request.is_over()
+        or has_ended(request.caller.unit) returned false
     }
 
-    if has_ended(@request(id).caller) { _ = @remove_ended(id) }
+    if has_ended(@request(id).caller.unit) { _ = @remove_ended(id) }
   }
 }

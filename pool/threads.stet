@@ -68,8 +68,8 @@ internal fn Pool.hand_in(edit self, take work: Work<Job, Part>) -> (Order<Job, P
 
   // If this completes the request, its caller is woken too.
   claim if @requests.get(work.turn.request) is some(request)
-      and request.outcome != (old @requests)[work.turn.request].outcome {
-    result.1.bells.has(request.answered)
+      and request.state != (old @requests)[work.turn.request].state {
+    result.1.bells.has(request.caller.answered)
   }
 
   claim @scheduler.next_id == old @scheduler.next_id
@@ -108,8 +108,8 @@ fn Pool.end_turn(
   claim @has_parts_of(work, old self)
   claim @drops_only_at_end(work, old self)
   claim if @requests.get(work.turn.request) is some(request)
-      and request.outcome != (old @requests)[work.turn.request].outcome {
-    result is :is_free(_, some(bell)) and bell == request.answered
+      and request.state != (old @requests)[work.turn.request].state {
+    result is :is_free(_, some(bell)) and bell == request.caller.answered
   }
 
   claim if result is :stays(next) {
@@ -214,7 +214,7 @@ fn Pool.order_for(
 
   match @scheduler.assign(now) {
     some(turn) => {
-      @crew.begin_turn(thread, turn.place(), @request(turn.request).answered)
+      @crew.begin_turn(thread, turn.place(), @request(turn.request).caller.answered)
       (:process(@work_for(thread, turn, batch)), @threads_to_wake(now))
     }
     none if not @is_finished() and not @crew.is_canceled(thread) => {

@@ -80,10 +80,10 @@ proof fn labels_stay(before: LabelPool, after: LabelPool, work: LabelWork) {
   require before.requests.has(work.turn.request)
   require has_labels_of(before.requests[work.turn.request].job.value, work.batch)
   require every _, was in before.requests {
-    was.is_stopped or has_labels_of(was.job.value, was.done)
+    was.is_stopped() or has_labels_of(was.job.value, was.done)
   }
 
   claim every _, request in after.requests {
-    request.is_stopped or has_labels_of(request.job.value, request.done)
+    request.is_stopped() or has_labels_of(request.job.value, request.done)
   }
 }
