@@ -120,6 +120,8 @@ fn Scene.give_up(edit self, id: RequestId) -> Unanswered {
       and every work in @works { work.turn.request != id }
   }
 
+  // Without this step, the rule about a swap takes a long search to prove.
+  prove if @is_safe_to_swap() { @works.is_empty() }
   @pool.give_up(id)
 }
 

@@ -91,7 +91,7 @@ fn Pool.poll_time_for(edit self, take job: Job) -> Duration? {
   Receipt { id, wakes, poll_end, .. } =
     @submit(Frozen.of(job), Terms { slices: 1 }, cut_short: false, answered: tasks.Notify.new())
   wakes.ring()
-  poll_end.map(end => end - @request(id).arrived)
+  poll_end.map(end => end - @requests[id].arrived)
 }
 
 fn idle_pool(take rows: List<Ages>, threads: Size) -> Pool<Int, Int> {

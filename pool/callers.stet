@@ -25,9 +25,9 @@ internal fn Pool.submit(
   claim if succeeds and @limits.load is some(limit) { @scheduler.load() <= limit }
   claim if succeeds { @has_new_request(result, job, terms, cut_short, answered) }
   claim before Pool.admit(now: now) { last Clock.monotonic returned time and time == now }
-  claim Pool<Job, Part>.drop_thread called
-    or (@goes_on_from(old self)
-      and if succeeds { @rings_for(old self, result.wakes) } else { true })
+  claim if succeeds {
+    Pool<Job, Part>.drop_thread called or @rings_for(old self, result.wakes)
+  }
 
   // A request that's over mustn't fill the pool, even if nobody else has noticed yet.
   @clear_up_after_stops()
@@ -43,7 +43,6 @@ internal fn Pool.submit(
   prove @expires_only_from_queue(old self)
   prove @turns_none_away(old self)
   prove if (old self).misses_no_work() and not @is_paused() { @misses_no_work() }
-  prove Pool<Job, Part>.drop_thread called or @goes_on_from(old self)
   @admit(job, terms, cut_short, answered, now) catch why {
     @wake_if_paused(now)
     fail why
@@ -58,6 +57,7 @@ fn Pool.admit(
   answered: tasks.Notify,
   now: MonotonicTime,
 ) -> Receipt fails Unanswered {
+  claim @goes_on_from(old self) and @spares_requests(old self)
   claim if not old @is_open {
     fails Unanswered.closed
   } else if old @limits.load is some(limit) and (old @scheduler).load() + 1 > limit {
@@ -103,6 +103,9 @@ fn Pool.admit(
 // A caller polls only if its request is alone and a thread sleeps on, so that there's a core to
 // spare. It stops when a helper may need that core. In a pause, no reply would come.
 fn Pool.poll_end(edit self, allowance: Allowance, now: MonotonicTime) -> MonotonicTime? {
+  claim if (old self).misses_no_work() { @misses_no_work() }
+  claim @goes_on_from(old self) and @spares_requests(old self)
+
   if @scheduler.load() > 1 or @sleepers.is_empty() or @scheduler.is_paused { return none }
   time = min(allowance.next_helper_age(@scheduler.table, 1, 0) else poll_time, poll_time)
   if time > 0s and @polls.should_poll() { now + time } else { none }
@@ -126,6 +129,7 @@ internal fn Pool.collect(edit self, id: RequestId, has_poll_paid: Bool?) -> Requ
 }
 
 internal fn Pool.give_up(edit self, id: RequestId) -> Unanswered uses Clock, tasks {
+  claim @goes_on_from(old self)
   claim result
     == if (old @scheduler).is_waiting(id) {
       :withdrawn
@@ -140,7 +144,7 @@ internal fn Pool.give_up(edit self, id: RequestId) -> Unanswered uses Clock, tas
   claim @has_same_requests_but(id, old self)
   claim if @requests.get(id) is some(request) { request.caller.has_given_up }
 
-  @request(id).caller.at_stop.cancel()
+  @requests[id].caller.at_stop.cancel()
   if @scheduler.withdraw(id) {
     _ = @requests.swap_remove(id)
     @wake_if_paused(Clock.monotonic())
@@ -152,7 +156,7 @@ internal fn Pool.give_up(edit self, id: RequestId) -> Unanswered uses Clock, tas
     return if ended.state is :failed(why) and why is not :stopped { why } else { :abandoned }
   }
 
-  edit request = @request(id)
+  edit request = @requests[id]
   request.caller.has_given_up = true
   if request.caller.cut_short { @scheduler.cut_short(id) }
   :abandoned

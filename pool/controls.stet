@@ -8,7 +8,6 @@ pub fn Pool.load(edit self) -> Int uses tasks, Clock {
     and (Pool<Job, Part>.drop_thread called
       or Pool<Job, Part>.expire called
       or identical(self, old self))
-  claim Pool<Job, Part>.drop_thread called or @goes_on_from(old self)
 
   @drop_stopped_threads()
   now = Clock.monotonic()

@@ -20,6 +20,7 @@ internal fn Pool.expire_if_overdue(edit self, id: RequestId) uses Clock, tasks {
 
 // Expires the requests that a free thread would come to too late.
 fn Pool.expire_front(edit self, now: MonotonicTime) {
+  claim @goes_on_from(old self) and @spares_requests(old self)
   claim @scheduler.front_may_start(now) and @has_same_requests_but_expired(old self)
   claim if (old self).misses_no_work() and not @is_paused() { @misses_no_work() }
   claim Pool<Job, Part>.expire called or identical(self, old self)
@@ -41,6 +42,7 @@ fn Pool.expire_front(edit self, now: MonotonicTime) {
 // The request's caller needs no waking, since it has an alarm of its own. In a pause, a thread may.
 fn Pool.expire(edit self, id: RequestId, now: MonotonicTime) {
   proved require @scheduler.is_too_late_for(id, now)
+  claim @goes_on_from(old self) and @spares_requests(old self)
   claim @has_same_requests_but(id, old self) and @has_expired(id, old self)
   claim if (old self).misses_no_work() and not @is_paused() { @misses_no_work() }
   claim every other: RequestId {
@@ -67,6 +69,8 @@ internal fn Pool.turn_away_if_unserved(edit self) uses Clock, tasks {
 
 fn Pool.turn_away_all(edit self) -> Wakes {
   require @sleepers.is_empty()
+  claim if (old self).misses_no_work() { @misses_no_work() }
+  claim @goes_on_from(old self) and @keeps_requests(old self) and @expires_only_from_queue(old self)
   claim @scheduler.waiting == 0 and @scheduler.next_id == old @scheduler.next_id
   claim last Clock.monotonic returned now and @has_turned_away(old self, now, result)
 
@@ -91,6 +95,7 @@ fn Pool.turn_away_all(edit self) -> Wakes {
 // Returns the caller's bell, unless that has gone.
 fn Pool.turn_away(edit self, id: RequestId) -> tasks.Notify? {
   proved require @scheduler.queued(id) is not none
+  claim @goes_on_from(old self) and @keeps_requests(old self) and @expires_only_from_queue(old self)
   claim @has_same_requests_but(id, old self)
   claim every other: RequestId {
     @scheduler.queued(other) == if other == id { none } else { (old @scheduler).queued(other) }

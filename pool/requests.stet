@@ -32,10 +32,6 @@ type Outcome = State where it is :ran(_, _) | :failed(_)
 
 type Failure = Unanswered where it is :stopped | :expired | :closed
 
-fn Pool.request(self, id: RequestId) -> edit Request<Job, Part> {
-  @requests.get(id) else panic("a request stays until it has ended and been collected")
-}
-
 // Returns the number of requests that the pool holds memory for.
 internal fn Pool.held_count(self) -> Int uses nothing { @requests.size }
 
@@ -44,6 +40,8 @@ internal fn Pool.held_count(self) -> Int uses nothing { @requests.size }
 fn Pool.end_request(edit self, id: RequestId, outcome: Outcome) -> tasks.Notify? {
   spec was = (old @requests)[id]
 
+  claim if (old self).misses_no_work() { @misses_no_work() }
+  claim @keeps_requests(old self)
   claim if (old self).forgets_no_request_but(id) { @forgets_no_request() }
   claim (old @requests).has(id) and @has_same_requests_but(id, old self)
   claim outcome is :failed(:expired) or @expires_only_from_queue(old self)
@@ -62,7 +60,7 @@ fn Pool.end_request(edit self, id: RequestId, outcome: Outcome) -> tasks.Notify?
     was.caller.has_given_up or has_ended(was.caller.unit) returned true
   }
 
-  edit request = @request(id)
+  edit request = @requests[id]
   if request.caller.has_given_up or has_ended(request.caller.unit) {
     _ = @requests.swap_remove(id)
     return none
@@ -81,7 +79,12 @@ fn Pool.end_request(edit self, id: RequestId, outcome: Outcome) -> tasks.Notify?
 }
 
 fn Pool.remove_ended(edit self, id: RequestId) -> Request<Job, Part>? {
-  if @request(id).state is :live | :stopping { return none }
+  claim if (old self).misses_no_work() { @misses_no_work() }
+  claim @goes_on_from(old self)
+    and @turns_none_away(old self)
+    and @expires_only_from_queue(old self)
+
+  if @requests[id].state is :live | :stopping { return none }
   _ = @uncollected.swap_remove(id)
   @requests.swap_remove(id)
 }

@@ -125,6 +125,12 @@ spec fn Pool.goes_on_from(self, before: Pool<Job, Part>) -> Bool {
   @keeps_account(before) and @has_same_places(before) and @stops_no_request(before)
 }
 
+// Whether no request has been taken from its caller or turned away since `before`, and none has
+// expired but from the queue.
+spec fn Pool.spares_requests(self, before: Pool<Job, Part>) -> Bool {
+  @keeps_requests(before) and @turns_none_away(before) and @expires_only_from_queue(before)
+}
+
 // Whether the receipt is for a request that's waiting as its caller asked, with the wait limit
 // that's now in force.
 spec fn Pool.has_new_request(

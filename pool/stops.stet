@@ -18,7 +18,6 @@ fn look_for_stops<Job: Owned, Part: Owned>(pool: port Pool<Job, Part>, edit look
 
 // Everyone who hears of a stop calls this, and only the first has anything to do.
 internal fn Pool.clear_up_after_stops(edit self) uses Clock, tasks {
-  claim Pool<Job, Part>.drop_thread called or @goes_on_from(old self)
   claim Pool<Job, Part>.drop_thread called or @sleepers == old @sleepers
   claim @scheduler.next_id == old @scheduler.next_id
   claim every id: RequestId { @scheduler.queued(id) == (old @scheduler).queued(id) }
@@ -33,6 +32,8 @@ internal fn Pool.clear_up_after_stops(edit self) uses Clock, tasks {
 
 // A stop may have left no thread or caller to hear the bell.
 fn Pool.drop_stopped_threads(edit self) {
+  claim if (old self).misses_no_work() { @misses_no_work() }
+  claim @spares_requests(old self)
   claim Pool<Job, Part>.drop_thread called or identical(self, old self)
   claim every id: RequestId { @scheduler.queued(id) == (old @scheduler).queued(id) }
   claim every id, request in @requests {
@@ -55,6 +56,8 @@ fn Pool.drop_stopped_threads(edit self) {
 fn Pool.drop_thread(edit self, thread: Thread) -> Wakes {
   spec lost = (old @crew).place(thread)
 
+  claim if (old self).misses_no_work() { @misses_no_work() }
+  claim @spares_requests(old self)
   claim @has_moved(thread, none, old self) and not @sleepers.counts_on(thread)
   claim @rings_for(old self, result) and @scheduler.next_id == old @scheduler.next_id
 
@@ -92,6 +95,7 @@ fn Pool.drop_thread(edit self, thread: Thread) -> Wakes {
 
 // Returns the caller's bell, if the request has no other thread to wait for.
 fn Pool.stop_request(edit self, place: Place) -> tasks.Notify? {
+  claim @spares_requests(old self)
   claim @has_stopped(place.request, old self)
   claim every works: List<Work<Job, Part>> {
     every work: Work<Job, Part> {
@@ -101,7 +105,7 @@ fn Pool.stop_request(edit self, place: Place) -> tasks.Notify? {
     }
   }
 
-  @request(place.request).state = :stopping
+  @requests[place.request].state = :stopping
   ended = @scheduler.lose_thread(place)
   prove every works: List<Work<Job, Part>> {
     every work: Work<Job, Part> {
@@ -150,6 +154,8 @@ fn Pool.stop_request(edit self, place: Place) -> tasks.Notify? {
 // A caller that's stopped by a panic or a limit never collects its reply, or gives up. That can't
 // be left for a later call to see to, since the reply may leave no memory for one.
 fn Pool.drop_unwanted_replies(edit self) {
+  claim if (old self).misses_no_work() { @misses_no_work() }
+  claim @goes_on_from(old self) and @spares_requests(old self)
   claim every id, request in @requests {
     (old @requests).get(id) is some(was) and identical(request, was)
   }
@@ -175,6 +181,6 @@ fn Pool.drop_unwanted_replies(edit self) {
         or has_ended(request.caller.unit) returned false
     }
 
-    if has_ended(@request(id).caller.unit) { _ = @remove_ended(id) }
+    if has_ended(@requests[id].caller.unit) { _ = @remove_ended(id) }
   }
 }

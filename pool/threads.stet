@@ -103,6 +103,7 @@ fn Pool.end_turn(
   take work: Work<Job, Part>,
   now: MonotonicTime,
 ) -> AfterTurn<Job, Part> {
+  claim @stops_no_request(old self) and @spares_requests(old self)
   claim @scheduler.queued(work.turn.request) is none
   claim if result is :stays(_) and (old self).misses_no_work() { @misses_no_work() }
   claim @has_parts_of(work, old self)
@@ -128,7 +129,7 @@ fn Pool.end_turn(
 
   spec handed = work
   (thread, id) = (work.thread, work.turn.request)
-  (turn, batch) = work.finish(edit @request(id).done)
+  (turn, batch) = work.finish(edit @requests[id].done)
   exit = @scheduler.leave(turn, now)
 
   // Every other request is still running, so none is forgotten.
@@ -197,6 +198,7 @@ fn Pool.order_for(
 ) -> (Order<Job, Part>, Wakes) {
   proved require batch.is_empty() and @crew.place(thread) is none
   proved require @scheduler.front_may_start(now)
+  claim @stops_no_request(old self) and @spares_requests(old self)
   claim @misses_no_work() and @rings_for(old self, result.1)
   claim @is_recorded(thread, result.0, old self) and @has_moved(thread, result.0.place(), old self)
   claim if not (old @sleepers).counts_on(thread) {
@@ -214,7 +216,7 @@ fn Pool.order_for(
 
   match @scheduler.assign(now) {
     some(turn) => {
-      @crew.begin_turn(thread, turn.place(), @request(turn.request).caller.answered)
+      @crew.begin_turn(thread, turn.place(), @requests[turn.request].caller.answered)
       (:process(@work_for(thread, turn, batch)), @threads_to_wake(now))
     }
     none if not @is_finished() and not @crew.is_canceled(thread) => {
@@ -236,6 +238,6 @@ fn Pool.work_for(
 ) -> Work<Job, Part> {
   proved require turn.dealt == [turn.slice] and batch.is_empty()
 
-  request = @request(turn.request)
+  request = @requests[turn.request]
   Work.new(thread, turn, request.job, request.slices, batch)
 }

@@ -5,6 +5,7 @@ part of few_to_many
 // Call this after any change that may open a place, bring a helper's time forward, take a thread
 // away or finish the pool.
 fn Pool.threads_to_wake(edit self, now: MonotonicTime) -> Wakes {
+  claim @goes_on_from(old self) and @spares_requests(old self)
   claim @misses_no_work()
 
   if @sleepers.is_empty() { return Wakes.new() }
@@ -16,6 +17,7 @@ fn Pool.threads_to_wake(edit self, now: MonotonicTime) -> Wakes {
 // pool. Outside a pause nobody needs waking: while a request waits, no thread sleeps unless another
 // is on its way.
 fn Pool.wake_if_paused(edit self, now: MonotonicTime) {
+  claim @goes_on_from(old self) and @spares_requests(old self)
   claim if (old self).is_paused() {
     @misses_no_work()
       and any Wakes.ring_under_lock(wakes) returned _ { @rings_for(old self, wakes) }
@@ -27,6 +29,7 @@ fn Pool.wake_if_paused(edit self, now: MonotonicTime) {
 }
 
 fn Pool.wake(edit self, openings: Int, due: MonotonicTime) -> Wakes {
+  claim @goes_on_from(old self) and @spares_requests(old self)
   claim @sleepers.are_enough_awake(openings, due) and @rings_for(old self, result)
   claim if (old @sleepers).is_empty() { @sleepers.is_empty() }
   claim every thread: Thread {
