@@ -36,7 +36,7 @@ part pool/state, pool/controls, pool/callers, pool/threads
 part pool/requests, pool/queue, pool/stops, pool/waking
 
 // What only the proofs and tests use.
-part pool/specs, pool/account, any_order, proofs/any_order
+part pool/specs, pool/account, any_order, proofs/any_order, proofs/turns
 
 pub type Table = helper_table.Table
 pub type Ages = helper_table.Ages

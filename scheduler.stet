@@ -566,6 +566,24 @@ spec fn Scheduler.has_dealt(self, next: NextSlice?, seat: Seat, before: Schedule
     and if next is some(dealt) { dealt.slice == earlier.claimed } else { true }
 }
 
+// Whether the thread at `place` has left since `before`, and freed the seat if it was the last.
+// Apart from that, only the seat's claimed slices and timings may have changed.
+pub spec fn Scheduler.has_lost_thread(self, place: Place, before: Scheduler) -> Bool {
+  if not before.running.has(place.seat) or @seats.size != before.seats.size { return false }
+  request = @seats[place.seat]
+  earlier = before.seats[place.seat]
+  @has_same_queue(before)
+    and @has_same_seats_but(place.seat, before)
+    and earlier.id == place.request
+    and request.is_same_request(earlier)
+    and Int(request.has_first) == Int(earlier.has_first) - Int(place.role is :first)
+    and request.helpers == earlier.helpers - Int(place.role is :helper)
+    and every seat: Seat {
+      @running.has(seat)
+        == (before.running.has(seat) and (seat != place.seat or earlier.threads() > 1))
+    }
+}
+
 // Whether this turn begins with the next slice of the request in `seat`, which was `before`.
 spec fn Turn.is_on(self, seat: Seat, before: Running) -> Bool {
   @seat == seat and @request == before.id and @slice == before.claimed and @dealt == [@slice]

@@ -68,18 +68,31 @@ spec fn Pool.has_whole_replies(self) -> Bool {
 
 // Whether a request has left the load, with the slices processed that this outcome would say.
 spec fn Pool.may_end(self, id: RequestId, outcome: State) -> Bool {
-  @scheduler.queued(id) is none
-    and (every seat in @scheduler.running { @scheduler.seats[seat].id != id })
-    and @requests.get(id) is some(request)
-    and if outcome is :ran(_, _) {
-      request.is_cut_off() or every slice: Int {
-        request.done.count(slice) == Int(0 <= slice < request.slices)
+  if outcome is :ran(_, _) {
+    @has_run(id)
+  } else {
+    @has_left_load(id)
+      and @requests.get(id) is some(request)
+      and if outcome is :failed(:stopped) {
+        request.is_stopped()
+      } else {
+        request.done.is_empty() and not request.is_stopped()
       }
-    } else if outcome is :failed(:stopped) {
-      request.is_stopped()
-    } else {
-      request.done.is_empty() and not request.is_stopped()
-    }
+  }
+}
+
+// Whether a request has left the load with each slice processed once, unless it was cut off.
+spec fn Pool.has_run(self, id: RequestId) -> Bool {
+  @has_left_load(id)
+    and @requests.get(id) is some(request)
+    and (request.is_cut_off() or every slice: Int {
+      request.done.count(slice) == Int(0 <= slice < request.slices)
+    })
+}
+
+spec fn Pool.has_left_load(self, id: RequestId) -> Bool {
+  @scheduler.queued(id) is none
+    and every seat in @scheduler.running { @scheduler.seats[seat].id != id }
 }
 
 // The scheduler's count of a request's threads is the true one. A thread's request stays in its

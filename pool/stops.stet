@@ -97,6 +97,10 @@ fn Pool.drop_thread(edit self, thread: Thread) -> Wakes {
 fn Pool.stop_request(edit self, place: Place) -> tasks.Notify? {
   claim @spares_requests(old self)
   claim @has_stopped(place.request, old self)
+  claim if @requests.get(place.request) is some(request) and request.is_over() {
+    result == request.caller.answered
+  }
+
   claim every works: List<Work<Job, Part>> {
     every work: Work<Job, Part> {
       if place == work.turn.place() and (old self).agrees_with(works + [work]) {
@@ -107,47 +111,8 @@ fn Pool.stop_request(edit self, place: Place) -> tasks.Notify? {
 
   @requests[place.request].state = :stopping
   ended = @scheduler.lose_thread(place)
-  prove every works: List<Work<Job, Part>> {
-    every work: Work<Job, Part> {
-      if place == work.turn.place() and (old self).agrees_with(works + [work]) {
-        @has_running_requests(works)
-      }
-    }
-  }
-
-  prove every works: List<Work<Job, Part>> {
-    every work: Work<Job, Part> {
-      if place == work.turn.place() and (old self).agrees_with(works + [work]) {
-        @knows_threads(works)
-      }
-    }
-  }
-
-  prove every works: List<Work<Job, Part>> {
-    every work: Work<Job, Part> {
-      if place == work.turn.place() and (old self).agrees_with(works + [work]) {
-        @agrees_with(works)
-      }
-    }
-  }
-
-  _ = try ended
-
-  // Every other request is still running, so none is forgotten.
-  prove every seat in old @scheduler.running {
-    @scheduler.seats[seat].id == (old @scheduler.seats)[seat].id
-      and (@scheduler.running.has(seat) or @scheduler.seats[seat].id == place.request)
-  }
-
-  prove if (old self).forgets_no_request() { @forgets_no_request_but(place.request) }
-  prove every works: List<Work<Job, Part>> {
-    every work: Work<Job, Part> {
-      if place == work.turn.place() and (old self).agrees_with(works + [work]) {
-        @may_end(place.request, :failed(:stopped))
-      }
-    }
-  }
-
+  proof stopping_loses_nothing(old self, self, place)
+  if ended is none { return none }
   @end_request(place.request, :failed(:stopped))
 }
 

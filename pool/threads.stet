@@ -121,8 +121,9 @@ fn Pool.end_turn(
       }
   }
 
-  claim if result is :is_free(batch, _) {
-    batch.is_empty() and every works: List<Work<Job, Part>> {
+  claim if result is :is_free(batch, _) { batch.is_empty() }
+  claim if result is :is_free(_, _) {
+    every works: List<Work<Job, Part>> {
       if (old self).agrees_with(works + [work]) { @agrees_with(works) }
     }
   }
@@ -131,58 +132,7 @@ fn Pool.end_turn(
   (thread, id) = (work.thread, work.turn.request)
   (turn, batch) = work.finish(edit @requests[id].done)
   exit = @scheduler.leave(turn, now)
-
-  // Every other request is still running, so none is forgotten.
-  prove every seat in old @scheduler.running {
-    @scheduler.seats[seat].id == (old @scheduler.seats)[seat].id
-      and (@scheduler.running.has(seat)
-        or (exit is :completes(_) and @scheduler.seats[seat].id == id))
-  }
-
-  prove if (old self).forgets_no_request() {
-    @forgets_no_request_but(if exit is :completes(_) { id } else { none })
-  }
-
-  // In one piece, this comes near the prover's limit, and each importer has to prove it again.
-  prove every works: List<Work<Job, Part>> {
-    if exit is not :continues(_) and (old self).agrees_with(works + [handed]) {
-      @has_waiting_requests()
-    }
-  }
-
-  prove every works: List<Work<Job, Part>> {
-    if exit is not :continues(_) and (old self).agrees_with(works + [handed]) {
-      @has_whole_replies()
-    }
-  }
-
-  prove every works: List<Work<Job, Part>> {
-    if exit is not :continues(_) and (old self).agrees_with(works + [handed]) {
-      @has_running_requests(works)
-    }
-  }
-
-  prove every works: List<Work<Job, Part>> {
-    if exit is not :continues(_) and (old self).agrees_with(works + [handed]) {
-      @knows_threads(works)
-    }
-  }
-
-  prove every works: List<Work<Job, Part>> {
-    if exit is not :continues(_) and (old self).agrees_with(works + [handed]) {
-      @agrees_with(works)
-    }
-  }
-
-  prove every works: List<Work<Job, Part>> {
-    if exit is :completes(run) and (old self).agrees_with(works + [handed]) {
-      @may_end(id, :ran(run, now))
-    }
-  } by {
-    if (old self).agrees_with(works + [handed]) { only_thread(old self, works, handed) }
-  }
-
-  prove @has_parts_of(handed, old self)
+  proof if exit is not :continues(_) { handing_in_loses_nothing(old self, self, handed) }
   match take exit {
     :continues(next) => :stays(@work_for(thread, next, batch))
     :leaves => :is_free(batch, none)
