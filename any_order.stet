@@ -1,10 +1,15 @@
-// Proves the rules that span many calls. Each of the pool's methods runs alone, under its lock, so
-// a run of the pool is some order of those calls and of the slices between them. A `Scene` has a
-// step for each, which calls the real code, and its claims hold after any steps in any order.
+// Proves the rules that span many calls. Each of the pool's operations runs alone, under its lock,
+// so a run of the pool is some order of those calls and of the slices between them. A `Scene`'s
+// steps call the real code, and its claims hold after any steps in any order.
+//
+// Most operations that edit the pool have a step of the same name. The five that look for stopped
+// threads have none, since what they find is up to the runtime: `load`, `running_count`, `submit`,
+// `clear_up_after_stops` and `turn_away_if_unserved`. Their pieces have steps instead, which are
+// `stop`, `drop_unwanted_replies`, `expire_front`, `admit` and `turn_away_all`. Give any new
+// operation a step. One that has none still has to keep the account of slices, by a claim on Pool.
 //
 // Here a job is a number, and a slice's part is that job and that slice. Only proofs and tests
-// make a Scene. Give it a step for any new operation that edits the pool. One that has none still
-// has to keep the pool's account of slices, by a claim on Pool.
+// make a Scene.
 
 part of few_to_many
 
@@ -84,7 +89,7 @@ fn Scene.enlist(edit self) -> Thread { @pool.enlist().0 }
 
 fn Scene.note_cancel(edit self, thread: Thread) { @pool.note_cancel(thread) }
 
-fn Scene.submit(
+fn Scene.admit(
   edit self,
   job: Int,
   slices: SliceCount,

@@ -665,7 +665,7 @@ test "jobs that take no time have no speedups" with Naps = pool([]) {
 type Few = Int where 0 <= it <= 4
 
 type Move =
-  | submit(Few, Bool)
+  | admit(Few, Bool)
   | give_up(Few)
   | wake(Few)
   | work(Few)
@@ -705,9 +705,9 @@ test "after any moves, each caller that waited gets its reply, unless it was sto
   var stopped = Set<RequestId>(), may_expire = Set<RequestId>()
   for job, move in moves {
     match move {
-      :submit(more, cut_short) => {
+      :admit(more, cut_short) => {
         scene.expire_front()
-        id = scene.submit(job, 1 + 20 * more, cut_short: cut_short) catch why {
+        id = scene.admit(job, 1 + 20 * more, cut_short: cut_short) catch why {
           expect why is :full
             and scene.pool.load_limit() is some(limit)
             and scene.pool.load() >= limit
@@ -759,7 +759,7 @@ test "of the requests that are turned away, one that's overdue expires instead" 
   var scene = Scene.new(Table { rows: [] })
   for limit in [0ms, 10ms, 11ms] {
     scene.set_wait_limit(WaitLimit.of(limit))
-    _ = scene.submit(0, 1) catch _ { panic("the pool is open") }
+    _ = scene.admit(0, 1) catch _ { panic("the pool is open") }
   }
 
   _ = tasks.sleep(10ms)

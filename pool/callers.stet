@@ -111,9 +111,7 @@ fn Pool.poll_end(edit self, allowance: Allowance, now: MonotonicTime) -> Monoton
   if time > 0s and @polls.should_poll() { now + time } else { none }
 }
 
-internal fn Pool.has_started(self, id: RequestId) -> Bool uses nothing {
-  not @scheduler.is_waiting(id)
-}
+internal fn Pool.is_waiting(self, id: RequestId) -> Bool uses nothing { @scheduler.is_waiting(id) }
 
 // Removes and returns a request once it has ended.
 internal fn Pool.collect(edit self, id: RequestId, has_poll_paid: Bool?) -> Request<Job, Part>?

@@ -63,8 +63,8 @@ fn poll_for_reply<Job: Owned, Part: Owned>(
   tasks.cancel_on_wake(answered, () => {
     if polling.poll_until(min(Clock.monotonic() + start_time, end)) { return true }
 
-    // If the request hasn't started, its thread may be waiting for this very core.
-    if pool.has_started(id) and polling.poll_until(end) { return true }
+    // If the request is still waiting, its thread may be waiting for this very core.
+    if not pool.is_waiting(id) and polling.poll_until(end) { return true }
     wait_for(answered, alarm)
     false
   })
