@@ -9,7 +9,7 @@
 // operation a step. One that has none still has to keep the account of slices, by a claim on Pool.
 //
 // Here a job is a number, and a slice's part is that job and that slice. Only proofs and tests
-// make a Scene.
+// make a Scene, so its steps are `internal`. If they were private, a build would warn of each.
 
 part of few_to_many
 
@@ -21,7 +21,7 @@ fn label(job: Int, slice: Int) -> Label { (job, slice) }
 
 type Asked { job: Int, slices: SliceCount, cut_short: Bool }
 
-type Scene {
+internal type Scene {
   pool: LabelPool,
   // What each caller asked for, by its request's id.
   asked: List<Asked>,
@@ -71,25 +71,27 @@ spec fn has_labels_of(job: Int, batch: Batch<Label>) -> Bool {
   }
 }
 
-fn Scene.new(take table: Table) -> Scene { Scene { pool: Pool.new(table), asked: [], works: [] } }
+internal fn Scene.new(take table: Table) -> Scene {
+  Scene { pool: Pool.new(table), asked: [], works: [] }
+}
 
-fn Scene.set_table(edit self, take table: Table) { @pool.set_table(table) }
+internal fn Scene.set_table(edit self, take table: Table) { @pool.set_table(table) }
 
-fn Scene.set_load_limit(edit self, limit: Load?) { @pool.set_load_limit(limit) }
+internal fn Scene.set_load_limit(edit self, limit: Load?) { @pool.set_load_limit(limit) }
 
-fn Scene.set_wait_limit(edit self, limit: WaitLimit?) { @pool.set_wait_limit(limit) }
+internal fn Scene.set_wait_limit(edit self, limit: WaitLimit?) { @pool.set_wait_limit(limit) }
 
-fn Scene.pause(edit self) { @pool.pause() }
+internal fn Scene.pause(edit self) { @pool.pause() }
 
-fn Scene.resume(edit self) { @pool.resume() }
+internal fn Scene.resume(edit self) { @pool.resume() }
 
-fn Scene.close(edit self) { @pool.close() }
+internal fn Scene.close(edit self) { @pool.close() }
 
-fn Scene.enlist(edit self) -> Thread { @pool.enlist().0 }
+internal fn Scene.enlist(edit self) -> Thread { @pool.enlist().0 }
 
-fn Scene.note_cancel(edit self, thread: Thread) { @pool.note_cancel(thread) }
+internal fn Scene.note_cancel(edit self, thread: Thread) { @pool.note_cancel(thread) }
 
-fn Scene.admit(
+internal fn Scene.admit(
   edit self,
   job: Int,
   slices: SliceCount,
@@ -109,15 +111,15 @@ fn Scene.admit(
   id
 }
 
-fn Scene.expire_if_overdue(edit self, id: RequestId) { @pool.expire_if_overdue(id) }
+internal fn Scene.expire_if_overdue(edit self, id: RequestId) { @pool.expire_if_overdue(id) }
 
-fn Scene.expire_front(edit self) { @pool.expire_front(Clock.monotonic()) }
+internal fn Scene.expire_front(edit self) { @pool.expire_front(Clock.monotonic()) }
 
-fn Scene.turn_away_all(edit self) { @pool.turn_away_all().ring() }
+internal fn Scene.turn_away_all(edit self) { @pool.turn_away_all().ring() }
 
-fn Scene.drop_unwanted_replies(edit self) { @pool.drop_unwanted_replies() }
+internal fn Scene.drop_unwanted_replies(edit self) { @pool.drop_unwanted_replies() }
 
-fn Scene.give_up(edit self, id: RequestId) -> Unanswered {
+internal fn Scene.give_up(edit self, id: RequestId) -> Unanswered {
   // Unless it was abandoned, none of its slices was ever given out, and it's gone, so none will be.
   claim if result is :withdrawn | :expired | :closed {
     (old @pool.requests)[id].done.is_empty()
@@ -130,7 +132,7 @@ fn Scene.give_up(edit self, id: RequestId) -> Unanswered {
   @pool.give_up(id)
 }
 
-fn Scene.collect(edit self, id: RequestId, has_poll_paid: Bool?) -> List<Label>? {
+internal fn Scene.collect(edit self, id: RequestId, has_poll_paid: Bool?) -> List<Label>? {
   // A reply has each of its caller's slices in order, and nothing else.
   claim if succeeds and result is some(parts) {
     parts.size == @asked[id].slices
@@ -155,7 +157,7 @@ fn Scene.collect(edit self, id: RequestId, has_poll_paid: Bool?) -> List<Label>?
   reply_to(try @pool.collect(id, has_poll_paid)).parts
 }
 
-fn Scene.report(edit self, thread: Thread) {
+internal fn Scene.report(edit self, thread: Thread) {
   prove every work in @works { @pool.crew.place(work.thread) is not none }
   next = @pool.report(thread)
 
@@ -167,13 +169,13 @@ fn Scene.report(edit self, thread: Thread) {
   follow(next, edit @works)
 }
 
-fn Scene.process_slice(edit self, at: Size) {
+internal fn Scene.process_slice(edit self, at: Size) {
   require at < @works.size and @works[at].has_slice
 
   @works[at].process_slice(label)
 }
 
-fn Scene.next_slice(edit self, at: Size) {
+internal fn Scene.next_slice(edit self, at: Size) {
   require at < @works.size and not @works[at].has_slice
 
   // No thread is given another slice of a request that was stopped or cut short.
@@ -183,7 +185,7 @@ fn Scene.next_slice(edit self, at: Size) {
   @works[at].move_to(next)
 }
 
-fn Scene.hand_in(edit self, at: Size) {
+internal fn Scene.hand_in(edit self, at: Size) {
   spec turn = (old @works)[at].turn
   spec request = (old @pool.requests)[turn.request]
 
@@ -220,7 +222,7 @@ fn Scene.hand_in(edit self, at: Size) {
 }
 
 // A thread may be stopped anywhere. This returns the work that's lost with it.
-fn Scene.stop(edit self, thread: Thread) -> LabelWork? {
+internal fn Scene.stop(edit self, thread: Thread) -> LabelWork? {
   // It stops the request that this thread was working on, if any, and changes no other.
   claim if result is some(work) {
     work.thread == thread and @pool.has_stopped(work.turn.request, old @pool)
