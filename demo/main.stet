@@ -1,4 +1,4 @@
-// An imaging service. It measures some past requests, plans a table, and then serves the same
+// An imaging service. It measures some past requests, plans a table, and then sends the same
 // traffic under three tables to compare them. Last comes a surge. Given a file name, it also saves
 // a view as a PGM.
 
@@ -48,9 +48,7 @@ fn save_view(view: View, file: Path) {
 
 fn compare_tables(threads: ThreadCount) {
   var rng = random.new(1)
-  samples = List.filled_by(sample_count, _ => random_view(edit rng))
-  demand = few_to_many.measure(Renders, threads, samples, view => view.bands())
-  planned = few_to_many.plan(demand, threads)
+  (demand, planned) = plan_from_samples(Renders, threads, edit rng)
   Console.print("Speedups with helpers: {demand.speedups.map(x => x.to_fixed(2)).join(", ")}")
   Console.print("{planned}")
 
@@ -58,10 +56,22 @@ fn compare_tables(threads: ThreadCount) {
   for percent in [30, 70] {
     traffic = random_traffic(edit rng, demand, F64(threads * percent) / 100.0, request_count)
     Console.print("\n{columns("{percent}% busy", ["median", "p99", "p99.9", "mean queue"])}")
-    serve("one thread", Table { rows: [] }, traffic)
-    serve("all at once", all_at_once, traffic)
-    serve("few to many", planned, traffic)
+    send_traffic("one thread", Table { rows: [] }, traffic)
+    send_traffic("all at once", all_at_once, traffic)
+    send_traffic("few to many", planned, traffic)
   }
+}
+
+// Times some random views on a quiet pool, and returns that demand and a table for it.
+fn plan_from_samples<Part: Owned>(
+  pool: port Pool<View, Part>,
+  threads: ThreadCount,
+  edit rng: random.Rng,
+) -> (Demand, Table) {
+  samples = List.filled_by(sample_count, _ => random_view(edit rng))
+  demand = few_to_many.measure(pool, threads, samples, view => view.bands())
+  planned = few_to_many.plan(demand, threads)
+  (demand, planned)
 }
 
 // Most views are thumbnails, and a few are large.
@@ -91,8 +101,9 @@ fn random_traffic(
   })
 }
 
-// Each response is timed from when its request was due, so a late sender hides no delay.
-fn serve(name: Str, table: Table, traffic: [Arrival]) {
+// Sends the requests under this table, and prints a row of their response times. Each is timed from
+// when its request was due, so a late sender hides no delay.
+fn send_traffic(name: Str, table: Table, traffic: [Arrival]) {
   Renders.set_table(table)
   start = Clock.monotonic() + 100ms
   timings = tasks.map(traffic, arrival => {

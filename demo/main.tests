@@ -31,7 +31,7 @@ test "a surge's toll has the answers, and all the time that nobody got" {
 
   toll = with SurgeRenders = Pool<View, (Band, Duration)>.new(Table { rows: [] }),
       Spent = Stopwatch {} {
-    run(SurgeRenders, 1, (_, _) => timed(slow_band), () => serve_surge(way, small_surge))
+    run(SurgeRenders, 1, (_, _) => timed(slow_band), () => send_surge(way, small_surge))
   }
 
   expect toll.small.size == small and toll.small[0] == 20ms and toll.large.is_empty()

@@ -1,5 +1,5 @@
 // A surge: twice the traffic that three threads can do, from callers that each give up after 100
-// ms. The same traffic is served under each way of shedding load.
+// ms. The same traffic is sent under each way of shedding load.
 
 part of main
 
@@ -50,9 +50,8 @@ fn compare_ways(volume: Volume) {
       }
 
       var rng = random.new(2)
-      samples = List.filled_by(sample_count, _ => random_view(edit rng))
-      demand = few_to_many.measure(SurgeRenders, surge_threads, samples, view => view.bands())
-      SurgeRenders.set_table(few_to_many.plan(demand, surge_threads))
+      (demand, planned) = plan_from_samples(SurgeRenders, surge_threads, edit rng)
+      SurgeRenders.set_table(planned)
       print_tolls(random_traffic(edit rng, demand, 2.0 * F64(surge_threads), surge_count))
       SurgeRenders.close()
     })
@@ -74,7 +73,7 @@ fn print_tolls(traffic: [Arrival]) {
   )
   Console.print(columns("", ["small", "median", "p99", "large", "median", "p99", "thrown away"]))
   for way in ways {
-    toll = serve_surge(way, traffic)
+    toll = send_surge(way, traffic)
     share = toll.thrown_away.float_seconds() / (toll.used + toll.thrown_away).float_seconds()
     cells = response_cells(toll.small) + response_cells(toll.large)
     Console.print(columns(way.name, cells + ["{(100.0 * share).to_fixed(0)}%"]))
@@ -89,7 +88,7 @@ fn response_cells(responses: [Duration]) -> List<Text> {
 }
 
 // Each deadline and response counts from when its request was due.
-fn serve_surge(way: Way, traffic: [Arrival]) -> Toll {
+fn send_surge(way: Way, traffic: [Arrival]) -> Toll {
   SurgeRenders.set_load_limit(way.load_limit)
   SurgeRenders.set_wait_limit(way.wait_limit)
   _ = Spent.reset()
