@@ -1,40 +1,12 @@
 import sim
+import ./tests/jobs { Begun, Job, Jobs, Journal, Stamp, ask, pool, process, stamps }
 import ./tests/serving { run, run_each, stop_after }
 
-// Each slice of a job sleeps for `slice_time`, and returns the job's name and its own number.
-data Nap { name: Int, slice_time: Duration }
-type Stamp = (Int, Int)
+with Begun = Journal.new()
 
-locked port Naps = Pool<Nap, Stamp>
-
-// Lists each slice as it begins.
-locked port Begun = Journal { add, all }
-
-type Journal { stamps: List<Stamp> = [] }
-
-fn Journal.add(edit self, stamp: Stamp) { @stamps.push(stamp) }
-
-fn Journal.all(self) -> List<Stamp> { @stamps }
-
-with Begun = Journal {}
-
-fn pool(take rows: List<Ages>) -> Pool<Nap, Stamp> { Pool.new(Table { rows }) }
-
-fn nap(job: Nap, slice: Int) -> Stamp {
-  Begun.add((job.name, slice))
-  _ = tasks.sleep(job.slice_time)
-  (job.name, slice)
-}
-
-fn ask(name: Int, slices: Size, slice_time: Duration = 10ms) -> Reply<Stamp> {
-  call(Naps, Nap { name, slice_time }, slices)
-}
-
-fn stamps(name: Int, slices: Size) -> List<Stamp> { List.filled_by(slices, slice => (name, slice)) }
-
-test "a quick request stays on one thread" with Naps = pool([[50ms, 50ms]]) {
+test "a quick request stays on one thread" with Jobs = pool([[50ms, 50ms]]) {
   sim.set_max_delay(0ms)
-  reply = run(Naps, 4, nap, () => ask(7, 4))
+  reply = run(Jobs, 4, process, () => ask(7, 4))
   expect reply == Reply {
     parts: stamps(7, 4),
     queue_time: 0s,
@@ -44,19 +16,19 @@ test "a quick request stays on one thread" with Naps = pool([[50ms, 50ms]]) {
   }
 }
 
-test "a helper joins on time, even in the middle of a long slice" with Naps = pool([[5ms, 20ms]]) {
+test "a helper joins on time, even in the middle of a long slice" with Jobs = pool([[5ms, 20ms]]) {
   sim.set_max_delay(0ms)
-  replies = run(Naps, 4, nap, () => [ask(1, 2, 1s), ask(2, 3, 1s), ask(3, 4, 1s)])
+  replies = run(Jobs, 4, process, () => [ask(1, 2, 1s), ask(2, 3, 1s), ask(3, 4, 1s)])
   expect replies.map(reply => reply.run_time) == [1005ms, 1020ms, 2s]
   expect replies.map(reply => reply.most_threads) == [2, 3, 3]
 }
 
-test "a newcomer waits for one slice at most" with Naps = pool([[0s], [0s]]) {
+test "a newcomer waits for one slice at most" with Jobs = pool([[0s], [0s]]) {
   sim.set_max_delay(0ms)
   (long, quick) = run(
-    Naps,
+    Jobs,
     2,
-    nap,
+    process,
     () => tasks.all(
       () => ask(1, 100),
       () => {
@@ -70,17 +42,17 @@ test "a newcomer waits for one slice at most" with Naps = pool([[0s], [0s]]) {
   expect long.run_time == 510ms and long.parts == stamps(1, 100)
 }
 
-test "a request gains helpers when the load falls" with Naps = pool([[0s, 0s, 0s], []]) {
+test "a request gains helpers when the load falls" with Jobs = pool([[0s, 0s, 0s], []]) {
   sim.set_max_delay(0ms)
-  (long, _) = run(Naps, 4, nap, () => tasks.all(() => ask(1, 5, 100ms), () => ask(2, 1, 50ms)))
+  (long, _) = run(Jobs, 4, process, () => tasks.all(() => ask(1, 5, 100ms), () => ask(2, 1, 50ms)))
   expect long.run_time == 200ms and long.most_threads == 4
 }
 
-test "a reply that ends a caller's poll isn't taken for a cancel" with Naps = pool([]) {
+test "a reply that ends a caller's poll isn't taken for a cancel" with Jobs = pool([]) {
   sim.set_max_delay(0ms)
-  outcome = run(Naps, 2, nap, () => {
+  outcome = run(Jobs, 2, process, () => {
     _ = tasks.sleep(1ms)  // The threads fall asleep, so the caller polls.
-    tasks.within(1s, () => ask(1, 2, each(0s, 10ms)).parts)
+    tasks.within(1s, () => call(Jobs, Job { name: 1, slice_time: each(0s, 10ms) }, 2).parts)
   })
 
   expect outcome == :whole(stamps(1, 2))
@@ -120,83 +92,83 @@ test "a caller doesn't poll during a pause" {
 }
 
 test "idle threads sleep through a pause, though a helper's age has passed"
-    with Naps = pool([[5ms], [5ms]]) {
+    with Jobs = pool([[5ms], [5ms]]) {
   sim.set_max_delay(0ms)
   _ = run(
-    Naps,
+    Jobs,
     3,
-    nap,
+    process,
     () => tasks.all(
       () => ask(1, 2, 1s),
       () => {
         _ = tasks.sleep(1ms)
-        Naps.pause()
-        ask(2, 1)
+        Jobs.pause()
+        ask(2, 1, patience: 1h)
       },
       () => {
         _ = tasks.sleep(6ms)  // The alarm that was set before the pause has rung.
-        reports = Naps.report.calls.size
+        reports = Jobs.report.calls.size
         _ = tasks.sleep(1m)
-        expect Naps.report.calls.size == reports
-        Naps.resume()
+        expect Jobs.report.calls.size == reports
+        Jobs.resume()
       },
     ),
   )
 }
 
 test "an expiry wakes no thread of an open pool that's paused, with nothing running"
-    with Naps = pool([]) {
-  Naps.set_wait_limit(5ms)
-  Naps.pause()
-  run(Naps, 3, nap, () => {
+    with Jobs = pool([]) {
+  Jobs.set_wait_limit(5ms)
+  Jobs.pause()
+  run(Jobs, 3, process, () => {
     for name in 0..20 { expect ask(name, 1) fails :expired }
-    expect Naps.report.calls.size == 3
+    expect Jobs.report.calls.size == 3
   })
 }
 
-test "callers stop polling where replies come too late for it" with Naps = pool([]) {
+test "callers stop polling where replies come too late for it" with Jobs = pool([]) {
   sim.set_max_delay(0ms)
-  run(Naps, 2, nap, () => {
+  run(Jobs, 2, process, () => {
     for name in 0..40 {
       _ = tasks.sleep(1ms)
       _ = ask(name, 1)
     }
   })
 
-  expect Naps.collect.calls.count(call => call.args.has_poll_paid is not none) == 16
+  expect Jobs.collect.calls.count(call => call.args.has_poll_paid is not none) == 16
 }
 
-test "a lone thread takes all of a request's slices in one turn" with Naps = pool([]) {
-  job = Frozen.of(Nap { name: 1, slice_time: 0s })
+test "a lone thread takes all of a request's slices in one turn" with Jobs = pool([]) {
+  job = Frozen.of(Job { name: 1, slice_time: 0s })
   Receipt { wakes, .. } =
-    Naps.submit(job, Terms { slices: 5 }, cut_short: false, answered: tasks.Notify.new())
+    Jobs.submit(job, Terms { slices: 5 }, cut_short: false, answered: tasks.Notify.new())
   wakes.ring()
-  (thread, _) = Naps.enlist()
-  (:process(given), at_start) = Naps.report(thread) else panic("a request is waiting")
+  (thread, _) = Jobs.enlist()
+  (:process(given), at_start) = Jobs.report(thread) else panic("a request is waiting")
   at_start.ring()
   var lookout = Lookout.new()
-  work = take_turn(Naps, given, nap, edit lookout)
+  work = take_turn(Jobs, given, process, edit lookout)
   expect Begun.all() == stamps(1, 5)
-  (:sleep(_, _), at_end) = Naps.hand_in(work) else panic("no work is left")
+  (:sleep(_, _), at_end) = Jobs.hand_in(work) else panic("no work is left")
   at_end.ring()
 }
 
-test "a request of no slices has an empty reply" with Naps = pool([]) {
-  expect run(Naps, 1, nap, () => ask(1, 0)).parts.is_empty()
+test "a request of no slices has an empty reply" with Jobs = pool([]) {
+  expect run(Jobs, 1, process, () => ask(1, 0)).parts.is_empty()
 }
 
-test "a closed pool finishes its requests, and takes no more" with Naps = pool([]) {
+test "a closed pool finishes its requests, and takes no more" with Jobs = pool([]) {
   sim.set_max_delay(0ms)
   (running, waiting, _) = run(
-    Naps,
+    Jobs,
     1,
-    nap,
+    process,
     () => tasks.all(
       () => ask(1, 3),
       () => ask(2, 3),
       () => {
         _ = tasks.sleep(5ms)
-        Naps.close()
+        Jobs.close()
         expect ask(3, each(0, 1)) fails :closed
       },
     ),
@@ -207,8 +179,8 @@ test "a closed pool finishes its requests, and takes no more" with Naps = pool([
 
 data Oops {}
 
-test "the threads stop if their caller fails" with Naps = pool([]) {
-  expect run(Naps, 2, nap, () => {
+test "the threads stop if their caller fails" with Jobs = pool([]) {
+  expect run(Jobs, 2, process, () => {
     if ask(1, 1).parts.size == 1 { fail Oops {} }
   }) fails Oops {}
 
@@ -218,16 +190,16 @@ test "the threads stop if their caller fails" with Naps = pool([]) {
 // Returns why a request that arrives after `delay` had no reply within `patience`.
 fn refusal(name: Int, slices: Size, delay: Duration, patience: Duration) -> Unanswered? {
   _ = tasks.sleep(delay)
-  _ = tasks.limit_waits(patience, () => ask(name, slices)) catch why { return why }
+  _ = ask(name, slices, patience: patience) catch why { return why }
   none
 }
 
-test "a request whose caller gives up is processed in full or not at all" with Naps = pool([]) {
+test "a request whose caller gives up is processed in full or not at all" with Jobs = pool([]) {
   sim.set_max_delay(0ms)
   refusals = run(
-    Naps,
+    Jobs,
     1,
-    nap,
+    process,
     () => tasks.all(
       () => refusal(1, 5, 0s, 15ms),
       () => refusal(2, 5, 1ms, 15ms),
@@ -238,27 +210,27 @@ test "a request whose caller gives up is processed in full or not at all" with N
 
   expect refusals == (:abandoned, :withdrawn, none, :withdrawn)
   expect Begun.all() == stamps(1, 5) + stamps(3, 2)
-  expect Naps.held_count() == 0
+  expect Jobs.held_count() == 0
 }
 
-test "the threads finish an abandoned request before they stop" with Naps = pool([[0s]]) {
+test "the threads finish an abandoned request before they stop" with Jobs = pool([[0s]]) {
   sim.set_max_delay(0ms)
-  expect run(Naps, 2, nap, () => refusal(1, 9, 0s, 15ms)) == :abandoned
-  expect Begun.all() == stamps(1, 9) and Naps.load() == 0
+  expect run(Jobs, 2, process, () => refusal(1, 9, 0s, 15ms)) == :abandoned
+  expect Begun.all() == stamps(1, 9) and Jobs.load() == 0
 }
 
-test "a deadline on the threads closes the pool" with Naps = pool([[0s]]) {
+test "a deadline on the threads closes the pool" with Jobs = pool([[0s]]) {
   sim.set_max_delay(0ms)
-  expect tasks.limit_waits(15ms, () => run(Naps, 3, nap, () => ask(1, 9))) fails :abandoned
-  expect Begun.all() == stamps(1, 9) and Naps.held_count() == 0
+  expect tasks.limit_waits(15ms, () => run(Jobs, 3, process, () => ask(1, 9))) fails :abandoned
+  expect Begun.all() == stamps(1, 9) and Jobs.held_count() == 0
 }
 
-test "a deadline closes a pool whose thread is never idle" with Naps = pool([]) {
+test "a deadline closes a pool whose thread is never idle" with Jobs = pool([]) {
   sim.set_max_delay(0ms)
   (_, refusals) = tasks.all(
     () => tasks.limit_waits(
       15ms,
-      () => serve(Naps, (job, slice) => as_cleanup(() => nap(job, slice))),
+      () => serve(Jobs, (job, slice) => as_cleanup(() => process(job, slice))),
     ),
     () => tasks.map_index(6, name => refusal(name, 1, 6ms * name, 1s)),
   )
@@ -276,42 +248,42 @@ fn ask_and_panic(name: Int) {
   )
 }
 
-test "replies to callers that panicked don't pile up" with Naps = pool([]) {
+test "replies to callers that panicked don't pile up" with Jobs = pool([]) {
   sim.set_max_delay(0ms)
   sim.allow_panics(30)
-  run(Naps, 1, nap, () => {
+  run(Jobs, 1, process, () => {
     for name in 0..30 {
       panic_in_isolation(name)
       _ = tasks.sleep(1s)
     }
   })
 
-  expect Begun.all().size == 60 and Naps.held_count() == 0
+  expect Begun.all().size == 60 and Jobs.held_count() == 0
 }
 
 fn panic_in_isolation(name: Int) {
   tasks.isolated(() => ask_and_panic(name)) catch tasks.StopReport(_) {}
 }
 
-test "replies to a burst of callers that panicked are freed later" with Naps = pool([]) {
+test "replies to a burst of callers that panicked are freed later" with Jobs = pool([]) {
   sim.set_max_delay(0ms)
   sim.allow_panics(20)
-  run(Naps, 1, nap, () => {
+  run(Jobs, 1, process, () => {
     tasks.each_index(20, name => panic_in_isolation(name))
     for name in 0..500 { _ = ask(name, 1) }
   })
 
-  expect Naps.held_count() == 0
+  expect Jobs.held_count() == 0
 }
 
 // Whether each of some callers, who come at once, panics.
 type Burst = List<Bool> where it.size <= 12
 
 test "after any bursts, as many requests again free all that they left" (bursts: [Burst; 3])
-    with Naps = pool([]) {
+    with Jobs = pool([]) {
   sim.set_max_delay(0ms)
   sim.allow_panics(bursts.sum(burst => burst.count(panics => panics)))
-  run(Naps, 1, nap, () => {
+  run(Jobs, 1, process, () => {
     for burst in bursts {
       tasks.each_index(burst.size, name => {
         if burst[name] { panic_in_isolation(name) } else { _ = ask(name, 1) }
@@ -322,27 +294,27 @@ test "after any bursts, as many requests again free all that they left" (bursts:
     for name in 0..=bursts.sum(burst => burst.size) { _ = ask(name, 1) }
   })
 
-  expect Naps.held_count() == 0
+  expect Jobs.held_count() == 0
 }
 
-test "a stopped caller's reply is freed, though no other call comes" with Naps = pool([]) {
+test "a stopped caller's reply is freed, though no other call comes" with Jobs = pool([]) {
   sim.set_max_delay(0ms)
   sim.allow_panics(1)
-  run(Naps, 1, nap, () => {
+  run(Jobs, 1, process, () => {
     expect stop_after(15ms, () => {
       _ = ask(1, 3) catch _ { return }
     })
 
     _ = tasks.sleep(115ms)
-    expect Begun.all() == stamps(1, 3) and Naps.held_count() == 0
+    expect Begun.all() == stamps(1, 3) and Jobs.held_count() == 0
   })
 }
 
 // Makes a request, and is stopped after `delay` without having collected it, even if it has ended.
 fn submit_and_be_stopped(name: Int, slices: SliceCount, delay: Duration) {
-  job = Frozen.of(Nap { name, slice_time: 10ms })
+  job = Frozen.of(Job { name, slice_time: 10ms })
   expect stop_after(delay, () => {
-    Receipt { wakes, .. } = Naps.submit(
+    Receipt { wakes, .. } = Jobs.submit(
       job,
       Terms { slices },
       cut_short: false,
@@ -373,7 +345,7 @@ fn watch_what_is_held(callers: [Doomed; 3]) {
       )
     }
 
-    expect Naps.held_count() <= may_hold
+    expect Jobs.held_count() <= may_hold
     _ = tasks.sleep(10ms)
   }
 }
@@ -381,13 +353,13 @@ fn watch_what_is_held(callers: [Doomed; 3]) {
 test "whenever callers are stopped, their requests run in full, and are freed within 100 ms" (
   more_threads: Few,
   callers: [Doomed; 3],
-) with Naps = pool([[0s], [20ms]]) {
+) with Jobs = pool([[0s], [20ms]]) {
   sim.set_max_delay(0ms)
   sim.allow_panics(callers.size)
   _ = run(
-    Naps,
+    Jobs,
     1 + more_threads,
-    nap,
+    process,
     () => tasks.all(
       () => watch_what_is_held(callers),
       () => tasks.each_index(callers.size, name => {
@@ -399,14 +371,14 @@ test "whenever callers are stopped, their requests run in full, and are freed wi
 
   expect Begun.all().sorted()
     == List.filled_by(3, name => stamps(name, callers[name].slices)).flatten()
-  expect Naps.held_count() == 0
+  expect Jobs.held_count() == 0
 }
 
-test "a request that has expired is freed when its caller is stopped" with Naps = pool([]) {
+test "a request that has expired is freed when its caller is stopped" with Jobs = pool([]) {
   sim.set_max_delay(0ms)
   sim.allow_panics(1)
-  Naps.set_wait_limit(5ms)
-  run(Naps, 1, nap, () => {
+  Jobs.set_wait_limit(5ms)
+  run(Jobs, 1, process, () => {
     _ = tasks.all(
       () => ask(1, 1),
       () => {
@@ -416,14 +388,14 @@ test "a request that has expired is freed when its caller is stopped" with Naps 
     )
 
     _ = tasks.sleep(100ms)
-    expect Begun.all() == stamps(1, 1) and Naps.held_count() == 0
+    expect Begun.all() == stamps(1, 1) and Jobs.held_count() == 0
   })
 }
 
-test "a request outlives a caller that panicked" with Naps = pool([]) {
+test "a request outlives a caller that panicked" with Jobs = pool([]) {
   sim.set_max_delay(0ms)
   sim.allow_panics(5)
-  run(Naps, 1, nap, () => {
+  run(Jobs, 1, process, () => {
     for name in 0..5 { panic_in_isolation(name) }
   })
 
@@ -432,43 +404,43 @@ test "a request outlives a caller that panicked" with Naps = pool([]) {
 
 // A limit that's passed under the pool's lock stops the caller just afterward, before it has rung
 // any bell. A request this large takes 10 KB there, so some of these limits fall at that moment.
-test "a caller that's stopped as it submits still wakes a thread" with Naps = pool([]) {
+test "a caller that's stopped as it submits still wakes a thread" with Jobs = pool([]) {
   sim.set_max_delay(0ms)
   sim.allow_panics(1)
   memory = 1024 * each(1..=12)
-  run(Naps, 1, nap, () => {
+  run(Jobs, 1, process, () => {
     _ = tasks.sleep(1s)  // The thread falls asleep.
     tasks.isolated(limits: tasks.Limits { memory }, () => {
-      _ = ask(1, 4096, 0s)
+      _ = call(Jobs, Job { name: 1, slice_time: 0s }, 4096)
     }) catch tasks.StopReport(_) {}
 
     _ = tasks.sleep(1s)
-    expect Naps.load() == 0
+    expect Jobs.load() == 0
     if memory == 8192 { expect Begun.all().size == 4096 }  // The request did get in.
   })
 }
 
-test "a thread that starts again takes the place of the one that was stopped" with Naps = pool([]) {
+test "a thread that starts again takes the place of the one that was stopped" with Jobs = pool([]) {
   sim.allow_panics(40)
   run_each(
-    Naps,
+    Jobs,
     2,
     _ => {
-      for _ in 0..20 { _ = stop_after(1s, () => serve(Naps, nap)) }
+      for _ in 0..20 { _ = stop_after(1s, () => serve(Jobs, process)) }
     },
     () => { _ = tasks.sleep(1m) },
   )
 
-  expect Naps.enlist.calls.size == 40
-    and Naps.enlist.calls.all(call => call.result is some((0 | 1, _)))
+  expect Jobs.enlist.calls.size == 40
+    and Jobs.enlist.calls.all(call => call.result is some((0 | 1, _)))
 }
 
 // Asks for a request whose thread is stopped 15 ms in, and returns why it had no reply.
 fn refusal_after_stop(patience: Duration) -> Unanswered? {
   run_each(
-    Naps,
+    Jobs,
     1,
-    _ => { _ = stop_after(15ms, () => serve(Naps, nap)) },
+    _ => { _ = stop_after(15ms, () => serve(Jobs, process)) },
     () => {
       why = refusal(1, 5, 0s, patience)
       _ = tasks.sleep(1s)
@@ -477,76 +449,75 @@ fn refusal_after_stop(patience: Duration) -> Unanswered? {
   )
 }
 
-test "a stopped request is freed, whether or not its caller waits" with Naps = pool([]) {
+test "a stopped request is freed, whether or not its caller waits" with Jobs = pool([]) {
   sim.set_max_delay(0ms)
   sim.allow_panics(1)
   (patience, why) = each((1s, Unanswered.stopped), (5ms, Unanswered.abandoned))
   expect refusal_after_stop(patience) == why
-  expect Naps.load() == 0 and Naps.held_count() == 0
+  expect Jobs.load() == 0 and Jobs.held_count() == 0
 }
 
-test "a request that's cut short is freed when its slices have ended" with Naps = pool([[0s]]) {
+test "a request that's cut short is freed when its slices have ended" with Jobs = pool([[0s]]) {
   sim.set_max_delay(0ms)
-  job = Nap { name: 1, slice_time: 10ms }
-  run(Naps, 2, nap, () => {
-    expect tasks.limit_waits(15ms, () => call(Naps, job, 9, cut_short: true)) fails :abandoned
-    expect Naps.held_count() == 1
+  run(Jobs, 2, process, () => {
+    expect ask(1, 9, patience: 15ms, cut_short: true) fails :abandoned
+    expect Jobs.held_count() == 1
     _ = tasks.sleep(6ms)
-    expect Naps.held_count() == 0
+    expect Jobs.held_count() == 0
   })
 }
 
-test "an expired request is freed, even if its caller was stopped" with Naps = pool([]) {
+test "an expired request is freed, even if its caller was stopped" with Jobs = pool([]) {
   sim.set_max_delay(0ms)
   sim.allow_panics(1)
-  Naps.set_wait_limit(5ms)
+  Jobs.set_wait_limit(5ms)
   expect ask(1, 1) fails :expired
   panic_in_isolation(2)
   _ = tasks.sleep(1s)
-  expect Naps.load() == 0 and Naps.held_count() == 0
+  expect Jobs.load() == 0 and Jobs.held_count() == 0
 }
 
 test "a reply is dropped if its caller gives up just after it's ready" {
-  var naps = pool([])
-  job = Frozen.of(Nap { name: 1, slice_time: 0s })
+  var jobs = pool([])
+  job = Frozen.of(Job { name: 1, slice_time: 0s })
   Receipt { id, wakes, .. } =
-    naps.submit(job, Terms { slices: 1 }, cut_short: false, answered: tasks.Notify.new())
+    jobs.submit(job, Terms { slices: 1 }, cut_short: false, answered: tasks.Notify.new())
   wakes.ring()
-  (thread, _) = naps.enlist()
-  (:process(given), at_start) = naps.report(thread) else panic("a request is waiting")
+  (thread, _) = jobs.enlist()
+  (:process(given), at_start) = jobs.report(thread) else panic("a request is waiting")
   at_start.ring()
   var work = given
-  work.process_slice(nap)
-  (:sleep(_, _), at_end) = naps.hand_in(work) else panic("no work is left")
+  work.process_slice(process)
+  (:sleep(_, _), at_end) = jobs.hand_in(work) else panic("no work is left")
   at_end.ring()
-  expect naps.give_up(id) == :abandoned and naps.held_count() == 0
+  expect jobs.give_up(id) == :abandoned and jobs.held_count() == 0
 }
 
 test "a thread that was stopped doesn't count as left, though nobody has noticed"
-    with Naps = pool([]) {
+    with Jobs = pool([]) {
   sim.allow_panics(1)
-  Naps.pause()
+  Jobs.pause()
   _ = tasks.all(
     () => {
-      expect stop_after(20ms, () => serve(Naps, nap))
-      Naps.close()
-      Naps.turn_away_if_unserved()
+      expect stop_after(20ms, () => serve(Jobs, process))
+      Jobs.close()
+      Jobs.turn_away_if_unserved()
     },
     () => { expect refusal(1, 1, 0s, 1s) == :closed },
   )
 }
 
-test "a new table applies to a request that's running" with Naps = pool([]) {
+test "a new table applies to a request that's running" with Jobs = pool([]) {
   sim.set_max_delay(0ms)
   (reply, _) = run(
-    Naps,
+    Jobs,
     2,
-    nap,
+    process,
     () => tasks.all(
       () => ask(1, 2, 1s),
       () => {
         _ = tasks.sleep(30ms)
-        Naps.set_table(Table { rows: [[40ms]] })
+        Jobs.set_table(Table { rows: [[40ms]] })
       },
     ),
   )
@@ -555,17 +526,17 @@ test "a new table applies to a request that's running" with Naps = pool([]) {
 }
 
 test "a new table that allows no helpers takes them away when their slices end"
-    with Naps = pool([[0ms, 0ms]]) {
+    with Jobs = pool([[0ms, 0ms]]) {
   sim.set_max_delay(0ms)
   (reply, _) = run(
-    Naps,
+    Jobs,
     3,
-    nap,
+    process,
     () => tasks.all(
       () => ask(1, 12),
       () => {
         _ = tasks.sleep(15ms)
-        Naps.set_table(Table { rows: [] })
+        Jobs.set_table(Table { rows: [] })
       },
     ),
   )
@@ -591,74 +562,79 @@ test "each of a call's failures prints as a sentence" {
 }
 
 // These jobs have as many slices as their name says.
-fn measure_naps(threads: ThreadCount, names: [Size]) -> Demand {
-  measure(Naps, threads, names.map(name => Nap { name, slice_time: 125ms }), job => job.name)
+fn measure_jobs(threads: ThreadCount, names: [Size]) -> Demand {
+  measure(Jobs, threads, names.map(name => Job { name, slice_time: 125ms }), job => job.name)
 }
 
-test "measure finds durations, and the slowest job's speedups" with Naps = pool([[7ms]]) {
+test "measure finds durations, and the slowest job's speedups" with Jobs = pool([[7ms]]) {
   sim.set_max_delay(0ms)
-  demand = run(Naps, 4, nap, () => measure_naps(4, [1, 6, 2]))
+  demand = run(Jobs, 4, process, () => measure_jobs(4, [1, 6, 2]))
   expect demand == Demand { durations: [125ms, 750ms, 250ms], speedups: [2.0, 3.0, 3.0] }
-  expect Naps.table().rows == [[7ms]]
+  expect Jobs.table().rows == [[7ms]]
 }
 
-test "measure runs the slowest job three times on each number of threads" with Naps = pool([]) {
-  _ = run(Naps, 2, nap, () => measure_naps(2, [1, 6, 2]))
+test "measure runs the slowest job three times on each number of threads" with Jobs = pool([]) {
+  _ = run(Jobs, 2, process, () => measure_jobs(2, [1, 6, 2]))
   expect [1, 6, 2].map(name => Begun.all().count(stamp => stamp == (name, 0))) == [1, 6, 1]
 }
 
-test "measure puts the table back if it's cut short" with Naps = pool([[7ms]]) {
-  expect run(Naps, 2, nap, () => tasks.limit_waits(200ms, () => measure_naps(2, [
+test "measure puts the table back if it's cut short" with Jobs = pool([[7ms]]) {
+  expect run(Jobs, 2, process, () => tasks.limit_waits(200ms, () => measure_jobs(2, [
     6,
   ]))) fails :abandoned
-  expect Naps.table().rows == [[7ms]]
+  expect Jobs.table().rows == [[7ms]]
 }
 
-test "the table outlives a caller of measure that panics" with Naps = pool([[7ms]]) {
+test "the table outlives a caller of measure that panics" with Jobs = pool([[7ms]]) {
   sim.allow_panics(1)
-  jobs = [Nap { name: 1, slice_time: 1ms }, Nap { name: 2, slice_time: 1ms }]
-  run(Naps, 2, nap, () => {
+  jobs = [Job { name: 1, slice_time: 1ms }, Job { name: 2, slice_time: 1ms }]
+  run(Jobs, 2, process, () => {
     tasks.isolated(() => {
-      _ = measure(Naps, 2, jobs, job => if job.name == 1 { 4 } else { panic("a bad sample") })
+      _ = measure(Jobs, 2, jobs, job => if job.name == 1 { 4 } else { panic("a bad sample") })
     }) catch tasks.StopReport(_) {}
   })
 
-  expect Naps.table().rows == [[7ms]]
+  expect Jobs.table().rows == [[7ms]]
 }
 
-test "the table outlives two measurements that overlap" with Naps = pool([[7ms]]) {
+test "the table outlives two measurements that overlap" with Jobs = pool([[7ms]]) {
   samples: List<List<Size>> = each([[1], [1, 1, 1]], [[1, 1, 1], [1]])
-  _ = run(Naps, 2, nap, () => tasks.map(samples, names => measure_naps(2, names)))
-  expect Naps.table().rows == [[7ms]]
+  _ = run(Jobs, 2, process, () => tasks.map(samples, names => measure_jobs(2, names)))
+  expect Jobs.table().rows == [[7ms]]
 }
 
-test "a table that's set during a measurement stays" with Naps = pool([[7ms]]) {
+test "a table that's set during a measurement stays" with Jobs = pool([[7ms]]) {
   _ = run(
-    Naps,
+    Jobs,
     2,
-    nap,
+    process,
     () => tasks.all(
-      () => measure_naps(2, [6]),
+      () => measure_jobs(2, [6]),
       () => {
         _ = tasks.sleep(200ms)
-        Naps.set_table(Table { rows: [[9ms]] })
+        Jobs.set_table(Table { rows: [[9ms]] })
       },
     ),
   )
 
-  expect Naps.table().rows == [[9ms]]
+  expect Jobs.table().rows == [[9ms]]
 }
 
-test "a request that comes during a measurement goes by the table" with Naps = pool([]) {
+test "a request that comes during a measurement goes by the table" with Jobs = pool([]) {
   sim.set_max_delay(0ms)
-  (_, reply) = run(Naps, 4, nap, () => tasks.all(() => measure_naps(4, [2]), () => ask(9, 500)))
+  (_, reply) = run(
+    Jobs,
+    4,
+    process,
+    () => tasks.all(() => measure_jobs(4, [2]), () => ask(9, 500, patience: 1m)),
+  )
   expect reply.most_threads == 1
 }
 
-test "jobs that take no time have no speedups" with Naps = pool([]) {
-  run(Naps, 2, nap, () => {
-    expect measure_naps(2, [0]) == Demand { durations: [0s], speedups: [] }
-    expect measure_naps(2, []) == Demand { durations: [], speedups: [] }
+test "jobs that take no time have no speedups" with Jobs = pool([]) {
+  run(Jobs, 2, process, () => {
+    expect measure_jobs(2, [0]) == Demand { durations: [0s], speedups: [] }
+    expect measure_jobs(2, []) == Demand { durations: [], speedups: [] }
   })
 }
 

@@ -1,48 +1,12 @@
 // What requests get when a thread's service ends. Each thread serves inside `tasks.isolated`.
 
-import few_to_many { Ages, Pool, Reply, Table, call, measure, serve }
+import few_to_many { Reply, measure, serve }
 import sim
 import tasks
+import ./jobs { Begun, Bug, Job, Jobs, Journal, Stamp, ask, pool, process, stamps }
 import ./serving { run_each, serve_and_restart, stop_after }
 
-// Each slice sleeps for `slice_time`, and returns its own number, unless it's the one with the bug.
-data Job { slice_time: Duration, bug: Bug? = none }
-data Bug { slice: Int, after: Duration = 0s }
-
-locked port Jobs = Pool<Job, Int>
-
-// Lists each slice as it begins.
-locked port Begun = Journal { add, all }
-
-type Journal { slices: List<Int> = [] }
-
-fn Journal.add(edit self, slice: Int) { @slices.push(slice) }
-
-fn Journal.all(self) -> List<Int> { @slices }
-
-with Begun = Journal {}
-
-fn pool(take rows: List<Ages>) -> Pool<Job, Int> { Pool.new(Table { rows }) }
-
-fn process(job: Job, slice: Int) -> Int {
-  Begun.add(slice)
-  if job.bug is some(bug) and bug.slice == slice {
-    if bug.after > 0s { _ = tasks.sleep(bug.after) }
-    panic("a bad scan")
-  }
-
-  _ = tasks.sleep(job.slice_time)
-  slice
-}
-
-// The deadline turns a hang into a failure.
-fn ask(slices: Size, job: Job, patience: Duration = 3s) -> Reply<Int> {
-  reply = tasks.limit_waits(patience, () => call(Jobs, job, slices))
-  expect reply.parts == numbers(slices)
-  reply
-}
-
-fn numbers(size: Size) -> List<Int> { List.filled_by(size, slice => slice) }
+with Begun = Journal.new()
 
 // Serves until the pool is closed. If `is_stopped`, a panic ends that for good after `delay`.
 fn serve_unless(is_stopped: Bool, delay: Duration) {
@@ -61,14 +25,14 @@ fn run<R: Owned, E>(threads: Int, body: concurrent fn() -> R fails E) -> R fails
 }
 
 // Returns how long a call took to fail `stopped`.
-fn time_to_stop(slices: Size, job: Job) -> Duration {
+fn time_to_stop(slices: Size, slice_time: Duration, bug: Bug) -> Duration {
   start = Clock.monotonic()
-  expect ask(slices, job) fails :stopped
+  expect ask('A', slices, slice_time, bug) fails :stopped
   Clock.monotonic() - start
 }
 
 fn expect_all_three_threads() {
-  reply = ask(600, Job { slice_time: 1ms })
+  reply = ask('B', 600, 1ms)
   expect reply.most_threads == 3 and reply.run_time == 201ms and Jobs.load() == 0
 }
 
@@ -76,8 +40,8 @@ test "a panic in a slice fails its call, and slows no later one" with Jobs = poo
   sim.set_max_delay(0ms)
   sim.allow_panics(1)
   run(3, () => {
-    expect ask(8, Job { slice_time: 100us, bug: Bug { slice: 3 } }) fails :stopped
-    expect Begun.all() == numbers(4) and Jobs.load() == 0
+    expect ask('A', 8, 100us, Bug { slice: 3 }) fails :stopped
+    expect Begun.all() == stamps('A', 4) and Jobs.load() == 0
     expect_all_three_threads()
   })
 }
@@ -86,8 +50,8 @@ test "a stopped request fails once its other slices have ended" with Jobs = pool
   sim.set_max_delay(0ms)
   sim.allow_panics(1)
   bug = each(Bug { slice: 1 }, Bug { slice: 0, after: 10ms })
-  expect 1s <= run(2, () => time_to_stop(100, Job { slice_time: 1s, bug })) <= 1100ms
-  expect Begun.all() == numbers(2)
+  expect 1s <= run(2, () => time_to_stop(100, 1s, bug)) <= 1100ms
+  expect Begun.all() == stamps('A', 2)
 }
 
 test "a request fails when the only thread is stopped, and the next one waits"
@@ -100,15 +64,15 @@ test "a request fails when the only thread is stopped, and the next one waits"
     _ => {
       expect serve_once()
       _ = tasks.sleep(990ms)
-      expect Begun.all() == [0] and Jobs.load() == 1
+      expect Begun.all() == stamps('A', 1) and Jobs.load() == 1
       expect not serve_once()
     },
     () => {
       (time, reply) = tasks.all(
-        () => time_to_stop(1, Job { slice_time: 0s, bug: Bug { slice: 0, after: 10ms } }),
+        () => time_to_stop(1, 0s, Bug { slice: 0, after: 10ms }),
         () => {
           _ = tasks.sleep(5ms)
-          ask(2, Job { slice_time: 1ms })
+          ask('B', 2, 1ms)
         },
       )
 
@@ -118,8 +82,7 @@ test "a request fails when the only thread is stopped, and the next one waits"
 }
 
 fn abandon_a_bad_scan() {
-  job = Job { slice_time: 0s, bug: Bug { slice: 0, after: 50ms } }
-  expect ask(1, job, patience: 10ms) fails :abandoned
+  expect ask('A', 1, 0s, Bug { slice: 0, after: 50ms }, patience: 10ms) fails :abandoned
 }
 
 test "a stopped request whose caller gave up costs no helpers" with Jobs = pool([[1ms, 1ms]]) {
@@ -151,15 +114,17 @@ test "and its other thread begins no more of it, though nobody else sees the sto
     with Jobs = pool([[0ms]]) {
   sim.set_max_delay(0ms)
   sim.allow_panics(1)
-  job = Job { slice_time: 200ms, bug: Bug { slice: each(0, 1), after: 50ms } }
+  bug = Bug { slice: each(0, 1), after: 50ms }
   run_each(
     Jobs,
     2,
     _ => { _ = serve_once() },
-    () => { expect ask(9, job, patience: 10ms) fails :abandoned },
+    () => {
+      expect ask('A', 9, 200ms, bug, patience: 10ms) fails :abandoned
+    },
   )
 
-  expect Begun.all() == numbers(2)
+  expect Begun.all() == stamps('A', 2)
 }
 
 // These limits run from too little to start a thread to enough for both requests. The second is
@@ -175,11 +140,11 @@ test "a limit that one request passes doesn't fail the next" with Jobs = pool([]
     () => {
       _ = tasks.all(
         () => {
-          _ = ask(128, Job { slice_time: 1ms }) catch :stopped { return }
+          _ = ask('A', 128, 1ms) catch :stopped { return }
         },
         () => {
           _ = tasks.sleep(500us)
-          ask(1, Job { slice_time: 0s })
+          ask('B', 1, 0s)
         },
       )
     },
@@ -195,7 +160,7 @@ fn serve_within(limits: tasks.Limits) {
 
 test "measure passes a stop on" with Jobs = pool([]) {
   sim.allow_panics(1)
-  job = Job { slice_time: 1ms, bug: Bug { slice: 1 } }
+  job = Job { name: 'M', slice_time: 1ms, bug: Bug { slice: 1 } }
   expect run(2, () => tasks.limit_waits(3s, () => measure(Jobs, 2, [job], _ => 4))) fails :stopped
 }
 
@@ -209,7 +174,7 @@ test "a thread that's stopped in its sleep holds up no start" with Jobs = pool([
     thread => serve_unless(thread == stopped, 10ms),
     () => {
       _ = tasks.sleep(210ms)
-      List.filled_by(2, _ => ask(1, Job { slice_time: 1ms }))
+      List.filled_by(2, _ => ask('A', 1, 1ms))
     },
   )
 
@@ -227,7 +192,7 @@ test "a thread that's stopped in its sleep holds up no helper" with Jobs = pool(
       _ = tasks.sleep(1ms * thread)  // Thread 0 starts the request, and thread 1 sets the alarm.
       serve_unless(thread == stopped, 50ms - 1ms * thread)
     },
-    () => ask(2, Job { slice_time: 1s }),
+    () => ask('A', 2, 1s),
   )
 
   expect reply.run_time == 1200ms
@@ -238,7 +203,7 @@ test "a thread that's stopped in its sleep holds up no helper" with Jobs = pool(
 fn reply_while_closing(
   serve_as: concurrent fn(Int),
   at_5ms: concurrent fn(),
-) -> (Reply<Int>, List<Duration>) {
+) -> (Reply<Stamp>, List<Duration>) {
   start = Clock.monotonic()
   (returns, reply, _) = tasks.all(
     () => tasks.map_index(3, thread => {
@@ -246,12 +211,12 @@ fn reply_while_closing(
       tasks.isolated(() => serve_as(thread))
       Clock.monotonic() - start
     }),
-    () => ask(600, Job { slice_time: 1ms }),
+    () => ask('A', 600, 1ms),
     () => {
       _ = tasks.sleep(5ms)
       at_5ms()
       _ = tasks.sleep(5ms)
-      expect ask(1, Job { slice_time: 1ms }) fails :closed
+      expect ask('B', 1, 1ms) fails :closed
     },
   )
 

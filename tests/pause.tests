@@ -1,23 +1,17 @@
 // What callers get from a pool that's paused. Times count from the start of a test.
 
-import few_to_many { Unanswered, call, measure, serve }
+import few_to_many { Unanswered, measure, serve }
 import sim
 import tasks
+import ./jobs { Begun, Bug, Job, Jobs, Journal, ask, pool, process, stamps }
 import ./serving { run, run_each, stop_after }
-import ./timeline {
-  Begun, Call, Job, Jobs, Journal, answers, ask, load_at, numbers, pool, process, sleep_until,
-}
+import ./timeline { Call, answer_to, answers, load_at, resume_at, sleep_until }
 
 with Begun = Journal.new()
 
 fn pause_at(time: Duration) {
   sleep_until(time)
   Jobs.pause()
-}
-
-fn resume_at(time: Duration) {
-  sleep_until(time)
-  Jobs.resume()
 }
 
 fn running_at(time: Duration) -> Int {
@@ -58,10 +52,8 @@ test "only pausing and resuming change whether a pool is paused" with Jobs = poo
 
 test "a request that has started gains helpers during a pause" with Jobs = pool([[25ms, 25ms]]) {
   sim.set_max_delay(0ms)
-  job = Job { name: 'A', slice_time: 10ms }
-  (reply, _) =
-    run(Jobs, 3, process, () => tasks.all(() => call(Jobs, job, 20), () => pause_at(5ms)))
-  expect reply.parts == numbers(20) and reply.most_threads == 3
+  (reply, _) = run(Jobs, 3, process, () => tasks.all(() => ask('A', 20), () => pause_at(5ms)))
+  expect reply.most_threads == 3
   expect Begun.elapsed() == 85ms and Jobs.is_paused()
 }
 
@@ -183,7 +175,7 @@ test "a request counts as running until it ends, though its caller has gone" wit
 
 fn serve_until_slice_2_panics() {
   tasks.isolated(() => serve(Jobs, (job, slice) => {
-    process(Job { ..job, panics_after: if slice == 2 { 5ms } else { none } }, slice)
+    process(Job { ..job, bug: Bug { slice: 2, after: 5ms } }, slice)
   })) catch tasks.StopReport(_) {}
 }
 
@@ -195,7 +187,7 @@ test "or until a stop, though no thread or caller is left to notice that" with J
     1,
     _ => serve_until_slice_2_panics(),
     () => tasks.all(
-      () => ask(abandoned),
+      () => answer_to(abandoned),
       () => {
         pause_at(5ms)
         expect running_at(24ms) == 1 and running_at(130ms) == 0
@@ -203,7 +195,7 @@ test "or until a stop, though no thread or caller is left to notice that" with J
     ),
   )
 
-  expect Begun.of('A') == numbers(3) and sim.panic_count() == 1
+  expect Begun.of('A') == stamps('A', 3) and sim.panic_count() == 1
 }
 
 test "a stopped request counts as running while another thread is in its slice"
@@ -218,7 +210,7 @@ test "a stopped request counts as running while another thread is in its slice"
       _ = stop_after(if thread == stopped { 20ms } else { forever }, () => serve(Jobs, process))
     },
     () => tasks.all(
-      () => ask(Call { name: 'A', comes: 0ms, slices: 5, slice_time: 1s }),
+      () => answer_to(Call { name: 'A', comes: 0ms, slices: 5, slice_time: 1s }),
       () => {
         pause_at(5ms)
         expect running_at(999ms) == 1 and running_at(1001ms) == 0
@@ -243,7 +235,7 @@ fn returns_after_close<R: Owned>(meanwhile: concurrent fn() -> R) -> (R, List<Du
     () => {
       sleep_until(20ms)
       Jobs.close()
-      expect ask(Call { name: 'B', comes: 30ms }) == :failed(30ms, :closed)
+      expect answer_to(Call { name: 'B', comes: 30ms }) == :failed(30ms, :closed)
     },
   )
 
@@ -252,26 +244,26 @@ fn returns_after_close<R: Owned>(meanwhile: concurrent fn() -> R) -> (R, List<Du
 
 test "a closed pool keeps its threads for a request that a pause holds" with Jobs = pool([]) {
   ((told, _), returns) = returns_after_close(
-    () => tasks.all(() => ask(Call { name: 'A', comes: 10ms }), () => resume_at(50ms))
+    () => tasks.all(() => answer_to(Call { name: 'A', comes: 10ms }), () => resume_at(50ms))
   )
   expect told == :replied(60ms, 40ms) and returns == [60ms, 60ms]
 }
 
 test "they return when that request is withdrawn" with Jobs = pool([]) {
-  expect returns_after_close(() => ask(Call { name: 'A', comes: 10ms, gives_up: 40ms }))
+  expect returns_after_close(() => answer_to(Call { name: 'A', comes: 10ms, gives_up: 40ms }))
     == (:failed(40ms, :withdrawn), [40ms, 40ms])
   expect Jobs.is_paused()
 }
 
 test "or when it expires" with Jobs = pool([]) {
   Jobs.set_wait_limit(30ms)
-  expect returns_after_close(() => ask(Call { name: 'A', comes: 10ms }))
+  expect returns_after_close(() => answer_to(Call { name: 'A', comes: 10ms }))
     == (:failed(40ms, :expired), [40ms, 40ms])
 }
 
 // No caller is then left to notice when this request reaches its wait limit.
 fn ask_and_be_stopped(order: Call) {
-  expect stop_after(order.comes + 1ms, () => { _ = ask(order) })
+  expect stop_after(order.comes + 1ms, () => { _ = answer_to(order) })
 }
 
 test "even if its caller was stopped, and others' too" with Jobs = pool([]) {
@@ -318,7 +310,7 @@ test "a canceled thread doesn't end a pause, and the other serves after it" with
     },
     () => serve(Jobs, process),
     () => {
-      expect ask(Call { name: 'A', comes: 10ms }) == :replied(60ms, 40ms)
+      expect answer_to(Call { name: 'A', comes: 10ms }) == :replied(60ms, 40ms)
     },
   )
 }

@@ -1,23 +1,22 @@
 // What callers get when threads are canceled. Times count from the start of a test.
 
-import few_to_many { Ages, Load, WaitLimit, call, measure, serve }
+import few_to_many { Ages, Load, WaitLimit, measure, serve }
 import sim
 import tasks
+import ./jobs { Begun, Job, Jobs, Journal, Stamp, ask, pool, process }
 import ./serving { serve_and_restart, stop_after }
-import ./timeline {
-  Answer, Begun, Call, Job, Jobs, Journal, ask, load_at, pool, process, sleep_until,
-}
+import ./timeline { Answer, Call, answer_to, load_at, resume_at, sleep_until }
 
 with Begun = Journal.new()
 
 // The second slice of a job with this name panics as it begins.
-const bad_scan = '!'
+const bad_scan: Int = '!'
 
-fn process_whole(job: Job, slice: Int) -> Int {
+fn process_whole(job: Job, slice: Int) -> Stamp {
   if job.name == bad_scan and slice == 1 { panic("a bad scan") }
   began = Clock.monotonic()
   part = process(job, slice)
-  if Clock.monotonic() - began == job.slice_time { part } else { -1 }
+  if Clock.monotonic() - began == job.slice_time { part } else { (job.name, -1) }
 }
 
 fn serve_restarting() { serve_and_restart(Jobs, process_whole) }
@@ -32,7 +31,7 @@ fn shut_down(
 ) -> (List<Answer>, List<Duration>) {
   sim.set_max_delay(0ms)
   (told, returns, _) = tasks.all(
-    () => tasks.map(calls, ask),
+    () => tasks.map(calls, answer_to),
     () => tasks.map(cancels, time => {
       tasks.cancel_when(serve_as, () => sleep_until(time))
       Begun.elapsed()
@@ -44,14 +43,9 @@ fn shut_down(
   (told, returns)
 }
 
-fn resume_at(time: Duration) {
-  sleep_until(time)
-  Jobs.resume()
-}
-
 test "canceling restarting threads cuts no slice short" with Jobs = pool([]) {
   cancels = each([15ms, 1m, 1m], [15ms, 15ms, 15ms])
-  calls = "ABCDEF".char_list().map(name => Call { name, comes: 0ms, slices: 4 })
+  calls = "ABCDEF".bytes.map(name => Call { name, comes: 0ms, slices: 4 })
   late = Call { name: 'G', comes: 50ms }
   (told, returns) = shut_down(serve_restarting, cancels, calls + [late], () => {})
   expect told[..3].all(answer => answer == :replied(40ms, 0ms))
@@ -81,11 +75,11 @@ test "a deadline on restarting threads closes the pool, and costs a request no h
       tasks.limit_waits(15ms, serve_restarting)
       Begun.elapsed()
     }),
-    () => call(Jobs, Job { name: 'A', slice_time: 10ms }, 6),
-    () => ask(Call { name: 'B', comes: 17ms }),
+    () => ask('A', 6),
+    () => answer_to(Call { name: 'B', comes: 17ms }),
   )
 
-  expect reply.parts == [0, 1, 2, 3, 4, 5] and reply.queue_time == 0s and reply.run_time == 40ms
+  expect reply.queue_time == 0s and reply.run_time == 40ms
   expect reply.most_threads == 2 and reply.thread_time == 60ms
   expect returns == [40ms, 40ms] and late == :failed(17ms, :closed)
 }
@@ -111,7 +105,7 @@ data Shutdown {
 fn call_for(at: Int, visit: Visit) -> Call {
   comes = 10ms * visit.comes + 1ms * at
   Call {
-    name: if visit.length is :bad { bad_scan } else { Char(u8(65 + at)) },
+    name: if visit.length is :bad { bad_scan } else { 'A' + at },
     comes,
     slices: match visit.length {
       :short(more) => 1 + more
@@ -240,7 +234,7 @@ test "however direct threads go, the last to return leaves no call waiting" (
   sim.set_max_delay(0ms)
   sim.allow_panics(exits.size)
   calls = List.filled_by(waiters.size, at => Call {
-    name: Char(u8(65 + at)),
+    name: 'A' + at,
     comes: 10ms * waiters[at].comes + 1ms * at,
     slices: 1 + waiters[at].slices,
   })
@@ -249,7 +243,7 @@ test "however direct threads go, the last to return leaves no call waiting" (
     () => tasks.map_index(calls.size, at => {
       sleep_until(calls[at].comes)
       Jobs.set_wait_limit(WaitLimit.of(10ms * waiters[at].wait_limit))
-      ask(calls[at])
+      answer_to(calls[at])
     }),
     () => tasks.map_index(exits.size, thread => serve_to_exit(thread, exits[thread])),
     () => {

@@ -1,14 +1,12 @@
 // What callers get from a pool that has limits, or that cuts requests short. Times count from the
 // start of a test.
 
-import few_to_many { Unanswered, WaitLimit, call, measure, serve }
+import few_to_many { Unanswered, WaitLimit, measure, serve }
 import sim
 import tasks
+import ./jobs { Begun, Bug, Job, Jobs, Journal, ask, pool, process, stamps }
 import ./serving { run, run_each, serve_and_restart, stop_after }
-import ./timeline {
-  Answer, Begun, Call, Job, Jobs, Journal, answers, ask, load_at, numbers, pool, process,
-  sleep_until,
-}
+import ./timeline { Answer, Call, answer_to, answers, load_at, sleep_until }
 
 with Begun = Journal.new()
 
@@ -133,7 +131,7 @@ test "a request whose caller was stopped doesn't start late" with Jobs = pool([]
   sim.allow_panics(1)
   Jobs.set_wait_limit(50ms)
   told = answers(1, [Call { name: 'A', comes: 0ms, slice_time: 100ms }], () => {
-    expect stop_after(20ms, () => { _ = ask(Call { name: 'B', comes: 10ms }) })
+    expect stop_after(20ms, () => { _ = answer_to(Call { name: 'B', comes: 10ms }) })
     expect load_at(30ms) == 2 and load_at(101ms) == 0
   })
 
@@ -164,7 +162,7 @@ test "a request that has started never expires, though its caller polled" with J
   ]
 
   expect answers(2, calls, () => {}) == [:replied(40ms, 0ms), :failed(115ms, :abandoned)]
-  expect Begun.of('B') == numbers(3)
+  expect Begun.of('B') == stamps('B', 3)
 }
 
 test "a call that comes just as another expires gets its place" with Jobs = pool([]) {
@@ -185,7 +183,7 @@ test "a request is out of the load at its wait limit, even if its caller doesn't
   sim.set_max_delay(0ms)
   sim.allow_panics(1)
   Jobs.set_wait_limit(50ms)
-  expect stop_after(20ms, () => { _ = ask(Call { name: 'A', comes: 10ms }) })
+  expect stop_after(20ms, () => { _ = answer_to(Call { name: 'A', comes: 10ms }) })
   expect load_at(59ms) == 1 and load_at(60ms) == 0
 }
 
@@ -206,7 +204,7 @@ test "a stopped request that nobody has noticed doesn't fill the pool" with Jobs
       sleep_until(300ms)
       serve(Jobs, process)
     },
-    () => tasks.map(calls, ask),
+    () => tasks.map(calls, answer_to),
   )
 
   expect told == [:failed(10ms, :abandoned), :replied(310ms, 100ms)]
@@ -223,18 +221,14 @@ test "a stop and a close in one pool leave another pool alone" {
         1,
         _ => serve_and_restart(Jobs, process),
         () => {
-          expect call(
-            Jobs,
-            Job { name: 'A', slice_time: 10ms, panics_after: 5ms },
-            2,
-          ) fails :stopped
+          expect ask('A', 2, bug: Bug { slice: 0, after: 5ms }) fails :stopped
           expect Begun.elapsed() == 5ms
           sleep_until(20ms)
         },
       )
     },
     () => with Jobs = pool([]) {
-      run_each(Jobs, 1, _ => serve_and_restart(Jobs, process), () => tasks.map(calls, ask))
+      run_each(Jobs, 1, _ => serve_and_restart(Jobs, process), () => tasks.map(calls, answer_to))
     },
   )
 
@@ -251,7 +245,7 @@ fn refusal_of_measure() -> Unanswered? {
     1,
     process,
     () => tasks.all(
-      () => ask(busy),
+      () => answer_to(busy),
       () => {
         sleep_until(10ms)
         _ = measure(Jobs, 1, [Job { name: 'M', slice_time: 1ms }], _ => 1) catch why {
@@ -288,13 +282,13 @@ const large_view = Call { name: 'A', comes: 0ms, slices: 300, gives_up: 25ms, cu
 test "a request that's cut short ends with the slices that are under way"
     with Jobs = pool([[0ms, 0ms]]) {
   told = answers(3, [large_view], () => { expect load_at(27ms) == 1 and load_at(31ms) == 0 })
-  expect told == [:failed(25ms, :abandoned)] and Begun.of('A') == numbers(9)
+  expect told == [:failed(25ms, :abandoned)] and Begun.of('A') == stamps('A', 9)
 }
 
 test "one that doesn't ask for that runs to its end" with Jobs = pool([[0ms, 0ms]]) {
   export = Call { ..large_view, cut_short: false }
   told = answers(3, [export], () => { expect load_at(999ms) == 1 and load_at(1001ms) == 0 })
-  expect told == [:failed(25ms, :abandoned)] and Begun.of('A') == numbers(300)
+  expect told == [:failed(25ms, :abandoned)] and Begun.of('A') == stamps('A', 300)
 }
 
 test "one that asks, and doesn't give up, gets its whole reply" with Jobs = pool([[0ms, 0ms]]) {
@@ -304,19 +298,19 @@ test "one that asks, and doesn't give up, gets its whole reply" with Jobs = pool
 test "a caller that's stopped hasn't given up" with Jobs = pool([[0ms, 0ms]]) {
   sim.allow_panics(1)
   _ = answers(3, [], () => {
-    expect stop_after(15ms, () => { _ = ask(large_view) })
+    expect stop_after(15ms, () => { _ = answer_to(large_view) })
   })
 
-  expect Begun.of('A') == numbers(300)
+  expect Begun.of('A') == stamps('A', 300)
 }
 
 test "a caller that's canceled has given up" with Jobs = pool([[0ms, 0ms]]) {
   _ = answers(3, [], () => {
-    told = tasks.cancel_when(() => ask(large_view), () => sleep_until(15ms))
+    told = tasks.cancel_when(() => answer_to(large_view), () => sleep_until(15ms))
     expect told == :failed(15ms, :abandoned)
   })
 
-  expect Begun.of('A') == numbers(6)
+  expect Begun.of('A') == stamps('A', 6)
 }
 
 test "a request that's cut short makes room once its slice has ended" with Jobs = pool([]) {
@@ -331,26 +325,26 @@ test "a request that's cut short makes room once its slice has ended" with Jobs 
   ]
 
   expect answers(1, calls, () => {}) == [:failed(25ms, :abandoned), next, :failed(27ms, :full)]
-  expect Begun.of('A') == numbers(if cut_short { 3 } else { 100 })
+  expect Begun.of('A') == stamps('A', if cut_short { 3 } else { 100 })
 }
 
 test "a request that's cut short gains no helper, and may still be stopped"
     with Jobs = pool([[40ms]]) {
   sim.set_max_delay(0ms)
   sim.allow_panics(1)
-  bad = Job { name: 'A', slice_time: 100ms, panics_after: 60ms }
+  bug = Bug { slice: 0, after: 60ms }
   run_each(
     Jobs,
     2,
     _ => serve_and_restart(Jobs, process),
     () => {
-      expect tasks.limit_waits(25ms, () => call(Jobs, bad, 10, cut_short: true)) fails :abandoned
+      expect ask('A', 10, 100ms, bug, patience: 25ms, cut_short: true) fails :abandoned
       sleep_until(200ms)
-      reply = call(Jobs, Job { name: 'B', slice_time: 100ms }, 10)
-      expect reply.parts == numbers(10) and reply.most_threads == 2 and reply.run_time == 540ms
+      reply = ask('B', 10, 100ms)
+      expect reply.most_threads == 2 and reply.run_time == 540ms
       expect Jobs.load() == 0
     },
   )
 
-  expect Begun.of('A') == [0] and sim.panic_count() == 1
+  expect Begun.of('A') == stamps('A', 1) and sim.panic_count() == 1
 }
