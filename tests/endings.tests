@@ -5,6 +5,7 @@ import sim
 import tasks
 import ./jobs { Begun, Bug, Job, Jobs, Journal, Stamp, ask, pool, process, stamps }
 import ./serving { run_each, serve_and_restart, stop_after }
+import ./timeline { Call, answer_to, sleep_until }
 
 with Begun = Journal.new()
 
@@ -156,6 +157,24 @@ fn serve_within(limits: tasks.Limits) {
   tasks.isolated(limits: limits, () => serve(Jobs, process)) catch tasks.StopReport(_) {
     serve(Jobs, process)
   }
+}
+
+test "a stop and a close in one pool leave another pool alone" {
+  sim.set_max_delay(0ms)
+  sim.allow_panics(1)
+  calls = [Call { name: 'B', comes: 0ms, slices: 3 }, Call { name: 'C', comes: 25ms }]
+  (_, told) = tasks.all(
+    () => with Jobs = pool([]) {
+      run(1, () => {
+        expect ask('A', 2, bug: Bug { slice: 0, after: 5ms }) fails :stopped
+        expect Begun.elapsed() == 5ms
+        sleep_until(20ms)
+      })
+    },
+    () => with Jobs = pool([]) { run(1, () => tasks.map(calls, answer_to)) },
+  )
+
+  expect told == [:replied(30ms, 0ms), :replied(40ms, 5ms)]
 }
 
 test "measure passes a stop on" with Jobs = pool([]) {

@@ -210,31 +210,6 @@ test "a stopped request that nobody has noticed doesn't fill the pool" with Jobs
   expect told == [:failed(10ms, :abandoned), :replied(310ms, 100ms)]
 }
 
-test "a stop and a close in one pool leave another pool alone" {
-  sim.set_max_delay(0ms)
-  sim.allow_panics(1)
-  calls = [Call { name: 'B', comes: 0ms, slices: 3 }, Call { name: 'C', comes: 25ms }]
-  (_, told) = tasks.all(
-    () => with Jobs = pool([]) {
-      run_each(
-        Jobs,
-        1,
-        _ => serve_and_restart(Jobs, process),
-        () => {
-          expect ask('A', 2, bug: Bug { slice: 0, after: 5ms }) fails :stopped
-          expect Begun.elapsed() == 5ms
-          sleep_until(20ms)
-        },
-      )
-    },
-    () => with Jobs = pool([]) {
-      run_each(Jobs, 1, _ => serve_and_restart(Jobs, process), () => tasks.map(calls, answer_to))
-    },
-  )
-
-  expect told == [:replied(30ms, 0ms), :replied(40ms, 5ms)]
-}
-
 // Returns why a measurement that begins at 10 ms failed, while the only thread is busy until 100
 // ms.
 fn refusal_of_measure() -> Unanswered? {
