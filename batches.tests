@@ -24,16 +24,16 @@ test "parts come back in order, however the slices were shared" (makers: List<Wo
   expect_order(makers, turn)
 }
 
-test "so do those that fill many pieces" (slices: u8, last_worker: Worker, turn: u8) {
+test "parts that fill many pieces come back in order" (slices: u8, last_worker: Worker, turn: u8) {
   var rng = random.new(turn)
   expect_order(List.filled_by(slices, _ => rng.between(0, last_worker)), turn)
 }
 
-test "and those of a request that's larger than the room kept for it" {
+test "parts come back in order when a request is larger than the room kept for it" {
   expect_order(List.filled_by(20_000, slice => slice % 7 / 6), 1)
 }
 
-test "and those that one thread adds in any order" (slices: u8, seed: u8) {
+test "parts that one thread adds in any order come back in order" (slices: u8, seed: u8) {
   var order = List<Size>.filled_by(slices, slice => slice), batch = Batch<Size>.new()
   var rng = random.new(seed)
   rng.shuffle(edit order)
@@ -47,7 +47,7 @@ fn parts_of(added: [Size], slices: Size) -> List<Size> {
   batch.into_parts(slices)
 }
 
-test "as many parts as slices won't do, if they're for the wrong ones" {
+test "a batch that has the right number of parts, for the wrong slices, panics" {
   sim.allow_panics(1)
   added: List<Size> = each([1], [64], [0, 0], [1, 2])
   expect tasks.isolated(() => parts_of(added, added.size)) fails tasks.StopReport { .. }

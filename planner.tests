@@ -87,7 +87,7 @@ fn all_rows(size: Int) -> List<List<Duration>> {
 type Milliseconds = Int where 1 <= it <= 14
 type Tenths = Int where 5 <= it <= 45
 
-test "no row that a search finds is better, and the budget is kept" (
+test "no row that a search finds is better than the planned one, which keeps the budget" (
   durations: [Milliseconds; 4],
   speedups: [Tenths; 3],
   has_long_tail: Bool,

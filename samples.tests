@@ -1,7 +1,11 @@
 type Work = Int where 0 <= it <= 12
 
 // There are enough copies of each sample for some values to be counted, and some sorted.
-test "the answers are those of a sorted list" (distinct: [Work; 6], copies: Work, quarters: u8) {
+test "samples give the answers that a sorted list of them would" (
+  distinct: [Work; 6],
+  copies: Work,
+  quarters: u8,
+) {
   work = List.filled(2 * copies + 1, copy distinct[..]).flatten().sorted()
   samples = Samples.of(work.reversed().map(micros => 1us * micros)) else panic("none is negative")
   mark = F64(quarters) / 4.0

@@ -344,12 +344,12 @@ fn compare_stop(edit scheduler: Scheduler, edit turns: List<Turn>, edit plain: P
   expect run?.started == if request.has_ended() { request.started } else { none }
 }
 
-test "it agrees with the plain version" (rows: List<List<Small>>, steps: List<Step>) {
+test "the scheduler agrees with the plain version" (rows: List<List<Small>>, steps: List<Step>) {
   compare(rows, steps)
 }
 
 // Generated lists are short and seldom drain, so this one keeps the load within the table's rows.
-test "it agrees with the plain version on a long, steady run" (seed: u8) {
+test "the scheduler agrees with the plain version on a long, steady run" (seed: u8) {
   var rng = random.new(seed)
   steps = List<Step>.filled_by(400, _ => match rng.below(23) {
     0 => :add(rng.below(6), none)

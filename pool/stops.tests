@@ -33,11 +33,14 @@ test "replies to callers that panicked don't pile up" with Jobs = pool([]) {
   expect Begun.all().size == 60 and Jobs.held_count() == 0
 }
 
-test "replies to a burst of callers that panicked are freed later" with Jobs = pool([]) {
+test "replies to a burst of callers that panicked are freed, and later calls are answered"
+    with Jobs = pool([]) {
   sim.set_max_delay(0ms)
   sim.allow_panics(20)
   run(Jobs, 1, process, () => {
     tasks.each_index(20, name => panic_in_isolation(name))
+    _ = tasks.sleep(1s)  // Every request has ended.
+    expect Jobs.held_count() == 0
     for name in 0..500 { _ = ask(name, 1) }
   })
 
@@ -47,8 +50,9 @@ test "replies to a burst of callers that panicked are freed later" with Jobs = p
 // Whether each of some callers, who come at once, panics.
 type Burst = List<Bool> where it.size <= 12
 
-test "after any bursts, as many requests again free all that they left" (bursts: [Burst; 3])
-    with Jobs = pool([]) {
+test "any bursts of callers that panic leave no reply held, with or without later calls" (
+  bursts: [Burst; 3],
+) with Jobs = pool([]) {
   sim.set_max_delay(0ms)
   sim.allow_panics(bursts.sum(burst => burst.count(panics => panics)))
   run(Jobs, 1, process, () => {
@@ -58,7 +62,8 @@ test "after any bursts, as many requests again free all that they left" (bursts:
       })
     }
 
-    _ = tasks.sleep(1s)  // Every reply is ready.
+    _ = tasks.sleep(1s)  // Every request has ended.
+    expect Jobs.held_count() == 0
     for name in 0..=bursts.sum(burst => burst.size) { _ = ask(name, 1) }
   })
 

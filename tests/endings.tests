@@ -96,7 +96,7 @@ test "a stopped request whose caller gave up costs no helpers" with Jobs = pool(
   })
 }
 
-test "it leaves the load even if no caller or thread is left" with Jobs = pool([]) {
+test "a stopped request leaves the load, even if no caller or thread is left" with Jobs = pool([]) {
   sim.set_max_delay(0ms)
   sim.allow_panics(1)
   run_each(
@@ -111,7 +111,7 @@ test "it leaves the load even if no caller or thread is left" with Jobs = pool([
   )
 }
 
-test "and its other thread begins no more of it, though nobody else sees the stop"
+test "a stopped request's other thread begins no more of it, though nobody else sees the stop"
     with Jobs = pool([[0ms]]) {
   sim.set_max_delay(0ms)
   sim.allow_panics(1)
@@ -130,7 +130,7 @@ test "and its other thread begins no more of it, though nobody else sees the sto
 
 // These limits run from too little to start a thread to enough for both requests. The second is
 // waiting when the thread hands in the first.
-test "a limit that one request passes doesn't fail the next" with Jobs = pool([]) {
+test "a thread's memory limit that one request passes doesn't fail the next" with Jobs = pool([]) {
   sim.set_max_delay(0ms)
   sim.allow_panics(1)
   limits = tasks.Limits { memory: 64 * each(48..=128) }

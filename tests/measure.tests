@@ -25,7 +25,8 @@ test "measure runs the slowest job three times on each number of threads" with J
   expect [1, 6, 2].map(name => Begun.all().count(stamp => stamp == (name, 0))) == [1, 6, 1]
 }
 
-test "measure puts the table back if it's cut short" with Jobs = pool([[7ms]]) {
+test "measure fails abandoned at its caller's deadline, and leaves the table alone"
+    with Jobs = pool([[7ms]]) {
   expect run(Jobs, 2, process, () => tasks.limit_waits(200ms, () => measure_jobs(2, [
     6,
   ]))) fails :abandoned
@@ -78,7 +79,7 @@ test "a request that comes during a measurement goes by the table" with Jobs = p
   expect reply.most_threads == 1
 }
 
-test "jobs that take no time have no speedups" with Jobs = pool([]) {
+test "measure finds no speedups for jobs that take no time" with Jobs = pool([]) {
   run(Jobs, 2, process, () => {
     expect measure_jobs(2, [0]) == Demand { durations: [0s], speedups: [] }
     expect measure_jobs(2, []) == Demand { durations: [], speedups: [] }

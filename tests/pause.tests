@@ -58,7 +58,7 @@ test "a request that has started gains helpers during a pause" with Jobs = pool(
 }
 
 // A has begun 6 slices when B comes, and its first thread does the other 14.
-test "but it has none while a new request lacks its first thread"
+test "a running request has no helpers while a pause keeps a new one waiting"
     with Jobs = pool([[0ms, 0ms], [0ms, 0ms]]) {
   calls = [Call { name: 'A', comes: 0ms, slices: 20 }, Call { name: 'B', comes: 15ms }]
   told = answers(3, calls, () => {
@@ -179,7 +179,8 @@ fn serve_until_slice_2_panics() {
   })) catch tasks.StopReport(_) {}
 }
 
-test "or until a stop, though no thread or caller is left to notice that" with Jobs = pool([]) {
+test "a stopped request no longer counts as running, though nobody is left to notice the stop"
+    with Jobs = pool([]) {
   sim.set_max_delay(0ms)
   sim.allow_panics(1)
   _ = run_each(
@@ -249,13 +250,14 @@ test "a closed pool keeps its threads for a request that a pause holds" with Job
   expect told == :replied(60ms, 40ms) and returns == [60ms, 60ms]
 }
 
-test "they return when that request is withdrawn" with Jobs = pool([]) {
+test "a closed, paused pool's threads return when its last request is withdrawn"
+    with Jobs = pool([]) {
   expect returns_after_close(() => answer_to(Call { name: 'A', comes: 10ms, gives_up: 40ms }))
     == (:failed(40ms, :withdrawn), [40ms, 40ms])
   expect Jobs.is_paused()
 }
 
-test "or when it expires" with Jobs = pool([]) {
+test "a closed, paused pool's threads return when its last request expires" with Jobs = pool([]) {
   Jobs.set_wait_limit(30ms)
   expect returns_after_close(() => answer_to(Call { name: 'A', comes: 10ms }))
     == (:failed(40ms, :expired), [40ms, 40ms])
@@ -266,7 +268,8 @@ fn ask_and_be_stopped(order: Call) {
   expect stop_after(order.comes + 1ms, () => { _ = answer_to(order) })
 }
 
-test "even if its caller was stopped, and others' too" with Jobs = pool([]) {
+test "a closed, paused pool's threads return when the requests of stopped callers expire"
+    with Jobs = pool([]) {
   sim.allow_panics(2)
   Jobs.set_wait_limit(30ms)
   calls = [Call { name: 'A', comes: 5ms }, Call { name: 'C', comes: 10ms }]
@@ -286,7 +289,7 @@ test "helpers come back once nothing waits, though the pause goes on"
     == [:replied(90ms, 0ms), :failed(45ms, why)]
 }
 
-test "they come back at a wait limit that no caller is left to notice"
+test "helpers come back in a pause at a wait limit that no caller is left to notice"
     with Jobs = pool([[20ms, 20ms]]) {
   sim.allow_panics(1)
   Jobs.set_wait_limit(30ms)

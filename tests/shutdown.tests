@@ -175,7 +175,8 @@ test "the last direct thread to return fails the calls that a pause holds" with 
   expect Begun.of('A').is_empty() and Begun.of('B').is_empty()
 }
 
-test "they wait while another thread is left" with Jobs = pool([]) {
+test "the calls that a pause holds go on waiting while a direct thread is left"
+    with Jobs = pool([]) {
   Jobs.pause()
   expect shut_down(serve_directly, [20ms, 1m], held_calls, () => resume_at(50ms))
     == ([:replied(60ms, 40ms), :replied(70ms, 50ms)], [20ms, 70ms])
@@ -269,7 +270,8 @@ test "however direct threads go, the last to return leaves no call waiting" (
   expect Jobs.load() == 0 and Jobs.is_paused()
 }
 
-test "nor does a restarting thread that the cancel gets through to" with Jobs = pool([]) {
+test "a restarting thread that a cancel gets through to leaves no call waiting"
+    with Jobs = pool([]) {
   sim.allow_panics(1)
   calls = [Call { name: bad_scan, comes: 0ms, slices: 2 }, Call { name: 'B', comes: 0ms }]
   expect shut_down(

@@ -48,7 +48,8 @@ test "a call that's refused costs nobody a helper" with Jobs = pool([[0ms, 0ms]]
     == [:replied(100ms, 0ms), :failed(15ms, :full), :failed(55ms, :full)]
 }
 
-test "with no limit, the same calls are answered and do cost one" with Jobs = pool([[0ms, 0ms]]) {
+test "with no load limit, short calls are answered and cost a long one its helpers"
+    with Jobs = pool([[0ms, 0ms]]) {
   expect Jobs.load_limit() is none
   expect answers(3, long_and_two_short, () => {})
     == [:replied(120ms, 0ms), :replied(30ms, 5ms), :replied(70ms, 5ms)]
@@ -260,17 +261,20 @@ test "a request that's cut short ends with the slices that are under way"
   expect told == [:failed(25ms, :abandoned)] and Begun.of('A') == stamps('A', 9)
 }
 
-test "one that doesn't ask for that runs to its end" with Jobs = pool([[0ms, 0ms]]) {
+test "an abandoned request that didn't ask to be cut short runs to its end"
+    with Jobs = pool([[0ms, 0ms]]) {
   export = Call { ..large_view, cut_short: false }
   told = answers(3, [export], () => { expect load_at(999ms) == 1 and load_at(1001ms) == 0 })
   expect told == [:failed(25ms, :abandoned)] and Begun.of('A') == stamps('A', 300)
 }
 
-test "one that asks, and doesn't give up, gets its whole reply" with Jobs = pool([[0ms, 0ms]]) {
+test "a call that asks to be cut short, and doesn't give up, gets its whole reply"
+    with Jobs = pool([[0ms, 0ms]]) {
   expect answers(3, [Call { ..large_view, gives_up: 1m }], () => {}) == [:replied(1s, 0ms)]
 }
 
-test "a caller that's stopped hasn't given up" with Jobs = pool([[0ms, 0ms]]) {
+test "a caller that's stopped hasn't given up, so its request isn't cut short"
+    with Jobs = pool([[0ms, 0ms]]) {
   sim.allow_panics(1)
   _ = answers(3, [], () => {
     expect stop_after(15ms, () => { _ = answer_to(large_view) })
@@ -279,7 +283,8 @@ test "a caller that's stopped hasn't given up" with Jobs = pool([[0ms, 0ms]]) {
   expect Begun.of('A') == stamps('A', 300)
 }
 
-test "a caller that's canceled has given up" with Jobs = pool([[0ms, 0ms]]) {
+test "a caller that's canceled has given up, so its request is cut short"
+    with Jobs = pool([[0ms, 0ms]]) {
   _ = answers(3, [], () => {
     told = tasks.cancel_when(() => answer_to(large_view), () => sleep_until(15ms))
     expect told == :failed(15ms, :abandoned)

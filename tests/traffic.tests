@@ -337,7 +337,7 @@ test "however threads end or the pool closes, other requests go on by the table"
   check_traffic(fates, orders, callers, closes_after, Policy {})
 }
 
-test "and so they do among requests that are refused, expire or are cut short" (
+test "requests go on by the table among others that are refused, expire or are cut short" (
   fates: Fates,
   orders: [Order; 8],
   callers: [Caller; 8],
@@ -376,7 +376,7 @@ fn pause_between(times: [(MonotonicTime, MonotonicTime)]) {
   }
 }
 
-test "and around pauses, in which no request starts" (
+test "requests go on by the table around pauses, and none starts in one" (
   fates: Fates,
   orders: [Order; 6],
   callers: [Caller; 6],
