@@ -3,6 +3,7 @@
 import cores
 import few_to_many { Pool, Table }
 import tasks
+import ./checks { ensure }
 
 // A job is the size of each of its parts.
 locked port Jobs = Pool<Size, List<u8>>
@@ -21,7 +22,7 @@ fn reply_is_too_large(slices: Size) {
   with Jobs = Pool<Size, List<u8>>.new(Table { rows: [] }) {
     cores.each(4, core => {
       if core > 0 { return few_to_many.serve(Jobs, make_part) }
-      if is_answered(large_part, slices) { panic("broken: the limit stops the large call") }
+      ensure(not is_answered(large_part, slices), "the limit stops the large call")
       make_small_calls(1000)
       Jobs.close()
     })
@@ -37,9 +38,9 @@ fn memory_runs_out_before_a_reply_is_collected() {
       few_to_many.serve_restarting(Jobs, make_part, work => tasks.uncanceled(forever, work))
     } else {
       (scan, has_reply) = tasks.all(load_a_scan, () => is_answered(large_part, 3000))
-      if has_reply { panic("broken: the limit stops the large call") }
+      ensure(not has_reply, "the limit stops the large call")
       make_small_calls(100)
-      if scan.any(row => row.size != large_part) { panic("broken: the scan is kept") }
+      ensure(scan.all(row => row.size == large_part), "the scan is kept")
       Jobs.close()
     })
   }
@@ -57,7 +58,7 @@ fn load_a_scan() -> List<List<u8>> {
 fn make_small_calls(count: Size) {
   _ = tasks.sleep(500ms)
   for _ in 0..count {
-    if not is_answered(16, 1) { panic("broken: a stopped caller's reply is freed") }
+    ensure(is_answered(16, 1), "a stopped caller's reply is freed")
     _ = tasks.sleep(3ms)
   }
 }

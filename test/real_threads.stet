@@ -1,9 +1,10 @@
 // Runs the pool on real threads, where a lost wake or a race would show as a hang or a wrong count.
 
 import cores
-import few_to_many { Pool, Table, ThreadCount, Unanswered }
+import few_to_many { Pool, Table, ThreadCount, Unanswered, serve }
 import random
 import tasks
+import ./checks { ensure }
 
 data Job { id: Int, label: Text }
 
@@ -14,7 +15,17 @@ fn Tally.add(edit self, id: Int, slice: Int) { @counts.increment((id, slice)) }
 
 fn Tally.of(self, id: Int, slice: Int) -> Int { @counts.get((id, slice)) else 0 }
 
+// What one core may have to wait for, or check, of another.
+type Event = thread_stopped | core_done | slice_began | slice_ended
+
+type EventCounts { counts: Map<Event, Int> = Map() }
+
+fn EventCounts.add(edit self, event: Event) { @counts.increment(event) }
+
+fn EventCounts.of(self, event: Event) -> Int { @counts.get(event) else 0 }
+
 locked port Processed = Tally { add, of }
+locked port Events = EventCounts { add, of }
 locked port Jobs = Pool<Job, Text>
 
 // What a caller was told, and so how often each of its slices should have been processed.
@@ -44,14 +55,14 @@ fn main() {
   many_requests_wait_through_a_pause()
 }
 
-// Runs `body` while some threads serve the pool, and then closes it and waits for them.
+// Runs `body` while some threads each call `serve_as`, and then closes the pool and waits for them.
 fn run<R: Owned, E>(
   threads: ThreadCount,
-  process_slice: concurrent fn(Job, Int) -> Text,
+  serve_as: concurrent fn(),
   body: concurrent fn() -> R fails E,
 ) -> R fails E {
   (_, result) = tasks.all(
-    () => cores.each(threads + 1, core => if core > 0 { few_to_many.serve(Jobs, process_slice) }),
+    () => cores.each(threads + 1, core => if core > 0 { serve_as() }),
     () => {
       value = body()
       Jobs.close()
@@ -73,18 +84,18 @@ fn spin(time: Duration) {
   while Clock.monotonic() < end {}
 }
 
-fn ensure(holds: Bool, rule: Str) {
-  if not holds { panic("broken: {rule}") }
-}
-
 fn crowd(threads: ThreadCount, callers: Size, first_helper: Duration) {
   table = Table { rows: [[first_helper, 20us, 100us], [50us, 50us], [100us]] }
   each_sends = 4000 / callers
   with Jobs = Pool<Job, Text>.new(table), Processed = Tally {} {
-    told = run(threads, process, () => tasks.map_index(callers, caller => {
-      var rng = random.new(u64(caller))
-      List.filled_by(each_sends, turn => send(caller * each_sends + turn, edit rng))
-    }))
+    told = run(
+      threads,
+      () => serve(Jobs, process),
+      () => tasks.map_index(callers, caller => {
+        var rng = random.new(u64(caller))
+        List.filled_by(each_sends, turn => send(caller * each_sends + turn, edit rng))
+      }),
+    )
 
     for Expected { id, slices, times } in told.flatten() {
       for slice in 0..slices {
@@ -122,7 +133,7 @@ fn callers_stopped_by_a_limit() {
   with Jobs = Pool<Job, Text>.new(Table { rows: [] }) {
     run(
       1,
-      (_, _) => "",
+      () => serve(Jobs, (_, _) => ""),
       () => {
         for _ in 0..100 {
           tasks.isolated(limits: tasks.Limits { cpu: :total(2ms) }, () => {
@@ -142,7 +153,7 @@ fn callers_stopped_by_a_limit() {
 fn one_large_request(isolates_threads: Bool, isolates_caller: Bool) {
   with Jobs = Pool<Job, Text>.new(Table { rows: [[1ms, 2ms, 3ms]] }) {
     cores.each(5, core => if core > 0 {
-      isolate_if(isolates_threads, () => few_to_many.serve(Jobs, (_, slice) => "{slice}"))
+      isolate_if(isolates_threads, () => serve(Jobs, (_, slice) => "{slice}"))
     } else {
       isolate_if(isolates_caller, send_large_request)
       Jobs.close()
@@ -167,10 +178,14 @@ fn isolate_if(is_isolated: Bool, body: concurrent fn()) {
 // this.
 fn helper_joins_a_busy_thread() {
   with Jobs = Pool<Job, Text>.new(Table { rows: [[20ms]] }), Processed = Tally {} {
-    reply = run(3, wait_for_second_slice, () => {
-      _ = tasks.sleep(50ms)  // The threads all fall asleep.
-      few_to_many.call(Jobs, Job { id: 0, label: "" }, 2)
-    })
+    reply = run(
+      3,
+      () => serve(Jobs, wait_for_second_slice),
+      () => {
+        _ = tasks.sleep(50ms)  // The threads all fall asleep.
+        few_to_many.call(Jobs, Job { id: 0, label: "" }, 2)
+      },
+    )
 
     ensure(reply.most_threads == 2 and reply.run_time >= 20ms, "the helper comes at its age")
   }
@@ -193,7 +208,7 @@ fn cancel_closes_a_busy_pool() {
   with Jobs = Pool<Job, Text>.new(Table { rows: [] }) {
     _ = tasks.all(
       () => tasks.cancel_when(
-        () => cores.each(3, core => if core > 0 { few_to_many.serve(Jobs, slow_slice) }),
+        () => cores.each(3, core => if core > 0 { serve(Jobs, slow_slice) }),
         () => { _ = tasks.sleep(50ms) },
       ),
       () => tasks.each_index(200, id => {
@@ -211,30 +226,8 @@ fn slow_slice(_job: Job, _slice: Int) -> Text {
   ""
 }
 
-// Runs `body` while some threads serve in units of work, and start again after each stop.
-fn run_isolated<R: Owned>(
-  threads: ThreadCount,
-  limits: tasks.Limits,
-  process_slice: concurrent fn(Job, Int) -> Text,
-  body: concurrent fn() -> R,
-) -> R {
-  (_, result) = tasks.all(
-    () => cores.each(threads + 1, core => if core > 0 {
-      few_to_many.serve_restarting(
-        Jobs,
-        process_slice,
-        work => tasks.uncanceled(forever, work),
-        limits,
-      )
-    }),
-    () => {
-      value = body()
-      Jobs.close()
-      value
-    },
-  )
-
-  result
+fn serve_and_restart(limits: tasks.Limits, process_slice: concurrent fn(Job, Int) -> Text) {
+  few_to_many.serve_restarting(Jobs, process_slice, work => tasks.uncanceled(forever, work), limits)
 }
 
 // Returns whether the reply came, or false if the request was stopped.
@@ -253,17 +246,18 @@ fn is_answered(job: Job, slices: Size) -> Bool {
 
 fn has_bug(job: Job) -> Bool { job.id % 50 == 0 }
 
+fn process_with_bugs(job: Job, slice: Int) -> Text {
+  part = process(job, slice)
+  if has_bug(job) and slice == job.id % 24 { panic("a bad scan, on purpose") }
+  part
+}
+
 fn threads_stopped_in_a_crowd(callers: Size) {
   table = Table { rows: [[0s, 20us, 100us], [50us, 50us], [100us]] }
   with Jobs = Pool<Job, Text>.new(table), Processed = Tally {} {
-    run_isolated(
+    run(
       4,
-      tasks.Limits {},
-      (job, slice) => {
-        part = process(job, slice)
-        if has_bug(job) and slice == job.id % 24 { panic("a bad scan, on purpose") }
-        part
-      },
+      () => serve_and_restart(tasks.Limits {}, process_with_bugs),
       () => tasks.each_index(2000, max_tasks: callers, id => {
         job = Job { id, label: "job {id}" }
         ensure(is_answered(job, 24) != has_bug(job), "only a stopped thread's request fails")
@@ -278,10 +272,9 @@ fn threads_stopped_in_a_crowd(callers: Size) {
 // A limit can stop a thread anywhere, even between a call of the pool and the wakes that it owes.
 fn threads_stopped_by_a_limit() {
   with Jobs = Pool<Job, Text>.new(Table { rows: [[0s, 20us], [50us]] }), Processed = Tally {} {
-    answers = run_isolated(
+    answers = run(
       3,
-      tasks.Limits { cpu: :total(2ms) },
-      process,
+      () => serve_and_restart(tasks.Limits { cpu: :total(2ms) }, process),
       () => tasks.map_index(20_000, max_tasks: 2, id => is_answered(Job { id, label: "" }, 4)),
     )
 
@@ -298,19 +291,18 @@ fn ensure_none_ran_twice(jobs: Size, slices: Size) {
   }
 }
 
-// The tally has this id once the thread has been stopped.
-const stop_mark = -1
-
 // One of three threads is stopped in its sleep, and the pool is closed before the helper is due.
 // The first slice doesn't end until that helper has come.
 fn helper_comes_after_a_stop_and_a_close(stopped: Int) {
-  with Jobs = Pool<Job, Text>.new(Table { rows: [[50ms]] }), Processed = Tally {} {
+  with Jobs = Pool<Job, Text>.new(Table { rows: [[50ms]] }),
+      Processed = Tally {},
+      Events = EventCounts {} {
     cores.each(4, core => if core == stopped {
-      tasks.isolated(serve_beside_a_bug) catch tasks.StopReport(_) { Processed.add(stop_mark, 0) }
+      tasks.isolated(serve_beside_a_bug) catch tasks.StopReport(_) { Events.add(:thread_stopped) }
     } else if core > 0 {
-      few_to_many.serve(Jobs, wait_for_second_slice)
+      serve(Jobs, wait_for_second_slice)
     } else {
-      while Processed.of(stop_mark, 0) == 0 and tasks.sleep(1ms) is :woke {}
+      while Events.of(:thread_stopped) == 0 and tasks.sleep(1ms) is :woke {}
       (reply, _) = tasks.all(
         () => tasks.limit_waits(30s, () => few_to_many.call(Jobs, Job { id: 0, label: "" }, 2)),
         () => {
@@ -326,7 +318,7 @@ fn helper_comes_after_a_stop_and_a_close(stopped: Int) {
 
 fn serve_beside_a_bug() {
   tasks.cancel_when(
-    () => few_to_many.serve(Jobs, wait_for_second_slice),
+    () => serve(Jobs, wait_for_second_slice),
     () => {
       _ = tasks.sleep(20ms)
       panic("a neighbor has a bug, on purpose")
@@ -339,21 +331,20 @@ data Told { refusal: Unanswered?, cut_short: Bool }
 
 const surge_slices = 12
 
-// The tally counts the cores that have made all of their calls under this id.
-const done_mark = -2
-
 // Callers on two cores send far more than the threads can do, and each is a unit of work.
 fn surge(threads: ThreadCount) {
-  with Jobs = Pool<Job, Text>.new(Table { rows: [[0s, 20us], [50us]] }), Processed = Tally {} {
+  with Jobs = Pool<Job, Text>.new(Table { rows: [[0s, 20us], [50us]] }),
+      Processed = Tally {},
+      Events = EventCounts {} {
     Jobs.set_load_limit(12)
     Jobs.set_wait_limit(1ms)
     cores.each(threads + 3, core => if core > 2 {
-      few_to_many.serve(Jobs, process)
+      serve(Jobs, process)
     } else if core > 0 {
       ids = List.filled_by(4000, turn => 2 * turn + core - 1)
       told = tasks.map(ids, max_tasks: 10, id => tasks.isolated(() => send_in_surge(id)))
-      Processed.add(done_mark, 0)
-      while (Processed.of(done_mark, 0) < 2 or Jobs.load() > 0) and tasks.sleep(1ms) is :woke {}
+      Events.add(:core_done)
+      while (Events.of(:core_done) < 2 or Jobs.load() > 0) and tasks.sleep(1ms) is :woke {}
       for at, id in ids { ensure_slices_match(id, told[at]) }
       Jobs.close()
     })
@@ -422,7 +413,7 @@ fn large_request_is_cut_short() {
   with Jobs = Pool<Job, Text>.new(Table { rows: [[0s, 0s]] }), Processed = Tally {} {
     run(
       3,
-      process,
+      () => serve(Jobs, process),
       () => tasks.cancel_when(
         () => {
           _ = few_to_many.call(Jobs, job, 1 << 48, cut_short: true) catch :abandoned { return }
@@ -437,36 +428,32 @@ fn large_request_is_cut_short() {
   }
 }
 
-// The tally counts the slices that have begun, and those that have ended, under these ids.
-const began_mark = -3
-const ended_mark = -4
-
 fn counted_slice(job: Job, slice: Int) -> Text {
-  Processed.add(began_mark, 0)
+  Events.add(:slice_began)
   part = process(job, slice)
-  Processed.add(ended_mark, 0)
+  Events.add(:slice_ended)
   part
 }
 
 // The callers have a core of their own, so that their calls race with the pauses.
 fn pauses_in_a_crowd() {
   table = Table { rows: List.filled(16, [0s, 20us]) }
-  with Jobs = Pool<Job, Text>.new(table), Processed = Tally {} {
+  with Jobs = Pool<Job, Text>.new(table), Processed = Tally {}, Events = EventCounts {} {
     cores.each(6, core => if core > 1 {
-      few_to_many.serve(Jobs, counted_slice)
+      serve(Jobs, counted_slice)
     } else if core == 1 {
       tasks.each_index(16, caller => send_until_done(caller))
       Jobs.close()
     } else {
       for _ in 0..200 { pause_for_a_swap() }
-      Processed.add(done_mark, 0)
+      Events.add(:core_done)
     })
   }
 }
 
 fn send_until_done(caller: Int) {
   var rng = random.new(u64(caller)), id = caller
-  while Processed.of(done_mark, 0) == 0 {
+  while Events.of(:core_done) == 0 {
     slices = rng.between(1, 8)
     ensure(is_answered(Job { id, label: "job {id}" }, slices), "a pause loses no request")
     for slice in 0..slices { ensure(Processed.of(id, slice) == 1, "each slice runs once") }
@@ -478,11 +465,11 @@ fn send_until_done(caller: Int) {
 fn pause_for_a_swap() {
   Jobs.pause()
   wait_until("a paused pool's running requests end", () => Jobs.running_count() == 0)
-  ended = Processed.of(ended_mark, 0)
+  ended = Events.of(:slice_ended)
   _ = tasks.sleep(1ms)
-  ensure(Processed.of(began_mark, 0) == ended, "no slice is under way during a swap")
+  ensure(Events.of(:slice_began) == ended, "no slice is under way during a swap")
   Jobs.resume()
-  wait_until("a resumed pool serves again", () => Processed.of(began_mark, 0) > ended)
+  wait_until("a resumed pool serves again", () => Events.of(:slice_began) > ended)
 }
 
 // It polls, so as to act at the earliest moment that a user could.
@@ -498,12 +485,14 @@ fn wait_until(rule: Str, holds: fn() -> Bool) {
 // cost that grows with the queue takes minutes.
 fn many_requests_wait_through_a_pause() {
   callers = 40_000
-  with Jobs = Pool<Job, Text>.new(Table { rows: [] }), Processed = Tally {} {
+  with Jobs = Pool<Job, Text>.new(Table { rows: [] }),
+      Processed = Tally {},
+      Events = EventCounts {} {
     Jobs.set_wait_limit(forever)
     Jobs.pause()
     _ = run(
       3,
-      counted_slice,
+      () => serve(Jobs, counted_slice),
       () => tasks.all(
         () => tasks.each_index(callers / 2, id => {
           ensure(is_answered(Job { id, label: "" }, 1), "a pause loses no request")
@@ -520,12 +509,12 @@ fn many_requests_wait_through_a_pause() {
             },
           )
 
-          ensure(Processed.of(began_mark, 0) == 0, "no request starts during a pause")
+          ensure(Events.of(:slice_began) == 0, "no request starts during a pause")
           Jobs.resume()
         },
       ),
     )
 
-    ensure(Processed.of(began_mark, 0) == callers / 2, "no withdrawn request starts")
+    ensure(Events.of(:slice_began) == callers / 2, "no withdrawn request starts")
   }
 }

@@ -3,6 +3,7 @@
 import cores
 import few_to_many { Pool, Table, Unanswered }
 import tasks
+import ./checks { ensure }
 
 // A part says whether its slice ran its course.
 data Job { slices: Size, manner: Manner, bad_slice: Int? = none }
@@ -116,8 +117,4 @@ fn refusal_of(job: Job) -> Unanswered? {
 
   ensure(reply.parts == List.filled(job.slices, true), "the reply is whole")
   none
-}
-
-fn ensure(holds: Bool, rule: Str) {
-  if not holds { panic("broken: {rule}") }
 }
