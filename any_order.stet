@@ -202,9 +202,8 @@ internal fn Scene.hand_in(edit self, at: Size) {
   work = @works.remove(at)
   proof any_work_may_be_last(@pool, all, at)
 
-  // Without these, the claim above takes a long search to prove.
+  // Without this step, the claim above takes a long search to prove.
   prove @pool.scheduler.seats[turn.seat].slices == request.slices
-  proof only_thread(@pool, @works, work)
 
   spec before = @pool
   spec handed = work

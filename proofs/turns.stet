@@ -37,11 +37,6 @@ proof fn others_run_on<Job: Owned, Part: Owned>(
   require after.scheduler.has_lost_thread(place, before.scheduler)
   require after.has_same_requests_but(place.request, before)
   claim after.forgets_none_but_at(place, before)
-
-  prove every seat in before.scheduler.running {
-    after.scheduler.seats[seat].id == before.scheduler.seats[seat].id
-      and (after.scheduler.running.has(seat) or seat == place.seat)
-  }
 }
 
 // A thread that hands in its parts and leaves takes no slice with it. If it was the last, the
